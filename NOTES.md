@@ -1,0 +1,45 @@
+# Notes
+
+## Open questions
+
+- **Which answer is the "latest"?** We take the one that the child gave most recently, even if it's about an earlier day than another. Questions are asked oldest first, so the two readings seldom differ.
+- **Who is holding the device?** The server can tell which account pressed a button, but not whose finger it was. A parent could also move the child's account to their own browser. That shuts the child's device out, and every adult can see who set up the current one, and when.
+- **May a family erase its whole record?** Not today, since no adult may remove an answer.
+
+## Rules that must always hold
+
+1. Only the child's account can give the child's answer, or skip a question.
+2. Skipping is never treated as an opinion. Nor is a question that was never answered.
+3. An activity whose latest answer is "no more" is never among the favorites, however many adults thought it went well.
+4. Nobody can edit or remove an answer. The child changes their mind by giving a new one.
+5. Nobody can change what an answer was about: an occasion that has an answer stays, and an activity that has been used keeps its name and can't be removed.
+6. An adult's account is never the child's, the child's is never an adult's, and a child has one account at a time.
+7. Each adult records only their own impression, and can't change it once the child has answered.
+8. The child is never shown what the adults thought.
+9. Only parents add or change activities, invite people or remove them.
+10. Nobody gets into a family without a parent's invitation, or sees anything of a family that they aren't in.
+11. A family always has a parent.
+
+| | Child | Parent | Relative or sitter |
+|-|-|-|-|
+| Answer, skip, or change their mind | yes | | |
+| See the activities and the child's latest answers | yes | yes | yes |
+| See the diary, the misreadings and who is in the family | | yes | yes |
+| Record an occasion, and their own impression | | yes | yes |
+| Remove an occasion that the child hasn't answered | | any | their own |
+| Manage activities, people and the child's device | | yes | |
+
+## Other rules
+
+- A family is one child and the adults around them. An adult may be in several, as a sitter or a parent of two would be.
+- An invitation is a code that works once, for a week, and only while its maker is in the family. Only its maker is shown it.
+- The child's account has no email address or password. It lives on the device where a parent's code was entered.
+- Someone who leaves loses all access. Their impressions stay, under their name.
+- An activity has at most one occasion a day, so two adults who record the same outing share it, and the child is asked once.
+- An occasion can be recorded for today or the six days before. The child is asked about it for as long. The server doesn't know a family's time zone, so it goes by what is true in any zone.
+- The child can also answer about any activity without being asked. That counts for the favorites, but isn't compared with any impression.
+- The favorites are the activities whose latest answer is "again". Those with the most occasions that got "again" come first.
+- "Went well", "so-so" and "went badly" are compared with "again", "not sure" and "no more", in that order.
+- An impression that's added after the child's answer, and agrees with it, may have been copied. It's shown, but isn't counted as a match. One that disagrees is counted.
+- An occasion was misread if more than half of its counted impressions were off in the same direction.
+- The adults "keep misreading" an activity if, of its last five occasions that can be compared, at least two and at least half were misread in the same direction.
