@@ -1,0 +1,22 @@
+// Starting a family's record, and finding the ones that someone is in.
+import server/backend { Tx, User }
+import ./access { Membership }
+import ./state { Family, Member, State, UserName }
+
+export query mine(user: User, db: State) -> List<Membership> { access.memberships(db, user) }
+
+// What each of the adults' screens needs to know.
+pub data About { child_name: UserName, may_manage: Bool }
+
+export query about(user: User, db: State, family: Text) -> About {
+  viewer = access.viewer(db, user, family, :see_record)
+  About { child_name: viewer.child_name(db), may_manage: viewer.may(:manage) }
+}
+
+// Makes the caller the first parent of a new family, and returns its id.
+export mutation start(user: User, edit db: State, edit tx: Tx, child_name: UserName) -> Text {
+  family = tx.new_id()
+  db.families.insert(family, Family { child_name })
+  db.people.insert((family, user.id), Member { role: :parent, joined_at: tx.now })
+  family
+}

@@ -1,0 +1,41 @@
+import test_tabs { css, open_tab }
+import server/scenarios
+import ./account { join_by_form, joined }
+import ./main { play }
+
+with scenarios
+
+test "a new parent starts a record, and comes straight to it from then on" with test_tabs {
+  play(() => {
+    tab = open_tab("/")
+    join_by_form(tab, "Ann")
+    tab.type("Your child's first name", " ")
+    tab.click("Start their record")
+    expect tab.address() == "/families"
+    tab.type("Your child's first name", "Mia")
+    tab.click("Start their record")
+    expect tab.texts(css("h1")) == ["In Mia's own opinion"]
+    tab.visit("/")
+    expect tab.texts(css("h1")) == ["In Mia's own opinion"]
+  })
+}
+
+test "someone with two children chooses between them" with test_tabs {
+  play(() => {
+    ann = joined("Ann")
+    for name in ["Mia", "Leo"] { _ = ann.send(Server.families.start(name)) }
+    _ = joined("Mal").send(Server.families.start("Zed"))
+    tab = ann.open_tab("/")
+    expect tab.texts(css(".families a")) == ["Mia", "Leo"]
+    tab.click("Leo")
+    expect tab.texts(css("h1")) == ["In Leo's own opinion"]
+  })
+}
+
+test "a stranger who has a family's address is shown nothing" with test_tabs {
+  play(() => {
+    family = joined("Ann").send(Server.families.start("Mia"))
+    tab = joined("Mal").open_tab("/family/{family}")
+    expect tab.is_visible("You aren't in this family.") and not tab.screen().contains("Mia")
+  })
+}
