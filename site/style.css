@@ -17,6 +17,7 @@
   color: var(--primary-text);
   text-decoration: none;
 }
+.field-pair { display: grid; grid-template-columns: repeat(auto-fit, minmax(12rem, 1fr)); gap: 1rem; align-items: start }
 .dead-end { display: grid; gap: 1.5rem; justify-items: center; padding: 20vh 1.5rem; text-align: center }
 
 /* Signing in */

@@ -3,16 +3,19 @@
 import calls
 import server/backend { User }
 import ../share/roles { Role }
-import ./state { Family, State }
+import ./codes
+import ./state { Invitation, Member, State }
 
-pub type Action = see_record | manage
+pub type Action = answer | see_record | leave | manage
 
 // Gives the reason that a role may not do something, or none if it may. The first match wins.
 table refusal(role: Role, action: Action) -> Str? {
-  :child  | _           => "That part is for the grown-ups."
-  :parent | :manage     => none
-  _       | :manage     => "Only a parent can do that."
-  _       | :see_record => none
+  :child  | :answer               => none
+  _       | :answer               => "Only the child can do that, on their own device."
+  :child  | _                     => "That part is for the grown-ups."
+  :parent | :manage               => none
+  _       | :manage               => "Only a parent can do that."
+  _       | :see_record or :leave => none
 }
 
 // Someone who is in a family. Only `viewer` makes one, so no export can skip the check.
@@ -29,6 +32,13 @@ pub fn viewer(db: State, user: User, family: Str, action: Action) -> Viewer {
   Viewer { id: user.id, family, role }
 }
 
+// The child's calls don't name a family, since their account is in just one.
+pub fn child(db: State, user: User) -> Viewer {
+  keys = db.people.all_with_key(it => it.account, user.id).keys()
+  (family, _) = keys.first() else fail calls.forbidden("This device isn't set up for a child.")
+  viewer(db, user, family, :answer)
+}
+
 // The page is sent these answers, so that it offers only what the server would allow.
 pub fn Viewer.may(self, action: Action) -> Bool { refusal(@role, action) is none }
 
@@ -38,12 +48,56 @@ pub data Membership { key family: Text, child_name: Text, role: Role }
 
 pub fn memberships(db: State, user: User) -> List<Membership> {
   db.people.all_with_key(it => it.account, user.id).to_list().map(((key, member)) => {
-    Membership { family: key.0, child_name: saved_family(db, key.0).child_name, role: member.role }
+    Membership { family: key.0, child_name: db.child_name(key.0), role: member.role }
   })
 }
 
-pub fn Viewer.child_name(self, db: State) -> state.UserName { saved_family(db, @family).child_name }
+// In the order that they joined.
+pub fn Viewer.members(self, db: State) -> List<((Text, Text), Member)> {
+  db.people.all().under(@family).to_list().sorted_by(((_, member)) => member.joined_at)
+}
 
-fn saved_family(db: State, id: Str) -> Family {
-  db.families.get(id) else panic("a family is never removed")
+// Whoever started the record can only leave by themselves, so that an invitation which falls into
+// the wrong hands can't cost them the record.
+pub fn Viewer.may_remove(self, account: Str, member: Member) -> Bool {
+  if account == @id { @may(:leave) } else { @may(:manage) and member.invitation is not none }
+}
+
+// ## Invitations
+
+// The ones that are still open. Only parents see them.
+pub fn Viewer.invitations(self, db: State, now: Moment) -> List<((Text, Text), Invitation)> {
+  if not @may(:manage) { return [] }
+  db.invitations.all().under(@family).to_list().filter(((_, open)) => now < open.expires)
+}
+
+// Only its maker sees a code, so a parent who is removed knows none that still works.
+pub fn Viewer.code_of(self, open: Invitation) -> Text? {
+  if open.made_by == @id { open.code } else { none }
+}
+
+// Anyone who has a code may see its invitation. This returns that with its key.
+pub fn find_invitation(db: State, code: Str, now: Moment) -> ((Text, Text), Invitation)? {
+  (key, found) = try db.invitations.find(it => it.code, codes.normalized(code))
+  is_open = now < found.expires and db.role_of(key.0, found.made_by) == :parent
+  if is_open { (key, found) } else { none }
+}
+
+pub fn invitation(db: State, code: Str, now: Moment) -> ((Text, Text), Invitation) {
+  find_invitation(db, code, now) else fail calls.not_found(
+    "That code doesn't work. It may be mistyped, used already or over a week old."
+  )
+}
+
+// Refuses an account that's the wrong kind for a role. A child's account is in one family at most.
+pub fn check_may_become(db: State, user: User, role: Role) {
+  if db.is_adult(user.id) {
+    if role == :child {
+      fail calls.forbidden("That code is for the child's own device.")
+    }
+  } else if role != :child {
+    fail calls.forbidden("This device has a child's account, and that needs an adult's.")
+  } else if db.people.count_by(it => it.account, user.id) > 0 {
+    fail calls.forbidden("This browser already has another child's account. Use a different one.")
+  }
 }

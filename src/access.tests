@@ -1,21 +1,57 @@
 import server/access_test { Customer }
 import server/scenarios
 import ./account { joined }
+import ./household { Household }
 import ./main { play }
-import ./families
+import ./invitations
+import ./people
 
 // This fails if one family can see or change what's another's. It finds each export by itself.
 test "each route keeps families apart" with scenarios {
   set_time_limit(5m)
   access_test.run(play, set_up_family, [
-    :shared("/_calls/account/join"), :shared("/_calls/reset/*"),
+    :shared("/_calls/account/join"),
+    :shared("/_calls/reset/*"),
+    // A parent's open code works for whoever is handed it, even someone who has left.
+    // invitations.tests shows that only its maker is sent it, and that it ends when they leave.
+    :shared_input(taking_a_code, "code"),
+    :outlives_removal(taking_a_code),
   ])
 }
 
+const taking_a_code =
+  "/_calls/invitations/preview /_calls/invitations/accept /_calls/child/create_account"
+
+// This lists what they may use, so that a route that's added later is refused too.
+const not_for_sitters = """
+  /_calls/* except /_calls/session /_calls/sign_out /_calls/account/* /_calls/reset/*
+  /_calls/families/mine /_calls/families/about /_calls/families/start /_calls/people/list
+  /_calls/invitations/preview /_calls/invitations/accept /_calls/child/create_account
+  """
+
+const not_for_the_child = """
+  /_calls/* except /_calls/session /_calls/sign_out /_calls/account/* /_calls/reset/*
+  /_calls/families/mine /_calls/invitations/preview /_calls/child/*
+  """
+
 // This is called for each of two families, on one server.
 fn set_up_family(name: Str) -> Customer {
-  (parent, signed_out) = (joined(name), joined("old-{name}"))
+  (home, signed_out) = (Household(name, "Little {name}"), joined("old-{name}"))
   expect signed_out.post("/_calls/sign_out", "").status() == 204
-  _ = parent.send(Server.families.start("Little {name}"))
-  Customer { people: [parent], refused: [(signed_out, "/_calls/account/my_name")] }
+
+  // If the leaver were a parent, the first could leave while trying every route, and then couldn't
+  // remove them. people.tests has a parent who is removed.
+  (sitter, leaver) = (home.adult("sitter-{name}", :sitter), home.adult("left-{name}", :relative))
+  _ = home.parent.send(Server.invitations.preview(home.code(:relative)))
+  kid = home.child("child-{name}")
+  removal = home.parent.new_call(Server.people.remove(home.id, home.id_of("left-{name}")))
+  Customer {
+    people: [copy home.parent, copy sitter, copy kid],
+    refused: [
+      (signed_out, "/_calls/account/my_name"),
+      (sitter, not_for_sitters),
+      (kid, not_for_the_child),
+    ],
+    leavers: [(leaver, removal)],
+  }
 }

@@ -5,7 +5,9 @@ import ./state { database, State }
 
 pub type UserName = state.UserName
 
-export query my_name(user: User, db: State) -> Text { db.names.get(user.id) else "" }
+export query my_name(user: User, db: State) -> Text { db.name_of(user.id) }
+
+export query is_adult(user: User, db: State) -> Bool { db.is_adult(user.id) }
 
 // The page calls this twice: the first call mails a code, and the second brings it. Without that, a
 // stranger could take someone's address. The function that's passed last runs in the transaction

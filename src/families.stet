@@ -10,11 +10,12 @@ pub data About { child_name: UserName, may_manage: Bool }
 
 export query about(user: User, db: State, family: Text) -> About {
   viewer = access.viewer(db, user, family, :see_record)
-  About { child_name: viewer.child_name(db), may_manage: viewer.may(:manage) }
+  About { child_name: db.child_name(family), may_manage: viewer.may(:manage) }
 }
 
 // Makes the caller the first parent of a new family, and returns its id.
 export mutation start(user: User, edit db: State, edit tx: Tx, child_name: UserName) -> Text {
+  access.check_may_become(db, user, :parent)
   family = tx.new_id()
   db.families.insert(family, Family { child_name })
   db.people.insert((family, user.id), Member { role: :parent, joined_at: tx.now })

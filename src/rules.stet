@@ -2,20 +2,58 @@
 // data as it was before and after the change, and `user` is the account that's making it.
 import ./state { State }
 
+// A name is what marks an account as an adult's, so it's only set before joining any family.
 pub fn own_name(before: State, after: State, user: Str) -> Bool {
-  after.names.all_changes(before.names, (account, _, _) => account == user)
-}
-
-// Anyone may start a family. From then on, only its parents may change it.
-pub fn parents_manage(before: State, after: State, user: Str) -> Bool {
-  after.families.all_changes(before.families, (family, previous, _) => {
-    previous is none or before.role_of(family, user) == :parent
+  after.names.all_changes(before.names, (account, _, _) => {
+    account == user and before.people.count_by(it => it.account, account) == 0
   })
 }
 
-// The only way into a family is to start it.
-pub fn joins_by_invitation(before: State, after: State, user: Str) -> Bool {
-  after.people.all_changes(before.people, ((family, account), _, member) => {
-    account == user and not before.families.has(family) and member?.role == :parent
+// Anyone may start a family. From then on, only its parents may change it or invite people.
+pub fn parents_manage(before: State, after: State, user: Str) -> Bool {
+  families = after.families.all_changes(before.families, (family, previous, _) => {
+    previous is none or before.role_of(family, user) == :parent
+  })
+
+  invitations = after.invitations.all_changes(before.invitations, ((family, _), _, made) => {
+    made is none or (made?.made_by == user and before.role_of(family, user) == :parent)
+  })
+
+  families and invitations
+}
+
+// An account gets a role by starting the family, or by using up an invitation to that role from
+// someone who is still a parent. It then keeps the role until it leaves.
+pub fn joins_by_invitation(before: State, after: State, user: Str, now: Moment) -> Bool {
+  after.people.all_changes(before.people, ((family, account), previous, current) => {
+    member = current else return true
+    if previous is not none or account != user { return false }
+    id = member.invitation else return member.role == :parent and not before.families.has(family)
+    invitation = before.invitations.get((family, id)) else return false
+    invitation.role == member.role
+      and now < invitation.expires
+      and before.role_of(family, invitation.made_by) == :parent
+      and not after.invitations.has((family, id))
+  })
+}
+
+pub fn accounts_apart(before: State, after: State) -> Bool {
+  after.people.all_changes(before.people, ((_, account), _, member) => {
+    member is none or (member?.role == :child) != after.names.has(account)
+  })
+}
+
+// The child's new account, which a parent invited, also takes the place of their old one.
+pub fn parents_remove(before: State, after: State, user: Str) -> Bool {
+  after.people.all_changes(before.people, ((family, account), previous, _) => {
+    account == user
+      or before.role_of(family, user) == :parent
+      or (previous?.role == :child and after.role_of(family, user) == :child)
+  })
+}
+
+pub fn keeps_a_parent(before: State, after: State) -> Bool {
+  after.people.all_changes(before.people, ((family, _), previous, _) => {
+    previous?.role != :parent or after.count_role(family, :parent) > 0
   })
 }

@@ -2,7 +2,7 @@
 // rule were weakened or removed.
 import server/saved_state
 import ../share/roles { Role }
-import ./state { Family, Member }
+import ./state { Family, Invitation, Member }
 
 // Mia's family, whose id is "f". Ann is her parent and Sam is her sitter. Mal is a stranger.
 fn sample() -> State {
@@ -11,7 +11,22 @@ fn sample() -> State {
   db.families.put("f", Family { child_name: "Mia" })
   put_member(edit db, "ann", :parent)
   put_member(edit db, "sam", :sitter)
+  put_member(edit db, "mia", :child)
+  db.invitations.put(("f", "device"), invitation("ann", :child, 1h))
+  db.invitations.put(("f", "open"), invitation("ann", :sitter, 1h))
+  db.invitations.put(("f", "expired"), invitation("ann", :sitter, 0s))
+  db.invitations.put(("f", "orphaned"), invitation("gone", :sitter, 1h))
   db
+}
+
+fn invitation(made_by: Str, role: Role, time_left: Duration) -> Invitation {
+  code = "{made_by} {role.name} {time_left}"
+  Invitation { code, for_whom: "Someone", role, made_by, expires: Moment.epoch() + time_left }
+}
+
+fn accept(edit db: State, account: Str, role: Role, id: Str) {
+  db.people.put(("f", account), Member { role, joined_at: Moment.epoch(), invitation: id })
+  db.invitations.remove(("f", id))
 }
 
 fn put_member(edit db: State, account: Str, role: Role) {
@@ -27,16 +42,44 @@ fn is_allowed(user: Str, make_edit: fn(edit State)) -> Bool {
 }
 
 test "nobody sets someone else's name" {
-  expect is_allowed("ann", db => db.names.put("ann", "Ann"))
-  expect not is_allowed("sam", db => db.names.put("ann", "Ann"))
+  expect is_allowed("bea", db => db.names.put("bea", "Bea"))
+  expect not is_allowed("sam", db => db.names.put(each("ann", "bea"), "Bea"))
 }
 
 test "only parents manage a family" {
   user = each("ann", "sam", "mal")
   expect is_allowed(user, db => db.families.put("f", Family { child_name: "M" })) == (user == "ann")
+  made = invitation(user, :relative, 1h)
+  expect is_allowed(user, db => db.invitations.put(("f", "new"), made)) == (user == "ann")
 }
 
 test "nobody gets in uninvited" {
   expect not is_allowed(each("mal", "ann"), db => put_member(edit db, "mal", :parent))
   expect not is_allowed("sam", db => put_member(edit db, "sam", :parent))
+
+  expect is_allowed("mal", db => accept(edit db, "mal", :sitter, "open"))
+  expect not is_allowed("mal", db => accept(edit db, "mal", :parent, "open"))
+  dead = each("expired", "orphaned", "made up")
+  expect not is_allowed("mal", db => accept(edit db, "mal", :sitter, dead))
+}
+
+test "an adult is never the child" {
+  user = each("new tablet", "mal")
+  is_replaced = is_allowed(user, db => {
+    db.people.remove(("f", "mia"))
+    accept(edit db, user, :child, "device")
+  })
+
+  expect is_replaced == (user == "new tablet")
+  expect not is_allowed("new tablet", db => accept(edit db, "new tablet", :sitter, "open"))
+  expect not is_allowed("mia", db => db.names.put("mia", "Mia"))
+}
+
+test "only a parent removes someone else" {
+  expect is_allowed(each("ann", "sam"), db => db.people.remove(("f", "sam")))
+  expect not is_allowed("mal", db => db.people.remove(("f", "sam")))
+}
+
+test "a family always has a parent" {
+  expect not is_allowed("ann", db => db.people.remove(("f", "ann")))
 }

@@ -4,6 +4,7 @@ import server/members
 import server/saved_state
 import server/store
 import ../share/roles { Role }
+import ./codes
 import ./rules
 
 // A form shows the message that follows each `where`.
@@ -13,12 +14,38 @@ pub type UserName = Text
 // One child, and the adults around them.
 pub data Family { child_name: UserName }
 
-pub data Member { role: Role, joined_at: Moment }
+// Whoever started the family had no invitation.
+pub data Member {
+  role: Role,
+  joined_at: Moment,
+  invitation: Text? = none,
+  invited_by: Text? = none,
+}
 
-pub data MemberIndexes { account: store.Index<Text> }
+pub data MemberIndexes {
+  account: store.Index<Text>,
+  role: store.Index<(Text, Int)>,
+  child: store.Index<Text>,
+}
 
 pub MemberIndexes is store.Indexes<(Text, Text), Member> {
-  fn add_keys(edit self, key: (Text, Text), _member: Member) { @account.add(key.1) }
+  fn add_keys(edit self, key: (Text, Text), member: Member) {
+    @account.add(key.1)
+    @role.add((key.0, Int(member.role)))
+
+    // The store refuses a change that would give a child a second account.
+    if member.role == :child { @child.add_unique(key.0) }
+  }
+}
+
+pub data Invitation { code: Text, for_whom: UserName, role: Role, made_by: Text, expires: Moment }
+
+pub data InvitationIndexes { code: store.Index<Text> }
+
+pub InvitationIndexes is store.Indexes<(Text, Text), Invitation> {
+  fn add_keys(edit self, _key: (Text, Text), invitation: Invitation) {
+    @code.add_unique(codes.normalized(invitation.code))
+  }
 }
 
 // A key that has several parts begins with the family's id.
@@ -29,6 +56,10 @@ pub type State {
 
   // By family and account.
   pub people: store.Table<(Text, Text), Member, store.InMemory, MemberIndexes> = store.Table(),
+
+  // By family and id.
+  pub invitations: store.Table<(Text, Text), Invitation, store.InMemory, InvitationIndexes> =
+    store.Table(),
 }
 
 pub State is store.Tables
@@ -40,9 +71,27 @@ pub fn State.role_of(self, family: Str, account: Str) -> Role? {
   @people.get((family, account))?.role
 }
 
+pub fn State.count_role(self, family: Str, role: Role) -> Int {
+  @people.count_by(it => it.role, (family, Int(role)))
+}
+
+pub fn State.child_account(self, family: Str) -> Text? {
+  ((_, account), _) = try @people.find(it => it.child, family)
+  account
+}
+
+pub fn State.is_adult(self, account: Str) -> Bool { @names.has(account) }
+
+pub fn State.name_of(self, account: Str) -> Text { @names.get(account) else "" }
+
+pub fn State.child_name(self, family: Str) -> UserName {
+  @families.get(family)?.child_name else panic("a family is never removed")
+}
+
 pub const database = saved_state.Database<State>.new()
 
-// Adults sign in with an email address that they've shown is theirs. Their session is in a cookie.
+// Adults sign in with an email address that they've shown is theirs. A child's account is what the
+// library calls a guest, whose only way in is a cookie that lasts for years.
 pub const store_options: saved_state.Options = saved_state.Options {
   members: members.Options { token_transport: :cookie, names: :confirmed_emails },
 }
@@ -55,7 +104,7 @@ pub State is saved_state.Stored {
   // has `stet prove` show that no mutation can break that rule.
   fn rules(before: State, after: State, edit tx: saved_state.Tx) {
     // A new table won't compile until it's listed here, as a reminder to give it a rule.
-    State { names: _, families: _, people: _ } = after
+    State { names: _, families: _, people: _, invitations: _ } = after
     user = copy tx.user_id
 
     tx.guard_rule("nobody sets someone else's name", rules.own_name(before, after, user))
@@ -64,8 +113,21 @@ pub State is saved_state.Stored {
       tx.keeps_rule("only parents manage a family", rules.parents_manage(before, after, user))
     proved require kept_managing
 
-    kept_joining =
-      tx.keeps_rule("nobody gets in uninvited", rules.joins_by_invitation(before, after, user))
+    kept_joining = tx.keeps_rule(
+      "nobody gets in uninvited",
+      rules.joins_by_invitation(before, after, user, tx.now),
+    )
     proved require kept_joining
+
+    kept_accounts_apart =
+      tx.keeps_rule("an adult is never the child", rules.accounts_apart(before, after))
+    proved require kept_accounts_apart
+
+    kept_removing =
+      tx.keeps_rule("only a parent removes someone else", rules.parents_remove(before, after, user))
+    proved require kept_removing
+
+    kept_parent = tx.keeps_rule("a family always has a parent", rules.keeps_a_parent(before, after))
+    proved require kept_parent
   }
 }

@@ -3,8 +3,11 @@ import calls { CallError }
 import site
 import ./layout { Layout }
 import ./account_screen
+import ./child_layout
 import ./families_screen
+import ./join_screen
 import ./opinions_screen
+import ./people_screen
 import ./reset_screens
 import ./welcome { Welcome }
 

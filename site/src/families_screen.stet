@@ -1,14 +1,19 @@
 // Where someone lands after signing in, and the list of the families that they're in.
 import avatar { Avatar }
 import router
+import ../../src/account
 import ../../src/families
+import ./join_screen { CodeForm }
 import ./layout { Field, Layout, PlainLayout }
 
 view Start() at "/" in Layout {
   live mine = await Server.families.mine()
+  live is_adult = await Server.account.is_adult()
 
   task go_on {
     match @mine {
+      [] if not @is_adult => router.replace("/join")
+      [only] if only.role == :child => router.replace("/me")
       [only] => router.replace("/family/{only.family}")
       else => router.replace("/families")
     }
@@ -37,6 +42,7 @@ view FamiliesScreen() at "/families" in PlainLayout {
     </ul>
   }
   <StartForm/>
+  <CodeForm/>
 }
 
 view StartForm() {

@@ -12,3 +12,4 @@
 .stack { --gap: 1.5rem }
 h1 { font-size: clamp(1.8rem, 4vw, 2.6rem); line-height: 1.15 }
 p { font-size: 1.1rem; color: var(--muted-foreground) }
+a { margin-inline: auto }

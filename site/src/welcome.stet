@@ -11,6 +11,9 @@ pub view Welcome() {
         "Your nonspeaking child rates outings and meals with three big buttons. The adults note how they thought it went. The two are kept apart, so you can see what your child really likes, and where you've been reading them wrong."
       </p>
     </div>
-    <SignInForm/>
+    <div class="stack">
+      <SignInForm/>
+      <a href="/join">"I have a code"</a>
+    </div>
   </div>
 }

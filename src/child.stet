@@ -1,0 +1,29 @@
+// All that the child's account can see and do.
+import error
+import server/backend { Session, User }
+import server/members
+import ./access
+import ./state { database, State }
+
+// Gives this browser an account with no name or password, which then accepts the code as any other
+// would. That's a separate step so that a lost reply here doesn't use the code up.
+export mutation create_account(edit session: Session, code: Text) by anyone {
+  safe to repeat
+
+  allowed = members.allow_guests()
+  session.response = members.sign_up_as_guest(
+    session.request,
+    allowed,
+    database,
+    (draft, guest) => {
+      found = access.find_invitation(draft.state, code, draft.tx.now)
+      if found?.1.role != :child {
+        fail error.bad_request("That code can't set up a device. Ask for a new one.")
+      }
+
+      backend.signed_in(guest.id)
+    },
+  )
+}
+
+export query my_name(user: User, db: State) -> Text { db.child_name(access.child(db, user).family) }

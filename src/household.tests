@@ -1,0 +1,40 @@
+// Helpers that set up a family for the scenes.
+import server/scenarios { TestClient, anonymous, as_user }
+import ../share/roles { Role }
+import ./account { joined }
+import ./child
+import ./families
+import ./invitations
+import ./people
+
+pub data Household { id: Text, parent: TestClient }
+
+pub fn Household.new(parent_name: Str = "Ann", child_name: Str = "Mia") -> Household {
+  parent = joined(parent_name)
+  Household { id: parent.send(Server.families.start(child_name)), parent }
+}
+
+// Has the parent make an invitation, and returns its code.
+pub fn Household.code(self, role: Role) -> Text {
+  @parent.send(Server.invitations.create(@id, "Someone", role))
+  @parent.send(Server.people.list(@id)).invitations.last()?.code else panic("it was just made")
+}
+
+pub fn Household.adult(self, name: Str, role: Role) -> TestClient {
+  adult = joined(name)
+  _ = adult.send(Server.invitations.accept(@code(role)))
+  adult
+}
+
+// Sets up a device, and returns the child's account on it.
+pub fn Household.child(self, name: Str = "Mia") -> TestClient {
+  code = @code(:child)
+  device = as_user(name).with_login(anonymous().post_call(Server.child.create_account(code)))
+  _ = device.send(Server.invitations.accept(code))
+  device
+}
+
+pub fn Household.id_of(self, name: Str) -> Text {
+  adults = @parent.send(Server.people.list(@id)).adults
+  adults.first_where(adult => adult.name == name)?.id else panic("they aren't in the family")
+}

@@ -1,0 +1,76 @@
+// Who is in a family, and leaving it.
+import calls
+import server/backend { Now, User }
+import ../share/roles { Role }
+import ./access
+import ./state { State }
+
+pub data Adult { key id: Text, name: Text, role: Role, is_me: Bool, may_remove: Bool }
+
+pub data ChildDevice { id: Text, set_up_by: Text, since: Moment }
+
+// `code` is none unless the caller made the invitation.
+pub data OpenInvitation { key id: Text, for_whom: Text, role: Role, expires: Moment, code: Text? }
+
+pub data People {
+  adults: List<Adult> = [],
+  device: ChildDevice? = none,
+  invitations: List<OpenInvitation> = [],
+}
+
+export query list(user: User, db: State, now: Now, family: Text) -> People {
+  viewer = access.viewer(db, user, family, :see_record)
+  var people = People {}
+  for ((_, id), member) in viewer.members(db) {
+    if member.role == :child {
+      set_up_by = db.name_of(member.invited_by else "")
+      people.device = ChildDevice { id, set_up_by, since: member.joined_at }
+      continue
+    }
+
+    people.adults.push(Adult {
+      id,
+      name: db.name_of(id),
+      role: member.role,
+      is_me: id == viewer.id,
+      may_remove: viewer.may_remove(id, member),
+    })
+  }
+
+  for ((_, id), invitation) in viewer.invitations(db, now) {
+    state.Invitation { for_whom, role, expires, .. } = invitation
+    people.invitations.push(OpenInvitation {
+      id,
+      for_whom,
+      role,
+      expires,
+      code: viewer.code_of(invitation),
+    })
+  }
+
+  people
+}
+
+// To leave, an adult removes themselves.
+export mutation remove(user: User, edit db: State, family: Text, id: Text) {
+  viewer = access.viewer(db, user, family, if id == user.id { :leave } else { :manage })
+  member = db.people.get((family, id)) else fail calls.invalid("They're no longer in this family.")
+  if not viewer.may_remove(id, member) {
+    fail calls.forbidden("The parent who started this record can't be removed.")
+  }
+
+  db.people.remove((family, id))
+  if member.role == :parent and db.count_role(family, :parent) == 0 {
+    fail calls.invalid("You're the only parent. Invite another before you leave.")
+  }
+
+  // Otherwise their old codes would work again if they were ever invited back.
+  for key in db.invitations.all().under(family).keys() {
+    invariant every other: (Text, Text) {
+      db.invitations.row(other) is none
+        or db.invitations.row(other) == (old db).invitations.row(other)
+    }
+
+    if db.invitations.get(key)?.made_by == id { db.invitations.remove(key) }
+  }
+}
