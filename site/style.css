@@ -20,6 +20,48 @@
 .field-pair { display: grid; grid-template-columns: repeat(auto-fit, minmax(12rem, 1fr)); gap: 1rem; align-items: start }
 .dead-end { display: grid; gap: 1.5rem; justify-items: center; padding: 20vh 1.5rem; text-align: center }
 
+dialog.roomy { width: 40rem }
+
+/* A grid of activities, each with its picture beside its words. */
+.tiles {
+  display: grid;
+  grid-template-columns: repeat(auto-fill, minmax(min(100%, 17rem), 1fr));
+  gap: 0.75rem;
+  padding: 0;
+  list-style: none;
+}
+.tile {
+  --picture-size: 3.75rem;
+  display: flex;
+  gap: 0.9rem;
+  align-items: center;
+  margin: 0;
+  padding: 0.75rem;
+  border: 1px solid var(--border);
+  border-radius: 1rem;
+  background: var(--card);
+}
+.tile > div { display: grid; flex: 1; gap: 0.2rem; justify-items: start; min-width: 0; overflow-wrap: anywhere }
+
+/* A label that stands in for its radio button or checkbox, which covers it unseen. */
+.choice {
+  position: relative;
+  display: flex;
+  gap: 0.4rem;
+  align-items: center;
+  justify-content: center;
+  padding: 0.5rem 0.8rem;
+  border: 1px solid var(--border);
+  border-radius: var(--radius);
+}
+.choice input { position: absolute; inset: 0; width: 100%; height: 100%; margin: 0; opacity: 0; cursor: pointer }
+.choice:has(:checked) {
+  border-color: var(--primary-text);
+  background: color-mix(in srgb, var(--primary) 12%, transparent);
+  box-shadow: inset 0 0 0 1px var(--primary-text);
+}
+.choice:has(:focus-visible) { outline: 2px solid var(--ring); outline-offset: 2px }
+
 /* Signing in */
 .sign-in { width: 100%; max-width: 24rem; margin-inline: auto }
 .signed-out { visibility: hidden }

@@ -4,7 +4,7 @@ import calls
 import server/backend { User }
 import ../share/roles { Role }
 import ./codes
-import ./state { Invitation, Member, State }
+import ./state { Activity, Invitation, Member, State }
 
 pub type Action = answer | see_record | leave | manage
 
@@ -100,4 +100,14 @@ pub fn check_may_become(db: State, user: User, role: Role) {
   } else if db.people.count_by(it => it.account, user.id) > 0 {
     fail calls.forbidden("This browser already has another child's account. Use a different one.")
   }
+}
+
+// ## The record
+
+pub fn Viewer.activities(self, db: State) -> List<((Text, Text), Activity)> {
+  db.activities.all().under(@family).to_list()
+}
+
+pub fn Viewer.activity(self, db: State, id: Str) -> Activity {
+  db.activities.get((@family, id)) else fail calls.not_found("That activity has been removed.")
 }

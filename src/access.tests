@@ -27,6 +27,7 @@ const not_for_sitters = """
   /_calls/* except /_calls/session /_calls/sign_out /_calls/account/* /_calls/reset/*
   /_calls/families/mine /_calls/families/about /_calls/families/start /_calls/people/list
   /_calls/invitations/preview /_calls/invitations/accept /_calls/child/create_account
+  /_calls/activities/list
   """
 
 const not_for_the_child = """
@@ -42,8 +43,8 @@ fn set_up_family(name: Str) -> Customer {
   // If the leaver were a parent, the first could leave while trying every route, and then couldn't
   // remove them. people.tests has a parent who is removed.
   (sitter, leaver) = (home.adult("sitter-{name}", :sitter), home.adult("left-{name}", :relative))
-  _ = home.parent.send(Server.invitations.preview(home.code(:relative)))
   kid = home.child("child-{name}")
+  fill(home, name)
   removal = home.parent.new_call(Server.people.remove(home.id, home.id_of("left-{name}")))
   Customer {
     people: [copy home.parent, copy sitter, copy kid],
@@ -54,4 +55,17 @@ fn set_up_family(name: Str) -> Customer {
     ],
     leavers: [(leaver, removal)],
   }
+}
+
+// Saves a row of each kind, and sends the requests that the test can't make up by itself.
+fn fill(home: Household, name: Str) {
+  _ = home.adult("spare-{name}", :relative)
+  home.parent.send(Server.people.remove(home.id, home.id_of("spare-{name}")))
+  for _ in 0..2 {
+    _ = home.parent.send(Server.invitations.preview(home.code(:relative)))
+  }
+
+  unused = home.parent.send(Server.people.list(home.id)).invitations
+  home.parent.send(Server.invitations.withdraw(home.id, unused[0].id))
+  _ = home.activity("Zoo of {name}")
 }

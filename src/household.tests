@@ -2,6 +2,7 @@
 import server/scenarios { TestClient, anonymous, as_user }
 import ../share/roles { Role }
 import ./account { joined }
+import ./activities { Card, Details }
 import ./child
 import ./families
 import ./invitations
@@ -37,4 +38,10 @@ pub fn Household.child(self, name: Str = "Mia") -> TestClient {
 pub fn Household.id_of(self, name: Str) -> Text {
   adults = @parent.send(Server.people.list(@id)).adults
   adults.first_where(adult => adult.name == name)?.id else panic("they aren't in the family")
+}
+
+pub fn Household.activity(self, name: Str) -> Card {
+  id = @parent.send(Server.activities.add(@id, Details { name }))
+  @parent.send(Server.activities.list(@id)).first_where(card => card.id == id)
+    else panic("it was just added")
 }

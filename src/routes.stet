@@ -3,6 +3,7 @@ import server/backend
 import server/http
 import ./account
 import ./account_mail
+import ./activities
 import ./child
 import ./families
 import ./invitations
@@ -20,6 +21,7 @@ pub fn config() -> http.Config {
 // A file's add_routes serves its queries and mutations.
 pub fn add(edit router: backend.Router) {
   account.add_routes(edit router)
+  activities.add_routes(edit router)
   child.add_routes(edit router)
   families.add_routes(edit router)
   invitations.add_routes(edit router)

@@ -9,7 +9,8 @@ pub fn own_name(before: State, after: State, user: Str) -> Bool {
   })
 }
 
-// Anyone may start a family. From then on, only its parents may change it or invite people.
+// Anyone may start a family. From then on, only its parents may change it, invite people or
+// keep its list of activities.
 pub fn parents_manage(before: State, after: State, user: Str) -> Bool {
   families = after.families.all_changes(before.families, (family, previous, _) => {
     previous is none or before.role_of(family, user) == :parent
@@ -19,7 +20,11 @@ pub fn parents_manage(before: State, after: State, user: Str) -> Bool {
     made is none or (made?.made_by == user and before.role_of(family, user) == :parent)
   })
 
-  families and invitations
+  activities = after.activities.all_changes(before.activities, ((family, _), _, _) => {
+    before.role_of(family, user) == :parent
+  })
+
+  families and invitations and activities
 }
 
 // An account gets a role by starting the family, or by using up an invitation to that role from

@@ -2,7 +2,7 @@
 // rule were weakened or removed.
 import server/saved_state
 import ../share/roles { Role }
-import ./state { Family, Invitation, Member }
+import ./state { Activity, Family, Invitation, Member }
 
 // Mia's family, whose id is "f". Ann is her parent and Sam is her sitter. Mal is a stranger.
 fn sample() -> State {
@@ -29,6 +29,10 @@ fn accept(edit db: State, account: Str, role: Role, id: Str) {
   db.invitations.remove(("f", id))
 }
 
+fn activity(name: state.ActivityName) -> Activity {
+  Activity { name, kind: :outing, symbol: :star }
+}
+
 fn put_member(edit db: State, account: Str, role: Role) {
   db.people.put(("f", account), Member { role, joined_at: Moment.epoch() })
 }
@@ -51,6 +55,7 @@ test "only parents manage a family" {
   expect is_allowed(user, db => db.families.put("f", Family { child_name: "M" })) == (user == "ann")
   made = invitation(user, :relative, 1h)
   expect is_allowed(user, db => db.invitations.put(("f", "new"), made)) == (user == "ann")
+  expect is_allowed(user, db => db.activities.put(("f", "new"), activity("Zoo"))) == (user == "ann")
 }
 
 test "nobody gets in uninvited" {

@@ -3,6 +3,7 @@
 import server/members
 import server/saved_state
 import server/store
+import ../share/pictures { Kind, Symbol }
 import ../share/roles { Role }
 import ./codes
 import ./rules
@@ -10,6 +11,9 @@ import ./rules
 // A form shows the message that follows each `where`.
 pub type UserName = Text
   where not it.is_blank() and it.char_count() <= 40, "Enter a name of up to 40 characters."
+
+pub type ActivityName = Text
+  where not it.is_blank() and it.char_count() <= 40, "Name it in up to 40 characters."
 
 // One child, and the adults around them.
 pub data Family { child_name: UserName }
@@ -48,6 +52,8 @@ pub InvitationIndexes is store.Indexes<(Text, Text), Invitation> {
   }
 }
 
+pub data Activity { name: ActivityName, kind: Kind, symbol: Symbol }
+
 // A key that has several parts begins with the family's id.
 pub type State {
   // By account. Every adult has a row here, and no child does.
@@ -60,6 +66,7 @@ pub type State {
   // By family and id.
   pub invitations: store.Table<(Text, Text), Invitation, store.InMemory, InvitationIndexes> =
     store.Table(),
+  pub activities: store.Table<(Text, Text), Activity> = store.Table(),
 }
 
 pub State is store.Tables
@@ -104,7 +111,7 @@ pub State is saved_state.Stored {
   // has `stet prove` show that no mutation can break that rule.
   fn rules(before: State, after: State, edit tx: saved_state.Tx) {
     // A new table won't compile until it's listed here, as a reminder to give it a rule.
-    State { names: _, families: _, people: _, invitations: _ } = after
+    State { names: _, families: _, people: _, invitations: _, activities: _ } = after
     user = copy tx.user_id
 
     tx.guard_rule("nobody sets someone else's name", rules.own_name(before, after, user))

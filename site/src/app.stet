@@ -3,6 +3,7 @@ import calls { CallError }
 import site
 import ./layout { Layout }
 import ./account_screen
+import ./activities_screen
 import ./child_layout
 import ./families_screen
 import ./join_screen

@@ -18,6 +18,12 @@ pub view FamilyLayout(family: Text, children: view()) at "/family/{family}" in L
       <Wordmark/>
       <nav aria-label="{@about.child_name}'s record">
         <NavLink href="/family/{family}" section="" icon={icons.heart} label="Favorites"/>
+        <NavLink
+          href="/family/{family}/activities"
+          section="activities"
+          icon={icons.shapes}
+          label="Activities"
+        />
         <NavLink href="/family/{family}/people" section="people" icon={icons.users} label="People"/>
       </nav>
       <div class="row"><AccountMenu name={@my_name}/></div>

@@ -1,0 +1,61 @@
+import test_tabs { css }
+import server/scenarios { wait }
+import ./household { Household }
+import ./main { play }
+
+with scenarios
+
+test "a parent adds, edits and removes activities" with test_tabs {
+  play(() => {
+    home = Household()
+    tab = home.parent.open_tab("/family/{home.id}/activities")
+    tab.click("Add Playground")
+    tab.click("Add Pizza")
+    tab.click("Add an activity")
+    tab.type("Name", "noodle soup")
+    tab.type("Kind", "Meal")
+    tab.click("Soup picture")
+    tab.click("Add")
+    expect tab.texts(css(".kind-outing b")) == ["Playground"]
+    expect tab.texts(css(".kind-meal b")) == ["noodle soup", "Pizza"]
+    expect tab.texts(css(".kind-meal .picture")) == ["🍲", "🍕"]
+
+    tab.click("Options for noodle soup")
+    tab.click("Edit")
+    tab.type("Name", "Ramen")
+    tab.click("Save")
+    tab.click("Options for Pizza")
+    tab.click("Remove")
+    tab.click("Remove it")
+    expect tab.texts(css(".kind-meal b")) == ["Ramen"]
+  })
+}
+
+test "two activities can't share a name" with test_tabs {
+  play(() => {
+    home = Household()
+    _ = home.activity("Playground")
+    tab = home.parent.open_tab("/family/{home.id}/activities")
+    tab.click("Add an activity")
+    tab.type("Name", " playground ")
+    tab.click("Add")
+    expect tab.screen().contains("There's already an activity with that name.")
+  })
+}
+
+test "only a parent can change the list" with test_tabs {
+  play(() => {
+    home = Household()
+    (park, bea) = (home.activity("Park"), home.adult("Bea", each(:relative, :sitter)))
+    tab = bea.open_tab("/family/{home.id}/activities")
+    expect tab.is_visible("Park")
+    expect not tab.is_visible("Add an activity") and not tab.is_visible("Options for Park")
+
+    zoo = Details { name: "Zoo" }
+    renaming = Server.activities.change(home.id, park.id, Edit.of(Details { name: "Park" }, zoo))
+    expect bea.send(renaming) fails e and e.kind is :forbidden
+    expect bea.send(Server.activities.add(home.id, zoo)) fails e and e.kind is :forbidden
+    expect bea.send(Server.activities.remove(home.id, Seen.of(park))) fails e
+      and e.kind is :forbidden
+  })
+}
