@@ -1,35 +1,40 @@
 // Who may do what. Every query and mutation about a family begins by asking for a Viewer, and gets
 // its rows through that.
 import calls
+import time { Date }
 import server/backend { User }
+import server/private_rows { Private, Reader }
 import ../share/roles { Role }
 import ./codes
-import ./state { Activity, Invitation, Member, State }
+import ./state { Activity, Invitation, Member, Occasion, OccasionKey, SavedImpression, State }
 
-pub type Action = answer | see_record | leave | manage
+pub type Action = answer | see_record | record | leave | manage
 
 // Gives the reason that a role may not do something, or none if it may. The first match wins.
 table refusal(role: Role, action: Action) -> Str? {
-  :child  | :answer               => none
-  _       | :answer               => "Only the child can do that, on their own device."
-  :child  | _                     => "That part is for the grown-ups."
-  :parent | :manage               => none
-  _       | :manage               => "Only a parent can do that."
-  _       | :see_record or :leave => none
+  :child  | :answer                          => none
+  _       | :answer                          => "Only the child can do that, on their own device."
+  :child  | _                                => "That part is for the grown-ups."
+  :parent | :manage                          => none
+  _       | :manage                          => "Only a parent can do that."
+  _       | :see_record or :record or :leave => none
 }
 
 // Someone who is in a family. Only `viewer` makes one, so no export can skip the check.
-pub check Viewer { pub readonly id: Text, pub readonly family: Text, role: Role }
+pub check Viewer { pub readonly id: Text, pub readonly family: Text, role: Role, reader: Reader }
 
 // A stranger gets the same answer whether or not the family exists.
 pub fn viewer(db: State, user: User, family: Str, action: Action) -> Viewer {
   claim if succeeds {
-    result.id == user.id and result.family == family and db.role_of(family, user.id) == result.role
+    result.id == user.id
+      and result.family == family
+      and db.role_of(family, user.id) == result.role
+      and result.reader.owner == family
   }
 
   role = db.role_of(family, user.id) else fail calls.not_found("You aren't in this family.")
   if refusal(role, action) is some(reason) { fail calls.forbidden(reason) }
-  Viewer { id: user.id, family, role }
+  Viewer { id: user.id, family, role, reader: private_rows.read_as(family) }
 }
 
 // The child's calls don't name a family, since their account is in just one.
@@ -110,4 +115,37 @@ pub fn Viewer.activities(self, db: State) -> List<((Text, Text), Activity)> {
 
 pub fn Viewer.activity(self, db: State, id: Str) -> Activity {
   db.activities.get((@family, id)) else fail calls.not_found("That activity has been removed.")
+}
+
+pub fn Viewer.occasions(self, db: State) -> List<(OccasionKey, Occasion)> {
+  db.occasions.all().under(@family).to_list()
+}
+
+pub fn Viewer.occasion(self, db: State, activity: Str, day: Date) -> Occasion {
+  db.occasions.get((@family, activity, day))
+    else fail calls.not_found("That's no longer in the diary.")
+}
+
+pub fn Viewer.may_remove_occasion(self, occasion: Occasion) -> Bool {
+  @may(:manage) or occasion.recorded_by == @id
+}
+
+// Gives each with its adult's id. The child gets none, so that they aren't led.
+pub fn Viewer.impressions(
+  self,
+  db: State,
+  activity: Str,
+  day: Date,
+) -> List<(Text, SavedImpression)> {
+  claim if @role == :child { result.is_empty() }
+
+  if not @may(:see_record) { return [] }
+  db.impressions.all()
+    .under((@family, activity, day))
+    .to_list()
+    .map(((key, row)) => (key.3, @open(row)))
+}
+
+fn Viewer.open<T: Copy + Owned>(self, row: Private<T>) -> T {
+  row.read(@reader) else panic("a row is owned by the family in its key")
 }

@@ -1,10 +1,14 @@
+import calls { Edit }
 import server/access_test { Customer }
 import server/scenarios
+import ../share/impressions { Impression }
 import ./account { joined }
-import ./household { Household }
+import ./activities { Details }
+import ./household { Household, days_ago }
 import ./main { play }
 import ./invitations
 import ./people
+import ./diary
 
 // This fails if one family can see or change what's another's. It finds each export by itself.
 test "each route keeps families apart" with scenarios {
@@ -27,7 +31,7 @@ const not_for_sitters = """
   /_calls/* except /_calls/session /_calls/sign_out /_calls/account/* /_calls/reset/*
   /_calls/families/mine /_calls/families/about /_calls/families/start /_calls/people/list
   /_calls/invitations/preview /_calls/invitations/accept /_calls/child/create_account
-  /_calls/activities/list
+  /_calls/activities/list /_calls/diary/*
   """
 
 const not_for_the_child = """
@@ -44,8 +48,8 @@ fn set_up_family(name: Str) -> Customer {
   // remove them. people.tests has a parent who is removed.
   (sitter, leaver) = (home.adult("sitter-{name}", :sitter), home.adult("left-{name}", :relative))
   kid = home.child("child-{name}")
-  fill(home, name)
   removal = home.parent.new_call(Server.people.remove(home.id, home.id_of("left-{name}")))
+  fill(home, name)
   Customer {
     people: [copy home.parent, copy sitter, copy kid],
     refused: [
@@ -59,13 +63,21 @@ fn set_up_family(name: Str) -> Customer {
 
 // Saves a row of each kind, and sends the requests that the test can't make up by itself.
 fn fill(home: Household, name: Str) {
-  _ = home.adult("spare-{name}", :relative)
-  home.parent.send(Server.people.remove(home.id, home.id_of("spare-{name}")))
   for _ in 0..2 {
     _ = home.parent.send(Server.invitations.preview(home.code(:relative)))
   }
 
   unused = home.parent.send(Server.people.list(home.id)).invitations
   home.parent.send(Server.invitations.withdraw(home.id, unused[0].id))
-  _ = home.activity("Zoo of {name}")
+
+  (zoo, spare) = (home.activity("Zoo of {name}"), home.activity("Spare of {name}"))
+  unchanged = Edit.of(Details { name: spare.name }, Details { name: spare.name })
+  _ = home.parent.send(Server.activities.change(home.id, spare.id, unchanged))
+  for ago in 0..2 { home.parent.send(home.recording(zoo, ago, :so_so)) }
+  noted =
+    Edit.of(Impression { verdict: :so_so }, Impression { verdict: :so_so, note: "Seen by {name}" })
+  _ = home.parent.send(Server.diary.change_impression(home.id, zoo.id, days_ago(0), noted))
+
+  _ = home.adult("spare-{name}", :relative)
+  home.parent.send(Server.people.remove(home.id, home.id_of("spare-{name}")))
 }

@@ -53,6 +53,13 @@ export mutation change(
   details = edited.over(Details { name: saved.name, kind: saved.kind, symbol: saved.symbol })
   Details { name, kind, symbol } = details
   check_name_is_free(db, viewer, id, name)
+  if name != saved.name and db.is_used(family, id) {
+    fail calls.invalid(
+      "This is already in the record, and a new name would change what that means. Add a new activity instead.",
+      field: "name",
+    )
+  }
+
   db.activities.put((family, id), Activity { name, kind, symbol })
   details
 }
@@ -61,6 +68,10 @@ export mutation remove(user: User, edit db: State, family: Text, seen: Seen<Card
   viewer = access.viewer(db, user, family, :manage)
   id = seen.value.id
   seen.check_unchanged(Card(id, viewer.activity(db, id)))
+  if db.is_used(family, id) {
+    fail calls.invalid("This is already in the record, so it has to stay.")
+  }
+
   db.activities.remove((family, id))
 }
 

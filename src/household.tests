@@ -1,9 +1,13 @@
 // Helpers that set up a family for the scenes.
+import calls { ExportCall }
+import time { Date }
 import server/scenarios { TestClient, anonymous, as_user }
+import ../share/impressions { Impression, Signs, Verdict }
 import ../share/roles { Role }
 import ./account { joined }
 import ./activities { Card, Details }
 import ./child
+import ./diary { Entry, Report }
 import ./families
 import ./invitations
 import ./people
@@ -44,4 +48,21 @@ pub fn Household.activity(self, name: Str) -> Card {
   id = @parent.send(Server.activities.add(@id, Details { name }))
   @parent.send(Server.activities.list(@id)).first_where(card => card.id == id)
     else panic("it was just added")
+}
+
+pub fn days_ago(count: Int) -> Date { time.date(Clock.now() - 24h * count) }
+
+pub fn Household.recording(
+  self,
+  activity: Card,
+  ago: Int,
+  verdict: Verdict,
+  signs: Signs = [],
+) -> ExportCall<()> {
+  impression = Impression { verdict, signs }
+  Server.diary.record(@id, Report { activity: activity.id, day: days_ago(ago), impression })
+}
+
+pub fn Household.diary(self) -> List<Entry> {
+  @parent.send(Server.diary.newest(@id, none, 99)).entries
 }

@@ -5,6 +5,7 @@ import ./account
 import ./account_mail
 import ./activities
 import ./child
+import ./diary
 import ./families
 import ./invitations
 import ./people
@@ -23,6 +24,7 @@ pub fn add(edit router: backend.Router) {
   account.add_routes(edit router)
   activities.add_routes(edit router)
   child.add_routes(edit router)
+  diary.add_routes(edit router)
   families.add_routes(edit router)
   invitations.add_routes(edit router)
   people.add_routes(edit router)

@@ -62,3 +62,28 @@ pub fn keeps_a_parent(before: State, after: State) -> Bool {
     previous?.role != :parent or after.count_role(family, :parent) > 0
   })
 }
+
+// ## The record
+
+fn is_adult_in(db: State, family: Str, user: Str) -> Bool {
+  db.role_of(family, user) is some(:parent | :relative | :sitter)
+}
+
+// Someone else's impression can only go along with its occasion.
+pub fn own_impressions(before: State, after: State, user: Str) -> Bool {
+  after.impressions.all_changes(
+    before.impressions,
+    ((family, activity, day, adult), _, current) => {
+      is_adult_in(before, family, user)
+        and (adult == user
+          or (current is none and not after.occasions.has((family, activity, day))))
+    },
+  )
+}
+
+// An activity that has been used keeps its name.
+pub fn subjects_stay(before: State, after: State) -> Bool {
+  after.activities.all_changes(before.activities, ((family, id), previous, current) => {
+    previous is none or previous?.name == current?.name or not before.is_used(family, id)
+  })
+}

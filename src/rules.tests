@@ -1,8 +1,13 @@
 // These tests break each rule on purpose. The mutations never do, so nothing else would notice if a
 // rule were weakened or removed.
+import time
+import server/private_rows { Private }
 import server/saved_state
+import ../share/impressions { Impression, Verdict }
 import ../share/roles { Role }
-import ./state { Activity, Family, Invitation, Member }
+import ./state { Activity, Family, Invitation, Member, Occasion, SavedImpression }
+
+const monday = time.Date { year: 2027, month: 3, day: 1 }
 
 // Mia's family, whose id is "f". Ann is her parent and Sam is her sitter. Mal is a stranger.
 fn sample() -> State {
@@ -16,7 +21,19 @@ fn sample() -> State {
   db.invitations.put(("f", "open"), invitation("ann", :sitter, 1h))
   db.invitations.put(("f", "expired"), invitation("ann", :sitter, 0s))
   db.invitations.put(("f", "orphaned"), invitation("gone", :sitter, 1h))
+  db.activities.put(("f", "park"), activity("Park"))
+  db.occasions.put(("f", "park", monday), Occasion {
+    recorded_by: "sam",
+    recorded_at: Moment.epoch(),
+  })
+
+  put_impression(edit db, "sam", monday, :went_well)
   db
+}
+
+fn put_impression(edit db: State, adult: Str, day: time.Date, verdict: Verdict) {
+  saved = SavedImpression { impression: Impression { verdict } }
+  db.impressions.put(("f", "park", day, adult), Private("f", saved))
 }
 
 fn invitation(made_by: Str, role: Role, time_left: Duration) -> Invitation {
@@ -87,4 +104,17 @@ test "only a parent removes someone else" {
 
 test "a family always has a parent" {
   expect not is_allowed("ann", db => db.people.remove(("f", "ann")))
+}
+
+test "an adult records only their own impression" {
+  expect is_allowed("sam", db => put_impression(edit db, "sam", monday, :so_so))
+  expect not is_allowed("ann", db => put_impression(edit db, "sam", monday, :so_so))
+  expect not is_allowed("ann", db => db.impressions.remove(("f", "park", monday, "sam")))
+  outsider = each("mal", "mia")
+  expect not is_allowed(outsider, db => put_impression(edit db, outsider, monday, :so_so))
+}
+
+test "nobody changes what the record is about" {
+  expect not is_allowed("ann", db => db.activities.put(("f", "park"), activity("Zoo")))
+  expect not is_allowed("ann", db => db.activities.remove(("f", "park")))
 }

@@ -1,8 +1,11 @@
 // What the server saves. Rows are held in memory, and each change is synced to a log on disk before
 // the reply is sent. Every change has to pass the rules below, which rules.stet spells out.
+import time { Date }
 import server/members
+import server/private_rows { Private }
 import server/saved_state
 import server/store
+import ../share/impressions { Impression }
 import ../share/pictures { Kind, Symbol }
 import ../share/roles { Role }
 import ./codes
@@ -54,7 +57,14 @@ pub InvitationIndexes is store.Indexes<(Text, Text), Invitation> {
 
 pub data Activity { name: ActivityName, kind: Kind, symbol: Symbol }
 
-// A key that has several parts begins with the family's id.
+// A family, one of its activities, and a day on which the child did that.
+pub type OccasionKey = (Text, Text, Date)
+
+pub data Occasion { recorded_by: Text, recorded_at: Moment }
+
+pub data SavedImpression { impression: Impression }
+
+// A key that has several parts begins with the family's id, which also owns each private row.
 pub type State {
   // By account. Every adult has a row here, and no child does.
   pub names: store.Table<Text, UserName> = store.Table(),
@@ -67,6 +77,11 @@ pub type State {
   pub invitations: store.Table<(Text, Text), Invitation, store.InMemory, InvitationIndexes> =
     store.Table(),
   pub activities: store.Table<(Text, Text), Activity> = store.Table(),
+
+  pub occasions: store.Table<OccasionKey, Occasion> = store.Table(),
+
+  // By occasion and adult.
+  pub impressions: store.Table<(Text, Text, Date, Text), Private<SavedImpression>> = store.Table(),
 }
 
 pub State is store.Tables
@@ -95,6 +110,10 @@ pub fn State.child_name(self, family: Str) -> UserName {
   @families.get(family)?.child_name else panic("a family is never removed")
 }
 
+pub fn State.is_used(self, family: Str, activity: Str) -> Bool {
+  @occasions.count_under((family, activity)) > 0
+}
+
 pub const database = saved_state.Database<State>.new()
 
 // Adults sign in with an email address that they've shown is theirs. A child's account is what the
@@ -111,7 +130,16 @@ pub State is saved_state.Stored {
   // has `stet prove` show that no mutation can break that rule.
   fn rules(before: State, after: State, edit tx: saved_state.Tx) {
     // A new table won't compile until it's listed here, as a reminder to give it a rule.
-    State { names: _, families: _, people: _, invitations: _, activities: _ } = after
+    State {
+      names: _,
+      families: _,
+      people: _,
+      invitations: _,
+      activities: _,
+      occasions: _,
+      impressions: _,
+    } = after
+
     user = copy tx.user_id
 
     tx.guard_rule("nobody sets someone else's name", rules.own_name(before, after, user))
@@ -136,5 +164,15 @@ pub State is saved_state.Stored {
 
     kept_parent = tx.keeps_rule("a family always has a parent", rules.keeps_a_parent(before, after))
     proved require kept_parent
+
+    kept_impressions = tx.keeps_rule(
+      "an adult records only their own impression",
+      rules.own_impressions(before, after, user),
+    )
+    proved require kept_impressions
+
+    kept_subjects =
+      tx.keeps_rule("nobody changes what the record is about", rules.subjects_stay(before, after))
+    proved require kept_subjects
   }
 }

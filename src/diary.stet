@@ -1,0 +1,106 @@
+// The occasions on which the child did an activity, and what each adult made of them.
+import calls { Edit, Seen }
+import time { Date }
+import server/backend { Tx, User }
+import server/private_rows { Private }
+import ../share/days
+import ../share/impressions { Impression }
+import ./access { Viewer }
+import ./activities { Card }
+import ./state { Occasion, SavedImpression, State }
+
+pub data AdultView { key adult: Text, name: Text, is_mine: Bool, impression: Impression }
+
+pub data Entry { activity: Card, day: Date, adults: List<AdultView>, may_remove: Bool }
+
+fn entry(db: State, viewer: Viewer, activity: Str, day: Date) -> Entry {
+  adults = viewer.impressions(db, activity, day).map(((adult, saved)) => AdultView {
+    name: db.name_of(adult),
+    is_mine: adult == viewer.id,
+    adult,
+    impression: saved.impression,
+  })
+
+  Entry {
+    activity: Card(activity, viewer.activity(db, activity)),
+    day,
+    adults,
+    may_remove: viewer.may_remove_occasion(viewer.occasion(db, activity, day)),
+  }
+}
+
+pub data Diary { entries: List<Entry>, has_more: Bool }
+
+// Gives the newest `count` occasions, of one activity or of all.
+export query newest(user: User, db: State, family: Text, activity: Text?, count: u16) -> Diary {
+  viewer = access.viewer(db, user, family, :see_record)
+  var found = viewer.occasions(db).filter(((key, _)) => activity is none or activity == key.1)
+  found.sort_by(((key, occasion)) => (key.2, occasion.recorded_at))
+  found.reverse()
+  has_more = found.size > count
+  found.truncate(count)
+  Diary { entries: found.map(((key, _)) => entry(db, viewer, key.1, key.2)), has_more }
+}
+
+// `impression` is none if the adult wasn't there.
+pub data Report { activity: Text, day: Date, impression: Impression? }
+
+// If someone else has already recorded that activity for that day, this adds to their occasion.
+export mutation record(user: User, edit db: State, edit tx: Tx, family: Text, report: Report) {
+  viewer = access.viewer(db, user, family, :record)
+  Report { activity, day, .. } = report
+  _ = viewer.activity(db, activity)
+  if not db.occasions.has((family, activity, day)) {
+    if not days.is_recent(day, tx.now) {
+      fail calls.invalid("Choose today or one of the six days before.", field: "day")
+    }
+
+    db.occasions.insert((family, activity, day), Occasion {
+      recorded_by: viewer.id,
+      recorded_at: tx.now,
+    })
+  }
+
+  impression = report.impression else return
+  if db.impressions.has((family, activity, day, viewer.id)) {
+    fail calls.invalid("Your impression of that day is already in the diary.")
+  }
+
+  db.impressions.insert((family, activity, day, viewer.id), Private(family, SavedImpression {
+    impression,
+  }))
+}
+
+export mutation change_impression(
+  user: User,
+  edit db: State,
+  family: Text,
+  activity: Text,
+  day: Date,
+  edited: Edit<Impression>,
+) -> Impression {
+  viewer = access.viewer(db, user, family, :record)
+  (_, saved) = viewer.impressions(db, activity, day).first_where(((adult, _)) => adult == viewer.id)
+    else fail calls.not_found("That's no longer in the diary.")
+  impression = edited.over(saved.impression)
+  db.impressions.put((family, activity, day, viewer.id), Private(family, SavedImpression {
+    impression,
+  }))
+
+  impression
+}
+
+// This is for an occasion that was recorded by mistake. Its impressions go with it.
+export mutation remove(user: User, edit db: State, family: Text, seen: Seen<Entry>) {
+  viewer = access.viewer(db, user, family, :record)
+  (activity, day) = (seen.value.activity.id, seen.value.day)
+  if not viewer.may_remove_occasion(viewer.occasion(db, activity, day)) {
+    fail calls.forbidden("Only a parent, or whoever recorded this, can remove it.")
+  }
+
+  seen.check_unchanged(entry(db, viewer, activity, day))
+  db.occasions.remove((family, activity, day))
+  for (adult, _) in viewer.impressions(db, activity, day) {
+    db.impressions.remove((family, activity, day, adult))
+  }
+}

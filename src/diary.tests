@@ -1,0 +1,70 @@
+import tasks
+import server/scenarios { kill, start }
+import ./activities { Details }
+import ./household { Household, days_ago }
+import ./main { play }
+
+with scenarios
+
+test "two adults who record the same outing at once share one occasion" {
+  play(() => {
+    home = Household()
+    (park, adults) = (home.activity("Park"), [copy home.parent, home.adult("Sam", :sitter)])
+    _ = tasks.map_index(2, i => adults[i].post_call(home.recording(park, 0, :went_well)))
+    expect home.diary().map(entry => entry.adults.map(adult => adult.name)) == [["Ann", "Sam"]]
+    expect adults[1].send(home.recording(park, 0, :so_so)) fails e
+      and e.message.contains("already in the diary")
+  })
+}
+
+test "an occasion can't be in the future, or over a week ago" {
+  play(() => {
+    home = Household()
+    expect home.parent.send(
+      home.recording(home.activity("Park"), each(-1, 8, -90_000), :so_so)
+    ) fails e and e.message == "Choose today or one of the six days before."
+  })
+}
+
+test "an occasion is saved once, even if it's sent again after the server is killed" {
+  play(() => {
+    home = Household()
+    recording = home.recording(home.activity("Park"), 0, :went_well)
+    same_call = home.parent.with_header("idempotency-key", "first-outing")
+    same_call.send(recording)
+    kill()
+    start([])
+    same_call.send(recording)
+    expect home.diary().map(entry => entry.adults.size) == [1]
+  })
+}
+
+test "a sitter can remove only the occasions that they recorded" {
+  play(() => {
+    home = Household()
+    (park, sam) = (home.activity("Park"), home.adult("Sam", :sitter))
+    sam.send(home.recording(park, 0, :went_well))
+    home.parent.send(home.recording(park, 1, :went_well))
+    entries = sam.send(Server.diary.newest(home.id, none, 9)).entries
+    expect entries.map(entry => entry.may_remove) == [true, false]
+    sam.send(Server.diary.remove(home.id, Seen.of(entries[0])))
+    expect sam.send(Server.diary.remove(home.id, Seen.of(entries[1]))) fails e
+      and e.kind is :forbidden
+    expect home.diary().map(entry => entry.day) == [days_ago(1)]
+  })
+}
+
+test "an activity that's in the diary can get a new picture, but can't be renamed or removed" {
+  play(() => {
+    home = Household()
+    (park, was) = (home.activity("Park"), Details { name: "Park" })
+    home.parent.send(home.recording(park, 0, :went_well))
+    renaming = Server.activities.change(home.id, park.id, Edit.of(was, Details { name: "Zoo" }))
+    expect home.parent.send(renaming) fails e and e.kind is :invalid
+    expect home.parent.send(Server.activities.remove(home.id, Seen.of(park))) fails e
+      and e.kind is :invalid
+    redrawn = Details { name: "Park", symbol: :park }
+    expect home.parent.send(Server.activities.change(home.id, park.id, Edit.of(was, redrawn)))
+      == redrawn
+  })
+}
