@@ -17,6 +17,13 @@
   color: var(--primary-text);
   text-decoration: none;
 }
+.eyebrow {
+  margin: 0;
+  font: 600 0.72rem var(--font-sans);
+  letter-spacing: 0.06em;
+  text-transform: uppercase;
+  color: var(--muted-foreground);
+}
 .field-pair { display: grid; grid-template-columns: repeat(auto-fit, minmax(12rem, 1fr)); gap: 1rem; align-items: start }
 .dead-end { display: grid; gap: 1.5rem; justify-items: center; padding: 20vh 1.5rem; text-align: center }
 

@@ -1,4 +1,4 @@
-import calls { Edit }
+import calls { Edit, Seen }
 import server/access_test { Customer }
 import server/scenarios
 import ../share/impressions { Impression }
@@ -73,10 +73,11 @@ fn fill(home: Household, name: Str) {
   (zoo, spare) = (home.activity("Zoo of {name}"), home.activity("Spare of {name}"))
   unchanged = Edit.of(Details { name: spare.name }, Details { name: spare.name })
   _ = home.parent.send(Server.activities.change(home.id, spare.id, unchanged))
-  for ago in 0..2 { home.parent.send(home.recording(zoo, ago, :so_so)) }
+  for ago in 0..3 { home.parent.send(home.recording(zoo, ago, :so_so)) }
   noted =
     Edit.of(Impression { verdict: :so_so }, Impression { verdict: :so_so, note: "Seen by {name}" })
   _ = home.parent.send(Server.diary.change_impression(home.id, zoo.id, days_ago(0), noted))
+  home.parent.send(Server.diary.remove(home.id, Seen.of(home.diary()[1])))
 
   _ = home.adult("spare-{name}", :relative)
   home.parent.send(Server.people.remove(home.id, home.id_of("spare-{name}")))

@@ -1,4 +1,5 @@
 import tasks
+import test_tabs { css }
 import server/scenarios { kill, start }
 import ./activities { Details }
 import ./household { Household, days_ago }
@@ -66,5 +67,63 @@ test "an activity that's in the diary can get a new picture, but can't be rename
     redrawn = Details { name: "Park", symbol: :park }
     expect home.parent.send(Server.activities.change(home.id, park.id, Edit.of(was, redrawn)))
       == redrawn
+  })
+}
+
+// ## Through the page
+
+test "a sitter records an outing, and a parent adds and then corrects her impression"
+    with test_tabs {
+  play(() => {
+    home = Household()
+    for name in ["Park", "Zoo"] { _ = home.activity(name) }
+    sam = home.adult("Sam", :sitter).open_tab("/family/{home.id}/diary")
+    sam.click("Record an occasion")
+    sam.type("Activity", "Zoo")
+    sam.type("When", "Yesterday")
+    sam.click("Save")
+    expect home.diary().is_empty()  // No verdict is chosen for them.
+    for choice in ["Went well", "Laughing", "Covering ears"] { sam.click(choice) }
+    sam.type("Note", "Very busy")
+    sam.click("Save")
+
+    ann = home.parent.open_tab("/family/{home.id}/diary")
+    for step in ["Add your impression of Zoo, Yesterday", "So-so", "Save"] { ann.click(step) }
+    expect ann.texts(css(".thought")) == ["Ann: So-so", "Sam: Went well"]
+    for step in ["Change your impression of Zoo, Yesterday", "Went badly", "Save"] {
+      ann.click(step)
+    }
+
+    expect ann.texts(css(".thought")) == ["Ann: Went badly", "Sam: Went well"]
+    expect ann.texts(css(".detail")) == ["Laughing · Covering ears", "“Very busy”"]
+  })
+}
+
+test "an adult who wasn't there records no impression, and can remove the occasion" with test_tabs {
+  play(() => {
+    home = Household()
+    _ = home.activity("Zoo")
+    tab = home.parent.open_tab("/family/{home.id}/diary")
+    for step in ["Record an occasion", "I was there", "Save"] { tab.click(step) }
+    expect tab.texts(css("h3")) == ["Zoo"] and tab.count(css(".thought")) == 0
+    for step in ["Remove Zoo, Today", "Remove it"] { tab.click(step) }
+    expect tab.count(css(".entry")) == 0
+  })
+}
+
+test "the diary is newest first, and shows earlier occasions on request" with test_tabs {
+  play(() => {
+    home = Household()
+    for name in ["Bath", "Park", "Zoo"] {
+      activity = home.activity(name)
+      for ago in 0..7 { home.parent.send(home.recording(activity, ago, :so_so)) }
+    }
+
+    tab = home.parent.open_tab("/family/{home.id}/diary")
+    expect tab.count(css(".entry")) == 20
+    tab.click("Show earlier ones")
+    shown = tab.texts(css(".subject small"))
+    expect shown.size == 21 and not tab.is_visible("Show earlier ones")
+    expect shown[0] == "Today" and shown[3] == "Yesterday" and shown[20] == "Tuesday"
   })
 }

@@ -5,6 +5,7 @@ import ./layout { Layout }
 import ./account_screen
 import ./activities_screen
 import ./child_layout
+import ./diary_screen
 import ./families_screen
 import ./join_screen
 import ./opinions_screen

@@ -19,6 +19,12 @@ pub view FamilyLayout(family: Text, children: view()) at "/family/{family}" in L
       <nav aria-label="{@about.child_name}'s record">
         <NavLink href="/family/{family}" section="" icon={icons.heart} label="Favorites"/>
         <NavLink
+          href="/family/{family}/diary"
+          section="diary"
+          icon={icons.book_open}
+          label="Diary"
+        />
+        <NavLink
           href="/family/{family}/activities"
           section="activities"
           icon={icons.shapes}
