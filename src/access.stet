@@ -4,9 +4,12 @@ import calls
 import time { Date }
 import server/backend { User }
 import server/private_rows { Private, Reader }
+import ../share/opinions { Opinion }
 import ../share/roles { Role }
 import ./codes
-import ./state { Activity, Invitation, Member, Occasion, OccasionKey, SavedImpression, State }
+import ./state {
+  Activity, Answer, Invitation, Member, Occasion, OccasionKey, SavedImpression, State,
+}
 
 pub type Action = answer | see_record | record | leave | manage
 
@@ -117,8 +120,10 @@ pub fn Viewer.activity(self, db: State, id: Str) -> Activity {
   db.activities.get((@family, id)) else fail calls.not_found("That activity has been removed.")
 }
 
+// Oldest first.
 pub fn Viewer.occasions(self, db: State) -> List<(OccasionKey, Occasion)> {
-  db.occasions.all().under(@family).to_list()
+  all = db.occasions.all().under(@family).to_list()
+  all.sorted_by(((key, occasion)) => (key.2, occasion.recorded_at))
 }
 
 pub fn Viewer.occasion(self, db: State, activity: Str, day: Date) -> Occasion {
@@ -144,6 +149,17 @@ pub fn Viewer.impressions(
     .under((@family, activity, day))
     .to_list()
     .map(((key, row)) => (key.3, @open(row)))
+}
+
+// In the order that they were given.
+pub fn Viewer.answers(self, db: State, activity: Str) -> List<Answer> {
+  db.answers.all().under((@family, activity)).values().map(row => @open(row))
+}
+
+// The child's last word on one occasion.
+pub fn Viewer.opinion_on(self, db: State, activity: Str, day: Date) -> Opinion? {
+  rows = db.answers.all_with_key(it => it.occasion, (@family, activity, day)).values()
+  @open(try rows.last()).opinion
 }
 
 fn Viewer.open<T: Copy + Owned>(self, row: Private<T>) -> T {

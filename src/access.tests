@@ -4,11 +4,12 @@ import server/scenarios
 import ../share/impressions { Impression }
 import ./account { joined }
 import ./activities { Details }
-import ./household { Household, days_ago }
+import ./household { Household, answering, days_ago }
 import ./main { play }
 import ./invitations
 import ./people
 import ./diary
+import ./questions
 
 // This fails if one family can see or change what's another's. It finds each export by itself.
 test "each route keeps families apart" with scenarios {
@@ -36,7 +37,7 @@ const not_for_sitters = """
 
 const not_for_the_child = """
   /_calls/* except /_calls/session /_calls/sign_out /_calls/account/* /_calls/reset/*
-  /_calls/families/mine /_calls/invitations/preview /_calls/child/*
+  /_calls/families/mine /_calls/invitations/preview /_calls/child/* /_calls/questions/*
   """
 
 // This is called for each of two families, on one server.
@@ -49,7 +50,9 @@ fn set_up_family(name: Str) -> Customer {
   (sitter, leaver) = (home.adult("sitter-{name}", :sitter), home.adult("left-{name}", :relative))
   kid = home.child("child-{name}")
   removal = home.parent.new_call(Server.people.remove(home.id, home.id_of("left-{name}")))
-  fill(home, name)
+  _ = joined("new-{name}")
+    .post_call(Server.account.change_password("a-password", "another-password"))
+  fill(home, kid, name)
   Customer {
     people: [copy home.parent, copy sitter, copy kid],
     refused: [
@@ -62,7 +65,7 @@ fn set_up_family(name: Str) -> Customer {
 }
 
 // Saves a row of each kind, and sends the requests that the test can't make up by itself.
-fn fill(home: Household, name: Str) {
+fn fill(home: Household, kid: scenarios.TestClient, name: Str) {
   for _ in 0..2 {
     _ = home.parent.send(Server.invitations.preview(home.code(:relative)))
   }
@@ -74,10 +77,14 @@ fn fill(home: Household, name: Str) {
   unchanged = Edit.of(Details { name: spare.name }, Details { name: spare.name })
   _ = home.parent.send(Server.activities.change(home.id, spare.id, unchanged))
   for ago in 0..3 { home.parent.send(home.recording(zoo, ago, :so_so)) }
-  noted =
-    Edit.of(Impression { verdict: :so_so }, Impression { verdict: :so_so, note: "Seen by {name}" })
+  noted = Edit.of(
+    Impression { verdict: :so_so },
+    Impression { verdict: :went_badly, note: "Seen by {name}" },
+  )
   _ = home.parent.send(Server.diary.change_impression(home.id, zoo.id, days_ago(0), noted))
   home.parent.send(Server.diary.remove(home.id, Seen.of(home.diary()[1])))
+  kid.send(Server.questions.skip(zoo.id, days_ago(0)))
+  kid.send(answering(zoo, 2, :again))
 
   _ = home.adult("spare-{name}", :relative)
   home.parent.send(Server.people.remove(home.id, home.id_of("spare-{name}")))

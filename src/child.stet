@@ -1,4 +1,4 @@
-// All that the child's account can see and do.
+// The child's account.
 import error
 import server/backend { Session, User }
 import server/members

@@ -7,8 +7,6 @@ import ./main { play }
 
 with scenarios
 
-// ## The child's account
-
 test "a parent sets up the child's tablet with a code, and can shut it out" with test_tabs {
   play(() => {
     home = Household()

@@ -1,19 +1,36 @@
 // The occasions on which the child did an activity, and what each adult made of them.
 import calls { Edit, Seen }
 import time { Date }
-import server/backend { Tx, User }
+import server/backend { Now, Tx, User }
 import server/private_rows { Private }
 import ../share/days
 import ../share/impressions { Impression }
+import ../share/opinions { Opinion }
 import ./access { Viewer }
 import ./activities { Card }
+import ./questions
 import ./state { Occasion, SavedImpression, State }
 
 pub data AdultView { key adult: Text, name: Text, is_mine: Bool, impression: Impression }
 
-pub data Entry { activity: Card, day: Date, adults: List<AdultView>, may_remove: Bool }
+// A question is `unanswered` if the child is no longer being asked it.
+pub type Reply = answered(Opinion) | skipped | waiting | unanswered
 
-fn entry(db: State, viewer: Viewer, activity: Str, day: Date) -> Entry {
+pub data Entry {
+  activity: Card,
+  day: Date,
+  reply: Reply,
+  adults: List<AdultView>,
+  may_remove: Bool,
+}
+
+fn reply(db: State, viewer: Viewer, activity: Str, day: Date, now: Moment) -> Reply {
+  if viewer.opinion_on(db, activity, day) is some(opinion) { return :answered(opinion) }
+  if db.skips.has((viewer.family, activity, day)) { return :skipped }
+  if questions.is_asked(db, viewer, activity, day, now) { :waiting } else { :unanswered }
+}
+
+fn entry(db: State, viewer: Viewer, activity: Str, day: Date, now: Moment) -> Entry {
   adults = viewer.impressions(db, activity, day).map(((adult, saved)) => AdultView {
     name: db.name_of(adult),
     is_mine: adult == viewer.id,
@@ -24,22 +41,30 @@ fn entry(db: State, viewer: Viewer, activity: Str, day: Date) -> Entry {
   Entry {
     activity: Card(activity, viewer.activity(db, activity)),
     day,
+    reply: reply(db, viewer, activity, day, now),
     adults,
-    may_remove: viewer.may_remove_occasion(viewer.occasion(db, activity, day)),
+    may_remove: viewer.may_remove_occasion(viewer.occasion(db, activity, day))
+      and not db.is_answered(viewer.family, activity, day),
   }
 }
 
 pub data Diary { entries: List<Entry>, has_more: Bool }
 
 // Gives the newest `count` occasions, of one activity or of all.
-export query newest(user: User, db: State, family: Text, activity: Text?, count: u16) -> Diary {
+export query newest(
+  user: User,
+  db: State,
+  now: Now,
+  family: Text,
+  activity: Text?,
+  count: u16,
+) -> Diary {
   viewer = access.viewer(db, user, family, :see_record)
   var found = viewer.occasions(db).filter(((key, _)) => activity is none or activity == key.1)
-  found.sort_by(((key, occasion)) => (key.2, occasion.recorded_at))
   found.reverse()
   has_more = found.size > count
   found.truncate(count)
-  Diary { entries: found.map(((key, _)) => entry(db, viewer, key.1, key.2)), has_more }
+  Diary { entries: found.map(((key, _)) => entry(db, viewer, key.1, key.2, now)), has_more }
 }
 
 // `impression` is none if the adult wasn't there.
@@ -66,9 +91,8 @@ export mutation record(user: User, edit db: State, edit tx: Tx, family: Text, re
     fail calls.invalid("Your impression of that day is already in the diary.")
   }
 
-  db.impressions.insert((family, activity, day, viewer.id), Private(family, SavedImpression {
-    impression,
-  }))
+  saved = SavedImpression { impression, is_late: db.is_answered(family, activity, day) }
+  db.impressions.insert((family, activity, day, viewer.id), Private(family, saved))
 }
 
 export mutation change_impression(
@@ -82,6 +106,10 @@ export mutation change_impression(
   viewer = access.viewer(db, user, family, :record)
   (_, saved) = viewer.impressions(db, activity, day).first_where(((adult, _)) => adult == viewer.id)
     else fail calls.not_found("That's no longer in the diary.")
+  if db.is_answered(family, activity, day) {
+    fail calls.invalid("{db.child_name(family)} has answered, so your impression stays as it was.")
+  }
+
   impression = edited.over(saved.impression)
   db.impressions.put((family, activity, day, viewer.id), Private(family, SavedImpression {
     impression,
@@ -91,14 +119,19 @@ export mutation change_impression(
 }
 
 // This is for an occasion that was recorded by mistake. Its impressions go with it.
-export mutation remove(user: User, edit db: State, family: Text, seen: Seen<Entry>) {
+export mutation remove(user: User, edit db: State, now: Now, family: Text, seen: Seen<Entry>) {
   viewer = access.viewer(db, user, family, :record)
   (activity, day) = (seen.value.activity.id, seen.value.day)
   if not viewer.may_remove_occasion(viewer.occasion(db, activity, day)) {
     fail calls.forbidden("Only a parent, or whoever recorded this, can remove it.")
   }
 
-  seen.check_unchanged(entry(db, viewer, activity, day))
+  if db.is_answered(family, activity, day) {
+    fail calls.invalid("{db.child_name(family)} has answered, so this stays in the diary.")
+  }
+
+  seen.check_unchanged(entry(db, viewer, activity, day, now))
+  db.skips.remove((family, activity, day))
   db.occasions.remove((family, activity, day))
   for (adult, _) in viewer.impressions(db, activity, day) {
     db.impressions.remove((family, activity, day, adult))

@@ -3,6 +3,7 @@ import calls { ExportCall }
 import time { Date }
 import server/scenarios { TestClient, anonymous, as_user }
 import ../share/impressions { Impression, Signs, Verdict }
+import ../share/opinions { Opinion }
 import ../share/roles { Role }
 import ./account { joined }
 import ./activities { Card, Details }
@@ -11,6 +12,7 @@ import ./diary { Entry, Report }
 import ./families
 import ./invitations
 import ./people
+import ./questions { Question }
 
 pub data Household { id: Text, parent: TestClient }
 
@@ -65,4 +67,9 @@ pub fn Household.recording(
 
 pub fn Household.diary(self) -> List<Entry> {
   @parent.send(Server.diary.newest(@id, none, 99)).entries
+}
+
+// `ago` is none for an answer that nobody asked for.
+pub fn answering(activity: Card, ago: Int?, opinion: Opinion) -> ExportCall<()> {
+  Server.questions.answer(Question { activity, day: ago.map(count => days_ago(count)) }, opinion)
 }

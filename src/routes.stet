@@ -9,6 +9,7 @@ import ./diary
 import ./families
 import ./invitations
 import ./people
+import ./questions
 import ./reset
 import ./state { database }
 
@@ -28,6 +29,7 @@ pub fn add(edit router: backend.Router) {
   families.add_routes(edit router)
   invitations.add_routes(edit router)
   people.add_routes(edit router)
+  questions.add_routes(edit router)
   reset.add_routes(edit router)
   backend.add_sign_out(edit router, database)
   router.background(() => account_mail.send_codes(database))

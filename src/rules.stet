@@ -65,25 +65,53 @@ pub fn keeps_a_parent(before: State, after: State) -> Bool {
 
 // ## The record
 
+// A skip goes when its occasion is removed, which any adult may have done.
+pub fn only_the_child(before: State, after: State, user: Str) -> Bool {
+  answers = after.answers.all_changes(before.answers, ((family, _, _), _, _) => {
+    before.role_of(family, user) == :child
+  })
+
+  skips = after.skips.all_changes(before.skips, (key, _, current) => {
+    before.role_of(key.0, user) == :child or (current is none and not after.occasions.has(key))
+  })
+
+  answers and skips
+}
+
+pub fn answers_stay(before: State, after: State) -> Bool {
+  after.answers.all_old_rows(before.answers, _ => false)
+}
+
 fn is_adult_in(db: State, family: Str, user: Str) -> Bool {
   db.role_of(family, user) is some(:parent | :relative | :sitter)
 }
 
-// Someone else's impression can only go along with its occasion.
+// Someone else's impression can only go along with its occasion. Once the child has answered, an
+// impression can be added, but none can change.
 pub fn own_impressions(before: State, after: State, user: Str) -> Bool {
-  after.impressions.all_changes(
-    before.impressions,
-    ((family, activity, day, adult), _, current) => {
-      is_adult_in(before, family, user)
-        and (adult == user
-          or (current is none and not after.occasions.has((family, activity, day))))
-    },
-  )
+  after.impressions.all_changes(before.impressions, (key, previous, current) => {
+    (family, activity, day, adult) = key
+    is_adult_in(before, family, user)
+      and (adult == user or (current is none and not after.occasions.has((family, activity, day))))
+      and (previous is none or not before.is_answered(family, activity, day))
+  })
 }
 
-// An activity that has been used keeps its name.
+// An activity that has been used keeps its name, and an occasion that has been answered stays.
 pub fn subjects_stay(before: State, after: State) -> Bool {
-  after.activities.all_changes(before.activities, ((family, id), previous, current) => {
-    previous is none or previous?.name == current?.name or not before.is_used(family, id)
-  })
+  activities = after.activities.all_changes(
+    before.activities,
+    ((family, id), previous, current) => {
+      previous is none or previous?.name == current?.name or not before.is_used(family, id)
+    },
+  )
+
+  occasions = after.occasions.all_changes(
+    before.occasions,
+    ((family, activity, day), previous, _) => {
+      previous is none or not before.is_answered(family, activity, day)
+    },
+  )
+
+  activities and occasions
 }

@@ -4,12 +4,15 @@ import time
 import server/private_rows { Private }
 import server/saved_state
 import ../share/impressions { Impression, Verdict }
+import ../share/opinions { Opinion }
 import ../share/roles { Role }
-import ./state { Activity, Family, Invitation, Member, Occasion, SavedImpression }
+import ./state { Activity, Answer, Family, Invitation, Member, Occasion, SavedImpression }
 
 const monday = time.Date { year: 2027, month: 3, day: 1 }
+const sunday = time.Date { year: 2027, month: 2, day: 28 }
 
 // Mia's family, whose id is "f". Ann is her parent and Sam is her sitter. Mal is a stranger.
+// Sam took her to the park on Sunday and Monday, and she has answered about Sunday.
 fn sample() -> State {
   var db = State {}
   for adult in ["ann", "sam", "mal"] { db.names.put(adult, "Someone") }
@@ -28,7 +31,22 @@ fn sample() -> State {
   })
 
   put_impression(edit db, "sam", monday, :went_well)
+  db.occasions.put(("f", "park", sunday), Occasion {
+    recorded_by: "sam",
+    recorded_at: Moment.epoch(),
+  })
+
+  put_impression(edit db, "sam", sunday, :went_well)
+  put_answer(edit db, "1", :no_more)
   db
+}
+
+fn put_answer(edit db: State, id: Str, opinion: Opinion) {
+  db.answers.put(("f", "park", id), Private("f", Answer {
+    opinion,
+    day: sunday,
+    at: Moment.epoch(),
+  }))
 }
 
 fn put_impression(edit db: State, adult: Str, day: time.Date, verdict: Verdict) {
@@ -110,6 +128,7 @@ test "an adult records only their own impression" {
   expect is_allowed("sam", db => put_impression(edit db, "sam", monday, :so_so))
   expect not is_allowed("ann", db => put_impression(edit db, "sam", monday, :so_so))
   expect not is_allowed("ann", db => db.impressions.remove(("f", "park", monday, "sam")))
+  expect not is_allowed("sam", db => put_impression(edit db, "sam", sunday, :so_so))
   outsider = each("mal", "mia")
   expect not is_allowed(outsider, db => put_impression(edit db, outsider, monday, :so_so))
 }
@@ -117,4 +136,19 @@ test "an adult records only their own impression" {
 test "nobody changes what the record is about" {
   expect not is_allowed("ann", db => db.activities.put(("f", "park"), activity("Zoo")))
   expect not is_allowed("ann", db => db.activities.remove(("f", "park")))
+  expect is_allowed("ann", db => db.occasions.remove(("f", "park", monday)))
+  expect not is_allowed("ann", db => db.occasions.remove(("f", "park", sunday)))
+}
+
+test "only the child answers or skips" {
+  user = each("mia", "ann", "sam", "mal", "")
+  expect is_allowed(user, db => put_answer(edit db, "2", :again)) == (user == "mia")
+  expect is_allowed(user, db => db.skips.put(("f", "park", monday), Moment.epoch()))
+    == (user == "mia")
+}
+
+test "nobody edits or removes an answer" {
+  user = each("mia", "ann")
+  expect not is_allowed(user, db => put_answer(edit db, "1", :again))
+  expect not is_allowed(user, db => db.answers.remove(("f", "park", "1")))
 }

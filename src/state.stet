@@ -6,6 +6,7 @@ import server/private_rows { Private }
 import server/saved_state
 import server/store
 import ../share/impressions { Impression }
+import ../share/opinions { Opinion }
 import ../share/pictures { Kind, Symbol }
 import ../share/roles { Role }
 import ./codes
@@ -62,7 +63,19 @@ pub type OccasionKey = (Text, Text, Date)
 
 pub data Occasion { recorded_by: Text, recorded_at: Moment }
 
-pub data SavedImpression { impression: Impression }
+// It's late if the child had already answered, so that the adult may have known what they said.
+pub data SavedImpression { impression: Impression, is_late: Bool = false }
+
+// `day` is the occasion that it's about, or none if the child wasn't asked.
+pub data Answer { opinion: Opinion, day: Date?, at: Moment }
+
+pub data AnswerIndexes { occasion: store.Index<OccasionKey> }
+
+pub AnswerIndexes is store.Indexes<(Text, Text, Text), Private<Answer>> {
+  fn add_keys(edit self, key: (Text, Text, Text), row: Private<Answer>) {
+    if row.read_for_index(@occasion).day is some(day) { @occasion.add((key.0, key.1, day)) }
+  }
+}
 
 // A key that has several parts begins with the family's id, which also owns each private row.
 pub type State {
@@ -82,6 +95,13 @@ pub type State {
 
   // By occasion and adult.
   pub impressions: store.Table<(Text, Text, Date, Text), Private<SavedImpression>> = store.Table(),
+
+  // By family, activity and id. The ids are in the order that the answers were given.
+  pub answers: store.Table<(Text, Text, Text), Private<Answer>, store.InMemory, AnswerIndexes> =
+    store.Table(),
+
+  // When each was skipped. These are kept apart, so that no count of answers can include one.
+  pub skips: store.Table<OccasionKey, Moment> = store.Table(),
 }
 
 pub State is store.Tables
@@ -111,7 +131,11 @@ pub fn State.child_name(self, family: Str) -> UserName {
 }
 
 pub fn State.is_used(self, family: Str, activity: Str) -> Bool {
-  @occasions.count_under((family, activity)) > 0
+  @occasions.count_under((family, activity)) > 0 or @answers.count_under((family, activity)) > 0
+}
+
+pub fn State.is_answered(self, family: Str, activity: Str, day: Date) -> Bool {
+  @answers.count_by(it => it.occasion, (family, activity, day)) > 0
 }
 
 pub const database = saved_state.Database<State>.new()
@@ -138,6 +162,8 @@ pub State is saved_state.Stored {
       activities: _,
       occasions: _,
       impressions: _,
+      answers: _,
+      skips: _,
     } = after
 
     user = copy tx.user_id
@@ -164,6 +190,14 @@ pub State is saved_state.Stored {
 
     kept_parent = tx.keeps_rule("a family always has a parent", rules.keeps_a_parent(before, after))
     proved require kept_parent
+
+    kept_voice =
+      tx.keeps_rule("only the child answers or skips", rules.only_the_child(before, after, user))
+    proved require kept_voice
+
+    kept_answers =
+      tx.keeps_rule("nobody edits or removes an answer", rules.answers_stay(before, after))
+    proved require kept_answers
 
     kept_impressions = tx.keeps_rule(
       "an adult records only their own impression",

@@ -14,9 +14,9 @@
 .subject button { color: var(--muted-foreground) }
 h3 { margin: 0; font-size: 1.2rem }
 
-.adults-side { display: grid; gap: 0.5rem; align-content: start; justify-items: start }
+.child-side, .adults-side { display: grid; gap: 0.5rem; align-content: start; justify-items: start }
 .adult { display: flex; gap: 0.6rem; align-items: baseline }
-.detail { color: var(--muted-foreground) }
+.reply, .detail { color: var(--muted-foreground) }
 .detail, .link { font-size: 0.875rem }
 
 @media (width < 48rem) {

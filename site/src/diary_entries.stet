@@ -3,9 +3,10 @@ import avatar { Avatar }
 import calls
 import icons { Icon }
 import widgets/dialog
-import ../../src/diary { AdultView, Diary, Entry }
+import ../../src/diary { AdultView, Diary, Entry, Reply }
 import ./calendar
 import ./diary_forms { AddImpressionDialog, ChangeImpressionDialog, title_of }
+import ./opinion_views { OpinionBadge }
 import ./picture { Picture }
 
 pub const page_size: u16 = 20
@@ -27,11 +28,26 @@ pub view Entries(family: Text, child: Text, listed: Diary, on.more) {
           </div>
           if entry.may_remove { <RemoveButton family={family} entry={entry}/> }
         </div>
+        <ChildSide child={child} reply={entry.reply}/>
         <AdultsSide family={family} entry={entry}/>
       </article>
     }
   </div>
   if listed.has_more { <button on.click={on.more()}>"Show earlier ones"</button> }
+}
+
+view ChildSide(child: Text, reply: Reply) {
+  <div class="child-side">
+    <h4 class="eyebrow">"{child}'s answer"</h4>
+    <p class="reply">
+      match reply {
+        :answered(opinion) => <OpinionBadge opinion={opinion}/>
+        :skipped => "Skipped, which isn't an opinion"
+        :waiting => "No answer yet"
+        :unanswered => "No answer"
+      }
+    </p>
+  </div>
 }
 
 view AdultsSide(family: Text, entry: Entry) {
@@ -50,7 +66,7 @@ view AdultsSide(family: Text, entry: Entry) {
       >
         "Add your impression"
       </button>
-    } else {
+    } else if entry.reply is not :answered(_) {
       <button
         class="link"
         aria-label="Change your impression of {title_of(entry)}"

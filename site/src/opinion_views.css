@@ -1,0 +1,11 @@
+.opinion {
+  display: inline-flex;
+  gap: 0.4em;
+  align-items: center;
+  padding: 0.25em 0.75em;
+  border-radius: 2em;
+  background: var(--tint);
+  color: var(--ink);
+  font-weight: 700;
+  white-space: nowrap;
+}

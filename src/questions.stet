@@ -1,0 +1,80 @@
+// What the child is asked, and their answers.
+import calls
+import time { Date }
+import server/backend { Now, Tx, User }
+import server/private_rows { Private }
+import ../share/days
+import ../share/opinions { Opinion }
+import ./access { Viewer }
+import ./activities { Card }
+import ./state { Answer, State }
+
+// `day` is none if the child has brought the activity up by themselves.
+pub data Question { activity: Card, day: Date? }
+
+// Both lists are oldest first.
+pub data Unanswered { waiting: List<Question> = [], skipped: List<Question> = [] }
+
+export query unanswered(user: User, db: State, now: Now) -> Unanswered {
+  child = access.child(db, user)
+  var found = Unanswered {}
+  for (key, _) in child.occasions(db) {
+    (_, activity, day) = key
+    if not is_asked(db, child, activity, day, now) { continue }
+    question = Question { activity: Card(activity, child.activity(db, activity)), day }
+    if db.skips.has(key) { found.skipped.push(question) } else { found.waiting.push(question) }
+  }
+
+  found
+}
+
+// Once the child has answered about a day, they aren't asked about earlier ones. Otherwise an adult
+// could follow today's "no more" with a question about a better day last week.
+pub fn is_asked(db: State, viewer: Viewer, activity: Str, day: Date, now: Moment) -> Bool {
+  days.is_recent(day, now)
+    and not viewer.answers(db, activity).any(given => given.day is some(about) and about >= day)
+}
+
+export query one(user: User, db: State, activity: Text, day: Date?) -> Question {
+  child = access.child(db, user)
+  if day is some(date) { _ = child.occasion(db, activity, date) }
+  Question { activity: Card(activity, child.activity(db, activity)), day }
+}
+
+// The question is the one that was on the child's screen.
+export mutation answer(
+  user: User,
+  edit db: State,
+  edit tx: Tx,
+  question: Question,
+  opinion: Opinion,
+) {
+  child = access.child(db, user)
+  (family, activity) = (child.family, question.activity.id)
+  if child.activity(db, activity).name != question.activity.name {
+    fail calls.invalid("This has a new name. Look again.")
+  }
+
+  // If an adult has just removed the occasion, the answer still counts for the activity.
+  is_in_diary = question.day is some(date) and db.occasions.has((family, activity, date))
+  given = Answer { opinion, day: if is_in_diary { question.day } else { none }, at: tx.now }
+  if child.answers(db, activity).last() is some(previous) and is_repeat(given, previous) { return }
+  db.answers.insert((family, activity, tx.new_id()), Private(family, given))
+}
+
+// A child may like pressing a button over and over. That's still one answer.
+fn is_repeat(given: Answer, previous: Answer) -> Bool {
+  // A change of mind is never dropped.
+  claim if result { given.opinion == previous.opinion }
+
+  given.opinion == previous.opinion and given.day == previous.day and given.at - previous.at < 1h
+}
+
+// This only stops the question from being put to the child again. It can't touch their answers.
+export mutation skip(user: User, edit db: State, edit tx: Tx, activity: Text, day: Date) {
+  claim identical(db, State { ..old db, skips: db.skips })
+
+  child = access.child(db, user)
+  key = (child.family, activity, day)
+  if db.occasions.has(key) { db.skips.put(key, tx.now) }
+}
