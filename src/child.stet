@@ -1,8 +1,9 @@
-// The child's account.
+// The child's account, and their first screen.
 import error
 import server/backend { Session, User }
 import server/members
 import ./access
+import ./activities { Card }
 import ./state { database, State }
 
 // Gives this browser an account with no name or password, which then accepts the code as any other
@@ -26,4 +27,9 @@ export mutation create_account(edit session: Session, code: Text) by anyone {
   )
 }
 
-export query my_name(user: User, db: State) -> Text { db.child_name(access.child(db, user).family) }
+pub data Home { name: Text, activities: List<Card> }
+
+export query home(user: User, db: State) -> Home {
+  child = access.child(db, user)
+  Home { name: db.child_name(child.family), activities: activities.cards(db, child) }
+}

@@ -35,8 +35,8 @@ test "setting up a second device shuts out the first" {
   play(() => {
     home = Household()
     (first, second) = (home.child(), home.child())
-    expect first.send(Server.child.my_name()) fails e and e.kind is :forbidden
-    expect second.send(Server.child.my_name()) == "Mia"
+    expect first.send(Server.child.home()) fails e and e.kind is :forbidden
+    expect second.send(Server.child.home()).name == "Mia"
   })
 }
 

@@ -35,9 +35,9 @@ pub fn is_asked(db: State, viewer: Viewer, activity: Str, day: Date, now: Moment
     and not viewer.answers(db, activity).any(given => given.day is some(about) and about >= day)
 }
 
+// This doesn't look for the occasion, so that removing one can't snatch a question from the screen.
 export query one(user: User, db: State, activity: Text, day: Date?) -> Question {
   child = access.child(db, user)
-  if day is some(date) { _ = child.occasion(db, activity, date) }
   Question { activity: Card(activity, child.activity(db, activity)), day }
 }
 

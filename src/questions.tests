@@ -1,4 +1,5 @@
 import calls { Edit, Seen }
+import test_tabs { BrowserTab, css }
 import server/scenarios { anonymous, wait }
 import ../share/impressions { Impression }
 import ./diary
@@ -83,5 +84,67 @@ test "once the child has answered, an old screen can't remove the occasion or ch
     expect home.parent.send(
       Server.diary.change_impression(home.id, park.id, days_ago(0), hindsight)
     ) fails e and e.message.starts_with("Mia has answered")
+  })
+}
+
+// ## Through the page
+
+// Opens the first of Mia's two questions, which are about yesterday's park and today's pizza.
+fn first_question(home: Household) -> BrowserTab {
+  home.parent.send(home.recording(home.activity("Pizza"), 0, :went_well))
+  home.parent.send(home.recording(home.activity("Park"), 1, :went_well))
+  tablet = home.child().open_tab("/me")
+  expect tablet.is_visible("2 questions")
+  tablet.click(css(".start"))
+  expect tablet.is_disabled("Again")  // A double tap can't answer.
+  wait(1s)
+  tablet
+}
+
+test "the child answers one question, changes their mind, and skips the next" with test_tabs {
+  play(() => {
+    home = Household()
+    tablet = first_question(home)
+    expect tablet.texts(css("h1, .day, .answer"))
+      == ["Yesterday", "Park", "Again", "Not sure", "No more"]
+    tablet.click("Again")
+    tablet.click("No more")
+    expect tablet.is_visible("You said: No more")
+    expect tablet.texts(css("[aria-pressed=true]")) == ["No more"]
+    tablet.click("Next")
+    wait(1s)
+    expect tablet.texts(css("h1")) == ["Pizza"] and tablet.count(css("[aria-pressed=true]")) == 0
+    tablet.click("Skip")
+    expect tablet.count(css(".start")) == 0 and tablet.texts(css(".skipped b")) == ["Pizza"]
+
+    ann = home.parent.open_tab("/family/{home.id}/diary")
+    expect ann.texts(css(".reply")) == ["Skipped, which isn't an opinion", "No more"]
+    expect not ann.is_visible("Remove Park, Yesterday")
+    expect not ann.is_visible("Change your impression of Park, Yesterday")
+  })
+}
+
+test "the last button pressed is the answer, whatever the network does" with test_tabs {
+  play(() => {
+    home = Household()
+    tablet = first_question(home)
+    tablet.set_network(each(:late_request(5s), :lost_request(1), :lost_reply(1), :repeat(5s)))
+    tablet.click("Again")
+    tablet.set_network(:ok)
+    tablet.click("No more")
+    wait(45s)
+    expect home.diary()[1].reply == :answered(:no_more) and tablet.is_visible("You said: No more")
+  })
+}
+
+test "the child isn't told that they were heard when they weren't" with test_tabs {
+  play(() => {
+    tablet = first_question(Household())
+    tablet.set_network(:offline)
+    tablet.click("No more")
+    expect not tablet.is_visible("You said: No more")
+    wait(1m)
+    expect tablet.is_visible("That didn't save. Press it again.")
+    expect tablet.count(css("[aria-pressed=true]")) == 0
   })
 }

@@ -4,12 +4,13 @@ import site
 import ./layout { Layout }
 import ./account_screen
 import ./activities_screen
-import ./child_layout
+import ./child_home_screen
 import ./diary_screen
 import ./families_screen
 import ./join_screen
 import ./opinions_screen
 import ./people_screen
+import ./question_screen
 import ./reset_screens
 import ./welcome { Welcome }
 

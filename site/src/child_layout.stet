@@ -1,15 +1,8 @@
-// The frame around the child's screens.
-import ../../src/child
+// The frame around the child's screens. It has no menu, so there's nowhere to get lost.
 import ./layout { Layout }
 
 pub view ChildLayout(children: view()) in Layout {
   task live { await Server.follow_changes() }
 
   <main>children()</main>
-}
-
-view Hello() at "/me" in ChildLayout {
-  live name = await Server.child.my_name()
-
-  <h1>"Hello, {@name}"</h1>
 }

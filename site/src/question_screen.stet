@@ -1,0 +1,107 @@
+// One question, and the three buttons. They're the same size, never move, and get the same
+// response, so that none of them looks like the right answer. Nothing is timed, and nothing moves
+// on by itself.
+import icons { Icon }
+import router
+import time { Date }
+import ../../share/opinions { Opinion }
+import ../../src/questions { Question }
+import ./calendar
+import ./child_layout { ChildLayout }
+import ./opinion_views { OpinionIcon }
+import ./picture { Picture }
+
+view OccasionScreen(activity: Text, day: Date) at "/me/about/{activity}/{day}" in ChildLayout {
+  live question = await Server.questions.one(activity, day)
+  live left = await Server.questions.unanswered()
+  live next = @left.waiting.first_where(other => other.activity.id != activity or other.day != day)
+
+  <Asking question={@question} next={@next} key="{activity} {day}"/>
+}
+
+view UnaskedScreen(activity: Text) at "/me/about/{activity}" in ChildLayout {
+  live question = await Server.questions.one(activity, none)
+
+  <Asking question={@question} next={none} key={activity}/>
+}
+
+pub fn address_of(question: Question) -> Href {
+  id = question.activity.id
+  if question.day is some(day) { "/me/about/{id}/{day}" } else { "/me/about/{id}" }
+}
+
+view Asking(question: Question, next: Question?) {
+  var is_ready = false
+  var saved: Opinion? = none
+  var has_failed = false
+  live pressed = Server.questions.answer.pending_for(question)?.opinion
+  live chosen = if @pressed is none { @saved } else { @pressed }
+
+  // The second half of a double tap on the last screen mustn't become an answer on this one.
+  task get_ready {
+    await sleep(700ms)
+    @is_ready = true
+  }
+
+  action choose(opinion: Opinion) {
+    overlap if running
+
+    @has_failed = false
+    await Server.questions.answer(question, opinion) catch error {
+      @has_failed = true
+      fail error
+    }
+
+    @saved = opinion
+  }
+
+  fn go_on() {
+    router.replace(if next is some(following) { address_of(following) } else { "/me" })
+  }
+
+  fn skip() {
+    if question.day is some(day) { await Server.questions.skip(question.activity.id, day) }
+    go_on()
+  }
+
+  <title>{question.activity.name}</title>
+  <a class="button home" href="/me"><Icon name={icons.house}/>"Home"</a>
+  <div class="subject">
+    <Picture activity={question.activity}/>
+    <div>
+      if question.day is some(day) { <p class="day">{calendar.day_name(day)}</p> }
+      <h1>{question.activity.name}</h1>
+    </div>
+  </div>
+  <div class="answers" role="group" aria-label="What do you think?">
+    for opinion in Opinion.all {
+      <button
+        class="plain answer {opinion.name}"
+        aria-pressed={@chosen == opinion}
+        disabled={not @is_ready}
+        on.click={choose(opinion)}
+      >
+        <OpinionIcon opinion={opinion}/>
+        {opinion.label}
+      </button>
+    }
+  </div>
+  <footer>
+    if @chosen is none {
+      <button class="skip" disabled={not @is_ready} on.click={await skip()}>"Skip"</button>
+    }
+    <p role="status">
+      if @has_failed {
+        "That didn't save. Press it again."
+      } else if @pressed is none and @saved is some(opinion) {
+        "You said: {opinion.label}"
+      }
+    </p>
+    if @saved is not none {
+      <button class="primary next" on.click={go_on()}>
+        if next is none { "Done" } else { "Next" }
+        <Icon name={icons.arrow_right}/>
+      </button>
+    }
+  </footer>
+}
