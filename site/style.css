@@ -10,9 +10,9 @@
 }
 
 /* The child's three answers. "No more" isn't an alarm's red, since it's as good as the others. */
-.again { --tint: light-dark(#dcf0e1, #1c3526); --ink: light-dark(#1d5c37, #a3dfb7) }
-.not_sure { --tint: light-dark(#fbf0cd, #3a3116); --ink: light-dark(#6d5207, #eed486) }
-.no_more { --tint: light-dark(#f9e0dd, #432523); --ink: light-dark(#8f322b, #f4b3ab) }
+.again { --tint: light-dark(#dcf0e1, #1c3526); --ink: light-dark(#1d5c37, #a3dfb7); --fill: #4f9d6e }
+.not_sure { --tint: light-dark(#fbf0cd, #3a3116); --ink: light-dark(#6d5207, #eed486); --fill: #e0b73e }
+.no_more { --tint: light-dark(#f9e0dd, #432523); --ink: light-dark(#8f322b, #f4b3ab); --fill: #cf6a5f }
 
 .wordmark {
   display: inline-flex;

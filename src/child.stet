@@ -3,7 +3,7 @@ import error
 import server/backend { Session, User }
 import server/members
 import ./access
-import ./activities { Card }
+import ./favorites { Lists }
 import ./state { database, State }
 
 // Gives this browser an account with no name or password, which then accepts the code as any other
@@ -27,9 +27,9 @@ export mutation create_account(edit session: Session, code: Text) by anyone {
   )
 }
 
-pub data Home { name: Text, activities: List<Card> }
+pub data Home { name: Text, lists: Lists }
 
 export query home(user: User, db: State) -> Home {
   child = access.child(db, user)
-  Home { name: db.child_name(child.family), activities: activities.cards(db, child) }
+  Home { name: db.child_name(child.family), lists: favorites.lists_for(db, child) }
 }

@@ -7,6 +7,7 @@ import ./activities
 import ./child
 import ./diary
 import ./families
+import ./favorites
 import ./invitations
 import ./people
 import ./questions
@@ -27,6 +28,7 @@ pub fn add(edit router: backend.Router) {
   child.add_routes(edit router)
   diary.add_routes(edit router)
   families.add_routes(edit router)
+  favorites.add_routes(edit router)
   invitations.add_routes(edit router)
   people.add_routes(edit router)
   questions.add_routes(edit router)

@@ -7,8 +7,8 @@ import ./activities_screen
 import ./child_home_screen
 import ./diary_screen
 import ./families_screen
+import ./favorites_screen
 import ./join_screen
-import ./opinions_screen
 import ./people_screen
 import ./question_screen
 import ./reset_screens

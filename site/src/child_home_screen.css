@@ -1,6 +1,6 @@
 header { display: flex; flex-wrap: wrap; gap: 1rem; align-items: center; justify-content: space-between }
 h1 { font: 700 clamp(1.8rem, 6vmin, 2.75rem) var(--font-sans) }
-h2 { margin-block: 0.5rem 1rem; font: 700 1.4rem var(--font-sans) }
+h2 { display: flex; gap: 0.5rem; align-items: center; margin-block: 0.5rem 1rem; font: 700 1.4rem var(--font-sans) }
 a { color: inherit; text-decoration: none }
 small { display: block; font-size: 1.1rem; color: var(--muted-foreground) }
 
@@ -47,3 +47,5 @@ small { display: block; font-size: 1.1rem; color: var(--muted-foreground) }
   text-align: center;
   overflow-wrap: anywhere;
 }
+.answered h2 { color: var(--ink) }
+.answered a { border-color: var(--fill) }

@@ -1,9 +1,12 @@
 // The child's first screen. It has their questions, and every activity, to answer about unasked.
 import icons { Icon }
+import ../../share/opinions { Opinion }
 import ../../src/child
+import ../../src/favorites { Standing }
 import ../../src/questions { Question }
 import ./calendar
 import ./child_layout { ChildLayout }
+import ./opinion_views { OpinionIcon }
 import ./picture { Picture }
 import ./question_screen { address_of }
 
@@ -25,10 +28,19 @@ view ChildHome() at "/me" in ChildLayout {
   } else {
     <p class="resting">"No questions now. You can press any picture."</p>
   }
-  <Shelf items={@home.activities.map(activity => Question { activity, day: none })}>
-    "My things"
-  </Shelf>
+  <OpinionShelf opinion={:again} title="My favorites" items={@home.lists.favorites}/>
+  <OpinionShelf opinion={:not_sure} title="I'm not sure" items={@home.lists.not_sure}/>
+  <OpinionShelf opinion={:no_more} title="I said no more" items={@home.lists.no_more}/>
+  <Shelf items={@home.lists.unanswered.map(unasked)}>"Other things"</Shelf>
   <Shelf items={@left.skipped} class="skipped">"Questions I skipped"</Shelf>
+}
+
+fn unasked(standing: Standing) -> Question { Question { activity: standing.activity, day: none } }
+
+view OpinionShelf(opinion: Opinion, title: Str, items: List<Standing>) {
+  <Shelf items={items.map(unasked)} class="answered {opinion.name}">
+    <OpinionIcon opinion={opinion}/>{title}
+  </Shelf>
 }
 
 view Shelf(items: List<Question>, children: view(), ...section) {

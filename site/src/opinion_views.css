@@ -9,3 +9,6 @@
   font-weight: 700;
   white-space: nowrap;
 }
+
+.tally { display: flex; gap: 2px; width: 100%; min-width: 5rem; height: 0.5rem; print-color-adjust: exact }
+.part { border-radius: 1rem; background: var(--fill) }

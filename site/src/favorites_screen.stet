@@ -1,0 +1,108 @@
+// A family's first screen. Its lists come only from what the child has said.
+import locale
+import ../../share/opinions { Opinion }
+import ../../src/activities
+import ../../src/families
+import ../../src/favorites { Standing }
+import ../../src/people
+import ./diary_forms { RecordButton }
+import ./family_layout { FamilyLayout }
+import ./opinion_views { OpinionIcon, TallyBar }
+import ./picture { Picture }
+
+view FavoritesScreen(family: Text) at "/family/{family}" in FamilyLayout {
+  live about = await Server.families.about(family)
+  live lists = await Server.favorites.lists(family)
+  live all = await Server.activities.list(family)
+  live everyone = await Server.people.list(family)
+  live child = @about.child_name
+
+  <title>"{@child}'s favorites"</title>
+  <header>
+    <hgroup>
+      <h1>"In {@child}'s own opinion"</h1>
+      <p>"These lists go by {@child}'s latest answers. Nothing an adult thinks can change them."</p>
+    </hgroup>
+    <RecordButton family={family} activities={@all}/>
+  </header>
+  if @about.may_manage {
+    <FirstSteps
+      family={family}
+      child={@child}
+      has_activities={not @all.is_empty()}
+      has_device={@everyone.device is not none}
+    />
+  }
+  <Group opinion={:again} title="Favorites" items={@lists.favorites}>
+    "When {@child} presses Again, that activity will be here."
+  </Group>
+  <Group opinion={:no_more} title="No more" items={@lists.no_more}>
+    "There's nothing that {@child} is asking to stop."
+  </Group>
+  <Group opinion={:not_sure} title="Not sure" items={@lists.not_sure}>
+    "There's nothing here at the moment."
+  </Group>
+  if not @lists.unanswered.is_empty() {
+    <p class="muted">
+      "No answer yet about {locale.list(@lists.unanswered.map(it => Text(it.activity.name)))}."
+    </p>
+  }
+}
+
+view FirstSteps(family: Text, child: Text, has_activities: Bool, has_device: Bool) {
+  if has_activities and has_device { return }
+  <div class="card stack">
+    <h2>"Before {child} can answer"</h2>
+    <ul class="list">
+      <Step href="/family/{family}/activities" is_done={has_activities}>
+        "Add a few outings and meals"
+      </Step>
+      <Step href="/family/{family}/people" is_done={has_device}>
+        "Set up {child}'s tablet or phone"
+      </Step>
+    </ul>
+  </div>
+}
+
+view Step(is_done: Bool, children: view(), ...a) {
+  <li>
+    <div><a ...>children()</a></div>
+    <span class="badge" class.success={is_done}>
+      if is_done { "Done" } else { "To do" }
+    </span>
+  </li>
+}
+
+// Its children are shown if it has no items.
+view Group(opinion: Opinion, title: Str, items: List<Standing>, children: view()) {
+  <div class="group {opinion.name}">
+    <h2><OpinionIcon opinion={opinion}/>{title}</h2>
+    if items.is_empty() {
+      <p>children()</p>
+    } else {
+      <ul class="tiles">
+        for item in items key item.activity.id { <Tile standing={item} opinion={opinion}/> }
+      </ul>
+    }
+  </div>
+}
+
+view Tile(standing: Standing, opinion: Opinion) {
+  live tally = standing.tally
+
+  <li class="tile">
+    <Picture activity={standing.activity}/>
+    <div>
+      <b>{standing.activity.name}</b>
+      if standing.latest_at is some(at) {
+        <small class="muted">"Last answered {locale.moment_date(at)}"</small>
+      }
+      if @tally.total() > 0 {
+        <TallyBar tally={@tally}/>
+        <small class="muted count">
+          "“{opinion.label}” on {@tally.count(opinion)} of {@tally.total().with_noun("occasion", "occasions")}"
+        </small>
+      }
+    </div>
+  </li>
+}

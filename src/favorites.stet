@@ -1,0 +1,73 @@
+// The child's favorites, and the other lists that their answers make. Nothing here reads an adult's
+// impression or a skip.
+import time { Date }
+import server/backend { User }
+import ../share/opinions { Opinion, Tally }
+import ./access { Viewer }
+import ./activities { Card }
+import ./state { State }
+
+// Where an activity stands with the child. `tally` has their last word on each occasion.
+pub data Standing { activity: Card, latest: Opinion?, latest_at: Moment?, tally: Tally }
+
+fn standing(db: State, viewer: Viewer, activity: Card) -> Standing {
+  claim result.activity == activity
+  claim result.latest == viewer.answers(db, activity.id).last()?.opinion
+
+  answers = viewer.answers(db, activity.id)
+  var by_day = Map<Date, Opinion>()
+  for answer in answers {
+    if answer.day is some(day) { by_day[day] = answer.opinion }
+  }
+
+  latest = answers.last()
+  Standing {
+    activity,
+    latest: latest?.opinion,
+    latest_at: latest?.at,
+    tally: Tally(by_day.values()),
+  }
+}
+
+pub data Lists {
+  favorites: List<Standing>,
+  not_sure: List<Standing>,
+  no_more: List<Standing>,
+  unanswered: List<Standing>,
+}
+
+fn sort_into_lists(all: [Standing]) -> Lists {
+  claim is_permutation(result.favorites, all.filter(it => it.latest == :again))
+
+  // The harm would be to offer the child something that they've refused, or to lose their refusal.
+  claim every favorite in result.favorites { favorite.latest != :no_more and all.has(favorite) }
+  claim every one in all {
+    if one.latest == :no_more { result.no_more.has(one) }
+  }
+
+  Lists {
+    favorites: all.filter(it => it.latest == :again).sorted_by(it => -it.tally.again),
+    not_sure: all.filter(it => it.latest == :not_sure),
+    no_more: all.filter(it => it.latest == :no_more),
+    unanswered: all.filter(it => it.latest is none),
+  }
+}
+
+// The adults and the child are both sent this.
+pub fn lists_for(db: State, viewer: Viewer) -> Lists {
+  claim every favorite in result.favorites {
+    viewer.answers(db, favorite.activity.id).last()?.opinion == :again
+  }
+
+  claim every card in activities.cards(db, viewer) {
+    if viewer.answers(db, card.id).last()?.opinion == :again {
+      any favorite in result.favorites { favorite.activity == card }
+    }
+  }
+
+  sort_into_lists(activities.cards(db, viewer).map(card => standing(db, viewer, card)))
+}
+
+export query lists(user: User, db: State, family: Text) -> Lists {
+  lists_for(db, access.viewer(db, user, family, :see_record))
+}

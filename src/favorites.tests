@@ -1,0 +1,115 @@
+import calls
+import test_tabs { css }
+import server/scenarios { becomes_true, kill, start, wait }
+import ../share/impressions { Verdict }
+import ./child
+import ./household { Household, answering, days_ago }
+import ./main { play }
+import ./questions
+import ./diary
+
+with scenarios
+
+fn names(list: [Standing]) -> List<Text> { list.map(it => Text(it.activity.name)) }
+
+test "one no more ends a favorite, however many adults thought it went well" with test_tabs {
+  play(() => {
+    home = Household()
+    (park, mia) = (home.activity("Park"), home.child())
+    for adult in [copy home.parent, home.adult("Bea", :relative), home.adult("Sam", :sitter)] {
+      for ago in 0..5 { adult.send(home.recording(park, ago, :went_well)) }
+    }
+
+    for ago in [4, 3, 2] { mia.send(answering(park, ago, :again)) }
+    tab = home.parent.open_tab("/family/{home.id}")
+    expect tab.texts(css(".group.again b")) == ["Park"]
+
+    mia.send(answering(park, 1, :no_more))
+    mia.send(Server.questions.skip(park.id, days_ago(0)))
+    expect becomes_true(15s, () => tab.count(css(".group.again b")) == 0)
+    kill()
+    start([])
+    tab.reload()
+    expect tab.count(css(".group.again b")) == 0 and tab.texts(css(".group.no_more b")) == ["Park"]
+    expect tab.texts(css(".count")) == ["“No more” on 1 of 4 occasions"]
+    expect tab.attribute(css(".tally"), "aria-label") == "Again: 3, No more: 1"
+  })
+}
+
+test "favorites are ranked by occasions, and not by presses" with test_tabs {
+  play(() => {
+    home = Household()
+    mia = home.child()
+    [bath, pizza, soup, zoo, _] =
+      ["Bath", "Pizza", "Soup", "Zoo", "Bus"].map(name => home.activity(name)) else never
+    for ago in 0..2 {
+      for activity in [copy bath, copy pizza, copy zoo] {
+        home.parent.send(home.recording(activity, ago, :went_badly))
+      }
+
+      mia.send(answering(pizza, ago, :again))
+      mia.send(Server.questions.skip(zoo.id, days_ago(ago)))
+    }
+
+    for opinion in [Opinion.again, :no_more, :again, :not_sure, :again] {
+      mia.send(answering(bath, 0, opinion))
+    }
+
+    mia.send(answering(soup, none, :not_sure))
+
+    tab = home.parent.open_tab("/family/{home.id}")
+    expect tab.texts(css(".group.again b")) == ["Pizza", "Bath"]
+    expect tab.texts(css(".count")) == ["“Again” on 2 of 2 occasions", "“Again” on 1 of 1 occasion"]
+    expect tab.texts(css(".group.not_sure b")) == ["Soup"]
+    expect tab.is_visible("No answer yet about Bus and Zoo.")
+  })
+}
+
+test "the child can take something off their favorites without being asked" with test_tabs {
+  play(() => {
+    home = Household()
+    mia = home.child()
+    mia.send(answering(home.activity("Park"), none, :again))
+    tablet = mia.open_tab("/me")
+    tablet.click(css("section.again a"))
+    wait(1s)
+    for step in ["No more", "Done"] { tablet.click(step) }
+    expect tablet.count(css("section.again")) == 0
+      and tablet.texts(css("section.no_more b")) == ["Park"]
+    expect names(home.parent.send(Server.favorites.lists(home.id)).no_more) == ["Park"]
+  })
+}
+
+type DaysAgo = Int where 0 <= it <= 2
+type Step = record(DaysAgo, Verdict) | answer(DaysAgo?, Opinion) | skip(DaysAgo) | remove
+
+test "whatever anyone does, an activity is a favorite just when the last button pressed was Again" (
+  steps: [Step; 12],
+) {
+  set_time_limit(120s)
+  play(() => {
+    home = Household()
+    (park, mia) = (home.activity("Park"), home.child())
+    var last_pressed: Opinion? = none
+    for step in steps {
+      match step {
+        :record(ago, verdict) => _ = home.parent.post_call(home.recording(park, ago, verdict))
+        :skip(ago) => mia.send(Server.questions.skip(park.id, days_ago(ago)))
+        :answer(ago, opinion) => {
+          mia.send(answering(park, ago.map(it => Int(it)), opinion))
+          last_pressed = opinion
+        }
+        :remove => {
+          for entry in home.diary() {
+            _ = home.parent.post_call(Server.diary.remove(home.id, calls.Seen.of(entry)))
+          }
+        }
+      }
+
+      shown = home.parent.send(Server.favorites.lists(home.id))
+      expect (shown.favorites.size == 1) == (last_pressed == :again)
+      expect (shown.no_more.size == 1) == (last_pressed == :no_more)
+      expect mia.send(Server.child.home()).lists == shown
+    }
+  })
+}
