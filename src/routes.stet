@@ -9,6 +9,7 @@ import ./diary
 import ./families
 import ./favorites
 import ./invitations
+import ./misreadings
 import ./people
 import ./questions
 import ./reset
@@ -30,6 +31,7 @@ pub fn add(edit router: backend.Router) {
   families.add_routes(edit router)
   favorites.add_routes(edit router)
   invitations.add_routes(edit router)
+  misreadings.add_routes(edit router)
   people.add_routes(edit router)
   questions.add_routes(edit router)
   reset.add_routes(edit router)

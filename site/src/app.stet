@@ -9,6 +9,7 @@ import ./diary_screen
 import ./families_screen
 import ./favorites_screen
 import ./join_screen
+import ./misreadings_screen
 import ./people_screen
 import ./question_screen
 import ./reset_screens

@@ -25,6 +25,12 @@ pub view FamilyLayout(family: Text, children: view()) at "/family/{family}" in L
           label="Diary"
         />
         <NavLink
+          href="/family/{family}/misreadings"
+          section="misreadings"
+          icon={icons.glasses}
+          label="Misreadings"
+        />
+        <NavLink
           href="/family/{family}/activities"
           section="activities"
           icon={icons.shapes}

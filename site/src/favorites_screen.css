@@ -3,3 +3,15 @@
 .group h2, .group > p { color: var(--ink) }
 .tile { --picture-size: 5rem; border-color: transparent; break-inside: avoid }
 .tile b { font-size: 1.1rem }
+
+.callout {
+  display: flex;
+  gap: 0.75rem;
+  align-items: center;
+  padding: 0.9rem 1.25rem;
+  border: 1px solid var(--primary-text);
+  border-radius: 1rem;
+  color: var(--primary-text);
+  text-decoration: none;
+}
+.callout span { flex: 1 }

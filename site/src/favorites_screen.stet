@@ -1,9 +1,11 @@
 // A family's first screen. Its lists come only from what the child has said.
+import icons { Icon }
 import locale
 import ../../share/opinions { Opinion }
 import ../../src/activities
 import ../../src/families
 import ../../src/favorites { Standing }
+import ../../src/misreadings { Misreading }
 import ../../src/people
 import ./diary_forms { RecordButton }
 import ./family_layout { FamilyLayout }
@@ -15,6 +17,7 @@ view FavoritesScreen(family: Text) at "/family/{family}" in FamilyLayout {
   live lists = await Server.favorites.lists(family)
   live all = await Server.activities.list(family)
   live everyone = await Server.people.list(family)
+  live misread = await Server.misreadings.by_activity(family)
   live child = @about.child_name
 
   <title>"{@child}'s favorites"</title>
@@ -33,6 +36,7 @@ view FavoritesScreen(family: Text) at "/family/{family}" in FamilyLayout {
       has_device={@everyone.device is not none}
     />
   }
+  <Callout family={family} child={@child} misread={@misread}/>
   <Group opinion={:again} title="Favorites" items={@lists.favorites}>
     "When {@child} presses Again, that activity will be here."
   </Group>
@@ -47,6 +51,17 @@ view FavoritesScreen(family: Text) at "/family/{family}" in FamilyLayout {
       "No answer yet about {locale.list(@lists.unanswered.map(it => Text(it.activity.name)))}."
     </p>
   }
+}
+
+view Callout(family: Text, child: Text, misread: List<Misreading>) {
+  live names = misread.filter(it => it.pattern.keeps_happening).map(it => Text(it.activity.name))
+
+  if @names.is_empty() { return }
+  <a class="callout" href="/family/{family}/misreadings">
+    <Icon name={icons.glasses}/>
+    <span>"We keep misreading how {child} feels about " <b>{locale.list(@names)}</b> "."</span>
+    <Icon name={icons.arrow_right}/>
+  </a>
 }
 
 view FirstSteps(family: Text, child: Text, has_activities: Bool, has_device: Bool) {

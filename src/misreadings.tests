@@ -1,0 +1,72 @@
+import test_tabs { css }
+import server/scenarios
+import ./household { Household, answering, days_ago }
+import ./main { play }
+import ./questions
+
+with scenarios
+
+test "the adults are shown the playground that they all believed was a hit" with test_tabs {
+  play(() => {
+    home = Household()
+    (park, soup) = (home.activity("Playground"), home.activity("Soup"))
+    (sam, mia) = (home.adult("Sam", :sitter), home.child())
+    for ago in 0..5 { home.parent.send(home.recording(park, ago, :went_well)) }
+    sam.send(home.recording(park, 4, :went_well))
+    sam.send(home.recording(soup, 0, :went_badly))
+    mia.send(answering(park, 4, :no_more))
+    mia.send(answering(park, 3, :again))
+    mia.send(answering(park, 2, :not_sure))
+    mia.send(Server.questions.skip(park.id, days_ago(1)))
+    mia.send(answering(soup, 0, :again))
+
+    tab = sam.open_tab("/family/{home.id}")
+    tab.click(css("a.callout"))
+    expect tab.texts(css(".repeated h3")) == ["Playground"]
+      and tab.texts(css(".occasional h3")) == ["Soup"]
+    expect tab.texts(css(".finding")) == [
+      "Mia rated this lower than the adults did on 2 of the last 3 occasions that both rated.",
+      "Mia rated this higher than the adults did on the only occasion that both rated.",
+    ]
+    expect tab.texts(css(".repeated .misread b")) == ["Feb 25", "Feb 27"]
+    expect tab.texts(css(".repeated .thought")) == ["Went well × 2", "Went well", "Went well"]
+    expect tab.texts(css(".repeated .opinion")) == ["No more", "Again", "Not sure"]
+  })
+}
+
+test "skips, and answers that nobody asked for, are compared with nothing" with test_tabs {
+  play(() => {
+    home = Household()
+    (park, mia) = (home.activity("Park"), home.child())
+    for ago, verdict in Verdict.all {
+      home.parent.send(home.recording(park, ago, verdict))
+      mia.send(Server.questions.skip(park.id, days_ago(ago)))
+    }
+
+    mia.send(answering(park, none, :no_more))
+    expect home.parent.open_tab("/family/{home.id}/misreadings")
+      .screen()
+      .contains("No activity stands out.")
+  })
+}
+
+test "agreeing afterward doesn't hide a misreading, but reading the child rightly ends it" {
+  play(() => {
+    home = Household()
+    (park, sam, mia) = (home.activity("Park"), home.adult("Sam", :sitter), home.child())
+    for ago in [6, 5] {
+      home.parent.send(home.recording(park, ago, :went_well))
+      mia.send(answering(park, ago, :no_more))
+      sam.send(home.recording(park, ago, :went_badly))
+    }
+
+    expect sam.send(Server.misreadings.by_activity(home.id))[0].pattern.keeps_happening
+    for ago in reverse 0..5 {
+      expect sam.send(Server.misreadings.by_activity(home.id)).size == 1
+      home.parent.send(home.recording(park, ago, :went_badly))
+      mia.send(answering(park, ago, :no_more))
+    }
+
+    expect sam.send(Server.misreadings.by_activity(home.id)).is_empty()
+  })
+}

@@ -1,0 +1,57 @@
+// How an adult's impression compares with the child's answer, and when that amounts to a pattern.
+import ../share/impressions { Verdict }
+import ../share/opinions { Opinion }
+
+// An impression that agrees with an answer which was already given may have been copied from it.
+pub type Reading = matched | too_rosy | too_gloomy | agreed_afterward
+
+pub table compare(verdict: Verdict, opinion: Opinion, is_late: Bool) -> Reading {
+  :went_well  | :not_sure or :no_more | _     => :too_rosy
+  :so_so      | :no_more              | _     => :too_rosy
+  :so_so      | :again                | _     => :too_gloomy
+  :went_badly | :again or :not_sure   | _     => :too_gloomy
+  _           | _                     | true  => :agreed_afterward
+  _           | _                     | false => :matched
+}
+
+// Nobody gets credit for hindsight, and nobody is let off for calling a "no more" a success.
+claim every verdict: Verdict {
+  every opinion: Opinion { compare(verdict, opinion, true) != :matched }
+}
+
+claim every is_late: Bool { compare(:went_well, :no_more, is_late) == :too_rosy }
+
+pub fn Reading.is_counted(self) -> Bool { self != :agreed_afterward }
+
+pub type Slant = rosy | gloomy
+
+// The direction in which most of the adults misread one occasion, if they did.
+pub fn slant_of(readings: [Reading]) -> Slant? {
+  counted = readings.count(it => it.is_counted())
+  if readings.count(it => it == :too_rosy) * 2 > counted { return :rosy }
+  if readings.count(it => it == :too_gloomy) * 2 > counted { return :gloomy }
+  none
+}
+
+// An adult who agrees afterward can't outvote those who got it wrong at the time.
+pub proof fn hindsight_hides_nothing(before: [Reading], after: [Reading]) {
+  require after == before + [Reading.agreed_afterward]
+  claim slant_of(after) == slant_of(before)
+}
+
+// How many of an activity's latest occasions are looked at, so that a lesson learned drops out.
+pub const window = 5
+
+pub data Pattern { slant: Slant, times: Size, keeps_happening: Bool }
+
+// Takes the slant of each occasion in the window. A tie goes to rosy, since that's the mistake that
+// has a child taken back to something they dislike.
+pub fn pattern_in(slants: [Slant?]) -> Pattern? {
+  claim (result is none) == slants.all(it => it is none)
+
+  (rosy, gloomy) = (slants.count(it => it == :rosy), slants.count(it => it == :gloomy))
+  times = max(rosy, gloomy)
+  if times == 0 { return none }
+  slant: Slant = if rosy >= gloomy { :rosy } else { :gloomy }
+  Pattern { slant, times, keeps_happening: times >= 2 and times * 2 >= slants.size }
+}
