@@ -9,9 +9,17 @@ import ../share/opinions { Opinion }
 import ./access { Viewer }
 import ./activities { Card }
 import ./questions
+import ./readings { Reading }
 import ./state { Occasion, SavedImpression, State }
 
-pub data AdultView { key adult: Text, name: Text, is_mine: Bool, impression: Impression }
+// `reading` is none until the child answers.
+pub data AdultView {
+  key adult: Text,
+  name: Text,
+  is_mine: Bool,
+  impression: Impression,
+  reading: Reading?,
+}
 
 // A question is `unanswered` if the child is no longer being asked it.
 pub type Reply = answered(Opinion) | skipped | waiting | unanswered
@@ -31,11 +39,13 @@ fn reply(db: State, viewer: Viewer, activity: Str, day: Date, now: Moment) -> Re
 }
 
 fn entry(db: State, viewer: Viewer, activity: Str, day: Date, now: Moment) -> Entry {
+  answer = viewer.opinion_on(db, activity, day)
   adults = viewer.impressions(db, activity, day).map(((adult, saved)) => AdultView {
     name: db.name_of(adult),
     is_mine: adult == viewer.id,
     adult,
     impression: saved.impression,
+    reading: answer.map(it => readings.compare(saved.impression.verdict, it, saved.is_late)),
   })
 
   Entry {

@@ -1,8 +1,9 @@
 // Where the adults' impressions and the child's answers part ways.
+import fields
 import time { Date }
 import server/backend { User }
-import ../share/impressions { Impression, Verdict }
-import ../share/opinions { Opinion }
+import ../share/impressions { Impression, Sign, Verdict }
+import ../share/opinions { Opinion, Tally }
 import ./access { Viewer }
 import ./activities { Card }
 import ./readings { Pattern, Reading, Slant }
@@ -57,4 +58,55 @@ export query by_activity(user: User, db: State, family: Text) -> List<Misreading
   answered = answered_occasions(db, viewer)
   found = activities.cards(db, viewer).filter_map(card => misreading_of(card, answered))
   found.sorted_by(it => (-it.pattern.times, Int(it.pattern.slant)))
+}
+
+// ## By adult and by sign
+
+pub data AdultScore {
+  id: Text,
+  name: Text,
+  matched: Size,
+  too_rosy: Size,
+  too_gloomy: Size,
+  agreed_afterward: Size,
+}
+
+pub AdultScore is fields.Fields
+
+// These are in the order of their names, since it isn't a contest.
+fn adult_scores(db: State, answered: [Answered]) -> List<AdultScore> {
+  var by_adult = Map<Text, List<Reading>>()
+  for occasion in answered {
+    for guess in occasion.guesses { by_adult.get_or_insert(guess.adult, []).push(guess.reading) }
+  }
+
+  scores = by_adult.map((id, all) => AdultScore {
+    id,
+    name: db.name_of(id),
+    matched: all.count(it => it == :matched),
+    too_rosy: all.count(it => it == :too_rosy),
+    too_gloomy: all.count(it => it == :too_gloomy),
+    agreed_afterward: all.count(it => it == :agreed_afterward),
+  })
+
+  scores.sorted_by(score => score.name[..])
+}
+
+// What the child answered on the occasions when any adult saw a sign.
+pub data SignMeaning { sign: Sign, tally: Tally }
+
+fn sign_meanings(answered: [Answered]) -> List<SignMeaning> {
+  meanings = Sign.all.map(sign => {
+    seen = answered.filter(it => it.guesses.any(guess => guess.impression.signs.has(sign)))
+    SignMeaning { sign, tally: Tally(seen.map(it => it.opinion)) }
+  })
+
+  meanings.filter(it => it.tally.total() > 0).sorted_by(it => -it.tally.total())
+}
+
+pub data Breakdown { adults: List<AdultScore>, signs: List<SignMeaning> }
+
+export query breakdown(user: User, db: State, family: Text) -> Breakdown {
+  answered = answered_occasions(db, access.viewer(db, user, family, :see_record))
+  Breakdown { adults: adult_scores(db, answered), signs: sign_meanings(answered) }
 }

@@ -70,3 +70,30 @@ test "agreeing afterward doesn't hide a misreading, but reading the child rightl
     expect sam.send(Server.misreadings.by_activity(home.id)).is_empty()
   })
 }
+
+test "each adult's readings are counted, and each sign once for an occasion" with test_tabs {
+  play(() => {
+    home = Household()
+    (park, sam, mia) = (home.activity("Park"), home.adult("Sam", :sitter), home.child())
+    for ago in 0..5 {
+      home.parent.send(home.recording(park, ago, :went_well, [:laughing]))
+    }
+
+    sam.send(home.recording(park, 4, :so_so, [:quiet, :laughing]))
+    mia.send(answering(park, 4, :again))
+    for ago in [3, 2, 1] { mia.send(answering(park, ago, :no_more)) }
+    mia.send(Server.questions.skip(park.id, days_ago(0)))
+    for ago in [2, 1] { sam.send(home.recording(park, ago, :went_badly)) }
+
+    tab = sam.open_tab("/family/{home.id}/misreadings")
+    expect tab.texts(css(".by-adult tbody tr > *"))
+      == ["Ann", "1", "3", "0", "0", "Sam", "0", "0", "1", "2"]
+    expect tab.texts(css(".by-sign tbody tr > *"))
+      == ["Laughing", "", "1", "0", "3", "Quiet and still", "", "1", "0", "0"]
+    tab.click("Diary")
+    expect tab.texts(css(".entry .badge")) == [
+      "Too rosy", "Agreed afterward", "Too rosy", "Agreed afterward", "Too rosy", "Matched",
+      "Too gloomy",
+    ]
+  })
+}

@@ -16,6 +16,7 @@ h3 { margin: 0; font-size: 1.2rem }
 
 .child-side, .adults-side { display: grid; gap: 0.5rem; align-content: start; justify-items: start }
 .adult { display: flex; gap: 0.6rem; align-items: baseline }
+.adult .row { --gap: 0.4rem }
 .reply, .detail { color: var(--muted-foreground) }
 .detail, .link { font-size: 0.875rem }
 

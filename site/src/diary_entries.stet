@@ -4,6 +4,7 @@ import calls
 import icons { Icon }
 import widgets/dialog
 import ../../src/diary { AdultView, Diary, Entry, Reply }
+import ../../src/readings { Reading }
 import ./calendar
 import ./diary_forms { AddImpressionDialog, ChangeImpressionDialog, title_of }
 import ./opinion_views { OpinionBadge }
@@ -95,13 +96,25 @@ view AdultLine(adult: AdultView) {
   <div class="adult">
     <Avatar name={adult.name}/>
     <div>
-      <p class="thought">"{adult.name}: " <b>{@impression.verdict.label}</b></p>
+      <p class="row">
+        <span class="thought">"{adult.name}: " <b>{@impression.verdict.label}</b></span>
+        if adult.reading is some(reading) { <ReadingBadge reading={reading}/> }
+      </p>
       if not @impression.signs.is_empty() {
         <p class="detail">{@impression.signs.map(sign => Text(sign.label)).join(" · ")}</p>
       }
       if not @impression.note.is_blank() { <p class="detail">"“{@impression.note}”"</p> }
     </div>
   </div>
+}
+
+view ReadingBadge(reading: Reading) {
+  match reading {
+    :matched => <span class="badge">"Matched"</span>
+    :agreed_afterward => <span class="badge">"Agreed afterward"</span>
+    :too_rosy => <span class="badge primary">"Too rosy"</span>
+    :too_gloomy => <span class="badge primary">"Too gloomy"</span>
+  }
 }
 
 view RemoveButton(family: Text, entry: Entry) {

@@ -3,10 +3,12 @@ import ../../src/families
 import ../../src/misreadings { Misreading }
 import ./family_layout { FamilyLayout }
 import ./misreading_card { MisreadingCard }
+import ./misreading_tables { AdultTable, SignTable }
 
 view MisreadingsScreen(family: Text) at "/family/{family}/misreadings" in FamilyLayout {
   live about = await Server.families.about(family)
   live found = await Server.misreadings.by_activity(family)
+  live breakdown = await Server.misreadings.breakdown(family)
   live child = @about.child_name
 
   <title>"Misreadings"</title>
@@ -35,6 +37,10 @@ view MisreadingsScreen(family: Text) at "/family/{family}/misreadings" in Family
     child={@child}
     items={@found.filter(it => not it.pattern.keeps_happening)}
   />
+  if not @breakdown.adults.is_empty() {
+    <SignTable child={@child} signs={@breakdown.signs}/>
+    <AdultTable child={@child} adults={@breakdown.adults}/>
+  }
 }
 
 view Cards(title: Str, child: Text, items: List<Misreading>, ...section) {
