@@ -44,6 +44,7 @@ dialog.roomy { width: 40rem }
 }
 .tile {
   --picture-size: 3.75rem;
+  position: relative;
   display: flex;
   gap: 0.9rem;
   align-items: center;
@@ -54,6 +55,10 @@ dialog.roomy { width: 40rem }
   background: var(--card);
 }
 .tile > div { display: grid; flex: 1; gap: 0.2rem; justify-items: start; min-width: 0; overflow-wrap: anywhere }
+.tile a { color: inherit; text-decoration: none }
+.tile a::after { content: ""; position: absolute; inset: 0 }
+.tile > button { position: relative }
+.tile:has(a:hover) { border-color: var(--primary-text) }
 
 /* A label that stands in for its radio button or checkbox, which covers it unseen. */
 .choice {

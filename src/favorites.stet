@@ -71,3 +71,17 @@ pub fn lists_for(db: State, viewer: Viewer) -> Lists {
 export query lists(user: User, db: State, family: Text) -> Lists {
   lists_for(db, access.viewer(db, user, family, :see_record))
 }
+
+// `day` is none if nobody had asked.
+pub data Said { opinion: Opinion, day: Date?, at: Moment }
+
+// `answers` is newest first, and includes those that the child went on to change.
+pub data History { standing: Standing, answers: List<Said> }
+
+export query history(user: User, db: State, family: Text, activity: Text) -> History {
+  viewer = access.viewer(db, user, family, :see_record)
+  card = Card(activity, viewer.activity(db, activity))
+  answers =
+    viewer.answers(db, activity).map(it => Said { opinion: it.opinion, day: it.day, at: it.at })
+  History { standing: standing(db, viewer, card), answers: answers.reversed() }
+}

@@ -80,6 +80,27 @@ test "the child can take something off their favorites without being asked" with
   })
 }
 
+test "an activity's history keeps each change of mind, but not repeated presses" with test_tabs {
+  play(() => {
+    home = Household()
+    (park, mia) = (home.activity("Park"), home.child())
+    for activity in [copy park, home.activity("Zoo")] {
+      home.parent.send(home.recording(activity, 1, :so_so))
+    }
+
+    for _ in 0..3 { mia.send(answering(park, 1, :no_more)) }
+    mia.send(answering(park, none, :again))
+
+    tab = home.parent.open_tab("/family/{home.id}")
+    tab.click("Park")
+    expect tab.texts(css(".latest")) == ["Mia's latest answer: Again"]
+    expect tab.texts(css(".entry .reply")) == ["No more"]
+    tab.click("Every answer that Mia has given (2)")
+    expect tab.texts(css(".answers small, .answers .opinion"))
+      == ["Without being asked", "Again", "About Feb 28", "No more"]
+  })
+}
+
 type DaysAgo = Int where 0 <= it <= 2
 type Step = record(DaysAgo, Verdict) | answer(DaysAgo?, Opinion) | skip(DaysAgo) | remove
 

@@ -37,7 +37,9 @@ view ActivitiesScreen(family: Text) at "/family/{family}/activities" in FamilyLa
         for activity in @all if activity.kind == kind {
           <li class="tile">
             <Picture activity={activity}/>
-            <div><b>{activity.name}</b></div>
+            <div>
+              <a href="/family/{family}/activities/{activity.id}"><b>{activity.name}</b></a>
+            </div>
             if @about.may_manage { <ActivityMenu family={family} activity={activity}/> }
           </li>
         }

@@ -4,6 +4,7 @@ import site
 import ./layout { Layout }
 import ./account_screen
 import ./activities_screen
+import ./activity_screen
 import ./child_home_screen
 import ./diary_screen
 import ./families_screen

@@ -37,13 +37,13 @@ view FavoritesScreen(family: Text) at "/family/{family}" in FamilyLayout {
     />
   }
   <Callout family={family} child={@child} misread={@misread}/>
-  <Group opinion={:again} title="Favorites" items={@lists.favorites}>
+  <Group family={family} opinion={:again} title="Favorites" items={@lists.favorites}>
     "When {@child} presses Again, that activity will be here."
   </Group>
-  <Group opinion={:no_more} title="No more" items={@lists.no_more}>
+  <Group family={family} opinion={:no_more} title="No more" items={@lists.no_more}>
     "There's nothing that {@child} is asking to stop."
   </Group>
-  <Group opinion={:not_sure} title="Not sure" items={@lists.not_sure}>
+  <Group family={family} opinion={:not_sure} title="Not sure" items={@lists.not_sure}>
     "There's nothing here at the moment."
   </Group>
   if not @lists.unanswered.is_empty() {
@@ -89,26 +89,30 @@ view Step(is_done: Bool, children: view(), ...a) {
 }
 
 // Its children are shown if it has no items.
-view Group(opinion: Opinion, title: Str, items: List<Standing>, children: view()) {
+view Group(family: Text, opinion: Opinion, title: Str, items: List<Standing>, children: view()) {
   <div class="group {opinion.name}">
     <h2><OpinionIcon opinion={opinion}/>{title}</h2>
     if items.is_empty() {
       <p>children()</p>
     } else {
       <ul class="tiles">
-        for item in items key item.activity.id { <Tile standing={item} opinion={opinion}/> }
+        for item in items key item.activity.id {
+          <Tile family={family} standing={item} opinion={opinion}/>
+        }
       </ul>
     }
   </div>
 }
 
-view Tile(standing: Standing, opinion: Opinion) {
+view Tile(family: Text, standing: Standing, opinion: Opinion) {
   live tally = standing.tally
 
   <li class="tile">
     <Picture activity={standing.activity}/>
     <div>
-      <b>{standing.activity.name}</b>
+      <a href="/family/{family}/activities/{standing.activity.id}">
+        <b>{standing.activity.name}</b>
+      </a>
       if standing.latest_at is some(at) {
         <small class="muted">"Last answered {locale.moment_date(at)}"</small>
       }

@@ -5,12 +5,16 @@ import ../../src/misreadings { Comparison, Misreading }
 import ./opinion_views { OpinionBadge }
 import ./picture { Picture }
 
-pub view MisreadingCard(child: Text, misreading: Misreading) {
+pub view MisreadingCard(family: Text, child: Text, misreading: Misreading) {
   <article class="card misreading">
     <header>
       <Picture activity={misreading.activity}/>
       <div>
-        <h3>{misreading.activity.name}</h3>
+        <h3>
+          <a href="/family/{family}/activities/{misreading.activity.id}">
+            {misreading.activity.name}
+          </a>
+        </h3>
         <p class="finding">{finding(child, misreading)}</p>
       </div>
     </header>

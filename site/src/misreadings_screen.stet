@@ -27,12 +27,14 @@ view MisreadingsScreen(family: Text) at "/family/{family}/misreadings" in Family
   }
   <Cards
     class="repeated"
+    family={family}
     title="This keeps happening"
     child={@child}
     items={@found.filter(it => it.pattern.keeps_happening)}
   />
   <Cards
     class="occasional"
+    family={family}
     title="Worth watching"
     child={@child}
     items={@found.filter(it => not it.pattern.keeps_happening)}
@@ -43,10 +45,12 @@ view MisreadingsScreen(family: Text) at "/family/{family}/misreadings" in Family
   }
 }
 
-view Cards(title: Str, child: Text, items: List<Misreading>, ...section) {
+view Cards(family: Text, title: Str, child: Text, items: List<Misreading>, ...section) {
   if items.is_empty() { return }
   <section ...>
     <h2>{title}</h2>
-    for item in items key item.activity.id { <MisreadingCard child={child} misreading={item}/> }
+    for item in items key item.activity.id {
+      <MisreadingCard family={family} child={child} misreading={item}/>
+    }
   </section>
 }
