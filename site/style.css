@@ -22,6 +22,9 @@
   color: var(--primary-text);
   text-decoration: none;
 }
+.flow section { border-color: var(--border) }
+main.narrow { max-width: 36rem }
+form.card { max-width: none }
 .eyebrow {
   margin: 0;
   font: 600 0.72rem var(--font-sans);

@@ -25,8 +25,8 @@ test "the adults are shown the playground that they all believed was a hit" with
     expect tab.texts(css(".repeated h3")) == ["Playground"]
       and tab.texts(css(".occasional h3")) == ["Soup"]
     expect tab.texts(css(".finding")) == [
-      "Mia rated this lower than the adults did on 2 of the last 3 occasions that both rated.",
-      "Mia rated this higher than the adults did on the only occasion that both rated.",
+      "Mia liked this less than we thought, 2 of the last 3 times we could compare.",
+      "Mia liked this more than we thought, the one time we could compare.",
     ]
     expect tab.texts(css(".repeated .misread b")) == ["Feb 25", "Feb 27"]
     expect tab.texts(css(".repeated .thought")) == ["Went well × 2", "Went well", "Went well"]

@@ -1,2 +1,3 @@
+.subject :is(h1, p) { margin: 0 }
 .subject { --picture-size: 6rem; display: flex; flex: 1 1 18rem; gap: 1.25rem; align-items: center }
 .subject > div { display: grid; gap: 0.5rem; overflow-wrap: anywhere }

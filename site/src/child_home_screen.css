@@ -1,3 +1,4 @@
+p { margin: 0 }
 header { display: flex; flex-wrap: wrap; gap: 1rem; align-items: center; justify-content: space-between }
 h1 { font: 700 clamp(1.8rem, 6vmin, 2.75rem) var(--font-sans) }
 h2 { display: flex; gap: 0.5rem; align-items: center; margin-block: 0.5rem 1rem; font: 700 1.4rem var(--font-sans) }
@@ -30,7 +31,7 @@ small { display: block; font-size: 1.1rem; color: var(--muted-foreground) }
   color: var(--primary-foreground);
   font-weight: 700;
 }
-.resting { padding: 2rem; border-radius: 2rem; background: var(--muted); font-size: 1.5rem; text-align: center }
+.resting { max-width: none; padding: 2rem; border-radius: 2rem; background: var(--muted); font-size: 1.5rem; text-align: center }
 
 .shelf { --picture-size: 6.5rem; display: grid; grid-template-columns: repeat(auto-fill, minmax(9.5rem, 1fr)); gap: 1rem }
 .shelf a {

@@ -1,3 +1,4 @@
+.group p { margin: 0 }
 .group { display: grid; gap: 0.9rem; padding: clamp(0.75rem, 2vw, 1.25rem); border-radius: 1.5rem; background: var(--tint) }
 .group h2 { display: flex; gap: 0.5rem; align-items: center; margin: 0; font-size: 1.4rem }
 .group h2, .group > p { color: var(--ink) }

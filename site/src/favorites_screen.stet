@@ -41,10 +41,10 @@ view FavoritesScreen(family: Text) at "/family/{family}" in FamilyLayout {
     "When {@child} presses Again, that activity will be here."
   </Group>
   <Group family={family} opinion={:no_more} title="No more" items={@lists.no_more}>
-    "There's nothing that {@child} is asking to stop."
+    "When {@child} presses No more, that activity will be here, whatever the adults thought."
   </Group>
   <Group family={family} opinion={:not_sure} title="Not sure" items={@lists.not_sure}>
-    "There's nothing here at the moment."
+    "When {@child} presses Not sure, that activity will be here. A skipped one won't."
   </Group>
   if not @lists.unanswered.is_empty() {
     <p class="muted">

@@ -1,3 +1,4 @@
+p { margin: 0 }
 .invitation {
   display: flex;
   flex-wrap: wrap;

@@ -1,3 +1,4 @@
+p { margin: 0 }
 .misreading { display: grid; gap: 1rem; break-inside: avoid }
 header { --picture-size: 4rem; display: flex; flex-wrap: nowrap; gap: 1rem; align-items: center; justify-content: start; margin: 0 }
 h3 { margin: 0; font-size: 1.3rem }
@@ -10,5 +11,5 @@ li > div { display: grid; gap: 0.2rem; align-content: start; justify-items: star
 
 @media (width < 52rem) {
   ol { grid-template-columns: 1fr }
-  li { grid-template: auto / 4.2rem 1fr 6.75rem; padding: 0.6rem; font-size: 0.9rem }
+  li { grid-template: auto / 4.6rem 1fr 6.75rem; padding: 0.6rem; font-size: 0.9rem }
 }

@@ -28,9 +28,9 @@ pub view MisreadingCard(family: Text, child: Text, misreading: Misreading) {
 
 fn finding(child: Str, misreading: Misreading) -> Text {
   (times, total) = (misreading.pattern.times, misreading.recent.size)
-  direction = if misreading.pattern.slant == :rosy { "lower" } else { "higher" }
-  how_often = if total == 1 { "the only occasion" } else { "{times} of the last {total} occasions" }
-  "{child} rated this {direction} than the adults did on {how_often} that both rated."
+  direction = if misreading.pattern.slant == :rosy { "less" } else { "more" }
+  how_often = if total == 1 { "the one time" } else { "{times} of the last {total} times" }
+  "{child} liked this {direction} than we thought, {how_often} we could compare."
 }
 
 view Occasion(child: Text, comparison: Comparison) {

@@ -22,7 +22,7 @@ view PeopleScreen(family: Text) at "/family/{family}/people" in FamilyLayout {
     </hgroup>
   </header>
   <div class="columns">
-    <section class="wide">
+    <section>
       <h2>"Adults"</h2>
       <ul class="list adults">
         for adult in @everyone.adults {

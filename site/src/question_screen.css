@@ -1,3 +1,4 @@
+h1, p { margin: 0 }
 .home { align-self: start; min-height: 3rem; font-size: 1.1rem }
 
 .subject {

@@ -13,3 +13,4 @@
 h1 { font-size: clamp(1.8rem, 4vw, 2.6rem); line-height: 1.15 }
 p { font-size: 1.1rem; color: var(--muted-foreground) }
 a { margin-inline: auto }
+.sample { font-size: clamp(0.95rem, 3vw, 1.4rem) }
