@@ -148,3 +148,15 @@ test "the child isn't told that they were heard when they weren't" with test_tab
     expect tablet.count(css("[aria-pressed=true]")) == 0
   })
 }
+
+test "pressing an activity's picture answers the question that's waiting about it" with test_tabs {
+  play(() => {
+    home = Household()
+    tablet = first_question(home)
+    tablet.click("Home")
+    tablet.click(css(".shelf b", text: "Pizza"))
+    wait(1s)
+    tablet.click("Not sure")
+    expect home.diary().map(entry => entry.reply) == [:answered(:not_sure), :waiting]
+  })
+}

@@ -28,17 +28,35 @@ view ChildHome() at "/me" in ChildLayout {
   } else {
     <p class="resting">"No questions now. You can press any picture."</p>
   }
-  <OpinionShelf opinion={:again} title="My favorites" items={@home.lists.favorites}/>
-  <OpinionShelf opinion={:not_sure} title="I'm not sure" items={@home.lists.not_sure}/>
-  <OpinionShelf opinion={:no_more} title="I said no more" items={@home.lists.no_more}/>
-  <Shelf items={@home.lists.unanswered.map(unasked)}>"Other things"</Shelf>
+  <OpinionShelf
+    opinion={:again}
+    title="My favorites"
+    items={questions_about(@home.lists.favorites, @left.waiting)}
+  />
+  <OpinionShelf
+    opinion={:not_sure}
+    title="I'm not sure"
+    items={questions_about(@home.lists.not_sure, @left.waiting)}
+  />
+  <OpinionShelf
+    opinion={:no_more}
+    title="I said no more"
+    items={questions_about(@home.lists.no_more, @left.waiting)}
+  />
+  <Shelf items={questions_about(@home.lists.unanswered, @left.waiting)}>"Other things"</Shelf>
   <Shelf items={@left.skipped} class="skipped">"Questions I skipped"</Shelf>
 }
 
-fn unasked(standing: Standing) -> Question { Question { activity: standing.activity, day: none } }
+// If a question about an activity is waiting, its picture opens that, so they aren't asked twice.
+fn questions_about(standings: [Standing], waiting: [Question]) -> List<Question> {
+  standings.map(standing => {
+    asked = waiting.last_where(question => question.activity.id == standing.activity.id)
+    Question { activity: standing.activity, day: asked?.day }
+  })
+}
 
-view OpinionShelf(opinion: Opinion, title: Str, items: List<Standing>) {
-  <Shelf items={items.map(unasked)} class="answered {opinion.name}">
+view OpinionShelf(opinion: Opinion, title: Str, items: List<Question>) {
+  <Shelf items={items} class="answered {opinion.name}">
     <OpinionIcon opinion={opinion}/>{title}
   </Shelf>
 }
