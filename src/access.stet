@@ -8,13 +8,14 @@ import ../share/opinions { Opinion }
 import ../share/roles { Role }
 import ./codes
 import ./state {
-  Activity, Answer, Invitation, Member, Occasion, OccasionKey, SavedImpression, State,
+  Activity, Answer, Invitation, Member, Occasion, OccasionKey, Photo, SavedImpression, State,
 }
 
-pub type Action = answer | see_record | record | leave | manage
+pub type Action = see_photos | answer | see_record | record | leave | manage
 
 // Gives the reason that a role may not do something, or none if it may. The first match wins.
 table refusal(role: Role, action: Action) -> Str? {
+  _       | :see_photos                      => none
   :child  | :answer                          => none
   _       | :answer                          => "Only the child can do that, on their own device."
   :child  | _                                => "That part is for the grown-ups."
@@ -26,7 +27,9 @@ table refusal(role: Role, action: Action) -> Str? {
 // Someone who is in a family. Only `viewer` makes one, so no export can skip the check.
 pub check Viewer { pub readonly id: Text, pub readonly family: Text, role: Role, reader: Reader }
 
-// A stranger gets the same answer whether or not the family exists.
+// A stranger gets this whether or not the thing that they asked for exists.
+const not_a_member = "You aren't in this family."
+
 pub fn viewer(db: State, user: User, family: Str, action: Action) -> Viewer {
   claim if succeeds {
     result.id == user.id
@@ -35,7 +38,7 @@ pub fn viewer(db: State, user: User, family: Str, action: Action) -> Viewer {
       and result.reader.owner == family
   }
 
-  role = db.role_of(family, user.id) else fail calls.not_found("You aren't in this family.")
+  role = db.role_of(family, user.id) else fail calls.not_found(not_a_member)
   if refusal(role, action) is some(reason) { fail calls.forbidden(reason) }
   Viewer { id: user.id, family, role, reader: private_rows.read_as(family) }
 }
@@ -118,6 +121,13 @@ pub fn Viewer.activities(self, db: State) -> List<((Text, Text), Activity)> {
 
 pub fn Viewer.activity(self, db: State, id: Str) -> Activity {
   db.activities.get((@family, id)) else fail calls.not_found("That activity has been removed.")
+}
+
+pub fn photo(db: State, user: User, id: Str) -> Photo {
+  ((family, activity), _) =
+    db.activities.find(it => it.photo, id) else fail calls.not_found(not_a_member)
+  viewer(db, user, family, :see_photos).activity(db, activity).photo
+    else panic("it was found by its photo")
 }
 
 // Oldest first.

@@ -8,6 +8,7 @@ import ./household { Household, answering, days_ago }
 import ./main { play }
 import ./invitations
 import ./people
+import ./photos { sample_photo }
 import ./diary
 import ./questions
 
@@ -76,6 +77,7 @@ fn fill(home: Household, kid: scenarios.TestClient, name: Str) {
   (zoo, spare) = (home.activity("Zoo of {name}"), home.activity("Spare of {name}"))
   unchanged = Edit.of(Details { name: spare.name }, Details { name: spare.name })
   _ = home.parent.send(Server.activities.change(home.id, spare.id, unchanged))
+  home.parent.send(Server.photos.set(home.id, zoo.id, sample_photo()))
   for ago in 0..3 { home.parent.send(home.recording(zoo, ago, :so_so)) }
   noted = Edit.of(
     Impression { verdict: :so_so },

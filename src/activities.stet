@@ -10,10 +10,10 @@ import ./state { Activity, ActivityName, State }
 pub data Details { name: ActivityName, kind: Kind = :outing, symbol: Symbol = :star }
 
 // An activity as it's shown, to the child as well as the adults.
-pub data Card { key id: Text, name: ActivityName, kind: Kind, symbol: Symbol }
+pub data Card { key id: Text, name: ActivityName, kind: Kind, symbol: Symbol, photo: Text? }
 
 pub fn Card.new(id: Str, saved: Activity) -> Card {
-  Card { id, name: saved.name, kind: saved.kind, symbol: saved.symbol }
+  Card { id, name: saved.name, kind: saved.kind, symbol: saved.symbol, photo: saved.photo?.id }
 }
 
 // In the order of their names.
@@ -60,7 +60,7 @@ export mutation change(
     )
   }
 
-  db.activities.put((family, id), Activity { name, kind, symbol })
+  db.activities.put((family, id), Activity { ..saved, name, kind, symbol })
   details
 }
 

@@ -1,6 +1,7 @@
 // The server's routes.
 import server/backend
 import server/http
+import server/verbs { Verbs }
 import ./account
 import ./account_mail
 import ./activities
@@ -11,6 +12,7 @@ import ./favorites
 import ./invitations
 import ./misreadings
 import ./people
+import ./photos
 import ./questions
 import ./reset
 import ./state { database }
@@ -33,8 +35,10 @@ pub fn add(edit router: backend.Router) {
   invitations.add_routes(edit router)
   misreadings.add_routes(edit router)
   people.add_routes(edit router)
+  photos.add_routes(edit router)
   questions.add_routes(edit router)
   reset.add_routes(edit router)
+  router.stream("GET /photos/:id", photos.send)
   backend.add_sign_out(edit router, database)
   router.background(() => account_mail.send_codes(database))
   router.background(() => account_mail.send_links(database))

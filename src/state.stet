@@ -1,6 +1,8 @@
 // What the server saves. Rows are held in memory, and each change is synced to a log on disk before
 // the reply is sent. Every change has to pass the rules below, which rules.stet spells out.
 import time { Date }
+import server/attachments
+import server/backend_uploads { SavedFile }
 import server/members
 import server/private_rows { Private }
 import server/saved_state
@@ -56,7 +58,16 @@ pub InvitationIndexes is store.Indexes<(Text, Text), Invitation> {
   }
 }
 
-pub data Activity { name: ActivityName, kind: Kind, symbol: Symbol }
+pub data Photo { id: Text, file: SavedFile }
+pub data Activity { name: ActivityName, kind: Kind, symbol: Symbol, photo: Photo? = none }
+
+pub data ActivityIndexes { photo: store.Index<Text> }
+
+pub ActivityIndexes is store.Indexes<(Text, Text), Activity> {
+  fn add_keys(edit self, _key: (Text, Text), activity: Activity) {
+    if activity.photo is some(photo) { @photo.add_unique(photo.id) }
+  }
+}
 
 // A family, one of its activities, and a day on which the child did that.
 pub type OccasionKey = (Text, Text, Date)
@@ -89,7 +100,8 @@ pub type State {
   // By family and id.
   pub invitations: store.Table<(Text, Text), Invitation, store.InMemory, InvitationIndexes> =
     store.Table(),
-  pub activities: store.Table<(Text, Text), Activity> = store.Table(),
+  pub activities: store.Table<(Text, Text), Activity, store.InMemory, ActivityIndexes> =
+    store.Table(),
 
   pub occasions: store.Table<OccasionKey, Occasion> = store.Table(),
 
@@ -144,11 +156,13 @@ pub const database = saved_state.Database<State>.new()
 // library calls a guest, whose only way in is a cookie that lasts for years.
 pub const store_options: saved_state.Options = saved_state.Options {
   members: members.Options { token_transport: :cookie, names: :confirmed_emails },
+  files: attachments.Options { max_bytes_per_owner: 100_000_000, max_files_per_owner: 1_000 },
 }
 
 pub State is saved_state.Stored {
   keeps_members = true
   keeps_jobs = true
+  keeps_files = true
 
   // This runs after every change, and nothing is saved if a rule is broken. Each `proved require`
   // has `stet prove` show that no mutation can break that rule.

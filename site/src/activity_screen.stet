@@ -7,6 +7,7 @@ import ./diary_entries { Entries, page_size }
 import ./diary_forms { RecordButton }
 import ./family_layout { FamilyLayout }
 import ./opinion_views { OpinionBadge }
+import ./photo_buttons { PhotoButtons }
 import ./picture { Picture }
 
 view ActivityScreen(
@@ -35,6 +36,7 @@ view ActivityScreen(
         </p>
       </div>
     </div>
+    if @about.may_manage { <PhotoButtons family={family} activity={@activity}/> }
     <RecordButton family={family} activities={[@activity]}/>
   </header>
   if not @history.answers.is_empty() {

@@ -1,0 +1,42 @@
+// A photo of the real place or dish, which many children know better than a symbol for it.
+import calls
+import server/backend { After, Request, Tx, User }
+import server/backend_uploads { SavedFile }
+import server/http
+import ./access
+import ./state { Activity, database, Photo, State }
+
+data NewPhoto { family: Text, activity: Text, photo: calls.Upload<1_000_000> }
+
+NewPhoto is backend_uploads.Change {
+  fn save(self, user: User, edit db: State, edit tx: Tx, file: SavedFile) {
+    saved = access.viewer(db, user, @family, :manage).activity(db, @activity)
+    if not file.is_picture() { fail calls.invalid("That file isn't a picture.") }
+    db.activities.put((@family, @activity), Activity {
+      ..saved,
+      photo: Photo { id: tx.new_id(), file },
+    })
+  }
+}
+
+// The page shrinks a photo before it sends it.
+export mutation set(
+  _user: User,
+  family: Text,
+  activity: Text,
+  photo: calls.Upload<1_000_000>,
+) -> After<NewPhoto, ()> {
+  After(NewPhoto { family, activity, photo })
+}
+
+export mutation remove(user: User, edit db: State, family: Text, activity: Text) {
+  saved = access.viewer(db, user, family, :manage).activity(db, activity)
+  db.activities.put((family, activity), Activity { ..saved, photo: none })
+}
+
+pub fn send(caller: http.SignedIn<Text>, edit out: http.Stream, request: Request, id: Str) {
+  folder = database.upload_folder()
+  backend_uploads.send(request, caller, database.state(), folder, edit out, (db, user) => {
+    access.photo(db, user, id).file
+  })
+}

@@ -1,0 +1,53 @@
+import codec
+import test_tabs { css }
+import server/scenarios { anonymous, becomes_true }
+import ./activities { Details }
+import ./household { Household }
+import ./main { play }
+
+with scenarios
+
+const one_pixel =
+  "iVBORw0KGgoAAAANSUhEUgAAAAEAAAABCAIAAACQd1PeAAAADElEQVR4nGNwmJAAAAJEATH3dgukAAAAAElFTkSuQmCC"
+
+pub fn sample_photo() -> calls.Upload<1_000_000> {
+  bytes = codec.from_base64(one_pixel) else panic("it's valid base64")
+  calls.Upload { client_file_name: "park.png", client_content_type: "image/png", bytes }
+}
+
+test "a parent gives an activity a photo, and takes it away" with test_tabs {
+  set_time_limit(120s)
+  play(() => {
+    home = Household()
+    tab = home.parent.open_tab("/family/{home.id}/activities/{home.activity("Park").id}")
+    tab.add_file("notes.png", "image/png", "not a picture")
+    tab.type(css("input[type=file]"), "notes.png")
+    expect becomes_true(
+      15s,
+      () => tab.screen().contains("That file couldn't be read as a picture."),
+    )
+
+    tab.add_file("park.png", "image/png", sample_photo().bytes)
+    tab.type(css("input[type=file]"), "park.png")
+    expect becomes_true(15s, () => tab.count(css("img.picture")) == 1)
+    tab.click("Remove the photo")
+    expect tab.count(css("img.picture")) == 0
+  })
+}
+
+test "only a parent can set a photo, only the family can see it, and an edit keeps it" {
+  play(() => {
+    home = Household()
+    park = home.activity("Park")
+    setting = Server.photos.set(home.id, park.id, sample_photo())
+    expect home.adult("Sam", :sitter).send(setting) fails e and e.kind is :forbidden
+    home.parent.send(setting)
+    renaming = calls.Edit.of(Details { name: "Park" }, Details { name: "Big park" })
+    _ = home.parent.send(Server.activities.change(home.id, park.id, renaming))
+
+    id = home.parent.send(Server.activities.list(home.id))[0].photo else panic("it has a photo")
+    expect home.child().get("/photos/{id}").status() == 200
+    expect Household("Bob", "Leo").parent.get("/photos/{id}").status() == 404
+    expect anonymous().get("/photos/{id}").status() == 401
+  })
+}
