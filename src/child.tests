@@ -28,6 +28,22 @@ test "a parent sets up the child's tablet with a code, and can shut it out" with
     ann.click("Shut this one out")
     ann.click("Shut it out")
     expect becomes_true(15s, () => not tablet.screen().contains("Mia"))
+    tablet.click("Go to the start")
+    tablet.click("Sign in as an adult")
+    expect tablet.is_visible("Create an account")
+  })
+}
+
+test "signing the child's device out takes more than a tap" with test_tabs {
+  play(() => {
+    tablet = Household().child().open_tab("/")
+    tablet.click("For grown-ups")
+    tablet.type("Type “sign out” to confirm", "aaaa")
+    tablet.click("Sign out")
+    expect tablet.is_visible("This is Mia's device")
+    tablet.type("Type “sign out” to confirm", "Sign out")
+    tablet.click("Sign out")
+    expect tablet.is_visible("Create an account")
   })
 }
 

@@ -6,6 +6,7 @@ import ./account_screen
 import ./activities_screen
 import ./activity_screen
 import ./child_home_screen
+import ./device_screen
 import ./diary_screen
 import ./families_screen
 import ./favorites_screen

@@ -50,3 +50,5 @@ small { display: block; font-size: 1.1rem; color: var(--muted-foreground) }
 }
 .answered h2 { color: var(--ink) }
 .answered a { border-color: var(--fill) }
+
+.grown-ups { align-self: end; margin-top: auto; font-size: 0.9rem; color: var(--muted-foreground) }

@@ -45,6 +45,7 @@ view ChildHome() at "/me" in ChildLayout {
   />
   <Shelf items={questions_about(@home.lists.unanswered, @left.waiting)}>"Other things"</Shelf>
   <Shelf items={@left.skipped} class="skipped">"Questions I skipped"</Shelf>
+  <a class="grown-ups" href="/device">"For grown-ups"</a>
 }
 
 // If a question about an activity is waiting, its picture opens that, so they aren't asked twice.

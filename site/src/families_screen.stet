@@ -12,7 +12,7 @@ view Start() at "/" in Layout {
 
   task go_on {
     match @mine {
-      [] if not @is_adult => router.replace("/join")
+      [] if not @is_adult => router.replace("/device")
       [only] if only.role == :child => router.replace("/me")
       [only] => router.replace("/family/{only.family}")
       else => router.replace("/families")

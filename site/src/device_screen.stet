@@ -1,0 +1,40 @@
+// For a grown-up who is holding the child's device, or one that has been shut out.
+import calls
+import ../../src/families
+import ./join_screen { CodeForm }
+import ./layout { Field, PlainLayout }
+
+view DeviceScreen() at "/device" in PlainLayout {
+  live mine = await Server.families.mine()
+
+  <title>"This device"</title>
+  if @mine.first_where(it => it.role == :child) is some(membership) {
+    <h1>"This is {membership.child_name}'s device"</h1>
+    <a class="button primary" href="/me">"Back to my pictures"</a>
+    <SignOutForm child={membership.child_name}/>
+  } else {
+    <h1>"This device isn't set up for a child"</h1>
+    <CodeForm/>
+    <button on.click={Server.sign_out("/")}>"Sign in as an adult"</button>
+  }
+}
+
+// The child can't sign back in by themselves, so a stray tap mustn't be enough.
+view SignOutForm(child: Text) {
+  fn sign_out(typed: Text) {
+    if not typed.trim().equals_no_case_ascii("sign out") {
+      fail calls.invalid("Type the words “sign out”.", field: "typed")
+    }
+
+    Server.sign_out("/")
+  }
+
+  <form class="card" data-never-store="" on.submit={sign_out(form)}>
+    <h2>"Sign this device out"</h2>
+    <p class="muted">
+      "{child}'s answers will stay. A parent will need to make a new code before {child} can give more."
+    </p>
+    <Field label="Type “sign out” to confirm" name="typed" required autocomplete="off"/>
+    <button>"Sign out"</button>
+  </form>
+}
