@@ -2,6 +2,7 @@ import calls { Edit, Seen }
 import test_tabs { BrowserTab, css }
 import server/scenarios { anonymous, wait }
 import ../share/impressions { Impression }
+import ../site/src/voice { Voice }
 import ./diary
 import ./household { Household, answering, days_ago }
 import ./main { play }
@@ -159,4 +160,24 @@ test "pressing an activity's picture answers the question that's waiting about i
     tablet.click("Not sure")
     expect home.diary().map(entry => entry.reply) == [:answered(:not_sure), :waiting]
   })
+}
+
+data SilentVoice {}
+
+SilentVoice is Voice {
+  fn say(self, _words: Str) {}
+}
+
+test "the voice is silent until it's turned on, and then says the question and the answer"
+    with test_tabs, Voice = SilentVoice {} {
+  play(() => {
+    tablet = first_question(Household())
+    for step in ["Again", "Home", "Voice"] { tablet.click(step) }
+    tablet.reload()
+    tablet.click(css(".start"))
+    wait(1s)
+    tablet.click("No more")
+  })
+
+  expect Voice.say.calls.map(call => call.args.words) == ["Pizza", "No more"]
 }

@@ -15,7 +15,10 @@ import ./misreadings_screen
 import ./people_screen
 import ./question_screen
 import ./reset_screens
+import ./voice { BrowserVoice, Voice }
 import ./welcome { Welcome }
+
+with Voice = BrowserVoice {}
 
 const config = site.Config {}
 

@@ -52,3 +52,4 @@ small { display: block; font-size: 1.1rem; color: var(--muted-foreground) }
 .answered a { border-color: var(--fill) }
 
 .grown-ups { align-self: end; margin-top: auto; font-size: 0.9rem; color: var(--muted-foreground) }
+.voice { min-height: 3rem; font-size: 1.1rem }

@@ -9,13 +9,14 @@ import ./child_layout { ChildLayout }
 import ./opinion_views { OpinionIcon }
 import ./picture { Picture }
 import ./question_screen { address_of }
+import ./voice { VoiceButton }
 
 view ChildHome() at "/me" in ChildLayout {
   live home = await Server.child.home()
   live left = await Server.questions.unanswered()
 
   <title>{@home.name}</title>
-  <header><h1>"Hello, {@home.name}"</h1></header>
+  <header><h1>"Hello, {@home.name}"</h1><VoiceButton class="voice"/></header>
   if @left.waiting.first() is some(first) {
     <a class="start" href={address_of(first)}>
       <Picture activity={first.activity}/>

@@ -10,6 +10,7 @@ import ./calendar
 import ./child_layout { ChildLayout }
 import ./opinion_views { OpinionIcon }
 import ./picture { Picture }
+import ./voice
 
 view OccasionScreen(activity: Text, day: Date) at "/me/about/{activity}/{day}" in ChildLayout {
   live question = await Server.questions.one(activity, day)
@@ -43,6 +44,8 @@ view Asking(question: Question, next: Question?) {
     @is_ready = true
   }
 
+  task read_aloud { voice.say(question.activity.name) }
+
   action choose(opinion: Opinion) {
     overlap if running
 
@@ -53,6 +56,7 @@ view Asking(question: Question, next: Question?) {
     }
 
     @saved = opinion
+    voice.say(opinion.label)
   }
 
   fn go_on() {
