@@ -144,6 +144,15 @@ export mutation remove(user: User, edit db: State, now: Now, family: Text, seen:
   db.skips.remove((family, activity, day))
   db.occasions.remove((family, activity, day))
   for (adult, _) in viewer.impressions(db, activity, day) {
+    // This tells the prover that only this occasion's impressions are touched.
+    invariant every key: (Text, Text, Date, Text) {
+      identical(db.impressions.row(key), (old db).impressions.row(key))
+        or (db.impressions.row(key) is none
+          and key.0 == family
+          and key.1 == activity
+          and key.2 == day)
+    }
+
     db.impressions.remove((family, activity, day, adult))
   }
 }

@@ -66,6 +66,7 @@ export mutation remove(user: User, edit db: State, family: Text, id: Text) {
 
   // Otherwise their old codes would work again if they were ever invited back.
   for key in db.invitations.all().under(family).keys() {
+    // This tells the prover that the loop adds no invitation, and edits none.
     invariant every other: (Text, Text) {
       db.invitations.row(other) is none
         or db.invitations.row(other) == (old db).invitations.row(other)

@@ -86,6 +86,10 @@ fn is_adult_in(db: State, family: Str, user: Str) -> Bool {
   db.role_of(family, user) is some(:parent | :relative | :sitter)
 }
 
+pub fn adults_keep_the_diary(before: State, after: State, user: Str) -> Bool {
+  after.occasions.all_changes(before.occasions, (key, _, _) => is_adult_in(before, key.0, user))
+}
+
 // Someone else's impression can only go along with its occasion. Once the child has answered, an
 // impression can be added, but none can change.
 pub fn own_impressions(before: State, after: State, user: Str) -> Bool {

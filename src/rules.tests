@@ -152,3 +152,8 @@ test "nobody edits or removes an answer" {
   expect not is_allowed(user, db => put_answer(edit db, "1", :again))
   expect not is_allowed(user, db => db.answers.remove(("f", "park", "1")))
 }
+
+test "only its adults keep a family's diary" {
+  user = each("sam", "mia", "mal")
+  expect is_allowed(user, db => db.occasions.remove(("f", "park", monday))) == (user == "sam")
+}

@@ -147,6 +147,8 @@ pub fn State.is_used(self, family: Str, activity: Str) -> Bool {
 }
 
 pub fn State.is_answered(self, family: Str, activity: Str, day: Date) -> Bool {
+  claim result == (@answers.rows_with(it => it.occasion, (family, activity, day)).size() > 0)
+
   @answers.count_by(it => it.occasion, (family, activity, day)) > 0
 }
 
@@ -212,6 +214,12 @@ pub State is saved_state.Stored {
     kept_answers =
       tx.keeps_rule("nobody edits or removes an answer", rules.answers_stay(before, after))
     proved require kept_answers
+
+    kept_diary = tx.keeps_rule(
+      "only its adults keep a family's diary",
+      rules.adults_keep_the_diary(before, after, user),
+    )
+    proved require kept_diary
 
     kept_impressions = tx.keeps_rule(
       "an adult records only their own impression",
