@@ -35,6 +35,7 @@
 - An invitation is a code that works once, for a week, and only while its maker is in the family. Only its maker is shown it.
 - The child's account has no email address or password. It lives on the device where a parent's code was entered.
 - The parent who started a record can leave it, but nobody else can remove them.
+- A record that has no activities and nobody else in it is deleted when its parent leaves.
 - Someone who leaves loses all access. Their impressions stay, under their name.
 - An activity has at most one occasion a day, so two adults who record the same outing share it, and the child is asked once.
 - An occasion can be recorded for today or the six days before. The child is asked about it for as long. The server doesn't know a family's time zone, so it goes by what is true in any zone.

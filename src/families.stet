@@ -1,4 +1,5 @@
 // Starting a family's record, and finding the ones that someone is in.
+import calls { Edit }
 import server/backend { Tx, User }
 import ./access { Membership }
 import ./state { Family, Member, State, UserName }
@@ -20,4 +21,16 @@ export mutation start(user: User, edit db: State, edit tx: Tx, child_name: UserN
   db.families.insert(family, Family { child_name })
   db.people.insert((family, user.id), Member { role: :parent, joined_at: tx.now })
   family
+}
+
+export mutation rename_child(
+  user: User,
+  edit db: State,
+  family: Text,
+  name: Edit<UserName>,
+) -> UserName {
+  _ = access.viewer(db, user, family, :manage)
+  child_name = name.over(db.child_name(family))
+  db.families.put(family, Family { child_name })
+  child_name
 }

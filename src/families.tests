@@ -39,3 +39,16 @@ test "a stranger who has a family's address is shown nothing" with test_tabs {
     expect tab.is_visible("You aren't in this family.") and not tab.screen().contains("Mia")
   })
 }
+
+test "a parent corrects the child's name, or gives up a record that's still empty" with test_tabs {
+  play(() => {
+    ann = joined("Ann")
+    tab = ann.open_tab("/family/{ann.send(Server.families.start("Mai"))}/people")
+    tab.click("Change Mai's name")
+    tab.type("Your child's first name", "Mia")
+    tab.click("Save")
+    expect tab.texts(css("h1")) == ["Mia's people"]
+    for step in ["Leave this family", "Leave"] { tab.click(step) }
+    expect ann.send(Server.families.mine()).is_empty()
+  })
+}

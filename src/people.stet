@@ -60,7 +60,9 @@ export mutation remove(user: User, edit db: State, family: Text, id: Text) {
   }
 
   db.people.remove((family, id))
-  if member.role == :parent and db.count_role(family, :parent) == 0 {
+  if member.role == :parent and db.is_vacant(family) {
+    db.families.remove(family)
+  } else if member.role == :parent and db.count_role(family, :parent) == 0 {
     fail calls.invalid("You're the only parent. Invite another before you leave.")
   }
 

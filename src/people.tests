@@ -35,6 +35,7 @@ test "a relative can leave, but can't remove anyone else" with test_tabs {
 test "if both parents leave at once, one of them has to stay" {
   play(() => {
     home = Household()
+    _ = home.activity("Park")
     parents = [copy home.parent, home.adult("Bob", :parent)]
     ids = [home.id_of("Ann"), home.id_of("Bob")]
     replies = tasks.map_index(2, i => parents[i].post_call(Server.people.remove(home.id, ids[i])))

@@ -57,9 +57,10 @@ pub fn parents_remove(before: State, after: State, user: Str) -> Bool {
   })
 }
 
+// A family that was started by mistake goes when its only member leaves.
 pub fn keeps_a_parent(before: State, after: State) -> Bool {
   after.people.all_changes(before.people, ((family, _), previous, _) => {
-    previous?.role != :parent or after.count_role(family, :parent) > 0
+    previous?.role != :parent or after.count_role(family, :parent) > 0 or after.is_vacant(family)
   })
 }
 

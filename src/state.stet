@@ -139,7 +139,11 @@ pub fn State.is_adult(self, account: Str) -> Bool { @names.has(account) }
 pub fn State.name_of(self, account: Str) -> Text { @names.get(account) else "" }
 
 pub fn State.child_name(self, family: Str) -> UserName {
-  @families.get(family)?.child_name else panic("a family is never removed")
+  @families.get(family)?.child_name else panic("a family stays while anyone is in it")
+}
+
+pub fn State.is_vacant(self, family: Str) -> Bool {
+  @people.count_under(family) == 0 and @activities.count_under(family) == 0
 }
 
 pub fn State.is_used(self, family: Str, activity: Str) -> Bool {

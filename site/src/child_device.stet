@@ -1,6 +1,8 @@
-// The part of the People screen about the device that the child answers on.
+// The part of the People screen about the child, and the device that they answer on.
+import editing { Draft }
 import locale
 import widgets/dialog
+import ../../src/account { UserName }
 import ../../src/families { About }
 import ../../src/invitations
 import ../../src/people { ChildDevice, People }
@@ -42,8 +44,26 @@ pub view ChildDeviceSection(family: Text, about: About, everyone: People) {
           </button>
         }
       </div>
+      <NameForm family={family} name={about.child_name}/>
     }
   </section>
+}
+
+view NameForm(family: Text, name: UserName) {
+  var draft = Draft.of(name)
+
+  <details>
+    <summary>"Change {name}'s name"</summary>
+    <form
+      class="row"
+      edits={edit @draft}
+      key={family}
+      on.submit={await Server.families.rename_child(family, form)}
+    >
+      <div><input aria-label="Your child's first name" value={edit @draft} required/></div>
+      <button>"Save"</button>
+    </form>
+  </details>
 }
 
 action shut_out(family: Text, child: Text, device: ChildDevice) {
