@@ -26,7 +26,7 @@ test "a sitter follows a parent's link, makes an account and is in" with test_ta
   })
 }
 
-test "a mistyped code is explained, but capitals and spaces don't matter" with test_tabs {
+test "a mistyped code is explained, but capitals, spaces or the whole link will do" with test_tabs {
   play(() => {
     code = Household().code(:relative)
     tab = joined("Bea").open_tab("/")
@@ -34,6 +34,10 @@ test "a mistyped code is explained, but capitals and spaces don't matter" with t
     tab.click("Continue")
     expect tab.screen().contains("That code doesn't work.")
     tab.type("Invitation code", code.upper_ascii().replace("-", " "))
+    tab.click("Continue")
+    expect tab.is_visible("Ann has invited you as Mia's relative")
+    tab.visit("/join")
+    tab.type("Invitation code", "https://app.example/join#{code}")
     tab.click("Continue")
     expect tab.is_visible("Ann has invited you as Mia's relative")
   })

@@ -94,6 +94,11 @@ pub view AddImpressionDialog(family: Text, entry: Entry, on.close) {
       }
     >
       <h2>{title_of(entry)}</h2>
+      if entry.reply is :answered(_) {
+        <p class="alert">
+          "This already has an answer. Say what you thought at the time, even if it differs. You can't change it afterward."
+        </p>
+      }
       <ImpressionFields
         verdict={edit @draft.impression.verdict}
         signs={edit @draft.impression.signs}

@@ -18,7 +18,8 @@ view JoinScreen() at "/join" in PlainLayout {
 }
 
 pub view CodeForm() {
-  fn look_up(code: Text) { router.push("/join#{code}") }
+  // Someone may paste the whole link.
+  fn look_up(code: Text) { router.push("/join#{code.cut_last('#').1 else code}") }
 
   <form class="card" data-never-store="" on.submit={look_up(form)}>
     <h2>"Did a parent give you a code?"</h2>
