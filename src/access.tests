@@ -1,15 +1,17 @@
 import calls { Edit, Seen }
 import server/access_test { Customer }
-import server/scenarios
+import server/scenarios { TestClient, anonymous }
+import server/two_worlds
 import ../share/impressions { Impression }
 import ./account { joined }
 import ./activities { Details }
+import ./diary
+import ./families
 import ./household { Household, answering, days_ago }
-import ./main { play }
 import ./invitations
+import ./main { play }
 import ./people
 import ./photos { sample_photo }
-import ./diary
 import ./questions
 
 // This fails if one family can see or change what's another's. It finds each export by itself.
@@ -23,6 +25,38 @@ test "each route keeps families apart" with scenarios {
     :shared_input(taking_a_code, "code"),
     :outlives_removal(taking_a_code),
   ])
+}
+
+// These play a scene twice, changing only a secret, and fail if any route then sends an outsider
+// something different.
+test "the child can't tell what an adult thought" with scenarios {
+  set_time_limit(5m)
+  two_worlds.run(play, worlds => {
+    home = Household()
+    (park, mia) = (home.activity("Park"), home.child())
+    _ = worlds.secretly_either(
+      owner: home.parent,
+      outsiders: [mia],
+      () => home.parent.post_call(home.recording(park, 0, :went_well, [:laughing])),
+      () => home.parent.post_call(home.recording(park, 0, :went_badly, [:crying])),
+    )
+
+    mia.send(answering(park, 0, :again))
+  })
+}
+
+test "nobody outside the family can tell what the child answered" with scenarios {
+  set_time_limit(5m)
+  two_worlds.run(play, worlds => {
+    (home, neighbor) = (Household(), Household("Bob", "Leo").parent)
+    (park, mia) = (home.activity("Park"), home.child())
+    _ = worlds.secretly_either(
+      owner: mia,
+      outsiders: [neighbor, anonymous()],
+      () => mia.post_call(answering(park, none, :again)),
+      () => mia.post_call(answering(park, none, :no_more)),
+    )
+  })
 }
 
 const taking_a_code =
@@ -66,7 +100,7 @@ fn set_up_family(name: Str) -> Customer {
 }
 
 // Saves a row of each kind, and sends the requests that the test can't make up by itself.
-fn fill(home: Household, kid: scenarios.TestClient, name: Str) {
+fn fill(home: Household, kid: TestClient, name: Str) {
   for _ in 0..2 {
     _ = home.parent.send(Server.invitations.preview(home.code(:relative)))
   }
@@ -79,14 +113,17 @@ fn fill(home: Household, kid: scenarios.TestClient, name: Str) {
   _ = home.parent.send(Server.activities.change(home.id, spare.id, unchanged))
   home.parent.send(Server.photos.set(home.id, zoo.id, sample_photo()))
   for ago in 0..3 { home.parent.send(home.recording(zoo, ago, :so_so)) }
+  kid.send(Server.questions.skip(zoo.id, days_ago(0)))
+  kid.send(answering(zoo, 2, :again))
+
   noted = Edit.of(
     Impression { verdict: :so_so },
     Impression { verdict: :went_badly, note: "Seen by {name}" },
   )
   _ = home.parent.send(Server.diary.change_impression(home.id, zoo.id, days_ago(0), noted))
   home.parent.send(Server.diary.remove(home.id, Seen.of(home.diary()[1])))
-  kid.send(Server.questions.skip(zoo.id, days_ago(0)))
-  kid.send(answering(zoo, 2, :again))
+  child_name = home.parent.send(Server.families.about(home.id)).child_name
+  _ = home.parent.send(Server.families.rename_child(home.id, Edit.of(child_name, child_name)))
 
   _ = home.adult("spare-{name}", :relative)
   home.parent.send(Server.people.remove(home.id, home.id_of("spare-{name}")))

@@ -1,9 +1,12 @@
 import calls { Edit, Seen }
+import tasks
 import test_tabs { BrowserTab, css }
 import server/scenarios { anonymous, wait }
 import ../share/impressions { Impression }
 import ../site/src/voice { Voice }
+import ./activities { Details }
 import ./diary
+import ./favorites
 import ./household { Household, answering, days_ago }
 import ./main { play }
 
@@ -85,6 +88,45 @@ test "once the child has answered, an old screen can't remove the occasion or ch
     expect home.parent.send(
       Server.diary.change_impression(home.id, park.id, days_ago(0), hindsight)
     ) fails e and e.message.starts_with("Mia has answered")
+  })
+}
+
+test "an answer isn't lost if an adult removes its occasion at the same moment" {
+  play(() => {
+    home = Household()
+    (park, mia) = (home.activity("Park"), home.child())
+    home.parent.send(home.recording(park, 0, :went_well))
+    racers = [
+      (copy home.parent, Server.diary.remove(home.id, Seen.of(home.diary()[0]))),
+      (copy mia, answering(park, 0, :no_more)),
+    ]
+
+    _ = simulate(only: [], () => tasks.map_index(2, i => racers[i].0.post_call(racers[i].1)))
+    expect home.parent.send(Server.favorites.lists(home.id)).no_more.size == 1
+  })
+}
+
+test "an answer is saved once, and stays the latest, even if the server crashes or its disk fails" {
+  set_time_limit(120s)
+  play(() => {
+    home = Household()
+    (park, mia) = (home.activity("Park"), home.child())
+    mia.send(answering(park, none, :again))
+    same_call = mia.with_header("idempotency-key", "second-thoughts")
+    _ = simulate(() => same_call.post_call(answering(park, none, :no_more)))
+    same_call.send(answering(park, none, :no_more))
+    given = home.parent.send(Server.favorites.history(home.id, park.id)).answers
+    expect given.map(it => it.opinion) == [:no_more, :again]
+  })
+}
+
+test "an answer isn't saved for an activity that was renamed while the child was looking" {
+  play(() => {
+    home = Household()
+    park = home.activity("Park")
+    renaming = Edit.of(Details { name: "Park" }, Details { name: "Dentist" })
+    _ = home.parent.send(Server.activities.change(home.id, park.id, renaming))
+    expect home.child().send(answering(park, none, :again)) fails e and e.kind is :invalid
   })
 }
 
