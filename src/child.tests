@@ -25,7 +25,7 @@ test "a parent sets up the child's tablet with a code, and can shut it out" with
     expect becomes_true(15s, () => ann.is_visible("Set up by Ann on Mar 1, 2027"))
     expect ann.texts(css(".adults b")) == ["Ann"]
 
-    ann.click("Shut this one out")
+    ann.click("Shut out the current device")
     ann.click("Shut it out")
     expect becomes_true(15s, () => not tablet.screen().contains("Mia"))
     tablet.click("Go to the start")

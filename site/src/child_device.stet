@@ -39,9 +39,7 @@ pub view ChildDeviceSection(family: Text, about: About, everyone: People) {
           </button>
         }
         if everyone.device is some(device) {
-          <button class="ghost" on.click={shut_out(family, @child, device)}>
-            "Shut this one out"
-          </button>
+          <button on.click={shut_out(family, @child, device)}>"Shut out the current device"</button>
         }
       </div>
       <NameForm family={family} name={about.child_name}/>

@@ -56,6 +56,8 @@ view InvitationCard(family: Text, invitation: OpenInvitation) {
         >
           "Copy link"
         </button>
+      } else {
+        <small class="muted">"Only the parent who made this can see its code."</small>
       }
       <button
         class="ghost small"

@@ -52,3 +52,11 @@ footer p { grid-area: status; text-align: center }
   .answers { grid-auto-flow: row }
   .answer { flex-direction: row }
 }
+
+/* A phone on its side still has to show everything without scrolling. */
+@media (orientation: landscape) and (height < 30rem) {
+  .home { position: absolute }
+  .subject { --picture-size: 5rem; padding-inline: 7.5rem }
+  .answer { gap: 0.2em; font-size: 1.6rem }
+  footer { grid-template-rows: 3rem }
+}
