@@ -41,6 +41,12 @@ test "the child can't tell what an adult thought" with scenarios {
       () => home.parent.post_call(home.recording(park, 0, :went_badly, [:crying])),
     )
 
+    // These two compare what's sent with what's saved, so they could confirm a guess.
+    guess = Impression { verdict: :went_well, signs: [:laughing] }
+    changing = Server.diary.change_impression(home.id, park.id, days_ago(0), Edit.of(guess, guess))
+    expect mia.send(changing) fails e and e.kind is :forbidden
+    expect mia.send(Server.diary.remove(home.id, Seen.of(home.diary()[0]))) fails e
+      and e.kind is :forbidden
     mia.send(answering(park, 0, :again))
   })
 }
