@@ -6,7 +6,7 @@ A family's record of how a nonspeaking child rates outings and meals. The child 
     stet test           # one test needs Chromium
     stet prove
 
-It needs no settings. To try it:
+It starts with no settings. If you run the built server yourself, set SMTP=log to have it print its mail, or nobody can join. To try it:
 
 1. Create an account. The code that would be mailed to you is printed in the terminal.
 2. Start your child's record, and add some activities.
