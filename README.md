@@ -3,7 +3,7 @@
 A family's record of how a nonspeaking child rates outings and meals. The child answers with three large buttons: Again, Not sure and No more. Parents, relatives and sitters note how they thought each occasion went. The favorites come from the child's answers alone, and the adults are shown where they keep misreading the child. NOTES.md has the rules.
 
     stet run --watch    # serves it at http://127.0.0.1:8081, and needs Node 22.15 or later
-    stet test           # one test needs Chromium
+    stet test           # two tests need Chromium
     stet prove
 
 It starts with no settings. If you run the built server yourself, set SMTP=log to have it print its mail, or nobody can join. To try it:

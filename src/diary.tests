@@ -1,9 +1,11 @@
 import tasks
-import test_tabs { css }
-import server/scenarios { kill, start }
+import test_tabs { css, open_blank_tab }
+import server/scenarios { kill, start, wait }
+import ./account { sign_in_by_form }
 import ./activities { Details }
 import ./household { Household, days_ago }
 import ./main { play }
+import ./questions
 
 with scenarios
 
@@ -70,6 +72,18 @@ test "an activity that's in the diary can get a new picture, but can't be rename
   })
 }
 
+test "an occasion that's removed and recorded again starts afresh" {
+  play(() => {
+    home = Household()
+    park = home.activity("Park")
+    home.adult("Sam", :sitter).send(home.recording(park, 0, :went_well))
+    home.child().send(Server.questions.skip(park.id, days_ago(0)))
+    home.parent.send(Server.diary.remove(home.id, Seen.of(home.diary()[0])))
+    home.parent.send(home.recording(park, 0, :so_so))
+    expect home.diary()[0].reply == :waiting and home.diary()[0].adults.size == 1
+  })
+}
+
 // ## Through the page
 
 test "a sitter records an outing, and a parent adds and then corrects her impression"
@@ -125,5 +139,20 @@ test "the diary is newest first, and shows earlier occasions on request" with te
     shown = tab.texts(css(".subject small"))
     expect shown.size == 21 and not tab.is_visible("Show earlier ones")
     expect shown[0] == "Today" and shown[3] == "Yesterday" and shown[20] == "Tuesday"
+  })
+}
+
+test "today is the device's own, and moves on at its midnight" with test_tabs {
+  play(() => {
+    home = Household()
+    _ = home.activity("Zoo")
+    tab = open_blank_tab()
+    tab.set_time_zone("Pacific/Honolulu")  // It's 11 on Sunday night there, and Monday in UTC.
+    tab.visit("/family/{home.id}/diary")
+    sign_in_by_form(tab, "Ann", "a-password")
+    for step in ["Record an occasion", "So-so", "Save"] { tab.click(step) }
+    expect home.diary()[0].day == days_ago(1) and tab.texts(css(".subject small")) == ["Today"]
+    wait(62m)
+    expect tab.texts(css(".subject small")) == ["Yesterday"]
   })
 }

@@ -101,6 +101,23 @@ test "an activity's history keeps each change of mind, but not repeated presses"
   })
 }
 
+test "a bar's parts are as wide as the counts that they stand for" with test_tabs {
+  set_time_limit(120s)
+  play(() => {
+    home = Household()
+    (park, mia) = (home.activity("Park"), home.child())
+    for ago, opinion in [Opinion.again, :no_more, :again] {
+      home.parent.send(home.recording(park, ago, :so_so))
+      mia.send(answering(park, ago, opinion))
+    }
+
+    tab = home.parent.open_tab("/family/{home.id}")
+    (again, no_more) =
+      (tab.bounding_box(css(".part.again")), tab.bounding_box(css(".part.no_more")))
+    expect no_more.width > 10.0 and (again.width - 2.0 * no_more.width).abs() < 1.0
+  })
+}
+
 type DaysAgo = Int where 0 <= it <= 2
 type Step = record(DaysAgo, Verdict) | answer(DaysAgo?, Opinion) | skip(DaysAgo) | remove
 

@@ -21,6 +21,7 @@ test "the adults are shown the playground that they all believed was a hit" with
     mia.send(answering(soup, 0, :again))
 
     tab = sam.open_tab("/family/{home.id}")
+    expect tab.texts(css(".callout b")) == ["Playground"]
     tab.click(css("a.callout"))
     expect tab.texts(css(".repeated h3")) == ["Playground"]
       and tab.texts(css(".occasional h3")) == ["Soup"]
@@ -31,6 +32,22 @@ test "the adults are shown the playground that they all believed was a hit" with
     expect tab.texts(css(".repeated .misread b")) == ["Feb 25", "Feb 27"]
     expect tab.texts(css(".repeated .thought")) == ["Went well × 2", "Went well", "Went well"]
     expect tab.texts(css(".repeated .opinion")) == ["No more", "Again", "Not sure"]
+  })
+}
+
+test "the activity that's misread most often comes first" with test_tabs {
+  play(() => {
+    home = Household()
+    mia = home.child()
+    for i, name in ["Bath", "Zoo"] {
+      activity = home.activity(name)
+      for ago in 0..(i + 2) {
+        home.parent.send(home.recording(activity, ago, :went_well))
+        mia.send(answering(activity, ago, :no_more))
+      }
+    }
+
+    expect home.parent.open_tab("/family/{home.id}/misreadings").texts(css("h3")) == ["Zoo", "Bath"]
   })
 }
 
