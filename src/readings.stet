@@ -34,9 +34,9 @@ pub fn slant_of(readings: [Reading]) -> Slant? {
 }
 
 // An adult who agrees afterward can't outvote those who got it wrong at the time.
-pub proof fn hindsight_hides_nothing(before: [Reading], after: [Reading]) {
-  require after == before + [Reading.agreed_afterward]
-  claim slant_of(after) == slant_of(before)
+pub proof fn hindsight_hides_nothing(all: [Reading], without: [Reading]) {
+  require without == all.filter(it => it != :agreed_afterward)
+  claim slant_of(all) == slant_of(without)
 }
 
 // How many of an activity's latest occasions are looked at, so that a lesson learned drops out.
