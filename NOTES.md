@@ -34,7 +34,7 @@
 
 - A family is one child and the adults around them. An adult may be in several, as a sitter or a parent of two would be.
 - An invitation is a code that works once, for a week, and only while its maker is in the family. Only its maker is shown it.
-- The child's account has no email address or password. It lives on the device where a parent's code was entered.
+- The child's account has no email address or password. It lives on the device where a parent's code was entered. If that browser drops its cookie, a parent makes a new code, and no answer is lost.
 - The parent who started a record can leave it, but nobody else can remove them.
 - A record that has no activities and nobody else in it is deleted when its parent leaves.
 - Someone who leaves loses all access. Their impressions stay, under their name.
