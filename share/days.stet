@@ -14,8 +14,22 @@ pub fn is_recent(day: Date, now: Moment) -> Bool {
   time.date(now - 12h - 24h * days_back) <= day <= time.date(now + 14h)
 }
 
+// Whether a day had ended by then, in any zone.
+pub fn had_ended(day: Date, moment: Moment) -> Bool { day < time.date(moment + 14h) }
+
 test "the server takes each day that a page offers, in any zone" {
   now = Moment.epoch() + 500_000h + 1h * each(0..24)
   offered = recent(time.date(now + 1h * each(-12, 0, 14)))
   expect offered.size == 7 and offered.all(day => is_recent(day, now))
+}
+
+test "a family's yesterday has ended, in any zone" {
+  now = Moment.epoch() + 500_000h + 1h * each(0..24)
+  expect had_ended(time.date(now + 1h * each(-12, 0, 14) - 24h), now)
+}
+
+// Further west, the last hours of the day overlap with the day after tomorrow in the far east.
+test "a family's tomorrow hasn't ended, from Hawaii eastward" {
+  now = Moment.epoch() + 500_000h + 1h * each(0..24)
+  expect not had_ended(time.date(now + 1h * each(-10, 0, 14) + 24h), now)
 }

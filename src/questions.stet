@@ -28,11 +28,17 @@ export query unanswered(user: User, db: State, now: Now) -> Unanswered {
   found
 }
 
-// Once the child has answered about a day, they aren't asked about earlier ones. Otherwise an adult
-// could follow today's "no more" with a question about a better day last week.
 pub fn is_asked(db: State, viewer: Viewer, activity: Str, day: Date, now: Moment) -> Bool {
-  days.is_recent(day, now)
-    and not viewer.answers(db, activity).any(given => given.day is some(about) and about >= day)
+  days.is_recent(day, now) and not viewer.answers(db, activity).any(given => settles(given, day))
+}
+
+// Once the child has answered about a day, or said "no more" unasked, they aren't asked about
+// earlier days. Otherwise an adult could follow today's "no more" with a better day last week.
+fn settles(given: Answer, day: Date) -> Bool {
+  match given.day {
+    some(about) => day <= about
+    none => given.opinion == :no_more and days.had_ended(day, given.at)
+  }
 }
 
 // This doesn't look for the occasion, so that removing one can't snatch a question from the screen.

@@ -74,6 +74,46 @@ test "after no more, an adult can't get another try by recording an earlier day"
   })
 }
 
+test "a no more that nobody asked for can't be followed by an earlier day either" {
+  play(() => {
+    home = Household()
+    (train, mia) = (home.activity("Train"), home.child())
+    mia.send(answering(train, none, :no_more))
+    for ago in 1..=6 { home.parent.send(home.recording(train, ago, :went_well)) }
+    expect mia.send(Server.questions.unanswered()) == Unanswered {}
+    expect home.diary().all(entry => entry.reply == :unanswered)
+
+    // If they're taken on it again, they get their say.
+    wait(24h)
+    home.parent.send(home.recording(train, 0, :went_well))
+    expect mia.send(Server.questions.unanswered()).waiting
+      == [Question { activity: train, day: days_ago(0) }]
+  })
+}
+
+test "an adult can't get another try by removing an occasion as the child refuses it" {
+  play(() => {
+    home = Household()
+    (train, mia) = (home.activity("Train"), home.child())
+    home.parent.send(home.recording(train, 1, :went_well))
+    home.parent.send(Server.diary.remove(home.id, Seen.of(home.diary()[0])))
+    mia.send(answering(train, 1, :no_more))
+    home.parent.send(home.recording(train, 1, :went_well))
+    expect mia.send(Server.questions.unanswered()) == Unanswered {}
+  })
+}
+
+test "an earlier day is still asked about after another unasked answer, or a no more to something else" {
+  play(() => {
+    home = Household()
+    (train, mia) = (home.activity("Train"), home.child())
+    mia.send(answering(train, none, each(:again, :not_sure)))
+    mia.send(answering(home.activity("Bus"), none, :no_more))
+    home.parent.send(home.recording(train, 4, :went_well))
+    expect mia.send(Server.questions.unanswered()).waiting.size == 1
+  })
+}
+
 test "once the child has answered, an old screen can't remove the occasion or change an impression" {
   play(() => {
     home = Household()
