@@ -33,6 +33,11 @@ pub data Entry {
 }
 
 fn reply(db: State, viewer: Viewer, activity: Str, day: Date, now: Moment) -> Reply {
+  // A skip is never shown as an answer, and never hides one.
+  claim every opinion: Opinion {
+    (result == :answered(opinion)) == (viewer.opinion_on(db, activity, day) == opinion)
+  }
+
   if viewer.opinion_on(db, activity, day) is some(opinion) { return :answered(opinion) }
   if db.skips.has((viewer.family, activity, day)) { return :skipped }
   if questions.is_asked(db, viewer, activity, day, now) { :waiting } else { :unanswered }
