@@ -1,11 +1,17 @@
-// Proofs that a reply doesn't depend on one of the tables. Each runs some queries, swaps that table
-// for any other, and runs them again. Nothing calls this code, and `stet prove` proves it.
+// Proofs that a reply doesn't depend on some of the saved data. Each runs some queries, swaps that
+// data for any other, and runs them again. Nothing calls this code, and `stet prove` proves it.
 //
 // Only the queries that are listed here are covered, so add each new one where it belongs.
-import server/backend { User }
+import time { Date }
+import server/backend { Now, User }
+import ./activities
 import ./child
+import ./diary
+import ./families
 import ./favorites
 import ./misreadings
+import ./people
+import ./questions
 import ./state { State }
 
 // A refusal can give something away too, so those are compared as well.
@@ -64,4 +70,83 @@ pub fn impressions_change_no_favorite(
   )
 
   proof_only(identical((lists, history), afterward))
+}
+
+// The child is never shown what the adults thought, even if they call the adults' queries.
+pub fn impressions_are_hidden_from_the_child(
+  edit db: State,
+  other: State,
+  user: User,
+  now: Now,
+  family: Text,
+  activity: Text,
+  only_activity: Text?,
+  day: Date?,
+  count: u16,
+) -> ProofOnly<Bool> fails nothing {
+  claim result
+
+  if db.people.get((family, user.id))?.role != :child { return proof_only(true) }
+  home = outcome(() => child.home(user, db))
+  unanswered = outcome(() => questions.unanswered(user, db, now))
+  question = outcome(() => questions.one(user, db, activity, day))
+  entries = outcome(() => diary.newest(user, db, now, family, only_activity, count))
+  by_activity = outcome(() => misreadings.by_activity(user, db, family))
+  breakdown = outcome(() => misreadings.breakdown(user, db, family))
+
+  db.impressions = copy other.impressions
+  afterward = (
+    outcome(() => child.home(user, db)),
+    outcome(() => questions.unanswered(user, db, now)),
+    outcome(() => questions.one(user, db, activity, day)),
+    outcome(() => diary.newest(user, db, now, family, only_activity, count)),
+    outcome(() => misreadings.by_activity(user, db, family)),
+    outcome(() => misreadings.breakdown(user, db, family)),
+  )
+
+  proof_only(identical((home, unanswered, question, entries, by_activity, breakdown), afterward))
+}
+
+// Someone who asks about a family that they aren't in gets the same reply whatever is saved, so
+// they can't even tell whether it exists.
+pub fn a_family_is_hidden_from_strangers(
+  edit db: State,
+  other: State,
+  user: User,
+  now: Now,
+  family: Text,
+  activity: Text,
+  only_activity: Text?,
+  count: u16,
+) -> ProofOnly<Bool> fails nothing {
+  claim result
+
+  if db.people.has((family, user.id)) or other.people.has((family, user.id)) {
+    return proof_only(true)
+  }
+
+  before = (
+    outcome(() => families.about(user, db, family)),
+    outcome(() => people.list(user, db, now, family)),
+    outcome(() => activities.list(user, db, family)),
+    outcome(() => favorites.lists(user, db, family)),
+    outcome(() => favorites.history(user, db, family, activity)),
+    outcome(() => diary.newest(user, db, now, family, only_activity, count)),
+    outcome(() => misreadings.by_activity(user, db, family)),
+    outcome(() => misreadings.breakdown(user, db, family)),
+  )
+
+  db = copy other
+  afterward = (
+    outcome(() => families.about(user, db, family)),
+    outcome(() => people.list(user, db, now, family)),
+    outcome(() => activities.list(user, db, family)),
+    outcome(() => favorites.lists(user, db, family)),
+    outcome(() => favorites.history(user, db, family, activity)),
+    outcome(() => diary.newest(user, db, now, family, only_activity, count)),
+    outcome(() => misreadings.by_activity(user, db, family)),
+    outcome(() => misreadings.breakdown(user, db, family)),
+  )
+
+  proof_only(identical(before, afterward))
 }
