@@ -15,10 +15,12 @@ import server/saved_state
 import ./access
 import ./independence
 import ./routes
+import ./rules
 import ./state { database }
 
-// Only someone in a family can look inside its private rows.
-claim never uses private_rows.read_as except [access.viewer]
+// Only someone in a family can look inside its private rows, apart from one rule about changes.
+claim never uses private_rows.read_as except [access.viewer, rules.marks_hindsight]
+claim never uses rules.marks_hindsight except [state.State.rules]
 
 fn main() {
   system.private_file_modes()  // so that this machine's other users can't read what it saves

@@ -1,5 +1,6 @@
 // The rules that every change has to follow, whichever mutation makes it. Each is given the saved
 // data as it was before and after the change, and `user` is the account that's making it.
+import server/private_rows
 import ./state { State }
 
 // A name is what marks an account as an adult's, so it's only set before joining any family.
@@ -99,6 +100,14 @@ pub fn own_impressions(before: State, after: State, user: Str) -> Bool {
     is_adult_in(before, family, user)
       and (adult == user or (current is none and not after.occasions.has((family, activity, day))))
       and (previous is none or not before.is_answered(family, activity, day))
+  })
+}
+
+// An impression is marked late just when the child had already answered about its occasion.
+pub fn marks_hindsight(before: State, after: State) -> Bool {
+  after.impressions.all_changes(before.impressions, ((family, activity, day, _), _, current) => {
+    row = current else return true
+    row.read(private_rows.read_as(family))?.is_late == before.is_answered(family, activity, day)
   })
 }
 

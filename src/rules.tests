@@ -49,8 +49,14 @@ fn put_answer(edit db: State, id: Str, opinion: Opinion) {
   }))
 }
 
-fn put_impression(edit db: State, adult: Str, day: time.Date, verdict: Verdict) {
-  saved = SavedImpression { impression: Impression { verdict } }
+fn put_impression(
+  edit db: State,
+  adult: Str,
+  day: time.Date,
+  verdict: Verdict,
+  is_late: Bool = false,
+) {
+  saved = SavedImpression { impression: Impression { verdict }, is_late }
   db.impressions.put(("f", "park", day, adult), Private("f", saved))
 }
 
@@ -128,9 +134,18 @@ test "an adult records only their own impression" {
   expect is_allowed("sam", db => put_impression(edit db, "sam", monday, :so_so))
   expect not is_allowed("ann", db => put_impression(edit db, "sam", monday, :so_so))
   expect not is_allowed("ann", db => db.impressions.remove(("f", "park", monday, "sam")))
-  expect not is_allowed("sam", db => put_impression(edit db, "sam", sunday, :so_so))
+  expect not is_allowed(
+    "sam",
+    db => put_impression(edit db, "sam", sunday, :so_so, each(false, true)),
+  )
   outsider = each("mal", "mia")
   expect not is_allowed(outsider, db => put_impression(edit db, outsider, monday, :so_so))
+}
+
+test "an impression is late just when the child had answered" {
+  (day, is_late) = (each(sunday, monday), each(false, true))
+  expect is_allowed("ann", db => put_impression(edit db, "ann", day, :so_so, is_late))
+    == (is_late == (day == sunday))
 }
 
 test "nobody changes what the record is about" {

@@ -231,6 +231,12 @@ pub State is saved_state.Stored {
     )
     proved require kept_impressions
 
+    kept_hindsight = tx.keeps_rule(
+      "an impression is late just when the child had answered",
+      rules.marks_hindsight(before, after),
+    )
+    proved require kept_hindsight
+
     kept_subjects =
       tx.keeps_rule("nobody changes what the record is about", rules.subjects_stay(before, after))
     proved require kept_subjects
