@@ -1,11 +1,11 @@
 import calls
 import test_tabs { css }
-import server/scenarios { becomes_true, kill, start, wait }
+import server/scenarios { becomes_true, kill, move_clock, power_loss, start, wait }
 import ../share/impressions { Verdict }
 import ./child
 import ./household { Household, answering, days_ago }
 import ./main { play }
-import ./questions
+import ./questions { Question }
 import ./diary
 
 with scenarios
@@ -33,6 +33,39 @@ test "one no more ends a favorite, however many adults thought it went well" wit
     expect tab.count(css(".group.again b")) == 0 and tab.texts(css(".group.no_more b")) == ["Park"]
     expect tab.texts(css(".count")) == ["“No more” on 1 of 4 occasions"]
     expect tab.attribute(css(".tally"), "aria-label") == "Again: 3, No more: 1"
+  })
+}
+
+type Stop = keeps_running | killed | power_cut
+
+test "the last button pressed is the latest answer, even if the server's clock was set back" {
+  set_time_limit(120s)
+  (first, second) = each((Opinion.again, Opinion.no_more), (Opinion.no_more, Opinion.again))
+  play(() => {
+    home = Household()
+    (park, mia) = (home.activity("Park"), home.child())
+    home.parent.send(home.recording(park, 0, :went_well))
+    question = Question { activity: park, day: days_ago(0) }
+    mia.send(Server.questions.answer(question, first))
+
+    // The store's own time stands still through a step of under a minute, and follows a longer one.
+    (step, stop) = (each(30s, 72h), each(Stop.keeps_running, :killed, :power_cut))
+    if stop == :killed { kill() } else if stop == :power_cut { power_loss() }
+    move_clock(-step)
+    if stop != :keeps_running { start([]) }
+    mia.send(Server.questions.answer(question, second))
+
+    // The order has to be right in memory, and again once it's been read from the disk.
+    for _ in 0..2 {
+      given = home.parent.send(Server.favorites.history(home.id, park.id)).answers
+      expect given.map(it => it.opinion) == [second, first]
+      expect step < 1m or given[0].at < given[1].at
+      expect home.parent.send(Server.favorites.lists(home.id)).favorites.is_empty()
+        == (second == :no_more)
+      expect home.diary()[0].reply == :answered(second)
+      kill()
+      start([])
+    }
   })
 }
 

@@ -65,7 +65,14 @@ export mutation answer(
   is_in_diary = question.day is some(date) and db.occasions.has((family, activity, date))
   given = Answer { opinion, day: if is_in_diary { question.day } else { none }, at: tx.now }
   if child.answers(db, activity).last() is some(previous) and is_repeat(given, previous) { return }
-  db.answers.insert((family, activity, tx.new_id()), Private(family, given))
+
+  // The store promises this even if the clock goes back, but not in a claim that a proof could use.
+  id = tx.new_id()
+  if not db.is_after_every_answer(family, activity, id) {
+    panic("a new id sorts after the old ones")
+  }
+
+  db.answers.insert((family, activity, id), Private(family, given))
 }
 
 // A child may like pressing a button over and over. That's still one answer.

@@ -84,6 +84,13 @@ pub fn answers_stay(before: State, after: State) -> Bool {
   after.answers.all_old_rows(before.answers, _ => false)
 }
 
+// The latest answer is the one with the greatest id, so a new one can't go in among the old.
+pub fn answers_go_last(before: State, after: State) -> Bool {
+  after.answers.all_changes(before.answers, ((family, activity, id), previous, _) => {
+    previous is not none or before.is_after_every_answer(family, activity, id)
+  })
+}
+
 fn is_adult_in(db: State, family: Str, user: Str) -> Bool {
   db.role_of(family, user) is some(:parent | :relative | :sitter)
 }

@@ -168,6 +168,11 @@ test "nobody edits or removes an answer" {
   expect not is_allowed(user, db => db.answers.remove(("f", "park", "1")))
 }
 
+test "a new answer is the latest" {
+  expect is_allowed("mia", db => put_answer(edit db, "2", :again))
+  expect not is_allowed("mia", db => put_answer(edit db, "0", :again))
+}
+
 test "only its adults keep a family's diary" {
   user = each("sam", "mia", "mal")
   expect is_allowed(user, db => db.occasions.remove(("f", "park", monday))) == (user == "sam")

@@ -156,6 +156,14 @@ pub fn State.is_answered(self, family: Str, activity: Str, day: Date) -> Bool {
   @answers.count_by(it => it.occasion, (family, activity, day)) > 0
 }
 
+pub fn State.is_after_every_answer(self, family: Str, activity: Str, id: Str) -> Bool {
+  claim result == every other: Text {
+    if @answers.row((family, activity, other)) is not none { other < id }
+  }
+
+  @answers.all().under((family, activity)).keys().all(key => key.2 < id)
+}
+
 pub const database = saved_state.Database<State>.new()
 
 // Adults sign in with an email address that they've shown is theirs. A child's account is what the
@@ -218,6 +226,9 @@ pub State is saved_state.Stored {
     kept_answers =
       tx.keeps_rule("nobody edits or removes an answer", rules.answers_stay(before, after))
     proved require kept_answers
+
+    kept_order = tx.keeps_rule("a new answer is the latest", rules.answers_go_last(before, after))
+    proved require kept_order
 
     kept_diary = tx.keeps_rule(
       "only its adults keep a family's diary",
