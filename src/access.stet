@@ -7,6 +7,7 @@ import server/private_rows { Private, Reader }
 import ../share/opinions { Opinion }
 import ../share/roles { Role }
 import ./codes
+import ./saved_answers
 import ./state {
   Activity, Answer, Invitation, Member, Occasion, OccasionKey, Photo, SavedImpression, State,
 }
@@ -45,9 +46,19 @@ pub fn viewer(db: State, user: User, family: Str, action: Action) -> Viewer {
 
 // The child's calls don't name a family, since their account is in just one.
 pub fn child(db: State, user: User) -> Viewer {
+  claim every home: Text {
+    if is_child_of(db, user, home) { succeeds and result.family == home }
+  }
+
   keys = db.people.all_with_key(it => it.account, user.id).keys()
   (family, _) = keys.first() else fail calls.forbidden("This device isn't set up for a child.")
   viewer(db, user, family, :answer)
+}
+
+// For claims. `check_may_become` keeps a child's account to one family.
+pub spec fn is_child_of(db: State, user: User, family: Str) -> Bool {
+  db.people.row((family, user.id))?.role == :child
+    and every other: Text { other == family or db.people.row((other, user.id)) is none }
 }
 
 // The page is sent these answers, so that it offers only what the server would allow.
@@ -163,7 +174,27 @@ pub fn Viewer.impressions(
 
 // In the order that they were given.
 pub fn Viewer.answers(self, db: State, activity: Str) -> List<Answer> {
-  db.answers.all().under((@family, activity)).values().map(row => @open(row))
+  claim every opinion: Opinion {
+    (result.last()?.opinion == opinion) == saved_answers.is_latest(db, @family, activity, opinion)
+  }
+
+  rows = db.answers.all().under((@family, activity)).to_list()
+  given = rows.map(((_, row)) => @open(row))
+
+  // These tell the prover that the walk misses no answer, and ends with the greatest id.
+  prove every (key, _) in rows { key.0 == @family and key.1 == activity }
+  prove every i in 0..rows.size {
+    saved_answers.answer(db, @family, activity, rows[i].0.2) == given[i]
+  }
+
+  prove every i in 0..rows.size { rows[i].0.2 <= rows[rows.size - 1].0.2 }
+  prove every id: Text {
+    if db.answers.row((@family, activity, id)) is not none {
+      any i in 0..rows.size { rows[i].0.2 == id }
+    }
+  }
+
+  given
 }
 
 // The child's last word on one occasion.

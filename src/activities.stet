@@ -18,6 +18,11 @@ pub fn Card.new(id: Str, saved: Activity) -> Card {
 
 // In the order of their names.
 pub fn cards(db: State, viewer: Viewer) -> List<Card> {
+  claim every card in result { db.activities.has((viewer.family, card.id)) }
+  claim every id: Text {
+    if db.activities.has((viewer.family, id)) { result.any(card => card.id == id) }
+  }
+
   all = viewer.activities(db).map(((key, saved)) => Card(key.1, saved))
   all.sorted_by(card => unicode.lower(card.name))
 }

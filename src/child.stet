@@ -30,6 +30,12 @@ export mutation create_account(edit session: Session, code: Text) by anyone {
 pub data Home { name: Text, lists: Lists }
 
 export query home(user: User, db: State) -> Home {
+  claim every family: Text {
+    if access.is_child_of(db, user, family) {
+      succeeds and favorites.are_the_favorites(result.lists.favorites, db, family)
+    }
+  }
+
   child = access.child(db, user)
   Home { name: db.child_name(child.family), lists: favorites.lists_for(db, child) }
 }

@@ -1,10 +1,12 @@
 // The child's favorites, and the other lists that their answers make. Nothing here reads an adult's
 // impression or a skip.
 import time { Date }
-import server/backend { User }
+import server/backend { Tx, User }
 import ../share/opinions { Opinion, Tally }
 import ./access { Viewer }
 import ./activities { Card }
+import ./questions { Question }
+import ./saved_answers
 import ./state { State }
 
 // Where an activity stands with the child. `tally` has their last word on each occasion.
@@ -13,6 +15,7 @@ pub data Standing { activity: Card, latest: Opinion?, latest_at: Moment?, tally:
 fn standing(db: State, viewer: Viewer, activity: Card) -> Standing {
   claim result.activity == activity
   claim result.latest == viewer.answers(db, activity.id).last()?.opinion
+  claim (result.latest == :again) == saved_answers.is_latest(db, viewer.family, activity.id, :again)
 
   answers = viewer.answers(db, activity.id)
   var by_day = Map<Date, Opinion>()
@@ -53,8 +56,17 @@ fn sort_into_lists(all: [Standing]) -> Lists {
   }
 }
 
+// The favorites are just the family's activities whose latest saved answer is "again".
+pub spec fn are_the_favorites(shown: [Standing], db: State, family: Str) -> Bool {
+  every id: Text {
+    shown.any(it => it.activity.id == id)
+      == (db.activities.has((family, id)) and saved_answers.is_latest(db, family, id, :again))
+  }
+}
+
 // The adults and the child are both sent this.
 pub fn lists_for(db: State, viewer: Viewer) -> Lists {
+  claim are_the_favorites(result.favorites, db, viewer.family)
   claim every favorite in result.favorites {
     viewer.answers(db, favorite.activity.id).last()?.opinion == :again
   }
@@ -69,7 +81,35 @@ pub fn lists_for(db: State, viewer: Viewer) -> Lists {
 }
 
 export query lists(user: User, db: State, family: Text) -> Lists {
+  claim if succeeds { are_the_favorites(result.favorites, db, family) }
+
+  // The harm would be to offer the child something that they've refused.
+  claim if succeeds {
+    every it in result.favorites {
+      not saved_answers.is_latest(db, family, it.activity.id, :no_more)
+    }
+  }
+
   lists_for(db, access.viewer(db, user, family, :see_record))
+}
+
+// From the button to the favorites: once an answer is accepted, its activity is a favorite just if
+// that was "again", whatever was saved before. Nothing calls this, and `stet prove` proves it.
+pub fn follow_the_button(
+  edit db: State,
+  edit tx: Tx,
+  child: User,
+  adult: User,
+  question: Question,
+  opinion: Opinion,
+) -> Bool fails nothing {
+  claim result
+
+  family = (copy access.child(db, child).family) catch _ { return true }
+  questions.answer(child, edit db, edit tx, question, opinion) catch _ { return true }
+  if db.people.get((family, adult.id))?.role is none | some(:child) { return true }
+  shown = lists(adult, db, family) catch _ { return false }
+  shown.favorites.any(it => it.activity.id == question.activity.id) == (opinion == :again)
 }
 
 // `day` is none if nobody had asked.

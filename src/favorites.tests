@@ -5,7 +5,6 @@ import ../share/impressions { Verdict }
 import ./child
 import ./household { Household, answering, days_ago }
 import ./main { play }
-import ./questions { Question }
 import ./diary
 
 with scenarios

@@ -7,6 +7,7 @@ import ../share/days
 import ../share/opinions { Opinion }
 import ./access { Viewer }
 import ./activities { Card }
+import ./saved_answers
 import ./state { Answer, State }
 
 // `day` is none if the child has brought the activity up by themselves.
@@ -55,6 +56,32 @@ export mutation answer(
   question: Question,
   opinion: Opinion,
 ) {
+  // The child is heard unless the activity has gone or been renamed, and the button that they
+  // pressed becomes their latest answer.
+  claim every home: Text {
+    if access.is_child_of(old db, user, home) {
+      succeeds
+          == ((old db).activities.row((home, question.activity.id))?.name == question.activity.name)
+        and (fails or saved_answers.is_latest(db, home, question.activity.id, opinion))
+    }
+  }
+
+  // No words are put in their mouth, about this activity or any other.
+  claim every key: (Text, Text, Text) {
+    if db.answers.row(key) != (old db).answers.row(key) {
+      key.1 == question.activity.id
+        and saved_answers.answer(db, key.0, key.1, key.2) == Answer {
+          opinion,
+          day: if question.day is some(asked) and db.occasions.has((key.0, key.1, asked)) {
+            question.day
+          } else {
+            none
+          },
+          at: old tx.now,
+        }
+    }
+  }
+
   child = access.child(db, user)
   (family, activity) = (child.family, question.activity.id)
   if child.activity(db, activity).name != question.activity.name {

@@ -207,6 +207,16 @@ test "the child answers one question, changes their mind, and skips the next" wi
   })
 }
 
+test "each button saves the opinion that's written on it" with test_tabs {
+  (label, opinion) =
+    each(("Again", Opinion.again), ("Not sure", Opinion.not_sure), ("No more", Opinion.no_more))
+  play(() => {
+    home = Household()
+    first_question(home).click(label)
+    expect home.diary().map(entry => entry.reply) == [:waiting, :answered(opinion)]
+  })
+}
+
 test "the last button pressed is the answer, whatever the network does" with test_tabs {
   play(() => {
     home = Household()

@@ -1,0 +1,19 @@
+// What the child has said, in terms of the saved rows alone. The claims about saving an answer and
+// those about reading one both use these words, so they meet in the middle. None of this is built.
+import server/private_rows
+import ../share/opinions { Opinion }
+import ./state { Answer, State }
+
+pub spec fn answer(db: State, family: Str, activity: Str, id: Str) -> Answer? {
+  row = try db.answers.row((family, activity, id))
+  row.read(private_rows.read_as(row.owner))
+}
+
+// Whether that's the opinion in the answer with the greatest id.
+pub spec fn is_latest(db: State, family: Str, activity: Str, opinion: Opinion) -> Bool {
+  any id: Text {
+    answer(db, family, activity, id)?.opinion == opinion and every other: Text {
+      if db.answers.row((family, activity, other)) is not none { other <= id }
+    }
+  }
+}
