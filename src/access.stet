@@ -174,6 +174,10 @@ pub fn Viewer.impressions(
 
 // In the order that they were given.
 pub fn Viewer.answers(self, db: State, activity: Str) -> List<Answer> {
+  claim every one: Answer {
+    result.has(one) == any id: Text { saved_answers.answer(db, @family, activity, id) == one }
+  }
+
   claim every opinion: Opinion {
     (result.last()?.opinion == opinion) == saved_answers.is_latest(db, @family, activity, opinion)
   }
@@ -199,8 +203,27 @@ pub fn Viewer.answers(self, db: State, activity: Str) -> List<Answer> {
 
 // The child's last word on one occasion.
 pub fn Viewer.opinion_on(self, db: State, activity: Str, day: Date) -> Opinion? {
-  rows = db.answers.all_with_key(it => it.occasion, (@family, activity, day)).values()
-  @open(try rows.last()).opinion
+  claim every opinion: Opinion {
+    (result == opinion) == saved_answers.is_last_word(db, @family, activity, day, opinion)
+  }
+
+  rows = db.answers.all_with_key(it => it.occasion, (@family, activity, day)).to_list()
+
+  // The same steps as in `answers`, for a walk through the index.
+  prove every (key, _) in rows { key.0 == @family and key.1 == activity }
+  prove every i in 0..rows.size {
+    saved_answers.answer(db, @family, activity, rows[i].0.2)?.day == day
+  }
+
+  prove every i in 0..rows.size { rows[i].0.2 <= rows[rows.size - 1].0.2 }
+  prove every id: Text {
+    if saved_answers.answer(db, @family, activity, id)?.day == day {
+      any i in 0..rows.size { rows[i].0.2 == id }
+    }
+  }
+
+  (_, last) = try rows.last()
+  @open(last).opinion
 }
 
 fn Viewer.open<T: Copy + Owned>(self, row: Private<T>) -> T {

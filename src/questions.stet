@@ -17,6 +17,13 @@ pub data Question { activity: Card, day: Date? }
 pub data Unanswered { waiting: List<Question> = [], skipped: List<Question> = [] }
 
 export query unanswered(user: User, db: State, now: Now) -> Unanswered {
+  // Nobody gets another try at a "no more" by recording an earlier day.
+  claim every family: Text {
+    if succeeds and access.is_child_of(db, user, family) {
+      every question in result.waiting + result.skipped { not is_another_try(db, family, question) }
+    }
+  }
+
   child = access.child(db, user)
   var found = Unanswered {}
   for (key, _) in child.occasions(db) {
@@ -27,6 +34,18 @@ export query unanswered(user: User, db: State, now: Now) -> Unanswered {
   }
 
   found
+}
+
+// Whether it's about the occasion of a "no more" or an earlier one. If nobody asked for that
+// answer, it's any day before the one on which it was given, on the furthest ahead of the world's
+// calendars.
+spec fn is_another_try(db: State, family: Str, question: Question) -> Bool {
+  day = question.day else return false
+  any id: Text {
+    saved_answers.answer(db, family, question.activity.id, id) is some(given)
+      and given.opinion == :no_more
+      and (if given.day is some(about) { day <= about } else { day < time.date(given.at + 14h) })
+  }
 }
 
 pub fn is_asked(db: State, viewer: Viewer, activity: Str, day: Date, now: Moment) -> Bool {

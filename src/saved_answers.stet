@@ -1,5 +1,6 @@
 // What the child has said, in terms of the saved rows alone. The claims about saving an answer and
 // those about reading one both use these words, so they meet in the middle. None of this is built.
+import time { Date }
 import server/private_rows
 import ../share/opinions { Opinion }
 import ./state { Answer, State }
@@ -15,5 +16,26 @@ pub spec fn is_latest(db: State, family: Str, activity: Str, opinion: Opinion) -
     answer(db, family, activity, id)?.opinion == opinion and every other: Text {
       if db.answers.row((family, activity, other)) is not none { other <= id }
     }
+  }
+}
+
+pub spec fn is_answered(db: State, family: Str, activity: Str, day: Date) -> Bool {
+  any id: Text { answer(db, family, activity, id)?.day == day }
+}
+
+// Like `is_latest`, among the answers about one occasion.
+pub spec fn is_last_word(
+  db: State,
+  family: Str,
+  activity: Str,
+  day: Date,
+  opinion: Opinion,
+) -> Bool {
+  any id: Text {
+    answer(db, family, activity, id)?.day == day
+      and answer(db, family, activity, id)?.opinion == opinion
+      and every other: Text {
+        if answer(db, family, activity, other)?.day == day { other <= id }
+      }
   }
 }

@@ -13,6 +13,7 @@ import ../share/pictures { Kind, Symbol }
 import ../share/roles { Role }
 import ./codes
 import ./rules
+import ./saved_answers
 
 // A form shows the message that follows each `where`.
 pub type UserName = Text
@@ -152,6 +153,13 @@ pub fn State.is_used(self, family: Str, activity: Str) -> Bool {
 
 pub fn State.is_answered(self, family: Str, activity: Str, day: Date) -> Bool {
   claim result == (@answers.rows_with(it => it.occasion, (family, activity, day)).size() > 0)
+  claim result == saved_answers.is_answered(self, family, activity, day)
+
+  // This shows the prover an answer, if the index has any.
+  spec keys = @answers.rows_with(it => it.occasion, (family, activity, day)).keys()
+  prove if keys.size > 0 {
+    saved_answers.answer(self, family, activity, keys[0].2)?.day == day
+  }
 
   @answers.count_by(it => it.occasion, (family, activity, day)) > 0
 }
