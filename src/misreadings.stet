@@ -7,6 +7,7 @@ import ../share/opinions { Opinion, Tally }
 import ./access { Viewer }
 import ./activities { Card }
 import ./readings { Pattern, Reading, Slant }
+import ./saved_answers
 import ./state { State }
 
 data Guess { adult: Text, impression: Impression, reading: Reading }
@@ -15,6 +16,10 @@ data Answered { activity: Text, day: Date, opinion: Opinion, guesses: List<Guess
 // The occasions that the child answered, oldest first. Every figure in this file starts from these,
 // so none includes a question that was skipped or left.
 fn answered_occasions(db: State, viewer: Viewer) -> List<Answered> {
+  claim every it in result {
+    saved_answers.is_last_word(db, viewer.family, it.activity, it.day, it.opinion)
+  }
+
   viewer.occasions(db).filter_map(((key, _)) => {
     (_, activity, day) = key
     opinion = try viewer.opinion_on(db, activity, day)
@@ -45,9 +50,21 @@ fn Comparison.new(occasion: Answered) -> Comparison {
 
 pub data Misreading { activity: Card, pattern: Pattern, recent: List<Comparison> }
 
-fn misreading_of(activity: Card, answered: [Answered]) -> Misreading? {
-  own = answered.filter(it => it.activity == activity.id).map(it => Comparison(it))
-  comparable = own.filter(it => not it.verdicts.is_empty())
+// An occasion can be compared if it has an impression that's counted.
+fn comparable_occasions(answered: [Answered], activity: Str) -> List<Comparison> {
+  own = answered.filter(it => it.activity == activity).map(it => Comparison(it))
+  own.filter(it => not it.verdicts.is_empty())
+}
+
+fn misreading_of(activity: Card, comparable: [Comparison]) -> Misreading? {
+  // This five is from NOTES.md, so that a change to `readings.window` is noticed.
+  spec latest = if comparable.size > 5 { comparable[comparable.size - 5..] } else { comparable }
+  claim (result is none) == latest.all(it => it.slant is none)
+  claim if result is some(found) {
+    found.recent == latest
+      and found.pattern.keeps_happening == readings.keep_misreading(latest.map(it => it.slant))
+  }
+
   recent = comparable[max(0, comparable.size - readings.window)..]
   Misreading { activity, pattern: try readings.pattern_in(recent.map(it => it.slant)), recent }
 }
@@ -56,7 +73,8 @@ fn misreading_of(activity: Card, answered: [Answered]) -> Misreading? {
 export query by_activity(user: User, db: State, family: Text) -> List<Misreading> {
   viewer = access.viewer(db, user, family, :see_record)
   answered = answered_occasions(db, viewer)
-  found = activities.cards(db, viewer).filter_map(card => misreading_of(card, answered))
+  found = activities.cards(db, viewer)
+    .filter_map(card => misreading_of(card, comparable_occasions(answered, card.id)))
   found.sorted_by(it => (-it.pattern.times, Int(it.pattern.slant)))
 }
 

@@ -27,10 +27,27 @@ pub type Slant = rosy | gloomy
 
 // The direction in which most of the adults misread one occasion, if they did.
 pub fn slant_of(readings: [Reading]) -> Slant? {
+  // Those who were off in that direction outnumber all the others who are counted.
+  spec matched = readings.count(it => it == :matched)
+  spec rosy = readings.count(it => it == :too_rosy)
+  spec gloomy = readings.count(it => it == :too_gloomy)
+  claim (result == :rosy) == (rosy > matched + gloomy)
+  claim (result == :gloomy) == (gloomy > matched + rosy)
+
+  proof counted_add_up(readings)
   counted = readings.count(it => it.is_counted())
   if readings.count(it => it == :too_rosy) * 2 > counted { return :rosy }
   if readings.count(it => it == :too_gloomy) * 2 > counted { return :gloomy }
   none
+}
+
+proof fn counted_add_up(all: [Reading]) {
+  claim all.count(it => it.is_counted())
+    == all.count(it => it == :matched)
+      + all.count(it => it == :too_rosy)
+      + all.count(it => it == :too_gloomy)
+
+  if all.size > 0 { counted_add_up(all[1..]) }
 }
 
 // An adult who agrees afterward can't outvote those who got it wrong at the time.
@@ -44,10 +61,22 @@ pub const window = 5
 
 pub data Pattern { slant: Slant, times: Size, keeps_happening: Bool }
 
+// At least two were misread in one direction, and the other occasions don't outnumber those.
+pub spec fn keep_misreading(slants: [Slant?]) -> Bool {
+  any slant: Slant {
+    slants.count(it => it == slant) >= max(2, slants.count(it => it != slant))
+  }
+}
+
 // Takes the slant of each occasion in the window. A tie goes to rosy, since that's the mistake that
 // has a child taken back to something they dislike.
 pub fn pattern_in(slants: [Slant?]) -> Pattern? {
   claim (result is none) == slants.all(it => it is none)
+  claim (result?.keeps_happening == true) == keep_misreading(slants)
+  claim if result is some(found) {
+    found.times == slants.count(it => it == found.slant)
+      and every other: Slant { slants.count(it => it == other) <= found.times }
+  }
 
   (rosy, gloomy) = (slants.count(it => it == :rosy), slants.count(it => it == :gloomy))
   times = max(rosy, gloomy)
