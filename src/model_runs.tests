@@ -1,0 +1,162 @@
+// Takes a family through some weeks of random steps, and compares what they're shown with the
+// model. It calls the exports directly, so that a run can be long enough to fill the misreadings'
+// window.
+import calls { Edit, Seen }
+import random
+import time { Date }
+import server/backend { fake_user }
+import server/saved_state { fake_tx }
+import ../share/impressions { Impression, Sign, Verdict }
+import ../share/opinions { Opinion }
+import ../share/roles { Role }
+import ./activities { Card }
+import ./child
+import ./diary { Report }
+import ./favorites { Said }
+import ./misreadings
+import ./model { Model }
+import ./questions { Question }
+import ./state { Activity, Family, Member, State }
+
+type Deed = record | record_unseen | change | remove | answer | answer_unasked | skip
+
+data Step {
+  deed: Deed,
+  adult: Text,
+  activity: Card,
+  day: Date,
+  impression: Impression,
+  opinion: Opinion,
+}
+
+test "every question, tally and misreading agrees with a plain model" (seed: u32) {
+  set_time_limit(120s)
+  var db = new_family(), rng = random.new(seed), now = Moment.epoch() + 500_000h
+  cards = activities.list(fake_user("Ann"), db, "f")
+  var plain = Model { adults: ["Ann", "Bea", "Sam"], activities: cards }
+  for _ in 0..12 {
+    for _ in 0..20 {
+      step = draw_step(edit rng, plain, now)
+
+      // A step is sometimes taken twice, as when the child presses a button again.
+      for _ in 0..pick(edit rng, [1, 1, 1, 2]) {
+        take_step(edit db, edit plain, step, now)
+        now += pick(edit rng, [1s, 1s, 59m, 1h, 7h])
+      }
+    }
+
+    compare(db, plain, now)
+  }
+}
+
+fn new_family() -> State {
+  var db = State {}
+  db.families.put("f", Family { child_name: "Mia" })
+  for i, name in ["Ann", "Bea", "Sam", "Mia"] {
+    db.people.put(("f", name), Member { role: Role.all[i], joined_at: Moment.epoch() })
+    if name != "Mia" { db.names.put(name, name) }
+  }
+
+  for id, name in ["Soup", "Park"] {
+    db.activities.put(("f", "{id}"), Activity { name, kind: :outing, symbol: :star })
+  }
+
+  db
+}
+
+fn pick<T: Copy + Owned>(edit rng: random.Rng, choices: [T]) -> T {
+  choices[rng.below(choices.size)]
+}
+
+// Most steps are about today, so that they meet. The others straddle each end of the week.
+fn draw_step(edit rng: random.Rng, plain: Model, now: Moment) -> Step {
+  is_usual = rng.below(2) == 0
+  Step {
+    deed: if is_usual {
+      pick(edit rng, [Deed.record, :record, :answer])
+    } else {
+      pick(edit rng, Deed.all)
+    },
+    adult: pick(edit rng, plain.adults),
+    activity: pick(edit rng, plain.activities),
+    day: time.date(now - 24h * pick(edit rng, [0, 0, 0, 0, 0, 1, 1, 3, 7, -1])),
+    impression: Impression {
+      verdict: pick(edit rng, Verdict.all),
+      signs: [pick(edit rng, Sign.all), pick(edit rng, Sign.all)],
+    },
+    opinion: pick(edit rng, Opinion.all),
+  }
+}
+
+fn take_step(edit db: State, edit plain: Model, step: Step, now: Moment) {
+  Step { deed, adult, activity, day, impression, opinion } = step
+  (user, parent, mia) = (fake_user(adult), fake_user("Ann"), fake_user("Mia"))
+  match deed {
+    :record | :record_unseen => {
+      noted = if deed == :record { some(impression) } else { none }
+      report = Report { activity: activity.id, day, impression: noted }
+      var tx = fake_tx(adult, now)
+      expect is_accepted(() => diary.record(user, edit db, edit tx, "f", report))
+        == plain.record(adult, activity, day, noted, now)
+    }
+    :change => {
+      own = entry_for(db, step, now)?.adults.first_where(it => it.adult == adult)?.impression
+      edited = Edit.of(own else impression, impression)
+      expect is_accepted(
+        () => _ = diary.change_impression(user, edit db, "f", activity.id, day, edited)
+      ) == plain.change(adult, activity, day, impression)
+    }
+    :remove => {
+      seen = Seen.of(entry_for(db, step, now) else return)
+      expect is_accepted(() => diary.remove(parent, edit db, now, "f", seen))
+        == plain.remove(activity, day)
+    }
+    :answer | :answer_unasked => {
+      question = Question { activity, day: if deed == :answer { day } else { none } }
+      var tx = fake_tx("Mia", now)
+      questions.answer(mia, edit db, edit tx, question, opinion)
+      plain.answer(question, opinion, now)
+    }
+    :skip => {
+      var tx = fake_tx("Mia", now)
+      questions.skip(mia, edit db, edit tx, activity.id, day)
+      plain.skip(activity, day)
+    }
+  }
+}
+
+fn is_accepted<E>(call: fn() fails E) -> Bool {
+  call() catch _ { return false }
+  true
+}
+
+fn entries(db: State, now: Moment) -> List<diary.Entry> {
+  diary.newest(fake_user("Ann"), db, now, "f", none, 999).entries
+}
+
+fn entry_for(db: State, step: Step, now: Moment) -> diary.Entry? {
+  entries(db, now).first_where(it => it.day == step.day and it.activity == step.activity)
+}
+
+fn compare(db: State, plain: Model, now: Moment) {
+  (sam, mia) = (fake_user("Sam"), fake_user("Mia"))
+  expect questions.unanswered(mia, db, now) == plain.unanswered(now)
+  expect child.home(mia, db).lists == plain.lists()
+  expect favorites.lists(sam, db, "f") == plain.lists()
+  expect misreadings.by_activity(sam, db, "f") == plain.misreadings()
+  expect misreadings.breakdown(sam, db, "f") == plain.breakdown()
+  for activity in plain.activities {
+    presses = plain.presses.filter(it => it.activity == activity).reversed()
+    expect favorites.history(sam, db, "f", activity.id).answers
+      == presses.map(it => Said { opinion: it.opinion, day: it.day, at: it.at })
+  }
+
+  (shown, outings) = (entries(db, now), plain.oldest_first().reversed())
+  expect shown.map(it => (it.activity, it.day, it.reply))
+    == outings.map(it => (it.activity, it.day, plain.reply(it, now)))
+  for i, outing in outings {
+    thoughts = outing.thoughts.sorted_by(it => it.adult[..])
+    expect shown[i].adults.map(it => (it.adult, it.impression, it.reading))
+      == thoughts.map(it => (it.adult, it.impression, plain.reading(outing, it)))
+  }
+}
