@@ -1,10 +1,10 @@
 import calls { Edit, Seen }
 import server/access_test { Customer }
-import server/scenarios { TestClient, anonymous }
+import server/scenarios { TestClient, anonymous, checkpoint }
 import server/two_worlds
 import ../share/impressions { Impression }
-import ./account { joined }
-import ./activities { Details }
+import ./account { joined, mailed_code }
+import ./activities { Card, Details }
 import ./diary
 import ./families
 import ./household { Household, answering, days_ago }
@@ -13,6 +13,7 @@ import ./main { play }
 import ./people
 import ./photos { sample_photo }
 import ./questions
+import ./reset
 
 // This fails if one family can see or change what's another's. It finds each export by itself.
 test "each route keeps families apart" with scenarios {
@@ -29,14 +30,14 @@ test "each route keeps families apart" with scenarios {
 
 // These play a scene twice, changing only a secret, and fail if any route then sends an outsider
 // something different.
-test "the child can't tell what an adult thought" with scenarios {
+test "the child can't tell what an adult thought, and nor can a stranger" with scenarios {
   set_time_limit(5m)
   two_worlds.run(play, worlds => {
-    home = Household()
+    (home, neighbor) = (Household(), Household("Bob", "Leo").parent)
     (park, mia) = (home.activity("Park"), home.child())
     _ = worlds.secretly_either(
       owner: home.parent,
-      outsiders: [mia],
+      outsiders: [neighbor, mia],  // The first one needs a password, to find a way to change it.
       () => home.parent.post_call(home.recording(park, 0, :went_well, [:laughing])),
       () => home.parent.post_call(home.recording(park, 0, :went_badly, [:crying])),
     )
@@ -47,6 +48,8 @@ test "the child can't tell what an adult thought" with scenarios {
     expect mia.send(changing) fails e and e.kind is :forbidden
     expect mia.send(Server.diary.remove(home.id, Seen.of(home.diary()[0]))) fails e
       and e.kind is :forbidden
+    try_photo_and_passwords(mia, home, park, "cy")
+    try_photo_and_passwords(neighbor, home, park, "di")
     mia.send(answering(park, 0, :again))
   })
 }
@@ -62,7 +65,23 @@ test "nobody outside the family can tell what the child answered" with scenarios
       () => mia.post_call(answering(park, none, :again)),
       () => mia.post_call(answering(park, none, :no_more)),
     )
+
+    try_photo_and_passwords(neighbor, home, park, "cy")
+    try_photo_and_passwords(anonymous(), home, park, "di")
   })
+}
+
+// two_worlds can't make up an upload, a password or a mailed code, so each outsider sends these in
+// the scene.
+fn try_photo_and_passwords(outsider: TestClient, home: Household, activity: Card, forgetful: Str) {
+  expect outsider.send(Server.photos.set(home.id, activity.id, sample_photo())) fails _
+  expect outsider.send(Server.account.change_password("a-wrong-one", "another-password")) fails _
+
+  // A mailed link works for whoever holds it.
+  _ = joined(forgetful)
+  since = checkpoint()
+  outsider.send(Server.reset.send_link("{forgetful}@example.com"))
+  outsider.send(Server.reset.set_password(mailed_code(forgetful, since), "another-password"))
 }
 
 const taking_a_code =
@@ -122,15 +141,17 @@ fn fill(home: Household, kid: TestClient, name: Str) {
   kid.send(Server.questions.skip(zoo.id, days_ago(0)))
   kid.send(answering(zoo, 2, :again))
 
+  child_name = home.parent.send(Server.families.about(home.id)).child_name
+  _ = home.parent.send(Server.families.rename_child(home.id, Edit.of(child_name, child_name)))
+
+  _ = home.adult("spare-{name}", :relative)
+  home.parent.send(Server.people.remove(home.id, home.id_of("spare-{name}")))
+
+  // These only work once, so they come last, when everyone else is ready to try them first.
   noted = Edit.of(
     Impression { verdict: :so_so },
     Impression { verdict: :went_badly, note: "Seen by {name}" },
   )
   _ = home.parent.send(Server.diary.change_impression(home.id, zoo.id, days_ago(0), noted))
   home.parent.send(Server.diary.remove(home.id, Seen.of(home.diary()[1])))
-  child_name = home.parent.send(Server.families.about(home.id)).child_name
-  _ = home.parent.send(Server.families.rename_child(home.id, Edit.of(child_name, child_name)))
-
-  _ = home.adult("spare-{name}", :relative)
-  home.parent.send(Server.people.remove(home.id, home.id_of("spare-{name}")))
 }
