@@ -25,6 +25,16 @@ table refusal(role: Role, action: Action) -> Str? {
   _       | :see_record or :record or :leave => none
 }
 
+// The table of roles in NOTES.md.
+spec fn is_meant_for(action: Action, role: Role) -> Bool {
+  match action {
+    :see_photos => true
+    :answer => role == :child
+    :see_record | :record | :leave => role != :child
+    :manage => role == :parent
+  }
+}
+
 // Someone who is in a family. Only `viewer` makes one, so no export can skip the check.
 pub check Viewer { pub readonly id: Text, pub readonly family: Text, role: Role, reader: Reader }
 
@@ -32,6 +42,7 @@ pub check Viewer { pub readonly id: Text, pub readonly family: Text, role: Role,
 const not_a_member = "You aren't in this family."
 
 pub fn viewer(db: State, user: User, family: Str, action: Action) -> Viewer {
+  claim succeeds == (db.role_of(family, user.id) is some(theirs) and is_meant_for(action, theirs))
   claim if succeeds {
     result.id == user.id
       and result.family == family

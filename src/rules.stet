@@ -49,6 +49,13 @@ pub fn accounts_apart(before: State, after: State) -> Bool {
   })
 }
 
+// The child's calls don't name a family, so an account in two could answer for the wrong child.
+pub fn child_has_one_family(before: State, after: State) -> Bool {
+  after.people.all_changes(before.people, ((_, account), _, member) => {
+    member?.role != :child or after.people.count_by(it => it.account, account) == 1
+  })
+}
+
 // The child's new account, which a parent invited, also takes the place of their old one.
 pub fn parents_remove(before: State, after: State, user: Str) -> Bool {
   after.people.all_changes(before.people, ((family, account), previous, _) => {
@@ -97,6 +104,15 @@ fn is_adult_in(db: State, family: Str, user: Str) -> Bool {
 
 pub fn adults_keep_the_diary(before: State, after: State, user: Str) -> Bool {
   after.occasions.all_changes(before.occasions, (key, _, _) => is_adult_in(before, key.0, user))
+}
+
+pub fn own_occasions(before: State, after: State, user: Str) -> Bool {
+  after.occasions.all_changes(before.occasions, (key, previous, current) => {
+    (current is none or current?.recorded_by == user)
+      and (previous is none
+        or previous?.recorded_by == user
+        or before.role_of(key.0, user) == :parent)
+  })
 }
 
 // Someone else's impression can only go along with its occasion. Once the child has answered, an

@@ -79,7 +79,10 @@ fn put_member(edit db: State, account: Str, role: Role) {
 }
 
 fn is_allowed(user: Str, make_edit: fn(edit State)) -> Bool {
-  before = sample()
+  is_allowed_after(sample(), user, make_edit)
+}
+
+fn is_allowed_after(before: State, user: Str, make_edit: fn(edit State)) -> Bool {
   var after = copy before, tx = saved_state.fake_tx(user, Moment.epoch())
   make_edit(edit after)
   saved_state.run_rules(before, after, edit tx)
@@ -119,6 +122,30 @@ test "an adult is never the child" {
   expect is_replaced == (user == "new tablet")
   expect not is_allowed("new tablet", db => accept(edit db, "new tablet", :sitter, "open"))
   expect not is_allowed("mia", db => db.names.put("mia", "Mia"))
+}
+
+test "a child's account is in one family" {
+  account = each("mia", "new tablet")
+  var before = sample()
+  before.people.put(("g", "mal"), Member { role: :parent, joined_at: Moment.epoch() })
+  before.invitations.put(("g", "device"), invitation("mal", :child, 1h))
+  is_set_up = is_allowed_after(before, account, db => {
+    db.people.put(("g", account), Member {
+      role: :child,
+      joined_at: Moment.epoch(),
+      invitation: "device",
+    })
+
+    db.invitations.remove(("g", "device"))
+  })
+
+  expect is_set_up == (account == "new tablet")
+}
+
+test "a child has one account at a time" {
+  role = each(Role.child, :parent)
+  expect sample().people.has_conflict(("f", "second"), Member { role, joined_at: Moment.epoch() })
+    == (role == :child)
 }
 
 test "only a parent removes someone else" {
@@ -176,4 +203,17 @@ test "a new answer is the latest" {
 test "only its adults keep a family's diary" {
   user = each("sam", "mia", "mal")
   expect is_allowed(user, db => db.occasions.remove(("f", "park", monday))) == (user == "sam")
+  own = Occasion { recorded_by: user, recorded_at: Moment.epoch() }
+  expect is_allowed(user, db => db.occasions.put(("f", "zoo", monday), own)) == (user == "sam")
+}
+
+test "only a parent removes someone else's occasion" {
+  user = each("ann", "sam", "bea")
+  var before = sample()
+  put_member(edit before, "bea", :relative)
+  expect is_allowed_after(before, user, db => db.occasions.remove(("f", "park", monday)))
+    == (user != "bea")
+  as_sam = Occasion { recorded_by: "sam", recorded_at: Moment.epoch() }
+  expect is_allowed_after(before, user, db => db.occasions.put(("f", "zoo", monday), as_sam))
+    == (user == "sam")
 }

@@ -127,6 +127,11 @@ pub fn State.role_of(self, family: Str, account: Str) -> Role? {
 }
 
 pub fn State.count_role(self, family: Str, role: Role) -> Int {
+  claim (result > 0) == any account: Text { @people.row((family, account))?.role == role }
+
+  // This shows the prover a member, if the index has any.
+  spec keys = @people.rows_with(it => it.role, (family, Int(role))).keys()
+  prove if keys.size > 0 { @people.row((family, keys[0].1))?.role == role }
   @people.count_by(it => it.role, (family, Int(role)))
 }
 
@@ -144,10 +149,19 @@ pub fn State.child_name(self, family: Str) -> UserName {
 }
 
 pub fn State.is_vacant(self, family: Str) -> Bool {
+  claim every id: Text {
+    if result {
+      @people.row((family, id)) is none and @activities.row((family, id)) is none
+    }
+  }
+
   @people.count_under(family) == 0 and @activities.count_under(family) == 0
 }
 
 pub fn State.is_used(self, family: Str, activity: Str) -> Bool {
+  claim every day: Date { result or @occasions.row((family, activity, day)) is none }
+  claim every id: Text { result or @answers.row((family, activity, id)) is none }
+
   @occasions.count_under((family, activity)) > 0 or @answers.count_under((family, activity)) > 0
 }
 
@@ -220,6 +234,10 @@ pub State is saved_state.Stored {
       tx.keeps_rule("an adult is never the child", rules.accounts_apart(before, after))
     proved require kept_accounts_apart
 
+    kept_one_family =
+      tx.keeps_rule("a child's account is in one family", rules.child_has_one_family(before, after))
+    proved require kept_one_family
+
     kept_removing =
       tx.keeps_rule("only a parent removes someone else", rules.parents_remove(before, after, user))
     proved require kept_removing
@@ -243,6 +261,12 @@ pub State is saved_state.Stored {
       rules.adults_keep_the_diary(before, after, user),
     )
     proved require kept_diary
+
+    kept_occasions = tx.keeps_rule(
+      "only a parent removes someone else's occasion",
+      rules.own_occasions(before, after, user),
+    )
+    proved require kept_occasions
 
     kept_impressions = tx.keeps_rule(
       "an adult records only their own impression",
