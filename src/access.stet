@@ -193,20 +193,31 @@ pub fn Viewer.answers(self, db: State, activity: Str) -> List<Answer> {
     (result.last()?.opinion == opinion) == saved_answers.is_latest(db, @family, activity, opinion)
   }
 
-  rows = db.answers.all().under((@family, activity)).to_list()
-  given = rows.map(((_, row)) => @open(row))
-
-  // These tell the prover that the walk misses no answer, and ends with the greatest id.
-  prove every (key, _) in rows { key.0 == @family and key.1 == activity }
-  prove every i in 0..rows.size {
-    saved_answers.answer(db, @family, activity, rows[i].0.2) == given[i]
-  }
-
-  prove every i in 0..rows.size { rows[i].0.2 <= rows[rows.size - 1].0.2 }
-  prove every id: Text {
-    if db.answers.row((@family, activity, id)) is not none {
-      any i in 0..rows.size { rows[i].0.2 == id }
+  var given = List<Answer>()
+  spec var latest: Text = ""
+  for row in db.answers.all().under((@family, activity)) {
+    // The list has just the answers that have been passed, and ends with their greatest id.
+    invariant every one in given {
+      any id: Text { saved_answers.answer(db, @family, activity, id) == one }
     }
+
+    invariant given.is_empty()
+      or saved_answers.answer(db, @family, activity, latest) == given.last()
+    invariant every id: Text {
+      if saved_answers.answer(db, @family, activity, id) is some(one) {
+        if _rest.rows_left().has((@family, activity, id)) {
+          given.is_empty() or latest <= id
+        } else {
+          given.has(one) and id <= latest
+        }
+      }
+    }
+
+    given.push(@open(row.value()))
+    prove row.key().0 == @family and row.key().1 == activity
+    prove given.size == 1 or latest <= row.key().2
+    spec latest = row.key().2
+    prove saved_answers.answer(db, @family, activity, latest) == given.last()
   }
 
   given

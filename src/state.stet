@@ -183,7 +183,7 @@ pub fn State.is_after_every_answer(self, family: Str, activity: Str, id: Str) ->
     if @answers.row((family, activity, other)) is not none { other < id }
   }
 
-  @answers.all().under((family, activity)).keys().all(key => key.2 < id)
+  @answers.all().under((family, activity)).reversed().limit(1).keys().all(key => key.2 < id)
 }
 
 pub const database = saved_state.Database<State>.new()
