@@ -15,12 +15,13 @@
 3. An activity whose latest answer is "no more" is never among the favorites, however many adults thought it went well.
 4. Nobody can edit or remove an answer. The child changes their mind by giving a new one.
 5. Nobody can change what an answer was about: an occasion that has an answer stays, and an activity that has been used keeps its name and can't be removed.
-6. An adult's account is never the child's, the child's is never an adult's, and a child has one account at a time.
-7. Each adult records only their own impression, and can't change it once the child has answered.
+6. An adult's account is never the child's, the child's is never an adult's, and a child has one account at a time, which is in one family.
+7. Each adult records only their own impression, and can't change it once the child has answered. It's marked late just if the child had already answered.
 8. The child is never shown what the adults thought.
 9. Only parents add or change activities, invite people or remove them.
 10. Nobody gets into a family without a parent's invitation, or sees anything of a family that they aren't in.
 11. A family always has a parent.
+12. After a "no more", asked for or not, no adult can have the child asked again by recording an earlier day.
 
 | | Child | Parent | Relative or sitter |
 |-|-|-|-|

@@ -15,30 +15,49 @@ It starts with no settings. If you run the built server yourself, set SMTP=log t
 
 ## What's proved
 
-For every mutation, including any that's added later (src/rules.stet):
+The proofs are about the server's queries and mutations. They take Stet's store and sign-in on trust, and say nothing of the page, or of a call that panics.
+
+For every mutation, including any that's added later (src/rules.stet). These are checked at each change too, but not on rows that were saved earlier.
 - Only the child's account adds an answer or a skip, and nobody edits or removes an answer.
-- An occasion that has an answer stays, and so do its impressions. An activity that has been used keeps its name. Finding which occasion an answer is about is only tested.
-- Only a family's adults keep its diary, and each writes only their own impression.
+- An occasion that has an answer stays, and so do its impressions. An activity that has been used keeps its name.
+- Only a family's adults keep its diary. Each writes only their own impression, and only a parent removes someone else's occasion.
+- An impression is marked late just when the child had already answered about its occasion.
 - Only parents change activities, make invitations or remove another adult.
-- Apart from whoever starts it, nobody gets into a family without using up a parent's invitation to that role. An adult's account is never given the child's role, nor a child's an adult's.
+- Apart from whoever starts it, nobody gets into a family without using up a parent's invitation to that role. An adult's account is never given the child's role, nor a child's an adult's, and a child's account is never put in a second family.
 - The last parent can't leave a family that has anyone else, or any activity, in it.
 
-About what's worked out from the record:
-- Of the activities and answers that are read for a family, the favorites are just those whose last answer is Again. So none has No more as its last. That the button pressed is what's saved, and that answers are read back whole and in order, is only tested.
-- Skipping changes nothing but the table of skips. That no figure counts those is only tested.
-- An impression that's marked as late is never a match, and one that agreed afterward doesn't change whether an occasion was misread. Marking them is only tested.
+From the button to the favorites (src/questions.stet and src/favorites.stet):
+- The child's answer is accepted unless its activity has gone or been renamed. The opinion that was sent becomes their latest, and no other is saved.
+- The favorites that the child and the adults are sent are just the activities whose latest answer is Again. So once an answer is accepted, its activity is a favorite just if that was Again, and never if it was No more.
+- The child's list of questions never has the occasion of a No more or an earlier one, nor a day before a No more that they gave unasked. That it has all the other recent ones is only tested.
+
+The misreadings (src/readings.stet and src/misreadings.stet):
+- An impression is only compared with the child's last answer about its occasion. A late one is never a match, and one that agreed afterward doesn't change whether an occasion was misread.
+- An occasion was misread just if more than half of its counted impressions were off the same way. An activity keeps being misread just if at least two, and at least half, of its last five comparable occasions were misread the same way. Gathering those impressions and occasions, and putting them in order, is only tested.
+
+What a reply can't depend on (src/independence.stet). These cover refusals too, but only for the queries that are listed there.
+- Skips make no difference to the favorites, the other lists, the tallies or the misreadings.
+- Impressions make no difference to the favorites or their order.
+- The child can't tell what an adult thought from their own queries, or by asking for the diary or the misreadings.
+- A query that names a family gives someone outside it the same reply, whatever is saved.
+
+## What's checked as it runs
+
+- A new answer's id sorts after the earlier ones, which is what makes it the latest. The store promises that, and an answer isn't saved without it. It's tested with the clock set back, with and without a restart.
+- A child has one account at a time.
+- Nobody sets someone else's name, or sets one while they're in a family. Having a name is what makes an account an adult's.
 
 ## What's only tested
 
-- One family can't see another's record, and the child can't tell what an adult thought. Tests try this on nearly every route, and print the few that they couldn't.
-- The rest of the misreadings, the order of the favorites, and the dates.
-- Every screen, in a simulated browser, along with races, lost replies and crashes. The voice is tested with a stand-in, and hasn't been listened to.
+- The rest of what's hidden: no route, including the mutations and the photos, shows one family's record to another, or tells the child what an adult thought (src/access.tests).
+- The questions, the diary, the tallies, the order of the favorites and all of the misreadings are compared with a plain model, over weeks of random steps (src/model_runs.tests).
+- Every screen, in a simulated browser, including that each button sends the opinion that's written on it. So are races, lost replies and crashes. The voice is tested with a stand-in, and hasn't been listened to.
 
 No server can tell whose finger pressed a button. See the open questions in NOTES.md.
 
 ## The code
 
-Start with src/state.stet for the data, src/rules.stet for its rules, and src/access.stet for who may do what. Most other files in src/ export what the screens in site/src/ call. share/ has what both sides use.
+Start with src/state.stet for the data, src/rules.stet for its rules, and src/access.stet for who may do what. src/saved_answers.stet defines "latest" for the claims. Most other files in src/ export what the screens in site/src/ call. share/ has what both sides use.
 
 The page uses Stet's look, data_table, dialog, menus, toasts, uploads' button, avatar and icons. It leaves out tabs, since each screen has an address, and combobox, since a family's activities fit in a phone's own picker and the signs should all be in view. The diary and the misread occasions are cards and not data tables, since each holds a list of its own and has just one useful order.
 
