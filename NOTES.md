@@ -21,7 +21,7 @@
 9. Only parents add or change activities, invite people or remove them.
 10. Nobody gets into a family without a parent's invitation, or sees anything of a family that they aren't in.
 11. A family always has a parent.
-12. After a "no more", asked for or not, no adult can have the child asked again by recording an earlier day.
+12. After a "no more", asked for or not, no adult can have the child asked again by recording an earlier day. The second open question says which days those are.
 
 | | Child | Parent | Relative or sitter |
 |-|-|-|-|
