@@ -254,6 +254,20 @@ test "pressing an activity's picture answers the question that's waiting about i
   })
 }
 
+test "a picture opens its oldest question, so that the others aren't closed unasked"
+    with test_tabs {
+  play(() => {
+    home = Household()
+    park = home.activity("Park")
+    for ago in 0..2 { home.parent.send(home.recording(park, ago, :went_well)) }
+    tablet = home.child().open_tab("/me")
+    tablet.click(css(".shelf b", text: "Park"))
+    wait(1s)
+    tablet.click("No more")
+    expect home.diary().map(entry => entry.reply) == [:waiting, :answered(:no_more)]
+  })
+}
+
 data SilentVoice {}
 
 SilentVoice is Voice {
