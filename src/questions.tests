@@ -184,6 +184,12 @@ fn first_question(home: Household) -> BrowserTab {
   tablet
 }
 
+// Waits until the buttons are ready.
+fn press(tablet: BrowserTab, label: Str) {
+  wait(1s)
+  tablet.click(label)
+}
+
 test "the child answers one question, changes their mind, and skips the next" with test_tabs {
   play(() => {
     home = Household()
@@ -262,9 +268,47 @@ test "a picture opens its oldest question, so that the others aren't closed unas
     for ago in 0..2 { home.parent.send(home.recording(park, ago, :went_well)) }
     tablet = home.child().open_tab("/me")
     tablet.click(css(".shelf b", text: "Park"))
-    wait(1s)
-    tablet.click("No more")
+    press(tablet, "No more")
     expect home.diary().map(entry => entry.reply) == [:waiting, :answered(:no_more)]
+  })
+}
+
+type WayIn = start | park_picture | pizza_picture
+
+test "whichever way the child goes in, they get their say on every occasion" (
+  is_recorded: [Bool; 6],
+  visits: [(WayIn, Bool); 6],
+) with test_tabs {
+  set_time_limit(120s)
+  play(() => {
+    home = Household()
+    both = [home.activity("Park"), home.activity("Pizza")]
+    for i in 0..6 {
+      if is_recorded[i] {
+        home.parent.send(home.recording(both[i % 2], i / 2, :went_well))
+      }
+    }
+
+    // They go on until they're told that there are no questions.
+    tablet = home.child().open_tab("/me")
+    for (way, takes_next) in visits.map(it => it) + List.filled(6, (WayIn.start, false)) {
+      if tablet.count(css(".start")) == 0 { break }
+      tablet.click(match way {
+        :start => css(".start")
+        :park_picture => css(".shelf b", text: "Park")
+        :pizza_picture => css(".shelf b", text: "Pizza")
+      })
+
+      press(tablet, "Again")
+      if takes_next and tablet.is_visible("Next") {
+        tablet.click("Next")
+        press(tablet, "Again")
+      }
+
+      tablet.click("Home")
+    }
+
+    expect home.diary().all(entry => entry.reply == :answered(:again))
   })
 }
 
