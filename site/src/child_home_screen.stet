@@ -50,9 +50,10 @@ view ChildHome() at "/me" in ChildLayout {
 }
 
 // If a question about an activity is waiting, its picture opens that, so they aren't asked twice.
+// It has to be the oldest, since an answer closes the days before it.
 fn questions_about(standings: [Standing], waiting: [Question]) -> List<Question> {
   standings.map(standing => {
-    asked = waiting.last_where(question => question.activity.id == standing.activity.id)
+    asked = waiting.first_where(question => question.activity.id == standing.activity.id)
     Question { activity: standing.activity, day: asked?.day }
   })
 }
