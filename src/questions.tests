@@ -184,6 +184,8 @@ fn first_question(home: Household) -> BrowserTab {
   tablet
 }
 
+fn status(tablet: BrowserTab) -> Text { tablet.texts(css("main footer p")).join("") }
+
 // Waits until the buttons are ready.
 fn press(tablet: BrowserTab, label: Str) {
   wait(1s)
@@ -245,6 +247,31 @@ test "the child isn't told that they were heard when they weren't" with test_tab
     wait(1m)
     expect tablet.is_visible("That didn't save. Press it again.")
     expect tablet.count(css("[aria-pressed=true]")) == 0
+  })
+}
+
+test "the child isn't told that they weren't heard when they were" with test_tabs {
+  play(() => {
+    home = Household()
+    tablet = first_question(home)
+    tablet.set_network(:offline)
+    tablet.click("Again")
+    wait(25s)
+    tablet.click("No more")
+    wait(10s)  // The page gives up on the first press, but not yet on the second.
+    tablet.set_network(:ok)
+    wait(1m)
+    expect home.diary()[1].reply == :answered(:no_more) and tablet.is_visible("You said: No more")
+  })
+}
+
+test "a no more that didn't save isn't followed by a prompt to press again" with test_tabs {
+  play(() => {
+    tablet = first_question(Household())
+    tablet.set_network(:offline)
+    tablet.click("No more")
+    wait(1m)
+    expect not status(tablet).lower_ascii().contains("again")
   })
 }
 
