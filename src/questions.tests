@@ -275,6 +275,32 @@ test "a no more that didn't save isn't followed by a prompt to press again" with
   })
 }
 
+type Seconds = Int where 0 <= it <= 45
+
+test "after any outage, the child is told what became of their last press, and of no other" (
+  first: Opinion,
+  last: Opinion,
+  gap: Seconds,
+  rest: Seconds,
+) with test_tabs {
+  set_time_limit(120s)
+  play(() => {
+    home = Household()
+    tablet = first_question(home)
+    tablet.set_network(:offline)
+    tablet.click(first.label)
+    wait(1s * gap)
+    tablet.click(last.label)
+    wait(1s * rest)
+    tablet.set_network(:ok)
+    wait(1m)
+
+    said = status(tablet).lower_ascii()
+    expect said.starts_with("you said") == (home.diary()[1].reply == :answered(last))
+    expect Opinion.all.filter(it => said.contains(it.label.lower_ascii())) == [last]
+  })
+}
+
 test "pressing an activity's picture answers the question that's waiting about it" with test_tabs {
   play(() => {
     home = Household()
