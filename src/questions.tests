@@ -238,6 +238,25 @@ test "the last button pressed is the answer, whatever the network does" with tes
   })
 }
 
+test "a press is saved once the network is back, whatever became of earlier ones" with test_tabs {
+  set_time_limit(120s)
+  (first, second) = each((Opinion.no_more, Opinion.again), (Opinion.again, Opinion.no_more))
+  play(() => {
+    home = Household()
+    tablet = first_question(home)
+    tablet.set_network(each(:offline, :lost_request(1_000), :lost_reply(1_000)))
+    tablet.click(first.label)
+    wait(1m)
+    tablet.set_network(:ok)
+    for opinion in each([second, first, second], [first, second, first]) {
+      tablet.click(opinion.label)
+      wait(1m)
+      expect home.diary()[1].reply == :answered(opinion)
+      expect status(tablet) == "You said: {opinion.label}"
+    }
+  })
+}
+
 test "the child isn't told that they were heard when they weren't" with test_tabs {
   play(() => {
     tablet = first_question(Household())
