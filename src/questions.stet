@@ -104,7 +104,7 @@ export mutation answer(
   child = access.child(db, user)
   (family, activity) = (child.family, question.activity.id)
   if child.activity(db, activity).name != question.activity.name {
-    fail calls.invalid("This has a new name. Look again.")
+    fail calls.invalid("This has a new name. Have another look.")
   }
 
   // If an adult has just removed the occasion, the answer still counts for the activity.

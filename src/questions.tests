@@ -264,7 +264,7 @@ test "the child isn't told that they were heard when they weren't" with test_tab
     tablet.click("No more")
     expect not tablet.is_visible("You said: No more")
     wait(1m)
-    expect tablet.is_visible("That didn't save. Press it again.")
+    expect tablet.is_visible("That didn't save. Press “No more”.")
     expect tablet.count(css("[aria-pressed=true]")) == 0
   })
 }
@@ -281,16 +281,6 @@ test "the child isn't told that they weren't heard when they were" with test_tab
     tablet.set_network(:ok)
     wait(1m)
     expect home.diary()[1].reply == :answered(:no_more) and tablet.is_visible("You said: No more")
-  })
-}
-
-test "a no more that didn't save isn't followed by a prompt to press again" with test_tabs {
-  play(() => {
-    tablet = first_question(Household())
-    tablet.set_network(:offline)
-    tablet.click("No more")
-    wait(1m)
-    expect not status(tablet).lower_ascii().contains("again")
   })
 }
 

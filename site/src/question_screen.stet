@@ -34,7 +34,7 @@ pub fn address_of(question: Question) -> Href {
 view Asking(question: Question, next: Question?) {
   var is_ready = false
   var saved: Opinion? = none
-  var has_failed = false
+  var unsaved: Opinion? = none
   live pressed = Server.questions.answer.pending_for(question)?.opinion
   live chosen = if @pressed is none { @saved } else { @pressed }
 
@@ -46,12 +46,13 @@ view Asking(question: Question, next: Question?) {
 
   task read_aloud { voice.say(question.activity.name) }
 
+  // An earlier press is still sent, but only the last decides what the child is told.
   action choose(opinion: Opinion) {
-    overlap if running
+    restart if running
 
-    @has_failed = false
+    @unsaved = none
     await Server.questions.answer(question, opinion) catch error {
-      @has_failed = true
+      @unsaved = opinion
       fail error
     }
 
@@ -95,8 +96,9 @@ view Asking(question: Question, next: Question?) {
       <button class="skip" disabled={not @is_ready} on.click={await skip()}>"Skip"</button>
     }
     <p role="status">
-      if @has_failed {
-        "That didn't save. Press it again."
+      // This can't say "again", which is the name of a button.
+      if @unsaved is some(opinion) {
+        "That didn't save. Press “{opinion.label}”."
       } else if @pressed is none and @saved is some(opinion) {
         "You said: {opinion.label}"
       }
