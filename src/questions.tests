@@ -1,6 +1,7 @@
 import calls { Edit, Seen }
 import tasks
-import test_tabs { BrowserTab, css }
+import test_tabs { BrowserTab, css, open_blank_tab }
+import time
 import server/scenarios { anonymous, wait }
 import ../share/impressions { Impression }
 import ../site/src/voice { Voice }
@@ -332,6 +333,29 @@ test "a picture opens its oldest question, so that the others aren't closed unas
     tablet.click(css(".shelf b", text: "Park"))
     press(tablet, "No more")
     expect home.diary().map(entry => entry.reply) == [:waiting, :answered(:no_more)]
+  })
+}
+
+test "a no more that nobody asked for closes the family's yesterday, but not their today"
+    with test_tabs {
+  set_time_limit(120s)
+  (zone, offset) = each(("America/New_York", -5h), ("Europe/London", 0h), ("Asia/Tokyo", 9h))
+  play(() => {
+    home = Household()
+    (park, tablet) = (home.activity("Park"), open_blank_tab())
+    wait(each(2h, 17h))
+    tablet.set_time_zone(zone)
+    tablet.visit("/join#{home.code(:child)}")
+    for step in ["This is Mia's device", "Finish, and hand it to Mia"] { tablet.click(step) }
+    tablet.click(css(".shelf b", text: "Park"))
+    press(tablet, "No more")
+
+    for day in [time.date(Clock.now() + offset), time.date(Clock.now() + offset - 24h)] {
+      report = diary.Report { activity: park.id, day, impression: none }
+      home.parent.send(Server.diary.record(home.id, report))
+    }
+
+    expect home.diary().map(entry => entry.reply) == [:waiting, :unanswered]
   })
 }
 
