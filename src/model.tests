@@ -19,13 +19,15 @@ pub data Outing {
   is_skipped: Bool = false,
 }
 
-pub data Press { activity: Card, day: Date?, opinion: Opinion, at: Moment }
+// `today` is the family's own date.
+pub data Press { activity: Card, day: Date?, opinion: Opinion, at: Moment, today: Date }
 
 // The adults and activities are in the order of their names, and the rest in the order it was
 // saved.
 pub data Model {
   adults: List<Text>,
   activities: List<Card>,
+  utc_offset: Duration,
   outings: List<Outing> = [],
   presses: List<Press> = [],
 }
@@ -36,6 +38,8 @@ fn ages(day: Date, now: Moment) -> List<Int> {
 }
 
 fn is_recent(day: Date, now: Moment) -> Bool { ages(day, now).any(age => 0 <= age <= 6) }
+
+pub fn Model.today(self, now: Moment) -> Date { time.date(now + @utc_offset) }
 
 pub fn Model.find(self, activity: Card, day: Date) -> Int? {
   @outings.find_where(it => it.day == day and it.activity == activity)
@@ -86,11 +90,12 @@ pub fn Model.remove(edit self, activity: Card, day: Date) -> Bool {
 pub fn Model.answer(edit self, question: Question, opinion: Opinion, now: Moment) {
   activity = question.activity
   day = @outings.first_where(it => it.day == question.day and it.activity == activity)?.day
+  press = Press { activity, day, opinion, at: now, today: @today(now) }
   if @presses.last_where(it => it.activity == activity) is some(last) {
-    if last.day == day and last.opinion == opinion and now < last.at + 1h { return }
+    if Press { ..last, at: now } == press and now < last.at + 1h { return }
   }
 
-  @presses.push(Press { activity, day, opinion, at: now })
+  @presses.push(press)
 }
 
 pub fn Model.skip(edit self, activity: Card, day: Date) {
@@ -107,7 +112,7 @@ fn Model.is_asked(self, outing: Outing, now: Moment) -> Bool {
     if press.activity != outing.activity { continue }
     if press.day is some(about) {
       if about >= outing.day { return false }
-    } else if press.opinion == :no_more and ages(outing.day, press.at).any(age => age > 0) {
+    } else if press.opinion == :no_more and outing.day < press.today {
       return false
     }
   }

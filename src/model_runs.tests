@@ -29,11 +29,13 @@ data Step {
   opinion: Opinion,
 }
 
-test "every question, tally and misreading agrees with a plain model" (seed: u32) {
+type Zone = Int where -12 <= it <= 14
+
+test "every question, tally and misreading agrees with a plain model" (seed: u32, zone: Zone) {
   set_time_limit(120s)
   var db = new_family(), rng = random.new(seed), now = Moment.epoch() + 500_000h
   cards = activities.list(fake_user("Ann"), db, "f")
-  var plain = Model { adults: ["Ann", "Bea", "Sam"], activities: cards }
+  var plain = Model { adults: ["Ann", "Bea", "Sam"], activities: cards, utc_offset: 1h * zone }
   for _ in 0..12 {
     for _ in 0..20 {
       step = draw_step(edit rng, plain, now)
