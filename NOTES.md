@@ -3,7 +3,7 @@
 ## Open questions
 
 - **Which answer is the "latest"?** We take the one that the child gave most recently, even if it's about an earlier day than another. Questions are asked oldest first, and none is asked about a day before one that has an answer, or before a "no more" that nobody asked for, so the two readings seldom differ.
-- **Which days does a "no more" close?** One about an occasion closes that day and those before it, but not the days since, since each was a later outing. One that nobody asked for closes the days that had ended, in any time zone, when it was given. From 10:00 UTC, that includes the date in UTC, so the child may not be asked about an outing on the same day. Knowing each family's time zone would make this exact.
+- **Which days does a "no more" close?** One about an occasion closes that day and those before it, but not the days since, since each was a later outing. One that nobody asked for closes the days before it, but not its own, so the child is still asked about an outing on the same day.
 - **Who is holding the device?** The server can tell which account pressed a button, but not whose finger it was. A parent could also move the child's account to their own browser. That shuts the child's device out, and every adult can see who set up the current one, and when.
 - **May an activity's picture change once the child has answered?** It may today, so that a photo can be added later. Its name can't.
 - **May a family erase its whole record?** Not today, since no adult may remove an answer.
@@ -44,8 +44,9 @@
 - An occasion can be recorded for today or the six days before. The child is asked about it for as long. The server doesn't know a family's time zone, so it goes by what is true in any zone.
 - The child can also answer about any activity without being asked. That counts for the favorites, but isn't compared with any impression.
 - The child isn't asked about a day that an answer has closed, and an Again or a Not sure that nobody asked for closes none. A question that's already on their screen can still be answered.
+- The day on which an answer was given is the date on the child's device. One that's wrong in every time zone is moved to the nearest that isn't. If there's none, as with an old page or an old answer, it's the latest date anywhere.
 - A skipped question can still be answered while it's recent and its day isn't closed. If an occasion is removed as the child answers, the answer counts as one that nobody asked for.
-- Pressing the same button again within an hour is one answer. The buttons ignore presses for the first 0.7 seconds, so that a double tap can't answer.
+- Pressing the same button again within an hour, on the same day, is one answer. The buttons ignore presses for the first 0.7 seconds, so that a double tap can't answer.
 - Two of a family's activities can't have the same name.
 - A photo is cropped to a small square before it's sent, and only the family can see it.
 - The voice is off until it's turned on, on the child's device.

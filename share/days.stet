@@ -14,8 +14,18 @@ pub fn is_recent(day: Date, now: Moment) -> Bool {
   time.date(now - 12h - 24h * days_back) <= day <= time.date(now + 14h)
 }
 
-// Whether a day had ended by then, in any zone.
-pub fn had_ended(day: Date, moment: Moment) -> Bool { day < time.date(moment + 14h) }
+// The date where a device is. Its clock may be wrong, so what it says is kept to the dates that it
+// is somewhere. If it didn't say, this is the latest of those.
+pub fn local_date(device_date: Date?, now: Moment) -> Date {
+  // A device whose date is right is believed, wherever it is.
+  claim if device_date is some(today) and time.date(now - 12h) <= today <= time.date(now + 14h) {
+    result == today
+  }
+
+  (earliest, latest) = (time.date(now - 12h), time.date(now + 14h))
+  said = device_date else latest
+  if said < earliest { earliest } else if said > latest { latest } else { said }
+}
 
 test "the server takes each day that a page offers, in any zone" {
   now = Moment.epoch() + 500_000h + 1h * each(0..24)
@@ -23,13 +33,10 @@ test "the server takes each day that a page offers, in any zone" {
   expect offered.size == 7 and offered.all(day => is_recent(day, now))
 }
 
-test "a family's yesterday has ended, in any zone" {
+test "a device's date is believed in any zone, but not beyond them" {
   now = Moment.epoch() + 500_000h + 1h * each(0..24)
-  expect had_ended(time.date(now + 1h * each(-12, 0, 14) - 24h), now)
-}
-
-// Further west, the last hours of the day overlap with the day after tomorrow in the far east.
-test "a family's tomorrow hasn't ended, from Hawaii eastward" {
-  now = Moment.epoch() + 500_000h + 1h * each(0..24)
-  expect not had_ended(time.date(now + 1h * each(-10, 0, 14) + 24h), now)
+  (today, east) = (time.date(now + 1h * each(-12, 0, 14)), time.date(now + 14h))
+  expect local_date(today, now) == today
+  expect local_date(time.date(Moment.epoch()), now) == time.date(now - 12h)
+  expect local_date(time.date(now + 9_000h), now) == east and local_date(none, now) == east
 }

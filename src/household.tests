@@ -71,5 +71,6 @@ pub fn Household.diary(self) -> List<Entry> {
 
 // `ago` is none for an answer that nobody asked for.
 pub fn answering(activity: Card, ago: Int?, opinion: Opinion) -> ExportCall<()> {
-  Server.questions.answer(Question { activity, day: ago.map(count => days_ago(count)) }, opinion)
+  question = Question { activity, day: ago.map(count => days_ago(count)) }
+  Server.questions.answer(question, opinion, today: days_ago(0))
 }

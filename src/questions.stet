@@ -37,14 +37,17 @@ export query unanswered(user: User, db: State, now: Now) -> Unanswered {
 }
 
 // Whether it's about the occasion of a "no more" or an earlier one. If nobody asked for that
-// answer, it's any day before the one on which it was given, on the furthest ahead of the world's
-// calendars.
+// answer, it's any day before the one on which it was given.
 spec fn is_another_try(db: State, family: Str, question: Question) -> Bool {
   day = question.day else return false
   any id: Text {
     saved_answers.answer(db, family, question.activity.id, id) is some(given)
       and given.opinion == :no_more
-      and (if given.day is some(about) { day <= about } else { day < time.date(given.at + 14h) })
+      and (if given.day is some(about) {
+        day <= about
+      } else {
+        day < (given.given_on else time.date(given.at + 14h))
+      })
   }
 }
 
@@ -57,7 +60,8 @@ pub fn is_asked(db: State, viewer: Viewer, activity: Str, day: Date, now: Moment
 fn settles(given: Answer, day: Date) -> Bool {
   match given.day {
     some(about) => day <= about
-    none => given.opinion == :no_more and days.had_ended(day, given.at)
+    none =>
+      given.opinion == :no_more and day < (given.given_on else days.local_date(none, given.at))
   }
 }
 
@@ -67,13 +71,14 @@ export query one(user: User, db: State, activity: Text, day: Date?) -> Question 
   Question { activity: Card(activity, child.activity(db, activity)), day }
 }
 
-// The question is the one that was on the child's screen.
+// The question is the one that was on the child's screen, and `today` is that device's date.
 export mutation answer(
   user: User,
   edit db: State,
   edit tx: Tx,
   question: Question,
   opinion: Opinion,
+  today: Date? = none,
 ) {
   // The child is heard unless the activity has gone or been renamed, and the button that they
   // pressed becomes their latest answer.
@@ -97,6 +102,7 @@ export mutation answer(
             none
           },
           at: old tx.now,
+          given_on: days.local_date(today, old tx.now),
         }
     }
   }
@@ -109,7 +115,13 @@ export mutation answer(
 
   // If an adult has just removed the occasion, the answer still counts for the activity.
   is_in_diary = question.day is some(date) and db.occasions.has((family, activity, date))
-  given = Answer { opinion, day: if is_in_diary { question.day } else { none }, at: tx.now }
+  given = Answer {
+    opinion,
+    day: if is_in_diary { question.day } else { none },
+    at: tx.now,
+    given_on: days.local_date(today, tx.now),
+  }
+
   if child.answers(db, activity).last() is some(previous) and is_repeat(given, previous) { return }
 
   // The store promises this even if the clock goes back, but not in a claim that a proof could use.
@@ -126,7 +138,7 @@ fn is_repeat(given: Answer, previous: Answer) -> Bool {
   // A change of mind is never dropped.
   claim if result { given.opinion == previous.opinion }
 
-  given.opinion == previous.opinion and given.day == previous.day and given.at - previous.at < 1h
+  given == Answer { ..previous, at: given.at } and given.at - previous.at < 1h
 }
 
 // This only stops the question from being put to the child again. It can't touch their answers.

@@ -92,6 +92,17 @@ test "a no more that nobody asked for can't be followed by an earlier day either
   })
 }
 
+test "a page that sends no date is still heard, and closes each day that has ended anywhere" {
+  play(() => {
+    home = Household()
+    (train, mia) = (home.activity("Train"), home.child())
+    wait(2h)  // It's now tomorrow in the far east.
+    mia.send(Server.questions.answer(Question { activity: train, day: none }, :no_more))
+    home.parent.send(home.recording(train, 0, :went_well))
+    expect home.diary()[0].reply == :unanswered
+  })
+}
+
 test "an adult can't get another try by removing an occasion as the child refuses it" {
   play(() => {
     home = Household()

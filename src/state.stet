@@ -78,8 +78,12 @@ pub data Occasion { recorded_by: Text, recorded_at: Moment }
 // It's late if the child had already answered, so that the adult may have known what they said.
 pub data SavedImpression { impression: Impression, is_late: Bool = false }
 
-// `day` is the occasion that it's about, or none if the child wasn't asked.
-pub data Answer { opinion: Opinion, day: Date?, at: Moment }
+pub data Answer {
+  opinion: Opinion,
+  day: Date?,  // the occasion that it's about, or none if the child wasn't asked
+  at: Moment,
+  given_on: Date? = none,  // the date where the child was, which the oldest rows don't have
+}
 
 pub data AnswerIndexes { occasion: store.Index<OccasionKey> }
 

@@ -5,7 +5,7 @@ import ../../share/days
 
 pub var today = local_today()
 
-fn local_today() -> Date { locale.local_date(Clock.now()) else time.date(Clock.now()) }
+pub fn local_today() -> Date { locale.local_date(Clock.now()) else time.date(Clock.now()) }
 
 // The child's device may stay open for weeks.
 task follow_the_date {

@@ -51,7 +51,7 @@ view Asking(question: Question, next: Question?) {
     restart if running
 
     @unsaved = none
-    await Server.questions.answer(question, opinion) catch error {
+    await Server.questions.answer(question, opinion, today: calendar.local_today()) catch error {
       @unsaved = opinion
       fail error
     }
