@@ -104,13 +104,14 @@ test "a page that sends no date is still heard, and closes each day that has end
 }
 
 test "an adult can't get another try by removing an occasion as the child refuses it" {
+  ago = each(0, 1)
   play(() => {
     home = Household()
     (train, mia) = (home.activity("Train"), home.child())
-    home.parent.send(home.recording(train, 1, :went_well))
+    home.parent.send(home.recording(train, ago, :went_well))
     home.parent.send(Server.diary.remove(home.id, Seen.of(home.diary()[0])))
-    mia.send(answering(train, 1, :no_more))
-    home.parent.send(home.recording(train, 1, :went_well))
+    mia.send(answering(train, ago, :no_more))
+    home.parent.send(home.recording(train, ago, :went_well))
     expect mia.send(Server.questions.unanswered()) == Unanswered {}
   })
 }
