@@ -90,6 +90,18 @@ export mutation answer(
     }
   }
 
+  // A "no more" closes the question that was on the screen, whatever has become of its occasion. If
+  // there was no question, it closes the days before this one.
+  claim every home: Text {
+    if access.is_child_of(old db, user, home) and succeeds and opinion == :no_more {
+      every day: Date {
+        if is_meant_to_close(question, days.local_date(today, old tx.now), day) {
+          is_another_try(db, home, Question { activity: question.activity, day })
+        }
+      }
+    }
+  }
+
   // No words are put in their mouth, about this activity or any other.
   claim every key: (Text, Text, Text) {
     if db.answers.row(key) != (old db).answers.row(key) {
@@ -131,6 +143,10 @@ export mutation answer(
   }
 
   db.answers.insert((family, activity, id), Private(family, given))
+}
+
+spec fn is_meant_to_close(question: Question, today: Date, day: Date) -> Bool {
+  if question.day is some(asked) { day <= asked } else { day < today }
 }
 
 // A child may like pressing a button over and over. That's still one answer.
