@@ -14,6 +14,9 @@ pub fn is_recent(day: Date, now: Moment) -> Bool {
   time.date(now - 12h - 24h * days_back) <= day <= time.date(now + 14h)
 }
 
+// Whether a day had begun by then, in any zone.
+pub fn has_begun(day: Date, now: Moment) -> Bool { day <= time.date(now + 14h) }
+
 // The date where a device is. Its clock may be wrong, so what it says is kept to the dates that it
 // is somewhere. If it didn't say, this is the latest of those.
 pub fn local_date(device_date: Date?, now: Moment) -> Date {

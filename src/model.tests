@@ -19,8 +19,8 @@ pub data Outing {
   is_skipped: Bool = false,
 }
 
-// `today` is the family's own date.
-pub data Press { activity: Card, day: Date?, opinion: Opinion, at: Moment, today: Date }
+// `today` is the family's own date, and `shown` is the day that was on the screen.
+pub data Press { activity: Card, day: Date?, opinion: Opinion, at: Moment, today: Date, shown: Date? }
 
 // The adults and activities are in the order of their names, and the rest in the order it was
 // saved.
@@ -90,7 +90,9 @@ pub fn Model.remove(edit self, activity: Card, day: Date) -> Bool {
 pub fn Model.answer(edit self, question: Question, opinion: Opinion, now: Moment) {
   activity = question.activity
   day = @outings.first_where(it => it.day == question.day and it.activity == activity)?.day
-  press = Press { activity, day, opinion, at: now, today: @today(now) }
+  has_come = question.day is some(asked) and ages(asked, now).any(age => age >= 0)
+  shown = if has_come { question.day } else { none }
+  press = Press { activity, day, opinion, at: now, today: @today(now), shown }
   if @presses.last_where(it => it.activity == activity) is some(last) {
     if Press { ..last, at: now } == press and now < last.at + 1h { return }
   }
@@ -112,8 +114,9 @@ fn Model.is_asked(self, outing: Outing, now: Moment) -> Bool {
     if press.activity != outing.activity { continue }
     if press.day is some(about) {
       if about >= outing.day { return false }
-    } else if press.opinion == :no_more and outing.day < press.today {
-      return false
+    } else if press.opinion == :no_more {
+      if outing.day < press.today { return false }
+      if press.shown is some(shown) and outing.day <= shown { return false }
     }
   }
 

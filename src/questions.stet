@@ -37,7 +37,7 @@ export query unanswered(user: User, db: State, now: Now) -> Unanswered {
 }
 
 // Whether it's about the occasion of a "no more" or an earlier one. If nobody asked for that
-// answer, it's any day before the one on which it was given.
+// answer, or its occasion had gone, it's also any day before the one on which it was given.
 spec fn is_another_try(db: State, family: Str, question: Question) -> Bool {
   day = question.day else return false
   any id: Text {
@@ -47,6 +47,7 @@ spec fn is_another_try(db: State, family: Str, question: Question) -> Bool {
         day <= about
       } else {
         day < (given.given_on else time.date(given.at + 14h))
+          or (given.removed_day is some(removed) and day <= removed)
       })
   }
 }
@@ -60,8 +61,9 @@ pub fn is_asked(db: State, viewer: Viewer, activity: Str, day: Date, now: Moment
 fn settles(given: Answer, day: Date) -> Bool {
   match given.day {
     some(about) => day <= about
-    none =>
-      given.opinion == :no_more and day < (given.given_on else days.local_date(none, given.at))
+    none if given.opinion != :no_more => false
+    none if given.removed_day is some(removed) and day <= removed => true
+    none => day < (given.given_on else days.local_date(none, given.at))
   }
 }
 
@@ -95,7 +97,7 @@ export mutation answer(
   claim every home: Text {
     if access.is_child_of(old db, user, home) and succeeds and opinion == :no_more {
       every day: Date {
-        if is_meant_to_close(question, days.local_date(today, old tx.now), day) {
+        if is_meant_to_close(question, today, old tx.now, day) {
           is_another_try(db, home, Question { activity: question.activity, day })
         }
       }
@@ -115,6 +117,13 @@ export mutation answer(
           },
           at: old tx.now,
           given_on: days.local_date(today, old tx.now),
+          removed_day: if question.day is some(asked)
+            and not db.occasions.has((key.0, key.1, asked))
+            and asked <= time.date(old tx.now + 14h) {
+            question.day
+          } else {
+            none
+          },
         }
     }
   }
@@ -125,13 +134,16 @@ export mutation answer(
     fail calls.invalid("This has a new name. Have another look.")
   }
 
-  // If an adult has just removed the occasion, the answer still counts for the activity.
+  // If an adult has just removed the occasion, the answer still counts for the activity. A day that
+  // hasn't come never had one, and a "no more" about it would stop the questions until then.
   is_in_diary = question.day is some(date) and db.occasions.has((family, activity, date))
+  was_removed = not is_in_diary and question.day is some(day) and days.has_begun(day, tx.now)
   given = Answer {
     opinion,
     day: if is_in_diary { question.day } else { none },
     at: tx.now,
     given_on: days.local_date(today, tx.now),
+    removed_day: if was_removed { question.day } else { none },
   }
 
   if child.answers(db, activity).last() is some(previous) and is_repeat(given, previous) { return }
@@ -145,8 +157,9 @@ export mutation answer(
   db.answers.insert((family, activity, id), Private(family, given))
 }
 
-spec fn is_meant_to_close(question: Question, today: Date, day: Date) -> Bool {
-  if question.day is some(asked) { day <= asked } else { day < today }
+spec fn is_meant_to_close(question: Question, today: Date?, now: Moment, day: Date) -> Bool {
+  asked = question.day else return day < days.local_date(today, now)
+  day <= asked <= time.date(now + 14h)
 }
 
 // A child may like pressing a button over and over. That's still one answer.

@@ -116,6 +116,16 @@ test "an adult can't get another try by removing an occasion as the child refuse
   })
 }
 
+test "a no more about a day that hasn't come can't stop the questions" {
+  play(() => {
+    home = Household()
+    (train, mia) = (home.activity("Train"), home.child())
+    mia.send(answering(train, -90_000, :no_more))
+    home.parent.send(home.recording(train, 0, :went_well))
+    expect home.diary()[0].reply == :waiting
+  })
+}
+
 test "an earlier day is still asked about after another unasked answer, or a no more to something else" {
   play(() => {
     home = Household()
