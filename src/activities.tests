@@ -43,6 +43,15 @@ test "two activities can't share a name" with test_tabs {
   })
 }
 
+test "an extra space doesn't make a new name" {
+  play(() => {
+    home = Household()
+    _ = home.activity("Soft play")
+    expect home.parent.send(Server.activities.add(home.id, Details { name: "Soft  play" })) fails e
+      and e.message == "There's already an activity with that name."
+  })
+}
+
 test "only a parent can change the list" with test_tabs {
   play(() => {
     home = Household()
