@@ -52,6 +52,38 @@ test "an extra space doesn't make a new name" {
   })
 }
 
+// Ways to type a gap between words, and things that aren't drawn at all.
+const gaps: List<Text> = [" ", "  ", "\u{a0}", "\t", "\n", " \u{200b} "]
+const unseen: List<Text> = ["", "\u{200b}", "\u{ad}", "\u{200e}", "\u{fe0f}", "\u{feff}"]
+
+// "Soft play", typed in some way that only its capitals could give away.
+fn twin_name(choices: [u8; 9]) -> Text {
+  var name = ""
+  for i, letter in ["s", "o", "f", "t", " ", "p", "l", "a", "y"] {
+    choice = Int(choices[i])
+    shown: Text = if choice % 7 == 1 { letter.upper_ascii() } else { letter }
+    name.add(if letter == " " { gaps[choice % gaps.size] } else { shown })
+    name.add(unseen[choice / 7 % unseen.size])
+  }
+
+  name
+}
+
+test "a name is refused just if it reads as another's, whether it's added or edited" (
+  choices: [u8; 9],
+) {
+  set_time_limit(120s)
+  play(() => {
+    home = Household()
+    (_, zoo) = (home.activity("Soft play"), home.activity("Zoo"))
+    twin = Details { name: twin_name(choices) }
+    renaming = Server.activities.change(home.id, zoo.id, Edit.of(Details { name: "Zoo" }, twin))
+    expect home.parent.send(Server.activities.add(home.id, twin)) fails e and e.kind is :invalid
+    expect home.parent.send(renaming) fails e and e.kind is :invalid
+    for other in ["Softplay", "Soft plays", "Sóft play", "Soft play 2"] { _ = home.activity(other) }
+  })
+}
+
 test "only a parent can change the list" with test_tabs {
   play(() => {
     home = Household()
