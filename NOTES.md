@@ -47,7 +47,7 @@
 - The day on which an answer was given is the date on the child's device. One that's wrong in every time zone is moved to the nearest that isn't. If there's none, as with an old page or an old answer, it's the latest date anywhere.
 - A skipped question can still be answered while it's recent and its day isn't closed. If an occasion is removed as the child answers, the answer counts as one that nobody asked for, but a No more still closes that occasion's day.
 - Pressing the same button again within an hour, on the same day, is one answer. The buttons ignore presses for the first 0.7 seconds, so that a double tap can't answer.
-- Two of a family's activities can't have the same name.
+- Two of a family's activities can't have the same name. Capitals, extra spaces and invisible characters don't make it a different one.
 - A photo is cropped to a small square before it's sent, and only the family can see it.
 - The voice is off until it's turned on, on the child's device.
 - The favorites are the activities whose latest answer is "again". Those with the most occasions that got "again" come first.

@@ -57,7 +57,7 @@ export mutation change(
   saved = viewer.activity(db, id)
   details = edited.over(Details { name: saved.name, kind: saved.kind, symbol: saved.symbol })
   Details { name, kind, symbol } = details
-  check_name_is_free(db, viewer, id, name)
+  if name != saved.name { check_name_is_free(db, viewer, id, name) }
   if name != saved.name and db.is_used(family, id) {
     fail calls.invalid(
       "This is already in the record, and a new name would change what that means. Add a new activity instead.",
@@ -82,8 +82,18 @@ export mutation remove(user: User, edit db: State, family: Text, seen: Seen<Card
 
 // A second "Playground" would start afresh, as if the child had never said no to the first.
 fn check_name_is_free(db: State, viewer: Viewer, id: Str, name: Str) {
-  wanted = unicode.name_key(name)
-  if cards(db, viewer).any(card => card.id != id and unicode.name_key(card.name) == wanted) {
+  wanted = as_read(name)
+  if cards(db, viewer).any(card => card.id != id and as_read(card.name) == wanted) {
     fail calls.invalid("There's already an activity with that name.", field: "name")
   }
+}
+
+// A name without what a reader wouldn't notice: capitals, extra spaces and invisible characters.
+fn as_read(name: Str) -> Text {
+  var visible = ""
+  for char in name.chars {
+    if not unicode.is_default_ignorable(char) { visible.push_char(char) }
+  }
+
+  unicode.name_key(unicode.words(visible).join(" "))
 }

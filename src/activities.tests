@@ -84,6 +84,17 @@ test "a name is refused just if it reads as another's, whether it's added or edi
   })
 }
 
+test "twins that an earlier release let in can still get new pictures" {
+  var db = State {}
+  db.people.put(("f", "ann"), state.Member { role: :parent, joined_at: Moment.epoch() })
+  for id, name in ["Soft play", "Soft  play"] {
+    db.activities.put(("f", "{id}"), Activity { name, kind: :outing, symbol: :star })
+  }
+
+  redrawn = Edit.of(Details { name: "Soft play" }, Details { name: "Soft play", symbol: :ball })
+  expect change(backend.fake_user("ann"), edit db, "f", "0", redrawn).symbol == :ball
+}
+
 test "only a parent can change the list" with test_tabs {
   play(() => {
     home = Household()
