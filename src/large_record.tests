@@ -1,11 +1,16 @@
 // Anyone can start a family and fill it, and every open screen's queries run again after each save.
-// So a query whose work grew faster than the record would hold up the other families. These tests
-// catch that by running out of time.
+// So a query whose work grew faster than the record would hold up the other families. This test
+// catches that by running out of time.
 import time
 import server/backend { fake_user }
 import server/private_rows { Private }
 import ../share/impressions { Impression }
+import ./activities
+import ./child
+import ./diary
+import ./favorites
 import ./misreadings
+import ./questions
 import ./state { Activity, Answer, Family, Member, Occasion, SavedImpression, State }
 
 const now = Moment.epoch() + 500_000h
@@ -32,7 +37,15 @@ fn large_record(activity_count: Int, days: Int) -> State {
   db
 }
 
-test "the misreadings of very many activities are found in good time" {
-  db = large_record(150_000, 1)
-  expect misreadings.by_activity(fake_user("ann"), db, "f").size == 150_000
+test "each query keeps up with a record that's very wide or very long" {
+  (activity_count, days) = each((150_000, 1), (1, 150_000))
+  (db, ann, mia) = (large_record(activity_count, days), fake_user("ann"), fake_user("mia"))
+  first = activities.list(ann, db, "f")[0]
+  expect misreadings.by_activity(ann, db, "f").size == activity_count
+  expect misreadings.breakdown(ann, db, "f").adults[0].too_rosy == activity_count * days
+  expect favorites.lists(ann, db, "f").no_more.size == activity_count
+  expect favorites.history(ann, db, "f", first.id).answers.size == days
+  expect diary.newest(ann, db, now, "f", none, 65_535).entries.size == 65_535
+  expect child.home(mia, db).lists.no_more.size == activity_count
+  expect questions.unanswered(mia, db, now).waiting.is_empty()
 }
