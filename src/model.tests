@@ -20,7 +20,14 @@ pub data Outing {
 }
 
 // `today` is the family's own date, and `shown` is the day that was on the screen.
-pub data Press { activity: Card, day: Date?, opinion: Opinion, at: Moment, today: Date, shown: Date? }
+pub data Press {
+  activity: Card,
+  day: Date?,
+  opinion: Opinion,
+  at: Moment,
+  today: Date,
+  shown: Date?,
+}
 
 // The adults and activities are in the order of their names, and the rest in the order it was
 // saved.

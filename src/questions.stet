@@ -118,8 +118,8 @@ export mutation answer(
           at: old tx.now,
           given_on: days.local_date(today, old tx.now),
           removed_day: if question.day is some(asked)
-            and not db.occasions.has((key.0, key.1, asked))
-            and asked <= time.date(old tx.now + 14h) {
+              and not db.occasions.has((key.0, key.1, asked))
+              and asked <= time.date(old tx.now + 14h) {
             question.day
           } else {
             none

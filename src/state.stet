@@ -82,7 +82,7 @@ pub data Answer {
   opinion: Opinion,
   day: Date?,  // the occasion that it's about, or none if the child wasn't asked
   at: Moment,
-  given_on: Date? = none,  // the date where the child was, which the oldest rows don't have
+  given_on: Date? = none,     // the date where the child was, which the oldest rows don't have
   removed_day: Date? = none,  // the day that they were asked about, if its occasion had gone
 }
 
