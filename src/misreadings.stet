@@ -50,10 +50,16 @@ fn Comparison.new(occasion: Answered) -> Comparison {
 
 pub data Misreading { activity: Card, pattern: Pattern, recent: List<Comparison> }
 
-// An occasion can be compared if it has an impression that's counted.
-fn comparable_occasions(answered: [Answered], activity: Str) -> List<Comparison> {
-  own = answered.filter(it => it.activity == activity).map(it => Comparison(it))
-  own.filter(it => not it.verdicts.is_empty())
+// By activity. An occasion can be compared if it has an impression that's counted.
+fn comparable_occasions(answered: [Answered]) -> Map<Text, List<Comparison>> {
+  var found = Map<Text, List<Comparison>>()
+  for occasion in answered {
+    comparison = Comparison(occasion)
+    if comparison.verdicts.is_empty() { continue }
+    found.get_or_insert(occasion.activity, []).push(comparison)
+  }
+
+  found
 }
 
 fn misreading_of(activity: Card, comparable: [Comparison]) -> Misreading? {
@@ -72,9 +78,9 @@ fn misreading_of(activity: Card, comparable: [Comparison]) -> Misreading? {
 // The activities that have been misread lately, the most often first.
 export query by_activity(user: User, db: State, family: Text) -> List<Misreading> {
   viewer = access.viewer(db, user, family, :see_record)
-  answered = answered_occasions(db, viewer)
+  comparable = comparable_occasions(answered_occasions(db, viewer))
   found = activities.cards(db, viewer)
-    .filter_map(card => misreading_of(card, comparable_occasions(answered, card.id)))
+    .filter_map(card => misreading_of(card, try comparable.get(card.id)))
   found.sorted_by(it => (-it.pattern.times, Int(it.pattern.slant)))
 }
 
