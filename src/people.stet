@@ -68,10 +68,12 @@ export mutation remove(user: User, edit db: State, family: Text, id: Text) {
 
   // Otherwise their old codes would work again if they were ever invited back.
   for key in db.invitations.all().under(family).keys() {
-    // This tells the prover that the loop adds no invitation, and edits none.
+    // This tells the prover that the loop only removes their invitations to this family.
     invariant every other: (Text, Text) {
-      db.invitations.row(other) is none
-        or db.invitations.row(other) == (old db).invitations.row(other)
+      db.invitations.row(other) == (old db).invitations.row(other)
+        or (db.invitations.row(other) is none
+          and other.0 == family
+          and (old db).invitations.row(other)?.made_by == id)
     }
 
     if db.invitations.get(key)?.made_by == id { db.invitations.remove(key) }

@@ -11,14 +11,19 @@ pub fn own_name(before: State, after: State, user: Str) -> Bool {
 }
 
 // Anyone may start a family. From then on, only its parents may change it, invite people or
-// keep its list of activities.
+// keep its list of activities. It only goes once it's empty, since anyone could start it afresh.
 pub fn parents_manage(before: State, after: State, user: Str) -> Bool {
-  families = after.families.all_changes(before.families, (family, previous, _) => {
-    previous is none or before.role_of(family, user) == :parent
+  families = after.families.all_changes(before.families, (family, previous, current) => {
+    (previous is none or before.role_of(family, user) == :parent)
+      and (current is not none or after.is_vacant(family))
   })
 
-  invitations = after.invitations.all_changes(before.invitations, ((family, _), _, made) => {
-    made is none or (made?.made_by == user and before.role_of(family, user) == :parent)
+  invitations = after.invitations.all_changes(before.invitations, (key, previous, made) => {
+    is_parent = before.role_of(key.0, user) == :parent
+    if made is some(invitation) { return is_parent and invitation.made_by == user }
+
+    // One also goes when its maker leaves, or when it's used.
+    is_parent or previous?.made_by == user or after.people.get((key.0, user))?.invitation == key.1
   })
 
   activities = after.activities.all_changes(before.activities, ((family, _), _, _) => {
@@ -56,11 +61,12 @@ pub fn child_has_one_family(before: State, after: State) -> Bool {
   })
 }
 
-// The child's new account, which a parent invited, also takes the place of their old one.
+// The child's new account, which a parent invited, also takes the place of their old one. The
+// parent who started the family can only leave by themselves.
 pub fn parents_remove(before: State, after: State, user: Str) -> Bool {
   after.people.all_changes(before.people, ((family, account), previous, _) => {
     account == user
-      or before.role_of(family, user) == :parent
+      or (before.role_of(family, user) == :parent and previous?.invitation is not none)
       or (previous?.role == :child and after.role_of(family, user) == :child)
   })
 }

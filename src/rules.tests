@@ -18,8 +18,8 @@ fn sample() -> State {
   for adult in ["ann", "sam", "mal"] { db.names.put(adult, "Someone") }
   db.families.put("f", Family { child_name: "Mia" })
   put_member(edit db, "ann", :parent)
-  put_member(edit db, "sam", :sitter)
-  put_member(edit db, "mia", :child)
+  accept(edit db, "sam", :sitter, "used")
+  accept(edit db, "mia", :child, "used too")
   db.invitations.put(("f", "device"), invitation("ann", :child, 1h))
   db.invitations.put(("f", "open"), invitation("ann", :sitter, 1h))
   db.invitations.put(("f", "expired"), invitation("ann", :sitter, 0s))
@@ -100,6 +100,11 @@ test "only parents manage a family" {
   made = invitation(user, :relative, 1h)
   expect is_allowed(user, db => db.invitations.put(("f", "new"), made)) == (user == "ann")
   expect is_allowed(user, db => db.activities.put(("f", "new"), activity("Zoo"))) == (user == "ann")
+  expect is_allowed(user, db => db.invitations.remove(("f", "open"))) == (user == "ann")
+}
+
+test "a family isn't deleted while anyone is in it" {
+  expect not is_allowed("ann", db => db.families.remove("f"))
 }
 
 test "nobody gets in uninvited" {
@@ -151,6 +156,13 @@ test "a child has one account at a time" {
 test "only a parent removes someone else" {
   expect is_allowed(each("ann", "sam"), db => db.people.remove(("f", "sam")))
   expect not is_allowed("mal", db => db.people.remove(("f", "sam")))
+}
+
+test "the parent who started a family can only leave by themselves" {
+  user = each("ann", "bob")
+  var before = sample()
+  accept(edit before, "bob", :parent, "used as well")
+  expect is_allowed_after(before, user, db => db.people.remove(("f", "ann"))) == (user == "ann")
 }
 
 test "a family always has a parent" {
