@@ -44,6 +44,19 @@ fn reply(db: State, viewer: Viewer, activity: Str, day: Date, now: Moment) -> Re
 }
 
 fn entry(db: State, viewer: Viewer, activity: Str, day: Date, now: Moment) -> Entry {
+  // Each adult's own impression is compared with the child's last word, if there is one.
+  claim if succeeds {
+    every shown in result.adults {
+      any (adult, saved) in viewer.impressions(db, activity, day) {
+        adult == shown.adult and match (shown.reading, viewer.opinion_on(db, activity, day)) {
+          (some(reading), some(opinion)) => readings.is_fair(reading, saved, opinion)
+          (none, none) => true
+          else => false
+        }
+      }
+    }
+  }
+
   answer = viewer.opinion_on(db, activity, day)
   adults = viewer.impressions(db, activity, day).map(((adult, saved)) => AdultView {
     name: db.name_of(adult),

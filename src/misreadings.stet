@@ -20,6 +20,14 @@ fn answered_occasions(db: State, viewer: Viewer) -> List<Answered> {
     saved_answers.is_last_word(db, viewer.family, it.activity, it.day, it.opinion)
   }
 
+  claim every it in result {
+    every guess in it.guesses {
+      any (adult, saved) in viewer.impressions(db, it.activity, it.day) {
+        adult == guess.adult and readings.is_fair(guess.reading, saved, it.opinion)
+      }
+    }
+  }
+
   viewer.occasions(db).filter_map(((key, _)) => {
     (_, activity, day) = key
     opinion = try viewer.opinion_on(db, activity, day)

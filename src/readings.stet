@@ -1,6 +1,7 @@
 // How an adult's impression compares with the child's answer, and when that amounts to a pattern.
 import ../share/impressions { Verdict }
 import ../share/opinions { Opinion }
+import ./state { SavedImpression }
 
 // An impression that agrees with an answer which was already given may have been copied from it.
 pub type Reading = matched | too_rosy | too_gloomy | agreed_afterward
@@ -20,6 +21,17 @@ claim every verdict: Verdict {
 }
 
 claim every is_late: Bool { compare(:went_well, :no_more, is_late) == :too_rosy }
+
+// For claims. Both lists of cases go from best to worst, and are compared in that order.
+pub spec fn is_fair(reading: Reading, saved: SavedImpression, opinion: Opinion) -> Bool {
+  gap = Int(opinion) - Int(saved.impression.verdict)
+  match reading {
+    :too_rosy => gap > 0
+    :too_gloomy => gap < 0
+    :matched => gap == 0 and not saved.is_late
+    :agreed_afterward => gap == 0 and saved.is_late
+  }
+}
 
 pub fn Reading.is_counted(self) -> Bool { self != :agreed_afterward }
 
