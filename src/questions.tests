@@ -307,6 +307,21 @@ test "the child isn't told that they weren't heard when they were" with test_tab
   })
 }
 
+test "on a phone, an outage's notice covers no button, and doesn't say again" with test_tabs {
+  set_time_limit(120s)
+  (width, height) = each((390, 700), (700, 390))
+  play(() => {
+    tablet = first_question(Household())
+    tablet.resize(width, height)
+    tablet.set_network(:offline)
+    tablet.click("No more")
+    wait(1m)
+    notice = tablet.bounding_box(css("div:not(:has(div))", showing: "It will keep trying"))
+    expect notice.y + notice.height <= tablet.bounding_box(css(".answers")).y
+    expect not tablet.screen().contains("again")
+  })
+}
+
 type Seconds = Int where 0 <= it <= 45
 
 test "after any outage, the child is told what became of their last press, and of no other" (
