@@ -318,6 +318,8 @@ test "on a phone, an outage's notice covers no button, and doesn't say again" wi
     wait(1m)
     notice = tablet.bounding_box(css("div:not(:has(div))", showing: "It will keep trying"))
     expect notice.y + notice.height <= tablet.bounding_box(css(".answers")).y
+    home_button = tablet.bounding_box("Home")
+    expect home_button.x + home_button.width <= notice.x
     expect not tablet.screen().contains("again")
   })
 }

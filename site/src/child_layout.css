@@ -11,3 +11,12 @@ main {
   user-select: none;
   touch-action: manipulation;
 }
+
+/* Stet would put these at the foot of the screen, over No more. Here they're beside Home. */
+.notices { position: fixed; inset: 0.5rem 0.5rem auto 9.5rem; z-index: 1 }
+.notices > :global(div) {
+  padding: 0.4rem 0.75rem;
+  border-radius: var(--radius);
+  background: var(--foreground);
+  color: var(--background);
+}

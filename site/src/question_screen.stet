@@ -53,6 +53,7 @@ view Asking(question: Question, next: Question?) {
     @unsaved = none
     await Server.questions.answer(question, opinion, today: calendar.local_today()) catch error {
       @unsaved = opinion
+      if error.kind is :unreachable | :uncertain { return }  // Stet's notice would say "try again".
       fail error
     }
 
