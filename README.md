@@ -3,7 +3,7 @@
 A family's record of how a nonspeaking child rates outings and meals. The child answers with three large buttons: Again, Not sure and No more. Parents, relatives and sitters note how they thought each occasion went. The favorites come from the child's answers alone, and the adults are shown where they keep misreading the child. NOTES.md has the rules.
 
     stet run --watch    # serves it at http://127.0.0.1:8081, and needs Node 22.15 or later
-    stet test           # two tests need Chromium
+    stet test           # three tests need Chromium
     stet prove
 
 It starts with no settings. If you run the built server yourself, set SMTP=log to have it print its mail, or nobody can join. To try it:
@@ -22,17 +22,17 @@ For every mutation, including any that's added later (src/rules.stet). These are
 - An occasion that has an answer stays, and so do its impressions. An activity that has been used keeps its name.
 - Only a family's adults keep its diary. Each writes only their own impression, and only a parent removes someone else's occasion.
 - An impression is marked late just when the child had already answered about its occasion.
-- Only parents change activities, make invitations or remove another adult.
+- Only parents change activities, make or withdraw invitations, or remove another adult. Nobody else removes the parent who started the record.
 - Apart from whoever starts it, nobody gets into a family without using up a parent's invitation to that role. An adult's account is never given the child's role, nor a child's an adult's, and a child's account is never put in a second family.
-- The last parent can't leave a family that has anyone else, or any activity, in it.
+- The last parent can't leave a family that has anyone else, or any activity, in it, and such a family is never deleted.
 
 From the button to the favorites (src/questions.stet and src/favorites.stet):
 - The child's answer is accepted unless its activity has gone or been renamed. The opinion that was sent becomes their latest, and no other is saved.
 - The favorites that the child and the adults are sent are just the activities whose latest answer is Again. So once an answer is accepted, its activity is a favorite just if that was Again, and never if it was No more.
-- The child's list of questions never has the occasion of a No more or an earlier one, nor a day before a No more that they gave unasked. That it has all the other recent ones is only tested.
+- After a No more, the child's list of questions never has the day that was on their screen or an earlier one, even if that occasion had been removed. If they weren't asked, it has no day before the date that their device sent. That the page sends the right date, and that the list has all the other recent occasions, are only tested.
 
 The misreadings (src/readings.stet and src/misreadings.stet):
-- An impression is only compared with the child's last answer about its occasion. A late one is never a match, and one that agreed afterward doesn't change whether an occasion was misread.
+- In the diary and the misreadings, an impression is only compared with the child's last answer about its occasion. It's too rosy just if the child's was lower, and too gloomy just if it was higher. A late one is never a match, and one that agreed afterward doesn't change whether an occasion was misread. Fetching an occasion's impressions is only tested.
 - An occasion was misread just if more than half of its counted impressions were off the same way. An activity keeps being misread just if at least two, and at least half, of its last five comparable occasions were misread the same way. Gathering those impressions and occasions, and putting them in order, is only tested.
 
 What a reply can't depend on (src/independence.stet). These cover refusals too, but only for the queries that are listed there.
@@ -51,6 +51,7 @@ What a reply can't depend on (src/independence.stet). These cover refusals too, 
 
 - The rest of what's hidden: no route, including the mutations and the photos, shows one family's record to another, or tells the child what an adult thought (src/access.tests).
 - The questions, the diary, the tallies, the order of the favorites and all of the misreadings are compared with a plain model, over weeks of random steps (src/model_runs.tests).
+- That two activities' names can't read the same, and that the record's queries keep up with 100,000 occasions (src/large_record.tests).
 - Every screen, in a simulated browser, including that each button sends the opinion that's written on it. So are races, lost replies and crashes. The voice is tested with a stand-in, and hasn't been listened to.
 
 No server can tell whose finger pressed a button. See the open questions in NOTES.md.
@@ -67,5 +68,5 @@ Stet's pages are experimental, and `stet doc KNOWN.pages` lists their known bugs
 For a hosting service, run `stet release --verify --target x86_64-linux-gnu` and then `stet deploy docker`, which adds a Dockerfile and out/backup. Ship everything in out/, and give it these settings. `stet doc DEPLOY BACKUPS` has the rest.
 - HOST=0.0.0.0 serves other machines, and PORT is 8080 by default. HOSTS lists the names that people call it by, separated by commas, such as notes.example.com or a router's nas.lan or nas.fritz.box. The server refuses any other, apart from an address or a local name such as localhost.
 - STET_BEHIND_PROXY=https says that a proxy in front of it handles TLS. With no proxy, as on a local network, set it to `none`. Passwords and cookies then travel unencrypted.
-- DATA is the folder that it saves in, which has to be on a disk that lasts. After the first start, set DATA_THERE=1, so that it won't start empty if that disk is missing. Back it up with `out/backup --from FOLDER --to NEW_FOLDER`, and never with cp.
+- DATA is the folder that it saves in, which has to be on a disk that lasts. After the first start, set DATA_THERE=1, so that it won't start empty if that disk is missing. Back it up with `out/backup --from FOLDER --to NEW_FOLDER`, and never with cp. Do that before each upgrade, since an earlier release may not read what a later one has saved.
 - SMTP is the mail relay's HOST:PORT, and SMTP_LOGIN is user:password@HOST if it needs a login. MAIL_FROM is the sender's address, and SITE_URL is where a mail's links lead.

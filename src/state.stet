@@ -194,7 +194,7 @@ pub fn State.is_after_every_answer(self, family: Str, activity: Str, id: Str) ->
 pub const database = saved_state.Database<State>.new()
 
 // Adults sign in with an email address that they've shown is theirs. A child's account is what the
-// library calls a guest, whose only way in is a cookie that lasts for years.
+// library calls a guest, whose only way in is a cookie that lasts as long as the browser allows.
 pub const store_options: saved_state.Options = saved_state.Options {
   members: members.Options { token_transport: :cookie, names: :confirmed_emails },
   files: attachments.Options { max_bytes_per_owner: 100_000_000, max_files_per_owner: 1_000 },
