@@ -29,7 +29,7 @@ For every mutation, including any that's added later (src/rules.stet). These are
 From the button to the favorites (src/questions.stet and src/favorites.stet):
 - The child's answer is accepted unless its activity has gone or been renamed. The opinion that was sent becomes their latest, and no other is saved.
 - The favorites that the child and the adults are sent are just the activities whose latest answer is Again. So once an answer is accepted, its activity is a favorite just if that was Again, and never if it was No more.
-- After a No more, the child's list of questions never has the day that was on their screen or an earlier one, even if that occasion had been removed. If they weren't asked, it has no day before the date that their device sent. That the page sends the right date, and that the list has all the other recent occasions, are only tested.
+- After a No more, the child's list of questions never has the day that was on their screen or an earlier one, even if that occasion had been removed. If they weren't asked, it has no day before the date that their device sent. That leaves out a day that hadn't begun in any time zone, and a device whose date was wrong in all of them. That the page sends the right date, and that the list has all the other recent occasions, are only tested.
 
 The misreadings (src/readings.stet and src/misreadings.stet):
 - In the diary and the misreadings, an impression is only compared with the child's last answer about its occasion. It's too rosy just if the child's was lower, and too gloomy just if it was higher. A late one is never a match, and one that agreed afterward doesn't change whether an occasion was misread. Fetching an occasion's impressions is only tested.
@@ -51,7 +51,7 @@ What a reply can't depend on (src/independence.stet). These cover refusals too, 
 
 - The rest of what's hidden: no route, including the mutations and the photos, shows one family's record to another, or tells the child what an adult thought (src/access.tests).
 - The questions, the diary, the tallies, the order of the favorites and all of the misreadings are compared with a plain model, over weeks of random steps (src/model_runs.tests).
-- That two activities' names can't read the same, and that the record's queries keep up with 100,000 occasions (src/large_record.tests).
+- That two activities' names differ by more than capitals, extra spaces or invisible characters, and that the record's queries keep up with 100,000 occasions (src/large_record.tests).
 - Every screen, in a simulated browser, including that each button sends the opinion that's written on it. So are races, lost replies and crashes. The voice is tested with a stand-in, and hasn't been listened to.
 
 No server can tell whose finger pressed a button. See the open questions in NOTES.md.
