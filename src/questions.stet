@@ -27,9 +27,13 @@ export query unanswered(user: User, db: State, now: Now) -> Unanswered {
   child = access.child(db, user)
   var found = Unanswered {}
   for (key, _) in child.occasions(db) {
+    invariant every it in found.waiting { not is_another_try(db, child.family, it) }
+    invariant every it in found.skipped { not is_another_try(db, child.family, it) }
+
     (_, activity, day) = key
     if not is_asked(db, child, activity, day, now) { continue }
     question = Question { activity: Card(activity, child.activity(db, activity)), day }
+    prove not is_another_try(db, child.family, question)
     if db.skips.has(key) { found.skipped.push(question) } else { found.waiting.push(question) }
   }
 
