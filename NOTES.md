@@ -2,15 +2,10 @@
 
 ## Open questions
 
-- **Which answer is the "latest"?** We take the one that the child gave most recently, even if it's about an earlier day than another. Questions are asked oldest first, and none is asked about a day before one that has an answer, or before a "no more" that nobody asked for, so the two readings seldom differ. They can, though: after No more about Wednesday, the browser's Back button can reach Monday's question, and an Again there makes a favorite. The alternative is to go by the occasion's day, so that such an answer would only go in the history.
-- **Which days does a "no more" close?** One about an occasion closes that day and those before it, but not the days since, since each was a later outing. So after a No more on Friday about Monday, an adult can record Wednesday and the child is asked. Closing those days too would stop that, and would cost the child their say on them. One that nobody asked for closes the days before it, but not its own, so the child is still asked about an outing on the same day.
-- **Who is holding the device?** The server can tell which account pressed a button, but not whose finger it was. A parent could also move the child's account to their own browser. That shuts the child's device out, and every adult can see who set up the current one, and when. Once it's moved back, nothing shows which answers came from where. A parent who is removed keeps such a device until someone shuts it out. Should removing a parent shut out the device that they set up, though it's usually the child's real one?
-- **May an activity's picture change once the child has answered?** It may today, so that a photo can be added later. Its name can't. But a child who doesn't read answers about the picture, so a new one changes what an old Again seems to be about. The alternative is to allow only a first photo once there's an answer.
 - **May removing an occasion erase what others saved?** It does today. A sitter who removes their own unanswered occasion takes a parent's impression with it, and the child's skip, so recording it afresh asks the child again. The alternative is to let only a parent remove it once someone else has added to it, and to keep the skip.
 - **Should the server know a family's time zone?** It doesn't, so from 10:00 UTC it accepts an occasion for tomorrow. The page only offers that on a device that's further east or set wrongly. The child is asked at once, and their answer closes today.
 - **How much may one account save?** Anyone may join, and only photos have a quota. So one account could fill the server's memory with families, activities or invitations, and one device code can make any number of unused accounts. Expired invitations and unused accounts are never deleted. A public server needs limits, or joining by invitation only.
 - **Is it acceptable to set the child's device up again each year?** Its cookie is never renewed, and Chrome keeps one for at most 400 days. The People screen still says that the device is set up.
-- **May a family erase its whole record?** Not today, since no adult may remove an answer.
 
 ## Rules that must always hold
 
@@ -25,7 +20,7 @@
 9. Only parents add or change activities, invite people or remove them.
 10. Nobody gets into a family without a parent's invitation, or sees anything of a family that they aren't in.
 11. A family always has a parent.
-12. After a "no more", asked for or not, no adult can have the child asked again by recording an earlier day. The second open question says which days those are.
+12. After a "no more", asked for or not, no adult can have the child asked again by recording an earlier day. The other rules say which days it closes.
 
 | | Child | Parent | Relative or sitter |
 |-|-|-|-|
@@ -41,12 +36,15 @@
 - A family is one child and the adults around them. An adult may be in several, as a sitter or a parent of two would be.
 - An invitation is a code that works once, for a week, and only while its maker is in the family. Only its maker is shown it.
 - The child's account has no email address or password. It lives on the device where a parent's code was entered. If that browser drops its cookie, a parent makes a new code, and no answer is lost.
+- A parent may move the child's account to any device, even their own. That shuts the last one out, and every adult can see who set up the current one, and when.
 - The parent who started a record can leave it, but nobody else can remove them.
-- A record that has no activities and nobody else in it is deleted when its parent leaves.
+- A record that's in use can't be erased. One that has no activities and nobody else in it is deleted when its parent leaves.
 - Someone who leaves loses all access. Their impressions stay, under their name.
 - An activity has at most one occasion a day, so two adults who record the same outing share it, and the child is asked once.
 - An occasion can be recorded for today or the six days before. The child is asked about it for as long. The server doesn't know a family's time zone, so it goes by what is true in any zone.
 - The child can also answer about any activity without being asked. That counts for the favorites, but isn't compared with any impression.
+- The latest answer is the one that was pressed last, whichever day it's about.
+- An answer about an occasion closes that day and those before it. The days since stay open, even after a No more. A No more that nobody asked for closes the days before it, and leaves its own day open.
 - The child isn't asked about a day that an answer has closed, and an Again or a Not sure that nobody asked for closes none. A question that's already on their screen can still be answered.
 - The day on which an answer was given is the date on the child's device. One that's wrong in every time zone is moved to the nearest that isn't. If there's none, as with an old page or an old answer, it's the latest date anywhere.
 - A skipped question can still be answered while it's recent and its day isn't closed. If an occasion is removed as the child answers, the answer counts as one that nobody asked for, but a No more still closes that occasion's day.
@@ -54,6 +52,7 @@
 - The child is told what became of their last press, and no other. If it didn't save, they're told which button to press, and never to press "again".
 - Pressing the same button again within an hour, on the same day, is one answer. The buttons ignore presses for the first 0.7 seconds, so that a double tap can't answer.
 - Two of a family's activities can't have the same name. Capitals, extra spaces and invisible characters don't make it a different one.
+- An activity's picture may change after the child has answered about it.
 - A photo is cropped to a small square before it's sent, and only the family can see it.
 - The voice is off until it's turned on, on the child's device.
 - The favorites are the activities whose latest answer is "again". Those with the most occasions that got "again" come first.

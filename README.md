@@ -54,7 +54,7 @@ What a reply can't depend on (src/independence.stet). These cover refusals too, 
 - That two activities' names differ by more than capitals, extra spaces or invisible characters, and that the record's queries keep up with 100,000 occasions (src/large_record.tests).
 - Every screen, in a simulated browser, including that each button sends the opinion that's written on it. So are races, lost replies and crashes. The voice is tested with a stand-in, and hasn't been listened to.
 
-No server can tell whose finger pressed a button. See the open questions in NOTES.md.
+No server can tell whose finger pressed a button, and a parent may move the child's account to a device of their own.
 
 ## The code
 
