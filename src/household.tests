@@ -41,6 +41,9 @@ pub fn Household.child(self, name: Str = "Mia") -> TestClient {
   device
 }
 
+// The same family, with another of its parents doing the set-up.
+pub fn Household.run_by(self, parent: TestClient) -> Household { Household { id: @id, parent } }
+
 pub fn Household.id_of(self, name: Str) -> Text {
   adults = @parent.send(Server.people.list(@id)).adults
   adults.first_where(adult => adult.name == name)?.id else panic("they aren't in the family")

@@ -1,7 +1,9 @@
 import tasks
-import test_tabs
+import test_tabs { css }
 import server/scenarios { becomes_true }
-import ./household { Household }
+import ./child
+import ./favorites
+import ./household { Household, answering }
 import ./main { play }
 
 with scenarios
@@ -48,5 +50,46 @@ test "an invited parent can't remove the one who started the record" {
     home = Household()
     removal = Server.people.remove(home.id, home.id_of("Ann"))
     expect home.adult("Bob", :parent).send(removal) fails e and e.kind is :forbidden
+  })
+}
+
+// ## The child's device
+
+test "when a parent goes, the device that they set up is shut out, after a warning" with test_tabs {
+  is_removed = each(true, false)
+  play(() => {
+    home = Household()
+    (playground, bo) = (home.activity("Playground"), home.adult("Bo", :parent))
+    device = home.run_by(bo).child()
+    device.send(answering(playground, none, :no_more))
+
+    tab = (if is_removed { home.parent } else { bo }).open_tab("/family/{home.id}/people")
+    tab.click(if is_removed { "Remove Bo" } else { "Leave this family" })
+    warning = tab.texts(css("dialog")).join("")
+    tab.click(if is_removed { "Remove them" } else { "Leave" })
+    expect device.send(answering(playground, none, :again)) fails e and e.kind is :forbidden
+    expect warning.contains("Mia's device will be shut out")
+    expect home.parent.open_tab("/family/{home.id}/people").is_visible("Not set up yet")
+
+    lists = home.child().send(Server.child.home()).lists
+    expect lists.no_more.map(it => it.activity) == [playground] and lists.favorites.is_empty()
+    expect home.parent.send(Server.favorites.history(home.id, playground.id)).answers.size == 1
+  })
+}
+
+test "the device outlasts another parent, and a leaving that's refused" with test_tabs {
+  play(() => {
+    home = Household()
+    (mia, _) = (home.child(), home.adult("Bo", :parent))
+    ann = home.parent.open_tab("/family/{home.id}/people")
+    ann.click("Remove Bo")
+    expect not ann.texts(css("dialog")).join("").contains("device")
+    ann.click("Remove them")
+    expect ann.texts(css(".adults b")) == ["Ann"]
+
+    // There are no activities yet, so the device is all that keeps this record from being empty.
+    for step in ["Leave this family", "Leave"] { ann.click(step) }
+    expect ann.screen().contains("You're the only parent.")
+    mia.send(answering(home.activity("Park"), none, :again))
   })
 }
