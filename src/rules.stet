@@ -34,7 +34,7 @@ pub fn parents_manage(before: State, after: State, user: Str) -> Bool {
 }
 
 // An account gets a role by starting the family, or by using up an invitation to that role from
-// someone who is still a parent. It then keeps the role until it leaves.
+// someone who is still a parent, and whom its row then names. It keeps the role until it leaves.
 pub fn joins_by_invitation(before: State, after: State, user: Str, now: Moment) -> Bool {
   after.people.all_changes(before.people, ((family, account), previous, current) => {
     member = current else return true
@@ -42,6 +42,7 @@ pub fn joins_by_invitation(before: State, after: State, user: Str, now: Moment) 
     id = member.invitation else return member.role == :parent and not before.families.has(family)
     invitation = before.invitations.get((family, id)) else return false
     invitation.role == member.role
+      and member.invited_by == invitation.made_by
       and now < invitation.expires
       and before.role_of(family, invitation.made_by) == :parent
       and not after.invitations.has((family, id))
@@ -75,6 +76,15 @@ pub fn parents_remove(before: State, after: State, user: Str) -> Bool {
 pub fn keeps_a_parent(before: State, after: State) -> Bool {
   after.people.all_changes(before.people, ((family, _), previous, _) => {
     previous?.role != :parent or after.count_role(family, :parent) > 0 or after.is_vacant(family)
+  })
+}
+
+// A parent who has gone may still have the device that they set up, and could answer on it.
+pub fn devices_go_with_parents(before: State, after: State) -> Bool {
+  after.people.all_changes(before.people, ((family, account), previous, current) => {
+    previous?.role != :parent
+      or current?.role == :parent
+      or not after.has_device_from(family, account)
   })
 }
 

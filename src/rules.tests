@@ -66,7 +66,9 @@ fn invitation(made_by: Str, role: Role, time_left: Duration) -> Invitation {
 }
 
 fn accept(edit db: State, account: Str, role: Role, id: Str) {
-  db.people.put(("f", account), Member { role, joined_at: Moment.epoch(), invitation: id })
+  invited_by = db.invitations.get(("f", id))?.made_by
+  member = Member { role, joined_at: Moment.epoch(), invitation: id, invited_by }
+  db.people.put(("f", account), member)
   db.invitations.remove(("f", id))
 }
 
@@ -139,6 +141,7 @@ test "a child's account is in one family" {
       role: :child,
       joined_at: Moment.epoch(),
       invitation: "device",
+      invited_by: "mal",
     })
 
     db.invitations.remove(("g", "device"))
@@ -167,6 +170,27 @@ test "the parent who started a family can only leave by themselves" {
 
 test "a family always has a parent" {
   expect not is_allowed("ann", db => db.people.remove(("f", "ann")))
+}
+
+test "a device goes with the parent who set it up" {
+  (user, set_up_by, is_shut_out) = (each("ann", "bob"), each("ann", "bob"), each(false, true))
+  var before = sample()
+  accept(edit before, "bob", :parent, "used as well")
+  _ = before.people.update(("f", "mia"), device => { device.invited_by = set_up_by })
+  is_removed = is_allowed_after(before, user, db => {
+    db.people.remove(("f", "bob"))
+    if is_shut_out { db.people.remove(("f", "mia")) }
+  })
+
+  expect is_removed == (is_shut_out or set_up_by == "ann")
+}
+
+test "a device can't be put down to another parent" {
+  expect not is_allowed("new tablet", db => {
+    db.people.remove(("f", "mia"))
+    accept(edit db, "new tablet", :child, "device")
+    _ = db.people.update(("f", "new tablet"), device => { device.invited_by = "bob" })
+  })
 }
 
 test "an adult records only their own impression" {

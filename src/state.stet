@@ -145,6 +145,17 @@ pub fn State.child_account(self, family: Str) -> Text? {
   account
 }
 
+// Whether the child's current device was set up with that adult's code.
+pub fn State.has_device_from(self, family: Str, adult: Str) -> Bool {
+  claim result == any account: Text {
+    @people.row((family, account)) is some(member)
+      and member.role == :child
+      and member.invited_by == adult
+  }
+
+  @people.all_with_key(it => it.child, family).values().any(member => member.invited_by == adult)
+}
+
 pub fn State.is_adult(self, account: Str) -> Bool { @names.has(account) }
 
 pub fn State.name_of(self, account: Str) -> Text { @names.get(account) else "" }
@@ -249,6 +260,12 @@ pub State is saved_state.Stored {
 
     kept_parent = tx.keeps_rule("a family always has a parent", rules.keeps_a_parent(before, after))
     proved require kept_parent
+
+    kept_devices = tx.keeps_rule(
+      "a device goes with the parent who set it up",
+      rules.devices_go_with_parents(before, after),
+    )
+    proved require kept_devices
 
     kept_voice =
       tx.keeps_rule("only the child answers or skips", rules.only_the_child(before, after, user))
