@@ -21,6 +21,7 @@
 10. Nobody gets into a family without a parent's invitation, or sees anything of a family that they aren't in.
 11. A family always has a parent.
 12. After a "no more", asked for or not, no adult can have the child asked again by recording an earlier day. The other rules say which days it closes.
+13. When a parent goes, no device that they set up can answer for the child any longer.
 
 | | Child | Parent | Relative or sitter |
 |-|-|-|-|
@@ -39,6 +40,7 @@
 - A parent may move the child's account to any device, even their own. That shuts the last one out, and every adult can see who set up the current one, and when.
 - The parent who started a record can leave it, but nobody else can remove them.
 - A record that's in use can't be erased. One that has no activities and nobody else in it is deleted when its parent leaves.
+- A device was set up by whoever made its code. If that parent leaves or is removed, it's shut out in the same step, and the answers stay. The confirmation warns of that, and if the device was set up after it opened, nothing is changed. A device whose parent went before this rule came in keeps working.
 - Someone who leaves loses all access. Their impressions stay, under their name.
 - An activity has at most one occasion a day, so two adults who record the same outing share it, and the child is asked once.
 - An occasion can be recorded for today or the six days before. The child is asked about it for as long. The server doesn't know a family's time zone, so it goes by what is true in any zone.

@@ -24,6 +24,7 @@ For every mutation, including any that's added later (src/rules.stet). These are
 - An impression is marked late just when the child had already answered about its occasion.
 - Only parents change activities, make or withdraw invitations, or remove another adult. Nobody else removes the parent who started the record.
 - Apart from whoever starts it, nobody gets into a family without using up a parent's invitation to that role. An adult's account is never given the child's role, nor a child's an adult's, and a child's account is never put in a second family.
+- When a parent leaves or is removed, a device that was set up with their code loses the child's role in the same change. That the confirmation warns of it, and that other devices stay, are only tested.
 - The last parent can't leave a family that has anyone else, or any activity, in it, and such a family is never deleted.
 
 From the button to the favorites (src/questions.stet and src/favorites.stet):

@@ -5,7 +5,14 @@ import ../share/roles { Role }
 import ./access
 import ./state { State }
 
-pub data Adult { key id: Text, name: Text, role: Role, is_me: Bool, may_remove: Bool }
+pub data Adult {
+  key id: Text,
+  name: Text,
+  role: Role,
+  is_me: Bool,
+  may_remove: Bool,
+  takes_device: Bool,  // whether the child's device would be shut out if they went
+}
 
 pub data ChildDevice { id: Text, set_up_by: Text, since: Moment }
 
@@ -34,6 +41,7 @@ export query list(user: User, db: State, now: Now, family: Text) -> People {
       role: member.role,
       is_me: id == viewer.id,
       may_remove: viewer.may_remove(id, member),
+      takes_device: takes_device(db, family, id),
     })
   }
 
@@ -51,19 +59,42 @@ export query list(user: User, db: State, now: Now, family: Text) -> People {
   people
 }
 
-// To leave, an adult removes themselves.
-export mutation remove(user: User, edit db: State, family: Text, id: Text) {
+fn takes_device(db: State, family: Str, adult: Str) -> Bool {
+  db.role_of(family, adult) == :parent and db.has_device_from(family, adult)
+}
+
+// To leave, an adult removes themselves. The page passes `spare_device` if its confirmation gave no
+// warning, since a device may have been set up while that was open.
+export mutation remove(
+  user: User,
+  edit db: State,
+  family: Text,
+  id: Text,
+  spare_device: Bool = false,
+) {
   viewer = access.viewer(db, user, family, if id == user.id { :leave } else { :manage })
   member = db.people.get((family, id)) else fail calls.invalid("They're no longer in this family.")
   if not viewer.may_remove(id, member) {
     fail calls.forbidden("The parent who started this record can't be removed.")
   }
 
+  shuts_out = takes_device(db, family, id)
   db.people.remove((family, id))
   if member.role == :parent and db.is_vacant(family) {
     db.families.remove(family)
   } else if member.role == :parent and db.count_role(family, :parent) == 0 {
     fail calls.invalid("You're the only parent. Invite another before you leave.")
+  }
+
+  // This comes after those checks, since a family with a device in it isn't vacant.
+  if shuts_out and db.child_account(family) is some(device) {
+    if spare_device {
+      fail calls.invalid(
+        "{db.child_name(family)}'s device has just been set up, and this would shut it out. Nothing was changed."
+      )
+    }
+
+    db.people.remove((family, device))
   }
 
   // Otherwise their old codes would work again if they were ever invited back.

@@ -1,10 +1,13 @@
 import tasks
 import test_tabs { css }
-import server/scenarios { becomes_true }
+import server/backend { fake_user }
+import server/scenarios { anonymous, as_user, becomes_true, wait }
 import ./child
 import ./favorites
 import ./household { Household, answering }
+import ./invitations
 import ./main { play }
+import ./state { Family, Member }
 
 with scenarios
 
@@ -92,4 +95,53 @@ test "the device outlasts another parent, and a leaving that's refused" with tes
     expect ann.screen().contains("You're the only parent.")
     mia.send(answering(home.activity("Park"), none, :again))
   })
+}
+
+test "a device that's set up while the confirmation is open isn't shut out unwarned"
+    with test_tabs {
+  play(() => {
+    home = Household()
+    bo = home.adult("Bo", :parent)
+    ann = home.parent.open_tab("/family/{home.id}/people")
+    ann.click("Remove Bo")
+    mia = home.run_by(bo).child()
+    wait(1s)
+    ann.click("Remove them")
+    expect ann.screen().contains("Mia's device has just been set up")
+    expect ann.texts(css(".adults b")) == ["Ann", "Bo"]
+      and mia.send(Server.child.home()).name == "Mia"
+    ann.click("Remove Bo")
+    expect ann.screen().contains("Mia's device will be shut out, because Bo set it up.")
+    ann.click("Remove them")
+    expect ann.texts(css(".adults b")) == ["Ann"] and ann.is_visible("Not set up yet")
+  })
+}
+
+test "a parent can't keep a device by finishing its set-up as they're removed" {
+  play(() => {
+    home = Household()
+    code = home.run_by(home.adult("Bo", :parent)).code(:child)
+    device = as_user("Mia").with_login(anonymous().post_call(Server.child.create_account(code)))
+    removal = Server.people.remove(home.id, home.id_of("Bo"))
+    _ = simulate(only: [], () => tasks.map_index(2, i => {
+      if i == 0 {
+        device.post_call(Server.invitations.accept(code))
+      } else {
+        home.parent.post_call(removal)
+      }
+    }))
+
+    expect device.send(Server.child.home()) fails e and e.kind is :forbidden
+  })
+}
+
+test "a device that has already outlasted its parent stays, even if they come back to sit" {
+  var db = State {}
+  db.families.put("f", Family { child_name: "Mia" })
+  joined_at = Moment.epoch()
+  db.people.put(("f", "ann"), Member { role: :parent, joined_at })
+  db.people.put(("f", "mia"), Member { role: :child, joined_at, invited_by: "bo" })
+  db.people.put(("f", "bo"), Member { role: :sitter, joined_at })
+  remove(fake_user("bo"), edit db, "f", "bo")
+  expect child.home(fake_user("mia"), db).name == "Mia"
 }

@@ -66,9 +66,10 @@ pub fn child_has_one_family(before: State, after: State) -> Bool {
 // parent who started the family can only leave by themselves.
 pub fn parents_remove(before: State, after: State, user: Str) -> Bool {
   after.people.all_changes(before.people, ((family, account), previous, _) => {
+    is_parent = before.role_of(family, user) == :parent
     account == user
-      or (before.role_of(family, user) == :parent and previous?.invitation is not none)
-      or (previous?.role == :child and after.role_of(family, user) == :child)
+      or (is_parent and previous?.invitation is not none)
+      or (previous?.role == :child and (is_parent or after.role_of(family, user) == :child))
   })
 }
 
