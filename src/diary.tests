@@ -1,11 +1,12 @@
 import tasks
 import test_tabs { css, open_blank_tab }
-import server/scenarios { kill, start, wait }
+import server/scenarios { becomes_true, kill, start, wait }
+import ../share/roles { Role }
 import ./account { sign_in_by_form }
 import ./activities { Details }
-import ./household { Household, days_ago }
+import ./household { Household, answering, days_ago }
 import ./main { play }
-import ./questions
+import ./questions { Question, Unanswered }
 
 with scenarios
 
@@ -72,7 +73,7 @@ test "an activity that's in the diary can get a new picture, but can't be rename
   })
 }
 
-test "an occasion that's removed and recorded again starts afresh" {
+test "an occasion that's removed and recorded again has lost its impressions, but not its skip" {
   play(() => {
     home = Household()
     park = home.activity("Park")
@@ -80,11 +81,80 @@ test "an occasion that's removed and recorded again starts afresh" {
     home.child().send(Server.questions.skip(park.id, days_ago(0)))
     home.parent.send(Server.diary.remove(home.id, Seen.of(home.diary()[0])))
     home.parent.send(home.recording(park, 0, :so_so))
-    expect home.diary()[0].reply == :waiting and home.diary()[0].adults.size == 1
+    expect home.diary()[0].reply == :skipped and home.diary()[0].adults.size == 1
+  })
+}
+
+test "a skip shows nowhere while its occasion is gone, and is back when that is" {
+  play(() => {
+    home = Household()
+    (pasta, di, mia) = (home.activity("Pasta"), home.adult("Di", :sitter), home.child())
+    di.send(home.recording(pasta, 1, :went_well))
+    mia.send(Server.questions.skip(pasta.id, days_ago(1)))
+    seen = Seen.of(di.send(Server.diary.newest(home.id, none, 9)).entries[0])
+    di.send(Server.diary.remove(home.id, seen))
+    expect mia.send(Server.questions.unanswered()) == Unanswered {} and home.diary().is_empty()
+
+    di.send(home.recording(pasta, 1, :went_well))
+    expect mia.send(Server.questions.unanswered())
+      == Unanswered { skipped: [Question { activity: pasta, day: days_ago(1) }] }
+    expect home.diary()[0].reply == :skipped
+    mia.send(answering(pasta, 1, :not_sure))
+    expect home.diary()[0].reply == :answered(:not_sure)
+  })
+}
+
+test "a skip is kept if the occasion was removed while its question was on the screen" {
+  play(() => {
+    home = Household()
+    (pasta, mia) = (home.activity("Pasta"), home.child())
+    home.parent.send(home.recording(pasta, 1, :went_well))
+    home.parent.send(Server.diary.remove(home.id, Seen.of(home.diary()[0])))
+    mia.send(Server.questions.skip(pasta.id, days_ago(1)))
+    home.parent.send(home.recording(pasta, 1, :went_well))
+    expect home.diary()[0].reply == :skipped
+  })
+}
+
+test "a skip is kept if its activity is removed too, and added afresh" {
+  play(() => {
+    home = Household()
+    (pasta, mia) = (home.activity("Pasta"), home.child())
+    home.parent.send(home.recording(pasta, 1, :went_well))
+    mia.send(Server.questions.skip(pasta.id, days_ago(1)))
+    home.parent.send(Server.diary.remove(home.id, Seen.of(home.diary()[0])))
+    home.parent.send(Server.activities.remove(home.id, Seen.of(pasta)))
+    afresh = home.activity("pasta")
+    for ago in 0..2 { home.parent.send(home.recording(afresh, ago, :went_well)) }
+    expect home.diary().map(entry => entry.reply) == [:waiting, :skipped]
   })
 }
 
 // ## Through the page
+
+test "once another adult has added an impression, only a parent can remove the occasion"
+    with test_tabs {
+  role = each(Role.sitter, :relative)
+  play(() => {
+    home = Household()
+    (swimming, di) = (home.activity("Swimming"), home.adult("Di", role))
+    di.send(home.recording(swimming, 0, :went_well))
+    earlier = copy di.send(Server.diary.newest(home.id, none, 9)).entries[0]
+    tab = di.open_tab("/family/{home.id}/diary")
+    expect tab.is_visible("Remove Swimming, Today")
+
+    home.parent.send(home.recording(swimming, 0, :went_badly))
+    expect becomes_true(15s, () => not tab.is_visible("Remove Swimming, Today"))
+    for entry in [earlier, di.send(Server.diary.newest(home.id, none, 9)).entries[0]] {
+      expect di.send(Server.diary.remove(home.id, Seen.of(entry))) fails e and e.kind is :forbidden
+    }
+
+    expect tab.texts(css(".thought")) == ["Ann: Went badly", "Di: Went well"]
+    ann = home.parent.open_tab("/family/{home.id}/diary")
+    for step in ["Remove Swimming, Today", "Remove it"] { ann.click(step) }
+    expect home.diary().is_empty()
+  })
+}
 
 test "a sitter records an outing, and a parent adds and then corrects her impression"
     with test_tabs {
