@@ -15,8 +15,8 @@ pub data Thought { adult: Text, impression: Impression, is_late: Bool }
 pub data Outing {
   activity: Card,
   day: Date,
+  recorded_by: Text,
   thoughts: List<Thought> = [],
-  is_skipped: Bool = false,
 }
 
 // `today` is the family's own date, and `shown` is the day that was on the screen.
@@ -37,6 +37,7 @@ pub data Model {
   utc_offset: Duration,
   outings: List<Outing> = [],
   presses: List<Press> = [],
+  skips: List<(Card, Date)> = [],
 }
 
 // How many days ago that was, in each of the world's time zones.
@@ -68,7 +69,7 @@ pub fn Model.record(
   now: Moment,
 ) -> Bool {
   if @find(activity, day) is none and is_recent(day, now) {
-    @outings.push(Outing { activity, day })
+    @outings.push(Outing { activity, day, recorded_by: adult })
   }
 
   at = @find(activity, day) else return false
@@ -87,8 +88,11 @@ pub fn Model.change(edit self, adult: Str, activity: Card, day: Date, to: Impres
   true
 }
 
-pub fn Model.remove(edit self, activity: Card, day: Date) -> Bool {
+// Ann is the only parent.
+pub fn Model.remove(edit self, adult: Str, activity: Card, day: Date) -> Bool {
   at = @find(activity, day) else return false
+  involved = [@outings[at].recorded_by] + @outings[at].thoughts.map(it => it.adult)
+  if adult != "Ann" and involved.any(it => it != adult) { return false }
   if @last_word(@outings[at]) is not none { return false }
   @outings.remove(at)
   true
@@ -107,9 +111,11 @@ pub fn Model.answer(edit self, question: Question, opinion: Opinion, now: Moment
   @presses.push(press)
 }
 
-pub fn Model.skip(edit self, activity: Card, day: Date) {
-  if @find(activity, day) is some(at) { @outings[at].is_skipped = true }
+pub fn Model.skip(edit self, activity: Card, day: Date, now: Moment) {
+  if @find(activity, day) is not none or is_recent(day, now) { @skips.push((activity, day)) }
 }
+
+fn Model.is_skipped(self, outing: Outing) -> Bool { @skips.has((outing.activity, outing.day)) }
 
 // ## The questions and the diary
 
@@ -134,7 +140,7 @@ pub fn Model.unanswered(self, now: Moment) -> Unanswered {
   var found = Unanswered {}
   for outing in @oldest_first().filter(it => @is_asked(it, now)) {
     question = Question { activity: outing.activity, day: outing.day }
-    if outing.is_skipped { found.skipped.push(question) } else { found.waiting.push(question) }
+    if @is_skipped(outing) { found.skipped.push(question) } else { found.waiting.push(question) }
   }
 
   found
@@ -142,7 +148,7 @@ pub fn Model.unanswered(self, now: Moment) -> Unanswered {
 
 pub fn Model.reply(self, outing: Outing, now: Moment) -> Reply {
   if @last_word(outing) is some(opinion) { return :answered(opinion) }
-  if outing.is_skipped { :skipped } else if @is_asked(outing, now) { :waiting } else { :unanswered }
+  if @is_skipped(outing) { :skipped } else if @is_asked(outing, now) { :waiting } else { :unanswered }
 }
 
 // ## The favorites

@@ -9,14 +9,14 @@ import server/saved_state { fake_tx }
 import ../share/impressions { Impression, Sign, Verdict }
 import ../share/opinions { Opinion }
 import ../share/roles { Role }
-import ./activities { Card }
+import ./activities { Card, Details }
 import ./child
 import ./diary { Report }
 import ./favorites { Said }
 import ./misreadings
 import ./model { Model }
 import ./questions { Question }
-import ./state { Activity, Family, Member, State }
+import ./state { Activity, ActivityName, Family, Member, State }
 
 type Deed = record | record_unseen | change | remove | answer | answer_unasked | skip
 
@@ -92,7 +92,7 @@ fn draw_step(edit rng: random.Rng, plain: Model, now: Moment) -> Step {
 
 fn take_step(edit db: State, edit plain: Model, step: Step, now: Moment) {
   Step { deed, adult, activity, day, impression, opinion } = step
-  (user, parent, mia) = (fake_user(adult), fake_user("Ann"), fake_user("Mia"))
+  (user, mia) = (fake_user(adult), fake_user("Mia"))
   match deed {
     :record | :record_unseen => {
       noted = if deed == :record { some(impression) } else { none }
@@ -110,8 +110,9 @@ fn take_step(edit db: State, edit plain: Model, step: Step, now: Moment) {
     }
     :remove => {
       seen = Seen.of(entry_for(db, step, now) else return)
-      expect is_accepted(() => diary.remove(parent, edit db, now, "f", seen))
-        == plain.remove(activity, day)
+      is_removed = is_accepted(() => diary.remove(user, edit db, now, "f", seen))
+      expect is_removed == plain.remove(adult, activity, day)
+        and is_removed == seen.value.may_remove
     }
     :answer | :answer_unasked => {
       question = Question { activity, day: if deed == :answer { day } else { none } }
@@ -122,7 +123,7 @@ fn take_step(edit db: State, edit plain: Model, step: Step, now: Moment) {
     :skip => {
       var tx = fake_tx("Mia", now)
       questions.skip(mia, edit db, edit tx, activity.id, day)
-      plain.skip(activity, day)
+      plain.skip(activity, day, now)
     }
   }
 }
@@ -132,12 +133,13 @@ fn is_accepted<E>(call: fn() fails E) -> Bool {
   true
 }
 
-fn entries(db: State, now: Moment) -> List<diary.Entry> {
-  diary.newest(fake_user("Ann"), db, now, "f", none, 999).entries
+fn entries(db: State, adult: Str, now: Moment) -> List<diary.Entry> {
+  diary.newest(fake_user(adult), db, now, "f", none, 999).entries
 }
 
 fn entry_for(db: State, step: Step, now: Moment) -> diary.Entry? {
-  entries(db, now).first_where(it => it.day == step.day and it.activity == step.activity)
+  entries(db, step.adult, now)
+    .first_where(it => it.day == step.day and it.activity == step.activity)
 }
 
 fn compare(db: State, plain: Model, now: Moment) {
@@ -153,12 +155,50 @@ fn compare(db: State, plain: Model, now: Moment) {
       == presses.map(it => Said { opinion: it.opinion, day: it.day, at: it.at })
   }
 
-  (shown, outings) = (entries(db, now), plain.oldest_first().reversed())
+  (shown, outings) = (entries(db, "Ann", now), plain.oldest_first().reversed())
   expect shown.map(it => (it.activity, it.day, it.reply))
     == outings.map(it => (it.activity, it.day, plain.reply(it, now)))
   for i, outing in outings {
     thoughts = outing.thoughts.sorted_by(it => it.adult[..])
     expect shown[i].adults.map(it => (it.adult, it.impression, it.reading))
       == thoughts.map(it => (it.adult, it.impression, plain.reading(outing, it)))
+  }
+}
+
+// The model's activities never change, so this tries a parent who changes those as well.
+test "nothing that a parent removes, renames or adds has a skipped question wait again" (
+  seed: u32,
+) {
+  var db = new_family(), rng = random.new(seed), now = Moment.epoch() + 500_000h
+  (ann, mia, day) = (fake_user("Ann"), fake_user("Mia"), time.date(now))
+  var skipped = List<Card>()
+  for _ in 0..60 {
+    now += 1s
+    var tx = fake_tx("Ann", now)
+    details = Details { name: pick<ActivityName>(edit rng, ["Soup", "SOUP", "Park", "Zoo"]) }
+    _ = is_accepted(() => _ = activities.add(ann, edit db, edit tx, "f", details))
+    card = pick(edit rng, activities.list(ann, db, "f"))
+    for entry in entries(db, "Ann", now) { diary.remove(ann, edit db, now, "f", Seen.of(entry)) }
+    match rng.below(8) {
+      0 => {
+        var own_tx = fake_tx("Mia", now)
+        questions.skip(mia, edit db, edit own_tx, card.id, day)
+        skipped.push(card)
+      }
+      1..=3 => activities.remove(ann, edit db, "f", Seen.of(card))
+      else => {
+        renaming = Edit.of(Details { name: card.name }, details)
+        _ = is_accepted(() => _ = activities.change(ann, edit db, "f", card.id, renaming))
+      }
+    }
+
+    cards = activities.list(ann, db, "f")
+    for it in cards {
+      diary.record(ann, edit db, edit tx, "f", Report { activity: it.id, day, impression: none })
+    }
+
+    expect questions.unanswered(mia, db, now).waiting.map(it => it.activity) == cards.filter(it => {
+      not skipped.any(was => was.id == it.id or was.name.equals_no_case_ascii(it.name))
+    })
   }
 }

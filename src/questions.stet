@@ -24,11 +24,19 @@ export query unanswered(user: User, db: State, now: Now) -> Unanswered {
     }
   }
 
+  // A question that has been skipped is never waiting.
+  claim every family: Text {
+    if succeeds and access.is_child_of(db, user, family) {
+      every question in result.waiting { not has_skip(db, family, question) }
+    }
+  }
+
   child = access.child(db, user)
   var found = Unanswered {}
   for (key, _) in child.occasions(db) {
     invariant every it in found.waiting { not is_another_try(db, child.family, it) }
     invariant every it in found.skipped { not is_another_try(db, child.family, it) }
+    invariant every it in found.waiting { not has_skip(db, child.family, it) }
 
     (_, activity, day) = key
     if not is_asked(db, child, activity, day, now) { continue }
@@ -54,6 +62,10 @@ spec fn is_another_try(db: State, family: Str, question: Question) -> Bool {
           or (given.removed_day is some(removed) and day <= removed)
       })
   }
+}
+
+spec fn has_skip(db: State, family: Str, question: Question) -> Bool {
+  question.day is some(day) and db.skips.row((family, question.activity.id, day)) is not none
 }
 
 pub fn is_asked(db: State, viewer: Viewer, activity: Str, day: Date, now: Moment) -> Bool {
@@ -177,6 +189,15 @@ fn is_repeat(given: Answer, previous: Answer) -> Bool {
 // This only stops the question from being put to the child again. It can't touch their answers.
 export mutation skip(user: User, edit db: State, edit tx: Tx, activity: Text, day: Date) {
   claim identical(db, State { ..old db, skips: db.skips })
+
+  // It's saved for any day that an adult could record, whatever has become of its occasion.
+  claim every home: Text {
+    if access.is_child_of(old db, user, home)
+        and (old db).activities.row((home, activity)) is not none
+        and days.is_recent(day, old tx.now) {
+      succeeds and db.skips.row((home, activity, day)) is not none
+    }
+  }
 
   child = access.child(db, user)
   key = (child.family, activity, day)

@@ -91,17 +91,23 @@ pub fn devices_go_with_parents(before: State, after: State) -> Bool {
 
 // ## The record
 
-// A skip goes when its occasion is removed, which any adult may have done.
 pub fn only_the_child(before: State, after: State, user: Str) -> Bool {
   answers = after.answers.all_changes(before.answers, ((family, _, _), _, _) => {
     before.role_of(family, user) == :child
   })
 
   skips = after.skips.all_changes(before.skips, (key, _, current) => {
-    before.role_of(key.0, user) == :child or (current is none and not after.occasions.has(key))
+    current is none or before.role_of(key.0, user) == :child
   })
 
   answers and skips
+}
+
+// A skip outlasts its occasion and its activity, and only goes with the whole family.
+pub fn skips_stay(before: State, after: State) -> Bool {
+  after.skips.all_changes(before.skips, (key, _, current) => {
+    current is not none or not after.families.has(key.0)
+  })
 }
 
 pub fn answers_stay(before: State, after: State) -> Bool {
@@ -132,13 +138,14 @@ pub fn own_occasions(before: State, after: State, user: Str) -> Bool {
   })
 }
 
-// Someone else's impression can only go along with its occasion. Once the child has answered, an
-// impression can be added, but none can change.
+// Only a parent can remove someone else's impression, and only along with its occasion. Once the
+// child has answered, an impression can be added, but none can change.
 pub fn own_impressions(before: State, after: State, user: Str) -> Bool {
   after.impressions.all_changes(before.impressions, (key, previous, current) => {
     (family, activity, day, adult) = key
+    goes_with_occasion = current is none and not after.occasions.has((family, activity, day))
     is_adult_in(before, family, user)
-      and (adult == user or (current is none and not after.occasions.has((family, activity, day))))
+      and (adult == user or (goes_with_occasion and before.role_of(family, user) == :parent))
       and (previous is none or not before.is_answered(family, activity, day))
   })
 }

@@ -205,6 +205,18 @@ test "an adult records only their own impression" {
   expect not is_allowed(outsider, db => put_impression(edit db, outsider, monday, :so_so))
 }
 
+test "only a parent removes someone else's impression" {
+  (user, other) = each(("ann", "sam"), ("sam", "ann"))
+  var before = sample()
+  put_impression(edit before, "ann", monday, :went_badly)
+  is_removed = is_allowed_after(before, user, db => {
+    db.occasions.remove(("f", "park", monday))
+    db.impressions.remove(("f", "park", monday, other))
+  })
+
+  expect is_removed == (user == "ann")
+}
+
 test "an impression is late just when the child had answered" {
   (day, is_late) = (each(sunday, monday), each(false, true))
   expect is_allowed("ann", db => put_impression(edit db, "ann", day, :so_so, is_late))
@@ -223,6 +235,15 @@ test "only the child answers or skips" {
   expect is_allowed(user, db => put_answer(edit db, "2", :again)) == (user == "mia")
   expect is_allowed(user, db => db.skips.put(("f", "park", monday), Moment.epoch()))
     == (user == "mia")
+}
+
+test "nobody removes a skip" {
+  var before = sample()
+  before.skips.put(("f", "park", monday), Moment.epoch())
+  expect not is_allowed_after(before, each("ann", "sam"), db => {
+    db.occasions.remove(("f", "park", monday))
+    db.skips.remove(("f", "park", monday))
+  })
 }
 
 test "nobody edits or removes an answer" {

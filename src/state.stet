@@ -271,6 +271,9 @@ pub State is saved_state.Stored {
       tx.keeps_rule("only the child answers or skips", rules.only_the_child(before, after, user))
     proved require kept_voice
 
+    kept_skips = tx.keeps_rule("nobody removes a skip", rules.skips_stay(before, after))
+    proved require kept_skips
+
     kept_answers =
       tx.keeps_rule("nobody edits or removes an answer", rules.answers_stay(before, after))
     proved require kept_answers
