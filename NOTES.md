@@ -2,7 +2,6 @@
 
 ## Open questions
 
-- **May removing an occasion erase what others saved?** It does today. A sitter who removes their own unanswered occasion takes a parent's impression with it, and the child's skip, so recording it afresh asks the child again. The alternative is to let only a parent remove it once someone else has added to it, and to keep the skip.
 - **Should the server know a family's time zone?** It doesn't, so from 10:00 UTC it accepts an occasion for tomorrow. The page only offers that on a device that's further east or set wrongly. The child is asked at once, and their answer closes today.
 - **How much may one account save?** Anyone may join, and only photos have a quota. So one account could fill the server's memory with families, activities or invitations, and one device code can make any number of unused accounts. Expired invitations and unused accounts are never deleted. A public server needs limits, or joining by invitation only.
 - **Is it acceptable to set the child's device up again each year?** Its cookie is never renewed, and Chrome keeps one for at most 400 days. The People screen still says that the device is set up.
@@ -22,6 +21,8 @@
 11. A family always has a parent.
 12. After a "no more", asked for or not, no adult can have the child asked again by recording an earlier day. The other rules say which days it closes.
 13. When a parent goes, no device that they set up can answer for the child any longer.
+14. Only a parent can remove another adult's impression.
+15. No adult can turn a skipped question back into a waiting one.
 
 | | Child | Parent | Relative or sitter |
 |-|-|-|-|
@@ -29,7 +30,7 @@
 | See the activities and the child's latest answers | yes | yes | yes |
 | See the diary, the misreadings and who is in the family | | yes | yes |
 | Record an occasion, and their own impression | | yes | yes |
-| Remove an occasion that the child hasn't answered | | any | their own |
+| Remove an occasion that the child hasn't answered | | any | their own, if it has no other adult's impression |
 | Manage activities, people and the child's device | | yes | |
 
 ## Other rules
@@ -50,6 +51,7 @@
 - The child isn't asked about a day that an answer has closed, and an Again or a Not sure that nobody asked for closes none. A question that's already on their screen can still be answered.
 - The day on which an answer was given is the date on the child's device. One that's wrong in every time zone is moved to the nearest that isn't. If there's none, as with an old page or an old answer, it's the latest date anywhere.
 - A skipped question can still be answered while it's recent and its day isn't closed. If an occasion is removed as the child answers, the answer counts as one that nobody asked for, but a No more still closes that occasion's day.
+- A skip outlasts any removal, and is saved even if the occasion has just been removed. It shows nowhere meanwhile. If that day is recorded afresh, its question is among the skipped, even if the activity has been renamed, or removed and added under the same name.
 - An activity's picture opens its oldest waiting question, if it has one.
 - The child is told what became of their last press, and no other. If it didn't save, they're told which button to press, and never to press "again".
 - Pressing the same button again within an hour, on the same day, is one answer. The buttons ignore presses for the first 0.7 seconds, so that a double tap can't answer.

@@ -18,9 +18,9 @@ It starts with no settings. If you run the built server yourself, set SMTP=log t
 The proofs are about the server's queries and mutations. They take Stet's store and sign-in on trust, and say nothing of the page, or of a call that panics.
 
 For every mutation, including any that's added later (src/rules.stet). These are checked at each change too, but not on rows that were saved earlier.
-- Only the child's account adds an answer or a skip, and nobody edits or removes an answer.
+- Only the child's account adds an answer or a skip, and nobody edits or removes an answer. A skip only goes when its whole family is deleted.
 - An occasion that has an answer stays, and so do its impressions. An activity that has been used keeps its name.
-- Only a family's adults keep its diary. Each writes only their own impression, and only a parent removes someone else's occasion.
+- Only a family's adults keep its diary. Each writes only their own impression, and only a parent removes someone else's occasion or impression.
 - An impression is marked late just when the child had already answered about its occasion.
 - Only parents change activities, make or withdraw invitations, or remove another adult. Nobody else removes the parent who started the record.
 - Apart from whoever starts it, nobody gets into a family without using up a parent's invitation to that role. An adult's account is never given the child's role, nor a child's an adult's, and a child's account is never put in a second family.
@@ -31,6 +31,7 @@ From the button to the favorites (src/questions.stet and src/favorites.stet):
 - The child's answer is accepted unless its activity has gone or been renamed. The opinion that was sent becomes their latest, and no other is saved.
 - The favorites that the child and the adults are sent are just the activities whose latest answer is Again. So once an answer is accepted, its activity is a favorite just if that was Again, and never if it was No more.
 - After a No more, the child's list of questions never has the day that was on their screen or an earlier one, even if that occasion had been removed. If they weren't asked, it has no day before the date that their device sent. That leaves out a day that hadn't begun in any time zone, and a device whose date was wrong in all of them. That the page sends the right date, and that the list has all the other recent occasions, are only tested.
+- A skip is saved for any recent day of an activity that exists, even if the occasion has been removed, and that activity and day are then never among the waiting questions. That it carries over to a new activity of the same name is only tested.
 
 The misreadings (src/readings.stet and src/misreadings.stet):
 - In the diary and the misreadings, an impression is only compared with the child's last answer about its occasion. It's too rosy just if the child's was lower, and too gloomy just if it was higher. A late one is never a match, and one that agreed afterward doesn't change whether an occasion was misread. Fetching an occasion's impressions is only tested.

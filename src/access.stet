@@ -167,6 +167,11 @@ pub fn Viewer.may_remove_occasion(self, occasion: Occasion) -> Bool {
   @may(:manage) or occasion.recorded_by == @id
 }
 
+// Removing an occasion takes all of its impressions, and only a parent may remove someone else's.
+pub fn Viewer.may_remove_impressions(self, db: State, activity: Str, day: Date) -> Bool {
+  @may(:manage) or @impressions(db, activity, day).all(((adult, _)) => adult == @id)
+}
+
 // Gives each with its adult's id. The child gets none, so that they aren't led.
 pub fn Viewer.impressions(
   self,

@@ -89,7 +89,7 @@ fn check_name_is_free(db: State, viewer: Viewer, id: Str, name: Str) {
 }
 
 // A name without what a reader wouldn't notice: capitals, extra spaces and invisible characters.
-fn as_read(name: Str) -> Text {
+pub fn as_read(name: Str) -> Text {
   var visible = ""
   for char in name.chars {
     if not unicode.is_default_ignorable(char) { visible.push_char(char) }

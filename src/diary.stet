@@ -39,7 +39,7 @@ fn reply(db: State, viewer: Viewer, activity: Str, day: Date, now: Moment) -> Re
   }
 
   if viewer.opinion_on(db, activity, day) is some(opinion) { return :answered(opinion) }
-  if db.skips.has((viewer.family, activity, day)) { return :skipped }
+  if questions.is_skipped(db, viewer, activity, day) { return :skipped }
   if questions.is_asked(db, viewer, activity, day, now) { :waiting } else { :unanswered }
 }
 
@@ -72,6 +72,7 @@ fn entry(db: State, viewer: Viewer, activity: Str, day: Date, now: Moment) -> En
     reply: reply(db, viewer, activity, day, now),
     adults,
     may_remove: viewer.may_remove_occasion(viewer.occasion(db, activity, day))
+      and viewer.may_remove_impressions(db, activity, day)
       and not db.is_answered(viewer.family, activity, day),
   }
 }
@@ -146,7 +147,7 @@ export mutation change_impression(
   impression
 }
 
-// This is for an occasion that was recorded by mistake. Its impressions go with it.
+// This is for an occasion that was recorded by mistake. Its impressions go with it, but not a skip.
 export mutation remove(user: User, edit db: State, now: Now, family: Text, seen: Seen<Entry>) {
   viewer = access.viewer(db, user, family, :record)
   (activity, day) = (seen.value.activity.id, seen.value.day)
@@ -158,19 +159,24 @@ export mutation remove(user: User, edit db: State, now: Now, family: Text, seen:
     fail calls.invalid("{db.child_name(family)} has answered, so this stays in the diary.")
   }
 
+  if not viewer.may_remove_impressions(db, activity, day) {
+    fail calls.forbidden("Someone else has added an impression, so only a parent can remove this.")
+  }
+
   seen.check_unchanged(entry(db, viewer, activity, day, now))
-  db.skips.remove((family, activity, day))
-  db.occasions.remove((family, activity, day))
   for (adult, _) in viewer.impressions(db, activity, day) {
-    // This tells the prover that only this occasion's impressions are touched.
+    // This tells the prover that only this occasion's impressions are touched, and whose.
     invariant every key: (Text, Text, Date, Text) {
       identical(db.impressions.row(key), (old db).impressions.row(key))
         or (db.impressions.row(key) is none
           and key.0 == family
           and key.1 == activity
-          and key.2 == day)
+          and key.2 == day
+          and (key.3 == viewer.id or viewer.may(:manage)))
     }
 
     db.impressions.remove((family, activity, day, adult))
   }
+
+  db.occasions.remove((family, activity, day))
 }

@@ -39,6 +39,7 @@ pub fn skips_change_no_figure(
   breakdown = outcome(() => misreadings.breakdown(user, db, family))
 
   db.skips = copy other.skips
+  db.skips_by_name = copy other.skips_by_name
   afterward = (
     outcome(() => child.home(user, db)),
     outcome(() => favorites.lists(user, db, family)),

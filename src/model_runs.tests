@@ -197,7 +197,8 @@ test "nothing that a parent removes, renames or adds has a skipped question wait
       diary.record(ann, edit db, edit tx, "f", Report { activity: it.id, day, impression: none })
     }
 
-    expect questions.unanswered(mia, db, now).waiting.map(it => it.activity) == cards.filter(it => {
+    waiting = questions.unanswered(mia, db, now).waiting.map(it => it.activity)
+    expect waiting.sorted_by(it => it.name.lower_ascii()) == cards.filter(it => {
       not skipped.any(was => was.id == it.id or was.name.equals_no_case_ascii(it.name))
     })
   }

@@ -82,6 +82,8 @@ export mutation remove(
   db.people.remove((family, id))
   if member.role == :parent and db.is_vacant(family) {
     db.families.remove(family)
+    _ = db.skips.remove_range(:under(family))
+    _ = db.skips_by_name.remove_range(:under(family))
   } else if member.role == :parent and db.count_role(family, :parent) == 0 {
     fail calls.invalid("You're the only parent. Invite another before you leave.")
   }

@@ -1,5 +1,6 @@
 import tasks
 import test_tabs { css }
+import time
 import server/backend { fake_user }
 import server/scenarios { anonymous, as_user, becomes_true, wait }
 import ./child
@@ -54,6 +55,16 @@ test "an invited parent can't remove the one who started the record" {
     removal = Server.people.remove(home.id, home.id_of("Ann"))
     expect home.adult("Bob", :parent).send(removal) fails e and e.kind is :forbidden
   })
+}
+
+test "a record that's deleted leaves no skip behind" {
+  var db = State {}
+  db.families.put("f", Family { child_name: "Mia" })
+  db.people.put(("f", "ann"), Member { role: :parent, joined_at: Moment.epoch() })
+  db.skips.put(("f", "1", time.date(Moment.epoch())), Moment.epoch())
+  db.skips_by_name.put(("f", "pasta", time.date(Moment.epoch())), Moment.epoch())
+  remove(fake_user("ann"), edit db, "f", "ann")
+  expect db.families.size() == 0 and db.skips.size() == 0 and db.skips_by_name.size() == 0
 }
 
 // ## The child's device

@@ -42,7 +42,7 @@ export query unanswered(user: User, db: State, now: Now) -> Unanswered {
     if not is_asked(db, child, activity, day, now) { continue }
     question = Question { activity: Card(activity, child.activity(db, activity)), day }
     prove not is_another_try(db, child.family, question)
-    if db.skips.has(key) { found.skipped.push(question) } else { found.waiting.push(question) }
+    if is_skipped(db, child, activity, day) { found.skipped.push(question) } else { found.waiting.push(question) }
   }
 
   found
@@ -66,6 +66,12 @@ spec fn is_another_try(db: State, family: Str, question: Question) -> Bool {
 
 spec fn has_skip(db: State, family: Str, question: Question) -> Bool {
   question.day is some(day) and db.skips.row((family, question.activity.id, day)) is not none
+}
+
+pub fn is_skipped(db: State, viewer: Viewer, activity: Str, day: Date) -> Bool {
+  db.skips.has((viewer.family, activity, day))
+    or (db.activities.get((viewer.family, activity)) is some(saved)
+      and db.skips_by_name.has((viewer.family, activities.as_read(saved.name), day)))
 }
 
 pub fn is_asked(db: State, viewer: Viewer, activity: Str, day: Date, now: Moment) -> Bool {
@@ -188,7 +194,7 @@ fn is_repeat(given: Answer, previous: Answer) -> Bool {
 
 // This only stops the question from being put to the child again. It can't touch their answers.
 export mutation skip(user: User, edit db: State, edit tx: Tx, activity: Text, day: Date) {
-  claim identical(db, State { ..old db, skips: db.skips })
+  claim identical(db, State { ..old db, skips: db.skips, skips_by_name: db.skips_by_name })
 
   // It's saved for any day that an adult could record, whatever has become of its occasion.
   claim every home: Text {
@@ -201,5 +207,9 @@ export mutation skip(user: User, edit db: State, edit tx: Tx, activity: Text, da
 
   child = access.child(db, user)
   key = (child.family, activity, day)
-  if db.occasions.has(key) { db.skips.put(key, tx.now) }
+  name = db.activities.get((child.family, activity))?.name else return
+  if db.occasions.has(key) or days.is_recent(day, tx.now) {
+    db.skips.put(key, tx.now)
+    db.skips_by_name.put((child.family, activities.as_read(name), day), tx.now)
+  }
 }

@@ -100,14 +100,24 @@ pub fn only_the_child(before: State, after: State, user: Str) -> Bool {
     current is none or before.role_of(key.0, user) == :child
   })
 
-  answers and skips
+  skips_by_name = after.skips_by_name.all_changes(before.skips_by_name, (key, _, current) => {
+    current is none or before.role_of(key.0, user) == :child
+  })
+
+  answers and skips and skips_by_name
 }
 
 // A skip outlasts its occasion and its activity, and only goes with the whole family.
 pub fn skips_stay(before: State, after: State) -> Bool {
-  after.skips.all_changes(before.skips, (key, _, current) => {
+  by_id = after.skips.all_changes(before.skips, (key, _, current) => {
     current is not none or not after.families.has(key.0)
   })
+
+  by_name = after.skips_by_name.all_changes(before.skips_by_name, (key, _, current) => {
+    current is not none or not after.families.has(key.0)
+  })
+
+  by_id and by_name
 }
 
 pub fn answers_stay(before: State, after: State) -> Bool {

@@ -235,14 +235,22 @@ test "only the child answers or skips" {
   expect is_allowed(user, db => put_answer(edit db, "2", :again)) == (user == "mia")
   expect is_allowed(user, db => db.skips.put(("f", "park", monday), Moment.epoch()))
     == (user == "mia")
+  expect is_allowed(user, db => db.skips_by_name.put(("f", "park", monday), Moment.epoch()))
+    == (user == "mia")
 }
 
 test "nobody removes a skip" {
   var before = sample()
   before.skips.put(("f", "park", monday), Moment.epoch())
+  before.skips_by_name.put(("f", "park", monday), Moment.epoch())
+  is_by_name = each(false, true)
   expect not is_allowed_after(before, each("ann", "sam"), db => {
     db.occasions.remove(("f", "park", monday))
-    db.skips.remove(("f", "park", monday))
+    if is_by_name {
+      db.skips_by_name.remove(("f", "park", monday))
+    } else {
+      db.skips.remove(("f", "park", monday))
+    }
   })
 }
 

@@ -120,6 +120,10 @@ pub type State {
 
   // When each was skipped. These are kept apart, so that no count of answers can include one.
   pub skips: store.Table<OccasionKey, Moment> = store.Table(),
+
+  // Skips again, with the activity's name as it's read in place of its id. Once its occasions have
+  // gone, an activity can be removed and added afresh, and the child would see the same question.
+  pub skips_by_name: store.Table<(Text, Text, Date), Moment> = store.Table(),
 }
 
 pub State is store.Tables
@@ -230,6 +234,7 @@ pub State is saved_state.Stored {
       impressions: _,
       answers: _,
       skips: _,
+      skips_by_name: _,
     } = after
 
     user = copy tx.user_id
