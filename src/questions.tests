@@ -196,7 +196,7 @@ test "an answer isn't saved for an activity that was renamed while the child was
 // ## Through the page
 
 // Opens the first of Mia's two questions, which are about yesterday's park and today's pizza.
-fn first_question(home: Household) -> BrowserTab {
+pub fn first_question(home: Household) -> BrowserTab {
   home.parent.send(home.recording(home.activity("Pizza"), 0, :went_well))
   home.parent.send(home.recording(home.activity("Park"), 1, :went_well))
   tablet = home.child().open_tab("/me")
@@ -207,7 +207,7 @@ fn first_question(home: Household) -> BrowserTab {
   tablet
 }
 
-fn status(tablet: BrowserTab) -> Text { tablet.texts(css("main footer p")).join("") }
+pub fn status(tablet: BrowserTab) -> Text { tablet.texts(css("main footer p")).join("") }
 
 // Waits until the buttons are ready.
 fn press(tablet: BrowserTab, label: Str) {
