@@ -1,4 +1,5 @@
 // What the child sees when the network fails.
+import random
 import test_tabs { BoundingBox, BrowserTab, css }
 import server/scenarios { wait }
 import ./household { Household }
@@ -54,5 +55,98 @@ test "on a phone, a failed skip names its button, and hides nothing" with test_t
     phone.click("Skip")
     expect home.diary().map(entry => entry.reply) == [:waiting, :skipped]
     expect phone.texts(css("h1")) == ["Pizza"]
+  })
+}
+
+// The four buttons come first. One that isn't there, or isn't ready, isn't pressed.
+const controls = [
+  ".answer.again", ".answer.not_sure", ".answer.no_more", ".skip", ".home", ".start", ".next",
+  ".dead-end a",
+]
+
+fn try_pressing(tablet: BrowserTab, selector: Str) {
+  target = css(selector)
+  if tablet.is_visible(target) and tablet.is_enabled(target) { tablet.click(target) }
+}
+
+test "whatever the child presses, as the network comes and goes, no message says again" (seed: u32)
+    with test_tabs {
+  set_time_limit(120s)
+  play(() => {
+    var rng = random.new(seed)
+    tablet = first_question(Household())
+    tablet.set_network(each(:offline, :lost_request(1_000), :lost_reply(1_000)))
+    try_pressing(tablet, controls[rng.below(4)])
+    for _ in 0..30 {
+      match rng.below(10) {
+        0 => tablet.set_network(:ok)
+        1 => tablet.set_network(:offline)
+        2 => if tablet.address() != "/me" { tablet.back() }
+        else => try_pressing(tablet, controls[rng.below(controls.size)])
+      }
+
+      wait([1s, 1s, 5s, 45s][rng.below(4)])
+      expect not says_again(tablet)
+    }
+  })
+}
+
+test "of two presses that fail, the child is told of just the last, be it an answer or a skip"
+    with test_tabs {
+  set_time_limit(120s)
+  (first, gap, last) = each(
+    ("Again", 5s, "No more"),
+    ("Skip", 5s, "No more"),
+    ("Skip", 40s, "Not sure"),
+    ("Again", 40s, "Skip"),
+  )
+
+  play(() => {
+    tablet = first_question(Household())
+    tablet.set_network(:offline)
+    tablet.click(first)
+    wait(gap)
+    tablet.click(last)
+    wait(1m)
+    expect status(tablet) == "That didn't save. Press “{last}”." and not says_again(tablet)
+    tablet.set_network(:ok)
+    wait(1m)
+    expect tablet.count(css(notice)) == 0
+  })
+}
+
+test "a press that was left behind is reported, and no notice covers anything on any screen"
+    with test_tabs {
+  set_time_limit(5m)
+  (width, height) = each((320, 568), (568, 320), (390, 700), (700, 390), (1024, 768))
+  play(() => {
+    home = Household()
+    home.parent.send(home.recording(home.activity("Swimming with Gran"), 2, :went_well))
+    phone = home.child().open_tab("/me")
+    phone.resize(width, height)
+    phone.click(css(".start"))
+    wait(1s)
+    phone.set_network(:offline)
+    for step in ["No more", "Home"] { phone.click(step) }
+    wait(1m)
+    expect_in_full_view(phone, "h1, .dead-end a", width, height)
+    phone.click(css(".dead-end a"))
+    wait(1m)
+    expect not says_again(phone)
+
+    phone.set_network(:ok)
+    wait(1m)
+    expect phone.texts(css(notice)) == ["An earlier press didn't save."]
+    expect_in_full_view(phone, "h1, .voice, .start", width, height)
+
+    // The notices pile up, and the buttons stay where they were.
+    phone.click(css(".start"))
+    wait(1s)
+    buttons = phone.bounding_boxes(css(".answer"))
+    phone.set_network(:offline)
+    phone.click("Skip")
+    wait(1m)
+    expect_in_full_view(phone, question_parts, width, height)
+    expect phone.bounding_boxes(css(".answer")) == buttons
   })
 }
