@@ -3,7 +3,7 @@
 A family's record of how a nonspeaking child rates outings and meals. The child answers with three large buttons: Again, Not sure and No more. Parents, relatives and sitters note how they thought each occasion went. The favorites come from the child's answers alone, and the adults are shown where they keep misreading the child. NOTES.md has the rules.
 
     stet run --watch    # serves it at http://127.0.0.1:8081, and needs Node 22.15 or later
-    stet test           # three tests need Chromium
+    stet test           # five tests need Chromium
     stet prove
 
 It starts with no settings. If you run the built server yourself, set SMTP=log to have it print its mail, or nobody can join. To try it:
@@ -54,6 +54,7 @@ What a reply can't depend on (src/independence.stet). These cover refusals too, 
 - The rest of what's hidden: no route, including the mutations and the photos, shows one family's record to another, or tells the child what an adult thought (src/access.tests).
 - The questions, the diary, the tallies, the order of the favorites and all of the misreadings are compared with a plain model, over weeks of random steps (src/model_runs.tests).
 - That two activities' names differ by more than capitals, extra spaces or invisible characters, and that the record's queries keep up with 100,000 occasions (src/large_record.tests).
+- That nothing on the child's screens says "again" in an outage, over random presses, and that no notice covers anything, in Chromium at five sizes (src/outages.tests).
 - Every screen, in a simulated browser, including that each button sends the opinion that's written on it. So are races, lost replies and crashes. The voice is tested with a stand-in, and hasn't been listened to.
 
 No server can tell whose finger pressed a button, and a parent may move the child's account to a device of their own.

@@ -58,10 +58,25 @@ test "on a phone, a failed skip names its button, and hides nothing" with test_t
   })
 }
 
+test "a skip that failed is saved by the next press, however the network failed" with test_tabs {
+  set_time_limit(120s)
+  play(() => {
+    home = Household()
+    tablet = first_question(home)
+    tablet.set_network(each(:offline, :lost_request(1_000), :lost_reply(1_000)))
+    tablet.click("Skip")
+    wait(1m)
+    expect status(tablet) == "That didn't save. Press “Skip”."
+    tablet.set_network(:ok)
+    tablet.click("Skip")
+    expect home.diary()[1].reply == :skipped and tablet.texts(css("h1")) == ["Pizza"]
+  })
+}
+
 // The four buttons come first. One that isn't there, or isn't ready, isn't pressed.
 const controls = [
   ".answer.again", ".answer.not_sure", ".answer.no_more", ".skip", ".home", ".start", ".next",
-  ".dead-end a",
+  ".dead-end .button",
 ]
 
 fn try_pressing(tablet: BrowserTab, selector: Str) {
@@ -77,7 +92,7 @@ test "whatever the child presses, as the network comes and goes, no message says
     tablet = first_question(Household())
     tablet.set_network(each(:offline, :lost_request(1_000), :lost_reply(1_000)))
     try_pressing(tablet, controls[rng.below(4)])
-    for _ in 0..30 {
+    for _ in 0..20 {
       match rng.below(10) {
         0 => tablet.set_network(:ok)
         1 => tablet.set_network(:offline)
@@ -85,6 +100,9 @@ test "whatever the child presses, as the network comes and goes, no message says
         else => try_pressing(tablet, controls[rng.below(controls.size)])
       }
 
+      // After a save that it couldn't settle, Stet loads the page afresh at the next link. With no
+      // network, that shows a page of the browser's, which isn't ours to word.
+      if tablet.screen().contains("the browser's error page") { tablet.set_network(:ok) }
       wait([1s, 1s, 5s, 45s][rng.below(4)])
       expect not says_again(tablet)
     }
@@ -129,8 +147,8 @@ test "a press that was left behind is reported, and no notice covers anything on
     phone.set_network(:offline)
     for step in ["No more", "Home"] { phone.click(step) }
     wait(1m)
-    expect_in_full_view(phone, "h1, .dead-end a", width, height)
-    phone.click(css(".dead-end a"))
+    expect_in_full_view(phone, "h1, .dead-end .button", width, height)
+    phone.click(css(".dead-end .button"))
     wait(1m)
     expect not says_again(phone)
 

@@ -42,7 +42,11 @@ export query unanswered(user: User, db: State, now: Now) -> Unanswered {
     if not is_asked(db, child, activity, day, now) { continue }
     question = Question { activity: Card(activity, child.activity(db, activity)), day }
     prove not is_another_try(db, child.family, question)
-    if is_skipped(db, child, activity, day) { found.skipped.push(question) } else { found.waiting.push(question) }
+    if is_skipped(db, child, activity, day) {
+      found.skipped.push(question)
+    } else {
+      found.waiting.push(question)
+    }
   }
 
   found

@@ -316,7 +316,7 @@ test "on a phone, an outage's notice covers no button, and doesn't say again" wi
     tablet.set_network(:offline)
     tablet.click("No more")
     wait(1m)
-    notice = tablet.bounding_box(css("div:not(:has(div))", showing: "It will keep trying"))
+    notice = tablet.bounding_box(css("div:not(:has(div))", showing: "No connection."))
     expect notice.y + notice.height <= tablet.bounding_box(css(".answers")).y
     home_button = tablet.bounding_box("Home")
     expect home_button.x + home_button.width <= notice.x

@@ -1,11 +1,13 @@
 // The page. Each screen is a view with an address, in one of the files that's imported here.
 import calls { CallError }
+import router
 import site
 import ./layout { Layout }
 import ./account_screen
 import ./activities_screen
 import ./activity_screen
 import ./child_home_screen
+import ./child_layout
 import ./device_screen
 import ./diary_screen
 import ./families_screen
@@ -29,9 +31,17 @@ view ErrorPage(error: CallError) at else in Layout {
   if error.kind is :signed_out and not Server.session_ended {
     <Welcome/>
   } else {
+    is_for_child = router.segments().first() == "me"
     <div class="dead-end">
-      <h1>{error.message}</h1>
-      <a class="button" href="/">"Go to the start"</a>
+      if is_for_child and error.kind is :unreachable | :failed {
+        <h1>"That didn't open."</h1>
+
+        // A link to the address that's showing would load the page afresh, which needs the network.
+        <button class="button" on.click={router.replace("/me")}>"Go to the start"</button>
+      } else {
+        <h1>{if is_for_child { child_layout.fit_for_the_child(error.message) } else { error.message }}</h1>
+        <a class="button" href="/">"Go to the start"</a>
+      }
     </div>
   }
 }

@@ -1,6 +1,7 @@
 // One question, and the three buttons. They're the same size, never move, and get the same
 // response, so that none of them looks like the right answer. Nothing is timed, and nothing moves
 // on by itself.
+import calls { CallError }
 import icons { Icon }
 import router
 import time { Date }
@@ -34,7 +35,8 @@ pub fn address_of(question: Question) -> Href {
 view Asking(question: Question, next: Question?) {
   var is_ready = false
   var saved: Opinion? = none
-  var unsaved: Opinion? = none
+  var unsaved: Text? = none  // the label of the last button that was pressed, if that failed
+  var is_skipping = false
   live pressed = Server.questions.answer.pending_for(question)?.opinion
   live chosen = if @pressed is none { @saved } else { @pressed }
 
@@ -46,15 +48,16 @@ view Asking(question: Question, next: Question?) {
 
   task read_aloud { voice.say(question.activity.name) }
 
-  // An earlier press is still sent, but only the last decides what the child is told.
-  action choose(opinion: Opinion) {
-    restart if running
+  // An earlier press is still sent, but only the last decides what the child is told. Naming the
+  // activity has Stet drop its notice about the earlier one. With `overlap`, it would take a button
+  // that's pressed a second time for a retry, and might not send it.
+  action choose(activity: Text, opinion: Opinion) {
+    restart if running for activity
 
+    @is_skipping = false
     @unsaved = none
     await Server.questions.answer(question, opinion, today: calendar.local_today()) catch error {
-      @unsaved = opinion
-      if error.kind is :unreachable | :uncertain { return }  // Stet's notice would say "try again".
-      fail error
+      return report(opinion.label, error)
     }
 
     @saved = opinion
@@ -65,9 +68,24 @@ view Asking(question: Question, next: Question?) {
     router.replace(if next is some(following) { address_of(following) } else { "/me" })
   }
 
-  fn skip() {
-    if question.day is some(day) { await Server.questions.skip(question.activity.id, day) }
-    go_on()
+  action pass_over() {
+    skip if running
+
+    day = question.day else return go_on()
+    @unsaved = none
+    @is_skipping = true
+    await Server.questions.skip(question.activity.id, day) catch error {
+      if @is_skipping { report("Skip", error) }
+      return
+    }
+
+    if @is_skipping { go_on() }
+  }
+
+  // In an outage, the footer says all that's needed. A refusal has a notice as well, for its reason.
+  fn report(label: Str, error: CallError) {
+    @unsaved = label
+    if error.kind is not (:unreachable | :uncertain) { fail error }
   }
 
   <title>{question.activity.name}</title>
@@ -85,7 +103,7 @@ view Asking(question: Question, next: Question?) {
         class="plain answer {opinion.name}"
         aria-pressed={@chosen == opinion}
         disabled={not @is_ready}
-        on.click={choose(opinion)}
+        on.click={choose(question.activity.id, opinion)}
       >
         <OpinionIcon opinion={opinion}/>
         {opinion.label}
@@ -94,12 +112,12 @@ view Asking(question: Question, next: Question?) {
   </div>
   <footer>
     if @chosen is none {
-      <button class="skip" disabled={not @is_ready} on.click={await skip()}>"Skip"</button>
+      <button class="skip" disabled={not @is_ready} on.click={pass_over()}>"Skip"</button>
     }
     <p role="status">
       // This can't say "again", which is the name of a button.
-      if @unsaved is some(opinion) {
-        "That didn't save. Press “{opinion.label}”."
+      if @unsaved is some(label) {
+        "That didn't save. Press “{label}”."
       } else if @pressed is none and @saved is some(opinion) {
         "You said: {opinion.label}"
       }
