@@ -209,6 +209,14 @@ pub fn first_question(home: Household) -> BrowserTab {
 
 pub fn status(tablet: BrowserTab) -> Text { tablet.texts(css("main footer p")).join("") }
 
+fn device_in(home: Household, zone: Str) -> BrowserTab {
+  tablet = open_blank_tab()
+  tablet.set_time_zone(zone)
+  tablet.visit("/join#{home.code(:child)}")
+  for step in ["This is Mia's device", "Finish, and hand it to Mia"] { tablet.click(step) }
+  tablet
+}
+
 // Waits until the buttons are ready.
 fn press(tablet: BrowserTab, label: Str) {
   wait(1s)
@@ -381,11 +389,9 @@ test "a no more that nobody asked for closes the family's yesterday, but not the
   (zone, offset) = each(("America/New_York", -5h), ("Europe/London", 0h), ("Asia/Tokyo", 9h))
   play(() => {
     home = Household()
-    (park, tablet) = (home.activity("Park"), open_blank_tab())
+    park = home.activity("Park")
     wait(each(2h, 17h))
-    tablet.set_time_zone(zone)
-    tablet.visit("/join#{home.code(:child)}")
-    for step in ["This is Mia's device", "Finish, and hand it to Mia"] { tablet.click(step) }
+    tablet = device_in(home, zone)
     tablet.click(css(".shelf b", text: "Park"))
     press(tablet, "No more")
 
@@ -395,6 +401,31 @@ test "a no more that nobody asked for closes the family's yesterday, but not the
     }
 
     expect home.diary().map(entry => entry.reply) == [:waiting, :unanswered]
+  })
+}
+
+test "tomorrow's question waits until it's that day on the child's device" with test_tabs {
+  set_time_limit(120s)
+  play(() => {
+    home = Household()
+    zoo = home.activity("Zoo")
+    wait(102h)  // It's 15:00 UTC on Friday.
+    for ago in [0, -1] { home.parent.send(home.recording(zoo, ago, :went_well)) }
+    tablet = device_in(home, "Europe/London")
+    expect tablet.is_visible("1 question")
+    tablet.click(css(".shelf b", text: "Zoo"))
+    expect tablet.texts(css(".day")) == ["Today"]
+    press(tablet, "No more")
+    tablet.click("Done")
+    expect tablet.count(css(".start")) == 0
+    expect home.diary().map(entry => entry.reply) == [:waiting, :answered(:no_more)]
+
+    tablet.hide()
+    wait(9h + 1m)
+    tablet.show()
+    expect tablet.is_visible("1 question")
+    tablet.click(css(".start"))
+    expect tablet.address().ends_with("/2027-03-06") and tablet.texts(css(".day")) == ["Today"]
   })
 }
 
