@@ -429,6 +429,46 @@ test "tomorrow's question waits until it's that day on the child's device" with 
   })
 }
 
+type Hour = Int where 0 <= it <= 23
+
+test "at any hour, in any zone, every way in leads to the days that have come there, and no other" (
+  hours: Hour,
+  is_skipped: Bool,
+) with test_tabs {
+  set_time_limit(120s)
+  (zone, offset) =
+    each(("Etc/GMT+12", -12h), ("Europe/London", 0h), ("Asia/Kolkata", 330m), ("Etc/GMT-14", 14h))
+  play(() => {
+    home = Household()
+    zoo = home.activity("Zoo")
+    wait(1h * hours)
+
+    // The adult is where it's latest, and records their last three days.
+    days = [48h, 24h, 0h].map(ago => time.date(Clock.now() + 14h - ago))
+    for day in days {
+      report = diary.Report { activity: zoo.id, day, impression: none }
+      home.parent.send(Server.diary.record(home.id, report))
+      if is_skipped { home.child().send(Server.questions.skip(zoo.id, day)) }
+    }
+
+    tablet = device_in(home, zone)
+    come = days.filter(day => day <= time.date(Clock.now() + offset))
+    expect tablet.count(css(".skipped a")) == if is_skipped { come.size } else { 0 }
+    expect tablet.is_visible(come.size.with_noun("question", "questions")) == not is_skipped
+    for day in days {
+      tablet.visit("/me/about/{zoo.id}/{day}")
+      expect tablet.is_visible("Again") == come.has(day)
+      if not come.has(day) { continue }
+      press(tablet, "Again")
+      expect tablet.is_visible("Next") == (day != come.last() and not is_skipped)
+    }
+
+    // No question is left, so the picture has no day.
+    tablet.visit("/me")
+    expect tablet.count(css(".start, .shelf small")) == 0
+  })
+}
+
 type WayIn = start | park_picture | pizza_picture
 
 test "whichever way the child goes in, they get their say on every occasion" (
