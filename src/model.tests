@@ -12,12 +12,7 @@ import ./readings { Pattern, Reading, Slant }
 
 pub data Thought { adult: Text, impression: Impression, is_late: Bool }
 
-pub data Outing {
-  activity: Card,
-  day: Date,
-  recorded_by: Text,
-  thoughts: List<Thought> = [],
-}
+pub data Outing { activity: Card, day: Date, recorded_by: Text, thoughts: List<Thought> = [] }
 
 // `today` is the family's own date, and `shown` is the day that was on the screen.
 pub data Press {
@@ -148,7 +143,13 @@ pub fn Model.unanswered(self, now: Moment) -> Unanswered {
 
 pub fn Model.reply(self, outing: Outing, now: Moment) -> Reply {
   if @last_word(outing) is some(opinion) { return :answered(opinion) }
-  if @is_skipped(outing) { :skipped } else if @is_asked(outing, now) { :waiting } else { :unanswered }
+  if @is_skipped(outing) {
+    :skipped
+  } else if @is_asked(outing, now) {
+    :waiting
+  } else {
+    :unanswered
+  }
 }
 
 // ## The favorites

@@ -39,7 +39,9 @@ view ErrorPage(error: CallError) at else in Layout {
         // A link to the address that's showing would load the page afresh, which needs the network.
         <button class="button" on.click={router.replace("/me")}>"Go to the start"</button>
       } else {
-        <h1>{if is_for_child { child_layout.fit_for_the_child(error.message) } else { error.message }}</h1>
+        <h1>
+          {if is_for_child { child_layout.fit_for_the_child(error.message) } else { error.message }}
+        </h1>
         <a class="button" href="/">"Go to the start"</a>
       }
     </div>

@@ -41,9 +41,15 @@ view AdultRow(family: Text, child: Text, adult: Adult) {
     <Avatar name={adult.name}/>
     <div><b>{adult.name}</b><small>{adult.role.label}</small></div>
     if adult.is_me {
-      <button class="ghost small" on.click={leave(family, child, adult)}>"Leave this family"</button>
+      <button class="ghost small" on.click={leave(family, child, adult)}>
+        "Leave this family"
+      </button>
     } else if adult.may_remove {
-      <button class="ghost small" aria-label="Remove {adult.name}" on.click={remove(family, child, adult)}>
+      <button
+        class="ghost small"
+        aria-label="Remove {adult.name}"
+        on.click={remove(family, child, adult)}
+      >
         "Remove"
       </button>
     }
@@ -53,8 +59,8 @@ view AdultRow(family: Text, child: Text, adult: Adult) {
 action leave(family: Text, child: Text, me: Adult) {
   skip if running
 
-  detail =
-    device_warning(child, me) + "Your impressions will stay. You'd need a new invitation to come back."
+  detail = device_warning(child, me)
+    + "Your impressions will stay. You'd need a new invitation to come back."
   if await dialog.confirm("Leave this family?", detail, accept: "Leave", is_destructive: true) {
     await Server.people.remove(family, me.id, spare_device: not me.takes_device)
     router.push("/families")
@@ -64,7 +70,8 @@ action leave(family: Text, child: Text, me: Adult) {
 action remove(family: Text, child: Text, adult: Adult) {
   skip if running
 
-  detail = device_warning(child, adult) + "They won't see the record any more. Their impressions will stay."
+  detail = device_warning(child, adult)
+    + "They won't see the record any more. Their impressions will stay."
   if await dialog.confirm(
     "Remove {adult.name}?",
     detail,
