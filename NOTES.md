@@ -2,7 +2,6 @@
 
 ## Open questions
 
-- **Should the server know a family's time zone?** It doesn't, so from 10:00 UTC it accepts an occasion for tomorrow. The page only offers that on a device that's further east or set wrongly. The child is asked at once, and their answer closes today.
 - **How much may one account save?** Anyone may join, and only photos have a quota. So one account could fill the server's memory with families, activities or invitations, and one device code can make any number of unused accounts. Expired invitations and unused accounts are never deleted. A public server needs limits, or joining by invitation only.
 - **Is it acceptable to set the child's device up again each year?** Its cookie is never renewed, and Chrome keeps one for at most 400 days. The People screen still says that the device is set up.
 
@@ -50,6 +49,7 @@
 - An answer about an occasion closes that day and those before it. The days since stay open, even after a No more. A No more that nobody asked for closes the days before it, and leaves its own day open.
 - The child isn't asked about a day that an answer has closed, and an Again or a Not sure that nobody asked for closes none. A question that's already on their screen can still be answered.
 - The day on which an answer was given is the date on the child's device. One that's wrong in every time zone is moved to the nearest that isn't. If there's none, as with an old page or an old answer, it's the latest date anywhere.
+- The child isn't asked about a day that's later than their device's date, which is corrected in the same way. That question waits until its day, and the diary says "No answer yet".
 - A skipped question can still be answered while it's recent and its day isn't closed. If an occasion is removed as the child answers, the answer counts as one that nobody asked for, but a No more still closes that occasion's day.
 - A skip outlasts any removal, and is saved even if the occasion has just been removed. It shows nowhere meanwhile. If that day is recorded afresh, its question is among the skipped, even if the activity has been renamed, or removed and added under the same name.
 - An activity's picture opens its oldest waiting question, if it has one.

@@ -15,7 +15,7 @@ It starts with no settings. If you run the built server yourself, set SMTP=log t
 
 ## What's proved
 
-The proofs are about the server's queries and mutations. They take Stet's store and sign-in on trust, and say nothing of the page, or of a call that panics.
+The proofs are about the server's queries and mutations. They take Stet's store and sign-in on trust, and say nothing of a call that panics, or of the page apart from one function.
 
 For every mutation, including any that's added later (src/rules.stet). These are checked at each change too, but not on rows that were saved earlier.
 - Only the child's account adds an answer or a skip, and nobody edits or removes an answer. A skip only goes when its whole family is deleted.
@@ -31,6 +31,7 @@ From the button to the favorites (src/questions.stet and src/favorites.stet):
 - The child's answer is accepted unless its activity has gone or been renamed. The opinion that was sent becomes their latest, and no other is saved.
 - The favorites that the child and the adults are sent are just the activities whose latest answer is Again. So once an answer is accepted, its activity is a favorite just if that was Again, and never if it was No more.
 - After a No more, the child's list of questions never has the day that was on their screen or an earlier one, even if that occasion had been removed. If they weren't asked, it has no day before the date that their device sent. That leaves out a day that hadn't begun in any time zone, and a device whose date was wrong in all of them. That the page sends the right date, and that the list has all the other recent occasions, are only tested.
+- The page's test of whether a question is due says no for a day after the device's date, and yes for any other, if that date is right somewhere. A wrong date can't hide a day that has come everywhere (site/src/due_questions.stet). That each screen uses this is only tested.
 - A skip is saved for any recent day of an activity that exists, even if the occasion has been removed, and that activity and day are then never among the waiting questions. That it carries over to a new activity of the same name is only tested.
 
 The misreadings (src/readings.stet and src/misreadings.stet):

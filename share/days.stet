@@ -43,3 +43,9 @@ test "a device's date is believed in any zone, but not beyond them" {
   expect local_date(time.date(Moment.epoch()), now) == time.date(now - 12h)
   expect local_date(time.date(now + 9_000h), now) == east and local_date(none, now) == east
 }
+
+test "a date is corrected the same way all through an hour" {
+  now = Moment.epoch() + 500_000h + 1h * each(0..24) + 3_599s
+  said = time.date(now + each(-48h, 48h))
+  expect local_date(said, now.round_down(1h)) == local_date(said, now)
+}

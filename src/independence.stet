@@ -90,6 +90,7 @@ pub fn impressions_are_hidden_from_the_child(
   if db.people.get((family, user.id))?.role != :child { return proof_only(true) }
   home = outcome(() => child.home(user, db))
   unanswered = outcome(() => questions.unanswered(user, db, now))
+  hour = outcome(() => questions.hour(user, db, now))
   question = outcome(() => questions.one(user, db, activity, day))
   entries = outcome(() => diary.newest(user, db, now, family, only_activity, count))
   by_activity = outcome(() => misreadings.by_activity(user, db, family))
@@ -99,13 +100,16 @@ pub fn impressions_are_hidden_from_the_child(
   afterward = (
     outcome(() => child.home(user, db)),
     outcome(() => questions.unanswered(user, db, now)),
+    outcome(() => questions.hour(user, db, now)),
     outcome(() => questions.one(user, db, activity, day)),
     outcome(() => diary.newest(user, db, now, family, only_activity, count)),
     outcome(() => misreadings.by_activity(user, db, family)),
     outcome(() => misreadings.breakdown(user, db, family)),
   )
 
-  proof_only(identical((home, unanswered, question, entries, by_activity, breakdown), afterward))
+  proof_only(
+    identical((home, unanswered, hour, question, entries, by_activity, breakdown), afterward)
+  )
 }
 
 // Someone who asks about a family that they aren't in gets the same reply whatever is saved, so

@@ -13,7 +13,9 @@ import ./state { Answer, State }
 // `day` is none if the child has brought the activity up by themselves.
 pub data Question { activity: Card, day: Date? }
 
-// Both lists are oldest first.
+// Both lists are oldest first. They have each day that has begun anywhere, since a screen can't
+// pass the device's date to a query that it awaits. The page holds back those that haven't begun
+// there.
 pub data Unanswered { waiting: List<Question> = [], skipped: List<Question> = [] }
 
 export query unanswered(user: User, db: State, now: Now) -> Unanswered {
@@ -91,6 +93,12 @@ fn settles(given: Answer, day: Date) -> Bool {
     none if given.removed_day is some(removed) and day <= removed => true
     none => day < (given.given_on else days.local_date(none, given.at))
   }
+}
+
+// The page corrects its date by this. Only the hour matters, so it seldom has to be sent.
+export query hour(user: User, db: State, now: Now) -> Moment {
+  _ = access.child(db, user)
+  now.round_down(1h)
 }
 
 // This doesn't look for the occasion, so that removing one can't snatch a question from the screen.

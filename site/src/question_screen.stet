@@ -9,6 +9,7 @@ import ../../share/opinions { Opinion }
 import ../../src/questions { Question }
 import ./calendar
 import ./child_layout { ChildLayout }
+import ./due_questions { is_due }
 import ./opinion_views { OpinionIcon }
 import ./picture { Picture }
 import ./voice
@@ -16,9 +17,18 @@ import ./voice
 view OccasionScreen(activity: Text, day: Date) at "/me/about/{activity}/{day}" in ChildLayout {
   live question = await Server.questions.one(activity, day)
   live left = await Server.questions.unanswered()
-  live next = @left.waiting.first_where(other => other.activity.id != activity or other.day != day)
+  live hour = await Server.questions.hour()
+  live waiting = @left.waiting.filter(it => is_due(it, calendar.today, @hour))
+  live next = @waiting.first_where(other => other.activity.id != activity or other.day != day)
 
-  <Asking question={@question} next={@next} key="{activity} {day}"/>
+  if is_due(@question, calendar.today, @hour) {
+    <Asking question={@question} next={@next} key="{activity} {day}"/>
+  } else {
+    <div class="dead-end">
+      <h1>"That day hasn't come yet."</h1>
+      <a class="button" href="/me">"Go to the start"</a>
+    </div>
+  }
 }
 
 view UnaskedScreen(activity: Text) at "/me/about/{activity}" in ChildLayout {
@@ -82,7 +92,8 @@ view Asking(question: Question, next: Question?) {
     if @is_skipping { go_on() }
   }
 
-  // In an outage, the footer says all that's needed. A refusal has a notice as well, for its reason.
+  // In an outage, the footer says all that's needed. A refusal has a notice as well, for its
+  // reason.
   fn report(label: Str, error: CallError) {
     @unsaved = label
     if error.kind is not (:unreachable | :uncertain) { fail error }
