@@ -1,6 +1,8 @@
-import test_tabs { css, open_tab }
-import server/scenarios { anonymous, becomes_true }
+import test_tabs { BrowserTab, css, open_tab }
+import server/scenarios { TestClient, anonymous, becomes_true, wait }
+import ./account { signed_in }
 import ./families
+import ./favorites
 import ./household { Household }
 import ./invitations
 import ./main { play }
@@ -79,5 +81,79 @@ test "nobody gets a child's account without a code for one" {
     for code in codes {
       expect anonymous().send(Server.child.create_account(code)) fails e and e.kind is :invalid
     }
+  })
+}
+
+// ## Setting it up afresh
+
+// Enters a code on a device that shows the first screen for visitors.
+fn enter_code(tablet: BrowserTab, code: Str) {
+  tablet.click("I have a code")
+  tablet.type("Invitation code", code)
+  for step in ["Continue", "This is Mia's device", "Finish, and hand it to Mia"] {
+    tablet.click(step)
+  }
+}
+
+fn answer_about_park(label: Str) {
+  tablet = open_tab("/me", browser: "tablet")
+  tablet.click(css(".shelf b", text: "Park"))
+  wait(1s)
+  tablet.click(label)
+  expect tablet.is_visible("You said: {label}")
+  tablet.close()
+}
+
+// Counts the warnings on the family's first screen and in People. No tab stays open, since days
+// would then pass slowly.
+fn warnings(adult: TestClient, family: Str) -> List<Int> {
+  ["", "/people"].map(screen => {
+    tab = adult.open_tab("/family/{family}{screen}")
+    expect tab.screen().contains("Mia's")
+    count = tab.count(css("h3", text: "Set Mia's device up afresh"))
+    tab.close()
+    count
+  })
+}
+
+fn set_up_tablet(home: Household) {
+  tablet = open_tab("/", browser: "tablet")
+  enter_code(tablet, home.code(:child))
+  tablet.close()
+}
+
+test "after 365 days the parents are told to set the device up afresh, and how" with test_tabs {
+  set_time_limit(120s)
+  play(() => {
+    home = Household()
+    (park, _, _) = (home.activity("Park"), home.adult("Bo", :parent), home.adult("Di", :sitter))
+    set_up_tablet(home)
+    answer_about_park("No more")
+    wait(24h * 365 - 1h)
+    (ann, bo, di) = (signed_in("Ann"), signed_in("Bo"), signed_in("Di"))
+    expect [copy ann, copy bo, copy di].all(adult => warnings(adult, home.id) == [0, 0])
+
+    wait(1h)
+    expect warnings(ann, home.id) == [1, 1] and warnings(bo, home.id) == [1, 1]
+    expect warnings(di, home.id) == [0, 0]
+    answer_about_park("Not sure")
+
+    // Each of these buttons is named in the warning.
+    (tab, tablet) = (ann.open_tab("/family/{home.id}"), open_tab("/", browser: "tablet"))
+    expect not tablet.screen().contains("afresh")
+    for label in ["Set it up afresh", "For grown-ups", "Sign out", "I have a code"] {
+      expect tab.screen().contains("“{label}”")
+    }
+
+    tab.click(css(".alert a"))
+    tab.click("Set it up afresh")
+    tablet.click("For grown-ups")
+    tablet.type("Type “sign out” to confirm", "sign out")
+    tablet.click("Sign out")
+    enter_code(tablet, tab.texts(css("code"))[0])
+    expect warnings(ann, home.id) == [0, 0] and warnings(bo, home.id) == [0, 0]
+    expect tablet.texts(css(".not_sure b")) == ["Park"]
+    expect ann.send(Server.favorites.history(home.id, park.id)).answers.map(it => it.opinion)
+      == [:not_sure, :no_more]
   })
 }
