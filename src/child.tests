@@ -6,6 +6,7 @@ import ./favorites
 import ./household { Household }
 import ./invitations
 import ./main { play }
+import ./people
 
 with scenarios
 
@@ -155,5 +156,45 @@ test "after 365 days the parents are told to set the device up afresh, and how" 
     expect tablet.texts(css(".not_sure b")) == ["Park"]
     expect ann.send(Server.favorites.history(home.id, park.id)).answers.map(it => it.opinion)
       == [:not_sure, :no_more]
+  })
+}
+
+type Days = Int where 0 <= it <= 300
+type Beforehand = signed_out | shut_out | left_running
+
+// The 400 days run from when a browser got its cookie. The simulated one keeps it for longer, so
+// this looks for a new account, which is what brings a new cookie.
+test "however and whenever a device is set up again, its cookie and the warning both start over" (
+  extra: Days,
+) with test_tabs {
+  set_time_limit(120s)
+  beforehand = each(Beforehand.shut_out, :signed_out, :left_running)
+  play(() => {
+    home = Household()
+    _ = home.activity("Park")
+    set_up_tablet(home)
+    wait(24h * (390 - extra))
+
+    (ann, tablet) = (signed_in("Ann"), open_tab("/device", browser: "tablet"))
+    device = ann.send(Server.people.list(home.id)).device else panic("it was set up")
+    if beforehand == :shut_out { ann.send(Server.people.remove(home.id, device.id)) }
+    if beforehand == :signed_out {
+      tablet.type("Type “sign out” to confirm", "sign out")
+      tablet.click("Sign out")
+    }
+
+    tablet.visit("/join#{home.run_by(ann).code(:child)}")
+    for step in ["Sign out and continue", "This is Mia's device", "Finish, and hand it to Mia"] {
+      if tablet.is_visible(step) { tablet.click(step) }
+    }
+
+    expect tablet.address() == "/me"
+    expect ann.send(Server.people.list(home.id)).device?.id != device.id
+    tablet.close()
+    wait(24h * 364)
+    expect warnings(signed_in("Ann"), home.id) == [0, 0]
+    wait(24h)
+    answer_about_park("Again")
+    expect warnings(signed_in("Ann"), home.id) == [1, 1]
   })
 }
