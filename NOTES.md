@@ -3,7 +3,6 @@
 ## Open questions
 
 - **How much may one account save?** Anyone may join, and only photos have a quota. So one account could fill the server's memory with families, activities or invitations, and one device code can make any number of unused accounts. Expired invitations and unused accounts are never deleted. A public server needs limits, or joining by invitation only.
-- **Is it acceptable to set the child's device up again each year?** Its cookie is never renewed, and Chrome keeps one for at most 400 days. The People screen still says that the device is set up.
 
 ## Rules that must always hold
 
@@ -37,6 +36,8 @@
 - A family is one child and the adults around them. An adult may be in several, as a sitter or a parent of two would be.
 - An invitation is a code that works once, for a week, and only while its maker is in the family. Only its maker is shown it.
 - The child's account has no email address or password. It lives on the device where a parent's code was entered. If that browser drops its cookie, a parent makes a new code, and no answer is lost.
+- From 365 days after the device was set up, the family's first screen and People tell its parents, and nobody else, to set it up afresh, and how. It keeps working meanwhile.
+- A browser that was set up before is signed out before it's set up again, so that its new cookie lasts as long as the warning supposes.
 - A parent may move the child's account to any device, even their own. That shuts the last one out, and every adult can see who set up the current one, and when.
 - The parent who started a record can leave it, but nobody else can remove them.
 - A record that's in use can't be erased. One that has no activities and nobody else in it is deleted when its parent leaves.

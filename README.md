@@ -56,6 +56,7 @@ What a reply can't depend on (src/independence.stet). These cover refusals too, 
 - The questions, the diary, the tallies, the order of the favorites and all of the misreadings are compared with a plain model, over weeks of random steps (src/model_runs.tests).
 - That two activities' names differ by more than capitals, extra spaces or invisible characters, and that the record's queries keep up with 100,000 occasions (src/large_record.tests).
 - That nothing on the child's screens says "again" in an outage, over random presses, and that no notice covers anything, in Chromium at five sizes (src/outages.tests).
+- The warning to set the child's device up afresh, and that doing so gives it a new cookie (src/child.tests). No test sees a browser drop one after 400 days.
 - Every screen, in a simulated browser, including that each button sends the opinion that's written on it. So are races, lost replies and crashes. The voice is tested with a stand-in, and hasn't been listened to.
 
 No server can tell whose finger pressed a button, and a parent may move the child's account to a device of their own.

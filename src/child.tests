@@ -198,3 +198,13 @@ test "however and whenever a device is set up again, its cookie and the warning 
     expect warnings(signed_in("Ann"), home.id) == [1, 1]
   })
 }
+
+test "another family's code doesn't offer to sign out a child's device" with test_tabs {
+  play(() => {
+    mia = Household().child()
+    wait(1h)
+    tablet = mia.open_tab("/join#{Household("Bob", "Leo").code(:child)}")
+    tablet.click("Finish, and hand it to Leo")
+    expect tablet.screen().contains("already has another child's account")
+  })
+}

@@ -1,10 +1,10 @@
 // Bringing someone into a family. A parent makes a code and hands it over, and it works once.
 import calls
-import server/backend { Now, Tx, User }
+import server/backend { Now, Request, Tx, User }
 import ../share/roles { Role }
 import ./access
 import ./codes
-import ./state { Invitation, Member, State, UserName }
+import ./state { database, Invitation, Member, State, UserName }
 
 const lifetime = 168h
 
@@ -38,22 +38,36 @@ export mutation withdraw(user: User, edit db: State, family: Text, id: Text) {
   db.invitations.remove((family, id))
 }
 
-pub type Holder = visitor | adult | child_device
+// A browser keeps a cookie for a limited time, so each set-up has to begin with a new one. An
+// `old_device` got its own before the invitation was made, and isn't another family's.
+pub type Holder = visitor | adult | child_device | old_device
 
 pub data Preview { child_name: Text, role: Role, invited_by: Text, holder: Holder }
 
 // Tells whoever holds a code what it's for.
-export query preview(user: User?, db: State, now: Now, code: Text) -> Preview by anyone {
-  ((family, _), invitation) = access.invitation(db, code, now)
-  Preview {
-    child_name: db.child_name(family),
-    role: invitation.role,
-    invited_by: db.name_of(invitation.made_by),
-    holder: match user {
-      none => :visitor
-      some(account) => if db.is_adult(account.id) { :adult } else { :child_device }
-    },
+export query preview(user: User?, request: Request, now: Now, code: Text) -> Preview by anyone {
+  var signed_in_at: Moment = now
+  if user is some(account) and database.members().list_sessions(account.actor()) is [oldest, ..] {
+    signed_in_at = oldest.started_at
   }
+
+  database.read(request, db => {
+    ((family, _), invitation) = access.invitation(db, code, now)
+    is_old = signed_in_at < invitation.expires - lifetime
+    Preview {
+      child_name: db.child_name(family),
+      role: invitation.role,
+      invited_by: db.name_of(invitation.made_by),
+      holder: match user {
+        none => :visitor
+        some(account) if db.is_adult(account.id) => :adult
+        some(account)
+          if is_old and access.memberships(db, account).all(it => it.family == family) =>
+            :old_device
+        some(_) => :child_device
+      },
+    }
+  })
 }
 
 // Returns the id of the family that the caller has joined.

@@ -14,7 +14,11 @@ pub data Adult {
   takes_device: Bool,  // whether the child's device would be shut out if they went
 }
 
-pub data ChildDevice { id: Text, set_up_by: Text, since: Moment }
+// `needs_renewing` is only ever true for a parent, since nobody else can do it.
+pub data ChildDevice { id: Text, set_up_by: Text, since: Moment, needs_renewing: Bool }
+
+// Chrome drops the device's cookie after 400 days.
+const renew_after = 24h * 365
 
 // `code` is none unless the caller made the invitation.
 pub data OpenInvitation { key id: Text, for_whom: Text, role: Role, expires: Moment, code: Text? }
@@ -31,7 +35,8 @@ export query list(user: User, db: State, now: Now, family: Text) -> People {
   for ((_, id), member) in viewer.members(db) {
     if member.role == :child {
       set_up_by = db.name_of(member.invited_by else "")
-      people.device = ChildDevice { id, set_up_by, since: member.joined_at }
+      needs_renewing = viewer.may(:manage) and now - member.joined_at >= renew_after
+      people.device = ChildDevice { id, set_up_by, since: member.joined_at, needs_renewing }
       continue
     }
 

@@ -21,6 +21,7 @@ pub view ChildDeviceSection(family: Text, about: About, everyone: People) {
     } else {
       <p class="status warning">"Not set up yet"</p>
     }
+    <RenewalWarning family={family} child={@child} device={everyone.device}/>
     <p class="muted">
       "{@child}'s account has no password. It lives on one tablet or phone, and answers can only come from there. Setting up another device shuts the last one out."
     </p>
@@ -35,7 +36,11 @@ pub view ChildDeviceSection(family: Text, about: About, everyone: People) {
             class.primary={everyone.device is none}
             on.click={await Server.invitations.create(family, @child, :child)}
           >
-            if everyone.device is none { "Set up a device" } else { "Move to another device" }
+            match everyone.device {
+              none => "Set up a device"
+              some(device) if device.needs_renewing => "Set it up afresh"
+              some(_) => "Move to another device"
+            }
           </button>
         }
         if everyone.device is some(device) {
@@ -45,6 +50,27 @@ pub view ChildDeviceSection(family: Text, about: About, everyone: People) {
       <NameForm family={family} name={about.child_name}/>
     }
   </section>
+}
+
+pub view RenewalWarning(family: Text, child: Text, device: ChildDevice?) {
+  if device?.needs_renewing != true { return }
+  <div class="alert warning">
+    <div class="stack">
+      <h3>"Set {child}'s device up afresh"</h3>
+      <p>
+        "It was set up a year or more ago, and its browser may sign it out after 400 days. You can use the same device, and {child}'s answers will all stay."
+      </p>
+      <ol>
+        <li>
+          "In " <a href="/family/{family}/people">"People"</a> ", choose “Set it up afresh” to get a code."
+        </li>
+        <li>
+          "On {child}'s device, choose “For grown-ups”, and then “Sign out”, unless it's signed out already."
+        </li>
+        <li>"On that device, choose “I have a code”, enter the code, and follow the steps."</li>
+      </ol>
+    </div>
+  </div>
 }
 
 view NameForm(family: Text, name: UserName) {

@@ -7,6 +7,7 @@ import ../../src/families
 import ../../src/favorites { Standing }
 import ../../src/misreadings { Misreading }
 import ../../src/people
+import ./child_device { RenewalWarning }
 import ./diary_forms { RecordButton }
 import ./family_layout { FamilyLayout }
 import ./opinion_views { OpinionIcon, TallyBar }
@@ -36,6 +37,7 @@ view FavoritesScreen(family: Text) at "/family/{family}" in FamilyLayout {
       has_device={@everyone.device is not none}
     />
   }
+  <RenewalWarning family={family} child={@child} device={@everyone.device}/>
   <Callout family={family} child={@child} misread={@misread}/>
   <Group family={family} opinion={:again} title="Favorites" items={@lists.favorites}>
     "When {@child} presses Again, that activity will be here."
