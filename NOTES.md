@@ -2,7 +2,7 @@
 
 ## Open questions
 
-- **How much may one account save?** Anyone may join, and only photos have a quota. So one account could fill the server's memory with families, activities or invitations, and one device code can make any number of unused accounts. Expired invitations and unused accounts are never deleted. A public server needs limits, or joining by invitation only.
+None.
 
 ## Rules that must always hold
 
@@ -34,6 +34,7 @@
 ## Other rules
 
 - A family is one child and the adults around them. An adult may be in several, as a sitter or a parent of two would be.
+- Unless the setting STARTERS is unset or blank, only the addresses that it lists may start a record. Anyone else is told to ask a parent for an invitation. A list that has only commas isn't blank, and lets nobody start one.
 - An invitation is a code that works once, for a week, and only while its maker is in the family. Only its maker is shown it.
 - The child's account has no email address or password. It lives on the device where a parent's code was entered. If that browser drops its cookie, a parent makes a new code, and no answer is lost.
 - From 365 days after the device was set up, the family's first screen and People tell its parents, and nobody else, to set it up afresh, and how. It keeps working meanwhile.

@@ -57,6 +57,7 @@ What a reply can't depend on (src/independence.stet). These cover refusals too, 
 - That two activities' names differ by more than capitals, extra spaces or invisible characters, and that the record's queries keep up with 100,000 occasions (src/large_record.tests).
 - That nothing on the child's screens says "again" in an outage, over random presses, and that no notice covers anything, in Chromium at five sizes (src/outages.tests).
 - The warning to set the child's device up afresh, and that doing so gives it a new cookie (src/child.tests). No test sees a browser drop one after 400 days.
+- That only the addresses in STARTERS can start a record (src/families.tests).
 - Every screen, in a simulated browser, including that each button sends the opinion that's written on it. So are races, lost replies and crashes. The voice is tested with a stand-in, and hasn't been listened to.
 
 No server can tell whose finger pressed a button, and a parent may move the child's account to a device of their own.
@@ -75,3 +76,11 @@ For a hosting service, run `stet release --verify --target x86_64-linux-gnu` and
 - STET_BEHIND_PROXY=https says that a proxy in front of it handles TLS. With no proxy, as on a local network, set it to `none`. Passwords and cookies then travel unencrypted.
 - DATA is the folder that it saves in, which has to be on a disk that lasts. After the first start, set DATA_THERE=1, so that it won't start empty if that disk is missing. Back it up with `out/backup --from FOLDER --to NEW_FOLDER`, and never with cp. Do that before each upgrade, since an earlier release may not read what a later one has saved.
 - SMTP is the mail relay's HOST:PORT, and SMTP_LOGIN is user:password@HOST if it needs a login. MAIL_FROM is the sender's address, and SITE_URL is where a mail's links lead.
+- STARTERS lists the email addresses that may start a record, separated by commas. Capitals and surrounding spaces don't matter. If it's unset or blank, anyone may. It makes no difference to invitations, or to the records that there are.
+
+### What a public server still lacks
+Set STARTERS on any server that strangers can reach, or one account can fill its memory with records. Even then:
+- Anyone may create an account, and have the server mail a code to any address. Stet limits how often, but nothing limits how many accounts there are.
+- Only photos have a quota. Someone who is listed can start any number of records. Any parent, even an invited one, can add any number of activities and invitations, and other adults can record occasions for all of those. Nor is there a limit on the child's answers, or on how often an account calls the server.
+- One code for a device can make any number of unused accounts until it's used or expires.
+- Unused accounts and expired invitations are never deleted, and whoever runs the server has no way to remove an account or a record.

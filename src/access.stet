@@ -1,13 +1,16 @@
 // Who may do what. Every query and mutation about a family begins by asking for a Viewer, and gets
 // its rows through that.
 import calls
+import settings { Given }
 import time { Date }
 import server/backend { User }
+import server/members { Members }
 import server/private_rows { Private, Reader }
 import ../share/opinions { Opinion }
 import ../share/roles { Role }
 import ./codes
 import ./saved_answers
+import ./starters { Starters }
 import ./state {
   Activity, Answer, Invitation, Member, Occasion, OccasionKey, Photo, SavedImpression, State,
 }
@@ -94,6 +97,12 @@ pub fn Viewer.members(self, db: State) -> List<((Text, Text), Member)> {
 // the wrong hands can't cost them the record.
 pub fn Viewer.may_remove(self, account: Str, member: Member) -> Bool {
   if account == @id { @may(:leave) } else { @may(:manage) and member.invitation is not none }
+}
+
+pub fn check_may_start(user: User, accounts: Members) {
+  if not Given<Starters>.get().include(accounts, user.id) {
+    fail calls.forbidden("You can't start a record on this server. Ask a parent for an invitation.")
+  }
 }
 
 // ## Invitations

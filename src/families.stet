@@ -17,6 +17,7 @@ export query about(user: User, db: State, family: Text) -> About {
 // Makes the caller the first parent of a new family, and returns its id.
 export mutation start(user: User, edit db: State, edit tx: Tx, child_name: UserName) -> Text {
   access.check_may_become(db, user, :parent)
+  access.check_may_start(user, tx.members)
   family = tx.new_id()
   db.families.insert(family, Family { child_name })
   db.people.insert((family, user.id), Member { role: :parent, joined_at: tx.now })

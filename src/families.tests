@@ -1,7 +1,11 @@
 import test_tabs { css, open_tab }
-import server/scenarios
+import server/scenarios { start }
 import ./account { join_by_form, joined }
+import ./activities { Details }
+import ./household { Household }
 import ./main { play }
+import ./invitations
+import ./child
 
 with scenarios
 
@@ -50,5 +54,49 @@ test "a parent corrects the child's name, or gives up a record that's still empt
     expect tab.texts(css("h1")) == ["Mia's people"]
     for step in ["Leave this family", "Leave"] { tab.click(step) }
     expect ann.send(Server.families.mine()).is_empty()
+  })
+}
+
+// ## STARTERS
+
+test "someone who isn't listed can't start a record, but can be a parent in one" with test_tabs {
+  play(() => {
+    start(["STARTERS=Ann@example.com, cy@example.com"])
+    (home, bo) = (Household("ann"), joined("bo"))
+    tab = bo.open_tab("/")
+    tab.type("Your child's first name", "Leo")
+    tab.click("Start their record")
+    expect tab.screen().contains("Ask a parent for an invitation.")
+    expect bo.send(Server.families.mine()).is_empty()
+
+    _ = bo.send(Server.invitations.accept(home.code(:parent)))
+    _ = bo.send(Server.activities.add(home.id, Details { name: "Park" }))
+    expect bo.send(Server.families.start("Leo")) fails e and e.kind is :forbidden
+  })
+}
+
+test "only a whole address counts, whatever its capitals and spaces, and a blank list is none" {
+  (setting, may_start) = each(
+    ("", true),
+    (" \t ", true),
+    ("bo@example.com", true),
+    (" cy@example.com ,, BO@Example.COM ,", true),
+    (",", false),
+    ("cy@example.com", false),
+    ("jimbo@example.com,bo@example.com.au,o@example.com,example.com", false),
+  )
+
+  play(() => {
+    start(["STARTERS={setting}"])
+    expect (joined("Bo").post_call(Server.families.start("Leo")).status() == 200) == may_start
+  })
+}
+
+test "a record that was started earlier works as before" {
+  play(() => {
+    home = Household()
+    start(["STARTERS=cy@example.com"])
+    _ = home.activity("Park")
+    expect home.child().send(Server.child.home()).lists.unanswered.size == 1
   })
 }

@@ -1,8 +1,8 @@
 // Starts the server, which embeds the built page. Its settings are HOST, PORT, HOSTS, DATA,
-// STET_BEHIND_PROXY and those in mail_settings.stet.
+// STET_BEHIND_PROXY, STARTERS and those in mail_settings.stet.
 
 import cores
-import settings
+import settings { Given }
 import system
 import server/backend
 import server/built_page
@@ -16,6 +16,7 @@ import ./access
 import ./independence
 import ./routes
 import ./rules
+import ./starters { Starters }
 import ./state { database }
 
 // Only someone in a family can look inside its private rows, apart from one rule about changes.
@@ -28,7 +29,8 @@ fn main() {
   port = settings.port("PORT") else 8080
   routes.config().validate(host)  // so that a bad setting stops it before it upgrades the data
   var page = built_page.load()
-  with saved_state.Store = database.open(state.store_options) {
+  starters = Starters(Env.get("STARTERS") else "")
+  with Given = settings.give(starters), saved_state.Store = database.open(state.store_options) {
     // After a deploy, a returning visitor then downloads only what has changed in the scripts.
     earlier_pages.remember(edit page, database.upload_folder().path)
 
