@@ -92,6 +92,13 @@ test "only a whole address counts, whatever its capitals and spaces, and a blank
   })
 }
 
+test "an accented capital doesn't matter either" {
+  play(() => {
+    start(["STARTERS=ÉMILE@example.com"])
+    _ = Household("émile")
+  })
+}
+
 test "a record that was started earlier works as before" {
   play(() => {
     home = Household()

@@ -7,13 +7,12 @@ pub type Starters = anyone | only(List<Text>)
 
 pub fn Starters.new(setting: Str) -> Starters {
   if unicode.trim(setting).is_empty() { return :anyone }
-  :only(setting.split(',').list().map(address => Text(unicode.trim(address))))
+  :only(setting.split(',').list().map(address => unicode.lower(unicode.trim(address))))
 }
 
-// `by_name` ignores capitals, as signing in does, and only finds an address that's been confirmed.
+// An address that hasn't been confirmed may be someone else's.
 pub fn Starters.include(self, accounts: Members, account: Str) -> Bool {
-  match self {
-    :anyone => true
-    :only(addresses) => addresses.any(address => accounts.by_name(address)?.id == account)
-  }
+  :only(addresses) = self else return true
+  member = accounts.get(account) else return false
+  not member.unconfirmed and addresses.has(unicode.lower(member.name))
 }
