@@ -62,7 +62,9 @@ pub view RenewalWarning(family: Text, child: Text, device: ChildDevice?) {
       </p>
       <ol>
         <li>
-          "In " <a href="/family/{family}/people">"People"</a> ", choose “Set it up afresh” to get a code."
+          "In "
+          <a href="/family/{family}/people">"People"</a>
+          ", choose “Set it up afresh” to get a code."
         </li>
         <li>
           "On {child}'s device, choose “For grown-ups”, and then “Sign out”, unless it's signed out already."

@@ -87,7 +87,9 @@ view DeviceSetUp(code: Text, preview: Preview) {
     }
     :old_device => {
       <p>"This browser was set up before, and has to start afresh. No answer will be lost."</p>
-      <button class="primary" on.click={Server.sign_out("/join#{code}")}>"Sign out and continue"</button>
+      <button class="primary" on.click={Server.sign_out("/join#{code}")}>
+        "Sign out and continue"
+      </button>
     }
     :visitor => {
       <button class="primary" on.click={await Server.child.create_account(code)}>

@@ -71,7 +71,7 @@ action remove(family: Text, child: Text, adult: Adult) {
   skip if running
 
   detail = device_warning(child, adult)
-    + "They won't see the record any more. Their impressions will stay."
+    + "{adult.name} won't see the record any more. Their impressions will stay."
   if await dialog.confirm(
     "Remove {adult.name}?",
     detail,
