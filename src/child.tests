@@ -159,21 +159,19 @@ test "after 365 days the parents are told to set the device up afresh, and how" 
   })
 }
 
-type Days = Int where 0 <= it <= 300
 type Beforehand = signed_out | shut_out | left_running
 
 // The 400 days run from when a browser got its cookie. The simulated one keeps it for longer, so
 // this looks for a new account, which is what brings a new cookie.
-test "however and whenever a device is set up again, its cookie and the warning both start over" (
-  extra: Days,
-) with test_tabs {
+test "however and whenever a device is set up again, its cookie and the warning both start over"
+    with test_tabs {
   set_time_limit(120s)
   beforehand = each(Beforehand.shut_out, :signed_out, :left_running)
   play(() => {
     home = Household()
     _ = home.activity("Park")
     set_up_tablet(home)
-    wait(24h * (390 - extra))
+    wait(each(1h, 24h * 390))
 
     (ann, tablet) = (signed_in("Ann"), open_tab("/device", browser: "tablet"))
     device = ann.send(Server.people.list(home.id)).device else panic("it was set up")

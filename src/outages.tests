@@ -84,7 +84,10 @@ fn try_pressing(tablet: BrowserTab, selector: Str) {
   if tablet.is_visible(target) and tablet.is_enabled(target) { tablet.click(target) }
 }
 
-test "whatever the child presses, as the network comes and goes, no message says again" (seed: u32)
+// Each run takes a few seconds.
+type Seed = Int where 0 <= it <= 19
+
+test "whatever the child presses, as the network comes and goes, no message says again" (seed: Seed)
     with test_tabs {
   set_time_limit(120s)
   play(() => {

@@ -429,19 +429,18 @@ test "tomorrow's question waits until it's that day on the child's device" with 
   })
 }
 
-type Hour = Int where 0 <= it <= 23
-
-test "at any hour, in any zone, every way in leads to the days that have come there, and no other" (
-  hours: Hour,
-  is_skipped: Bool,
-) with test_tabs {
+test "all round the clock, in any zone, every way in leads to the days that have come there, and no other"
+    with test_tabs {
   set_time_limit(120s)
   (zone, offset) =
     each(("Etc/GMT+12", -12h), ("Europe/London", 0h), ("Asia/Kolkata", 330m), ("Etc/GMT-14", 14h))
   play(() => {
     home = Household()
     zoo = home.activity("Zoo")
-    wait(1h * hours)
+
+    // These fall on each side of every one of those zones' midnights.
+    wait(each(0h, 2h, 4h, 10h, 16h))
+    is_skipped = each(false, true)
 
     // The adult is where it's latest, and records their last three days.
     days = [48h, 24h, 0h].map(ago => time.date(Clock.now() + 14h - ago))
