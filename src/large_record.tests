@@ -52,3 +52,9 @@ test "each query keeps up with a record that's very wide or very long" {
     :unanswered => questions.unanswered(mia, db, now).waiting.is_empty()
   }
 }
+
+test "the questions keep up when every occasion is waiting for an answer" {
+  var db = large_record(100_000, 1)
+  db.answers.clear()
+  expect questions.unanswered(fake_user("mia"), db, now).waiting.size == 100_000
+}
