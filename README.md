@@ -32,7 +32,7 @@ From the button to the favorites (src/questions.stet and src/favorites.stet):
 - The favorites that the child and the adults are sent are just the activities whose latest answer is Again. So once an answer is accepted, its activity is a favorite just if that was Again, and never if it was No more.
 - After a No more, the child's list of questions never has the day that was on their screen or an earlier one, even if that occasion had been removed. If they weren't asked, it has no day before the date that their device sent. That leaves out a day that hadn't begun in any time zone, and a device whose date was wrong in all of them. That the page sends the right date, and that the list has all the other recent occasions, are only tested.
 - The page's test of whether a question is due says no for a day after the device's date, and yes for any other, if that date is right somewhere. A wrong date can't hide a day that has come everywhere (site/src/due_questions.stet). That each screen uses this is only tested.
-- A skip is saved for any recent day of an activity that exists, even if the occasion has been removed, and that activity and day are then never among the waiting questions. That it carries over to a new activity of the same name is only tested.
+- A skip is saved for any recent day of an activity that exists, even if the occasion has been removed, and that activity and day are then never among the waiting questions. Which days are recent, and that a skip carries over to a new activity of the same name, are only tested.
 
 The misreadings (src/readings.stet and src/misreadings.stet):
 - In the diary and the misreadings, an impression is only compared with the child's last answer about its occasion. It's too rosy just if the child's was lower, and too gloomy just if it was higher. A late one is never a match, and one that agreed afterward doesn't change whether an occasion was misread. Fetching an occasion's impressions is only tested.
