@@ -2,7 +2,7 @@
 
 ## Open questions
 
-None.
+1. A parent has marked a warning as seen, and the child then comes back to It hurt, or Scary, for that same answer. Is the parent warned afresh? The ticket says that pressing puts up a warning, and also that there's one for each answer and reason. For now they are, since a warning too many does less harm than one too few. They never have two at once.
 
 ## Rules that must always hold
 
@@ -21,15 +21,19 @@ None.
 13. When a parent goes, no device that they set up can answer for the child any longer.
 14. Only a parent can remove another adult's impression.
 15. No adult can turn a skipped question back into a waiting one.
+16. Only the child's account can give a reason, and nobody can edit it, remove it or move it to another answer.
+17. Giving a reason, or giving none, changes no answer, favorite or question, nor whether the adults misread.
+18. While a parent is in the family, nobody else can clear their warning.
 
 | | Child | Parent | Relative or sitter |
 |-|-|-|-|
-| Answer, skip, or change their mind | yes | | |
+| Answer, say why, skip, or change their mind | yes | | |
 | See the activities and the child's latest answers | yes | yes | yes |
-| See the diary, the misreadings and who is in the family | | yes | yes |
+| See the diary, the misreadings, Why and who is in the family | | yes | yes |
 | Record an occasion, and their own impression | | yes | yes |
 | Remove an occasion that the child hasn't answered | | any | their own, if it has no other adult's impression |
-| Manage activities, people and the child's device | | yes | |
+| Manage activities, the family's own reasons, people and the child's device | | yes | |
+| Be warned of It hurt and Scary | | yes | |
 
 ## Other rules
 
@@ -41,7 +45,7 @@ None.
 - A browser that was set up before is signed out before it's set up again, so that its new cookie lasts as long as the warning supposes.
 - A parent may move the child's account to any device, even their own. That shuts the last one out, and every adult can see who set up the current one, and when.
 - The parent who started a record can leave it, but nobody else can remove them.
-- A record that's in use can't be erased. One that has no activities and nobody else in it is deleted when its parent leaves.
+- A record that's in use can't be erased. One that has no activities and nobody else in it is deleted when its parent leaves, along with its own reasons.
 - A device was set up by whoever made its code. If that parent leaves or is removed, it's shut out in the same step, and the answers stay. The confirmation warns of that, and if the device was set up after it opened, nothing is changed. A device whose parent went before this rule came in keeps working.
 - Someone who leaves loses all access. Their impressions stay, under their name.
 - An activity has at most one occasion a day, so two adults who record the same outing share it, and the child is asked once.
@@ -55,8 +59,8 @@ None.
 - A skipped question can still be answered while it's recent and its day isn't closed. If an occasion is removed as the child answers, the answer counts as one that nobody asked for, but a No more still closes that occasion's day.
 - A skip outlasts any removal, and is saved even if the occasion has just been removed. It shows nowhere meanwhile. If that day is recorded afresh, its question is among the skipped, even if the activity has been renamed, or removed and added under the same name.
 - An activity's picture opens its oldest waiting question, if it has one.
-- The child is told what became of their last press, be it an answer or a skip, and no other. If it didn't save, they're told which button to press, or if they've left that question, that an earlier press didn't save.
-- No message on the child's screens says "again", except to name that button, and no notice covers a name, a picture, a day or a button. The sign-in form and "For grown-ups" aren't the child's screens.
+- The child is told what became of their last press, be it an answer, a reason or a skip, and no other. If it didn't save, they're told which button to press, or if they've left those buttons, that an earlier press didn't save.
+- No message on the child's screens says "again", except to name that button or to repeat a family's own reason, and no notice covers a name, a picture, a day or a button. The sign-in form and "For grown-ups" aren't the child's screens.
 - Pressing the same button again within an hour, on the same day, is one answer. The buttons ignore presses for the first 0.7 seconds, so that a double tap can't answer.
 - Two of a family's activities can't have the same name. Capitals, extra spaces and invisible characters don't make it a different one.
 - An activity's picture may change after the child has answered about it.
@@ -67,3 +71,26 @@ None.
 - An impression that's added after the child's answer, and agrees with it, may have been copied. It's shown, but isn't counted as a match. One that disagrees is counted.
 - An occasion was misread if more than half of its counted impressions were off in the same direction.
 - The adults "keep misreading" an activity if, of its last five occasions that can be compared, at least two and at least half were misread in the same direction.
+
+### Reasons
+
+- "Say why" is offered once the child's last press of the three buttons has been saved, asked for or not, and never after a skip. It shows the activity, their answer and nine reasons: Fun, Tasty, Calm, Too loud, Too busy, Tasted bad, Scary, It hurt and Something else. They can go on, or back, with or without giving one.
+- The reasons are the same size and in the same places, whatever the activity or answer. They ignore presses for the first 0.7 seconds, and so do the three buttons on coming back. The voice says "Why?", and then each reason as it's saved.
+- A reason belongs to the answer that it was given for, even if a newer one has been saved since. The last pressed is that answer's reason, and the activity's history keeps the earlier ones. Pressing the same one twice running adds nothing.
+- A new answer has no reason, but a repeated press that counts as one answer keeps its own. Giving none never counts as Something else.
+- Wherever the adults are shown one of the child's answers, they see its reason.
+- Why lists each reason that counts, and under it each activity, with how many were Again, Not sure and No more. In both, the most frequent come first, and ties are in alphabetical order, ignoring capitals and accents.
+- In Why, an occasion counts once, by its last answer. An activity's unasked answers count once for each day on which they were given, by that day's last. If that answer has no reason, nothing is counted.
+
+### The family's own reasons
+
+- Parents keep these on the Why screen, and may have up to three on offer. The first nine can't be changed or put away.
+- Each has a symbol or a photo, which may change, and words of 1 to 20 characters, which may not. The words differ from every other reason's as activities' names do, even from one that's put away.
+- One can be put away, and brought back if there's room. It returns to its old place if that's free, and no other button moves. It still shows wherever it was given.
+- The reasons on the child's screen stay as they were when it opened. The server can't see that screen, so it accepts any of the family's reasons, even one that's put away.
+
+### Warnings
+
+- Pressing It hurt or Scary warns each parent who is in the family then, at the top of the family's first screen. Relatives and sitters aren't warned.
+- A parent has at most one warning for each answer and reason, newest first. It names the activity, the reason and the time of the press that put it up.
+- It stays until that parent marks it as seen, whatever the child presses afterward. One that's left by a parent who goes is there if they come back as a parent.
