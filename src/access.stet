@@ -7,6 +7,7 @@ import server/backend { User }
 import server/members { Members }
 import server/private_rows { Private, Reader }
 import ../share/opinions { Opinion }
+import ../share/reason_kinds { Reason }
 import ../share/roles { Role }
 import ./codes
 import ./saved_answers
@@ -260,6 +261,16 @@ pub fn Viewer.opinion_on(self, db: State, activity: Str, day: Date) -> Opinion? 
 
   (_, last) = try rows.last()
   @open(last).opinion
+}
+
+// The last that was pressed for one answer.
+pub fn Viewer.reason_for(self, db: State, activity: Str, answer: Str) -> Reason? {
+  last = db.reasons.all().under((@family, activity, answer)).reversed().limit(1).values()
+  @open(try last.first()).reason
+}
+
+pub fn Viewer.latest_answer_id(self, db: State, activity: Str) -> Text? {
+  db.answers.all().under((@family, activity)).reversed().limit(1).keys().first()?.2
 }
 
 fn Viewer.open<T: Copy + Owned>(self, row: Private<T>) -> T {

@@ -7,7 +7,7 @@ import ./account { joined, mailed_code }
 import ./activities { Card, Details }
 import ./diary
 import ./families
-import ./household { Household, answering, days_ago }
+import ./household { Household, answering, days_ago, giving }
 import ./invitations
 import ./main { play }
 import ./people
@@ -50,7 +50,7 @@ test "the child can't tell what an adult thought, and nor can a stranger" with s
       and e.kind is :forbidden
     try_photo_and_passwords(mia, home, park, "cy")
     try_photo_and_passwords(neighbor, home, park, "di")
-    mia.send(answering(park, 0, :again))
+    _ = mia.send(answering(park, 0, :again))
   })
 }
 
@@ -98,6 +98,7 @@ const not_for_sitters = """
 const not_for_the_child = """
   /_calls/* except /_calls/session /_calls/sign_out /_calls/account/* /_calls/reset/*
   /_calls/families/mine /_calls/invitations/preview /_calls/child/* /_calls/questions/*
+  /_calls/reasons/*
   """
 
 // This is called for each of two families, on one server.
@@ -139,7 +140,7 @@ fn fill(home: Household, kid: TestClient, name: Str) {
   home.parent.send(Server.photos.set(home.id, zoo.id, sample_photo()))
   for ago in 0..3 { home.parent.send(home.recording(zoo, ago, :so_so)) }
   kid.send(Server.questions.skip(zoo.id, days_ago(0)))
-  kid.send(answering(zoo, 2, :again))
+  kid.send(giving(zoo, kid.send(answering(zoo, 2, :again)), :it_hurt))
 
   child_name = home.parent.send(Server.families.about(home.id)).child_name
   _ = home.parent.send(Server.families.rename_child(home.id, Edit.of(child_name, child_name)))

@@ -99,7 +99,7 @@ test "a skip shows nowhere while its occasion is gone, and is back when that is"
     expect mia.send(Server.questions.unanswered())
       == Unanswered { skipped: [Question { activity: pasta, day: days_ago(1) }] }
     expect home.diary()[0].reply == :skipped
-    mia.send(answering(pasta, 1, :not_sure))
+    _ = mia.send(answering(pasta, 1, :not_sure))
     expect home.diary()[0].reply == :answered(:not_sure)
   })
 }

@@ -106,7 +106,7 @@ pub fn follow_the_button(
   claim result
 
   family = (copy access.child(db, child).family) catch _ { return true }
-  questions.answer(child, edit db, edit tx, question, opinion) catch _ { return true }
+  _ = questions.answer(child, edit db, edit tx, question, opinion) catch _ { return true }
   if db.people.get((family, adult.id))?.role is none | some(:child) { return true }
   shown = lists(adult, db, family) catch _ { return false }
   shown.favorites.any(it => it.activity.id == question.activity.id) == (opinion == :again)

@@ -19,11 +19,11 @@ test "one no more ends a favorite, however many adults thought it went well" wit
       for ago in 0..5 { adult.send(home.recording(park, ago, :went_well)) }
     }
 
-    for ago in [4, 3, 2] { mia.send(answering(park, ago, :again)) }
+    for ago in [4, 3, 2] { _ = mia.send(answering(park, ago, :again)) }
     tab = home.parent.open_tab("/family/{home.id}")
     expect tab.texts(css(".group.again b")) == ["Park"]
 
-    mia.send(answering(park, 1, :no_more))
+    _ = mia.send(answering(park, 1, :no_more))
     mia.send(Server.questions.skip(park.id, days_ago(0)))
     expect becomes_true(15s, () => tab.count(css(".group.again b")) == 0)
     kill()
@@ -45,14 +45,14 @@ test "the last button pressed is the latest answer, even if the server's clock w
     (park, mia) = (home.activity("Park"), home.child())
     home.parent.send(home.recording(park, 0, :went_well))
     question = Question { activity: park, day: days_ago(0) }
-    mia.send(Server.questions.answer(question, first))
+    _ = mia.send(Server.questions.answer(question, first))
 
     // The store's own time stands still through a step of under a minute, and follows a longer one.
     (step, stop) = (each(30s, 72h), each(Stop.keeps_running, :killed, :power_cut))
     if stop == :killed { kill() } else if stop == :power_cut { power_loss() }
     move_clock(-step)
     if stop != :keeps_running { start([]) }
-    mia.send(Server.questions.answer(question, second))
+    _ = mia.send(Server.questions.answer(question, second))
 
     // The order has to be right in memory, and again once it's been read from the disk.
     for _ in 0..2 {
@@ -79,15 +79,15 @@ test "favorites are ranked by occasions, and not by presses" with test_tabs {
         home.parent.send(home.recording(activity, ago, :went_badly))
       }
 
-      mia.send(answering(pizza, ago, :again))
+      _ = mia.send(answering(pizza, ago, :again))
       mia.send(Server.questions.skip(zoo.id, days_ago(ago)))
     }
 
     for opinion in [Opinion.again, :no_more, :again, :not_sure, :again] {
-      mia.send(answering(bath, 0, opinion))
+      _ = mia.send(answering(bath, 0, opinion))
     }
 
-    mia.send(answering(soup, none, :not_sure))
+    _ = mia.send(answering(soup, none, :not_sure))
 
     tab = home.parent.open_tab("/family/{home.id}")
     expect tab.texts(css(".group.again b")) == ["Pizza", "Bath"]
@@ -101,7 +101,7 @@ test "the child can take something off their favorites without being asked" with
   play(() => {
     home = Household()
     mia = home.child()
-    mia.send(answering(home.activity("Park"), none, :again))
+    _ = mia.send(answering(home.activity("Park"), none, :again))
     tablet = mia.open_tab("/me")
     tablet.click(css("section.again a"))
     wait(1s)
@@ -120,8 +120,8 @@ test "an activity's history keeps each change of mind, but not repeated presses"
       home.parent.send(home.recording(activity, 1, :so_so))
     }
 
-    for _ in 0..3 { mia.send(answering(park, 1, :no_more)) }
-    mia.send(answering(park, none, :again))
+    for _ in 0..3 { _ = mia.send(answering(park, 1, :no_more)) }
+    _ = mia.send(answering(park, none, :again))
 
     tab = home.parent.open_tab("/family/{home.id}")
     tab.click("Park")
@@ -140,7 +140,7 @@ test "a bar's parts are as wide as the counts that they stand for" with test_tab
     (park, mia) = (home.activity("Park"), home.child())
     for ago, opinion in [Opinion.again, :no_more, :again] {
       home.parent.send(home.recording(park, ago, :so_so))
-      mia.send(answering(park, ago, opinion))
+      _ = mia.send(answering(park, ago, opinion))
     }
 
     tab = home.parent.open_tab("/family/{home.id}")
@@ -166,7 +166,7 @@ test "whatever anyone does, an activity is a favorite just when the last button 
         :record(ago, verdict) => _ = home.parent.post_call(home.recording(park, ago, verdict))
         :skip(ago) => mia.send(Server.questions.skip(park.id, days_ago(ago)))
         :answer(ago, opinion) => {
-          mia.send(answering(park, ago.map(it => Int(it)), opinion))
+          _ = mia.send(answering(park, ago.map(it => Int(it)), opinion))
           last_pressed = opinion
         }
         :remove => {

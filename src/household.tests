@@ -4,6 +4,7 @@ import time { Date }
 import server/scenarios { TestClient, anonymous, as_user }
 import ../share/impressions { Impression, Signs, Verdict }
 import ../share/opinions { Opinion }
+import ../share/reason_kinds { Reason, Standard }
 import ../share/roles { Role }
 import ./account { joined }
 import ./activities { Card, Details }
@@ -13,6 +14,7 @@ import ./families
 import ./invitations
 import ./people
 import ./questions { Question }
+import ./reasons
 
 pub data Household { id: Text, parent: TestClient }
 
@@ -73,7 +75,11 @@ pub fn Household.diary(self) -> List<Entry> {
 }
 
 // `ago` is none for an answer that nobody asked for.
-pub fn answering(activity: Card, ago: Int?, opinion: Opinion) -> ExportCall<()> {
+pub fn answering(activity: Card, ago: Int?, opinion: Opinion) -> ExportCall<Text> {
   question = Question { activity, day: ago.map(count => days_ago(count)) }
   Server.questions.answer(question, opinion, today: days_ago(0))
+}
+
+pub fn giving(activity: Card, answer: Str, reason: Standard) -> ExportCall<()> {
+  Server.reasons.give(answer, activity.id, Reason.standard(reason))
 }

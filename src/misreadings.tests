@@ -14,11 +14,11 @@ test "the adults are shown the playground that they all believed was a hit" with
     for ago in 0..5 { home.parent.send(home.recording(park, ago, :went_well)) }
     sam.send(home.recording(park, 4, :went_well))
     sam.send(home.recording(soup, 0, :went_badly))
-    mia.send(answering(park, 4, :no_more))
-    mia.send(answering(park, 3, :again))
-    mia.send(answering(park, 2, :not_sure))
+    _ = mia.send(answering(park, 4, :no_more))
+    _ = mia.send(answering(park, 3, :again))
+    _ = mia.send(answering(park, 2, :not_sure))
     mia.send(Server.questions.skip(park.id, days_ago(1)))
-    mia.send(answering(soup, 0, :again))
+    _ = mia.send(answering(soup, 0, :again))
 
     tab = sam.open_tab("/family/{home.id}")
     expect tab.texts(css(".callout b")) == ["Playground"]
@@ -43,7 +43,7 @@ test "the activity that's misread most often comes first" with test_tabs {
       activity = home.activity(name)
       for ago in 0..(i + 2) {
         home.parent.send(home.recording(activity, ago, :went_well))
-        mia.send(answering(activity, ago, :no_more))
+        _ = mia.send(answering(activity, ago, :no_more))
       }
     }
 
@@ -60,7 +60,7 @@ test "skips, and answers that nobody asked for, are compared with nothing" with 
       mia.send(Server.questions.skip(park.id, days_ago(ago)))
     }
 
-    mia.send(answering(park, none, :no_more))
+    _ = mia.send(answering(park, none, :no_more))
     expect home.parent.open_tab("/family/{home.id}/misreadings")
       .screen()
       .contains("No activity stands out.")
@@ -73,7 +73,7 @@ test "agreeing afterward doesn't hide a misreading, but reading the child rightl
     (park, sam, mia) = (home.activity("Park"), home.adult("Sam", :sitter), home.child())
     for ago in [6, 5] {
       home.parent.send(home.recording(park, ago, :went_well))
-      mia.send(answering(park, ago, :no_more))
+      _ = mia.send(answering(park, ago, :no_more))
       sam.send(home.recording(park, ago, :went_badly))
     }
 
@@ -81,7 +81,7 @@ test "agreeing afterward doesn't hide a misreading, but reading the child rightl
     for ago in reverse 0..5 {
       expect sam.send(Server.misreadings.by_activity(home.id)).size == 1
       home.parent.send(home.recording(park, ago, :went_badly))
-      mia.send(answering(park, ago, :no_more))
+      _ = mia.send(answering(park, ago, :no_more))
     }
 
     expect sam.send(Server.misreadings.by_activity(home.id)).is_empty()
@@ -97,8 +97,8 @@ test "each adult's readings are counted, and each sign once for an occasion" wit
     }
 
     sam.send(home.recording(park, 4, :so_so, [:quiet, :laughing]))
-    mia.send(answering(park, 4, :again))
-    for ago in [3, 2, 1] { mia.send(answering(park, ago, :no_more)) }
+    _ = mia.send(answering(park, 4, :again))
+    for ago in [3, 2, 1] { _ = mia.send(answering(park, ago, :no_more)) }
     mia.send(Server.questions.skip(park.id, days_ago(0)))
     for ago in [2, 1] { sam.send(home.recording(park, ago, :went_badly)) }
 

@@ -117,7 +117,7 @@ fn take_step(edit db: State, edit plain: Model, step: Step, now: Moment) {
     :answer | :answer_unasked => {
       question = Question { activity, day: if deed == :answer { day } else { none } }
       var tx = fake_tx("Mia", now)
-      questions.answer(mia, edit db, edit tx, question, opinion, today: plain.today(now))
+      _ = questions.answer(mia, edit db, edit tx, question, opinion, today: plain.today(now))
       plain.answer(question, opinion, now)
     }
     :skip => {

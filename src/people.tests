@@ -75,7 +75,7 @@ test "when a parent goes, the device that they set up is shut out, after a warni
     home = Household()
     (playground, bo) = (home.activity("Playground"), home.adult("Bo", :parent))
     device = home.run_by(bo).child()
-    device.send(answering(playground, none, :no_more))
+    _ = device.send(answering(playground, none, :no_more))
 
     tab = (if is_removed { home.parent } else { bo }).open_tab("/family/{home.id}/people")
     tab.click(if is_removed { "Remove Bo" } else { "Leave this family" })
@@ -104,7 +104,7 @@ test "the device outlasts another parent, and a leaving that's refused" with tes
     // There are no activities yet, so the device is all that keeps this record from being empty.
     for step in ["Leave this family", "Leave"] { ann.click(step) }
     expect ann.screen().contains("You're the only parent.")
-    mia.send(answering(home.activity("Park"), none, :again))
+    _ = mia.send(answering(home.activity("Park"), none, :again))
   })
 }
 

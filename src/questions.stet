@@ -108,6 +108,7 @@ export query one(user: User, db: State, activity: Text, day: Date?) -> Question 
 }
 
 // The question is the one that was on the child's screen, and `today` is that device's date.
+// Returns the answer's id, to give a reason for.
 export mutation answer(
   user: User,
   edit db: State,
@@ -115,7 +116,7 @@ export mutation answer(
   question: Question,
   opinion: Opinion,
   today: Date? = none,
-) {
+) -> Text {
   // The child is heard unless the activity has gone or been renamed, and the button that they
   // pressed becomes their latest answer.
   claim every home: Text {
@@ -180,7 +181,9 @@ export mutation answer(
     removed_day: if was_removed { question.day } else { none },
   }
 
-  if child.answers(db, activity).last() is some(previous) and is_repeat(given, previous) { return }
+  if child.answers(db, activity).last() is some(previous) and is_repeat(given, previous) {
+    return child.latest_answer_id(db, activity) else panic("there's a previous answer")
+  }
 
   // The store promises this even if the clock goes back, but not in a claim that a proof could use.
   id = tx.new_id()
@@ -189,6 +192,7 @@ export mutation answer(
   }
 
   db.answers.insert((family, activity, id), Private(family, given))
+  id
 }
 
 spec fn is_meant_to_close(question: Question, today: Date?, now: Moment, day: Date) -> Bool {

@@ -31,7 +31,7 @@ test "nobody but the child can answer or skip: no adult, other child or replaced
     }
 
     expect home.diary()[0].reply == :waiting
-    mia.send(answering(park, 0, :no_more))
+    _ = mia.send(answering(park, 0, :no_more))
     expect home.diary()[0].reply == :answered(:no_more)
   })
 }
@@ -45,7 +45,7 @@ test "a skipped question can still be answered, and a skip doesn't undo an answe
     mia.send(skipping)
     left = mia.send(Server.questions.unanswered())
     expect home.diary()[0].reply == :skipped and left.waiting.is_empty() and left.skipped.size == 1
-    mia.send(answering(park, 0, :no_more))
+    _ = mia.send(answering(park, 0, :no_more))
     mia.send(skipping)
     expect home.diary()[0].reply == :answered(:no_more)
   })
@@ -69,7 +69,7 @@ test "after no more, an adult can't get another try by recording an earlier day"
     home = Household()
     (park, mia) = (home.activity("Park"), home.child())
     home.parent.send(home.recording(park, 0, :went_well))
-    mia.send(answering(park, 0, :no_more))
+    _ = mia.send(answering(park, 0, :no_more))
     home.parent.send(home.recording(park, 3, :went_well))
     expect mia.send(Server.questions.unanswered()).waiting.is_empty()
   })
@@ -79,7 +79,7 @@ test "a no more that nobody asked for can't be followed by an earlier day either
   play(() => {
     home = Household()
     (train, mia) = (home.activity("Train"), home.child())
-    mia.send(answering(train, none, :no_more))
+    _ = mia.send(answering(train, none, :no_more))
     for ago in 1..=6 { home.parent.send(home.recording(train, ago, :went_well)) }
     expect mia.send(Server.questions.unanswered()) == Unanswered {}
     expect home.diary().all(entry => entry.reply == :unanswered)
@@ -97,7 +97,7 @@ test "a page that sends no date is still heard, and closes each day that has end
     home = Household()
     (train, mia) = (home.activity("Train"), home.child())
     wait(2h)  // It's now tomorrow in the far east.
-    mia.send(Server.questions.answer(Question { activity: train, day: none }, :no_more))
+    _ = mia.send(Server.questions.answer(Question { activity: train, day: none }, :no_more))
     home.parent.send(home.recording(train, 0, :went_well))
     expect home.diary()[0].reply == :unanswered
   })
@@ -110,7 +110,7 @@ test "an adult can't get another try by removing an occasion as the child refuse
     (train, mia) = (home.activity("Train"), home.child())
     home.parent.send(home.recording(train, ago, :went_well))
     home.parent.send(Server.diary.remove(home.id, Seen.of(home.diary()[0])))
-    mia.send(answering(train, ago, :no_more))
+    _ = mia.send(answering(train, ago, :no_more))
     home.parent.send(home.recording(train, ago, :went_well))
     expect mia.send(Server.questions.unanswered()) == Unanswered {}
   })
@@ -120,7 +120,7 @@ test "a no more about a day that hasn't come can't stop the questions" {
   play(() => {
     home = Household()
     (train, mia) = (home.activity("Train"), home.child())
-    mia.send(answering(train, -90_000, :no_more))
+    _ = mia.send(answering(train, -90_000, :no_more))
     home.parent.send(home.recording(train, 0, :went_well))
     expect home.diary()[0].reply == :waiting
   })
@@ -130,8 +130,8 @@ test "an earlier day is still asked about after another unasked answer, or a no 
   play(() => {
     home = Household()
     (train, mia) = (home.activity("Train"), home.child())
-    mia.send(answering(train, none, each(:again, :not_sure)))
-    mia.send(answering(home.activity("Bus"), none, :no_more))
+    _ = mia.send(answering(train, none, each(:again, :not_sure)))
+    _ = mia.send(answering(home.activity("Bus"), none, :no_more))
     home.parent.send(home.recording(train, 4, :went_well))
     expect mia.send(Server.questions.unanswered()).waiting.size == 1
   })
@@ -143,7 +143,7 @@ test "once the child has answered, an old screen can't remove the occasion or ch
     park = home.activity("Park")
     home.parent.send(home.recording(park, 0, :went_well))
     seen = Seen.of(home.diary()[0])
-    home.child().send(answering(park, 0, :no_more))
+    _ = home.child().send(answering(park, 0, :no_more))
 
     expect home.parent.send(Server.diary.remove(home.id, seen)) fails e
       and e.message.starts_with("Mia has answered")
@@ -159,12 +159,12 @@ test "an answer isn't lost if an adult removes its occasion at the same moment" 
     home = Household()
     (park, mia) = (home.activity("Park"), home.child())
     home.parent.send(home.recording(park, 0, :went_well))
-    racers = [
-      (copy home.parent, Server.diary.remove(home.id, Seen.of(home.diary()[0]))),
-      (copy mia, answering(park, 0, :no_more)),
-    ]
+    (removal, refusal) =
+      (Server.diary.remove(home.id, Seen.of(home.diary()[0])), answering(park, 0, :no_more))
+    _ = simulate(only: [], () => tasks.map_index(2, i => {
+      if i == 0 { home.parent.post_call(removal) } else { mia.post_call(refusal) }
+    }))
 
-    _ = simulate(only: [], () => tasks.map_index(2, i => racers[i].0.post_call(racers[i].1)))
     expect home.parent.send(Server.favorites.lists(home.id)).no_more.size == 1
   })
 }
@@ -174,10 +174,10 @@ test "an answer is saved once, and stays the latest, even if the server crashes 
   play(() => {
     home = Household()
     (park, mia) = (home.activity("Park"), home.child())
-    mia.send(answering(park, none, :again))
+    _ = mia.send(answering(park, none, :again))
     same_call = mia.with_header("idempotency-key", "second-thoughts")
     _ = simulate(() => same_call.post_call(answering(park, none, :no_more)))
-    same_call.send(answering(park, none, :no_more))
+    _ = same_call.send(answering(park, none, :no_more))
     given = home.parent.send(Server.favorites.history(home.id, park.id)).answers
     expect given.map(it => it.opinion) == [:no_more, :again]
   })

@@ -14,6 +14,7 @@ import ./misreadings
 import ./people
 import ./photos
 import ./questions
+import ./reasons
 import ./reset
 import ./state { database }
 
@@ -37,6 +38,7 @@ pub fn add(edit router: backend.Router) {
   people.add_routes(edit router)
   photos.add_routes(edit router)
   questions.add_routes(edit router)
+  reasons.add_routes(edit router)
   reset.add_routes(edit router)
   router.stream("GET /photos/:id", photos.send)
   backend.add_sign_out(edit router, database)

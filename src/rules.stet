@@ -131,6 +131,20 @@ pub fn answers_go_last(before: State, after: State) -> Bool {
   })
 }
 
+// A reason is for an answer that has been saved, and goes after that answer's other reasons.
+pub fn only_the_child_says_why(before: State, after: State, user: Str) -> Bool {
+  after.reasons.all_changes(before.reasons, ((family, activity, answer, number), _, _) => {
+    before.role_of(family, user) == :child
+      and before.answers.has((family, activity, answer))
+      and number >= before.next_reason_number(family, activity, answer)
+  })
+}
+
+// A reason's key names its answer, so moving one would take removing it.
+pub fn reasons_stay(before: State, after: State) -> Bool {
+  after.reasons.all_old_rows(before.reasons, _ => false)
+}
+
 fn is_adult_in(db: State, family: Str, user: Str) -> Bool {
   db.role_of(family, user) is some(:parent | :relative | :sitter)
 }

@@ -5,14 +5,17 @@ import server/private_rows { Private }
 import server/saved_state
 import ../share/impressions { Impression, Verdict }
 import ../share/opinions { Opinion }
+import ../share/reason_kinds { Standard }
 import ../share/roles { Role }
-import ./state { Activity, Answer, Family, Invitation, Member, Occasion, SavedImpression }
+import ./state {
+  Activity, Answer, Family, GivenReason, Invitation, Member, Occasion, SavedImpression,
+}
 
 const monday = time.Date { year: 2027, month: 3, day: 1 }
 const sunday = time.Date { year: 2027, month: 2, day: 28 }
 
 // Mia's family, whose id is "f". Ann is her parent and Sam is her sitter. Mal is a stranger.
-// Sam took her to the park on Sunday and Monday, and she has answered about Sunday.
+// Sam took her to the park on Sunday and Monday, and she has answered about Sunday, and said why.
 fn sample() -> State {
   var db = State {}
   for adult in ["ann", "sam", "mal"] { db.names.put(adult, "Someone") }
@@ -38,6 +41,7 @@ fn sample() -> State {
 
   put_impression(edit db, "sam", sunday, :went_well)
   put_answer(edit db, "1", :no_more)
+  put_reason(edit db, "1", 1, :it_hurt)
   db
 }
 
@@ -47,6 +51,11 @@ fn put_answer(edit db: State, id: Str, opinion: Opinion) {
     day: sunday,
     at: Moment.epoch(),
   }))
+}
+
+fn put_reason(edit db: State, answer: Str, number: Int, reason: Standard) {
+  given = GivenReason { reason: :standard(reason), at: Moment.epoch() }
+  db.reasons.put(("f", "park", answer, number), Private("f", given))
 }
 
 fn put_impression(
@@ -263,6 +272,25 @@ test "nobody edits or removes an answer" {
 test "a new answer is the latest" {
   expect is_allowed("mia", db => put_answer(edit db, "2", :again))
   expect not is_allowed("mia", db => put_answer(edit db, "0", :again))
+}
+
+test "only the child gives a reason, for a saved answer, and it goes last" {
+  user = each("mia", "ann", "sam", "mal", "")
+  expect is_allowed(user, db => put_reason(edit db, "1", 2, :fun)) == (user == "mia")
+  expect not is_allowed("mia", db => put_reason(edit db, "2", 1, :fun))
+  expect not is_allowed("mia", db => put_reason(edit db, "1", 0, :fun))
+}
+
+test "nobody edits, removes or moves a reason" {
+  user = each("mia", "ann")
+  var before = sample()
+  put_answer(edit before, "2", :again)
+  expect not is_allowed(user, db => put_reason(edit db, "1", 1, :fun))
+  expect not is_allowed(user, db => db.reasons.remove(("f", "park", "1", 1)))
+  expect not is_allowed_after(before, user, db => {
+    db.reasons.remove(("f", "park", "1", 1))
+    put_reason(edit db, "2", 1, :it_hurt)
+  })
 }
 
 test "only its adults keep a family's diary" {

@@ -10,6 +10,7 @@ import server/store
 import ../share/impressions { Impression }
 import ../share/opinions { Opinion }
 import ../share/pictures { Kind, Symbol }
+import ../share/reason_kinds { Reason }
 import ../share/roles { Role }
 import ./codes
 import ./rules
@@ -94,6 +95,9 @@ pub AnswerIndexes is store.Indexes<(Text, Text, Text), Private<Answer>> {
   }
 }
 
+// One press of a reason's button.
+pub data GivenReason { reason: Reason, at: Moment }
+
 // A key that has several parts begins with the family's id, which also owns each private row.
 pub type State {
   // By account. Every adult has a row here, and no child does.
@@ -117,6 +121,10 @@ pub type State {
   // By family, activity and id. The ids are in the order that the answers were given.
   pub answers: store.Table<(Text, Text, Text), Private<Answer>, store.InMemory, AnswerIndexes> =
     store.Table(),
+
+  // By answer, and then numbered in the order that they were pressed. These are kept apart from the
+  // answers, so that giving one changes none.
+  pub reasons: store.Table<(Text, Text, Text, Int), Private<GivenReason>> = store.Table(),
 
   // When each was skipped. These are kept apart, so that no count of answers can include one.
   pub skips: store.Table<OccasionKey, Moment> = store.Table(),
@@ -206,6 +214,11 @@ pub fn State.is_after_every_answer(self, family: Str, activity: Str, id: Str) ->
   @answers.all().under((family, activity)).reversed().limit(1).keys().all(key => key.2 < id)
 }
 
+pub fn State.next_reason_number(self, family: Str, activity: Str, answer: Str) -> Int {
+  last = @reasons.all().under((family, activity, answer)).reversed().limit(1).keys()
+  (last.first()?.3 else 0) + 1
+}
+
 pub const database = saved_state.Database<State>.new()
 
 // Adults sign in with an email address that they've shown is theirs. A child's account is what the
@@ -233,6 +246,7 @@ pub State is saved_state.Stored {
       occasions: _,
       impressions: _,
       answers: _,
+      reasons: _,
       skips: _,
       skips_by_name: _,
     } = after
@@ -285,6 +299,16 @@ pub State is saved_state.Stored {
 
     kept_order = tx.keeps_rule("a new answer is the latest", rules.answers_go_last(before, after))
     proved require kept_order
+
+    kept_reasons_voice = tx.keeps_rule(
+      "only the child gives a reason",
+      rules.only_the_child_says_why(before, after, user),
+    )
+    proved require kept_reasons_voice
+
+    kept_reasons =
+      tx.keeps_rule("nobody edits, removes or moves a reason", rules.reasons_stay(before, after))
+    proved require kept_reasons
 
     kept_diary = tx.keeps_rule(
       "only its adults keep a family's diary",

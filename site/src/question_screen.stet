@@ -66,7 +66,11 @@ view Asking(question: Question, next: Question?) {
 
     @is_skipping = false
     @unsaved = none
-    await Server.questions.answer(question, opinion, today: calendar.local_today()) catch error {
+    _ = await Server.questions.answer(
+      question,
+      opinion,
+      today: calendar.local_today(),
+    ) catch error {
       return report(opinion.label, error)
     }
 

@@ -1,0 +1,16 @@
+// Why the child answered as they did.
+
+// The reasons that every family has, in the order of their buttons.
+pub table Standard | label: Str       | emoji: Str {
+  fun              | "Fun"            | "😄"
+  tasty            | "Tasty"          | "😋"
+  calm             | "Calm"           | "😌"
+  too_loud         | "Too loud"       | "🔊"
+  too_busy         | "Too busy"       | "👥"
+  tasted_bad       | "Tasted bad"     | "🤢"
+  scary            | "Scary"          | "😨"
+  it_hurt          | "It hurt"        | "🤕"
+  something_else   | "Something else" | "💭"
+}
+
+pub type Reason = standard(Standard)

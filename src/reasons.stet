@@ -1,0 +1,46 @@
+// The child's reasons for their answers.
+import calls
+import server/backend { Tx, User }
+import server/private_rows { Private }
+import ../share/reason_kinds { Reason }
+import ./access { Viewer }
+import ./state { GivenReason, State }
+
+// A reason as it's shown, to the child as well as the adults.
+pub data ReasonCard { reason: Reason, words: Text, emoji: Text }
+
+pub fn card(_db: State, _viewer: Viewer, reason: Reason) -> ReasonCard {
+  match reason {
+    :standard(it) => ReasonCard { reason, words: it.label, emoji: it.emoji }
+  }
+}
+
+// An answer's reason is the last that was pressed for it.
+pub fn of_answer(db: State, viewer: Viewer, activity: Str, answer: Str) -> ReasonCard? {
+  card(db, viewer, try viewer.reason_for(db, activity, answer))
+}
+
+export query current(user: User, db: State, answer: Text, activity: Text) -> ReasonCard? {
+  of_answer(db, access.child(db, user), activity, answer)
+}
+
+// `answer` is the id that `questions.answer` returned, so it may no longer be the latest.
+export mutation give(
+  user: User,
+  edit db: State,
+  edit tx: Tx,
+  answer: Text,
+  activity: Text,
+  reason: Reason,
+) {
+  child = access.child(db, user)
+  family = child.family
+  if not db.answers.has((family, activity, answer)) {
+    fail calls.not_found("That answer wasn't found.")
+  }
+
+  if child.reason_for(db, activity, answer) == reason { return }
+  number = db.next_reason_number(family, activity, answer)
+  given = GivenReason { reason, at: tx.now }
+  db.reasons.insert((family, activity, answer, number), Private(family, given))
+}
