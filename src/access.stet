@@ -13,7 +13,7 @@ import ./codes
 import ./saved_answers
 import ./starters { Starters }
 import ./state {
-  Activity, Answer, Invitation, Member, Occasion, OccasionKey, Photo, SavedImpression, State,
+  Activity, Answer, GivenReason, Invitation, Member, Occasion, OccasionKey, Photo, SavedImpression, State,
 }
 
 pub type Action = see_photos | answer | see_record | record | leave | manage
@@ -267,6 +267,20 @@ pub fn Viewer.opinion_on(self, db: State, activity: Str, day: Date) -> Opinion? 
 pub fn Viewer.reason_for(self, db: State, activity: Str, answer: Str) -> Reason? {
   last = db.reasons.all().under((@family, activity, answer)).reversed().limit(1).values()
   @open(try last.first()).reason
+}
+
+// In the order that they were pressed.
+pub fn Viewer.reasons(self, db: State, activity: Str, answer: Str) -> List<GivenReason> {
+  db.reasons.all().under((@family, activity, answer)).values().map(row => @open(row))
+}
+
+// Like `answers`, with the ids that their reasons go by.
+pub fn Viewer.answers_with_ids(self, db: State, activity: Str) -> List<(Text, Answer)> {
+  db.answers.all().under((@family, activity)).to_list().map(((key, row)) => (key.2, @open(row)))
+}
+
+pub fn Viewer.answer_id_on(self, db: State, activity: Str, day: Date) -> Text? {
+  db.answers.all_with_key(it => it.occasion, (@family, activity, day)).keys().last()?.2
 }
 
 pub fn Viewer.latest_answer_id(self, db: State, activity: Str) -> Text? {

@@ -10,6 +10,7 @@ import ./access { Viewer }
 import ./activities { Card }
 import ./questions
 import ./readings { Reading }
+import ./reasons { ReasonCard }
 import ./state { Occasion, SavedImpression, State }
 
 // `reading` is none until the child answers.
@@ -28,6 +29,7 @@ pub data Entry {
   activity: Card,
   day: Date,
   reply: Reply,
+  reason: ReasonCard?,
   adults: List<AdultView>,
   may_remove: Bool,
 }
@@ -70,6 +72,7 @@ fn entry(db: State, viewer: Viewer, activity: Str, day: Date, now: Moment) -> En
     activity: Card(activity, viewer.activity(db, activity)),
     day,
     reply: reply(db, viewer, activity, day, now),
+    reason: reasons.of_occasion(db, viewer, activity, day),
     adults,
     may_remove: viewer.may_remove_occasion(viewer.occasion(db, activity, day))
       and viewer.may_remove_impressions(db, activity, day)

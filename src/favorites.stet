@@ -6,11 +6,19 @@ import ../share/opinions { Opinion, Tally }
 import ./access { Viewer }
 import ./activities { Card }
 import ./questions { Question }
+import ./reasons { ReasonCard }
 import ./saved_answers
 import ./state { State }
 
-// Where an activity stands with the child. `tally` has their last word on each occasion.
-pub data Standing { activity: Card, latest: Opinion?, latest_at: Moment?, tally: Tally }
+// Where an activity stands with the child. `reason` is the latest answer's, and `tally` has their
+// last word on each occasion.
+pub data Standing {
+  activity: Card,
+  latest: Opinion?,
+  latest_at: Moment?,
+  reason: ReasonCard?,
+  tally: Tally,
+}
 
 fn standing(db: State, viewer: Viewer, activity: Card) -> Standing {
   claim result.activity == activity
@@ -28,6 +36,7 @@ fn standing(db: State, viewer: Viewer, activity: Card) -> Standing {
     activity,
     latest: latest?.opinion,
     latest_at: latest?.at,
+    reason: reasons.of_latest_answer(db, viewer, activity.id),
     tally: Tally(by_day.values()),
   }
 }
@@ -112,8 +121,9 @@ pub fn follow_the_button(
   shown.favorites.any(it => it.activity.id == question.activity.id) == (opinion == :again)
 }
 
-// `day` is none if nobody had asked.
-pub data Said { opinion: Opinion, day: Date?, at: Moment }
+// `day` is none if nobody had asked. `reasons` is newest first, so it begins with the one that
+// counts.
+pub data Said { opinion: Opinion, day: Date?, at: Moment, reasons: List<ReasonCard> }
 
 // `answers` is newest first, and includes those that the child went on to change.
 pub data History { standing: Standing, answers: List<Said> }
@@ -121,7 +131,10 @@ pub data History { standing: Standing, answers: List<Said> }
 export query history(user: User, db: State, family: Text, activity: Text) -> History {
   viewer = access.viewer(db, user, family, :see_record)
   card = Card(activity, viewer.activity(db, activity))
-  answers =
-    viewer.answers(db, activity).map(it => Said { opinion: it.opinion, day: it.day, at: it.at })
+  answers = viewer.answers_with_ids(db, activity).map(((id, answer)) => {
+    given = viewer.reasons(db, activity, id).map(it => reasons.card(db, viewer, it.reason))
+    Said { opinion: answer.opinion, day: answer.day, at: answer.at, reasons: given.reversed() }
+  })
+
   History { standing: standing(db, viewer, card), answers: answers.reversed() }
 }

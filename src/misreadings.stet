@@ -7,6 +7,7 @@ import ../share/opinions { Opinion, Tally }
 import ./access { Viewer }
 import ./activities { Card }
 import ./readings { Pattern, Reading, Slant }
+import ./reasons { ReasonCard }
 import ./saved_answers
 import ./state { State }
 
@@ -44,7 +45,13 @@ fn answered_occasions(db: State, viewer: Viewer) -> List<Answered> {
 // ## By activity
 
 // `verdicts` has only those that are counted.
-pub data Comparison { day: Date, opinion: Opinion, verdicts: List<Verdict>, slant: Slant? }
+pub data Comparison {
+  day: Date,
+  opinion: Opinion,
+  verdicts: List<Verdict>,
+  slant: Slant?,
+  reason: ReasonCard? = none,
+}
 
 fn Comparison.new(occasion: Answered) -> Comparison {
   counted = occasion.guesses.filter(guess => guess.reading.is_counted())
@@ -84,12 +91,23 @@ fn misreading_of(activity: Card, comparable: [Comparison]) -> Misreading? {
 }
 
 // The activities that have been misread lately, the most often first.
-export query by_activity(user: User, db: State, family: Text) -> List<Misreading> {
-  viewer = access.viewer(db, user, family, :see_record)
+pub fn misread_lately(db: State, viewer: Viewer) -> List<Misreading> {
   comparable = comparable_occasions(answered_occasions(db, viewer))
   found = activities.cards(db, viewer)
     .filter_map(card => misreading_of(card, try comparable.get(card.id)))
   found.sorted_by(it => (-it.pattern.times, Int(it.pattern.slant)))
+}
+
+// Reasons decide nothing here, so they're only fetched for the occasions that are shown.
+export query by_activity(user: User, db: State, family: Text) -> List<Misreading> {
+  viewer = access.viewer(db, user, family, :see_record)
+  misread_lately(db, viewer).map(found => Misreading {
+    ..found,
+    recent: found.recent.map(it => Comparison {
+      ..it,
+      reason: reasons.of_occasion(db, viewer, found.activity.id, it.day),
+    }),
+  })
 }
 
 // ## By adult and by sign

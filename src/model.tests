@@ -9,6 +9,7 @@ import ./favorites { Lists, Standing }
 import ./misreadings { AdultScore, Breakdown, Comparison, Misreading, SignMeaning }
 import ./questions { Question, Unanswered }
 import ./readings { Pattern, Reading, Slant }
+import ./reasons { ReasonCard }
 
 pub data Thought { adult: Text, impression: Impression, is_late: Bool }
 
@@ -16,12 +17,14 @@ pub data Outing { activity: Card, day: Date, recorded_by: Text, thoughts: List<T
 
 // `today` is the family's own date, and `shown` is the day that was on the screen.
 pub data Press {
+  id: Text,
   activity: Card,
   day: Date?,
   opinion: Opinion,
   at: Moment,
   today: Date,
   shown: Date?,
+  reasons: List<ReasonCard> = [],
 }
 
 // The adults and activities are in the order of their names, and the rest in the order it was
@@ -48,9 +51,13 @@ pub fn Model.find(self, activity: Card, day: Date) -> Int? {
   @outings.find_where(it => it.day == day and it.activity == activity)
 }
 
-fn Model.last_word(self, outing: Outing) -> Opinion? {
-  @presses.last_where(it => it.day == outing.day and it.activity == outing.activity)?.opinion
+fn Model.last_press(self, outing: Outing) -> Press? {
+  @presses.last_where(it => it.day == outing.day and it.activity == outing.activity)
 }
+
+fn Model.last_word(self, outing: Outing) -> Opinion? { @last_press(outing)?.opinion }
+
+pub fn Model.reason(self, outing: Outing) -> ReasonCard? { (try @last_press(outing)).reasons.last() }
 
 // ## Changes
 // One that can be refused returns whether it was accepted.
@@ -93,17 +100,26 @@ pub fn Model.remove(edit self, adult: Str, activity: Card, day: Date) -> Bool {
   true
 }
 
-pub fn Model.answer(edit self, question: Question, opinion: Opinion, now: Moment) {
+// `id` is the server's, which should be an old one just if the press is a repeat.
+pub fn Model.answer(edit self, id: Str, question: Question, opinion: Opinion, now: Moment) {
   activity = question.activity
   day = @outings.first_where(it => it.day == question.day and it.activity == activity)?.day
   has_come = question.day is some(asked) and ages(asked, now).any(age => age >= 0)
   shown = if has_come { question.day } else { none }
-  press = Press { activity, day, opinion, at: now, today: @today(now), shown }
+  press = Press { id, activity, day, opinion, at: now, today: @today(now), shown }
   if @presses.last_where(it => it.activity == activity) is some(last) {
-    if Press { ..last, at: now } == press and now < last.at + 1h { return }
+    if Press { ..last, id, at: now, reasons: [] } == press and now < last.at + 1h {
+      expect id == last.id
+      return
+    }
   }
 
+  expect @presses.all(it => it.id != id)
   @presses.push(press)
+}
+
+pub fn Model.give(edit self, position: Int, reason: ReasonCard) {
+  if @presses[position].reasons.last() != reason { @presses[position].reasons.push(reason) }
 }
 
 pub fn Model.skip(edit self, activity: Card, day: Date, now: Moment) {
@@ -167,7 +183,8 @@ pub fn Model.lists(self) -> Lists {
   all = @activities.map(activity => {
     last = @presses.last_where(it => it.activity == activity)
     tally = @tally(@outings.filter(it => it.activity == activity))
-    Standing { activity, latest: last?.opinion, latest_at: last?.at, tally }
+    reason = if last is some(press) { press.reasons.last() } else { none }
+    Standing { activity, latest: last?.opinion, latest_at: last?.at, reason, tally }
   })
 
   Lists {
@@ -195,7 +212,7 @@ fn Model.comparison(self, outing: Outing) -> Comparison? {
   if counted.count(it => @reading(outing, it) == :too_rosy) > counted.size / 2 { slant = :rosy }
   if counted.count(it => @reading(outing, it) == :too_gloomy) > counted.size / 2 { slant = :gloomy }
   verdicts = counted.sorted_by(it => it.adult[..]).map(it => it.impression.verdict)
-  Comparison { day: outing.day, opinion, verdicts, slant }
+  Comparison { day: outing.day, opinion, verdicts, slant, reason: @reason(outing) }
 }
 
 // "At least two and at least half", spelled out.

@@ -8,6 +8,7 @@ import server/backend { fake_user }
 import server/saved_state { fake_tx }
 import ../share/impressions { Impression, Sign, Verdict }
 import ../share/opinions { Opinion }
+import ../share/reason_kinds { Standard }
 import ../share/roles { Role }
 import ./activities { Card, Details }
 import ./child
@@ -16,9 +17,10 @@ import ./favorites { Said }
 import ./misreadings
 import ./model { Model }
 import ./questions { Question }
+import ./reasons { ReasonCard }
 import ./state { Activity, ActivityName, Family, Member, State }
 
-type Deed = record | record_unseen | change | remove | answer | answer_unasked | skip
+type Deed = record | record_unseen | change | remove | answer | answer_unasked | skip | say_why
 
 data Step {
   deed: Deed,
@@ -27,6 +29,8 @@ data Step {
   day: Date,
   impression: Impression,
   opinion: Opinion,
+  reason: Standard,
+  answers_ago: Int,  // which answer the reason is for
 }
 
 type Zone = Int where -12 <= it <= 14
@@ -37,7 +41,7 @@ test "every question, tally and misreading agrees with a plain model" (seed: u32
   cards = activities.list(fake_user("Ann"), db, "f")
   var plain = Model { adults: ["Ann", "Bea", "Sam"], activities: cards, utc_offset: 1h * zone }
   for _ in 0..12 {
-    for _ in 0..20 {
+    for _ in 0..34 {
       step = draw_step(edit rng, plain, now)
 
       // A step is sometimes taken twice, as when the child presses a button again.
@@ -75,7 +79,7 @@ fn draw_step(edit rng: random.Rng, plain: Model, now: Moment) -> Step {
   is_usual = rng.below(2) == 0
   Step {
     deed: if is_usual {
-      pick(edit rng, [Deed.record, :record, :answer])
+      pick(edit rng, [Deed.record, :record, :answer, :say_why, :say_why])
     } else {
       pick(edit rng, Deed.all)
     },
@@ -87,11 +91,13 @@ fn draw_step(edit rng: random.Rng, plain: Model, now: Moment) -> Step {
       signs: [pick(edit rng, Sign.all), pick(edit rng, Sign.all)],
     },
     opinion: pick(edit rng, Opinion.all),
+    reason: pick(edit rng, Standard.all),
+    answers_ago: pick(edit rng, [0, 0, 0, 1, 3]),
   }
 }
 
 fn take_step(edit db: State, edit plain: Model, step: Step, now: Moment) {
-  Step { deed, adult, activity, day, impression, opinion } = step
+  Step { deed, adult, activity, day, impression, opinion, .. } = step
   (user, mia) = (fake_user(adult), fake_user("Mia"))
   match deed {
     :record | :record_unseen => {
@@ -117,8 +123,19 @@ fn take_step(edit db: State, edit plain: Model, step: Step, now: Moment) {
     :answer | :answer_unasked => {
       question = Question { activity, day: if deed == :answer { day } else { none } }
       var tx = fake_tx("Mia", now)
-      _ = questions.answer(mia, edit db, edit tx, question, opinion, today: plain.today(now))
-      plain.answer(question, opinion, now)
+      id = questions.answer(mia, edit db, edit tx, question, opinion, today: plain.today(now))
+      plain.answer(id, question, opinion, now)
+    }
+    :say_why => {
+      position = plain.presses.size - 1 - step.answers_ago
+      answer = plain.presses.get(position) else return
+      var tx = fake_tx("Mia", now)
+      reasons.give(mia, edit db, edit tx, answer.id, answer.activity.id, :standard(step.reason))
+      plain.give(position, ReasonCard {
+        reason: :standard(step.reason),
+        words: step.reason.label,
+        emoji: step.reason.emoji,
+      })
     }
     :skip => {
       var tx = fake_tx("Mia", now)
@@ -151,13 +168,17 @@ fn compare(db: State, plain: Model, now: Moment) {
   expect misreadings.breakdown(sam, db, "f") == plain.breakdown()
   for activity in plain.activities {
     presses = plain.presses.filter(it => it.activity == activity).reversed()
-    expect favorites.history(sam, db, "f", activity.id).answers
-      == presses.map(it => Said { opinion: it.opinion, day: it.day, at: it.at })
+    expect favorites.history(sam, db, "f", activity.id).answers == presses.map(it => Said {
+      opinion: it.opinion,
+      day: it.day,
+      at: it.at,
+      reasons: it.reasons.reversed(),
+    })
   }
 
   (shown, outings) = (entries(db, "Ann", now), plain.oldest_first().reversed())
-  expect shown.map(it => (it.activity, it.day, it.reply))
-    == outings.map(it => (it.activity, it.day, plain.reply(it, now)))
+  expect shown.map(it => (it.activity, it.day, it.reply, it.reason))
+    == outings.map(it => (it.activity, it.day, plain.reply(it, now), plain.reason(it)))
   for i, outing in outings {
     thoughts = outing.thoughts.sorted_by(it => it.adult[..])
     expect shown[i].adults.map(it => (it.adult, it.impression, it.reading))

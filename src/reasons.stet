@@ -1,5 +1,6 @@
 // The child's reasons for their answers.
 import calls
+import time { Date }
 import server/backend { Tx, User }
 import server/private_rows { Private }
 import ../share/reason_kinds { Reason }
@@ -18,6 +19,15 @@ pub fn card(_db: State, _viewer: Viewer, reason: Reason) -> ReasonCard {
 // An answer's reason is the last that was pressed for it.
 pub fn of_answer(db: State, viewer: Viewer, activity: Str, answer: Str) -> ReasonCard? {
   card(db, viewer, try viewer.reason_for(db, activity, answer))
+}
+
+pub fn of_latest_answer(db: State, viewer: Viewer, activity: Str) -> ReasonCard? {
+  of_answer(db, viewer, activity, try viewer.latest_answer_id(db, activity))
+}
+
+// The reason for the child's last word on one occasion.
+pub fn of_occasion(db: State, viewer: Viewer, activity: Str, day: Date) -> ReasonCard? {
+  of_answer(db, viewer, activity, try viewer.answer_id_on(db, activity, day))
 }
 
 export query current(user: User, db: State, answer: Text, activity: Text) -> ReasonCard? {

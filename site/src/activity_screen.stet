@@ -9,6 +9,7 @@ import ./family_layout { FamilyLayout }
 import ./opinion_views { OpinionBadge }
 import ./photo_buttons { PhotoButtons }
 import ./picture { Picture }
+import ./reason_views { ReasonBadge }
 
 view ActivityScreen(
   family: Text,
@@ -30,6 +31,7 @@ view ActivityScreen(
         <p class="latest muted">
           if @history.standing.latest is some(opinion) {
             "{@child}'s latest answer: " <OpinionBadge opinion={opinion}/>
+            <ReasonBadge reason={@history.standing.reason}/>
           } else {
             "{@child} hasn't given an opinion yet."
           }
@@ -62,7 +64,15 @@ view AnswerRow(said: Said) {
           "Without being asked"
         }
       </small>
+      if said.reasons.size > 1 {
+        <small class="earlier">
+          "Earlier reasons: {said.reasons[1..].reversed().map(it => it.words).join(", then ")}"
+        </small>
+      }
     </div>
-    <OpinionBadge opinion={said.opinion}/>
+    <span class="said">
+      <OpinionBadge opinion={said.opinion}/>
+      <ReasonBadge reason={said.reasons.first()}/>
+    </span>
   </li>
 }

@@ -3,12 +3,13 @@ import avatar { Avatar }
 import calls
 import icons { Icon }
 import widgets/dialog
-import ../../src/diary { AdultView, Diary, Entry, Reply }
+import ../../src/diary { AdultView, Diary, Entry }
 import ../../src/readings { Reading }
 import ./calendar
 import ./diary_forms { AddImpressionDialog, ChangeImpressionDialog, title_of }
 import ./opinion_views { OpinionBadge }
 import ./picture { Picture }
+import ./reason_views { ReasonBadge }
 
 pub const page_size: u16 = 20
 
@@ -29,7 +30,7 @@ pub view Entries(family: Text, child: Text, listed: Diary, on.more) {
           </div>
           if entry.may_remove { <RemoveButton family={family} entry={entry}/> }
         </div>
-        <ChildSide child={child} reply={entry.reply}/>
+        <ChildSide child={child} entry={entry}/>
         <AdultsSide family={family} entry={entry}/>
       </article>
     }
@@ -37,17 +38,18 @@ pub view Entries(family: Text, child: Text, listed: Diary, on.more) {
   if listed.has_more { <button on.click={on.more()}>"Show earlier ones"</button> }
 }
 
-view ChildSide(child: Text, reply: Reply) {
+view ChildSide(child: Text, entry: Entry) {
   <div class="child-side">
     <h4 class="eyebrow">"{child}'s answer"</h4>
     <p class="reply">
-      match reply {
+      match entry.reply {
         :answered(opinion) => <OpinionBadge opinion={opinion}/>
         :skipped => "Skipped, which isn't an opinion"
         :waiting => "No answer yet"
         :unanswered => "No answer"
       }
     </p>
+    <ReasonBadge reason={entry.reason}/>
   </div>
 }
 

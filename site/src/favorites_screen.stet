@@ -12,6 +12,7 @@ import ./diary_forms { RecordButton }
 import ./family_layout { FamilyLayout }
 import ./opinion_views { OpinionIcon, TallyBar }
 import ./picture { Picture }
+import ./reason_views { ReasonBadge }
 
 view FavoritesScreen(family: Text) at "/family/{family}" in FamilyLayout {
   live about = await Server.families.about(family)
@@ -115,6 +116,7 @@ view Tile(family: Text, standing: Standing, opinion: Opinion) {
       <a href="/family/{family}/activities/{standing.activity.id}">
         <b>{standing.activity.name}</b>
       </a>
+      <ReasonBadge reason={standing.reason}/>
       if standing.latest_at is some(at) {
         <small class="muted">"Last answered {locale.moment_date(at)}"</small>
       }

@@ -4,6 +4,7 @@ import ../../share/impressions { Verdict }
 import ../../src/misreadings { Comparison, Misreading }
 import ./opinion_views { OpinionBadge }
 import ./picture { Picture }
+import ./reason_views { ReasonBadge }
 
 pub view MisreadingCard(family: Text, child: Text, misreading: Misreading) {
   <article class="card misreading">
@@ -50,6 +51,10 @@ view Occasion(child: Text, comparison: Comparison) {
         }
       }
     </div>
-    <div><p class="eyebrow">{child}</p><OpinionBadge opinion={comparison.opinion}/></div>
+    <div>
+      <p class="eyebrow">{child}</p>
+      <OpinionBadge opinion={comparison.opinion}/>
+      <ReasonBadge reason={comparison.reason}/>
+    </div>
   </li>
 }
