@@ -13,7 +13,8 @@ import ./codes
 import ./saved_answers
 import ./starters { Starters }
 import ./state {
-  Activity, Answer, GivenReason, Invitation, Member, Occasion, OccasionKey, Photo, SavedImpression, State,
+  Activity, Answer, GivenReason, Invitation, Member, Occasion, OccasionKey, Photo, SavedImpression,
+  State,
 }
 
 pub type Action = see_photos | answer | see_record | record | leave | manage

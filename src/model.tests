@@ -57,7 +57,9 @@ fn Model.last_press(self, outing: Outing) -> Press? {
 
 fn Model.last_word(self, outing: Outing) -> Opinion? { @last_press(outing)?.opinion }
 
-pub fn Model.reason(self, outing: Outing) -> ReasonCard? { (try @last_press(outing)).reasons.last() }
+pub fn Model.reason(self, outing: Outing) -> ReasonCard? {
+  (try @last_press(outing)).reasons.last()
+}
 
 // ## Changes
 // One that can be refused returns whether it was accepted.

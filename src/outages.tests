@@ -5,6 +5,7 @@ import server/scenarios { wait }
 import ./household { Household }
 import ./main { play }
 import ./questions { first_question, status }
+import ./reasons { history, saying_why }
 
 with scenarios
 
@@ -169,5 +170,89 @@ test "a press that was left behind is reported, and no notice covers anything on
     wait(1m)
     expect_in_full_view(phone, question_parts, width, height)
     expect phone.bounding_boxes(css(".answer")) == buttons
+  })
+}
+
+// ## Saying why
+
+const reason_parts = "h1, .picture, .opinion, .home, .reason-button, footer > *"
+
+test "on a phone, a reason that fails names its button, hides nothing, and is then saved once"
+    with test_tabs {
+  set_time_limit(5m)
+  (width, height) = each((320, 568), (568, 320), (390, 700), (700, 390), (1024, 768))
+  play(() => {
+    home = Household()
+    pool = home.activity("Swimming with Gran at the big pool today")
+    phone = saying_why(home, pool, "No more")
+    phone.resize(width, height)
+    buttons = phone.bounding_boxes(css(".reason-button"))
+    expect buttons.size == 9 and buttons.all(it => {
+      (it.width - buttons[0].width).abs() < 0.1 and (it.height - buttons[0].height).abs() < 0.1
+    })
+
+    phone.set_network(:offline)
+    phone.click("Too loud")
+    wait(1m)
+    expect status(phone) == "That didn't save. Press “Too loud”." and not says_again(phone)
+    expect_in_full_view(phone, reason_parts, width, height)
+    expect phone.bounding_boxes(css(".reason-button")) == buttons
+    expect history(home, pool) == ["No more"]
+
+    phone.set_network(:ok)
+    phone.click("Too loud")
+    expect status(phone) == "You said: Too loud" and history(home, pool) == ["No more, Too loud"]
+  })
+}
+
+test "the last reason pressed is the one that counts, and the child is told of just that"
+    with test_tabs {
+  set_time_limit(120s)
+  play(() => {
+    home = Household()
+    pool = home.activity("Swimming")
+    tablet = saying_why(home, pool, "No more")
+    tablet.set_network(each(:offline, :lost_request(1_000), :lost_reply(1_000)))
+    tablet.click("Scary")
+    wait(each(5s, 1m))
+    tablet.click("Fun")
+    wait(1m)
+    expect status(tablet) == "That didn't save. Press “Fun”." and not says_again(tablet)
+
+    tablet.set_network(:ok)
+    for words in ["Fun", "Scary", "Fun"] {
+      tablet.click(words)
+      wait(1m)
+      expect status(tablet) == "You said: {words}" and home.diary()[0].reason?.words == words
+    }
+
+    expect tablet.count(css(notice)) == 0
+  })
+}
+
+test "a reason that was left behind is reported" with test_tabs {
+  play(() => {
+    home = Household()
+    tablet = saying_why(home, home.activity("Swimming"), "No more")
+    tablet.set_network(:offline)
+    for step in ["It hurt", "Back"] { tablet.click(step) }
+    wait(1m)
+    expect tablet.texts(css(notice)).has("An earlier press didn't save.") and not says_again(tablet)
+  })
+}
+
+test "Say why waits for the last answer that was pressed, so that no reason goes to another"
+    with test_tabs {
+  play(() => {
+    tablet = first_question(Household())
+    tablet.click("Again")
+    tablet.set_network(:offline)
+    tablet.click("No more")
+    expect tablet.is_disabled("Say why")
+    wait(1m)
+    expect not tablet.is_visible("Say why")
+    tablet.set_network(:ok)
+    for step in ["No more", "Say why"] { tablet.click(step) }
+    expect tablet.texts(css(".opinion")) == ["No more"]
   })
 }

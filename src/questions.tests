@@ -218,7 +218,7 @@ fn device_in(home: Household, zone: Str) -> BrowserTab {
 }
 
 // Waits until the buttons are ready.
-fn press(tablet: BrowserTab, label: Str) {
+pub fn press(tablet: BrowserTab, label: Str) {
   wait(1s)
   tablet.click(label)
 }
@@ -507,9 +507,9 @@ test "whichever way the child goes in, they get their say on every occasion" (
   })
 }
 
-data SilentVoice {}
+pub data SilentVoice {}
 
-SilentVoice is Voice {
+pub SilentVoice is Voice {
   fn say(self, _words: Str) {}
 }
 

@@ -3,7 +3,7 @@ import calls
 import time { Date }
 import server/backend { Tx, User }
 import server/private_rows { Private }
-import ../share/reason_kinds { Reason }
+import ../share/reason_kinds { Reason, Standard }
 import ./access { Viewer }
 import ./state { GivenReason, State }
 
@@ -28,6 +28,12 @@ pub fn of_latest_answer(db: State, viewer: Viewer, activity: Str) -> ReasonCard?
 // The reason for the child's last word on one occasion.
 pub fn of_occasion(db: State, viewer: Viewer, activity: Str, day: Date) -> ReasonCard? {
   of_answer(db, viewer, activity, try viewer.answer_id_on(db, activity, day))
+}
+
+// In the order of their buttons.
+export query offered(user: User, db: State) -> List<ReasonCard> {
+  child = access.child(db, user)
+  Standard.all.map(it => card(db, child, :standard(it)))
 }
 
 export query current(user: User, db: State, answer: Text, activity: Text) -> ReasonCard? {

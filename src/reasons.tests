@@ -1,9 +1,12 @@
-import test_tabs { css }
+import test_tabs { BrowserTab, css }
 import server/scenarios { TestClient, anonymous, wait }
 import ../share/reason_kinds { Standard }
+import ../site/src/voice { Voice }
 import ./activities { Card }
-import ./household { Household, answering, giving }
+import ./favorites
+import ./household { Household, answering, days_ago, giving }
 import ./main { play }
+import ./questions { SilentVoice, first_question, press, status }
 
 with scenarios
 
@@ -84,4 +87,157 @@ test "the adults see each answer's own reason, wherever they see the answer" wit
     expect tab.texts(css(".opinion, .words"))
       == ["Not sure", "Calm", "Again", "No more", "Too loud"]
   })
+}
+
+// ## Through the page
+
+// Records the activity for today, and has Mia answer about it and open Say why.
+pub fn saying_why(home: Household, activity: Card, answer: Str) -> BrowserTab {
+  home.parent.send(home.recording(activity, 0, :went_well))
+  tablet = home.child().open_tab("/me")
+  tablet.click(css(".start"))
+  for step in [answer, "Say why"] { press(tablet, step) }
+  wait(1s)
+  tablet
+}
+
+// Each answer and its reasons, all newest first.
+pub fn history(home: Household, activity: Card) -> List<Text> {
+  answers = home.parent.send(Server.favorites.history(home.id, activity.id)).answers
+  answers.map(said => ([Text(said.opinion.label)] + said.reasons.map(it => it.words)).join(", "))
+}
+
+test "the child says why, and each button saves the reason that's written on it" with test_tabs {
+  play(() => {
+    home = Household()
+    tablet = saying_why(home, home.activity("Swimming"), "No more")
+    expect tablet.texts(css("h1, .opinion")) == ["Swimming", "No more"] and status(tablet) == ""
+    all = tablet.texts(css(".reason-button .words"))
+    expect all.join(", ")
+      == "Fun, Tasty, Calm, Too loud, Too busy, Tasted bad, Scary, It hurt, Something else"
+    for words in all {
+      tablet.click(words)
+      expect status(tablet) == "You said: {words}" and home.diary()[0].reason?.words == words
+      expect tablet.texts(css("[aria-pressed=true] .words")) == [words]
+    }
+  })
+}
+
+test "Say why and the reasons are in the same places, whatever the activity or answer"
+    with test_tabs {
+  set_time_limit(120s)
+  (width, height) = each((390, 700), (700, 390))
+  play(() => {
+    home = Household()
+    long_name = "Swimming with Gran at the big pool today"
+    for name in ["Pasta", long_name] {
+      home.parent.send(home.recording(home.activity(name), 0, :went_well))
+    }
+
+    _ = home.activity("Train")
+    phone = home.child().open_tab("/me")
+    phone.resize(width, height)
+    visits = [("Pasta", "Again"), (long_name, "No more"), ("Train", "Not sure")]
+    places = visits.map(((name, answer)) => {
+      phone.click(css(".shelf b", text: name))
+      press(phone, answer)
+      offer = phone.bounding_box("Say why")
+      phone.click("Say why")
+      buttons = phone.bounding_boxes(css(".reason-button"))
+      phone.click("Home")
+      (offer, buttons)
+    })
+
+    expect places.all(it => it == places[0])
+  })
+}
+
+test "a skip isn't offered Say why, and the child can go on with no reason" with test_tabs {
+  play(() => {
+    home = Household()
+    tablet = first_question(home)
+    expect not tablet.is_visible("Say why")
+    tablet.click("Skip")
+    expect tablet.texts(css("h1")) == ["Pizza"] and not tablet.is_visible("Say why")
+    for step in ["Not sure", "Say why", "Done"] { press(tablet, step) }
+    expect tablet.address() == "/me"
+    expect home.diary().map(it => (it.reply, it.reason))
+      == [(:answered(:not_sure), none), (:skipped, none)]
+  })
+}
+
+test "a happy reason doesn't make a no more a favorite" with test_tabs {
+  play(() => {
+    home = Household()
+    saying_why(home, home.activity("Playground"), "No more").click("Fun")
+    tab = home.parent.open_tab("/family/{home.id}")
+    expect tab.texts(css(".group.no_more :is(b, .words)")) == ["Playground", "Fun"]
+    expect tab.count(css(".group.again b")) == 0
+  })
+}
+
+test "a reason goes to the answer on its own screen, even if there's a newer one" with test_tabs {
+  play(() => {
+    home = Household()
+    (pool, mia) = (home.activity("Swimming"), home.child())
+    home.parent.send(home.recording(pool, 3, :went_well))
+    first = mia.open_tab("/me/about/{pool.id}/{days_ago(3)}")
+    for step in ["No more", "Say why", "Too loud", "Too loud", "Too busy"] { press(first, step) }
+    expect home.diary()[0].reason?.words == "Too busy"
+    expect history(home, pool) == ["No more, Too busy, Too loud"]
+
+    second = mia.open_tab("/me")
+    second.click(css(".shelf b", text: "Swimming"))
+    press(second, "Again")
+    press(first, "Too loud")
+    expect home.diary()[0].reply == :answered(:no_more)
+    expect home.diary()[0].reason?.words == "Too loud"
+    favorites = home.parent.send(Server.favorites.lists(home.id)).favorites
+    expect favorites.map(it => (it.activity, it.reason)) == [(pool, none)]
+  })
+}
+
+test "back at the three buttons, the same answer keeps its reason, and another has none"
+    with test_tabs {
+  play(() => {
+    home = Household()
+    pool = home.activity("Swimming")
+    tablet = saying_why(home, pool, "No more")
+    for step in ["Too loud", "Back", "No more", "Say why"] { press(tablet, step) }
+    expect tablet.texts(css("[aria-pressed=true] .words")) == ["Too loud"]
+    for step in ["Back", "Not sure", "Say why"] { press(tablet, step) }
+    expect tablet.count(css("[aria-pressed=true]")) == 0
+    expect history(home, pool) == ["Not sure", "No more, Too loud"]
+  })
+}
+
+test "a double tap on Say why, or on Back, presses nothing else" with test_tabs {
+  play(() => {
+    tablet = first_question(Household())
+    tablet.click("No more")
+    for step in ["Say why", "Back"] {
+      tablet.click(step)
+      wait(600ms)
+      expect tablet.count(css("main button:enabled:not(.next)")) == 0
+      wait(200ms)
+      expect tablet.count(css("main button:disabled")) == 0
+    }
+  })
+}
+
+test "the voice, once it's on, asks why and says each reason that's saved"
+    with test_tabs, Voice = SilentVoice {} {
+  play(() => {
+    home = Household()
+    tablet = saying_why(home, home.activity("Swimming"), "No more")
+    for step in ["Fun", "Home", "Voice"] { tablet.click(step) }
+    tablet.click(css(".shelf b", text: "Swimming"))
+    for step in ["Not sure", "Say why", "Too loud"] { press(tablet, step) }
+    tablet.set_network(:offline)
+    tablet.click("Scary")
+    wait(1m)
+  })
+
+  expect Voice.say.calls.map(call => call.args.words)
+    == ["Swimming", "Not sure", "Why?", "Too loud"]
 }

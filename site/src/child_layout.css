@@ -30,7 +30,7 @@ main {
 .notices :global(button) { flex: none; padding: 0.4rem; color: inherit }
 
 /* A question's buttons mustn't move, so there they take the empty corner across from Home. */
-.notices:has(+ main :global(.answers)) {
+.notices:has(+ main :global(:is(.answers, .reasons))) {
   position: absolute;
   top: 0.5rem;
   right: 0.5rem;
@@ -41,5 +41,5 @@ main {
 }
 
 @media (orientation: landscape) and (height < 30rem) {
-  .notices:has(+ main :global(.answers)) { max-width: 7.75rem; max-height: 6rem }
+  .notices:has(+ main :global(:is(.answers, .reasons))) { max-width: 7.75rem; max-height: 6rem }
 }

@@ -45,8 +45,14 @@ footer { display: grid; grid-template: "skip status next" 4rem / 1fr auto 1fr; g
 footer button { height: 100%; padding-inline: 1.5em; border-radius: 1.25rem }
 footer > * { font-size: clamp(1.1rem, 3.2vmin, 1.6rem); font-weight: 600 }
 footer p { grid-area: status; text-align: center }
-.skip { grid-area: skip; justify-self: start }
+.skip, .why { grid-area: skip; justify-self: start }
 .next { grid-area: next; justify-self: end }
+
+/* A narrow phone has to fit Say why beside the message and Next. */
+@media (width < 30rem) {
+  footer .why, footer .next { padding-inline: 0.6em }
+  .why { flex-direction: column; gap: 0 }
+}
 
 @media (orientation: portrait) {
   .answers { grid-auto-flow: row }

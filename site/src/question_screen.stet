@@ -7,22 +7,25 @@ import router
 import time { Date }
 import ../../share/opinions { Opinion }
 import ../../src/questions { Question }
+import ../../src/reasons { ReasonCard }
 import ./calendar
 import ./child_layout { ChildLayout }
 import ./due_questions { is_due }
 import ./opinion_views { OpinionIcon }
 import ./picture { Picture }
+import ./reason_buttons { SavedAnswer, SayingWhy }
 import ./voice
 
 view OccasionScreen(activity: Text, day: Date) at "/me/about/{activity}/{day}" in ChildLayout {
   live question = await Server.questions.one(activity, day)
   live left = await Server.questions.unanswered()
   live hour = await Server.questions.hour()
+  live offered = await Server.reasons.offered()
   live waiting = @left.waiting.filter(it => is_due(it, calendar.today, @hour))
   live next = @waiting.first_where(other => other.activity.id != activity or other.day != day)
 
   if is_due(@question, calendar.today, @hour) {
-    <Asking question={@question} next={@next} key="{activity} {day}"/>
+    <Asking question={@question} next={@next} offered={@offered} key="{activity} {day}"/>
   } else {
     <div class="dead-end">
       <h1>"That day hasn't come yet."</h1>
@@ -33,8 +36,9 @@ view OccasionScreen(activity: Text, day: Date) at "/me/about/{activity}/{day}" i
 
 view UnaskedScreen(activity: Text) at "/me/about/{activity}" in ChildLayout {
   live question = await Server.questions.one(activity, none)
+  live offered = await Server.reasons.offered()
 
-  <Asking question={@question} next={none} key={activity}/>
+  <Asking question={@question} next={none} offered={@offered} key={activity}/>
 }
 
 pub fn address_of(question: Question) -> Href {
@@ -42,16 +46,19 @@ pub fn address_of(question: Question) -> Href {
   if question.day is some(day) { "/me/about/{id}/{day}" } else { "/me/about/{id}" }
 }
 
-view Asking(question: Question, next: Question?) {
+view Asking(question: Question, next: Question?, offered: List<ReasonCard>) {
   var is_ready = false
-  var saved: Opinion? = none
+  var saved: SavedAnswer? = none
   var unsaved: Text? = none  // the label of the last button that was pressed, if that failed
   var is_skipping = false
+  var explaining: SavedAnswer? = none  // the answer that they're saying why about
   live pressed = Server.questions.answer.pending_for(question)?.opinion
-  live chosen = if @pressed is none { @saved } else { @pressed }
+  live chosen = if @pressed is none { @saved?.opinion } else { @pressed }
 
   // The second half of a double tap on the last screen mustn't become an answer on this one.
   task get_ready {
+    restart on @explaining
+
     await sleep(700ms)
     @is_ready = true
   }
@@ -66,7 +73,7 @@ view Asking(question: Question, next: Question?) {
 
     @is_skipping = false
     @unsaved = none
-    _ = await Server.questions.answer(
+    id = await Server.questions.answer(
       question,
       opinion,
       today: calendar.local_today(),
@@ -74,8 +81,13 @@ view Asking(question: Question, next: Question?) {
       return report(opinion.label, error)
     }
 
-    @saved = opinion
+    @saved = SavedAnswer { id, opinion }
     voice.say(opinion.label)
+  }
+
+  fn explain(answer: SavedAnswer?) {
+    @is_ready = false
+    @explaining = answer
   }
 
   fn go_on() {
@@ -105,6 +117,18 @@ view Asking(question: Question, next: Question?) {
 
   <title>{question.activity.name}</title>
   <a class="button home" href="/me"><Icon name={icons.house}/>"Home"</a>
+  if @explaining is some(answer) {
+    <SayingWhy
+      activity={question.activity}
+      answer={answer}
+      offered={offered}
+      is_ready={@is_ready}
+      on.back={explain(none)}
+    >
+      <NextButton is_last={next is none} on.click={go_on()}/>
+    </SayingWhy>
+    return
+  }
   <div class="subject">
     <Picture activity={question.activity}/>
     <div>
@@ -128,20 +152,27 @@ view Asking(question: Question, next: Question?) {
   <footer>
     if @chosen is none {
       <button class="skip" disabled={not @is_ready} on.click={pass_over()}>"Skip"</button>
+    } else if @saved is not none and @unsaved is none {
+      // While a press is on its way, a reason would go to the answer before it.
+      <button class="why" disabled={not @is_ready or choose.running} on.click={explain(@saved)}>
+        <Icon name={icons.message_circle_more}/>"Say why"
+      </button>
     }
     <p role="status">
       // This can't say "again", which is the name of a button.
       if @unsaved is some(label) {
         "That didn't save. Press “{label}”."
-      } else if @pressed is none and @saved is some(opinion) {
-        "You said: {opinion.label}"
+      } else if @pressed is none and @saved is some(answer) {
+        "You said: {answer.opinion.label}"
       }
     </p>
-    if @saved is not none {
-      <button class="primary next" on.click={go_on()}>
-        if next is none { "Done" } else { "Next" }
-        <Icon name={icons.arrow_right}/>
-      </button>
-    }
+    if @saved is not none { <NextButton is_last={next is none} on.click={go_on()}/> }
   </footer>
+}
+
+view NextButton(is_last: Bool, ...button) {
+  <button class="primary next" ...>
+    if is_last { "Done" } else { "Next" }
+    <Icon name={icons.arrow_right}/>
+  </button>
 }

@@ -9,6 +9,8 @@ pub view ReasonPicture(reason: ReasonCard) {
 // This goes beside an answer, and is nothing if the answer has no reason.
 pub view ReasonBadge(reason: ReasonCard?) {
   if reason is some(given) {
-    <span class="reason"><ReasonPicture reason={given}/><span class="words">{given.words}</span></span>
+    <span class="reason">
+      <ReasonPicture reason={given}/><span class="words">{given.words}</span>
+    </span>
   }
 }

@@ -1,0 +1,78 @@
+// Saying why, which takes the three buttons' place once an answer is saved. As with those, the
+// reasons are the same size, never move, and get the same response.
+import icons { Icon }
+import ../../share/opinions { Opinion }
+import ../../src/activities { Card }
+import ../../src/reasons { ReasonCard }
+import ./opinion_views { OpinionBadge }
+import ./picture { Picture }
+import ./reason_views { ReasonPicture }
+import ./voice
+
+pub data SavedAnswer { id: Text, opinion: Opinion }
+
+// Its children are the button that goes on.
+pub view SayingWhy(
+  activity: Card,
+  answer: SavedAnswer,
+  offered: List<ReasonCard>,
+  is_ready: Bool,
+  children: view(),
+  on.back,
+) {
+  var saved: ReasonCard? = none
+  var unsaved: Text? = none  // the words on the last button that was pressed, if that failed
+  live earlier = Server.reasons.current(answer.id, activity.id)
+  live pressed = Server.reasons.give.pending_for(answer.id)?.reason
+  live chosen = @pressed else @saved?.reason else (@earlier else none)?.reason
+
+  task read_aloud { voice.say("Why?") }
+
+  // This treats an earlier press, and a failure, as the three buttons do.
+  action choose(answer_id: Text, card: ReasonCard) {
+    restart if running for answer_id
+
+    @unsaved = none
+    await Server.reasons.give(answer_id, activity.id, card.reason) catch error {
+      @unsaved = card.words
+      if error.kind is not (:unreachable | :uncertain) { fail error }
+      return
+    }
+
+    @saved = card
+    voice.say(card.words)
+  }
+
+  <div class="subject">
+    <Picture activity={activity}/>
+    <div>
+      <h1 tabindex="-1" autofocus>{activity.name}</h1><OpinionBadge opinion={answer.opinion}/>
+    </div>
+  </div>
+  <div class="reasons" role="group" aria-label="Why?">
+    for i, card in offered key i {
+      <button
+        class="plain reason-button"
+        aria-pressed={@chosen == card.reason}
+        disabled={not is_ready}
+        on.click={choose(answer.id, card)}
+      >
+        <ReasonPicture reason={card}/>
+        <span class="words">{card.words}</span>
+      </button>
+    }
+  </div>
+  <footer>
+    <button class="back" disabled={not is_ready} on.click={on.back()}>
+      <Icon name={icons.arrow_left}/>"Back"
+    </button>
+    <p role="status">
+      if @unsaved is some(words) {
+        "That didn't save. Press “{words}”."
+      } else if @pressed is none and @saved is some(card) {
+        "You said: {card.words}"
+      }
+    </p>
+    children()
+  </footer>
+}
