@@ -10,11 +10,13 @@ import ./diary
 import ./favorites
 import ./misreadings
 import ./questions
-import ./state { Activity, Answer, Family, Member, Occasion, SavedImpression, State }
+import ./state { Activity, Answer, Family, GivenReason, Member, Occasion, SavedImpression, State }
+import ./why
 
 const now = Moment.epoch() + 500_000h
 
-// Each activity was done on each of the last `days` days, and Ann misread every occasion.
+// Each activity was done on each of the last `days` days, Ann misread every occasion, and Mia said
+// why.
 fn large_record(activity_count: Int, days: Int) -> State {
   var db = State {}
   db.families.put("f", Family { child_name: "Mia" })
@@ -30,19 +32,23 @@ fn large_record(activity_count: Int, days: Int) -> State {
       db.occasions.put(("f", id, day), Occasion { recorded_by: "ann", recorded_at: at })
       db.impressions.put(("f", id, day, "ann"), Private("f", thought))
       db.answers.put(("f", id, i.zero_pad(8)), Private("f", Answer { opinion: :no_more, day, at }))
+      given = GivenReason { reason: :standard(:it_hurt), at }
+      db.reasons.put(("f", id, i.zero_pad(8), 1), Private("f", given))
     }
   }
 
   db
 }
 
-type Query = by_activity | breakdown | lists | history | newest | home | unanswered
+type Query = by_activity | breakdown | lists | history | newest | home | unanswered | why
 
 // Each query has a run to itself, so that a slow machine stays far from the limit.
 test "each query keeps up with a record that's very wide or very long" {
   (width, days) = each((100_000, 1), (1, 100_000))
   (db, ann, mia) = (large_record(width, days), fake_user("ann"), fake_user("mia"))
-  expect match each(Query.by_activity, :breakdown, :lists, :history, :newest, :home, :unanswered) {
+  expect match each(
+    Query.by_activity, :breakdown, :lists, :history, :newest, :home, :unanswered, :why,
+  ) {
     :by_activity => misreadings.by_activity(ann, db, "f").size == width
     :breakdown => misreadings.breakdown(ann, db, "f").adults[0].too_rosy == width * days
     :lists => favorites.lists(ann, db, "f").no_more.size == width
@@ -50,6 +56,7 @@ test "each query keeps up with a record that's very wide or very long" {
     :newest => diary.newest(ann, db, now, "f", none, 20_000).entries.size == 20_000
     :home => child.home(mia, db).lists.no_more.size == width
     :unanswered => questions.unanswered(mia, db, now).waiting.is_empty()
+    :why => why.counts(ann, db, "f")[0].times == width * days
   }
 }
 

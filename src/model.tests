@@ -10,6 +10,7 @@ import ./misreadings { AdultScore, Breakdown, Comparison, Misreading, SignMeanin
 import ./questions { Question, Unanswered }
 import ./readings { Pattern, Reading, Slant }
 import ./reasons { ReasonCard }
+import ./why { ActivityCount, ReasonCount }
 
 pub data Thought { adult: Text, impression: Impression, is_late: Bool }
 
@@ -266,4 +267,48 @@ pub fn Model.breakdown(self) -> Breakdown {
     adults: compared.map(adult => @score(adult)),
     signs: most_seen.map(((sign, outings)) => SignMeaning { sign, tally: @tally(outings) }),
   }
+}
+
+// ## Why
+
+// A press counts unless a later one was about the same occasion, or both were unasked on one day.
+fn Model.counted(self) -> List<Press> {
+  var found = List<Press>()
+  for i, press in @presses {
+    is_replaced = @presses[i + 1..].any(later => {
+      later.activity == press.activity
+        and later.day == press.day
+        and (press.day is not none or later.today == press.today)
+    })
+
+    if not is_replaced { found.push(press) }
+  }
+
+  found
+}
+
+// `all` has every reason that may have been given.
+pub fn Model.why(self, all: [ReasonCard]) -> List<ReasonCount> {
+  var found = List<ReasonCount>()
+  counted = @counted()
+  for reason in all.sorted_by(it => it.words.lower_ascii()) {
+    given = counted.filter(it => it.reasons.last() == reason)
+    if given.is_empty() { continue }
+    named = @activities.filter(activity => given.any(it => it.activity == activity))
+    in_order = named.sorted_by(activity => -given.count(it => it.activity == activity))
+    found.push(ReasonCount {
+      reason,
+      times: given.size,
+      activities: in_order.map(activity => ActivityCount {
+        activity,
+        tally: Tally {
+          again: given.count(it => it.activity == activity and it.opinion == :again),
+          not_sure: given.count(it => it.activity == activity and it.opinion == :not_sure),
+          no_more: given.count(it => it.activity == activity and it.opinion == :no_more),
+        },
+      }),
+    })
+  }
+
+  found.sorted_by(it => -it.times)
 }

@@ -19,6 +19,7 @@ import ./model { Model }
 import ./questions { Question }
 import ./reasons { ReasonCard }
 import ./state { Activity, ActivityName, Family, Member, State }
+import ./why
 
 type Deed = record | record_unseen | change | remove | answer | answer_unasked | skip | say_why
 
@@ -166,6 +167,7 @@ fn compare(db: State, plain: Model, now: Moment) {
   expect favorites.lists(sam, db, "f") == plain.lists()
   expect misreadings.by_activity(sam, db, "f") == plain.misreadings()
   expect misreadings.breakdown(sam, db, "f") == plain.breakdown()
+  expect why.counts(sam, db, "f") == plain.why(reasons.offered(mia, db))
   for activity in plain.activities {
     presses = plain.presses.filter(it => it.activity == activity).reversed()
     expect favorites.history(sam, db, "f", activity.id).answers == presses.map(it => Said {

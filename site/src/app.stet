@@ -17,6 +17,7 @@ import ./misreadings_screen
 import ./people_screen
 import ./question_screen
 import ./reset_screens
+import ./why_screen
 import ./voice { BrowserVoice, Voice }
 import ./welcome { Welcome }
 

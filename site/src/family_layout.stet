@@ -30,6 +30,7 @@ pub view FamilyLayout(family: Text, children: view()) at "/family/{family}" in L
           icon={icons.glasses}
           label="Misreadings"
         />
+        <NavLink href="/family/{family}/why" section="why" icon={icons.message_circle_more} label="Why"/>
         <NavLink
           href="/family/{family}/activities"
           section="activities"
