@@ -14,7 +14,7 @@ import ./saved_answers
 import ./starters { Starters }
 import ./state {
   Activity, Answer, GivenReason, Invitation, Member, Occasion, OccasionKey, Photo, SavedImpression,
-  State,
+  State, Warning,
 }
 
 pub type Action = see_photos | answer | see_record | record | leave | manage
@@ -286,6 +286,16 @@ pub fn Viewer.answer_id_on(self, db: State, activity: Str, day: Date) -> Text? {
 
 pub fn Viewer.latest_answer_id(self, db: State, activity: Str) -> Text? {
   db.answers.all().under((@family, activity)).reversed().limit(1).keys().first()?.2
+}
+
+// Their own, newest first, with their ids. Only parents have any.
+pub fn Viewer.warnings(self, db: State) -> List<(Text, Warning)> {
+  if not @may(:manage) { return [] }
+  db.warnings.all()
+    .under((@family, @id))
+    .reversed()
+    .to_list()
+    .map(((key, row)) => (key.2, @open(row)))
 }
 
 fn Viewer.open<T: Copy + Owned>(self, row: Private<T>) -> T {

@@ -93,7 +93,7 @@ const not_for_sitters = """
   /_calls/families/mine /_calls/families/about /_calls/families/start /_calls/people/list
   /_calls/invitations/preview /_calls/invitations/accept /_calls/child/create_account
   /_calls/activities/list /_calls/diary/* /_calls/favorites/* /_calls/misreadings/*
-  /_calls/why/*
+  /_calls/why/* /_calls/warnings/mine
   """
 
 const not_for_the_child = """

@@ -10,7 +10,10 @@ import ./diary
 import ./favorites
 import ./misreadings
 import ./questions
-import ./state { Activity, Answer, Family, GivenReason, Member, Occasion, SavedImpression, State }
+import ./state {
+  Activity, Answer, Family, GivenReason, Member, Occasion, SavedImpression, State, Warning,
+}
+import ./warnings
 import ./why
 
 const now = Moment.epoch() + 500_000h
@@ -34,20 +37,22 @@ fn large_record(activity_count: Int, days: Int) -> State {
       db.answers.put(("f", id, i.zero_pad(8)), Private("f", Answer { opinion: :no_more, day, at }))
       given = GivenReason { reason: :standard(:it_hurt), at }
       db.reasons.put(("f", id, i.zero_pad(8), 1), Private("f", given))
+      warning = Warning { activity: id, answer: i.zero_pad(8), reason: :it_hurt, at }
+      db.warnings.put(("f", "ann", "{id} {i}"), Private("f", warning))
     }
   }
 
   db
 }
 
-type Query = by_activity | breakdown | lists | history | newest | home | unanswered | why
+type Query = by_activity | breakdown | lists | history | newest | home | unanswered | why | warnings
 
 // Each query has a run to itself, so that a slow machine stays far from the limit.
 test "each query keeps up with a record that's very wide or very long" {
   (width, days) = each((100_000, 1), (1, 100_000))
   (db, ann, mia) = (large_record(width, days), fake_user("ann"), fake_user("mia"))
   expect match each(
-    Query.by_activity, :breakdown, :lists, :history, :newest, :home, :unanswered, :why,
+    Query.by_activity, :breakdown, :lists, :history, :newest, :home, :unanswered, :why, :warnings,
   ) {
     :by_activity => misreadings.by_activity(ann, db, "f").size == width
     :breakdown => misreadings.breakdown(ann, db, "f").adults[0].too_rosy == width * days
@@ -56,6 +61,7 @@ test "each query keeps up with a record that's very wide or very long" {
     :newest => diary.newest(ann, db, now, "f", none, 20_000).entries.size == 20_000
     :home => child.home(mia, db).lists.no_more.size == width
     :unanswered => questions.unanswered(mia, db, now).waiting.is_empty()
+    :warnings => warnings.mine(ann, db, "f").size == width * days
     :why => why.counts(ann, db, "f")[0].times == width * days
   }
 }

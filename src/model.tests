@@ -37,6 +37,7 @@ pub data Model {
   outings: List<Outing> = [],
   presses: List<Press> = [],
   skips: List<(Card, Date)> = [],
+  warnings: List<(Press, ReasonCard, Moment)> = [],  // Ann's
 }
 
 // How many days ago that was, in each of the world's time zones.
@@ -121,8 +122,13 @@ pub fn Model.answer(edit self, id: Str, question: Question, opinion: Opinion, no
   @presses.push(press)
 }
 
-pub fn Model.give(edit self, position: Int, reason: ReasonCard) {
-  if @presses[position].reasons.last() != reason { @presses[position].reasons.push(reason) }
+pub fn Model.give(edit self, position: Int, reason: ReasonCard, now: Moment) {
+  if @presses[position].reasons.last() == reason { return }
+  @presses[position].reasons.push(reason)
+  press = copy @presses[position]
+  if reason.words is "It hurt" | "Scary" and not @warnings.any(it => it.0.id == press.id and it.1 == reason) {
+    @warnings.push((press, reason, now))
+  }
 }
 
 pub fn Model.skip(edit self, activity: Card, day: Date, now: Moment) {

@@ -19,9 +19,19 @@ import ./model { Model }
 import ./questions { Question }
 import ./reasons { ReasonCard }
 import ./state { Activity, ActivityName, Family, Member, State }
+import ./warnings
 import ./why
 
-type Deed = record | record_unseen | change | remove | answer | answer_unasked | skip | say_why
+type Deed =
+  | record
+  | record_unseen
+  | change
+  | remove
+  | answer
+  | answer_unasked
+  | skip
+  | say_why
+  | see_warning
 
 data Step {
   deed: Deed,
@@ -31,7 +41,7 @@ data Step {
   impression: Impression,
   opinion: Opinion,
   reason: Standard,
-  answers_ago: Int,  // which answer the reason is for
+  steps_back: Int,  // which answer or warning it's about, where 0 is the newest
 }
 
 type Zone = Int where -12 <= it <= 14
@@ -92,8 +102,8 @@ fn draw_step(edit rng: random.Rng, plain: Model, now: Moment) -> Step {
       signs: [pick(edit rng, Sign.all), pick(edit rng, Sign.all)],
     },
     opinion: pick(edit rng, Opinion.all),
-    reason: pick(edit rng, Standard.all),
-    answers_ago: pick(edit rng, [0, 0, 0, 1, 3]),
+    reason: if rng.below(3) == 0 { :it_hurt } else { pick(edit rng, Standard.all) },
+    steps_back: pick(edit rng, [0, 0, 0, 1, 3]),
   }
 }
 
@@ -128,15 +138,24 @@ fn take_step(edit db: State, edit plain: Model, step: Step, now: Moment) {
       plain.answer(id, question, opinion, now)
     }
     :say_why => {
-      position = plain.presses.size - 1 - step.answers_ago
+      position = plain.presses.size - 1 - step.steps_back
       answer = plain.presses.get(position) else return
       var tx = fake_tx("Mia", now)
       reasons.give(mia, edit db, edit tx, answer.id, answer.activity.id, :standard(step.reason))
-      plain.give(position, ReasonCard {
+      shown = ReasonCard {
         reason: :standard(step.reason),
         words: step.reason.label,
         emoji: step.reason.emoji,
-      })
+      }
+
+      plain.give(position, shown, now)
+    }
+    :see_warning => {
+      position = plain.warnings.size - 1 - step.steps_back
+      if position < 0 { return }
+      id = warnings.mine(fake_user("Ann"), db, "f")[step.steps_back].id
+      warnings.mark_seen(fake_user("Ann"), edit db, "f", id)
+      plain.warnings.remove(position)
     }
     :skip => {
       var tx = fake_tx("Mia", now)
@@ -168,6 +187,8 @@ fn compare(db: State, plain: Model, now: Moment) {
   expect misreadings.by_activity(sam, db, "f") == plain.misreadings()
   expect misreadings.breakdown(sam, db, "f") == plain.breakdown()
   expect why.counts(sam, db, "f") == plain.why(reasons.offered(mia, db))
+  expect warnings.mine(fake_user("Ann"), db, "f").map(it => (it.activity, it.reason, it.at))
+    == plain.warnings.reversed().map(it => (it.0.activity, it.1, it.2))
   for activity in plain.activities {
     presses = plain.presses.filter(it => it.activity == activity).reversed()
     expect favorites.history(sam, db, "f", activity.id).answers == presses.map(it => Said {

@@ -5,7 +5,8 @@ import server/backend { Tx, User }
 import server/private_rows { Private }
 import ../share/reason_kinds { Reason, Standard }
 import ./access { Viewer }
-import ./state { GivenReason, State }
+import ./state { GivenReason, State, Warning }
+import ./warnings
 
 // A reason as it's shown, to the child as well as the adults.
 pub data ReasonCard { reason: Reason, words: Text, emoji: Text }
@@ -59,4 +60,7 @@ export mutation give(
   number = db.next_reason_number(family, activity, answer)
   given = GivenReason { reason, at: tx.now }
   db.reasons.insert((family, activity, answer, number), Private(family, given))
+  if reason is :standard(it) and it is :it_hurt | :scary {
+    warnings.put_up(edit db, family, tx.new_id(), Warning { activity, answer, reason: it, at: tx.now })
+  }
 }

@@ -17,6 +17,7 @@ import ./questions
 import ./reasons
 import ./reset
 import ./state { database }
+import ./warnings
 import ./why
 
 // To keep one user from filling the server, add `calls_per_tenant` (`stet doc OVERLOAD`).
@@ -41,6 +42,7 @@ pub fn add(edit router: backend.Router) {
   questions.add_routes(edit router)
   reasons.add_routes(edit router)
   reset.add_routes(edit router)
+  warnings.add_routes(edit router)
   why.add_routes(edit router)
   router.stream("GET /photos/:id", photos.send)
   backend.add_sign_out(edit router, database)

@@ -145,6 +145,15 @@ pub fn reasons_stay(before: State, after: State) -> Bool {
   after.reasons.all_old_rows(before.reasons, _ => false)
 }
 
+// Only the child puts a warning up, and only for a parent. Nobody edits it, and only that parent
+// removes it.
+pub fn own_warnings(before: State, after: State, user: Str) -> Bool {
+  after.warnings.all_changes(before.warnings, ((family, parent, _), previous, current) => {
+    if previous is not none { return current is none and parent == user }
+    before.role_of(family, user) == :child and before.role_of(family, parent) == :parent
+  })
+}
+
 fn is_adult_in(db: State, family: Str, user: Str) -> Bool {
   db.role_of(family, user) is some(:parent | :relative | :sitter)
 }

@@ -8,7 +8,7 @@ import ../share/opinions { Opinion }
 import ../share/reason_kinds { Standard }
 import ../share/roles { Role }
 import ./state {
-  Activity, Answer, Family, GivenReason, Invitation, Member, Occasion, SavedImpression,
+  Activity, Answer, Family, GivenReason, Invitation, Member, Occasion, SavedImpression, Warning,
 }
 
 const monday = time.Date { year: 2027, month: 3, day: 1 }
@@ -291,6 +291,27 @@ test "nobody edits, removes or moves a reason" {
     db.reasons.remove(("f", "park", "1", 1))
     put_reason(edit db, "2", 1, :it_hurt)
   })
+}
+
+fn put_warning(edit db: State, parent: Str, reason: Standard) {
+  warning = Warning { activity: "park", answer: "1", reason, at: Moment.epoch() }
+  db.warnings.put(("f", parent, "w"), Private("f", warning))
+}
+
+test "only the child puts up a warning, and only for a parent" {
+  (user, warned) = (each("mia", "ann", "sam"), each("ann", "sam", "mal"))
+  expect is_allowed(user, db => put_warning(edit db, warned, :it_hurt))
+    == (user == "mia" and warned == "ann")
+}
+
+test "nobody else clears a parent's warning, and nobody edits it" {
+  user = each("ann", "bob", "sam", "mia", "")
+  var before = sample()
+  accept(edit before, "bob", :parent, "used as well")
+  put_warning(edit before, "bob", :it_hurt)
+  expect is_allowed_after(before, user, db => db.warnings.remove(("f", "bob", "w")))
+    == (user == "bob")
+  expect not is_allowed_after(before, user, db => put_warning(edit db, "bob", :scary))
 }
 
 test "only its adults keep a family's diary" {

@@ -10,7 +10,7 @@ import server/store
 import ../share/impressions { Impression }
 import ../share/opinions { Opinion }
 import ../share/pictures { Kind, Symbol }
-import ../share/reason_kinds { Reason }
+import ../share/reason_kinds { Reason, Standard }
 import ../share/roles { Role }
 import ./codes
 import ./rules
@@ -98,6 +98,19 @@ pub AnswerIndexes is store.Indexes<(Text, Text, Text), Private<Answer>> {
 // One press of a reason's button.
 pub data GivenReason { reason: Reason, at: Moment }
 
+// `at` is when the reason was pressed.
+pub data Warning { activity: Text, answer: Text, reason: Standard, at: Moment }
+
+// A parent has one warning at most for each answer and reason.
+pub data WarningIndexes { subject: store.Index<(Text, Text, Text, Text, Text)> }
+
+pub WarningIndexes is store.Indexes<(Text, Text, Text), Private<Warning>> {
+  fn add_keys(edit self, key: (Text, Text, Text), row: Private<Warning>) {
+    warning = copy row.read_for_index(@subject)
+    @subject.add_unique((key.0, key.1, warning.activity, warning.answer, warning.reason.name))
+  }
+}
+
 // A key that has several parts begins with the family's id, which also owns each private row.
 pub type State {
   // By account. Every adult has a row here, and no child does.
@@ -125,6 +138,10 @@ pub type State {
   // By answer, and then numbered in the order that they were pressed. These are kept apart from the
   // answers, so that giving one changes none.
   pub reasons: store.Table<(Text, Text, Text, Int), Private<GivenReason>> = store.Table(),
+
+  // By family, parent and id, oldest first. One is removed when its parent has seen it.
+  pub warnings: store.Table<(Text, Text, Text), Private<Warning>, store.InMemory, WarningIndexes> =
+    store.Table(),
 
   // When each was skipped. These are kept apart, so that no count of answers can include one.
   pub skips: store.Table<OccasionKey, Moment> = store.Table(),
@@ -247,6 +264,7 @@ pub State is saved_state.Stored {
       impressions: _,
       answers: _,
       reasons: _,
+      warnings: _,
       skips: _,
       skips_by_name: _,
     } = after
@@ -309,6 +327,12 @@ pub State is saved_state.Stored {
     kept_reasons =
       tx.keeps_rule("nobody edits, removes or moves a reason", rules.reasons_stay(before, after))
     proved require kept_reasons
+
+    kept_warnings = tx.keeps_rule(
+      "nobody else clears a parent's warning",
+      rules.own_warnings(before, after, user),
+    )
+    proved require kept_warnings
 
     kept_diary = tx.keeps_rule(
       "only its adults keep a family's diary",

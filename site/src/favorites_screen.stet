@@ -7,12 +7,14 @@ import ../../src/families
 import ../../src/favorites { Standing }
 import ../../src/misreadings { Misreading }
 import ../../src/people
+import ../../src/warnings
 import ./child_device { RenewalWarning }
 import ./diary_forms { RecordButton }
 import ./family_layout { FamilyLayout }
 import ./opinion_views { OpinionIcon, TallyBar }
 import ./picture { Picture }
 import ./reason_views { ReasonBadge }
+import ./warning_list { WarningList }
 
 view FavoritesScreen(family: Text) at "/family/{family}" in FamilyLayout {
   live about = await Server.families.about(family)
@@ -20,9 +22,11 @@ view FavoritesScreen(family: Text) at "/family/{family}" in FamilyLayout {
   live all = await Server.activities.list(family)
   live everyone = await Server.people.list(family)
   live misread = await Server.misreadings.by_activity(family)
+  live unseen = await Server.warnings.mine(family)
   live child = @about.child_name
 
   <title>"{@child}'s favorites"</title>
+  <WarningList family={family} child={@child} unseen={@unseen}/>
   <header>
     <hgroup>
       <h1>"In {@child}'s own opinion"</h1>
