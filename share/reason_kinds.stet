@@ -13,4 +13,10 @@ pub table Standard | label: Str       | emoji: Str {
   something_else   | "Something else" | "💭"
 }
 
-pub type Reason = standard(Standard)
+// A family's own reason goes by its id.
+pub type Reason = standard(Standard) | own(Text)
+
+// Where a family's own reasons go, after the standard ones.
+pub type Place = Int where 0 <= it <= 2
+
+pub const places: List<Place> = [0, 1, 2]

@@ -13,8 +13,8 @@ import ./codes
 import ./saved_answers
 import ./starters { Starters }
 import ./state {
-  Activity, Answer, GivenReason, Invitation, Member, Occasion, OccasionKey, Photo, SavedImpression,
-  State, Warning,
+  Activity, Answer, GivenReason, Invitation, Member, Occasion, OccasionKey, OwnReason, Photo,
+  SavedImpression, State, Warning,
 }
 
 pub type Action = see_photos | answer | see_record | record | leave | manage
@@ -154,6 +154,16 @@ pub fn Viewer.activities(self, db: State) -> List<((Text, Text), Activity)> {
 
 pub fn Viewer.activity(self, db: State, id: Str) -> Activity {
   db.activities.get((@family, id)) else fail calls.not_found("That activity has been removed.")
+}
+
+// Oldest first, including those that are put away.
+pub fn Viewer.own_reasons(self, db: State) -> List<((Text, Text), OwnReason)> {
+  db.own_reasons.all().under(@family).to_list()
+}
+
+pub fn Viewer.own_reason(self, db: State, id: Str) -> OwnReason {
+  db.own_reasons.get((@family, id))
+    else fail calls.not_found("That isn't one of this family's own reasons.")
 }
 
 pub fn photo(db: State, user: User, id: Str) -> Photo {

@@ -10,10 +10,12 @@ import ./families
 import ./household { Household, answering, days_ago, giving }
 import ./invitations
 import ./main { play }
+import ./own_reasons { add_reason }
 import ./people
 import ./photos { sample_photo }
 import ./questions
 import ./reset
+import ./reasons
 
 // This fails if one family can see or change what's another's. It finds each export by itself.
 test "each route keeps families apart" with scenarios {
@@ -93,7 +95,7 @@ const not_for_sitters = """
   /_calls/families/mine /_calls/families/about /_calls/families/start /_calls/people/list
   /_calls/invitations/preview /_calls/invitations/accept /_calls/child/create_account
   /_calls/activities/list /_calls/diary/* /_calls/favorites/* /_calls/misreadings/*
-  /_calls/why/* /_calls/warnings/mine
+  /_calls/why/* /_calls/warnings/mine /_calls/own_reasons/list
   """
 
 const not_for_the_child = """
@@ -142,6 +144,10 @@ fn fill(home: Household, kid: TestClient, name: Str) {
   for ago in 0..3 { home.parent.send(home.recording(zoo, ago, :so_so)) }
   kid.send(Server.questions.skip(zoo.id, days_ago(0)))
   kid.send(giving(zoo, kid.send(answering(zoo, 2, :again)), :it_hurt))
+
+  own = add_reason(home, "Of {name}")
+  _ = home.parent.send(Server.own_reasons.change_symbol(home.id, own, Edit.of(:star, :star)))
+  kid.send(Server.reasons.give(kid.send(answering(zoo, none, :again)), zoo.id, :own(own)))
 
   child_name = home.parent.send(Server.families.about(home.id)).child_name
   _ = home.parent.send(Server.families.rename_child(home.id, Edit.of(child_name, child_name)))

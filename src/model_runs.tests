@@ -18,7 +18,7 @@ import ./misreadings
 import ./model { Model }
 import ./questions { Question }
 import ./reasons { ReasonCard }
-import ./state { Activity, ActivityName, Family, Member, State }
+import ./state { Activity, ActivityName, Family, Member, OwnReason, State }
 import ./warnings
 import ./why
 
@@ -40,7 +40,7 @@ data Step {
   day: Date,
   impression: Impression,
   opinion: Opinion,
-  reason: Standard,
+  reason: ReasonCard,
   steps_back: Int,  // which answer or warning it's about, where 0 is the newest
 }
 
@@ -78,7 +78,17 @@ fn new_family() -> State {
     db.activities.put(("f", "{id}"), Activity { name, kind: :outing, symbol: :star })
   }
 
+  db.own_reasons.put(("f", "d"), OwnReason { words: "dogs", symbol: :dog, place: 0 })
   db
+}
+
+fn standard(it: Standard) -> ReasonCard {
+  ReasonCard { reason: :standard(it), words: it.label, emoji: it.emoji }
+}
+
+fn all_reasons() -> List<ReasonCard> {
+  Standard.all.map(it => standard(it))
+    + [ReasonCard { reason: :own("d"), words: "dogs", emoji: "🐕" }]
 }
 
 fn pick<T: Copy + Owned>(edit rng: random.Rng, choices: [T]) -> T {
@@ -102,7 +112,7 @@ fn draw_step(edit rng: random.Rng, plain: Model, now: Moment) -> Step {
       signs: [pick(edit rng, Sign.all), pick(edit rng, Sign.all)],
     },
     opinion: pick(edit rng, Opinion.all),
-    reason: if rng.below(3) == 0 { :it_hurt } else { pick(edit rng, Standard.all) },
+    reason: if rng.below(3) == 0 { standard(:it_hurt) } else { pick(edit rng, all_reasons()) },
     steps_back: pick(edit rng, [0, 0, 0, 1, 3]),
   }
 }
@@ -141,14 +151,8 @@ fn take_step(edit db: State, edit plain: Model, step: Step, now: Moment) {
       position = plain.presses.size - 1 - step.steps_back
       answer = plain.presses.get(position) else return
       var tx = fake_tx("Mia", now)
-      reasons.give(mia, edit db, edit tx, answer.id, answer.activity.id, :standard(step.reason))
-      shown = ReasonCard {
-        reason: :standard(step.reason),
-        words: step.reason.label,
-        emoji: step.reason.emoji,
-      }
-
-      plain.give(position, shown, now)
+      reasons.give(mia, edit db, edit tx, answer.id, answer.activity.id, step.reason.reason)
+      plain.give(position, step.reason, now)
     }
     :see_warning => {
       position = plain.warnings.size - 1 - step.steps_back
@@ -186,7 +190,7 @@ fn compare(db: State, plain: Model, now: Moment) {
   expect favorites.lists(sam, db, "f") == plain.lists()
   expect misreadings.by_activity(sam, db, "f") == plain.misreadings()
   expect misreadings.breakdown(sam, db, "f") == plain.breakdown()
-  expect why.counts(sam, db, "f") == plain.why(reasons.offered(mia, db))
+  expect why.counts(sam, db, "f") == plain.why(all_reasons())
   expect warnings.mine(fake_user("Ann"), db, "f").map(it => (it.activity, it.reason, it.at))
     == plain.warnings.reversed().map(it => (it.0.activity, it.1, it.2))
   for activity in plain.activities {

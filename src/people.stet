@@ -87,6 +87,7 @@ export mutation remove(
   db.people.remove((family, id))
   if member.role == :parent and db.is_vacant(family) {
     db.families.remove(family)
+    _ = db.own_reasons.remove_range(:under(family))
     _ = db.skips.remove_range(:under(family))
     _ = db.skips_by_name.remove_range(:under(family))
   } else if member.role == :parent and db.count_role(family, :parent) == 0 {

@@ -57,14 +57,16 @@ test "an invited parent can't remove the one who started the record" {
   })
 }
 
-test "a record that's deleted leaves no skip behind" {
+test "a record that's deleted leaves no skip behind, and no reason of its own" {
   var db = State {}
   db.families.put("f", Family { child_name: "Mia" })
   db.people.put(("f", "ann"), Member { role: :parent, joined_at: Moment.epoch() })
   db.skips.put(("f", "1", time.date(Moment.epoch())), Moment.epoch())
   db.skips_by_name.put(("f", "pasta", time.date(Moment.epoch())), Moment.epoch())
+  db.own_reasons.put(("f", "1"), state.OwnReason { words: "Dogs", symbol: :dog, place: 0 })
   remove(fake_user("ann"), edit db, "f", "ann")
   expect db.families.size() == 0 and db.skips.size() == 0 and db.skips_by_name.size() == 0
+  expect db.own_reasons.size() == 0
 }
 
 // ## The child's device

@@ -3,17 +3,22 @@ import calls
 import time { Date }
 import server/backend { Tx, User }
 import server/private_rows { Private }
-import ../share/reason_kinds { Reason, Standard }
+import ../share/reason_kinds { places, Reason, Standard }
 import ./access { Viewer }
 import ./state { GivenReason, State, Warning }
 import ./warnings
 
 // A reason as it's shown, to the child as well as the adults.
-pub data ReasonCard { reason: Reason, words: Text, emoji: Text }
+pub data ReasonCard { reason: Reason, words: Text, emoji: Text, photo: Text? = none }
 
-pub fn card(_db: State, _viewer: Viewer, reason: Reason) -> ReasonCard {
+pub fn card(db: State, viewer: Viewer, reason: Reason) -> ReasonCard {
   match reason {
     :standard(it) => ReasonCard { reason, words: it.label, emoji: it.emoji }
+    :own(id) => {
+      own = db.own_reasons.get((viewer.family, id))
+        else panic("a reason stays while its family does")
+      ReasonCard { reason, words: own.words, emoji: own.symbol.emoji, photo: own.photo?.id }
+    }
   }
 }
 
@@ -31,10 +36,11 @@ pub fn of_occasion(db: State, viewer: Viewer, activity: Str, day: Date) -> Reaso
   of_answer(db, viewer, activity, try viewer.answer_id_on(db, activity, day))
 }
 
-// In the order of their buttons.
-export query offered(user: User, db: State) -> List<ReasonCard> {
+// What's in each of the buttons' places. An empty one stays empty, so that no other moves.
+export query offered(user: User, db: State) -> List<ReasonCard?> {
   child = access.child(db, user)
-  Standard.all.map(it => card(db, child, :standard(it)))
+  Standard.all.map(it => some(card(db, child, :standard(it))))
+    + places.map(place => db.reason_at(child.family, place).map(id => card(db, child, :own(id))))
 }
 
 export query current(user: User, db: State, answer: Text, activity: Text) -> ReasonCard? {
@@ -56,11 +62,19 @@ export mutation give(
     fail calls.not_found("That answer wasn't found.")
   }
 
+  // One that has been put away may still be on their screen.
+  if reason is :own(id) { _ = child.own_reason(db, id) }
+
   if child.reason_for(db, activity, answer) == reason { return }
   number = db.next_reason_number(family, activity, answer)
   given = GivenReason { reason, at: tx.now }
   db.reasons.insert((family, activity, answer, number), Private(family, given))
   if reason is :standard(it) and it is :it_hurt | :scary {
-    warnings.put_up(edit db, family, tx.new_id(), Warning { activity, answer, reason: it, at: tx.now })
+    warnings.put_up(edit db, family, tx.new_id(), Warning {
+      activity,
+      answer,
+      reason: it,
+      at: tx.now,
+    })
   }
 }

@@ -138,7 +138,7 @@ test "Say why and the reasons are in the same places, whatever the activity or a
     phone = home.child().open_tab("/me")
     phone.resize(width, height)
     visits = [("Pasta", "Again"), (long_name, "No more"), ("Train", "Not sure")]
-    places = visits.map(((name, answer)) => {
+    layouts = visits.map(((name, answer)) => {
       phone.click(css(".shelf b", text: name))
       press(phone, answer)
       offer = phone.bounding_box("Say why")
@@ -148,7 +148,7 @@ test "Say why and the reasons are in the same places, whatever the activity or a
       (offer, buttons)
     })
 
-    expect places.all(it => it == places[0])
+    expect layouts.all(it => it == layouts[0])
   })
 }
 

@@ -11,7 +11,8 @@ pub fn own_name(before: State, after: State, user: Str) -> Bool {
 }
 
 // Anyone may start a family. From then on, only its parents may change it, invite people or
-// keep its list of activities. It only goes once it's empty, since anyone could start it afresh.
+// keep its activities and its own reasons. It only goes once it's empty, since anyone could start
+// it afresh.
 pub fn parents_manage(before: State, after: State, user: Str) -> Bool {
   families = after.families.all_changes(before.families, (family, previous, current) => {
     (previous is none or before.role_of(family, user) == :parent)
@@ -30,7 +31,11 @@ pub fn parents_manage(before: State, after: State, user: Str) -> Bool {
     before.role_of(family, user) == :parent
   })
 
-  families and invitations and activities
+  own_reasons = after.own_reasons.all_changes(before.own_reasons, ((family, _), _, _) => {
+    before.role_of(family, user) == :parent
+  })
+
+  families and invitations and activities and own_reasons
 }
 
 // An account gets a role by starting the family, or by using up an invitation to that role from
@@ -143,6 +148,16 @@ pub fn only_the_child_says_why(before: State, after: State, user: Str) -> Bool {
 // A reason's key names its answer, so moving one would take removing it.
 pub fn reasons_stay(before: State, after: State) -> Bool {
   after.reasons.all_old_rows(before.reasons, _ => false)
+}
+
+// New words would change what the child has said, and a new place what they're about to. One can
+// only move as it's brought back, and only goes with the whole family.
+pub fn own_reasons_stay(before: State, after: State) -> Bool {
+  after.own_reasons.all_changes(before.own_reasons, ((family, _), previous, current) => {
+    was = previous else return true
+    now = current else return not after.families.has(family)
+    now.words == was.words and (was.is_put_away or now.place == was.place)
+  })
 }
 
 // Only the child puts a warning up, and only for a parent. Nobody edits it, and only that parent

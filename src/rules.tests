@@ -8,7 +8,8 @@ import ../share/opinions { Opinion }
 import ../share/reason_kinds { Standard }
 import ../share/roles { Role }
 import ./state {
-  Activity, Answer, Family, GivenReason, Invitation, Member, Occasion, SavedImpression, Warning,
+  Activity, Answer, Family, GivenReason, Invitation, Member, Occasion, OwnReason, SavedImpression,
+  Warning,
 }
 
 const monday = time.Date { year: 2027, month: 3, day: 1 }
@@ -291,6 +292,27 @@ test "nobody edits, removes or moves a reason" {
     db.reasons.remove(("f", "park", "1", 1))
     put_reason(edit db, "2", 1, :it_hurt)
   })
+}
+
+const dogs = OwnReason { words: "Dogs", symbol: :dog, place: 0 }
+
+test "only parents keep a family's own reasons" {
+  user = each("ann", "sam", "mia", "mal")
+  expect is_allowed(user, db => db.own_reasons.put(("f", "d"), dogs)) == (user == "ann")
+}
+
+test "a family's own reason keeps its words and its place" {
+  var before = sample()
+  before.own_reasons.put(("f", "d"), dogs)
+  (changed, is_fair) = each(
+    (OwnReason { ..dogs, symbol: :star, is_put_away: true }, true),
+    (OwnReason { ..dogs, words: "Cats" }, false),
+    (OwnReason { ..dogs, place: 1 }, false),
+  )
+
+  expect is_allowed_after(before, "ann", db => db.own_reasons.put(("f", "d"), changed)) == is_fair
+  expect not is_allowed_after(before, "ann", db => db.own_reasons.remove(("f", "d")))
+  expect before.own_reasons.has_conflict(("f", "twin"), dogs)
 }
 
 fn put_warning(edit db: State, parent: Str, reason: Standard) {

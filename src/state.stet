@@ -10,7 +10,7 @@ import server/store
 import ../share/impressions { Impression }
 import ../share/opinions { Opinion }
 import ../share/pictures { Kind, Symbol }
-import ../share/reason_kinds { Reason, Standard }
+import ../share/reason_kinds { Place, Reason, Standard }
 import ../share/roles { Role }
 import ./codes
 import ./rules
@@ -22,6 +22,9 @@ pub type UserName = Text
 
 pub type ActivityName = Text
   where not it.is_blank() and it.char_count() <= 40, "Name it in up to 40 characters."
+
+pub type ReasonWords = Text
+  where not it.is_blank() and it.char_count() <= 20, "Say it in up to 20 characters."
 
 // One child, and the adults around them.
 pub data Family { child_name: UserName }
@@ -95,6 +98,26 @@ pub AnswerIndexes is store.Indexes<(Text, Text, Text), Private<Answer>> {
   }
 }
 
+// One that's put away remembers its place, but leaves it free.
+pub data OwnReason {
+  words: ReasonWords,
+  symbol: Symbol,
+  photo: Photo? = none,
+  place: Place,
+  is_put_away: Bool = false,
+}
+
+pub data OwnReasonIndexes { photo: store.Index<Text>, place: store.Index<(Text, Int)> }
+
+pub OwnReasonIndexes is store.Indexes<(Text, Text), OwnReason> {
+  fn add_keys(edit self, key: (Text, Text), reason: OwnReason) {
+    if reason.photo is some(photo) { @photo.add_unique(photo.id) }
+
+    // The store refuses a change that would put two in one place, so three at most are on offer.
+    if not reason.is_put_away { @place.add_unique((key.0, reason.place)) }
+  }
+}
+
 // One press of a reason's button.
 pub data GivenReason { reason: Reason, at: Moment }
 
@@ -124,6 +147,8 @@ pub type State {
   pub invitations: store.Table<(Text, Text), Invitation, store.InMemory, InvitationIndexes> =
     store.Table(),
   pub activities: store.Table<(Text, Text), Activity, store.InMemory, ActivityIndexes> =
+    store.Table(),
+  pub own_reasons: store.Table<(Text, Text), OwnReason, store.InMemory, OwnReasonIndexes> =
     store.Table(),
 
   pub occasions: store.Table<OccasionKey, Occasion> = store.Table(),
@@ -231,6 +256,12 @@ pub fn State.is_after_every_answer(self, family: Str, activity: Str, id: Str) ->
   @answers.all().under((family, activity)).reversed().limit(1).keys().all(key => key.2 < id)
 }
 
+// The id of the family's own reason that's on offer there.
+pub fn State.reason_at(self, family: Str, place: Place) -> Text? {
+  ((_, id), _) = try @own_reasons.find(it => it.place, (family, place))
+  id
+}
+
 pub fn State.next_reason_number(self, family: Str, activity: Str, answer: Str) -> Int {
   last = @reasons.all().under((family, activity, answer)).reversed().limit(1).keys()
   (last.first()?.3 else 0) + 1
@@ -260,6 +291,7 @@ pub State is saved_state.Stored {
       people: _,
       invitations: _,
       activities: _,
+      own_reasons: _,
       occasions: _,
       impressions: _,
       answers: _,
@@ -327,6 +359,12 @@ pub State is saved_state.Stored {
     kept_reasons =
       tx.keeps_rule("nobody edits, removes or moves a reason", rules.reasons_stay(before, after))
     proved require kept_reasons
+
+    kept_words = tx.keeps_rule(
+      "a family's own reason keeps its words and its place",
+      rules.own_reasons_stay(before, after),
+    )
+    proved require kept_words
 
     kept_warnings = tx.keeps_rule(
       "nobody else clears a parent's warning",

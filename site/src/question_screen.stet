@@ -46,7 +46,7 @@ pub fn address_of(question: Question) -> Href {
   if question.day is some(day) { "/me/about/{id}/{day}" } else { "/me/about/{id}" }
 }
 
-view Asking(question: Question, next: Question?, offered: List<ReasonCard>) {
+view Asking(question: Question, next: Question?, offered: List<ReasonCard?>) {
   var is_ready = false
   var saved: SavedAnswer? = none
   var unsaved: Text? = none  // the label of the last button that was pressed, if that failed

@@ -15,11 +15,13 @@ pub data SavedAnswer { id: Text, opinion: Opinion }
 pub view SayingWhy(
   activity: Card,
   answer: SavedAnswer,
-  offered: List<ReasonCard>,
+  offered: List<ReasonCard?>,
   is_ready: Bool,
   children: view(),
   on.back,
 ) {
+  // These don't follow a parent's changes, so that none goes or is swapped under the child's finger.
+  var places = offered
   var saved: ReasonCard? = none
   var unsaved: Text? = none  // the words on the last button that was pressed, if that failed
   live earlier = Server.reasons.current(answer.id, activity.id)
@@ -50,16 +52,20 @@ pub view SayingWhy(
     </div>
   </div>
   <div class="reasons" role="group" aria-label="Why?">
-    for i, card in offered key i {
-      <button
-        class="plain reason-button"
-        aria-pressed={@chosen == card.reason}
-        disabled={not is_ready}
-        on.click={choose(answer.id, card)}
-      >
-        <ReasonPicture reason={card}/>
-        <span class="words">{card.words}</span>
-      </button>
+    for i, place in @places key i {
+      if place is some(card) {
+        <button
+          class="plain reason-button"
+          aria-pressed={@chosen == card.reason}
+          disabled={not is_ready}
+          on.click={choose(answer.id, card)}
+        >
+          <ReasonPicture reason={card}/>
+          <span class="words">{card.words}</span>
+        </button>
+      } else {
+        <div></div>
+      }
     }
   </div>
   <footer>
