@@ -167,6 +167,11 @@ pub fn Viewer.own_reason(self, db: State, id: Str) -> OwnReason {
 }
 
 pub fn photo(db: State, user: User, id: Str) -> Photo {
+  if db.own_reasons.find(it => it.photo, id) is some(((home, reason), _)) {
+    return viewer(db, user, home, :see_photos).own_reason(db, reason).photo
+      else panic("it was found by its photo")
+  }
+
   ((family, activity), _) =
     db.activities.find(it => it.photo, id) else fail calls.not_found(not_a_member)
   viewer(db, user, family, :see_photos).activity(db, activity).photo

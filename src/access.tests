@@ -1,12 +1,13 @@
 import calls { Edit, Seen }
 import server/access_test { Customer }
-import server/scenarios { TestClient, anonymous, checkpoint }
+import server/scenarios { TestClient, anonymous, checkpoint, wait }
 import server/two_worlds
 import ../share/impressions { Impression }
 import ./account { joined, mailed_code }
 import ./activities { Card, Details }
 import ./diary
 import ./families
+import ./favorites
 import ./household { Household, answering, days_ago, giving }
 import ./invitations
 import ./main { play }
@@ -15,6 +16,7 @@ import ./people
 import ./photos { sample_photo }
 import ./questions
 import ./reset
+import ./state { ReasonWords }
 import ./reasons
 
 // This fails if one family can see or change what's another's. It finds each export by itself.
@@ -68,15 +70,49 @@ test "nobody outside the family can tell what the child answered" with scenarios
       () => mia.post_call(answering(park, none, :no_more)),
     )
 
+    try_reading(neighbor, home, park, "")
     try_photo_and_passwords(neighbor, home, park, "cy")
     try_photo_and_passwords(anonymous(), home, park, "di")
   })
 }
 
+test "nobody outside the family can tell what reason the child gave" with scenarios {
+  set_time_limit(5m)
+  two_worlds.run(play, worlds => {
+    (home, neighbor) = (Household(), Household("Bob", "Leo").parent)
+    (park, mia) = (home.activity("Park"), home.child())
+    answer = mia.send(answering(park, none, :no_more))
+    _ = worlds.secretly_either(
+      owner: mia,
+      outsiders: [neighbor, anonymous()],
+      () => mia.post_call(giving(park, answer, :it_hurt)),
+      () => mia.post_call(giving(park, answer, :fun)),
+    )
+
+    try_reading(neighbor, home, park, answer)
+    try_photo_and_passwords(neighbor, home, park, "cy")
+    try_photo_and_passwords(anonymous(), home, park, "di")
+  })
+}
+
+// These take too many arguments for two_worlds to try them all.
+fn try_reading(outsider: TestClient, home: Household, activity: Card, answer: Str) {
+  _ = outsider.post_call(Server.favorites.history(home.id, activity.id))
+  _ = outsider.post_call(Server.reasons.current(answer, activity.id))
+}
+
 // two_worlds can't make up an upload, a password or a mailed code, so each outsider sends these in
 // the scene.
-fn try_photo_and_passwords(outsider: TestClient, home: Household, activity: Card, forgetful: Str) {
+fn try_photo_and_passwords(
+  outsider: TestClient,
+  home: Household,
+  activity: Card,
+  forgetful: ReasonWords,
+) {
   expect outsider.send(Server.photos.set(home.id, activity.id, sample_photo())) fails _
+  expect outsider.send(
+    Server.photos.set_for_reason(home.id, add_reason(home, forgetful), sample_photo())
+  ) fails _
   expect outsider.send(Server.account.change_password("a-wrong-one", "another-password")) fails _
 
   // A mailed link works for whoever holds it.
@@ -130,6 +166,11 @@ fn set_up_family(name: Str) -> Customer {
 
 // Saves a row of each kind, and sends the requests that the test can't make up by itself.
 fn fill(home: Household, kid: TestClient, name: Str) {
+  // The test sends each answer again with other opinions, so this one gets a day to itself in Why.
+  (bus, own) = (home.activity("Bus of {name}"), add_reason(home, "Of {name}"))
+  kid.send(Server.reasons.give(kid.send(answering(bus, none, :again)), bus.id, :own(own)))
+  wait(48h)
+
   for _ in 0..2 {
     _ = home.parent.send(Server.invitations.preview(home.code(:relative)))
   }
@@ -145,9 +186,8 @@ fn fill(home: Household, kid: TestClient, name: Str) {
   kid.send(Server.questions.skip(zoo.id, days_ago(0)))
   kid.send(giving(zoo, kid.send(answering(zoo, 2, :again)), :it_hurt))
 
-  own = add_reason(home, "Of {name}")
+  home.parent.send(Server.photos.set_for_reason(home.id, own, sample_photo()))
   _ = home.parent.send(Server.own_reasons.change_symbol(home.id, own, Edit.of(:star, :star)))
-  kid.send(Server.reasons.give(kid.send(answering(zoo, none, :again)), zoo.id, :own(own)))
 
   child_name = home.parent.send(Server.families.about(home.id)).child_name
   _ = home.parent.send(Server.families.rename_child(home.id, Edit.of(child_name, child_name)))

@@ -4,6 +4,7 @@ import test_tabs { BoundingBox, BrowserTab, css }
 import server/scenarios { wait }
 import ./household { Household }
 import ./main { play }
+import ./own_reasons { add_reason }
 import ./questions { first_question, status }
 import ./reasons { history, saying_why }
 
@@ -184,14 +185,24 @@ test "on a phone, a reason that fails names its button, hides nothing, and is th
   play(() => {
     home = Household()
     pool = home.activity("Swimming with Gran at the big pool today")
+    _ = add_reason(home, "Dogs")
+    _ = add_reason(home, "Too cold")
+    _ = add_reason(home, "Noisy hand dryers on")
     phone = saying_why(home, pool, "No more")
     phone.resize(width, height)
     buttons = phone.bounding_boxes(css(".reason-button"))
-    expect buttons.size == 9 and buttons.all(it => {
+    expect buttons.size == 12 and buttons.all(it => {
       (it.width - buttons[0].width).abs() < 0.1 and (it.height - buttons[0].height).abs() < 0.1
     })
 
+    for i, words in phone.bounding_boxes(css(".words")) {
+      expect words.y + words.height <= buttons[i].y + buttons[i].height
+    }
+
     phone.set_network(:offline)
+    phone.click("Noisy hand dryers on")
+    wait(1m)
+    expect_in_full_view(phone, reason_parts, width, height)
     phone.click("Too loud")
     wait(1m)
     expect status(phone) == "That didn't save. Press “Too loud”." and not says_again(phone)

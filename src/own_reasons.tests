@@ -134,3 +134,30 @@ test "a reason that's put away stays on the child's open screen, and shows where
     expect tablet.texts(css(".reasons > :nth-child(11) .words")) == ["Dogs"]
   })
 }
+
+test "a parent adds a reason, changes its picture, puts it away and brings it back" with test_tabs {
+  play(() => {
+    home = Household()
+    tab = home.parent.open_tab("/family/{home.id}/why")
+    tab.click("Add a reason")
+    tab.type("Words", " too LOUD ")
+    tab.click("Add")
+    expect tab.texts(css(".field-error")) == ["There's already a reason with those words."]
+    tab.type("Words", "Dogs")
+    for step in ["Dog picture", "Add"] { tab.click(step) }
+    shown = css(".own li :is(.reason-picture, b, small)")
+    expect tab.texts(shown) == ["🐕", "Dogs", "On offer"]
+
+    for step in ["Change the picture for Dogs", "Park picture", "Save"] {
+      questions.press(tab, step)
+    }
+
+    questions.press(tab, "Put away Dogs")
+    expect tab.texts(shown) == ["🌳", "Dogs", "Put away"]
+    questions.press(tab, "Bring back Dogs")
+
+    sitter = home.adult("Di", :sitter).open_tab("/family/{home.id}/why")
+    expect sitter.texts(shown) == ["🌳", "Dogs", "On offer"]
+      and sitter.count(css(".own button")) == 0
+  })
+}

@@ -85,3 +85,17 @@ test "neither the child nor anyone outside the family can see Why" {
     expect anonymous().send(asking) fails e and e.kind is :signed_out
   })
 }
+
+test "the six links and the menu fit in the bar, at any width" with test_tabs {
+  set_time_limit(120s)
+  play(() => {
+    home = Household()
+    tab = home.parent.open_tab("/family/{home.id}/why")
+    for width in [320, 390, 640, 700, 767, 768, 769, 800, 960, 1024, 1152, 1400] {
+      tab.resize(width, 700)
+      boxes = tab.bounding_boxes(css(".shell > header :is(.wordmark, nav a, button.ghost)"))
+      expect boxes.size == 8
+      for box in boxes { expect box.y >= 0.0 and box.x + box.width <= F64(width) }
+    }
+  })
+}

@@ -61,18 +61,22 @@ view ActivityFields(edit details: Draft<Details>) {
       </select>
     </label>
   </div>
+  <SymbolField symbol={edit @details.symbol}/>
+}
+
+pub view SymbolField(edit symbol: Draft<Symbol>) {
   <fieldset>
     <legend>"Picture"</legend>
     <div class="symbols">
-      for symbol in Symbol.all {
-        <label class="choice" title={symbol.label}>
+      for choice in Symbol.all {
+        <label class="choice" title={choice.label}>
           <input
             type="radio"
-            aria-label="{symbol.label} picture"
-            value={symbol.name}
-            checked={edit @details.symbol}
+            aria-label="{choice.label} picture"
+            value={choice.name}
+            checked={edit @symbol}
           />
-          {symbol.emoji}
+          {choice.emoji}
         </label>
       }
     </div>

@@ -3,3 +3,4 @@
 .subject > div { display: grid; gap: 0.5rem; overflow-wrap: anywhere }
 .latest { display: flex; flex-wrap: wrap; gap: 0.4rem; align-items: center }
 .said { display: grid; gap: 0.25rem; justify-items: end }
+.earlier { white-space: normal; overflow-wrap: anywhere }

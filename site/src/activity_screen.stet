@@ -3,6 +3,7 @@ import locale
 import ../../src/diary
 import ../../src/families
 import ../../src/favorites { Said }
+import ../../src/photos
 import ./diary_entries { Entries, page_size }
 import ./diary_forms { RecordButton }
 import ./family_layout { FamilyLayout }
@@ -38,7 +39,13 @@ view ActivityScreen(
         </p>
       </div>
     </div>
-    if @about.may_manage { <PhotoButtons family={family} activity={@activity}/> }
+    if @about.may_manage {
+      <PhotoButtons
+        has_photo={@activity.photo is not none}
+        on.choose={await Server.photos.set(family, id, value)}
+        on.remove={await Server.photos.remove(family, id)}
+      />
+    }
     <RecordButton family={family} activities={[@activity]}/>
   </header>
   if not @history.answers.is_empty() {

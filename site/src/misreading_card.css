@@ -9,6 +9,11 @@ li > div { display: grid; gap: 0.2rem; align-content: start; justify-items: star
 .misread { background: var(--muted) }
 .when { display: flex; flex-wrap: wrap; gap: 0.25rem; align-content: start; align-items: center; justify-content: space-between }
 
+/* The child's answers line up, whichever have a reason under them. */
+@media (width >= 52rem) {
+  li { grid-row: span 3; grid-template-rows: subgrid }
+}
+
 @media (width < 52rem) {
   ol { grid-template-columns: 1fr }
   li { grid-template: auto / 4.6rem 1fr 6.75rem; padding: 0.6rem; font-size: 0.9rem }

@@ -1,12 +1,10 @@
-// Lets a parent give an activity a photo in place of its symbol.
+// Lets a parent give an activity, or a reason, a photo in place of its symbol.
 import browser
 import calls
 import icons { Icon }
 import uploads
-import ../../src/activities { Card }
-import ../../src/photos
 
-pub view PhotoButtons(family: Text, activity: Card) {
+pub view PhotoButtons(has_photo: Bool, on.choose: File, on.remove) {
   action upload(file: File) {
     queue if running
 
@@ -14,11 +12,11 @@ pub view PhotoButtons(family: Text, activity: Card) {
       fail calls.invalid("That file couldn't be read as a picture.")
     }
 
-    await Server.photos.set(family, activity.id, square)
+    await on.choose(square)
   }
 
-  if activity.photo is not none {
-    <button class="ghost" on.click={await Server.photos.remove(family, activity.id)}>
+  if has_photo {
+    <button class="ghost" on.click={await on.remove()}>
       "Remove the photo"
     </button>
   }

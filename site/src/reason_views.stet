@@ -3,7 +3,11 @@ import ../../src/reasons { ReasonCard }
 
 // It's as wide as --reason-size.
 pub view ReasonPicture(reason: ReasonCard) {
-  <span class="reason-picture" aria-hidden="true">{reason.emoji}</span>
+  if reason.photo is some(id) {
+    <img class="reason-picture" src="/photos/{id}" alt="" draggable="false"/>
+  } else {
+    <span class="reason-picture" aria-hidden="true">{reason.emoji}</span>
+  }
 }
 
 // This goes beside an answer, and is nothing if the answer has no reason.

@@ -3,13 +3,16 @@ import fields
 import extra/data_table { column }
 import ../../share/opinions { Tally }
 import ../../src/families
+import ../../src/own_reasons
 import ../../src/why { ActivityCount, ReasonCount }
 import ./family_layout { FamilyLayout }
+import ./own_reasons_section { OwnReasonsSection }
 import ./reason_views { ReasonPicture }
 
 view WhyScreen(family: Text) at "/family/{family}/why" in FamilyLayout {
   live about = await Server.families.about(family)
   live counts = await Server.why.counts(family)
+  live own = await Server.own_reasons.list(family)
   live child = @about.child_name
 
   <title>"Why"</title>
@@ -25,6 +28,7 @@ view WhyScreen(family: Text) at "/family/{family}/why" in FamilyLayout {
     <p class="empty">"When {@child} says why, the reasons will be counted here."</p>
   }
   for count in @counts key count.reason.words { <ReasonSection family={family} count={count}/> }
+  <OwnReasonsSection family={family} child={@child} all={@own} may_manage={@about.may_manage}/>
 }
 
 data ActivityRow { id: Text, name: Text, again: Size, not_sure: Size, no_more: Size }
