@@ -281,8 +281,21 @@ pub fn Viewer.opinion_on(self, db: State, activity: Str, day: Date) -> Opinion? 
 
 // The last that was pressed for one answer.
 pub fn Viewer.reason_for(self, db: State, activity: Str, answer: Str) -> Reason? {
-  last = db.reasons.all().under((@family, activity, answer)).reversed().limit(1).values()
-  @open(try last.first()).reason
+  claim every reason: Reason {
+    (result == reason) == saved_answers.is_reason(db, @family, activity, answer, reason)
+  }
+
+  newest = db.reasons.all().under((@family, activity, answer)).reversed().limit(1).to_list()
+  prove every number: Int {
+    if db.reasons.row((@family, activity, answer, number)) is not none {
+      newest.size > 0 and number <= newest[0].0.3
+    }
+  }
+
+  (key, row) = try newest.first()
+  reason = copy @open(row).reason
+  prove saved_answers.pressed(db, @family, activity, answer, key.3) == reason
+  reason
 }
 
 // In the order that they were pressed.
@@ -300,6 +313,12 @@ pub fn Viewer.answer_id_on(self, db: State, activity: Str, day: Date) -> Text? {
 }
 
 pub fn Viewer.latest_answer_id(self, db: State, activity: Str) -> Text? {
+  claim every other: Text {
+    if db.answers.row((@family, activity, other)) is not none { result is some(id) and other <= id }
+  }
+
+  claim if result is some(id) { db.answers.row((@family, activity, id)) is not none }
+
   db.answers.all().under((@family, activity)).reversed().limit(1).keys().first()?.2
 }
 

@@ -4,15 +4,20 @@
 // Only the queries that are listed here are covered, so add each new one where it belongs.
 import time { Date }
 import server/backend { Now, User }
+import ./access
 import ./activities
 import ./child
 import ./diary
 import ./families
 import ./favorites
 import ./misreadings
+import ./own_reasons
 import ./people
 import ./questions
+import ./reasons
 import ./state { State }
+import ./warnings
+import ./why
 
 // A refusal can give something away too, so those are compared as well.
 type Outcome<T, E> = replied(T) | refused(E)
@@ -37,6 +42,7 @@ pub fn skips_change_no_figure(
   history = outcome(() => favorites.history(user, db, family, activity))
   by_activity = outcome(() => misreadings.by_activity(user, db, family))
   breakdown = outcome(() => misreadings.breakdown(user, db, family))
+  counts = outcome(() => why.counts(user, db, family))
 
   db.skips = copy other.skips
   db.skips_by_name = copy other.skips_by_name
@@ -46,9 +52,10 @@ pub fn skips_change_no_figure(
     outcome(() => favorites.history(user, db, family, activity)),
     outcome(() => misreadings.by_activity(user, db, family)),
     outcome(() => misreadings.breakdown(user, db, family)),
+    outcome(() => why.counts(user, db, family)),
   )
 
-  proof_only(identical((home, lists, history, by_activity, breakdown), afterward))
+  proof_only(identical((home, lists, history, by_activity, breakdown, counts), afterward))
 }
 
 // However many adults thought it went well, the favorites and their order are the same.
@@ -73,6 +80,44 @@ pub fn impressions_change_no_favorite(
   proof_only(identical((lists, history), afterward))
 }
 
+// No question, and no misreading, would be different if the child had given other reasons, or none.
+// `misread_lately` is the list of misreadings before the reasons are put beside its answers.
+pub fn reasons_change_no_question_or_misreading(
+  edit db: State,
+  other: State,
+  user: User,
+  now: Now,
+  family: Text,
+) -> ProofOnly<Bool> fails nothing {
+  claim result
+
+  unanswered = outcome(() => questions.unanswered(user, db, now))
+  misread =
+    outcome(() => misreadings.misread_lately(db, access.viewer(db, user, family, :see_record)))
+  breakdown = outcome(() => misreadings.breakdown(user, db, family))
+
+  db.reasons = copy other.reasons
+  db.own_reasons = copy other.own_reasons
+  db.warnings = copy other.warnings
+  afterward = (
+    outcome(() => questions.unanswered(user, db, now)),
+    outcome(() => misreadings.misread_lately(db, access.viewer(db, user, family, :see_record))),
+    outcome(() => misreadings.breakdown(user, db, family)),
+  )
+
+  proof_only(identical((unanswered, misread, breakdown), afterward))
+}
+
+// The child is refused Why and the warnings.
+pub fn why_and_warnings_are_hidden_from_the_child(db: State, user: User, family: Text) -> Bool
+    fails nothing {
+  claim result
+
+  db.people.get((family, user.id))?.role != :child
+    or (outcome(() => why.counts(user, db, family)) is :refused(_)
+      and outcome(() => warnings.mine(user, db, family)) is :refused(_))
+}
+
 // The child is never shown what the adults thought, even if they call the adults' queries.
 pub fn impressions_are_hidden_from_the_child(
   edit db: State,
@@ -81,6 +126,7 @@ pub fn impressions_are_hidden_from_the_child(
   now: Now,
   family: Text,
   activity: Text,
+  answer: Text,
   only_activity: Text?,
   day: Date?,
   count: u16,
@@ -95,6 +141,10 @@ pub fn impressions_are_hidden_from_the_child(
   entries = outcome(() => diary.newest(user, db, now, family, only_activity, count))
   by_activity = outcome(() => misreadings.by_activity(user, db, family))
   breakdown = outcome(() => misreadings.breakdown(user, db, family))
+  about_reasons = (
+    outcome(() => reasons.offered(user, db)),
+    outcome(() => reasons.current(user, db, answer, activity)),
+  )
 
   db.impressions = copy other.impressions
   afterward = (
@@ -105,10 +155,17 @@ pub fn impressions_are_hidden_from_the_child(
     outcome(() => diary.newest(user, db, now, family, only_activity, count)),
     outcome(() => misreadings.by_activity(user, db, family)),
     outcome(() => misreadings.breakdown(user, db, family)),
+    (
+      outcome(() => reasons.offered(user, db)),
+      outcome(() => reasons.current(user, db, answer, activity)),
+    ),
   )
 
   proof_only(
-    identical((home, unanswered, hour, question, entries, by_activity, breakdown), afterward)
+    identical(
+      (home, unanswered, hour, question, entries, by_activity, breakdown, about_reasons),
+      afterward,
+    )
   )
 }
 
@@ -139,6 +196,9 @@ pub fn a_family_is_hidden_from_strangers(
     outcome(() => diary.newest(user, db, now, family, only_activity, count)),
     outcome(() => misreadings.by_activity(user, db, family)),
     outcome(() => misreadings.breakdown(user, db, family)),
+    outcome(() => why.counts(user, db, family)),
+    outcome(() => warnings.mine(user, db, family)),
+    outcome(() => own_reasons.list(user, db, family)),
   )
 
   db = copy other
@@ -151,6 +211,9 @@ pub fn a_family_is_hidden_from_strangers(
     outcome(() => diary.newest(user, db, now, family, only_activity, count)),
     outcome(() => misreadings.by_activity(user, db, family)),
     outcome(() => misreadings.breakdown(user, db, family)),
+    outcome(() => why.counts(user, db, family)),
+    outcome(() => warnings.mine(user, db, family)),
+    outcome(() => own_reasons.list(user, db, family)),
   )
 
   proof_only(identical(before, afterward))

@@ -100,6 +100,12 @@ pub fn misread_lately(db: State, viewer: Viewer) -> List<Misreading> {
 
 // Reasons decide nothing here, so they're only fetched for the occasions that are shown.
 export query by_activity(user: User, db: State, family: Text) -> List<Misreading> {
+  claim if succeeds {
+    result.map(it => (it.activity, it.pattern))
+      == misread_lately(db, access.viewer(db, user, family, :see_record))
+        .map(it => (it.activity, it.pattern))
+  }
+
   viewer = access.viewer(db, user, family, :see_record)
   misread_lately(db, viewer).map(found => Misreading {
     ..found,

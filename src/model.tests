@@ -126,7 +126,8 @@ pub fn Model.give(edit self, position: Int, reason: ReasonCard, now: Moment) {
   if @presses[position].reasons.last() == reason { return }
   @presses[position].reasons.push(reason)
   press = copy @presses[position]
-  if reason.words is "It hurt" | "Scary" and not @warnings.any(it => it.0.id == press.id and it.1 == reason) {
+  if reason.words is "It hurt" | "Scary"
+      and not @warnings.any(it => it.0.id == press.id and it.1 == reason) {
     @warnings.push((press, reason, now))
   }
 }

@@ -139,6 +139,16 @@ export mutation answer(
     }
   }
 
+  // The id that's returned is the latest answer's, so a reason for it goes to what they just said.
+  claim every home: Text {
+    if access.is_child_of(old db, user, home) and succeeds {
+      saved_answers.answer(db, home, question.activity.id, result)?.opinion == opinion
+        and every other: Text {
+          if db.answers.row((home, question.activity.id, other)) is not none { other <= result }
+        }
+    }
+  }
+
   // No words are put in their mouth, about this activity or any other.
   claim every key: (Text, Text, Text) {
     if db.answers.row(key) != (old db).answers.row(key) {

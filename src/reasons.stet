@@ -5,6 +5,7 @@ import server/backend { Tx, User }
 import server/private_rows { Private }
 import ../share/reason_kinds { places, Reason, Standard }
 import ./access { Viewer }
+import ./saved_answers
 import ./state { GivenReason, State, Warning }
 import ./warnings
 
@@ -56,6 +57,44 @@ export mutation give(
   activity: Text,
   reason: Reason,
 ) {
+  // It changes no answer, and nothing else that the rest of the record is worked out from.
+  claim identical(db, State { ..old db, reasons: db.reasons, warnings: db.warnings })
+
+  // The child is heard about any of their answers, with any of their family's reasons, and what
+  // they pressed becomes that answer's reason.
+  claim every home: Text {
+    if access.is_child_of(old db, user, home) {
+      succeeds
+          == ((old db).answers.row((home, activity, answer)) is not none
+            and (if reason is :own(id) { (old db).own_reasons.row((home, id)) is not none }))
+        and (fails or saved_answers.is_reason(db, home, activity, answer, reason))
+    }
+  }
+
+  // No words are put in their mouth, about this answer or any other.
+  claim every key: (Text, Text, Text, Int) {
+    if db.reasons.row(key) != (old db).reasons.row(key) {
+      key.1 == activity
+        and key.2 == answer
+        and saved_answers.pressed(db, key.0, key.1, key.2, key.3) == reason
+    }
+  }
+
+  // The harm would be for the child to say that it hurt, or was scary, and a parent not to be told.
+  claim every home: Text {
+    if access.is_child_of(old db, user, home)
+        and succeeds
+        and reason is :standard(alarm)
+        and alarm is :it_hurt | :scary
+        and not saved_answers.is_reason(old db, home, activity, answer, reason) {
+      every parent: Text {
+        if db.people.row((home, parent))?.role == :parent {
+          warnings.is_warned(db, home, parent, activity, answer, alarm)
+        }
+      }
+    }
+  }
+
   child = access.child(db, user)
   family = child.family
   if not db.answers.has((family, activity, answer)) {

@@ -3,6 +3,7 @@
 import time { Date }
 import server/private_rows
 import ../share/opinions { Opinion }
+import ../share/reason_kinds { Reason }
 import ./state { Answer, State }
 
 pub spec fn answer(db: State, family: Str, activity: Str, id: Str) -> Answer? {
@@ -37,5 +38,25 @@ pub spec fn is_last_word(
       and every other: Text {
         if answer(db, family, activity, other)?.day == day { other <= id }
       }
+  }
+}
+
+pub spec fn pressed(db: State, family: Str, activity: Str, answer_id: Str, number: Int) -> Reason? {
+  row = try db.reasons.row((family, activity, answer_id, number))
+  row.read(private_rows.read_as(row.owner))?.reason
+}
+
+// Whether that's the last reason that was pressed for an answer.
+pub spec fn is_reason(
+  db: State,
+  family: Str,
+  activity: Str,
+  answer_id: Str,
+  reason: Reason,
+) -> Bool {
+  any number: Int {
+    pressed(db, family, activity, answer_id, number) == reason and every other: Int {
+      if db.reasons.row((family, activity, answer_id, other)) is not none { other <= number }
+    }
   }
 }

@@ -125,12 +125,12 @@ pub data GivenReason { reason: Reason, at: Moment }
 pub data Warning { activity: Text, answer: Text, reason: Standard, at: Moment }
 
 // A parent has one warning at most for each answer and reason.
-pub data WarningIndexes { subject: store.Index<(Text, Text, Text, Text, Text)> }
+pub data WarningIndexes { subject: store.Index<(Text, Text, Text, Text, Int)> }
 
 pub WarningIndexes is store.Indexes<(Text, Text, Text), Private<Warning>> {
   fn add_keys(edit self, key: (Text, Text, Text), row: Private<Warning>) {
     warning = copy row.read_for_index(@subject)
-    @subject.add_unique((key.0, key.1, warning.activity, warning.answer, warning.reason.name))
+    @subject.add_unique((key.0, key.1, warning.activity, warning.answer, Int(warning.reason)))
   }
 }
 
@@ -263,6 +263,10 @@ pub fn State.reason_at(self, family: Str, place: Place) -> Text? {
 }
 
 pub fn State.next_reason_number(self, family: Str, activity: Str, answer: Str) -> Int {
+  claim every number: Int {
+    if @reasons.row((family, activity, answer, number)) is not none { number < result }
+  }
+
   last = @reasons.all().under((family, activity, answer)).reversed().limit(1).keys()
   (last.first()?.3 else 0) + 1
 }

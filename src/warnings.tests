@@ -7,7 +7,6 @@ import ./household { Household, answering, giving }
 import ./invitations
 import ./main { play }
 import ./people
-import ./questions
 import ./reasons { history }
 
 with scenarios

@@ -3,7 +3,6 @@ import server/scenarios { anonymous, wait }
 import ../share/reason_kinds { Standard }
 import ./household { Household, answering, giving }
 import ./main { play }
-import ./questions
 
 with scenarios
 

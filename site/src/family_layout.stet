@@ -30,7 +30,12 @@ pub view FamilyLayout(family: Text, children: view()) at "/family/{family}" in L
           icon={icons.glasses}
           label="Misreadings"
         />
-        <NavLink href="/family/{family}/why" section="why" icon={icons.message_circle_more} label="Why"/>
+        <NavLink
+          href="/family/{family}/why"
+          section="why"
+          icon={icons.message_circle_more}
+          label="Why"
+        />
         <NavLink
           href="/family/{family}/activities"
           section="activities"

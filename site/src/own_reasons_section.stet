@@ -26,11 +26,15 @@ pub view OwnReasonsSection(family: Text, child: Text, all: List<Listed>, may_man
       <p class="muted">"There are none yet."</p>
     } else {
       <ul class="list">
-        for reason in all { <ReasonRow family={family} reason={reason} may_manage={may_manage}/> }
+        for reason in all {
+          <ReasonRow family={family} reason={reason} may_manage={may_manage}/>
+        }
       </ul>
     }
   </section>
-  if @is_adding { <NewReasonDialog family={family} on.close={@is_adding = false}/> }
+  if @is_adding {
+    <NewReasonDialog family={family} on.close={@is_adding = false}/>
+  }
 }
 
 view ReasonRow(family: Text, reason: Listed, may_manage: Bool) {
@@ -41,26 +45,42 @@ view ReasonRow(family: Text, reason: Listed, may_manage: Bool) {
     <ReasonPicture reason={reason.card}/>
     <div>
       <b>{@words}</b>
-      <small>if reason.is_put_away { "Put away" } else { "On offer" }</small>
+      <small>
+        if reason.is_put_away { "Put away" } else { "On offer" }
+      </small>
     </div>
     if may_manage {
       <span class="row">
-        <button class="ghost small" aria-label="Change the picture for {@words}" on.click={@is_changing = true}>
+        <button
+          class="ghost small"
+          aria-label="Change the picture for {@words}"
+          on.click={@is_changing = true}
+        >
           "Change the picture"
         </button>
         if reason.is_put_away {
-          <button class="small" aria-label="Bring back {@words}" on.click={await Server.own_reasons.bring_back(family, reason.id)}>
+          <button
+            class="small"
+            aria-label="Bring back {@words}"
+            on.click={await Server.own_reasons.bring_back(family, reason.id)}
+          >
             "Bring back"
           </button>
         } else {
-          <button class="small" aria-label="Put away {@words}" on.click={await Server.own_reasons.put_away(family, reason.id)}>
+          <button
+            class="small"
+            aria-label="Put away {@words}"
+            on.click={await Server.own_reasons.put_away(family, reason.id)}
+          >
             "Put away"
           </button>
         }
       </span>
     }
   </li>
-  if @is_changing { <PictureDialog family={family} reason={reason} on.close={@is_changing = false}/> }
+  if @is_changing {
+    <PictureDialog family={family} reason={reason} on.close={@is_changing = false}/>
+  }
 }
 
 view NewReasonDialog(family: Text, on.close) {
@@ -78,7 +98,9 @@ view NewReasonDialog(family: Text, on.close) {
     >
       <h2>"New reason"</h2>
       <Field label="Words" value={edit @draft.words} required autocomplete="off"/>
-      <p class="muted">"The words can't be changed later. You can change the picture, or use a photo."</p>
+      <p class="muted">
+        "The words can't be changed later. You can change the picture, or use a photo."
+      </p>
       <SymbolField symbol={edit @draft.symbol}/>
       <footer>
         <button type="button" on.click={on.close()}>"Cancel"</button>

@@ -16,9 +16,7 @@ pub view PhotoButtons(has_photo: Bool, on.choose: File, on.remove) {
   }
 
   if has_photo {
-    <button class="ghost" on.click={await on.remove()}>
-      "Remove the photo"
-    </button>
+    <button class="ghost" on.click={await on.remove()}>"Remove the photo"</button>
   }
   <uploads.FileButton
     accept="image/*"

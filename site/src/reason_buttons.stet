@@ -20,7 +20,8 @@ pub view SayingWhy(
   children: view(),
   on.back,
 ) {
-  // These don't follow a parent's changes, so that none goes or is swapped under the child's finger.
+  // These don't follow a parent's changes, so that none goes or is swapped under the child's
+  // finger.
   var places = offered
   var saved: ReasonCard? = none
   var unsaved: Text? = none  // the words on the last button that was pressed, if that failed
