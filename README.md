@@ -1,9 +1,9 @@
 # In Their Own Opinion
 
-A family's record of how a nonspeaking child rates outings and meals. The child answers with three large buttons: Again, Not sure and No more. Parents, relatives and sitters note how they thought each occasion went. The favorites come from the child's answers alone, and the adults are shown where they keep misreading the child. NOTES.md has the rules.
+A family's record of how a nonspeaking child rates outings and meals. The child answers with three large buttons: Again, Not sure and No more, and can then say why with a picture. Parents, relatives and sitters note how they thought each occasion went. The favorites come from the child's answers alone, and the adults are shown where they keep misreading the child, and which reasons keep coming up. Parents are warned if something hurt or was scary. NOTES.md has the rules.
 
     stet run --watch    # serves it at http://127.0.0.1:8081, and needs Node 22.15 or later
-    stet test           # five tests need Chromium
+    stet test           # some tests need Chromium
     stet prove
 
 It starts with no settings. If you run the built server yourself, set SMTP=log to have it print its mail, or nobody can join. To try it:
@@ -12,6 +12,7 @@ It starts with no settings. If you run the built server yourself, set SMTP=log t
 2. Start your child's record, and add some activities.
 3. Under People, choose "Set up a device". Enter its code in another browser, or a private window, which then has the child's account. Invite other adults from the same screen.
 4. Record an occasion. The question appears on the child's screen.
+5. Answer it there, and press "Say why". The reason shows beside the answer, and under Why, where parents can also add reasons of their own.
 
 ## What's proved
 
@@ -19,6 +20,9 @@ The proofs are about the server's queries and mutations. They take Stet's store 
 
 For every mutation, including any that's added later (src/rules.stet). These are checked at each change too, but not on rows that were saved earlier.
 - Only the child's account adds an answer or a skip, and nobody edits or removes an answer. A skip only goes when its whole family is deleted.
+- Only the child's account gives a reason, and only for a saved answer. Nobody edits one, removes it or moves it to another answer.
+- Only the child's account puts up a warning, and only for a parent. Nobody edits it, and only that parent clears it.
+- Only parents add or change a family's own reasons. One never changes its words, doesn't change its place while it's on offer, and only goes when its whole family is deleted.
 - An occasion that has an answer stays, and so do its impressions. An activity that has been used keeps its name.
 - Only a family's adults keep its diary. Each writes only their own impression, and only a parent removes someone else's occasion or impression.
 - An impression is marked late just when the child had already answered about its occasion.
@@ -34,12 +38,20 @@ From the button to the favorites (src/questions.stet and src/favorites.stet):
 - The page's test of whether a question is due says no for a day after the device's date, and yes for any other, if that date is right somewhere. A wrong date can't hide a day that has come everywhere (site/src/due_questions.stet). That each screen uses this is only tested.
 - A skip is saved for any recent day of an activity that exists, even if the occasion has been removed, and that activity and day are then never among the waiting questions. Which days are recent, and that a skip carries over to a new activity of the same name, are only tested.
 
+Saying why (src/reasons.stet and src/warnings.stet):
+- An answer that's accepted returns the id of the latest answer, which has the opinion that was sent. That the page gives a reason for that id is only tested.
+- The child's reason is accepted just if the answer is theirs and the reason is one of the nine or their family's own. It becomes that answer's last reason, and no other is saved. That the adults' screens show each answer's own reason is only tested.
+- Giving a reason changes nothing that's saved but the reasons and the warnings, so no answer changes, and nor does which activities are favorites. That their order and tallies stay is only tested.
+- After It hurt or Scary, each parent who is in the family has a warning saved for that answer and reason, unless it was that answer's reason already. Showing the warnings, their order and times, and that other reasons put up none, are only tested.
+
 The misreadings (src/readings.stet and src/misreadings.stet):
 - In the diary and the misreadings, an impression is only compared with the child's last answer about its occasion. It's too rosy just if the child's was lower, and too gloomy just if it was higher. A late one is never a match, and one that agreed afterward doesn't change whether an occasion was misread. Fetching an occasion's impressions is only tested.
 - An occasion was misread just if more than half of its counted impressions were off the same way. An activity keeps being misread just if at least two, and at least half, of its last five comparable occasions were misread the same way. Gathering those impressions and occasions, and putting them in order, is only tested.
 
 What a reply can't depend on (src/independence.stet). These cover refusals too, but only for the queries that are listed there.
-- Skips make no difference to the favorites, the other lists, the tallies or the misreadings.
+- Skips make no difference to the favorites, the other lists, the tallies, the misreadings or Why.
+- Reasons make no difference to the questions, to which activities are listed as misread and how often, or to the tables of adults and signs.
+- The child is refused Why and the warnings.
 - Impressions make no difference to the favorites or their order.
 - The child can't tell what an adult thought from their own queries, or by asking for the diary or the misreadings.
 - A query that names a family gives someone outside it the same reply, whatever is saved.
@@ -48,23 +60,25 @@ What a reply can't depend on (src/independence.stet). These cover refusals too, 
 
 - A new answer's id sorts after the earlier ones, which is what makes it the latest. The store promises that, and an answer isn't saved without it. It's tested with the clock set back, with and without a restart.
 - A child has one account at a time.
+- No two of a family's own reasons are on offer in one place, so there are three at most.
+- A parent has at most one warning for each answer and reason.
 - Nobody sets someone else's name, or sets one while they're in a family. Having a name is what makes an account an adult's.
 
 ## What's only tested
 
 - The rest of what's hidden: no route, including the mutations and the photos, shows one family's record to another, or tells the child what an adult thought (src/access.tests).
-- The questions, the diary, the tallies, the order of the favorites and all of the misreadings are compared with a plain model, over weeks of random steps (src/model_runs.tests).
-- That two activities' names differ by more than capitals, extra spaces or invisible characters, and that the record's queries keep up with 100,000 occasions (src/large_record.tests).
-- That nothing on the child's screens says "again" in an outage, over random presses, and that no notice covers anything, in Chromium at five sizes (src/outages.tests).
+- The questions, the diary, the tallies, the order of the favorites, all of the misreadings, each answer's reasons, Why and one parent's warnings are compared with a plain model, over weeks of random steps (src/model_runs.tests).
+- That two activities' names, or two reasons' words, differ by more than capitals, extra spaces or invisible characters, and that the record's queries keep up with 100,000 occasions (src/large_record.tests).
+- That nothing on the child's screens says "again" in an outage, over random presses of the three buttons and chosen presses of the reasons. That no notice covers anything, and that twelve reasons are the same size and in full view, in Chromium at five sizes (src/outages.tests).
 - The warning to set the child's device up afresh, and that doing so gives it a new cookie (src/child.tests). No test sees a browser drop one after 400 days.
 - That only the addresses in STARTERS can start a record (src/families.tests).
-- Every screen, in a simulated browser, including that each button sends the opinion that's written on it. So are races, lost replies and crashes. The voice is tested with a stand-in, and hasn't been listened to.
+- Every screen, in a simulated browser, including that each button sends the opinion or the reason that's written on it. So are races, lost replies and crashes. The voice is tested with a stand-in, and hasn't been listened to.
 
 No server can tell whose finger pressed a button, and a parent may move the child's account to a device of their own.
 
 ## The code
 
-Start with src/state.stet for the data, src/rules.stet for its rules, and src/access.stet for who may do what. src/saved_answers.stet defines "latest" for the claims. Most other files in src/ export what the screens in site/src/ call. share/ has what both sides use.
+Start with src/state.stet for the data, src/rules.stet for its rules, and src/access.stet for who may do what. src/saved_answers.stet defines "latest", and an answer's reason, for the claims. Most other files in src/ export what the screens in site/src/ call. share/ has what both sides use.
 
 The page uses Stet's look, data_table, dialog, menus, toasts, uploads' button, avatar and icons. It leaves out tabs, since each screen has an address, and combobox, since a family's activities fit in a phone's own picker and the signs should all be in view. The diary and the misread occasions are cards and not data tables, since each holds a list of its own and has just one useful order.
 
@@ -81,6 +95,6 @@ For a hosting service, run `stet release --verify --target x86_64-linux-gnu` and
 ### What a public server still lacks
 Set STARTERS on any server that strangers can reach, or one account can fill its memory with records. Even then:
 - Anyone may create an account, and have the server mail a code to any address. Stet limits how often, but nothing limits how many accounts there are.
-- Only photos have a quota. Someone who is listed can start any number of records. Any parent, even an invited one, can add any number of activities and invitations, and other adults can record occasions for all of those. Nor is there a limit on the child's answers, or on how often an account calls the server.
+- Only photos have a quota. Someone who is listed can start any number of records. Any parent, even an invited one, can add any number of activities, invitations and reasons to put away, and other adults can record occasions for all of those. Nor is there a limit on the child's answers and reasons, or on how often an account calls the server.
 - One code for a device can make any number of unused accounts until it's used or expires.
 - Unused accounts and expired invitations are never deleted, and whoever runs the server has no way to remove an account or a record.
