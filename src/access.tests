@@ -195,6 +195,9 @@ fn fill(home: Household, kid: TestClient, name: Str) {
   _ = home.adult("spare-{name}", :relative)
   home.parent.send(Server.people.remove(home.id, home.id_of("spare-{name}")))
 
+  same = Edit.of(Impression { verdict: :so_so }, Impression { verdict: :so_so })
+  _ = home.parent.send(Server.diary.change_impression(home.id, zoo.id, days_ago(1), same))
+
   // These only work once, so they come last, when everyone else is ready to try them first.
   noted = Edit.of(
     Impression { verdict: :so_so },
