@@ -2,20 +2,20 @@
 
 ## Open questions
 
-1. A parent has marked a warning as seen, and the child then comes back to It hurt, or Scary, for that same answer. Is the parent warned afresh? The ticket says that pressing puts up a warning, and also that there's one for each answer and reason. For now they are, since a warning too many does less harm than one too few. They never have two at once.
+1. An activity got Again on two occasions, and the child's latest answer about it is No more. Is it an old favorite? By the ticket's words it would be, but SPEC.md and rule 3 say that it's never among the favorites, and the list is there to have the child taken again. So it's left off, until they give another answer. One whose latest answer is Not sure is listed, as in the ticket's case 4.
 
 ## Rules that must always hold
 
 1. Only the child's account can give the child's answer, or skip a question.
 2. Skipping is never treated as an opinion. Nor is a question that was never answered.
-3. An activity whose latest answer is "no more" is never among the favorites, however many adults thought it went well.
+3. An activity whose latest answer is "no more" is never among the favorites, or the old favorites, however many adults thought it went well.
 4. Nobody can edit or remove an answer. The child changes their mind by giving a new one.
 5. Nobody can change what an answer was about: an occasion that has an answer stays, and an activity that has been used keeps its name and can't be removed.
 6. An adult's account is never the child's, the child's is never an adult's, and a child has one account at a time, which is in one family.
 7. Each adult records only their own impression, and can't change it once the child has answered. It's marked late just if the child had already answered.
 8. The child is never shown what the adults thought.
 9. Only parents add or change activities, invite people or remove them.
-10. Nobody gets into a family without a parent's invitation, or sees anything of a family that they aren't in.
+10. Nobody gets into a family without a parent's invitation, or sees anything of a family that they aren't in, including its old favorites.
 11. A family always has a parent.
 12. After a "no more", asked for or not, no adult can have the child asked again by recording an earlier day. The other rules say which days it closes.
 13. When a parent goes, no device that they set up can answer for the child any longer.
@@ -24,12 +24,13 @@
 16. Only the child's account can give a reason, and nobody can edit it, remove it or move it to another answer.
 17. Giving a reason, or giving none, changes no answer, favorite or question, nor whether the adults misread.
 18. While a parent is in the family, nobody else can clear their warning.
+19. The adults' impressions make no difference to which activities are old favorites, or to their order.
 
 | | Child | Parent | Relative or sitter |
 |-|-|-|-|
 | Answer, say why, skip, or change their mind | yes | | |
 | See the activities and the child's latest answers | yes | yes | yes |
-| See the diary, the misreadings, Why and who is in the family | | yes | yes |
+| See the diary, the old favorites, the misreadings, Why and who is in the family | | yes | yes |
 | Record an occasion, and their own impression | | yes | yes |
 | Remove an occasion that the child hasn't answered | | any | their own, if it has no other adult's impression |
 | Manage activities, the family's own reasons, people and the child's device | | yes | |
@@ -72,6 +73,15 @@
 - An occasion was misread if more than half of its counted impressions were off in the same direction.
 - The adults "keep misreading" an activity if, of its last five occasions that can be compared, at least two and at least half were misread in the same direction.
 
+### Old favorites
+
+- An activity is an old favorite if at least two of its occasions got Again, its most recent occasion was 14 or more days ago, and its latest answer isn't No more.
+- An occasion counts once, by its last answer. Unasked answers add nothing to the count.
+- The most recent occasion is the one with the latest day in the diary, answered or not. So recording a new one takes the activity off the list, and removing that one puts it back.
+- Days go by the date on the adult's device, as it stands. A screen that's left open follows that date.
+- The adults' first screen shows three at most, just above Favorites, and no heading if there are none. The most Agains come first, then the one that was done longest ago, and then they're in alphabetical order, as in Why.
+- Each shows its picture and name, how many occasions got Again, how many days ago it was last done, and the child's latest answer with its reason. Pressing it opens the activity's history.
+
 ### Reasons
 
 - "Say why" is offered once the child's last press of the three buttons has been saved, asked for or not, and never after a skip. It shows the activity, their answer and nine reasons: Fun, Tasty, Calm, Too loud, Too busy, Tasted bad, Scary, It hurt and Something else. They can go on, or back, with or without giving one.
@@ -93,4 +103,5 @@
 
 - Pressing It hurt or Scary warns each parent who is in the family then, at the top of the family's first screen. Relatives and sitters aren't warned.
 - A parent has at most one warning for each answer and reason, newest first. It names the activity, the reason and the time of the press that put it up.
-- It stays until that parent marks it as seen, whatever the child presses afterward. One that's left by a parent who goes is there if they come back as a parent.
+- A parent who has seen a warning is warned afresh if the child comes back to that reason for the same answer.
+- A warning stays until that parent marks it as seen, whatever the child presses afterward. One that's left by a parent who goes is there if they come back as a parent.
