@@ -189,6 +189,11 @@ pub fn Viewer.occasion(self, db: State, activity: Str, day: Date) -> Occasion {
     else fail calls.not_found("That's no longer in the diary.")
 }
 
+// The latest day that an activity has in the diary.
+pub fn Viewer.last_done(self, db: State, activity: Str) -> Date? {
+  db.occasions.all().under((@family, activity)).reversed().limit(1).keys().first()?.2
+}
+
 pub fn Viewer.may_remove_occasion(self, occasion: Occasion) -> Bool {
   @may(:manage) or occasion.recorded_by == @id
 }

@@ -131,7 +131,7 @@ const not_for_sitters = """
   /_calls/families/mine /_calls/families/about /_calls/families/start /_calls/people/list
   /_calls/invitations/preview /_calls/invitations/accept /_calls/child/create_account
   /_calls/activities/list /_calls/diary/* /_calls/favorites/* /_calls/misreadings/*
-  /_calls/why/* /_calls/warnings/mine /_calls/own_reasons/list
+  /_calls/why/* /_calls/warnings/mine /_calls/own_reasons/list /_calls/old_favorites/candidates
   """
 
 const not_for_the_child = """
@@ -169,6 +169,14 @@ fn fill(home: Household, kid: TestClient, name: Str) {
   // The test sends each answer again with other opinions, so this one gets a day to itself in Why.
   (bus, own) = (home.activity("Bus of {name}"), add_reason(home, "Of {name}"))
   kid.send(Server.reasons.give(kid.send(answering(bus, none, :again)), bus.id, :own(own)))
+
+  // Two Agains make this a candidate for the old favorites.
+  farm = home.activity("Farm of {name}")
+  for ago in [1, 0] {
+    home.parent.send(home.recording(farm, ago, :so_so))
+    _ = kid.send(answering(farm, ago, :again))
+  }
+
   wait(48h)
 
   for _ in 0..2 {

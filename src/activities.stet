@@ -1,5 +1,6 @@
 // The things that a family does, which its parents keep a list of.
 import calls { Edit, Seen }
+import text_search
 import unicode
 import server/backend { Tx, User }
 import ../share/pictures { Kind, Symbol }
@@ -97,3 +98,6 @@ pub fn as_read(name: Str) -> Text {
 
   unicode.name_key(unicode.words(visible).join(" "))
 }
+
+// For alphabetical order, in which an accent doesn't send a word to the end.
+pub fn spelling(name: Str) -> Text { text_search.fold(as_read(name)) }

@@ -20,7 +20,7 @@ pub data Standing {
   tally: Tally,
 }
 
-fn standing(db: State, viewer: Viewer, activity: Card) -> Standing {
+pub fn standing(db: State, viewer: Viewer, activity: Card) -> Standing {
   claim result.activity == activity
   claim result.latest == viewer.answers(db, activity.id).last()?.opinion
   claim (result.latest == :again) == saved_answers.is_latest(db, viewer.family, activity.id, :again)

@@ -5,10 +5,12 @@ import time
 import server/backend { fake_user }
 import server/private_rows { Private }
 import ../share/impressions { Impression }
+import ../share/opinions { Opinion }
 import ./child
 import ./diary
 import ./favorites
 import ./misreadings
+import ./old_favorites
 import ./questions
 import ./state {
   Activity, Answer, Family, GivenReason, Member, Occasion, SavedImpression, State, Warning,
@@ -18,9 +20,9 @@ import ./why
 
 const now = Moment.epoch() + 500_000h
 
-// Each activity was done on each of the last `days` days, Ann misread every occasion, and Mia said
-// why.
-fn large_record(activity_count: Int, days: Int) -> State {
+// Each activity was done on each of the last `days` days, Ann thought that it went well, and Mia
+// gave that opinion and said why.
+fn large_record(activity_count: Int, days: Int, opinion: Opinion = :no_more) -> State {
   var db = State {}
   db.families.put("f", Family { child_name: "Mia" })
   db.people.put(("f", "ann"), Member { role: :parent, joined_at: now })
@@ -34,7 +36,7 @@ fn large_record(activity_count: Int, days: Int) -> State {
       day = time.date(at)
       db.occasions.put(("f", id, day), Occasion { recorded_by: "ann", recorded_at: at })
       db.impressions.put(("f", id, day, "ann"), Private("f", thought))
-      db.answers.put(("f", id, i.zero_pad(8)), Private("f", Answer { opinion: :no_more, day, at }))
+      db.answers.put(("f", id, i.zero_pad(8)), Private("f", Answer { opinion, day, at }))
       given = GivenReason { reason: :standard(:it_hurt), at }
       db.reasons.put(("f", id, i.zero_pad(8), 1), Private("f", given))
       warning = Warning { activity: id, answer: i.zero_pad(8), reason: :it_hurt, at }
@@ -70,4 +72,11 @@ test "the questions keep up when every occasion is waiting for an answer" {
   var db = large_record(100_000, 1)
   db.answers.clear()
   expect questions.unanswered(fake_user("mia"), db, now).waiting.size == 100_000
+}
+
+test "the old favorites keep up when every occasion got Again" {
+  (width, days) = each((50_000, 2), (1, 100_000))
+  db = large_record(width, days, opinion: :again)
+  found = old_favorites.candidates(fake_user("ann"), db, "f")
+  expect found.size == width and found[0].agains == days
 }

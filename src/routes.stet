@@ -11,6 +11,7 @@ import ./families
 import ./favorites
 import ./invitations
 import ./misreadings
+import ./old_favorites
 import ./own_reasons
 import ./people
 import ./photos
@@ -38,6 +39,7 @@ pub fn add(edit router: backend.Router) {
   favorites.add_routes(edit router)
   invitations.add_routes(edit router)
   misreadings.add_routes(edit router)
+  old_favorites.add_routes(edit router)
   own_reasons.add_routes(edit router)
   people.add_routes(edit router)
   photos.add_routes(edit router)

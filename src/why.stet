@@ -1,12 +1,11 @@
 // Which of the child's reasons keep coming up, and about what.
-import text_search
 import time { Date }
 import server/backend { User }
 import ../share/days
 import ../share/opinions { Opinion, Tally }
 import ../share/reason_kinds { Reason }
 import ./access { Viewer }
-import ./activities { Card }
+import ./activities { Card, spelling }
 import ./reasons { ReasonCard }
 import ./state { State }
 
@@ -36,9 +35,6 @@ fn counted(db: State, viewer: Viewer, activity: Str) -> Map<Reason, List<Opinion
 
   found
 }
-
-// For alphabetical order, in which an accent doesn't send a word to the end.
-fn spelling(name: Str) -> Text { text_search.fold(activities.as_read(name)) }
 
 // The most frequent come first, among both the reasons and each one's activities.
 export query counts(user: User, db: State, family: Text) -> List<ReasonCount> {

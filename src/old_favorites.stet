@@ -1,0 +1,40 @@
+// The activities that the child has asked for more than once, so that the adults can be reminded of
+// those that haven't been done lately. Nothing here reads an adult's impression or a skip.
+import time { Date }
+import server/backend { User }
+import ../share/opinions { Opinion }
+import ./access { Viewer }
+import ./activities { Card, spelling }
+import ./favorites
+import ./reasons { ReasonCard }
+import ./state { State }
+
+// `agains` counts occasions, and `reason` is the latest answer's.
+pub data Candidate {
+  activity: Card,
+  agains: Int,
+  last_done: Date,
+  latest: Opinion,
+  reason: ReasonCard?,
+}
+
+fn candidate(db: State, viewer: Viewer, activity: Card) -> Candidate? {
+  standing = favorites.standing(db, viewer, activity)
+  latest = try standing.latest
+  if latest == :no_more or standing.tally.again < 2 { return none }
+  Candidate {
+    activity,
+    agains: standing.tally.again,
+    last_done: try viewer.last_done(db, activity.id),
+    latest,
+    reason: standing.reason,
+  }
+}
+
+// These are in the order that they'd be shown, however lately they were done, since a screen can't
+// pass the device's date to a query that it awaits. The page picks those that are old there.
+export query candidates(user: User, db: State, family: Text) -> List<Candidate> {
+  viewer = access.viewer(db, user, family, :see_record)
+  found = activities.cards(db, viewer).filter_map(card => candidate(db, viewer, card))
+  found.sorted_by(it => (-it.agains, it.last_done, spelling(it.activity.name)))
+}
