@@ -15,4 +15,4 @@
   color: var(--primary-text);
   text-decoration: none;
 }
-.callout span { flex: 1 }
+.callout span { flex: 1; overflow-wrap: anywhere }

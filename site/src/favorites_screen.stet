@@ -6,11 +6,13 @@ import ../../src/activities
 import ../../src/families
 import ../../src/favorites { Standing }
 import ../../src/misreadings { Misreading }
+import ../../src/old_favorites
 import ../../src/people
 import ../../src/warnings
 import ./child_device { RenewalWarning }
 import ./diary_forms { RecordButton }
 import ./family_layout { FamilyLayout }
+import ./old_favorite_list { OldFavoriteList }
 import ./opinion_views { OpinionIcon, TallyBar }
 import ./picture { Picture }
 import ./reason_views { ReasonBadge }
@@ -19,6 +21,7 @@ import ./warning_list { WarningList }
 view FavoritesScreen(family: Text) at "/family/{family}" in FamilyLayout {
   live about = await Server.families.about(family)
   live lists = await Server.favorites.lists(family)
+  live candidates = await Server.old_favorites.candidates(family)
   live all = await Server.activities.list(family)
   live everyone = await Server.people.list(family)
   live misread = await Server.misreadings.by_activity(family)
@@ -44,6 +47,7 @@ view FavoritesScreen(family: Text) at "/family/{family}" in FamilyLayout {
   }
   <RenewalWarning family={family} child={@child} device={@everyone.device}/>
   <Callout family={family} child={@child} misread={@misread}/>
+  <OldFavoriteList family={family} candidates={@candidates}/>
   <Group family={family} opinion={:again} title="Favorites" items={@lists.favorites}>
     "When {@child} presses Again, that activity will be here."
   </Group>
