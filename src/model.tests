@@ -7,6 +7,7 @@ import ./activities { Card }
 import ./diary { Reply }
 import ./favorites { Lists, Standing }
 import ./misreadings { AdultScore, Breakdown, Comparison, Misreading, SignMeaning }
+import ./old_favorites { Candidate }
 import ./questions { Question, Unanswered }
 import ./readings { Pattern, Reading, Slant }
 import ./reasons { ReasonCard }
@@ -203,6 +204,22 @@ pub fn Model.lists(self) -> Lists {
     no_more: all.filter(it => it.latest == :no_more),
     unanswered: all.filter(it => it.latest is none),
   }
+}
+
+// The activities that would be old favorites if they were left long enough, with the best first.
+pub fn Model.old_favorites(self) -> List<Candidate> {
+  var found = List<Candidate>()
+  for activity in @activities {
+    own = @oldest_first().filter(it => it.activity == activity)
+    agains = own.count(it => @last_word(it) == :again)
+    press = @presses.last_where(it => it.activity == activity) else continue
+    if agains < 2 or press.opinion == :no_more { continue }
+    (last_done, reason) = (own[own.size - 1].day, press.reasons.last())
+    ahead = found.count(it => it.agains > agains or (it.agains == agains and it.last_done <= last_done))
+    found.insert(ahead, Candidate { activity, agains, last_done, latest: press.opinion, reason })
+  }
+
+  found
 }
 
 // ## The misreadings

@@ -16,6 +16,7 @@ import ./diary { Report }
 import ./favorites { Said }
 import ./misreadings
 import ./model { Model }
+import ./old_favorites
 import ./questions { Question }
 import ./reasons { ReasonCard }
 import ./state { Activity, ActivityName, Family, Member, OwnReason, State }
@@ -63,6 +64,30 @@ test "every question, tally and misreading agrees with a plain model" (seed: u32
     }
 
     compare(db, plain, now)
+  }
+}
+
+// This has more activities, and few enough days that they often tie.
+test "the old favorites agree with a plain model, among many activities" (seed: u32, zone: Zone) {
+  set_time_limit(120s)
+  var db = new_family(), rng = random.new(seed), now = Moment.epoch() + 500_000h
+  for name in ["Zoo", "bath", "Train", "Farm"] {
+    db.activities.put(("f", name), Activity { name, kind: :outing, symbol: :star })
+  }
+
+  cards = activities.list(fake_user("Ann"), db, "f")
+  var plain = Model { adults: ["Ann", "Bea", "Sam"], activities: cards, utc_offset: 1h * zone }
+  for _ in 0..5 {
+    for _ in 0..12 {
+      step = draw_step(edit rng, plain, now)
+      opinion = pick(edit rng, [Opinion.again, :again, step.opinion])
+      take_step(edit db, edit plain, Step { ..step, deed: :record }, now)
+      take_step(edit db, edit plain, Step { ..step, deed: :answer, opinion }, now + 1s)
+      take_step(edit db, edit plain, draw_step(edit rng, plain, now), now + 2s)
+      now += 2h
+    }
+
+    expect old_favorites.candidates(fake_user("Sam"), db, "f") == plain.old_favorites()
   }
 }
 
@@ -188,6 +213,7 @@ fn compare(db: State, plain: Model, now: Moment) {
   expect questions.unanswered(mia, db, now) == plain.unanswered(now)
   expect child.home(mia, db).lists == plain.lists()
   expect favorites.lists(sam, db, "f") == plain.lists()
+  expect old_favorites.candidates(sam, db, "f") == plain.old_favorites()
   expect misreadings.by_activity(sam, db, "f") == plain.misreadings()
   expect misreadings.breakdown(sam, db, "f") == plain.breakdown()
   expect why.counts(sam, db, "f") == plain.why(all_reasons())
