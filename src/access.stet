@@ -191,6 +191,14 @@ pub fn Viewer.occasion(self, db: State, activity: Str, day: Date) -> Occasion {
 
 // The latest day that an activity has in the diary.
 pub fn Viewer.last_done(self, db: State, activity: Str) -> Date? {
+  claim every day: Date {
+    if db.occasions.row((@family, activity, day)) is not none {
+      result is some(last) and day <= last
+    }
+  }
+
+  claim if result is some(last) { db.occasions.row((@family, activity, last)) is not none }
+
   db.occasions.all().under((@family, activity)).reversed().limit(1).keys().first()?.2
 }
 

@@ -11,6 +11,7 @@ import ./diary
 import ./families
 import ./favorites
 import ./misreadings
+import ./old_favorites
 import ./own_reasons
 import ./people
 import ./questions
@@ -43,6 +44,7 @@ pub fn skips_change_no_figure(
   by_activity = outcome(() => misreadings.by_activity(user, db, family))
   breakdown = outcome(() => misreadings.breakdown(user, db, family))
   counts = outcome(() => why.counts(user, db, family))
+  candidates = outcome(() => old_favorites.candidates(user, db, family))
 
   db.skips = copy other.skips
   db.skips_by_name = copy other.skips_by_name
@@ -53,12 +55,16 @@ pub fn skips_change_no_figure(
     outcome(() => misreadings.by_activity(user, db, family)),
     outcome(() => misreadings.breakdown(user, db, family)),
     outcome(() => why.counts(user, db, family)),
+    outcome(() => old_favorites.candidates(user, db, family)),
   )
 
-  proof_only(identical((home, lists, history, by_activity, breakdown, counts), afterward))
+  proof_only(
+    identical((home, lists, history, by_activity, breakdown, counts, candidates), afterward)
+  )
 }
 
-// However many adults thought it went well, the favorites and their order are the same.
+// However many adults thought it went well, the favorites, the old favorites and their order are
+// the same.
 pub fn impressions_change_no_favorite(
   edit db: State,
   other: State,
@@ -70,14 +76,16 @@ pub fn impressions_change_no_favorite(
 
   lists = outcome(() => favorites.lists(user, db, family))
   history = outcome(() => favorites.history(user, db, family, activity))
+  candidates = outcome(() => old_favorites.candidates(user, db, family))
 
   db.impressions = copy other.impressions
   afterward = (
     outcome(() => favorites.lists(user, db, family)),
     outcome(() => favorites.history(user, db, family, activity)),
+    outcome(() => old_favorites.candidates(user, db, family)),
   )
 
-  proof_only(identical((lists, history), afterward))
+  proof_only(identical((lists, history, candidates), afterward))
 }
 
 // No question, and no misreading, would be different if the child had given other reasons, or none.
@@ -108,14 +116,15 @@ pub fn reasons_change_no_question_or_misreading(
   proof_only(identical((unanswered, misread, breakdown), afterward))
 }
 
-// The child is refused Why and the warnings.
-pub fn why_and_warnings_are_hidden_from_the_child(db: State, user: User, family: Text) -> Bool
+// The child is refused Why, the warnings and the old favorites.
+pub fn adults_lists_are_hidden_from_the_child(db: State, user: User, family: Text) -> Bool
     fails nothing {
   claim result
 
   db.people.get((family, user.id))?.role != :child
     or (outcome(() => why.counts(user, db, family)) is :refused(_)
-      and outcome(() => warnings.mine(user, db, family)) is :refused(_))
+      and outcome(() => warnings.mine(user, db, family)) is :refused(_)
+      and outcome(() => old_favorites.candidates(user, db, family)) is :refused(_))
 }
 
 // The child is never shown what the adults thought, even if they call the adults' queries.
@@ -199,6 +208,7 @@ pub fn a_family_is_hidden_from_strangers(
     outcome(() => why.counts(user, db, family)),
     outcome(() => warnings.mine(user, db, family)),
     outcome(() => own_reasons.list(user, db, family)),
+    outcome(() => old_favorites.candidates(user, db, family)),
   )
 
   db = copy other
@@ -214,6 +224,7 @@ pub fn a_family_is_hidden_from_strangers(
     outcome(() => why.counts(user, db, family)),
     outcome(() => warnings.mine(user, db, family)),
     outcome(() => own_reasons.list(user, db, family)),
+    outcome(() => old_favorites.candidates(user, db, family)),
   )
 
   proof_only(identical(before, afterward))

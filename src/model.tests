@@ -215,7 +215,8 @@ pub fn Model.old_favorites(self) -> List<Candidate> {
     press = @presses.last_where(it => it.activity == activity) else continue
     if agains < 2 or press.opinion == :no_more { continue }
     (last_done, reason) = (own[own.size - 1].day, press.reasons.last())
-    ahead = found.count(it => it.agains > agains or (it.agains == agains and it.last_done <= last_done))
+    ahead =
+      found.count(it => it.agains > agains or (it.agains == agains and it.last_done <= last_done))
     found.insert(ahead, Candidate { activity, agains, last_done, latest: press.opinion, reason })
   }
 

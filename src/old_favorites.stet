@@ -7,6 +7,7 @@ import ./access { Viewer }
 import ./activities { Card, spelling }
 import ./favorites
 import ./reasons { ReasonCard }
+import ./saved_answers
 import ./state { State }
 
 // `agains` counts occasions, and `reason` is the latest answer's.
@@ -34,6 +35,24 @@ fn candidate(db: State, viewer: Viewer, activity: Card) -> Candidate? {
 // These are in the order that they'd be shown, however lately they were done, since a screen can't
 // pass the device's date to a query that it awaits. The page picks those that are old there.
 export query candidates(user: User, db: State, family: Text) -> List<Candidate> {
+  // The harm would be to have the child taken back to something that they've refused.
+  claim if succeeds {
+    every it in result {
+      not saved_answers.is_latest(db, family, it.activity.id, :no_more)
+    }
+  }
+
+  // Each has the child's latest answer, and the latest day that it has in the diary.
+  claim if succeeds {
+    every it in result {
+      saved_answers.is_latest(db, family, it.activity.id, it.latest)
+        and db.occasions.row((family, it.activity.id, it.last_done)) is not none
+        and every day: Date {
+          if db.occasions.row((family, it.activity.id, day)) is not none { day <= it.last_done }
+        }
+    }
+  }
+
   viewer = access.viewer(db, user, family, :see_record)
   found = activities.cards(db, viewer).filter_map(card => candidate(db, viewer, card))
   found.sorted_by(it => (-it.agains, it.last_done, spelling(it.activity.name)))

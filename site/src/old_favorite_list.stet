@@ -14,6 +14,9 @@ fn days_since(day: Date, today: Date) -> Int { today.day_number() - day.day_numb
 
 // The candidates come in the order that they're shown in.
 pub fn old_on(today: Date, candidates: [Candidate]) -> List<Candidate> {
+  spec due = candidates.filter(it => it.last_done.day_number() + 14 <= today.day_number())
+  claim result == due[..min(due.size, 3)]
+
   var found = candidates.filter(it => days_since(it.last_done, today) >= days_until_old)
   found.truncate(most_shown)
   found
@@ -32,7 +35,9 @@ pub view OldFavoriteList(family: Text, candidates: List<Candidate>) {
           <div>
             <a href="/family/{family}/activities/{it.activity.id}"><b>{it.activity.name}</b></a>
             <small class="muted">"“Again” on {it.agains} occasions"</small>
-            <small class="muted">"Last done {days_since(it.last_done, calendar.today)} days ago"</small>
+            <small class="muted">
+              "Last done {days_since(it.last_done, calendar.today)} days ago"
+            </small>
             <span class="said">
               <small class="muted">"Latest answer:"</small>
               <OpinionBadge opinion={it.latest}/>
