@@ -237,7 +237,15 @@ pub fn Viewer.answers(self, db: State, activity: Str) -> List<Answer> {
     (result.last()?.opinion == opinion) == saved_answers.is_latest(db, @family, activity, opinion)
   }
 
+  claim every day: Date {
+    every opinion: Opinion {
+      (result.last_where(it => it.day == day)?.opinion == opinion)
+        == saved_answers.is_last_word(db, @family, activity, day, opinion)
+    }
+  }
+
   var given = List<Answer>()
+  spec var latest_on = SpecMap<Date, Text>()
   spec var latest: Text = ""
   for row in db.answers.all().under((@family, activity)) {
     // The list has just the answers that have been passed, and ends with their greatest id.
@@ -257,10 +265,37 @@ pub fn Viewer.answers(self, db: State, activity: Str) -> List<Answer> {
       }
     }
 
+    // The same goes for each occasion's answers, whose greatest id so far is in `latest_on`.
+    invariant every day: Date {
+      given.last_where(it => it.day == day) == match latest_on.get(day) {
+        some(id) => saved_answers.answer(db, @family, activity, id)
+        none => none
+      }
+    }
+
+    invariant every day: Date {
+      if latest_on.get(day) is some(id) {
+        saved_answers.answer(db, @family, activity, id)?.day == day
+          and id <= latest
+          and not given.is_empty()
+      }
+    }
+
+    invariant every id: Text {
+      if saved_answers.answer(db, @family, activity, id)?.day is some(day)
+          and not _rest.rows_left().has((@family, activity, id)) {
+        latest_on.get(day) is some(last) and id <= last
+      }
+    }
+
     given.push(@open(row.value()))
     prove row.key().0 == @family and row.key().1 == activity
     prove given.size == 1 or latest <= row.key().2
     spec latest = row.key().2
+    if given.last()?.day is some(day) {
+      spec latest_on = latest_on.with_entry(day, latest)
+    }
+
     prove saved_answers.answer(db, @family, activity, latest) == given.last()
   }
 

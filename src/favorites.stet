@@ -24,13 +24,24 @@ pub fn standing(db: State, viewer: Viewer, activity: Card) -> Standing {
   claim result.activity == activity
   claim result.latest == viewer.answers(db, activity.id).last()?.opinion
   claim (result.latest == :again) == saved_answers.is_latest(db, viewer.family, activity.id, :again)
+  claim (result.tally.again >= 2) == saved_answers.got_again_twice(db, viewer.family, activity.id)
 
   answers = viewer.answers(db, activity.id)
   var by_day = Map<Date, Opinion>()
-  for answer in answers {
+  for i, answer in answers {
+    invariant every day: Date {
+      by_day.get(day) == answers[..i].last_where(it => it.day == day)?.opinion
+    }
+
     if answer.day is some(day) { by_day[day] = answer.opinion }
   }
 
+  prove every day: Date {
+    (by_day.get(day) == :again)
+      == saved_answers.is_last_word(db, viewer.family, activity.id, day, :again)
+  }
+
+  proof two_agains(by_day)
   latest = answers.last()
   Standing {
     activity,
@@ -38,6 +49,15 @@ pub fn standing(db: State, viewer: Viewer, activity: Card) -> Standing {
     latest_at: latest?.at,
     reason: reasons.of_latest_answer(db, viewer, activity.id),
     tally: Tally(by_day.values()),
+  }
+}
+
+// Counting two Agains is the same as finding two days that have one.
+proof fn two_agains(by_day: Map<Date, Opinion>) {
+  claim (by_day.values().count(it => it == :again) >= 2) == any day: Date {
+    any other: Date {
+      day != other and by_day.get(day) == :again and by_day.get(other) == :again
+    }
   }
 }
 

@@ -20,6 +20,10 @@ pub data Candidate {
 }
 
 fn candidate(db: State, viewer: Viewer, activity: Card) -> Candidate? {
+  claim if db.activities.has((viewer.family, activity.id)) {
+    (result is not none) == is_candidate(db, viewer.family, activity.id)
+  }
+
   standing = favorites.standing(db, viewer, activity)
   latest = try standing.latest
   if latest == :no_more or standing.tally.again < 2 { return none }
@@ -32,9 +36,23 @@ fn candidate(db: State, viewer: Viewer, activity: Card) -> Candidate? {
   }
 }
 
+// Whether it would be an old favorite if it were left long enough, in terms of the saved rows.
+spec fn is_candidate(db: State, family: Str, id: Str) -> Bool {
+  db.activities.has((family, id))
+    and (any day: Date { db.occasions.row((family, id, day)) is not none })
+    and saved_answers.got_again_twice(db, family, id)
+    and not saved_answers.is_latest(db, family, id, :no_more)
+}
+
 // These are in the order that they'd be shown, however lately they were done, since a screen can't
 // pass the device's date to a query that it awaits. The page picks those that are old there.
 export query candidates(user: User, db: State, family: Text) -> List<Candidate> {
+  claim if succeeds {
+    every id: Text {
+      result.any(it => it.activity.id == id) == is_candidate(db, family, id)
+    }
+  }
+
   // The harm would be to have the child taken back to something that they've refused.
   claim if succeeds {
     every it in result {
@@ -50,6 +68,15 @@ export query candidates(user: User, db: State, family: Text) -> List<Candidate> 
         and every day: Date {
           if db.occasions.row((family, it.activity.id, day)) is not none { day <= it.last_done }
         }
+    }
+  }
+
+  // The most Agains come first, and then the one that was done longest ago.
+  claim if succeeds {
+    every i in 1..result.size {
+      result[i - 1].agains > result[i].agains
+        or (result[i - 1].agains == result[i].agains
+          and result[i - 1].last_done <= result[i].last_done)
     }
   }
 

@@ -41,6 +41,16 @@ pub spec fn is_last_word(
   }
 }
 
+pub spec fn got_again_twice(db: State, family: Str, activity: Str) -> Bool {
+  any day: Date {
+    any other: Date {
+      day != other
+        and is_last_word(db, family, activity, day, :again)
+        and is_last_word(db, family, activity, other, :again)
+    }
+  }
+}
+
 pub spec fn pressed(db: State, family: Str, activity: Str, answer_id: Str, number: Int) -> Reason? {
   row = try db.reasons.row((family, activity, answer_id, number))
   row.read(private_rows.read_as(row.owner))?.reason
