@@ -1,6 +1,6 @@
 # In Their Own Opinion
 
-A family's record of how a nonspeaking child rates outings and meals. The child answers with three large buttons: Again, Not sure and No more, and can then say why with a picture. Parents, relatives and sitters note how they thought each occasion went. The favorites come from the child's answers alone, and the adults are shown where they keep misreading the child, and which reasons keep coming up. Parents are warned if something hurt or was scary. NOTES.md has the rules.
+A family's record of how a nonspeaking child rates outings and meals. The child answers with three large buttons: Again, Not sure and No more, and can then say why with a picture. Parents, relatives and sitters note how they thought each occasion went. The favorites come from the child's answers alone, and the adults are shown where they keep misreading the child, and which reasons keep coming up. They're reminded of old favorites that haven't been done for two weeks. Parents are warned if something hurt or was scary. NOTES.md has the rules.
 
     stet run --watch    # serves it at http://127.0.0.1:8081, and needs Node 22.15 or later
     stet test           # some tests need Chromium
@@ -16,7 +16,7 @@ It starts with no settings. If you run the built server yourself, set SMTP=log t
 
 ## What's proved
 
-The proofs are about the server's queries and mutations. They take Stet's store and sign-in on trust, and say nothing of a call that panics, or of the page apart from one function.
+The proofs are about the server's queries and mutations. They take Stet's store and sign-in on trust, and say nothing of a call that panics, or of the page apart from two functions.
 
 For every mutation, including any that's added later (src/rules.stet). These are checked at each change too, but not on rows that were saved earlier.
 - Only the child's account adds an answer or a skip, and nobody edits or removes an answer. A skip only goes when its whole family is deleted.
@@ -38,6 +38,11 @@ From the button to the favorites (src/questions.stet and src/favorites.stet):
 - The page's test of whether a question is due says no for a day after the device's date, and yes for any other, if that date is right somewhere. A wrong date can't hide a day that has come everywhere (site/src/due_questions.stet). That each screen uses this is only tested.
 - A skip is saved for any recent day of an activity that exists, even if the occasion has been removed, and that activity and day are then never among the waiting questions. Which days are recent, and that a skip carries over to a new activity of the same name, are only tested.
 
+Old favorites (src/old_favorites.stet and site/src/old_favorite_list.stet):
+- The adults' page is sent just the activities in the diary that got Again on two or more occasions, by each occasion's last answer, and whose latest answer isn't No more. Each comes with the child's latest answer, and its latest day in the diary.
+- They're in the order of their counts of Agains, highest first, and then of which was done longest ago. The exact counts, the alphabetical order of ties and each one's reason are only tested.
+- The page's choice among those is the first three that were last done 14 or more days before a given date. That it gives the device's date, and draws what was chosen, are only tested.
+
 Saying why (src/reasons.stet and src/warnings.stet):
 - An answer that's accepted returns the id of the latest answer, which has the opinion that was sent. That the page gives a reason for that id is only tested.
 - The child's reason is accepted just if the answer is theirs and the reason is one of the nine or their family's own. It becomes that answer's last reason, and no other is saved. That the adults' screens show each answer's own reason is only tested.
@@ -49,10 +54,10 @@ The misreadings (src/readings.stet and src/misreadings.stet):
 - An occasion was misread just if more than half of its counted impressions were off the same way. An activity keeps being misread just if at least two, and at least half, of its last five comparable occasions were misread the same way. Gathering those impressions and occasions, and putting them in order, is only tested.
 
 What a reply can't depend on (src/independence.stet). These cover refusals too, but only for the queries that are listed there.
-- Skips make no difference to the favorites, the other lists, the tallies, the misreadings or Why.
+- Skips make no difference to the favorites, the old favorites, the other lists, the tallies, the misreadings or Why.
 - Reasons make no difference to the questions, to which activities are listed as misread and how often, or to the tables of adults and signs.
-- The child is refused Why and the warnings.
-- Impressions make no difference to the favorites or their order.
+- The child is refused Why, the warnings and the old favorites.
+- Impressions make no difference to the favorites, the old favorites or their order.
 - The child can't tell what an adult thought from their own queries, or by asking for the diary or the misreadings.
 - A query that names a family gives someone outside it the same reply, whatever is saved.
 
@@ -67,7 +72,7 @@ What a reply can't depend on (src/independence.stet). These cover refusals too, 
 ## What's only tested
 
 - The rest of what's hidden: no route, including the mutations and the photos, shows one family's record to another, or tells the child what an adult thought (src/access.tests).
-- The questions, the diary, the tallies, the order of the favorites, all of the misreadings, each answer's reasons, Why and one parent's warnings are compared with a plain model, over weeks of random steps (src/model_runs.tests).
+- The questions, the diary, the tallies, the order of the favorites, the old favorites that the page is sent, all of the misreadings, each answer's reasons, Why and one parent's warnings are compared with a plain model, over weeks of random steps (src/model_runs.tests).
 - That two activities' names, or two reasons' words, differ by more than capitals, extra spaces or invisible characters, and that the record's queries keep up with 100,000 occasions (src/large_record.tests).
 - That nothing on the child's screens says "again" in an outage, over random presses of the three buttons and chosen presses of the reasons. That no notice covers anything, and that twelve reasons are the same size and in full view, in Chromium at five sizes (src/outages.tests).
 - The warning to set the child's device up afresh, and that doing so gives it a new cookie (src/child.tests). No test sees a browser drop one after 400 days.
@@ -80,7 +85,7 @@ No server can tell whose finger pressed a button, and a parent may move the chil
 
 Start with src/state.stet for the data, src/rules.stet for its rules, and src/access.stet for who may do what. src/saved_answers.stet defines "latest", and an answer's reason, for the claims. Most other files in src/ export what the screens in site/src/ call. share/ has what both sides use.
 
-The page uses Stet's look, data_table, dialog, menus, toasts, uploads' button, avatar and icons. It leaves out tabs, since each screen has an address, and combobox, since a family's activities fit in a phone's own picker and the signs should all be in view. The diary and the misread occasions are cards and not data tables, since each holds a list of its own and has just one useful order.
+The page uses Stet's look, data_table, dialog, menus, toasts, uploads' button, avatar and icons. It leaves out tabs, since each screen has an address, and combobox, since a family's activities fit in a phone's own picker and the signs should all be in view. The old favorites are tiles like the favorites, since there are three at most. The diary and the misread occasions are cards and not data tables, since each holds a list of its own and has just one useful order.
 
 ## Putting it online
 Stet's pages are experimental, and `stet doc KNOWN.pages` lists their known bugs.
