@@ -116,15 +116,22 @@ pub fn reasons_change_no_question_or_misreading(
   proof_only(identical((unanswered, misread, breakdown), afterward))
 }
 
-// The child is refused Why, the warnings and the old favorites.
-pub fn adults_lists_are_hidden_from_the_child(db: State, user: User, family: Text) -> Bool
+// The child is refused Why and the warnings.
+pub fn why_and_warnings_are_hidden_from_the_child(db: State, user: User, family: Text) -> Bool
     fails nothing {
   claim result
 
   db.people.get((family, user.id))?.role != :child
     or (outcome(() => why.counts(user, db, family)) is :refused(_)
-      and outcome(() => warnings.mine(user, db, family)) is :refused(_)
-      and outcome(() => old_favorites.candidates(user, db, family)) is :refused(_))
+      and outcome(() => warnings.mine(user, db, family)) is :refused(_))
+}
+
+pub fn old_favorites_are_hidden_from_the_child(db: State, user: User, family: Text) -> Bool
+    fails nothing {
+  claim result
+
+  db.people.get((family, user.id))?.role != :child
+    or outcome(() => old_favorites.candidates(user, db, family)) is :refused(_)
 }
 
 // The child is never shown what the adults thought, even if they call the adults' queries.
