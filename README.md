@@ -16,9 +16,12 @@ It starts with no settings. If you run the built server yourself, set SMTP=log t
 
 ## What's proved
 
-The proofs are about the server's queries and mutations. They take Stet's store and sign-in on trust, and say nothing of a call that panics, or of the page apart from two functions.
+The proofs are about what the server saves and sends, and they take Stet's store and sign-in on trust. Three gaps apply to all of them:
+- They begin when a press reaches the server. One that's lost in an outage saves nothing and warns nobody, and an activity's "latest" answer is the last that was saved.
+- What the page sends and shows is only tested, apart from the two rules below that name the page.
+- They say nothing of a call that ends in an internal error. Nor do they show that a call is accepted, unless the rule says so.
 
-For every mutation, including any that's added later (src/rules.stet). These are checked at each change too, but not on rows that were saved earlier.
+For every change to the record, including any kind that's added later (src/rules.stet). These are checked at each change too, but not on what was saved before the rule came in.
 - Only the child's account adds an answer or a skip, and nobody edits or removes an answer. A skip only goes when its whole family is deleted.
 - Only the child's account gives a reason, and only for a saved answer. Nobody edits one, removes it or moves it to another answer.
 - Only the child's account puts up a warning, and only for a parent. Nobody edits it, and only that parent clears it.
@@ -26,40 +29,41 @@ For every mutation, including any that's added later (src/rules.stet). These are
 - An occasion that has an answer stays, and so do its impressions. An activity that has been used keeps its name.
 - Only a family's adults keep its diary. Each writes only their own impression, and only a parent removes someone else's occasion or impression.
 - An impression is marked late just when the child had already answered about its occasion.
-- Only parents change activities, make or withdraw invitations, or remove another adult. Nobody else removes the parent who started the record.
-- Apart from whoever starts it, nobody gets into a family without using up a parent's invitation to that role. An adult's account is never given the child's role, nor a child's an adult's, and a child's account is never put in a second family.
+- Only parents change activities, make or withdraw invitations, or remove another adult. The parent who started the record can leave, but nobody can remove them.
+- Apart from whoever starts it, nobody gets into a family without using up a parent's invitation to that role. That they need its code to do so is only tested.
+- An adult's account is never given the child's role, nor a child's an adult's, and a child's account is never put in a second family.
 - When a parent leaves or is removed, a device that was set up with their code loses the child's role in the same change. That the confirmation warns of it, and that other devices stay, are only tested.
 - The last parent can't leave a family that has anyone else, or any activity, in it, and such a family is never deleted.
 
 From the button to the favorites (src/questions.stet and src/favorites.stet):
-- The child's answer is accepted unless its activity has gone or been renamed. The opinion that was sent becomes their latest, and no other is saved.
+- The child's answer is accepted unless its activity has gone or been renamed. The opinion that was sent becomes their latest, and no other is saved. That a second occasion gets its own answer, when the opinion is the same as the last, is only tested.
 - The favorites that the child and the adults are sent are just the activities whose latest answer is Again. So once an answer is accepted, its activity is a favorite just if that was Again, and never if it was No more.
-- After a No more, the child's list of questions never has the day that was on their screen or an earlier one, even if that occasion had been removed. If they weren't asked, it has no day before the date that their device sent. That leaves out a day that hadn't begun in any time zone, and a device whose date was wrong in all of them. That the page sends the right date, and that the list has all the other recent occasions, are only tested.
-- The page's test of whether a question is due says no for a day after the device's date, and yes for any other, if that date is right somewhere. A wrong date can't hide a day that has come everywhere (site/src/due_questions.stet). That each screen uses this is only tested.
-- A skip is saved for any recent day of an activity that exists, even if the occasion has been removed, and that activity and day are then never among the waiting questions. Which days are recent, and that a skip carries over to a new activity of the same name, are only tested.
+- After a No more about an occasion, the child's list of questions never has that activity for that day or an earlier one, even if the occasion had been removed. After one that nobody asked for, the same goes for the days before their device's date. This holds as long as that day had begun, or that date was right, in some time zone. That they are asked about all the other recent occasions is only tested.
+- The page counts a question as due just if its day has come on the child's device, as long as that device's date is right in some time zone. A wrong date can't hide a day that has come everywhere (site/src/due_questions.stet). That each screen goes by this is only tested.
+- A skip is saved for any recent day of an activity that exists, even if the occasion has been removed, and that activity and day are then never among the waiting questions. Which days are recent is only tested. So is carrying a skip over to a new activity, which works only if that has the name that the child skipped.
 
 Old favorites (src/old_favorites.stet and site/src/old_favorite_list.stet):
-- The adults' page is sent just the activities in the diary that got Again on two or more occasions, by each occasion's last answer, and whose latest answer isn't No more. Each comes with the child's latest answer, and its latest day in the diary.
+- The adults are sent just the activities in the diary that got Again on two or more occasions, by each occasion's last answer, and whose latest answer isn't No more. Each comes with the child's latest answer, and its latest day in the diary.
 - They're in the order of their counts of Agains, highest first, and then of which was done longest ago. The exact counts, the alphabetical order of ties and each one's reason are only tested.
-- The page's choice among those is the first three that were last done 14 or more days before a given date. That it gives the device's date, and draws what was chosen, are only tested.
+- Of those, the page picks the first three that were last done 14 or more days ago. That it counts from the device's date is only tested.
 
 Saying why (src/reasons.stet and src/warnings.stet):
-- An answer that's accepted returns the id of the latest answer, which has the opinion that was sent. That the page gives a reason for that id is only tested.
+- When an answer is accepted, the server names it correctly in its reply, so that a reason can be given for it. That the reason is then sent for that answer is only tested.
 - The child's reason is accepted just if the answer is theirs and the reason is one of the nine or their family's own. It becomes that answer's last reason, and no other is saved. That the adults' screens show each answer's own reason is only tested.
 - Giving a reason changes nothing that's saved but the reasons and the warnings, so no answer changes, and nor does which activities are favorites. That their order and tallies stay is only tested.
-- After It hurt or Scary, each parent who is in the family has a warning saved for that answer and reason, unless it was that answer's reason already. Showing the warnings, their order and times, and that other reasons put up none, are only tested.
+- Once It hurt or Scary is saved, each parent who is in the family has a warning saved for that answer and reason. But pressing it again, while it's still that answer's reason, warns nobody. Showing the warnings, their order and times, and that other reasons put up none, are only tested.
 
 The misreadings (src/readings.stet and src/misreadings.stet):
 - In the diary and the misreadings, an impression is only compared with the child's last answer about its occasion. It's too rosy just if the child's was lower, and too gloomy just if it was higher. A late one is never a match, and one that agreed afterward doesn't change whether an occasion was misread. Fetching an occasion's impressions is only tested.
-- An occasion was misread just if more than half of its counted impressions were off the same way. An activity keeps being misread just if at least two, and at least half, of its last five comparable occasions were misread the same way. Gathering those impressions and occasions, and putting them in order, is only tested.
+- An occasion was misread just if more than half of its counted impressions were off the same way. An activity keeps being misread just if at least two, and at least half, of its last five comparable occasions were misread the same way. Those two rules are proved for the impressions and occasions that they're given. Gathering those, putting them in order and listing every activity that was misread are only tested.
 
-What a reply can't depend on (src/independence.stet). These cover refusals too, but only for the queries that are listed there.
-- Skips make no difference to the favorites, the old favorites, the other lists, the tallies, the misreadings or Why.
+What makes no difference, and what's hidden (src/independence.stet). These cover only the ways of reading the record that are listed there, and what's said in refusing one.
+- Skips make no difference to the favorites, the old favorites, the Not sure and No more lists, the tallies, the misreadings or Why.
 - Reasons make no difference to the questions, to which activities are listed as misread and how often, or to the tables of adults and signs.
 - The child is refused Why, the warnings and the old favorites.
 - Impressions make no difference to the favorites, the old favorites or their order.
 - The child can't tell what an adult thought from their own queries, or by asking for the diary or the misreadings.
-- A query that names a family gives someone outside it the same reply, whatever is saved.
+- Someone who asks about a family that they aren't in gets the same reply, whatever is in its record.
 
 ## What's checked as it runs
 
