@@ -18,7 +18,7 @@ fn says_again(tablet: BrowserTab) -> Bool {
 }
 
 // Stet gives every notice one of these roles, wherever it's drawn.
-const notice = ":is([role=alert], [role=status]):not(footer > p)"
+pub const notice = ":is([role=alert], [role=status]):not(footer > p)"
 
 // Expects these to be inside the window, and clear of each other and of every notice.
 fn expect_in_full_view(tablet: BrowserTab, selector: Str, width: Int, height: Int) {
