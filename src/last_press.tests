@@ -1,10 +1,11 @@
 // What the child is told about saving, which is only ever about their last press.
-import test_tabs { BrowserTab, css }
+import random
+import test_tabs { BrowserTab, css, role }
 import server/scenarios { wait }
 import ./household { Household }
 import ./main { play }
 import ./outages { notice }
-import ./questions { press, status }
+import ./questions { first_question, press, status }
 import ./reasons { history }
 
 with scenarios
@@ -74,6 +75,93 @@ test "an answer that saves has no other message beside it" with test_tabs {
     for time in [0s, 2m] {
       wait(time)
       expect messages(tablet) == ["You said: No more"]
+    }
+  })
+}
+
+// ## Any presses, in any outage
+
+// `is_sure` says whether it was sure to be saved at once, since nothing was wrong with the network.
+data Pressed { label: Text, activity: Text, is_sure: Bool }
+
+// Whether the record has it, as the last of its kind.
+fn is_saved(home: Household, last: Pressed) -> Bool {
+  entry = home.diary().first_where(it => it.activity.name == last.activity) else panic("it's there")
+  if last.label == "Skip" { return entry.reply != :waiting }
+  answers = history(home, entry.activity).map(it => it.split_text(", ").list().map(w => Text(w)))
+  answers.first()?.first() == last.label or answers.any(it => it.get(1) == last.label)
+}
+
+fn is_true_of(message: Str, last: Pressed, home: Household) -> Bool {
+  match message {
+    "That saved." => not last.is_sure and is_saved(home, last)
+    "Still saving." | "An earlier press didn't save." | "A press may not have saved." =>
+      not last.is_sure
+    _ if message == "You said: {last.label}" => is_saved(home, last)
+    else => message == "That didn't save. Press “{last.label}”." and not last.is_sure
+  }
+}
+
+const buttons = ["Again", "Not sure", "No more", "Skip", "Fun", "It hurt", "Too loud"]
+const ways_on = [".why", ".why", ".back", ".home", ".next", ".start", ".dead-end .button"]
+
+fn is_ready(tablet: BrowserTab, target: Str) -> Bool {
+  tablet.count(target) == 1 and tablet.is_enabled(target)
+}
+
+type Seed = Int where 0 <= it <= 39
+
+test "whatever the child does, all that's said about saving is true of their last press" (
+  seed: Seed,
+) with test_tabs {
+  set_time_limit(120s)
+  play(() => {
+    home = Household()
+    tablet = first_question(home)
+    var rng = random.new(seed), last: Pressed? = none, is_calm = true
+    for _ in 0..40 {
+      match rng.below(10) {
+        0 | 1 => {
+          is_calm = false
+          match rng.below(3) {
+            0 => tablet.set_network(:offline)
+            1 => tablet.set_network(:lost_reply(1), optional: true)
+            else => tablet.set_network(:lost_request(1_000), optional: true)
+          }
+        }
+        2 => {
+          tablet.set_network(:ok)
+          wait(1m)
+          is_calm = true
+          if rng.below(4) == 0 { tablet.reload() }
+        }
+        3..=6 => {
+          ready = buttons.filter(it => is_ready(tablet, role(:button, it)))
+          if ready.is_empty() { continue }
+          label = ready[rng.below(ready.size)]
+          last = Pressed { label, activity: tablet.texts(css("h1"))[0], is_sure: is_calm }
+          tablet.click(label)
+
+          // The connection may drop just after a reply is lost.
+          if not is_calm and rng.below(2) == 0 { tablet.set_network(:offline) }
+        }
+        else => {
+          ready = (ways_on.map(it => css(it)) + [css(".shelf b", text: "Park")]).filter(
+            it => is_ready(tablet, it)
+          )
+          if not ready.is_empty() { tablet.click(ready[rng.below(ready.size)]) }
+        }
+      }
+
+      // See the test of "again" in outages.tests.
+      if tablet.screen().contains("the browser's error page") { tablet.set_network(:ok) }
+      for time in [1s, [0s, 5s, 45s][rng.below(3)]] {
+        wait(time)
+        said = messages(tablet)
+        expect said.all(message => last is some(it) and is_true_of(message, it, home))
+        expect not (said.any(it => it == "That saved." or it.starts_with("You said"))
+          and said.any(it => it.contains("didn't") or it.contains("may not")))
+      }
     }
   })
 }
