@@ -60,7 +60,7 @@
 - A skipped question can still be answered while it's recent and its day isn't closed. If an occasion is removed as the child answers, the answer counts as one that nobody asked for, but a No more still closes that occasion's day.
 - A skip outlasts any removal, and is saved even if the occasion has just been removed. It shows nowhere meanwhile. If that day is recorded afresh, its question is among the skipped, even if the activity has been renamed, or removed and added under the same name.
 - An activity's picture opens its oldest waiting question, if it has one.
-- The child is told what became of their last press, be it an answer, a reason or a skip, and no other. If it didn't save, they're told which button to press, or if they've left those buttons, that an earlier press didn't save.
+- The child is told what became of their last press, be it an answer, a reason or a skip, and no other. If it didn't save, they're told which button to press, or if they've left those buttons, that an earlier press didn't save. A newer press ends every message about an older one, even a "You said". Nothing is said if the device can't store the voice's setting.
 - No message on the child's screens says "again", except to name that button or to repeat a family's own reason, and no notice covers a name, a picture, a day or a button. The sign-in form and "For grown-ups" aren't the child's screens.
 - Pressing the same button again within an hour, on the same day, is one answer. The buttons ignore presses for the first 0.7 seconds, so that a double tap can't answer.
 - Two of a family's activities can't have the same name. Capitals, extra spaces and invisible characters don't make it a different one.

@@ -1,7 +1,9 @@
 // What the child is told about saving, which is only ever about their last press.
+import calls { Edit }
 import random
 import test_tabs { BrowserTab, css, role }
 import server/scenarios { wait }
+import ./activities { Details }
 import ./household { Household }
 import ./main { play }
 import ./outages { notice }
@@ -76,6 +78,40 @@ test "an answer that saves has no other message beside it" with test_tabs {
       wait(time)
       expect messages(tablet) == ["You said: No more"]
     }
+  })
+}
+
+test "Skip ends a message about an older press, even where there's no question to skip"
+    with test_tabs {
+  play(() => {
+    home = Household()
+    _ = home.activity("Park")
+    tablet = home.child().open_tab("/me")
+    open_picture(tablet, "Park")
+    tablet.set_network(:offline)
+    tablet.click("Again")
+    wait(1m)
+    tablet.set_network(:ok)
+    tablet.click("Skip")
+    expect tablet.address() == "/me" and messages(tablet).is_empty()
+  })
+}
+
+test "a refused answer is told with its reason, until the next press" with test_tabs {
+  play(() => {
+    home = Household()
+    park = home.activity("Park")
+    tablet = home.child().open_tab("/me")
+    open_picture(tablet, "Park")
+    tablet.set_network(:late_request(1s))
+    tablet.click("Again")
+    renaming = Edit.of(Details { name: "Park" }, Details { name: "Dentist" })
+    _ = home.parent.send(Server.activities.change(home.id, park.id, renaming))
+    wait(5s)
+    expect messages(tablet)
+      == ["This has a new name. Have another look.", "That didn't save. Press “Again”."]
+    tablet.click("No more")
+    expect messages(tablet) == ["You said: No more"]
   })
 }
 

@@ -43,8 +43,8 @@ button:disabled { opacity: 1 }
 /* Skip and Next have their own corners, so that tapping one twice can't press the other. */
 footer { display: grid; grid-template: "skip status next" 4rem / 1fr auto 1fr; gap: 0.5rem; align-items: center }
 footer button { height: 100%; padding-inline: 1.5em; border-radius: 1.25rem }
-footer > * { font-size: clamp(1.1rem, 3.2vmin, 1.6rem); font-weight: 600 }
-footer p { grid-area: status; text-align: center }
+footer > :global(*) { font-size: clamp(1.1rem, 3.2vmin, 1.6rem); font-weight: 600 }
+footer > :global(p) { grid-area: status; margin: 0; text-align: center }
 .skip, .why { grid-area: skip; justify-self: start }
 .next { grid-area: next; justify-self: end }
 

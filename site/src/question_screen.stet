@@ -1,7 +1,6 @@
 // One question, and the three buttons. They're the same size, never move, and get the same
 // response, so that none of them looks like the right answer. Nothing is timed, and nothing moves
 // on by itself.
-import calls { CallError }
 import icons { Icon }
 import router
 import time { Date }
@@ -11,6 +10,7 @@ import ../../src/reasons { ReasonCard }
 import ./calendar
 import ./child_layout { ChildLayout }
 import ./due_questions { is_due }
+import ./last_press { PressStatus }
 import ./opinion_views { OpinionIcon }
 import ./picture { Picture }
 import ./reason_buttons { SavedAnswer, SayingWhy }
@@ -49,8 +49,7 @@ pub fn address_of(question: Question) -> Href {
 view Asking(question: Question, next: Question?, offered: List<ReasonCard?>) {
   var is_ready = false
   var saved: SavedAnswer? = none
-  var unsaved: Text? = none  // the label of the last button that was pressed, if that failed
-  var is_skipping = false
+  var press: Int? = none  // the last of an answer or Skip
   var explaining: SavedAnswer? = none  // the answer that they're saying why about
   live pressed = Server.questions.answer.pending_for(question)?.opinion
   live chosen = if @pressed is none { @saved?.opinion } else { @pressed }
@@ -65,22 +64,23 @@ view Asking(question: Question, next: Question?, offered: List<ReasonCard?>) {
 
   task read_aloud { voice.say(question.activity.name) }
 
-  // An earlier press is still sent, but only the last decides what the child is told. Naming the
-  // activity has Stet drop its notice about the earlier one. With `overlap`, it would take a button
-  // that's pressed a second time for a retry, and might not send it.
+  // An earlier press is still sent, but only the last decides what the child is told. With
+  // `overlap`, Stet would take a button that's pressed a second time for a retry, and might not
+  // send it.
   action choose(activity: Text, opinion: Opinion) {
     restart if running for activity
 
-    @is_skipping = false
-    @unsaved = none
+    number = last_press.begin(opinion.label)
+    @press = number
     id = await Server.questions.answer(
       question,
       opinion,
       today: calendar.local_today(),
     ) catch error {
-      return report(opinion.label, error)
+      return last_press.note_failed(number, error)
     }
 
+    last_press.note_saved(number)
     @saved = SavedAnswer { id, opinion }
     voice.say(opinion.label)
   }
@@ -97,22 +97,16 @@ view Asking(question: Question, next: Question?, offered: List<ReasonCard?>) {
   action pass_over() {
     skip if running
 
-    day = question.day else return go_on()
-    @unsaved = none
-    @is_skipping = true
-    await Server.questions.skip(question.activity.id, day) catch error {
-      if @is_skipping { report("Skip", error) }
-      return
+    number = last_press.begin("Skip")
+    @press = number
+    if question.day is some(day) {
+      await Server.questions.skip(question.activity.id, day) catch error {
+        return last_press.note_failed(number, error)
+      }
     }
 
-    if @is_skipping { go_on() }
-  }
-
-  // In an outage, the footer says all that's needed. A refusal has a notice as well, for its
-  // reason.
-  fn report(label: Str, error: CallError) {
-    @unsaved = label
-    if error.kind is not (:unreachable | :uncertain) { fail error }
+    last_press.note_saved(number)
+    if last_press.is_last(number) { go_on() }
   }
 
   <title>{question.activity.name}</title>
@@ -152,20 +146,15 @@ view Asking(question: Question, next: Question?, offered: List<ReasonCard?>) {
   <footer>
     if @chosen is none {
       <button class="skip" disabled={not @is_ready} on.click={pass_over()}>"Skip"</button>
-    } else if @saved is not none and @unsaved is none {
+    } else if @saved is not none and not last_press.has_failed(@press) {
       // While a press is on its way, a reason would go to the answer before it.
       <button class="why" disabled={not @is_ready or choose.running} on.click={explain(@saved)}>
         <Icon name={icons.message_circle_more}/>"Say why"
       </button>
     }
-    <p role="status">
-      // This can't say "again", which is the name of a button.
-      if @unsaved is some(label) {
-        "That didn't save. Press “{label}”."
-      } else if @pressed is none and @saved is some(answer) {
-        "You said: {answer.opinion.label}"
-      }
-    </p>
+    <PressStatus number={@press}>
+      if @saved is some(answer) { "You said: {answer.opinion.label}" }
+    </PressStatus>
     if @saved is not none { <NextButton is_last={next is none} on.click={go_on()}/> }
   </footer>
 }

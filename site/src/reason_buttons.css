@@ -1,4 +1,4 @@
-h1, p { margin: 0 }
+h1 { margin: 0 }
 
 /* Every part but the buttons has a fixed height, so that no name or message can move them. */
 .subject {
@@ -48,7 +48,7 @@ button:disabled { opacity: 1 }
 
 footer { display: grid; grid-template: "back status next" 4rem / auto minmax(0, 1fr) auto; gap: 0.5rem; align-items: center }
 footer > :global(*) { font-size: clamp(1.1rem, 3.2vmin, 1.6rem); font-weight: 600 }
-footer p { grid-area: status; line-height: 1.1; text-align: center; overflow-wrap: anywhere }
+footer > :global(p) { grid-area: status; margin: 0; line-height: 1.1; text-align: center; overflow-wrap: anywhere }
 footer > :global(button) { height: 100%; padding-inline: 1.5em; border-radius: 1.25rem }
 .back { grid-area: back }
 

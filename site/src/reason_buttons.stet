@@ -4,6 +4,7 @@ import icons { Icon }
 import ../../share/opinions { Opinion }
 import ../../src/activities { Card }
 import ../../src/reasons { ReasonCard }
+import ./last_press { PressStatus }
 import ./opinion_views { OpinionBadge }
 import ./picture { Picture }
 import ./reason_views { ReasonPicture }
@@ -24,7 +25,7 @@ pub view SayingWhy(
   // finger.
   var places = offered
   var saved: ReasonCard? = none
-  var unsaved: Text? = none  // the words on the last button that was pressed, if that failed
+  var press: Int? = none
   live earlier = Server.reasons.current(answer.id, activity.id)
   live pressed = Server.reasons.give.pending_for(answer.id)?.reason
   live chosen = @pressed else @saved?.reason else (@earlier else none)?.reason
@@ -35,13 +36,13 @@ pub view SayingWhy(
   action choose(answer_id: Text, card: ReasonCard) {
     restart if running for answer_id
 
-    @unsaved = none
+    number = last_press.begin(card.words)
+    @press = number
     await Server.reasons.give(answer_id, activity.id, card.reason) catch error {
-      @unsaved = card.words
-      if error.kind is not (:unreachable | :uncertain) { fail error }
-      return
+      return last_press.note_failed(number, error)
     }
 
+    last_press.note_saved(number)
     @saved = card
     voice.say(card.words)
   }
@@ -73,13 +74,9 @@ pub view SayingWhy(
     <button class="back" disabled={not is_ready} on.click={on.back()}>
       <Icon name={icons.arrow_left}/>"Back"
     </button>
-    <p role="status">
-      if @unsaved is some(words) {
-        "That didn't save. Press “{words}”."
-      } else if @pressed is none and @saved is some(card) {
-        "You said: {card.words}"
-      }
-    </p>
+    <PressStatus number={@press}>
+      if @saved is some(card) { "You said: {card.words}" }
+    </PressStatus>
     children()
   </footer>
 }

@@ -18,7 +18,8 @@ pub BrowserVoice is Voice {
   }
 }
 
-live is_on = storage.slot("voice", false)
+// A notice that this wasn't stored would read as being about the child's answer.
+live is_on = storage.slot("voice", false, shows_notice: false)
 
 pub fn say(words: Str) {
   if @is_on.value { Voice.say(words) }
