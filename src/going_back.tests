@@ -1,9 +1,11 @@
 // Where Back, Forward and reloading take the child.
 import calls { Seen }
+import random
 import test_tabs { BrowserTab, css }
-import server/scenarios { wait }
-import ./household { Household }
+import server/scenarios { TestClient, wait }
+import ./household { Household, answering, days_ago }
 import ./main { play }
+import ./last_press { is_ready }
 import ./questions { press, status }
 import ./diary
 
@@ -54,6 +56,84 @@ test "Back doesn't ask what has been answered, but does ask what's still waiting
     for label in ["Again", "Not sure"] {
       press(tablet, label)
       expect status(tablet) == "You said: {label}"
+    }
+  })
+}
+
+// ## Any way to a question
+
+// The day that the screen is asking about.
+fn asked(tablet: BrowserTab) -> Text? { tablet.texts(css(".day")).first() }
+
+const day_names = ["Today", "Yesterday", "Saturday"]
+
+fn open_days(mia: TestClient) -> List<Text> {
+  left = mia.send(Server.questions.unanswered())
+  (left.waiting + left.skipped).map(it => {
+    Text(day_names[[0, 1, 2].find_where(ago => it.day == days_ago(ago)) else panic("it's recent")])
+  })
+}
+
+// A link adds a step to the browser's history, and a button doesn't.
+const links = [".start", ".skipped a:first-child", ".home"]
+const buttons = [".skip", ".next", ".answer.no_more"]
+
+type Seed = Int where 0 <= it <= 29
+
+test "however the child comes to a question, it's asked only if it's open, and then it stays" (
+  seed: Seed,
+) with test_tabs {
+  set_time_limit(120s)
+  play(() => {
+    home = Household()
+    (zoo, mia) = (home.activity("Zoo"), home.child())
+    for ago in 0..3 { home.parent.send(home.recording(zoo, ago, :went_well)) }
+    tablet = mia.open_tab("/me")
+    var rng = random.new(seed), behind = 0, ahead = 0
+    for _ in 0..30 {
+      (before, ago, deed) = (asked(tablet), rng.below(3), rng.below(12))
+      match deed {
+        // These happen elsewhere, as in another of the tablet's tabs.
+        0 => _ = home.parent.post_call(home.recording(zoo, ago, :went_well))
+        1 => if home.diary().get(ago) is some(entry) {
+          _ = home.parent.post_call(Server.diary.remove(home.id, Seen.of(entry)))
+        }
+        2 => _ = mia.send(answering(zoo, 2 - ago / 2, :no_more))
+        3 => tablet.reload()
+        4 => {
+          if before != day_names[ago] { (behind, ahead) = (behind + 1, 0) }
+          tablet.visit("/me/about/{zoo.id}/{days_ago(ago)}")
+          expect (asked(tablet) == day_names[ago]) == open_days(mia).has(day_names[ago])
+        }
+        5..=7 => {
+          way = if deed == 7 { 1 } else { -1 }
+          if behind + way < 0 or ahead - way < 0 { continue }
+          (behind, ahead) = (behind + way, ahead - way)
+          if rng.below(3) == 0 { tablet.set_network(:offline) }
+          if way == 1 { tablet.forward() } else { tablet.back() }
+          if tablet.screen().contains("the browser's error page") { tablet.set_network(:ok) }
+        }
+        else => {
+          ready = (links[..] + buttons[..]).filter(it => is_ready(tablet, css(it)))
+          if ready.is_empty() { continue }
+          control = ready[rng.below(ready.size)]
+          if links.has(control) { (behind, ahead) = (behind + 1, 0) }
+          tablet.click(css(control))
+        }
+      }
+
+      // It's looked at straight away, once its buttons would be ready, and once it has settled.
+      for time in [0s, 1s, 10s] {
+        if time == 10s { tablet.set_network(:ok) }
+        wait(time)
+        if deed <= 2 {
+          expect asked(tablet) == before
+        } else if asked(tablet) is some(day) and (day != before or deed <= 4) {
+          expect open_days(mia).has(day)
+        }
+      }
+
+      expect asked(tablet) is not none or is_at_first_screen(tablet)
     }
   })
 }

@@ -141,7 +141,7 @@ fn is_true_of(message: Str, last: Pressed, home: Household) -> Bool {
 const buttons = ["Again", "Not sure", "No more", "Skip", "Fun", "It hurt", "Too loud"]
 const ways_on = [".why", ".why", ".back", ".home", ".next", ".start", ".dead-end .button"]
 
-fn is_ready(tablet: BrowserTab, target: Str) -> Bool {
+pub fn is_ready(tablet: BrowserTab, target: Str) -> Bool {
   tablet.count(target) == 1 and tablet.is_enabled(target)
 }
 
