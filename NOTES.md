@@ -54,7 +54,8 @@
 - The child can also answer about any activity without being asked. That counts for the favorites, but isn't compared with any impression.
 - The latest answer is the one that was pressed last, whichever day it's about.
 - An answer about an occasion closes that day and those before it. The days since stay open, even after a No more. A No more that nobody asked for closes the days before it, and leaves its own day open.
-- The child isn't asked about a day that an answer has closed, and an Again or a Not sure that nobody asked for closes none. A question that's already on their screen can still be answered.
+- The child isn't asked about a day that an answer has closed, and an Again or a Not sure that nobody asked for closes none.
+- However the child comes to a question about a day, be it by a link, an address, Back, Forward or a reload, it's asked only if it's still among their waiting or skipped questions, and its day has come. Otherwise they get their first screen, as they do if Back or Forward can't reach the server to find out. A question that's already on their screen can still be answered, as often as they like.
 - The day on which an answer was given is the date on the child's device. One that's wrong in every time zone is moved to the nearest that isn't. If there's none, as with an old page or an old answer, it's the latest date anywhere.
 - The child isn't asked about a day that's later than their device's date, which is corrected in the same way. That question waits until its day, and the diary says "No answer yet".
 - A skipped question can still be answered while it's recent and its day isn't closed. If an occasion is removed as the child answers, the answer counts as one that nobody asked for, but a No more still closes that occasion's day.

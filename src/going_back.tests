@@ -8,6 +8,7 @@ import ./main { play }
 import ./last_press { is_ready }
 import ./questions { press, status }
 import ./diary
+import ./activities
 
 with scenarios
 
@@ -57,6 +58,21 @@ test "Back doesn't ask what has been answered, but does ask what's still waiting
       press(tablet, label)
       expect status(tablet) == "You said: {label}"
     }
+  })
+}
+
+test "Back to a question whose activity has gone gives the first screen" with test_tabs {
+  play(() => {
+    home = Household()
+    zoo = home.activity("Zoo")
+    home.parent.send(home.recording(zoo, 0, :went_well))
+    tablet = home.child().open_tab("/me")
+    for step in [css(".start"), "Home"] { press(tablet, step) }
+    home.parent.send(Server.diary.remove(home.id, Seen.of(home.diary()[0])))
+    home.parent.send(Server.activities.remove(home.id, Seen.of(zoo)))
+    wait(each(1s, 10m))
+    tablet.back()
+    expect is_at_first_screen(tablet)
   })
 }
 

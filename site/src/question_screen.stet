@@ -11,12 +11,13 @@ import ./calendar
 import ./child_layout { ChildLayout }
 import ./due_questions { is_due }
 import ./last_press { PressStatus }
+import ./open_question { OpenQuestion }
 import ./opinion_views { OpinionIcon }
 import ./picture { Picture }
 import ./reason_buttons { SavedAnswer, SayingWhy }
 import ./voice
 
-view OccasionScreen(activity: Text, day: Date) at "/me/about/{activity}/{day}" in ChildLayout {
+view OccasionScreen(activity: Text, day: Date) at "/me/about/{activity}/{day}" in OpenQuestion {
   live question = await Server.questions.one(activity, day)
   live left = await Server.questions.unanswered()
   live hour = await Server.questions.hour()
@@ -24,14 +25,7 @@ view OccasionScreen(activity: Text, day: Date) at "/me/about/{activity}/{day}" i
   live waiting = @left.waiting.filter(it => is_due(it, calendar.today, @hour))
   live next = @waiting.first_where(other => other.activity.id != activity or other.day != day)
 
-  if is_due(@question, calendar.today, @hour) {
-    <Asking question={@question} next={@next} offered={@offered} key="{activity} {day}"/>
-  } else {
-    <div class="dead-end">
-      <h1>"That day hasn't come yet."</h1>
-      <a class="button" href="/me">"Go to the start"</a>
-    </div>
-  }
+  <Asking question={@question} next={@next} offered={@offered} key="{activity} {day}"/>
 }
 
 view UnaskedScreen(activity: Text) at "/me/about/{activity}" in ChildLayout {
