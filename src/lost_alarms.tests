@@ -1,9 +1,12 @@
 // An It hurt or a Scary that's lost in an outage is saved along with a later reason.
+import random
 import test_tabs
 import server/scenarios { TestClient, wait }
+import ./activities { Card }
+import ./favorites
 import ./household { Household }
 import ./main { play }
-import ./questions { status }
+import ./questions { press, status }
 import ./reasons { history, saying_why }
 import ./warnings
 
@@ -50,5 +53,94 @@ test "after a long outage, the next press saves Scary and It hurt too, in order"
     expect status(tablet) == "You said: Too loud"
     expect history(home, pool) == ["No more, Too loud, It hurt, Scary"]
     for parent in [copy home.parent, bo] { expect warned_of(home, parent) == ["Scary", "It hurt"] }
+  })
+}
+
+// ## Any reasons, in any outage
+
+fn is_alarm(words: Str) -> Bool { words is "It hurt" | "Scary" }
+
+// The same one twice running counts once.
+fn alarms_in(reasons: [Text]) -> List<Text> {
+  var found = List<Text>()
+  for words in reasons {
+    if is_alarm(words) and found.last() != words { found.push(words) }
+  }
+
+  found
+}
+
+// Whether these were all pressed, in this order, and none is there more often than it was pressed.
+fn is_part_of(saved: [Text], pressed: [Text]) -> Bool {
+  var matched = 0
+  for words in pressed {
+    if saved.get(matched) == words { matched += 1 }
+  }
+
+  matched == saved.size
+}
+
+// `pressed` has the reasons that were pressed for each answer, all oldest first.
+fn expect_all_heard(home: Household, activity: Card, pressed: [List<Text>]) {
+  answers = home.parent.send(Server.favorites.history(home.id, activity.id)).answers.reversed()
+  saved = answers.map(answer => answer.reasons.reversed().map(it => it.words))
+  expect saved.size == pressed.size and saved.last()?.last() == pressed.last()?.last()
+  for i, reasons in saved {
+    expect is_part_of(reasons, pressed[i]) and alarms_in(reasons) == alarms_in(pressed[i])
+  }
+
+  expect warned_of(home, home.parent).sorted()
+    == pressed
+      .flat_map(reasons => { [Text("It hurt"), "Scary"].filter(it => reasons.has(it)) })
+      .sorted()
+}
+
+type Seed = Int where 0 <= it <= 29
+
+test "once the child is told that a reason saved, so has each It hurt and Scary before it" (
+  seed: Seed,
+) with test_tabs {
+  set_time_limit(120s)
+  play(() => {
+    home = Household()
+    pool = home.activity("Swimming")
+    tablet = saying_why(home, pool, "No more")
+    var rng = random.new(seed), pressed: List<List<Text>> = [[]]
+    for _ in 0..30 {
+      match rng.below(16) {
+        0 | 1 => tablet.set_network(:offline)
+        2 => tablet.set_network(:lost_reply([1, 1_000][rng.below(2)]), optional: true)
+        3 => tablet.set_network(:lost_request([1, 1_000][rng.below(2)]), optional: true)
+        4 => tablet.set_network(:late_request(5s), optional: true)
+        5 | 6 => tablet.set_network(:ok)
+        7 => for step in ["Back", "Say why"] { press(tablet, step) }
+        8 => {
+          // They change their mind, once whatever was on its way has arrived or been lost.
+          wait(1m)
+          tablet.set_network(:ok)
+          wait(1m)
+          for step in ["Back", ["No more", "Not sure"][pressed.size % 2], "Say why"] {
+            press(tablet, step)
+          }
+
+          pressed.push([])
+        }
+        else => {
+          words = ["It hurt", "Scary", "Too loud", "Fun"][rng.below(4)]
+          press(tablet, words)
+          pressed[pressed.size - 1].push(words)
+        }
+      }
+
+      wait([0s, 0s, 20s, 1m][rng.below(4)])
+      if status(tablet).starts_with("You said") { expect_all_heard(home, pool, pressed) }
+    }
+
+    tablet.set_network(:ok)
+    wait(1m)
+    press(tablet, "Calm")
+    pressed[pressed.size - 1].push("Calm")
+    expect status(tablet) == "You said: Calm"
+    expect_all_heard(home, pool, pressed)
   })
 }
