@@ -88,6 +88,7 @@
 - "Say why" is offered once the child's last press of the three buttons has been saved, asked for or not, and never after a skip. It shows the activity, their answer and nine reasons: Fun, Tasty, Calm, Too loud, Too busy, Tasted bad, Scary, It hurt and Something else. They can go on, or back, with or without giving one.
 - The reasons are the same size and in the same places, whatever the activity or answer. They ignore presses for the first 0.7 seconds, and so do the three buttons on coming back. The voice says "Why?", and then each reason as it's saved.
 - A reason belongs to the answer that it was given for, even if a newer one has been saved since. The last pressed is that answer's reason, and the activity's history keeps the earlier ones. Pressing the same one twice running adds nothing.
+- An It hurt or a Scary that didn't save is kept while the child stays on that question, even if they go back or change their answer. The next reason that they press there first saves each such press, once and in order, for the answer that it was pressed for. So that reason isn't saved, nor told as saved, unless they are.
 - A new answer has no reason, but a repeated press that counts as one answer keeps its own. Giving none never counts as Something else.
 - Wherever the adults are shown one of the child's answers, they see its reason.
 - Why lists each reason that counts, and under it each activity, with how many were Again, Not sure and No more. In both, the most frequent come first, and ties are in alphabetical order, ignoring capitals and accents.
@@ -103,6 +104,6 @@
 ### Warnings
 
 - Pressing It hurt or Scary warns each parent who is in the family then, at the top of the family's first screen. Relatives and sitters aren't warned.
-- A parent has at most one warning for each answer and reason, newest first. It names the activity, the reason and the time of the press that put it up.
+- A parent has at most one warning for each answer and reason, newest first. It names the activity, the reason and the time at which the press that put it up was saved.
 - A parent who has seen a warning is warned afresh if the child comes back to that reason for the same answer.
 - A warning stays until that parent marks it as seen, whatever the child presses afterward. One that's left by a parent who goes is there if they come back as a parent.

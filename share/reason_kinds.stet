@@ -13,6 +13,9 @@ pub table Standard | label: Str       | emoji: Str {
   something_else   | "Something else" | "💭"
 }
 
+// Whether pressing it warns the parents.
+pub fn Standard.is_alarm(self) -> Bool { self is :it_hurt | :scary }
+
 // A family's own reason goes by its id.
 pub type Reason = standard(Standard) | own(Text)
 

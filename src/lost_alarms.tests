@@ -56,6 +56,26 @@ test "after a long outage, the next press saves Scary and It hurt too, in order"
   })
 }
 
+test "both are saved if the child goes back between them, or moves on before they arrive"
+    with test_tabs {
+  steps: List<Text> =
+    each(["It hurt", "Back", "Say why", "Too loud"], ["It hurt", "Too loud", "Done"])
+
+  play(() => {
+    home = Household()
+    pool = home.activity("Swimming")
+    tablet = saying_why(home, pool, "No more")
+    tablet.set_network(:offline)
+    for step in steps { press(tablet, step) }
+    wait(15s)
+    tablet.set_network(:ok)
+    wait(1m)
+    expect history(home, pool) == ["No more, Too loud, It hurt"]
+    expect warned_of(home, home.parent) == ["It hurt"]
+    expect not tablet.screen().contains("didn't save")
+  })
+}
+
 // ## Any reasons, in any outage
 
 fn is_alarm(words: Str) -> Bool { words is "It hurt" | "Scary" }

@@ -108,7 +108,7 @@ export mutation give(
   number = db.next_reason_number(family, activity, answer)
   given = GivenReason { reason, at: tx.now }
   db.reasons.insert((family, activity, answer, number), Private(family, given))
-  if reason is :standard(it) and it is :it_hurt | :scary {
+  if reason is :standard(it) and it.is_alarm() {
     warnings.put_up(edit db, family, tx.new_id(), Warning {
       activity,
       answer,

@@ -15,6 +15,7 @@ import ./open_question { OpenQuestion }
 import ./opinion_views { OpinionIcon }
 import ./picture { Picture }
 import ./reason_buttons { SavedAnswer, SayingWhy }
+import ./reason_queue { reason_queue }
 import ./voice
 
 view OccasionScreen(activity: Text, day: Date) at "/me/about/{activity}/{day}" in OpenQuestion {
@@ -45,6 +46,7 @@ view Asking(question: Question, next: Question?, offered: List<ReasonCard?>) {
   var saved: SavedAnswer? = none
   var press: Int? = none  // the last of an answer or Skip
   var explaining: SavedAnswer? = none  // the answer that they're saying why about
+  live queue = reason_queue(question.activity.id)
   live pressed = Server.questions.answer.pending_for(question)?.opinion
   live chosen = if @pressed is none { @saved?.opinion } else { @pressed }
 
@@ -110,6 +112,7 @@ view Asking(question: Question, next: Question?, offered: List<ReasonCard?>) {
       activity={question.activity}
       answer={answer}
       offered={offered}
+      queue={@queue}
       is_ready={@is_ready}
       on.back={explain(none)}
     >

@@ -7,6 +7,7 @@ import ../../src/reasons { ReasonCard }
 import ./last_press { PressStatus }
 import ./opinion_views { OpinionBadge }
 import ./picture { Picture }
+import ./reason_queue { PressedReason, reason_queue }
 import ./reason_views { ReasonPicture }
 import ./voice
 
@@ -17,6 +18,7 @@ pub view SayingWhy(
   activity: Card,
   answer: SavedAnswer,
   offered: List<ReasonCard?>,
+  queue: reason_queue,
   is_ready: Bool,
   children: view(),
   on.back,
@@ -24,28 +26,11 @@ pub view SayingWhy(
   // These don't follow a parent's changes, so that none goes or is swapped under the child's
   // finger.
   var places = offered
-  var saved: ReasonCard? = none
-  var press: Int? = none
   live earlier = Server.reasons.current(answer.id, activity.id)
-  live pressed = Server.reasons.give.pending_for(answer.id)?.reason
-  live chosen = @pressed else @saved?.reason else (@earlier else none)?.reason
+  live latest = if queue.on_its_way is none { queue.saved } else { queue.on_its_way }
+  live chosen = if @latest?.answer == answer.id { @latest?.card } else { @earlier else none }
 
   task read_aloud { voice.say("Why?") }
-
-  // This treats an earlier press, and a failure, as the three buttons do.
-  action choose(answer_id: Text, card: ReasonCard) {
-    restart if running for answer_id
-
-    number = last_press.begin(card.words)
-    @press = number
-    await Server.reasons.give(answer_id, activity.id, card.reason) catch error {
-      return last_press.note_failed(number, error)
-    }
-
-    last_press.note_saved(number)
-    @saved = card
-    voice.say(card.words)
-  }
 
   <div class="subject">
     <Picture activity={activity}/>
@@ -58,9 +43,9 @@ pub view SayingWhy(
       if place is some(card) {
         <button
           class="plain reason-button"
-          aria-pressed={@chosen == card.reason}
+          aria-pressed={@chosen?.reason == card.reason}
           disabled={not is_ready}
-          on.click={choose(answer.id, card)}
+          on.click={queue.give(PressedReason { answer: answer.id, card })}
         >
           <ReasonPicture reason={card}/>
           <span class="words">{card.words}</span>
@@ -74,8 +59,8 @@ pub view SayingWhy(
     <button class="back" disabled={not is_ready} on.click={on.back()}>
       <Icon name={icons.arrow_left}/>"Back"
     </button>
-    <PressStatus number={@press}>
-      if @saved is some(card) { "You said: {card.words}" }
+    <PressStatus number={queue.press}>
+      if queue.saved is some(last) { "You said: {last.card.words}" }
     </PressStatus>
     children()
   </footer>
