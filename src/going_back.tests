@@ -5,16 +5,11 @@ import test_tabs { BrowserTab, css }
 import server/scenarios { TestClient, wait }
 import ./household { Household, answering, days_ago }
 import ./main { play }
-import ./last_press { is_ready }
-import ./questions { press, status }
+import ./questions { is_at_first_screen, is_ready, press, status }
 import ./diary
 import ./activities
 
 with scenarios
-
-pub fn is_at_first_screen(tablet: BrowserTab) -> Bool {
-  tablet.address() == "/me" and tablet.texts(css("h1")) == ["Hello, Mia"]
-}
 
 fn picture(name: Str) -> Text { css("section:not(.skipped) .shelf b", text: name) }
 

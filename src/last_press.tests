@@ -7,7 +7,7 @@ import ./activities { Details }
 import ./household { Household }
 import ./main { play }
 import ./outages { notice }
-import ./questions { first_question, press, status }
+import ./questions { first_question, is_ready, press, status }
 import ./reasons { history }
 
 with scenarios
@@ -140,10 +140,6 @@ fn is_true_of(message: Str, last: Pressed, home: Household) -> Bool {
 
 const buttons = ["Again", "Not sure", "No more", "Skip", "Fun", "It hurt", "Too loud"]
 const ways_on = [".why", ".why", ".back", ".home", ".next", ".start", ".dead-end .button"]
-
-pub fn is_ready(tablet: BrowserTab, target: Str) -> Bool {
-  tablet.count(target) == 1 and tablet.is_enabled(target)
-}
 
 type Seed = Int where 0 <= it <= 39
 

@@ -209,6 +209,14 @@ pub fn first_question(home: Household) -> BrowserTab {
 
 pub fn status(tablet: BrowserTab) -> Text { tablet.texts(css("main footer p")).join("") }
 
+pub fn is_at_first_screen(tablet: BrowserTab) -> Bool {
+  tablet.address() == "/me" and tablet.texts(css("h1")) == ["Hello, Mia"]
+}
+
+pub fn is_ready(tablet: BrowserTab, target: Str) -> Bool {
+  tablet.count(target) == 1 and tablet.is_enabled(target)
+}
+
 fn device_in(home: Household, zone: Str) -> BrowserTab {
   tablet = open_blank_tab()
   tablet.set_time_zone(zone)
