@@ -1,5 +1,6 @@
 // Joining, signing in, and a user's own account.
 import server/backend { Password, Session, User }
+import ./access
 import ./account_mail
 import ./state { database, State }
 
@@ -8,6 +9,10 @@ pub type UserName = state.UserName
 export query my_name(user: User, db: State) -> Text { db.name_of(user.id) }
 
 export query is_adult(user: User, db: State) -> Bool { db.is_adult(user.id) }
+
+export query is_child(user: User?, db: State) -> Bool by anyone {
+  user is some(account) and access.memberships(db, account).any(it => it.role == :child)
+}
 
 // The page calls this twice: the first call mails a code, and the second brings it. Without that, a
 // stranger could take someone's address. The function that's passed last runs in the transaction

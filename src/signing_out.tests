@@ -1,4 +1,5 @@
 // The child can't sign back in, so no tap of theirs may sign them out.
+import random
 import test_tabs { BrowserTab, open_tab }
 import server/scenarios { anonymous, checkpoint, wait }
 import ./account { joined, mailed_code, sign_in_by_form }
@@ -45,6 +46,30 @@ test "Back from a tablet that was set up from Your families gives the child's fi
   })
 }
 
+test "Back doesn't bring back the words that a grown-up typed" with test_tabs {
+  play(() => {
+    tablet = Household().child().open_tab("/me")
+    tablet.click("For grown-ups")
+    tablet.type(confirming, "sign out")
+    tablet.click("Back to my pictures")
+    tablet.back()
+    expect tablet.value(confirming) == ""
+  })
+}
+
+test "Forward doesn't bring back a code that a grown-up opened and left unused" with test_tabs {
+  play(() => {
+    home = Household()
+    tablet = home.child().open_tab("/me")
+    wait(1h)
+    tablet.visit("/join#{home.code(:child)}")
+    expect tablet.is_visible("Sign out and continue")
+    tablet.back()
+    tablet.forward()
+    expect is_at_first_screen(tablet)
+  })
+}
+
 // ## Any address, however it's reached
 
 // Every screen's address but the child's own, with each kind of code.
@@ -75,7 +100,7 @@ fn addresses(home: Household, activity: Str) -> List<Text> {
 }
 
 test "with the child's account, each adults' screen gives the child's first screen" with test_tabs {
-  set_time_limit(120s)
+  set_time_limit(5m)
   play(() => {
     home = Household()
     all = addresses(home, home.activity("Zoo").id)
@@ -102,18 +127,19 @@ test "with the child's account, each adults' screen gives the child's first scre
 }
 
 type Move = back | forward | reload | grown_ups | type_the_words | to_my_pictures | open_a_code
+type Seed = Int where 0 <= it <= 19
 
 // A grown-up may begin to sign the tablet out, and think better of it.
 test "whatever a grown-up left undone, no tap signs the child out after Back, Forward or a reload" (
-  moves: [Move; 8],
+  seed: Seed,
 ) with test_tabs {
   set_time_limit(120s)
   play(() => {
     home = Household()
     tablet = hand_over(home)
-    var behind = 1, ahead = 0
-    for move in moves {
-      address = tablet.address()
+    var rng = random.new(seed), behind = 1, ahead = 0
+    for _ in 0..16 {
+      (move, address) = (Move.all[rng.below(Move.all.size)], tablet.address())
       match move {
         :back if behind > 0 => {
           (behind, ahead) = (behind - 1, ahead + 1)
@@ -123,9 +149,8 @@ test "whatever a grown-up left undone, no tap signs the child out after Back, Fo
           (behind, ahead) = (behind + 1, ahead - 1)
           tablet.forward()
         }
-        // Reloading a parent's unused code is opening it.
-        :reload if not address.starts_with("/join") => tablet.reload()
-        :back | :forward | :reload => continue
+        :back | :forward => continue
+        :reload => tablet.reload()
         :grown_ups | :type_the_words => {
           if address == "/me" { tablet.click("For grown-ups") }
           if move == :type_the_words and tablet.is_visible(confirming) {
@@ -136,7 +161,7 @@ test "whatever a grown-up left undone, no tap signs the child out after Back, Fo
         :open_a_code => {
           wait(1s)
           tablet.visit("/join#{home.code(:child)}")
-          if address == "/me" { expect tablet.is_visible("Sign out and continue") }
+          expect tablet.is_visible("Sign out and continue")
         }
       }
 

@@ -11,6 +11,7 @@ import ./child_layout
 import ./device_screen
 import ./diary_screen
 import ./families_screen
+import ./family_layout
 import ./favorites_screen
 import ./join_screen
 import ./misreadings_screen
@@ -22,6 +23,13 @@ import ./voice { BrowserVoice, Voice }
 import ./welcome { Welcome }
 
 with Voice = BrowserVoice {}
+
+// The child can't sign back in. These are all in AdultLayout, or take typed words or a parent's
+// unused code, or are for a device that isn't the child's.
+claim never uses Server.sign_out except [
+  families_screen.FamiliesScreen, family_layout.AccountMenu, reset_screens.ChoosePassword,
+  device_screen.SignOutForm, join_screen.DeviceSetUp, device_screen.DeviceScreen,
+]
 
 const config = site.Config {}
 

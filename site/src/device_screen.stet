@@ -2,9 +2,9 @@
 import calls
 import ../../src/families
 import ./join_screen { CodeForm }
-import ./layout { Field, PlainLayout }
+import ./layout { DeviceLayout, Field }
 
-view DeviceScreen() at "/device" in PlainLayout {
+view DeviceScreen() at "/device" in DeviceLayout {
   live mine = await Server.families.mine()
 
   <title>"This device"</title>
@@ -34,7 +34,9 @@ view SignOutForm(child: Text) {
     <p class="muted">
       "{child}'s answers will stay. A parent will need to make a new code before {child} can give more."
     </p>
-    <Field label="Type “sign out” to confirm" name="typed" required autocomplete="off"/>
+
+    // Back would put the words into any other kind of field, and a tap would then be enough.
+    <Field label="Type “sign out” to confirm" name="typed" required autocomplete="one-time-code"/>
     <button>"Sign out"</button>
   </form>
 }

@@ -5,9 +5,9 @@ import router
 import widgets/menus
 import ../../src/account
 import ../../src/families
-import ./layout { Layout, Wordmark }
+import ./layout { AdultLayout, Wordmark }
 
-pub view FamilyLayout(family: Text, children: view()) at "/family/{family}" in Layout {
+pub view FamilyLayout(family: Text, children: view()) at "/family/{family}" in AdultLayout {
   live about = await Server.families.about(family)
   live my_name = await Server.account.my_name()
 

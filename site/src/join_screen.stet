@@ -1,19 +1,34 @@
 // Where an invitation's link leads. The code follows a #, which keeps it out of servers' logs.
 import router
+import ../../src/account
 import ../../src/child
 import ../../src/invitations { Preview }
-import ./layout { Field, PlainLayout }
+import ./layout { DeviceLayout, Field, ToChildHome }
 import ./sign_in { SignInForm }
 
-view JoinScreen() at "/join" in PlainLayout {
-  live code = router.fragment()
+view JoinScreen() at "/join" in DeviceLayout {
+  live is_child = await Server.account.is_child()
+  var held = ""
+  live code = if router.fragment().is_empty() and router.arrival == :replaced { @held } else { router.fragment() }
+
+  // An unused code lets a tap sign the child out, so it mustn't stay where Back would find it.
+  task take_code_from_address {
+    restart on router.fragment()
+
+    if @is_child and not router.fragment().is_empty() {
+      @held = router.fragment()
+      router.replace("/join")
+    }
+  }
 
   <title>"Join a family"</title>
-  if @code.is_empty() {
+  if @is_child and @code.is_empty() {
+    <ToChildHome/>
+  } else if @code.is_empty() {
     <h1>"Join a family"</h1>
     <CodeForm/>
   } else {
-    <CodeLookup code={@code}/>
+    <CodeLookup code={@code} is_child={@is_child}/>
   }
 }
 
@@ -35,10 +50,12 @@ pub view CodeForm() {
   </form>
 }
 
-view CodeLookup(code: Text) {
+view CodeLookup(code: Text, is_child: Bool) {
   live found = Server.invitations.preview(code)
 
-  if @found.failure is some(refusal) {
+  if is_child and (@found.failure is not none or (@found is some(it) and it.role != :child)) {
+    <ToChildHome/>
+  } else if @found.failure is some(refusal) {
     <h1>"Join a family"</h1>
     <p class="alert warning" role="alert">{refusal.message}</p>
     <CodeForm/>

@@ -1,7 +1,9 @@
 // What the screens share.
 import icons { Icon }
+import router
 import widgets/dialog
 import widgets/toasts
+import ../../src/account
 import ./sign_in { SignInAgain }
 
 // Goes around every screen.
@@ -18,8 +20,29 @@ pub view Layout(children: view()) {
   if Server.session_ended { <title>"Sign in again"</title> }
 }
 
-// Goes around the screens that aren't about one family.
-pub view PlainLayout(children: view()) in Layout {
+// Goes around the adults' screens. Some can sign out at a tap, and the child can't sign back in.
+pub view AdultLayout(children: view()) in Layout {
+  live is_child = await Server.account.is_child()
+
+  if @is_child { <ToChildHome/> } else { children() }
+}
+
+// Draws nothing, and puts the child's first screen in this one's place.
+pub view ToChildHome() {
+  task leave {
+    restart on router.url
+
+    if router.url != "/me" { router.replace("/me") }
+  }
+}
+
+// Goes around the adults' screens that aren't about one family.
+pub view PlainLayout(children: view()) in AdultLayout { <Plain>children()</Plain> }
+
+// The same look, for the screens that set the child's device up or sign it out.
+pub view DeviceLayout(children: view()) in Layout { <Plain>children()</Plain> }
+
+view Plain(children: view()) {
   <main class="flow narrow"><Wordmark/> children()</main>
 }
 
