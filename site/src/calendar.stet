@@ -1,5 +1,6 @@
 // Days as this device's calendar has them.
 import locale
+import tab
 import time { Date }
 import ../../share/days
 
@@ -7,11 +8,17 @@ pub var today = local_today()
 
 pub fn local_today() -> Date { locale.local_date(Clock.now()) else time.date(Clock.now()) }
 
-// The child's device may stay open for weeks.
+pub fn catch_up() { @today = local_today() }
+
+// A timer stands still while a device sleeps, and not every device says when it wakes. So this
+// looks at the start of each second, one of which is midnight.
 task follow_the_date {
+  restart on tab.visible
+
   loop {
-    await sleep(1m)
-    @today = local_today()
+    catch_up()
+    now = Clock.now()
+    await sleep(now.round_down(1s) + 1s - now)
   }
 }
 

@@ -13,7 +13,7 @@ pub view RecordButton(family: Text, activities: List<Card>) {
   var is_open = false
 
   if not activities.is_empty() {
-    <button class="primary" on.click={@is_open = true}>
+    <button class="primary" on.click={calendar.catch_up(); @is_open = true}>
       <Icon name={icons.plus}/>"Record an occasion"
     </button>
   }
@@ -23,11 +23,19 @@ pub view RecordButton(family: Text, activities: List<Card>) {
 }
 
 view RecordDialog(family: Text, choices: List<Card>, on.close) {
+  // If the date changes, the chosen day stays, even once it's no longer recent.
+  var opened_on = calendar.today
   var draft = Draft<Report>.blank().preset((edit new) => {
-    new.day.set(calendar.today)
+    new.day.set(@opened_on)
     new.impression.switch(true)
     if choices is [only] { new.activity.set(only.id) }
   })
+
+  live recent = days.recent(calendar.today)
+  live offered = match @draft.day.value() {
+    some(chosen) if not @recent.has(chosen) => @recent + [chosen]
+    else => @recent
+  }
 
   <dialog.Dialog class="roomy" aria-label="What did you do?" on.close={on.close()}>
     <form
@@ -55,7 +63,7 @@ view RecordDialog(family: Text, choices: List<Card>, on.close) {
           <label>
             "When"
             <select value={edit @draft.day}>
-              for day in days.recent(calendar.today) key "{day}" {
+              for day in @offered key "{day}" {
                 <option value="{day}">{calendar.day_name(day)}</option>
               }
             </select>
