@@ -5,6 +5,7 @@
 import time { Date }
 import server/backend { Now, User }
 import ./access
+import ./account
 import ./activities
 import ./child
 import ./diary
@@ -150,6 +151,7 @@ pub fn impressions_are_hidden_from_the_child(
   claim result
 
   if db.people.get((family, user.id))?.role != :child { return proof_only(true) }
+  is_child = outcome(() => account.is_child(user, db))
   home = outcome(() => child.home(user, db))
   unanswered = outcome(() => questions.unanswered(user, db, now))
   hour = outcome(() => questions.hour(user, db, now))
@@ -164,6 +166,7 @@ pub fn impressions_are_hidden_from_the_child(
 
   db.impressions = copy other.impressions
   afterward = (
+    outcome(() => account.is_child(user, db)),
     outcome(() => child.home(user, db)),
     outcome(() => questions.unanswered(user, db, now)),
     outcome(() => questions.hour(user, db, now)),
@@ -179,7 +182,7 @@ pub fn impressions_are_hidden_from_the_child(
 
   proof_only(
     identical(
-      (home, unanswered, hour, question, entries, by_activity, breakdown, about_reasons),
+      (is_child, home, unanswered, hour, question, entries, by_activity, breakdown, about_reasons),
       afterward,
     )
   )

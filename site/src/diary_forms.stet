@@ -13,7 +13,13 @@ pub view RecordButton(family: Text, activities: List<Card>) {
   var is_open = false
 
   if not activities.is_empty() {
-    <button class="primary" on.click={calendar.catch_up(); @is_open = true}>
+    <button
+      class="primary"
+      on.click={
+        calendar.catch_up()
+        @is_open = true
+      }
+    >
       <Icon name={icons.plus}/>"Record an occasion"
     </button>
   }

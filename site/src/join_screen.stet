@@ -9,7 +9,11 @@ import ./sign_in { SignInForm }
 view JoinScreen() at "/join" in DeviceLayout {
   live is_child = await Server.account.is_child()
   var held = ""
-  live code = if router.fragment().is_empty() and router.arrival == :replaced { @held } else { router.fragment() }
+  live code = if router.fragment().is_empty() and router.arrival == :replaced {
+    @held
+  } else {
+    router.fragment()
+  }
 
   // An unused code lets a tap sign the child out, so it mustn't stay where Back would find it.
   task take_code_from_address {

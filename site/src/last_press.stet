@@ -6,12 +6,7 @@ import notices { Notice }
 // An `overdue` press is still on its way. One that's `in_doubt` has ended, and may have been saved.
 type Fate = on_its_way | overdue | saved | saved_late | lost | in_doubt | refused
 
-data Press {
-  number: Int,
-  label: Text,
-  fate: Fate = :on_its_way,
-  is_dismissed: Bool = false,
-}
+data Press { number: Int, label: Text, fate: Fate = :on_its_way, is_dismissed: Bool = false }
 
 var last: Press? = none
 
@@ -25,7 +20,9 @@ pub fn begin(label: Str) -> Int {
   number
 }
 
-fn fate_of(number: Int?) -> Fate? { if @last?.number == number { @last?.fate } else { none } }
+fn fate_of(number: Int?) -> Fate? {
+  if @last?.number == number { @last?.fate } else { none }
+}
 
 pub fn is_last(number: Int) -> Bool { fate_of(number) is not none }
 

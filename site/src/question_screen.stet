@@ -44,7 +44,7 @@ pub fn address_of(question: Question) -> Href {
 view Asking(question: Question, next: Question?, offered: List<ReasonCard?>) {
   var is_ready = false
   var saved: SavedAnswer? = none
-  var press: Int? = none  // the last of an answer or Skip
+  var press: Int? = none               // the last of an answer or Skip
   var explaining: SavedAnswer? = none  // the answer that they're saying why about
   live queue = reason_queue(question.activity.id)
   live pressed = Server.questions.answer.pending_for(question)?.opinion
