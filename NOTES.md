@@ -2,7 +2,7 @@
 
 ## Open questions
 
-1. An activity got Again on two occasions, and the child's latest answer about it is No more. Is it an old favorite? By the ticket's words it would be, but SPEC.md and rule 3 say that it's never among the favorites, and the list is there to have the child taken again. So it's left off, until they give another answer. One whose latest answer is Not sure is listed, as in the ticket's case 4.
+None.
 
 ## Rules that must always hold
 
@@ -18,13 +18,16 @@
 10. Nobody gets into a family without a parent's invitation, or sees anything of a family that they aren't in, including its old favorites.
 11. A family always has a parent.
 12. After a "no more", asked for or not, no adult can have the child asked again by recording an earlier day. The other rules say which days it closes.
-13. When a parent goes, no device that they set up can answer for the child any longer.
+13. When a parent goes, no device that they set up can answer for the child any longer, unless they went before this rule came in.
 14. Only a parent can remove another adult's impression.
-15. No adult can turn a skipped question back into a waiting one.
+15. No adult can turn a skipped question back into a waiting one, except by renaming its activity, and then removing that and adding it afresh.
 16. Only the child's account can give a reason, and nobody can edit it, remove it or move it to another answer.
 17. Giving a reason, or giving none, changes no answer, favorite or question, nor whether the adults misread.
 18. While a parent is in the family, nobody else can clear their warning.
 19. The adults' impressions make no difference to which activities are old favorites, or to their order.
+20. The child is never told that a press saved when it didn't, and no later reason on the same question hides a lost It hurt or Scary.
+21. Back, Forward and reloading never ask the child about a closed day, or let a tap sign them out.
+22. An occasion is saved for the day that the form named.
 
 | | Child | Parent | Relative or sitter |
 |-|-|-|-|
@@ -39,7 +42,7 @@
 ## Other rules
 
 - A family is one child and the adults around them. An adult may be in several, as a sitter or a parent of two would be.
-- Unless the setting STARTERS is unset or blank, only the addresses that it lists may start a record. Anyone else is told to ask a parent for an invitation. A list that has only commas isn't blank, and lets nobody start one.
+- Unless the setting STARTERS is unset or blank, only the addresses that it lists may start a record, or one that differs from those only by case, as Unicode has it. Anyone else is told to ask a parent for an invitation. A list that has only commas isn't blank, and lets nobody start one.
 - An invitation is a code that works once, for a week, and only while its maker is in the family. Only its maker is shown it.
 - The child's account has no email address or password. It lives on the device where a parent's code was entered. If that browser drops its cookie, a parent makes a new code, and no answer is lost.
 - With the child's account, any adults' screen gives the child's first screen, however it's reached. That includes the screens for a password, and for any code but an unused one for a child's device.
@@ -47,7 +50,7 @@
 - From 365 days after the device was set up, the family's first screen and People tell its parents, and nobody else, to set it up afresh, and how. It keeps working meanwhile.
 - A browser that was set up before is signed out before it's set up again, so that its new cookie lasts as long as the warning supposes.
 - A parent may move the child's account to any device, even their own. That shuts the last one out, and every adult can see who set up the current one, and when.
-- The parent who started a record can leave it, but nobody else can remove them.
+- The parent who started a record can leave it, but nobody else can remove them. If they leave and are invited back, they're like any other parent.
 - A record that's in use can't be erased. One that has no activities and nobody else in it is deleted when its parent leaves, along with its own reasons.
 - A device was set up by whoever made its code. If that parent leaves or is removed, it's shut out in the same step, and the answers stay. The confirmation warns of that, and if the device was set up after it opened, nothing is changed. A device whose parent went before this rule came in keeps working.
 - Someone who leaves loses all access. Their impressions stay, under their name.
@@ -63,12 +66,12 @@
 - The day on which an answer was given is the date on the child's device. One that's wrong in every time zone is moved to the nearest that isn't. If there's none, as with an old page or an old answer, it's the latest date anywhere.
 - The child isn't asked about a day that's later than their device's date, which is corrected in the same way. That question waits until its day, and the diary says "No answer yet".
 - A skipped question can still be answered while it's recent and its day isn't closed. If an occasion is removed as the child answers, the answer counts as one that nobody asked for, but a No more still closes that occasion's day.
-- A skip outlasts any removal, and is saved even if the occasion has just been removed. It shows nowhere meanwhile. If that day is recorded afresh, its question is among the skipped, even if the activity has been renamed, or removed and added under the same name.
+- A skip outlasts any removal, and is saved even if the occasion has just been removed. It shows nowhere meanwhile. If that day is recorded afresh, its question is among the skipped, even if the activity has been renamed, or removed and added under the name that the child skipped.
 - An activity's picture opens its oldest waiting question, if it has one.
 - The child is told what became of their last press, be it an answer, a reason or a skip, and no other. If it didn't save, they're told which button to press, or if they've left those buttons, that an earlier press didn't save. A newer press ends every message about an older one, even a "You said". Nothing is said if the device can't store the voice's setting.
 - No message on the child's screens says "again", except to name that button or to repeat a family's own reason, and no notice covers a name, a picture, a day or a button. The sign-in form and "For grown-ups" aren't the child's screens.
 - Pressing the same button again within an hour, on the same day, is one answer. The buttons ignore presses for the first 0.7 seconds, so that a double tap can't answer.
-- Two of a family's activities can't have the same name. Capitals, extra spaces and invisible characters don't make it a different one.
+- Two of a family's activities can't have the same name. Capitals, extra spaces and invisible characters don't make it a different one, but another kind of apostrophe does.
 - An activity's picture may change after the child has answered about it.
 - A photo is cropped to a small square before it's sent, and only the family can see it.
 - The voice is off until it's turned on, on the child's device.
@@ -80,7 +83,7 @@
 
 ### Old favorites
 
-- An activity is an old favorite if at least two of its occasions got Again, its most recent occasion was 14 or more days ago, and its latest answer isn't No more.
+- An activity is an old favorite if at least two of its occasions got Again, its most recent occasion was 14 or more days ago, and its latest answer isn't No more. Not sure doesn't keep it off.
 - An occasion counts once, by its last answer. Unasked answers add nothing to the count.
 - The most recent occasion is the one with the latest day in the diary, answered or not. So recording a new one takes the activity off the list, and removing that one puts it back.
 - Days go by the date on the adult's device, as it stands. A screen that's left open follows that date.
@@ -107,7 +110,7 @@
 
 ### Warnings
 
-- Pressing It hurt or Scary warns each parent who is in the family then, at the top of the family's first screen. Relatives and sitters aren't warned.
+- Pressing It hurt or Scary warns each parent who is in the family then, at the top of the family's first screen. Relatives and sitters aren't warned. Pressing it while it's already that answer's reason warns nobody, and nor does a family's own reason.
 - A parent has at most one warning for each answer and reason, newest first. It names the activity, the reason and the time at which the press that put it up was saved.
 - A parent who has seen a warning is warned afresh if the child comes back to that reason for the same answer.
 - A warning stays until that parent marks it as seen, whatever the child presses afterward. One that's left by a parent who goes is there if they come back as a parent.

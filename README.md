@@ -14,10 +14,34 @@ It starts with no settings. If you run the built server yourself, set SMTP=log t
 4. Record an occasion. The question appears on the child's screen.
 5. Answer it there, and press "Say why". The reason shows beside the answer, and under Why, where parents can also add reasons of their own.
 
+## Limits that a family could meet
+
+**An It hurt or a Scary can still be lost, and then warns nobody.** One that doesn't save is kept on the device, and is saved with the next reason that the child presses on that question. It's lost if they leave the question, or the page is reloaded or closed, before such a reason has been saved. A new answer alone doesn't send it. They're only told of their last press, so after a newer one nothing says that it was lost. One that's saved late has the time at which it was saved.
+
+Warnings and reasons:
+- A second It hurt or Scary warns nobody while it's still that answer's reason, and the same answer within an hour counts as one.
+- A family's own reason never warns, even "It hurt!".
+- "Your families" doesn't show which child has a warning.
+- An It hurt drops out of Why if a later answer about that occasion, or unasked on that day, has no reason. It stays in the history.
+- An old favorite may be something that hurt, since its tile shows only its Agains and the latest answer.
+
+The child's device and the accounts:
+- Parents aren't told that the device has been signed out.
+- A parent who borrows the child's account leaves no trace once the device is set up again.
+- A device whose parent was removed under an early release can still answer, until it's shut out.
+- Resetting a password doesn't withdraw that account's invitations, so look under People afterward.
+- The parent who started the record can be removed if they've left and been invited back.
+
+Names and screens:
+- "Gran's house" and "Gran’s house" are two activities.
+- A skipped question waits again if a parent renames its activity, removes it, and adds it afresh under the new name.
+- A reason's photo can stay broken after a short outage.
+- On a phone, a long name with no spaces pushes the child's answers off the side of Misreadings.
+
 ## What's proved
 
 The proofs are about what the server saves and sends, and they take Stet's store and sign-in on trust. Three gaps apply to all of them:
-- They begin when a press reaches the server. One that's lost in an outage saves nothing and warns nobody, and an activity's "latest" answer is the last that was saved.
+- They begin when a press reaches the server. One that never does saves nothing and warns nobody, and an activity's "latest" answer is the last that was saved.
 - What the page sends and shows is only tested, apart from the two rules below that name the page.
 - They say nothing of a call that ends in an internal error. Nor do they show that a call is accepted, unless the rule says so.
 
@@ -29,7 +53,7 @@ For every change to the record, including any kind that's added later (src/rules
 - An occasion that has an answer stays, and so do its impressions. An activity that has been used keeps its name.
 - Only a family's adults keep its diary. Each writes only their own impression, and only a parent removes someone else's occasion or impression.
 - An impression is marked late just when the child had already answered about its occasion.
-- Only parents change activities, make or withdraw invitations, or remove another adult. The parent who started the record can leave, but nobody can remove them.
+- Only parents change activities, make or withdraw invitations, or remove another adult. The parent who started the record can leave, but nobody can remove them unless they've come back by an invitation.
 - Apart from whoever starts it, nobody gets into a family without using up a parent's invitation to that role. That they need its code to do so is only tested.
 - An adult's account is never given the child's role, nor a child's an adult's, and a child's account is never put in a second family.
 - When a parent leaves or is removed, a device that was set up with their code loses the child's role in the same change. That the confirmation warns of it, and that other devices stay, are only tested.
@@ -79,6 +103,11 @@ What makes no difference, and what's hidden (src/independence.stet). These cover
 - The questions, the diary, the tallies, the order of the favorites, the old favorites that the page is sent, all of the misreadings, each answer's reasons, Why and one parent's warnings are compared with a plain model, over weeks of random steps (src/model_runs.tests).
 - That two activities' names, or two reasons' words, differ by more than capitals, extra spaces or invisible characters, and that the record's queries keep up with 100,000 occasions (src/large_record.tests).
 - That nothing on the child's screens says "again" in an outage, over random presses of the three buttons and chosen presses of the reasons. That no notice covers anything, and that twelve reasons are the same size and in full view, in Chromium at five sizes (src/outages.tests).
+- That all that the child is told about saving is true of their last press, over random presses, moves and outages (src/last_press.tests).
+- That once a reason is told as saved, so is each It hurt and Scary before it on that question, once and in order (src/lost_alarms.tests).
+- That a question about a day is asked only if it's open as the child arrives, by any way (src/going_back.tests).
+- That the child's account gets their first screen at each adults' address, and that no tap after Back, Forward or a reload signs them out (src/signing_out.tests). The compiler checks that only the views listed in site/src/app.stet can sign anyone out.
+- That the screens follow the date, and an occasion is saved for the day that its form named, across midnight and a simulated sleep (src/midnight.tests).
 - The warning to set the child's device up afresh, and that doing so gives it a new cookie (src/child.tests). No test sees a browser drop one after 400 days.
 - That only the addresses in STARTERS can start a record (src/families.tests).
 - Every screen, in a simulated browser, including that each button sends the opinion or the reason that's written on it. So are races, lost replies and crashes. The voice is tested with a stand-in, and hasn't been listened to.
@@ -87,7 +116,7 @@ No server can tell whose finger pressed a button, and a parent may move the chil
 
 ## The code
 
-Start with src/state.stet for the data, src/rules.stet for its rules, and src/access.stet for who may do what. src/saved_answers.stet defines "latest", and an answer's reason, for the claims. Most other files in src/ export what the screens in site/src/ call. share/ has what both sides use.
+Start with src/state.stet for the data, src/rules.stet for its rules, and src/access.stet for who may do what. src/saved_answers.stet defines "latest", and an answer's reason, for the claims. Most other files in src/ export what the screens in site/src/ call. share/ has what both sides use. Whatever the child's screens say about saving goes through site/src/last_press.stet, and a screen for adults belongs inside `AdultLayout`.
 
 The page uses Stet's look, data_table, dialog, menus, toasts, uploads' button, avatar and icons. It leaves out tabs, since each screen has an address, and combobox, since a family's activities fit in a phone's own picker and the signs should all be in view. The old favorites are tiles like the favorites, since there are three at most. The diary and the misread occasions are cards and not data tables, since each holds a list of its own and has just one useful order.
 
@@ -103,6 +132,7 @@ For a hosting service, run `stet release --verify --target x86_64-linux-gnu` and
 
 ### What a public server still lacks
 Set STARTERS on any server that strangers can reach, or one account can fill its memory with records. Even then:
+- An address that has a look-alike letter, such as the Kelvin sign for a K, can pass for a listed one, if someone can get mail there.
 - Anyone may create an account, and have the server mail a code to any address. Stet limits how often, but nothing limits how many accounts there are.
 - Only photos have a quota. Someone who is listed can start any number of records. Any parent, even an invited one, can add any number of activities, invitations and reasons to put away, and other adults can record occasions for all of those. Nor is there a limit on the child's answers and reasons, or on how often an account calls the server.
 - One code for a device can make any number of unused accounts until it's used or expires.
