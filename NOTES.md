@@ -56,7 +56,7 @@ None.
 - Someone who leaves loses all access. Their impressions stay, under their name.
 - An activity has at most one occasion a day, so two adults who record the same outing share it, and the child is asked once.
 - An occasion can be recorded for today or the six days before. The child is asked about it for as long. The server doesn't know a family's time zone, so it goes by what is true in any zone.
-- Every screen follows the device's date as soon as midnight passes or the device wakes, or within a second if it wakes with no sign.
+- Every screen follows the device's date as soon as midnight passes or the device wakes, or within five seconds if it wakes with no sign.
 - The form for an occasion opens on the device's date at that moment. If the date changes while it's open, the chosen day stays, under its new name, even once it's over six days back.
 - The child can also answer about any activity without being asked. That counts for the favorites, but isn't compared with any impression.
 - The latest answer is the one that was pressed last, whichever day it's about.

@@ -76,7 +76,8 @@ test "however the date changes, the screen follows, and the form saves the day t
     var rng = random.new(seed)
     wait(1ms * rng.below(60_000))
 
-    // A device that wakes with no event has a second to notice, but the form doesn't wait for that.
+    // A device that wakes with no event has five seconds to notice, but the form doesn't wait for
+    // that.
     before = Change.all[rng.below(3)]
     change_the_date(tab, before, edit rng)
     if before != :waking_unannounced { expect tab.texts(css(".subject small")) == ["Yesterday"] }
@@ -89,7 +90,7 @@ test "however the date changes, the screen follows, and the form saves the day t
     if rng.below(4) > 0 {
       change = Change.all[rng.below(3)]
       change_the_date(tab, change, edit rng)
-      if change == :waking_unannounced { wait(1s) }
+      if change == :waking_unannounced { wait(5s) }
     }
 
     expect tab.value("When") == "{chosen}" and is_name_of(when(tab), chosen)

@@ -11,14 +11,16 @@ pub fn local_today() -> Date { locale.local_date(Clock.now()) else time.date(Clo
 pub fn catch_up() { @today = local_today() }
 
 // A timer stands still while a device sleeps, and not every device says when it wakes. So this
-// looks at the start of each second, one of which is midnight.
+// looks often, on a beat that midnight falls on.
+const beat = 5s
+
 task follow_the_date {
-  restart on tab.visible
+  run while tab.visible
 
   loop {
     catch_up()
     now = Clock.now()
-    await sleep(now.round_down(1s) + 1s - now)
+    await sleep(now.round_down(beat) + beat - now)
   }
 }
 
