@@ -5,7 +5,7 @@ import test_tabs { BrowserTab, css }
 import server/scenarios { TestClient, wait }
 import ./household { Household, answering, days_ago }
 import ./main { play }
-import ./questions { is_at_first_screen, is_ready, press, status }
+import ./questions { in_chromium, is_at_first_screen, is_ready, press, status }
 import ./diary
 import ./activities
 
@@ -68,6 +68,27 @@ test "Back to a question whose activity has gone gives the first screen" with te
     wait(each(1s, 10m))
     tablet.back()
     expect is_at_first_screen(tablet)
+  })
+}
+
+// The simulated browser always loads a page afresh.
+test "a page that Chromium has kept asks its question only if that's still open" with test_tabs {
+  set_time_limit(120s)
+  play(() => {
+    home = Household()
+    home.parent.send(home.recording(home.activity("Zoo"), 0, :went_well))
+    tablet = in_chromium(home.child().open_tab("/me"))
+    tablet.click(css(".start"))
+    tablet.visit("/me")
+    is_answered = each(false, true)
+    if is_answered {
+      for step in [css(".start"), "No more", "Done"] { press(tablet, step) }
+      tablet.back()
+    }
+
+    tablet.back()
+    wait(1s)
+    expect if is_answered { is_at_first_screen(tablet) } else { asked(tablet) == "Today" }
   })
 }
 

@@ -217,6 +217,12 @@ pub fn is_ready(tablet: BrowserTab, target: Str) -> Bool {
   tablet.count(target) == 1 and tablet.is_enabled(target)
 }
 
+// Measuring something moves a test there.
+pub fn in_chromium(tablet: BrowserTab) -> BrowserTab {
+  _ = tablet.bounding_box(css("main"))
+  tablet
+}
+
 fn device_in(home: Household, zone: Str) -> BrowserTab {
   tablet = open_blank_tab()
   tablet.set_time_zone(zone)

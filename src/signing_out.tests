@@ -5,7 +5,7 @@ import server/scenarios { anonymous, checkpoint, wait }
 import ./account { joined, mailed_code, sign_in_by_form }
 import ./household { Household }
 import ./main { play }
-import ./questions { is_at_first_screen }
+import ./questions { in_chromium, is_at_first_screen }
 import ./reset
 
 with scenarios
@@ -54,6 +54,22 @@ test "Back doesn't bring back the words that a grown-up typed" with test_tabs {
     tablet.click("Back to my pictures")
     tablet.back()
     expect tablet.value(confirming) == ""
+  })
+}
+
+// The simulated browser always loads a page afresh.
+test "a page that Chromium has kept brings back neither the words nor a code" with test_tabs {
+  set_time_limit(120s)
+  play(() => {
+    home = Household()
+    tablet = in_chromium(home.child().open_tab("/me"))
+    wait(1s)
+    tablet.visit(if each(false, true) { "/join#{home.code(:child)}" } else { "/device" })
+    if tablet.is_visible(confirming) { tablet.type(confirming, "sign out") }
+    tablet.visit("/me")
+    tablet.back()
+    wait(1s)
+    expect is_at_first_screen(tablet) or tablet.value(confirming) == ""
   })
 }
 
