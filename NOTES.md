@@ -47,6 +47,7 @@ None.
 - The child's account has no email address or password. It lives on the device where a parent's code was entered. If that browser drops its cookie, a parent makes a new code, and no answer is lost.
 - With the child's account, any adults' screen gives the child's first screen, however it's reached. That includes the screens for a password, and for any code but an unused one for a child's device.
 - Signing the child out takes the words typed under "For grown-ups", or opening a parent's unused code for their device. Back, Forward and reloading bring back neither the words nor the code.
+- A page that the browser has kept, and brings back by Back or Forward, is loaded afresh.
 - From 365 days after the device was set up, the family's first screen and People tell its parents, and nobody else, to set it up afresh, and how. It keeps working meanwhile.
 - A browser that was set up before is signed out before it's set up again, so that its new cookie lasts as long as the warning supposes.
 - A parent may move the child's account to any device, even their own. That shuts the last one out, and every adult can see who set up the current one, and when.

@@ -26,6 +26,7 @@ Warnings and reasons:
 - An old favorite may be something that hurt, since its tile shows only its Agains and the latest answer.
 
 The child's device and the accounts:
+- If a browser keeps an adult's page from before the set-up, although the server tells it not to, Back to that page can sign the child out. Chromium doesn't keep one, and no other browser has been tried. To be safe, close the tab after the set-up, and open the site in a new one.
 - Parents aren't told that the device has been signed out.
 - A parent who borrows the child's account leaves no trace once the device is set up again.
 - A device whose parent was removed under an early release can still answer, until it's shut out.

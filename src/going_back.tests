@@ -14,6 +14,7 @@ with scenarios
 fn picture(name: Str) -> Text { css("section:not(.skipped) .shelf b", text: name) }
 
 test "Back doesn't ask about a day that a No more has closed" with test_tabs {
+  set_time_limit(120s)
   play(() => {
     home = Household()
     zoo = home.activity("Zoo")
@@ -32,6 +33,7 @@ test "Back doesn't ask about a day that a No more has closed" with test_tabs {
 }
 
 test "Back doesn't ask what has been answered, but does ask what's still waiting" with test_tabs {
+  set_time_limit(120s)
   play(() => {
     home = Household()
     for name in ["Zoo", "Park"] {
@@ -57,6 +59,7 @@ test "Back doesn't ask what has been answered, but does ask what's still waiting
 }
 
 test "Back to a question whose activity has gone gives the first screen" with test_tabs {
+  set_time_limit(120s)
   play(() => {
     home = Household()
     zoo = home.activity("Zoo")

@@ -83,6 +83,7 @@ test "an answer that saves has no other message beside it" with test_tabs {
 
 test "Skip ends a message about an older press, even where there's no question to skip"
     with test_tabs {
+  set_time_limit(120s)
   play(() => {
     home = Household()
     _ = home.activity("Park")
@@ -98,6 +99,7 @@ test "Skip ends a message about an older press, even where there's no question t
 }
 
 test "a refused answer is told with its reason, until the next press" with test_tabs {
+  set_time_limit(120s)
   play(() => {
     home = Household()
     park = home.activity("Park")

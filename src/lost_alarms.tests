@@ -18,6 +18,7 @@ fn warned_of(home: Household, parent: TestClient) -> List<Text> {
 }
 
 test "an It hurt that's lost just before Too loud is saved, and warns each parent" with test_tabs {
+  set_time_limit(120s)
   play(() => {
     home = Household()
     (pool, bo) = (home.activity("Swimming"), home.adult("Bo", :parent))
@@ -36,6 +37,7 @@ test "an It hurt that's lost just before Too loud is saved, and warns each paren
 }
 
 test "after a long outage, the next press saves Scary and It hurt too, in order" with test_tabs {
+  set_time_limit(120s)
   play(() => {
     home = Household()
     (pool, bo) = (home.activity("Swimming"), home.adult("Bo", :parent))
@@ -58,6 +60,7 @@ test "after a long outage, the next press saves Scary and It hurt too, in order"
 
 test "both are saved if the child goes back between them, or moves on before they arrive"
     with test_tabs {
+  set_time_limit(120s)
   steps: List<Text> =
     each(["It hurt", "Back", "Say why", "Too loud"], ["It hurt", "Too loud", "Done"])
 

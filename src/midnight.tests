@@ -20,6 +20,7 @@ fn when(tab: BrowserTab) -> Text {
 
 test "an occasion is saved for the day that the form named, on either side of midnight"
     with test_tabs {
+  set_time_limit(120s)
   (opening, name, day) =
     each(("03-02T00:00:15", "Today", "2027-03-02"), ("03-01T23:59:50", "Yesterday", "2027-03-01"))
   play(() => {

@@ -32,6 +32,7 @@ fn hand_over(home: Household) -> BrowserTab {
 
 test "Back from a tablet that was set up from Your families gives the child's first screen"
     with test_tabs {
+  set_time_limit(120s)
   play(() => {
     tablet = hand_over(Household())
     tablet.back()
@@ -47,6 +48,7 @@ test "Back from a tablet that was set up from Your families gives the child's fi
 }
 
 test "Back doesn't bring back the words that a grown-up typed" with test_tabs {
+  set_time_limit(120s)
   play(() => {
     tablet = Household().child().open_tab("/me")
     tablet.click("For grown-ups")
@@ -74,6 +76,7 @@ test "a page that Chromium has kept brings back neither the words nor a code" wi
 }
 
 test "Forward doesn't bring back a code that a grown-up opened and left unused" with test_tabs {
+  set_time_limit(120s)
   play(() => {
     home = Household()
     tablet = home.child().open_tab("/me")

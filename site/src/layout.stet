@@ -8,11 +8,22 @@ import ./sign_in { SignInAgain }
 
 // Goes around every screen.
 pub view Layout(children: view()) {
+  var was_left = false
+
+  // A browser may keep a page, and bring it back as it was. By then the child may have answered its
+  // question, and it may have the words or the code that would let a tap sign them out.
+  task load_afresh {
+    await Window.wait_for(["pagehide"])
+    @was_left = true
+    await Window.wait_for(["pageshow"])
+    Nav.reload()
+  }
+
   <title>"In Their Own Opinion"</title>
   if Server.session_ended { <SignInAgain/> }
 
   // An invisible screen keeps its typing and its scroll position.
-  <div class.signed-out={Server.session_ended}>children()</div>
+  <div class.signed-out={Server.session_ended or @was_left}>children()</div>
   <dialog.ConfirmDialog/>
   <toasts.ToastList/>
 
