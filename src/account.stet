@@ -10,8 +10,13 @@ export query my_name(user: User, db: State) -> Text { db.name_of(user.id) }
 
 export query is_adult(user: User, db: State) -> Bool { db.is_adult(user.id) }
 
-export query is_child(user: User?, db: State) -> Bool by anyone {
-  user is some(account) and access.memberships(db, account).any(it => it.role == :child)
+// What the layouts need to know about whoever is there. Only an adult has a name.
+pub data Me { name: Text = "", is_child: Bool = false }
+
+export query me(user: User?, db: State) -> Me by anyone {
+  account = user else return Me {}
+  is_child = access.memberships(db, account).any(it => it.role == :child)
+  Me { name: db.name_of(account.id), is_child }
 }
 
 // The page calls this twice: the first call mails a code, and the second brings it. Without that, a

@@ -151,7 +151,7 @@ pub fn impressions_are_hidden_from_the_child(
   claim result
 
   if db.people.get((family, user.id))?.role != :child { return proof_only(true) }
-  is_child = outcome(() => account.is_child(user, db))
+  me = outcome(() => account.me(user, db))
   home = outcome(() => child.home(user, db))
   unanswered = outcome(() => questions.unanswered(user, db, now))
   hour = outcome(() => questions.hour(user, db, now))
@@ -166,7 +166,7 @@ pub fn impressions_are_hidden_from_the_child(
 
   db.impressions = copy other.impressions
   afterward = (
-    outcome(() => account.is_child(user, db)),
+    outcome(() => account.me(user, db)),
     outcome(() => child.home(user, db)),
     outcome(() => questions.unanswered(user, db, now)),
     outcome(() => questions.hour(user, db, now)),
@@ -182,7 +182,7 @@ pub fn impressions_are_hidden_from_the_child(
 
   proof_only(
     identical(
-      (is_child, home, unanswered, hour, question, entries, by_activity, breakdown, about_reasons),
+      (me, home, unanswered, hour, question, entries, by_activity, breakdown, about_reasons),
       afterward,
     )
   )

@@ -9,7 +9,7 @@ import ./layout { AdultLayout, Wordmark }
 
 pub view FamilyLayout(family: Text, children: view()) at "/family/{family}" in AdultLayout {
   live about = await Server.families.about(family)
-  live my_name = await Server.account.my_name()
+  live me = await Server.account.me()
 
   task live { await Server.follow_changes() }
 
@@ -44,7 +44,7 @@ pub view FamilyLayout(family: Text, children: view()) at "/family/{family}" in A
         />
         <NavLink href="/family/{family}/people" section="people" icon={icons.users} label="People"/>
       </nav>
-      <div class="row"><AccountMenu name={@my_name}/></div>
+      <div class="row"><AccountMenu name={@me.name}/></div>
     </header>
     <main class="flow">children()</main>
   </div>

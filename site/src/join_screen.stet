@@ -7,7 +7,7 @@ import ./layout { DeviceLayout, Field, ToChildHome }
 import ./sign_in { SignInForm }
 
 view JoinScreen() at "/join" in DeviceLayout {
-  live is_child = await Server.account.is_child()
+  live me = await Server.account.me()
   var held = ""
   live code = if router.fragment().is_empty() and router.arrival == :replaced {
     @held
@@ -19,20 +19,20 @@ view JoinScreen() at "/join" in DeviceLayout {
   task take_code_from_address {
     restart on router.fragment()
 
-    if @is_child and not router.fragment().is_empty() {
+    if @me.is_child and not router.fragment().is_empty() {
       @held = router.fragment()
       router.replace("/join")
     }
   }
 
   <title>"Join a family"</title>
-  if @is_child and @code.is_empty() {
+  if @me.is_child and @code.is_empty() {
     <ToChildHome/>
   } else if @code.is_empty() {
     <h1>"Join a family"</h1>
     <CodeForm/>
   } else {
-    <CodeLookup code={@code} is_child={@is_child}/>
+    <CodeLookup code={@code} is_child={@me.is_child}/>
   }
 }
 

@@ -33,9 +33,9 @@ pub view Layout(children: view()) {
 
 // Goes around the adults' screens. Some can sign out at a tap, and the child can't sign back in.
 pub view AdultLayout(children: view()) in Layout {
-  live is_child = await Server.account.is_child()
+  live me = await Server.account.me()
 
-  if @is_child { <ToChildHome/> } else { children() }
+  if @me.is_child { <ToChildHome/> } else { children() }
 }
 
 // Draws nothing, and puts the child's first screen in this one's place.
