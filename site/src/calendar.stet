@@ -11,16 +11,14 @@ pub fn local_today() -> Date { locale.local_date(Clock.now()) else time.date(Clo
 pub fn catch_up() { @today = local_today() }
 
 // A timer stands still while a device sleeps, and not every device says when it wakes. So this
-// looks often, on a beat that midnight falls on.
-const beat = 5s
-
+// looks every five seconds, and on each quarter of an hour, one of which is midnight in any zone.
 task follow_the_date {
   run while tab.visible
 
   loop {
     catch_up()
     now = Clock.now()
-    await sleep(now.round_down(beat) + beat - now)
+    await sleep(min(5s, now.round_down(15m) + 15m - now))
   }
 }
 
