@@ -8,16 +8,16 @@ import ./activities { Card, Details }
 import ./diary
 import ./families
 import ./favorites
-import ./household { Household, answering, days_ago, giving }
+import ./household { Household, add_reason, answering, days_ago, giving, sample_photo }
 import ./invitations
 import ./main { play }
-import ./own_reasons { add_reason }
 import ./people
-import ./photos { sample_photo }
 import ./questions
 import ./reset
 import ./state { ReasonWords }
 import ./reasons
+import ./photos
+import ./own_reasons
 
 // This fails if one family can see or change what's another's. It finds each export by itself.
 test "each route keeps families apart" with scenarios {

@@ -7,6 +7,7 @@ import ./household { Household }
 import ./invitations
 import ./main { play }
 import ./people
+import ./screens { open_picture, set_up_by_form, set_up_by_link, sign_out }
 
 with scenarios
 
@@ -18,11 +19,7 @@ test "a parent sets up the child's tablet with a code, and can shut it out" with
     ann.click("Set up a device")
 
     tablet = open_tab("/", browser: "tablet")
-    tablet.click("I have a code")
-    tablet.type("Invitation code", ann.texts(css("code"))[0])
-    tablet.click("Continue")
-    tablet.click("This is Mia's device")
-    tablet.click("Finish, and hand it to Mia")
+    set_up_by_form(tablet, ann.texts(css("code"))[0])
     tablet.visit("/")
     expect tablet.address() == "/me" and tablet.screen().contains("Mia")
     expect becomes_true(15s, () => ann.is_visible("Set up by Ann on Mar 1, 2027"))
@@ -41,11 +38,9 @@ test "signing the child's device out takes more than a tap" with test_tabs {
   play(() => {
     tablet = Household().child().open_tab("/")
     tablet.click("For grown-ups")
-    tablet.type("Type “sign out” to confirm", "aaaa")
-    tablet.click("Sign out")
+    sign_out(tablet, typed: "aaaa")
     expect tablet.is_visible("This is Mia's device")
-    tablet.type("Type “sign out” to confirm", "Sign out")
-    tablet.click("Sign out")
+    sign_out(tablet, typed: "Sign out")
     expect tablet.is_visible("Create an account")
   })
 }
@@ -87,19 +82,9 @@ test "nobody gets a child's account without a code for one" {
 
 // ## Setting it up afresh
 
-// Enters a code on a device that shows the first screen for visitors.
-fn enter_code(tablet: BrowserTab, code: Str) {
-  tablet.click("I have a code")
-  tablet.type("Invitation code", code)
-  for step in ["Continue", "This is Mia's device", "Finish, and hand it to Mia"] {
-    tablet.click(step)
-  }
-}
-
 fn answer_about_park(label: Str) {
   tablet = open_tab("/me", browser: "tablet")
-  tablet.click(css(".shelf b", text: "Park"))
-  wait(1s)
+  open_picture(tablet, "Park")
   tablet.click(label)
   expect tablet.is_visible("You said: {label}")
   tablet.close()
@@ -119,7 +104,7 @@ fn warnings(adult: TestClient, family: Str) -> List<Int> {
 
 fn set_up_tablet(home: Household) {
   tablet = open_tab("/", browser: "tablet")
-  enter_code(tablet, home.code(:child))
+  set_up_by_form(tablet, home.code(:child))
   tablet.close()
 }
 
@@ -149,9 +134,8 @@ test "after 365 days the parents are told to set the device up afresh, and how" 
     tab.click(css(".alert a"))
     tab.click("Set it up afresh")
     tablet.click("For grown-ups")
-    tablet.type("Type “sign out” to confirm", "sign out")
-    tablet.click("Sign out")
-    enter_code(tablet, tab.texts(css("code"))[0])
+    sign_out(tablet)
+    set_up_by_form(tablet, tab.texts(css("code"))[0])
     expect warnings(ann, home.id) == [0, 0] and warnings(bo, home.id) == [0, 0]
     expect tablet.texts(css(".not_sure b")) == ["Park"]
     expect ann.send(Server.favorites.history(home.id, park.id)).answers.map(it => it.opinion)
@@ -176,16 +160,8 @@ test "however and whenever a device is set up again, its cookie and the warning 
     (ann, tablet) = (signed_in("Ann"), open_tab("/device", browser: "tablet"))
     device = ann.send(Server.people.list(home.id)).device else panic("it was set up")
     if beforehand == :shut_out { ann.send(Server.people.remove(home.id, device.id)) }
-    if beforehand == :signed_out {
-      tablet.type("Type “sign out” to confirm", "sign out")
-      tablet.click("Sign out")
-    }
-
-    tablet.visit("/join#{home.run_by(ann).code(:child)}")
-    for step in ["Sign out and continue", "This is Mia's device", "Finish, and hand it to Mia"] {
-      if tablet.is_visible(step) { tablet.click(step) }
-    }
-
+    if beforehand == :signed_out { sign_out(tablet) }
+    set_up_by_link(tablet, home.run_by(ann).code(:child), is_signed_in: beforehand != :signed_out)
     expect tablet.address() == "/me"
     expect ann.send(Server.people.list(home.id)).device?.id != device.id
     tablet.close()

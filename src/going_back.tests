@@ -5,13 +5,14 @@ import test_tabs { BrowserTab, css }
 import server/scenarios { TestClient, wait }
 import ./household { Household, answering, days_ago }
 import ./main { play }
-import ./questions { in_chromium, is_at_first_screen, is_ready, press, status }
 import ./diary
 import ./activities
+import ./screens {
+  in_chromium, is_at_first_screen, is_ready, leave_browser_error_page, picture, press, status,
+}
+import ./questions
 
 with scenarios
-
-fn picture(name: Str) -> Text { css("section:not(.skipped) .shelf b", text: name) }
 
 test "Back doesn't ask about a day that a No more has closed" with test_tabs {
   set_time_limit(120s)
@@ -146,7 +147,7 @@ test "however the child comes to a question, it's asked only if it's open, and t
           (behind, ahead) = (behind + way, ahead - way)
           if rng.below(3) == 0 { tablet.set_network(:offline) }
           if way == 1 { tablet.forward() } else { tablet.back() }
-          if tablet.screen().contains("the browser's error page") { tablet.set_network(:ok) }
+          leave_browser_error_page(tablet)
         }
         else => {
           ready = (links[..] + buttons[..]).filter(it => is_ready(tablet, css(it)))

@@ -1,5 +1,6 @@
-// Helpers that set up a family for the scenes.
+// Helpers that set up a family for the scenes, and read its record. screens.tests has the page's.
 import calls { ExportCall }
+import codec
 import time { Date }
 import server/scenarios { TestClient, anonymous, as_user }
 import ../share/impressions { Impression, Signs, Verdict }
@@ -11,10 +12,14 @@ import ./activities { Card, Details }
 import ./child
 import ./diary { Entry, Report }
 import ./families
+import ./favorites
 import ./invitations
+import ./own_reasons { NewReason }
 import ./people
 import ./questions { Question }
 import ./reasons
+import ./state { ReasonWords }
+import ./warnings
 
 pub data Household { id: Text, parent: TestClient }
 
@@ -82,4 +87,27 @@ pub fn answering(activity: Card, ago: Int?, opinion: Opinion) -> ExportCall<Text
 
 pub fn giving(activity: Card, answer: Str, reason: Standard) -> ExportCall<()> {
   Server.reasons.give(answer, activity.id, Reason.standard(reason))
+}
+
+pub fn add_reason(home: Household, words: ReasonWords) -> Text {
+  home.parent.send(Server.own_reasons.add(home.id, NewReason { words }))
+}
+
+const one_pixel =
+  "iVBORw0KGgoAAAANSUhEUgAAAAEAAAABCAIAAACQd1PeAAAADElEQVR4nGNwmJAAAAJEATH3dgukAAAAAElFTkSuQmCC"
+
+pub fn sample_photo() -> calls.Upload<1_000_000> {
+  bytes = codec.from_base64(one_pixel) else panic("it's valid base64")
+  calls.Upload { client_file_name: "park.png", client_content_type: "image/png", bytes }
+}
+
+// Each answer and its reasons, all newest first.
+pub fn history(home: Household, activity: Card) -> List<Text> {
+  answers = home.parent.send(Server.favorites.history(home.id, activity.id)).answers
+  answers.map(said => ([Text(said.opinion.label)] + said.reasons.map(it => it.words)).join(", "))
+}
+
+// The reason in each of that adult's warnings, newest first.
+pub fn warned_of(home: Household, adult: TestClient) -> List<Text> {
+  adult.send(Server.warnings.mine(home.id)).map(it => it.reason.words)
 }

@@ -4,23 +4,17 @@ import random
 import test_tabs { BrowserTab, css, role }
 import server/scenarios { wait }
 import ./activities { Details }
-import ./household { Household }
+import ./household { Household, history }
 import ./main { play }
-import ./outages { notice }
-import ./questions { first_question, is_ready, press, status }
-import ./reasons { history }
+import ./screens {
+  first_question, is_ready, leave_browser_error_page, notice, open_picture, picture, press, status,
+}
 
 with scenarios
 
 // All that the screen says about saving, in the notices and the footer.
 fn messages(tablet: BrowserTab) -> List<Text> {
   (tablet.texts(css(notice)) + [status(tablet)]).filter(it => it is not ("" | "No connection."))
-}
-
-fn open_picture(tablet: BrowserTab, name: Str) {
-  wait(1s)
-  tablet.click(css(".shelf b", text: name))
-  wait(1s)
 }
 
 test "yesterday's That saved isn't left beside a No more that didn't" with test_tabs {
@@ -180,15 +174,13 @@ test "whatever the child does, all that's said about saving is true of their las
           if not is_calm and rng.below(2) == 0 { tablet.set_network(:offline) }
         }
         else => {
-          ready = (ways_on.map(it => css(it)) + [css(".shelf b", text: "Park")]).filter(
-            it => is_ready(tablet, it)
-          )
+          ready =
+            (ways_on.map(it => css(it)) + [picture("Park")]).filter(it => is_ready(tablet, it))
           if not ready.is_empty() { tablet.click(ready[rng.below(ready.size)]) }
         }
       }
 
-      // See the test of "again" in outages.tests.
-      if tablet.screen().contains("the browser's error page") { tablet.set_network(:ok) }
+      leave_browser_error_page(tablet)
       for time in [1s, [0s, 5s, 45s][rng.below(3)]] {
         wait(time)
         said = messages(tablet)

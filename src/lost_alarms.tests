@@ -4,18 +4,11 @@ import test_tabs
 import server/scenarios { TestClient, wait }
 import ./activities { Card }
 import ./favorites
-import ./household { Household }
+import ./household { Household, history, warned_of }
 import ./main { play }
-import ./questions { press, status }
-import ./reasons { history, saying_why }
-import ./warnings
+import ./screens { press, saying_why, status }
 
 with scenarios
-
-// Oldest first.
-fn warned_of(home: Household, parent: TestClient) -> List<Text> {
-  parent.send(Server.warnings.mine(home.id)).reversed().map(it => it.reason.words)
-}
 
 test "an It hurt that's lost just before Too loud is saved, and warns each parent" with test_tabs {
   set_time_limit(120s)
@@ -54,7 +47,7 @@ test "after a long outage, the next press saves Scary and It hurt too, in order"
     tablet.click("Too loud")
     expect status(tablet) == "You said: Too loud"
     expect history(home, pool) == ["No more, Too loud, It hurt, Scary"]
-    for parent in [copy home.parent, bo] { expect warned_of(home, parent) == ["Scary", "It hurt"] }
+    for parent in [copy home.parent, bo] { expect warned_of(home, parent) == ["It hurt", "Scary"] }
   })
 }
 

@@ -1,5 +1,5 @@
 import calls { Seen }
-import test_tabs { BoundingBox, BrowserTab, css, open_blank_tab }
+import test_tabs { BrowserTab, css, open_blank_tab }
 import server/scenarios { TestClient, anonymous, becomes_true, wait }
 import ../share/impressions { Verdict }
 import ../share/reason_kinds { Standard }
@@ -9,6 +9,7 @@ import ./household { Household, answering, days_ago, giving }
 import ./main { play }
 import ./people
 import ./questions
+import ./screens { is_inside }
 
 with scenarios
 
@@ -228,7 +229,7 @@ test "on a phone, a warning stays at the top, and nothing is cut off or overlaps
     parts = phone.bounding_boxes(css(".old-favorites :is(.picture, a, small, .opinion, .reason)"))
     expect tiles.all(it => it.x >= 0.0 and it.x + it.width <= 390.0)
     for part in parts {
-      expect tiles.count(tile => contains(tile, part)) == 1
+      expect tiles.count(tile => is_inside(part, tile)) == 1
       expect parts.count(other => other.overlaps(part)) == 1
     }
 
@@ -236,13 +237,6 @@ test "on a phone, a warning stays at the top, and nothing is cut off or overlaps
       expect not phone.overflows_horizontally(css(".old-favorites li:nth-child({i}) > div"))
     }
   })
-}
-
-fn contains(outer: BoundingBox, inner: BoundingBox) -> Bool {
-  outer.x <= inner.x
-    and outer.y <= inner.y
-    and inner.x + inner.width <= outer.x + outer.width
-    and inner.y + inner.height <= outer.y + outer.height
 }
 
 test "a latest answer of No more keeps an activity off, until the child gives another" {

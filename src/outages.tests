@@ -2,39 +2,24 @@
 import random
 import test_tabs { BoundingBox, BrowserTab, css }
 import server/scenarios { wait }
-import ./household { Household }
+import ./household { Household, add_reason, history }
 import ./main { play }
-import ./own_reasons { add_reason }
-import ./questions { first_question, status }
-import ./reasons { history, saying_why }
-
-with scenarios
-
-// Whether the word is anywhere on the screen, other than as that button's name.
-fn says_again(tablet: BrowserTab) -> Bool {
-  var words = tablet.screen()
-  for naming in ["[Again", "“Again”", "You said: Again"] { words = words.replace(naming, "") }
-  words.lower_ascii().contains("again")
+import ./screens {
+  first_question, is_inside, is_ready, leave_browser_error_page, notice, saying_why, says_again,
+  status,
 }
 
-// Stet gives every notice one of these roles, wherever it's drawn.
-pub const notice = ":is([role=alert], [role=status]):not(footer > p)"
+with scenarios
 
 // Expects these to be inside the window, and clear of each other and of every notice.
 fn expect_in_full_view(tablet: BrowserTab, selector: Str, width: Int, height: Int) {
   boxes = tablet.bounding_boxes(css(selector))
   notices = tablet.bounding_boxes(css(notice))
-  for box in boxes + notices { expect is_inside(box, width, height) }
+  window = BoundingBox { x: 0.0, y: 0.0, width: F64(width), height: F64(height) }
+  for box in boxes + notices { expect is_inside(box, window) }
   for box in boxes {
     expect (boxes + notices).count(other => other.overlaps(box)) == 1
   }
-}
-
-fn is_inside(box: BoundingBox, width: Int, height: Int) -> Bool {
-  box.x >= 0.0
-    and box.y >= 0.0
-    and box.x + box.width <= F64(width)
-    and box.y + box.height <= F64(height)
 }
 
 const question_parts = "h1, .picture, .day, .home, .answer, footer > *"
@@ -81,11 +66,6 @@ const controls = [
   ".dead-end .button",
 ]
 
-fn try_pressing(tablet: BrowserTab, selector: Str) {
-  target = css(selector)
-  if tablet.is_visible(target) and tablet.is_enabled(target) { tablet.click(target) }
-}
-
 // Each run takes a few seconds.
 type Seed = Int where 0 <= it <= 19
 
@@ -96,18 +76,19 @@ test "whatever the child presses, as the network comes and goes, no message says
     var rng = random.new(seed)
     tablet = first_question(Household())
     tablet.set_network(each(:offline, :lost_request(1_000), :lost_reply(1_000)))
-    try_pressing(tablet, controls[rng.below(4)])
+    tablet.click(css(controls[rng.below(4)]))
     for _ in 0..20 {
       match rng.below(10) {
         0 => tablet.set_network(:ok)
         1 => tablet.set_network(:offline)
         2 => if tablet.address() != "/me" { tablet.back() }
-        else => try_pressing(tablet, controls[rng.below(controls.size)])
+        else => {
+          control = css(controls[rng.below(controls.size)])
+          if is_ready(tablet, control) { tablet.click(control) }
+        }
       }
 
-      // After a save that it couldn't settle, Stet loads the page afresh at the next link. With no
-      // network, that shows a page of the browser's, which isn't ours to word.
-      if tablet.screen().contains("the browser's error page") { tablet.set_network(:ok) }
+      leave_browser_error_page(tablet)
       wait([1s, 1s, 5s, 45s][rng.below(4)])
       expect not says_again(tablet)
     }

@@ -2,19 +2,15 @@ import calls { Edit }
 import tasks
 import test_tabs { css }
 import server/scenarios { TestClient, wait }
-import ./household { Household, answering }
+import ./household { Household, add_reason, answering, history }
 import ./main { play }
-import ./questions
 import ./why
+import ./screens { press, saying_why, status }
 
 with scenarios
 
 fn adding(home: Household, words: ReasonWords) -> calls.ExportCall<Text> {
   Server.own_reasons.add(home.id, NewReason { words })
-}
-
-pub fn add_reason(home: Household, words: ReasonWords) -> Text {
-  home.parent.send(adding(home, words))
 }
 
 // The words in the three places after the standard nine.
@@ -97,7 +93,7 @@ test "the child can't give another family's reason" {
     answer = mia.send(answering(pool, none, :no_more))
     expect mia.send(Server.reasons.give(answer, pool.id, :own(theirs))) fails e
       and e.kind is :not_found
-    expect reasons.history(home, pool) == ["No more"]
+    expect history(home, pool) == ["No more"]
   })
 }
 
@@ -121,15 +117,15 @@ test "a reason that's put away stays on the child's open screen, and shows where
   play(() => {
     home = Household()
     (cold, _) = (add_reason(home, "Too cold"), add_reason(home, "Dogs"))
-    tablet = reasons.saying_why(home, home.activity("Swimming"), "No more")
+    tablet = saying_why(home, home.activity("Swimming"), "No more")
     home.parent.send(Server.own_reasons.put_away(home.id, cold))
     wait(15s)
     tablet.click("Too cold")
-    expect questions.status(tablet) == "You said: Too cold"
+    expect status(tablet) == "You said: Too cold"
     expect home.diary()[0].reason?.words == "Too cold"
     expect home.parent.send(Server.why.counts(home.id)).map(it => it.reason.words) == ["Too cold"]
 
-    for step in ["Back", "Not sure", "Say why"] { questions.press(tablet, step) }
+    for step in ["Back", "Not sure", "Say why"] { press(tablet, step) }
     expect tablet.texts(css(".words"))[9..] == ["Dogs"]
     expect tablet.texts(css(".reasons > :nth-child(11) .words")) == ["Dogs"]
   })
@@ -148,13 +144,11 @@ test "a parent adds a reason, changes its picture, puts it away and brings it ba
     shown = css(".own li :is(.reason-picture, b, small)")
     expect tab.texts(shown) == ["🐕", "Dogs", "On offer"]
 
-    for step in ["Change the picture for Dogs", "Park picture", "Save"] {
-      questions.press(tab, step)
-    }
+    for step in ["Change the picture for Dogs", "Park picture", "Save"] { press(tab, step) }
 
-    questions.press(tab, "Put away Dogs")
+    press(tab, "Put away Dogs")
     expect tab.texts(shown) == ["🌳", "Dogs", "Put away"]
-    questions.press(tab, "Bring back Dogs")
+    press(tab, "Bring back Dogs")
 
     sitter = home.adult("Di", :sitter).open_tab("/family/{home.id}/why")
     expect sitter.texts(shown) == ["🌳", "Dogs", "On offer"]

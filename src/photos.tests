@@ -1,21 +1,12 @@
-import codec
 import test_tabs { css }
 import server/scenarios { anonymous, becomes_true }
 import ./activities { Details }
-import ./household { Household }
+import ./household { Household, add_reason, sample_photo }
 import ./main { play }
-import ./own_reasons { add_reason }
-import ./reasons { saying_why }
+import ./screens { saying_why }
+import ./own_reasons
 
 with scenarios
-
-const one_pixel =
-  "iVBORw0KGgoAAAANSUhEUgAAAAEAAAABCAIAAACQd1PeAAAADElEQVR4nGNwmJAAAAJEATH3dgukAAAAAElFTkSuQmCC"
-
-pub fn sample_photo() -> calls.Upload<1_000_000> {
-  bytes = codec.from_base64(one_pixel) else panic("it's valid base64")
-  calls.Upload { client_file_name: "park.png", client_content_type: "image/png", bytes }
-}
 
 test "a parent gives an activity a photo, and takes it away" with test_tabs {
   set_time_limit(120s)

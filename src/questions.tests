@@ -10,6 +10,9 @@ import ./diary
 import ./favorites
 import ./household { Household, answering, days_ago }
 import ./main { play }
+import ./screens {
+  SilentVoice, first_question, open_picture, picture, press, set_up_by_link, status,
+}
 
 with scenarios
 
@@ -195,46 +198,11 @@ test "an answer isn't saved for an activity that was renamed while the child was
 
 // ## Through the page
 
-// Opens the first of Mia's two questions, which are about yesterday's park and today's pizza.
-pub fn first_question(home: Household) -> BrowserTab {
-  home.parent.send(home.recording(home.activity("Pizza"), 0, :went_well))
-  home.parent.send(home.recording(home.activity("Park"), 1, :went_well))
-  tablet = home.child().open_tab("/me")
-  expect tablet.is_visible("2 questions")
-  tablet.click(css(".start"))
-  expect tablet.is_disabled("Again")  // A double tap can't answer.
-  wait(1s)
-  tablet
-}
-
-pub fn status(tablet: BrowserTab) -> Text { tablet.texts(css("main footer p")).join("") }
-
-pub fn is_at_first_screen(tablet: BrowserTab) -> Bool {
-  tablet.address() == "/me" and tablet.texts(css("h1")) == ["Hello, Mia"]
-}
-
-pub fn is_ready(tablet: BrowserTab, target: Str) -> Bool {
-  tablet.count(target) == 1 and tablet.is_enabled(target)
-}
-
-// Measuring something moves a test there.
-pub fn in_chromium(tablet: BrowserTab) -> BrowserTab {
-  _ = tablet.bounding_box(css("main"))
-  tablet
-}
-
 fn device_in(home: Household, zone: Str) -> BrowserTab {
   tablet = open_blank_tab()
   tablet.set_time_zone(zone)
-  tablet.visit("/join#{home.code(:child)}")
-  for step in ["This is Mia's device", "Finish, and hand it to Mia"] { tablet.click(step) }
+  set_up_by_link(tablet, home.code(:child))
   tablet
-}
-
-// Waits until the buttons are ready.
-pub fn press(tablet: BrowserTab, label: Str) {
-  wait(1s)
-  tablet.click(label)
 }
 
 test "the child answers one question, changes their mind, and skips the next" with test_tabs {
@@ -377,8 +345,7 @@ test "pressing an activity's picture answers the question that's waiting about i
     home = Household()
     tablet = first_question(home)
     tablet.click("Home")
-    tablet.click(css(".shelf b", text: "Pizza"))
-    wait(1s)
+    open_picture(tablet, "Pizza")
     tablet.click("Not sure")
     expect home.diary().map(entry => entry.reply) == [:answered(:not_sure), :waiting]
   })
@@ -391,7 +358,7 @@ test "a picture opens its oldest question, so that the others aren't closed unas
     park = home.activity("Park")
     for ago in 0..2 { home.parent.send(home.recording(park, ago, :went_well)) }
     tablet = home.child().open_tab("/me")
-    tablet.click(css(".shelf b", text: "Park"))
+    tablet.click(picture("Park"))
     press(tablet, "No more")
     expect home.diary().map(entry => entry.reply) == [:waiting, :answered(:no_more)]
   })
@@ -406,7 +373,7 @@ test "a no more that nobody asked for closes the family's yesterday, but not the
     park = home.activity("Park")
     wait(each(2h, 17h))
     tablet = device_in(home, zone)
-    tablet.click(css(".shelf b", text: "Park"))
+    tablet.click(picture("Park"))
     press(tablet, "No more")
 
     for day in [time.date(Clock.now() + offset), time.date(Clock.now() + offset - 24h)] {
@@ -427,7 +394,7 @@ test "tomorrow's question waits until it's that day on the child's device" with 
     for ago in [0, -1] { home.parent.send(home.recording(zoo, ago, :went_well)) }
     tablet = device_in(home, "Europe/London")
     expect tablet.is_visible("1 question")
-    tablet.click(css(".shelf b", text: "Zoo"))
+    tablet.click(picture("Zoo"))
     expect tablet.texts(css(".day")) == ["Today"]
     press(tablet, "No more")
     tablet.click("Done")
@@ -504,8 +471,8 @@ test "whichever way the child goes in, they get their say on every occasion" (
       if tablet.count(css(".start")) == 0 { break }
       tablet.click(match way {
         :start => css(".start")
-        :park_picture => css(".shelf b", text: "Park")
-        :pizza_picture => css(".shelf b", text: "Pizza")
+        :park_picture => picture("Park")
+        :pizza_picture => picture("Pizza")
       })
 
       press(tablet, "Again")
@@ -519,12 +486,6 @@ test "whichever way the child goes in, they get their say on every occasion" (
 
     expect home.diary().all(entry => entry.reply == :answered(:again))
   })
-}
-
-pub data SilentVoice {}
-
-pub SilentVoice is Voice {
-  fn say(self, _words: Str) {}
 }
 
 test "the voice is silent until it's turned on, and then says the question and the answer"

@@ -4,9 +4,9 @@ import ../share/reason_kinds { Standard }
 import ../site/src/voice { Voice }
 import ./activities { Card }
 import ./favorites
-import ./household { Household, answering, days_ago, giving }
+import ./household { Household, answering, days_ago, giving, history }
 import ./main { play }
-import ./questions { SilentVoice, first_question, press, status }
+import ./screens { SilentVoice, first_question, picture, press, saying_why, status }
 
 with scenarios
 
@@ -91,22 +91,6 @@ test "the adults see each answer's own reason, wherever they see the answer" wit
 
 // ## Through the page
 
-// Records the activity for today, and has Mia answer about it and open Say why.
-pub fn saying_why(home: Household, activity: Card, answer: Str) -> BrowserTab {
-  home.parent.send(home.recording(activity, 0, :went_well))
-  tablet = home.child().open_tab("/me")
-  tablet.click(css(".start"))
-  for step in [answer, "Say why"] { press(tablet, step) }
-  wait(1s)
-  tablet
-}
-
-// Each answer and its reasons, all newest first.
-pub fn history(home: Household, activity: Card) -> List<Text> {
-  answers = home.parent.send(Server.favorites.history(home.id, activity.id)).answers
-  answers.map(said => ([Text(said.opinion.label)] + said.reasons.map(it => it.words)).join(", "))
-}
-
 test "the child says why, and each button saves the reason that's written on it" with test_tabs {
   play(() => {
     home = Household()
@@ -139,7 +123,7 @@ test "Say why and the reasons are in the same places, whatever the activity or a
     phone.resize(width, height)
     visits = [("Pasta", "Again"), (long_name, "No more"), ("Train", "Not sure")]
     layouts = visits.map(((name, answer)) => {
-      phone.click(css(".shelf b", text: name))
+      phone.click(picture(name))
       press(phone, answer)
       offer = phone.bounding_box("Say why")
       phone.click("Say why")
@@ -187,7 +171,7 @@ test "a reason goes to the answer on its own screen, even if there's a newer one
     expect history(home, pool) == ["No more, Too busy, Too loud"]
 
     second = mia.open_tab("/me")
-    second.click(css(".shelf b", text: "Swimming"))
+    second.click(picture("Swimming"))
     press(second, "Again")
     press(first, "Too loud")
     expect home.diary()[0].reply == :answered(:no_more)
@@ -231,7 +215,7 @@ test "the voice, once it's on, asks why and says each reason that's saved"
     home = Household()
     tablet = saying_why(home, home.activity("Swimming"), "No more")
     for step in ["Fun", "Home", "Voice"] { tablet.click(step) }
-    tablet.click(css(".shelf b", text: "Swimming"))
+    tablet.click(picture("Swimming"))
     for step in ["Not sure", "Say why", "Too loud"] { press(tablet, step) }
     tablet.set_network(:offline)
     tablet.click("Scary")

@@ -5,28 +5,19 @@ import server/scenarios { anonymous, checkpoint, wait }
 import ./account { joined, mailed_code, sign_in_by_form }
 import ./household { Household }
 import ./main { play }
-import ./questions { in_chromium, is_at_first_screen }
 import ./reset
+import ./screens {
+  confirming, in_chromium, is_at_first_screen, set_up_by_form, set_up_by_link, sign_out,
+}
 
 with scenarios
-
-const confirming = "Type “sign out” to confirm"
 
 // Ann signs in on the tablet, and sets it up from "Your families".
 fn hand_over(home: Household) -> BrowserTab {
   tablet = open_tab("/", browser: "tablet")
   sign_in_by_form(tablet, "Ann", "a-password")
   for step in ["Your menu", "Your families"] { tablet.click(step) }
-  tablet.type("Invitation code", home.code(:child))
-  for step in [
-    "Continue",
-    "Sign out and continue",
-    "This is Mia's device",
-    "Finish, and hand it to Mia",
-  ] {
-    tablet.click(step)
-  }
-
+  set_up_by_form(tablet, home.code(:child), is_signed_in: true)
   tablet
 }
 
@@ -41,8 +32,7 @@ test "Back from a tablet that was set up from Your families gives the child's fi
     expect is_at_first_screen(tablet)
 
     tablet.click("For grown-ups")
-    tablet.type(confirming, "sign out")
-    tablet.click("Sign out")
+    sign_out(tablet)
     expect tablet.is_visible("Create an account")
   })
 }
@@ -128,10 +118,7 @@ test "with the child's account, each adults' screen gives the child's first scre
     tablet = open_tab("/", browser: "tablet")
     sign_in_by_form(tablet, "Ann", "a-password")
     for address in all { tablet.visit(address) }
-    tablet.visit("/join#{home.code(:child)}")
-    for step in ["Sign out and continue", "This is Mia's device", "Finish, and hand it to Mia"] {
-      tablet.click(step)
-    }
+    set_up_by_link(tablet, home.code(:child), is_signed_in: true)
 
     for _ in all {
       tablet.back()

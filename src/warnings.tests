@@ -3,20 +3,15 @@ import test_tabs { css }
 import server/scenarios { TestClient, anonymous, becomes_true, kill, start, wait }
 import ../share/opinions { Opinion }
 import ../share/reason_kinds { Standard }
-import ./household { Household, answering, giving }
+import ./household { Household, answering, giving, history, warned_of }
 import ./invitations
 import ./main { play }
 import ./people
-import ./reasons { history }
 
 with scenarios
 
 fn unseen(home: Household, adult: TestClient) -> List<Unseen> {
   adult.send(Server.warnings.mine(home.id))
-}
-
-fn words(home: Household, adult: TestClient) -> List<Text> {
-  unseen(home, adult).map(it => it.reason.words)
 }
 
 test "each parent is warned once, until they themselves have seen it" with test_tabs {
@@ -38,19 +33,19 @@ test "each parent is warned once, until they themselves have seen it" with test_
     expect becomes_true(15s, () => tab.count(css("main > .warnings:first-child")) == 1)
     expect tab.texts(css(".warnings :is(p, small)"))
       == ["Mia said “It hurt” about Trampoline.", "Mar 1, 2027, 11:00 AM"]
-    expect words(home, bo) == ["It hurt"] and words(home, di).is_empty()
-    expect words(home, home.adult("Gran", :relative)).is_empty()
+    expect warned_of(home, bo) == ["It hurt"] and warned_of(home, di).is_empty()
+    expect warned_of(home, home.adult("Gran", :relative)).is_empty()
 
     tab.click("Mark as seen")
     expect tab.count(css(".warnings")) == 0
     kill()
     start([])
     cy = home.adult("Cy", :parent)
-    expect [copy ann, copy bo, copy cy].map(it => words(home, it).size) == [0, 1, 0]
+    expect [copy ann, copy bo, copy cy].map(it => warned_of(home, it).size) == [0, 1, 0]
 
     wait(24h)
     mia.send(giving(trampoline, mia.send(answering(trampoline, none, :no_more)), :scary))
-    expect words(home, ann) == ["Scary"] and words(home, cy) == ["Scary"]
+    expect warned_of(home, ann) == ["Scary"] and warned_of(home, cy) == ["Scary"]
     expect bo.open_tab("/family/{home.id}").texts(css(".warnings b")) == ["“Scary”", "“It hurt”"]
   })
 }
@@ -64,7 +59,7 @@ test "only It hurt and Scary warn, each once for an answer, and a new answer cle
       for reason in Standard.all { mia.send(giving(pool, answer, reason)) }
     }
 
-    expect words(home, home.parent) == ["It hurt", "Scary", "It hurt", "Scary"]
+    expect warned_of(home, home.parent) == ["It hurt", "Scary", "It hurt", "Scary"]
   })
 }
 
@@ -77,11 +72,11 @@ test "a warning that has been seen comes back if the child does, and an old scre
     marking = Server.warnings.mark_seen(home.id, unseen(home, home.parent)[0].id)
     home.parent.send(marking)
     mia.send(giving(pool, answer, :it_hurt))
-    expect words(home, home.parent).is_empty()
+    expect warned_of(home, home.parent).is_empty()
 
     for reason in [Standard.fun, :it_hurt] { mia.send(giving(pool, answer, reason)) }
     home.parent.send(marking)
-    expect words(home, home.parent) == ["It hurt"]
+    expect warned_of(home, home.parent) == ["It hurt"]
   })
 }
 
@@ -99,7 +94,7 @@ test "nobody else can clear a parent's warning, even by removing them for a whil
     for role in [Role.sitter, :parent] {
       home.parent.send(Server.people.remove(home.id, home.id_of("Bo")))
       _ = bo.send(Server.invitations.accept(home.code(role)))
-      expect words(home, bo).size == if role == :parent { 1 } else { 0 }
+      expect warned_of(home, bo).size == if role == :parent { 1 } else { 0 }
     }
   })
 }
@@ -112,7 +107,7 @@ test "a double tap marks just one warning as seen" with test_tabs {
     for reason in [Standard.it_hurt, :scary] { mia.send(giving(pool, answer, reason)) }
     tab = home.parent.open_tab("/family/{home.id}")
     for _ in 0..2 { tab.tap(css(".warnings li:first-child button")) }
-    expect words(home, home.parent) == ["It hurt"]
+    expect warned_of(home, home.parent) == ["It hurt"]
   })
 }
 
@@ -123,9 +118,10 @@ test "a reason and its warnings are saved together, and once, even if the server
     (pool, mia) = (home.activity("Swimming"), home.child())
     hurting = giving(pool, mia.send(answering(pool, none, :no_more)), :it_hurt)
     _ = simulate(() => mia.post_call(hurting))
-    expect (history(home, pool) == ["No more, It hurt"]) == (words(home, home.parent).size == 1)
+    expect (history(home, pool) == ["No more, It hurt"]) == (warned_of(home, home.parent).size == 1)
     mia.send(hurting)
-    expect history(home, pool) == ["No more, It hurt"] and words(home, home.parent) == ["It hurt"]
+    expect history(home, pool) == ["No more, It hurt"]
+      and warned_of(home, home.parent) == ["It hurt"]
   })
 }
 
@@ -144,6 +140,7 @@ test "two tabs and a parent, all at once, lose no warning and double none" {
 
     _ = simulate(only: [], () => tasks.map_index(3, i => racers[i].0.post_call(racers[i].1)))
     expect history(home, pool) == ["No more, It hurt, Scary"]
-    expect words(home, home.parent) == ["It hurt", "Scary"] and words(home, bo) == ["It hurt"]
+    expect warned_of(home, home.parent) == ["It hurt", "Scary"]
+      and warned_of(home, bo) == ["It hurt"]
   })
 }
