@@ -34,17 +34,6 @@ test "a parent sets up the child's tablet with a code, and can shut it out" with
   })
 }
 
-test "signing the child's device out takes more than a tap" with test_tabs {
-  play(() => {
-    tablet = Household().child().open_tab("/")
-    tablet.click("For grown-ups")
-    sign_out(tablet, typed: "aaaa")
-    expect tablet.is_visible("This is Mia's device")
-    sign_out(tablet, typed: "Sign out")
-    expect tablet.is_visible("Create an account")
-  })
-}
-
 test "setting up a second device shuts out the first" {
   play(() => {
     home = Household()
@@ -170,15 +159,5 @@ test "however and whenever a device is set up again, its cookie and the warning 
     wait(24h)
     answer_about_park("Again")
     expect warnings(signed_in("Ann"), home.id) == [1, 1]
-  })
-}
-
-test "another family's code doesn't offer to sign out a child's device" with test_tabs {
-  play(() => {
-    mia = Household().child()
-    wait(1h)
-    tablet = mia.open_tab("/join#{Household("Bob", "Leo").code(:child)}")
-    tablet.click("Finish, and hand it to Leo")
-    expect tablet.screen().contains("already has another child's account")
   })
 }

@@ -3,11 +3,13 @@ import calls { Edit }
 import random
 import test_tabs { BrowserTab, css, role }
 import server/scenarios { wait }
+import ../share/opinions { Opinion }
 import ./activities { Details }
 import ./household { Household, history }
 import ./main { play }
 import ./screens {
-  first_question, is_ready, leave_browser_error_page, notice, open_picture, picture, press, status,
+  first_question, is_ready, leave_browser_error_page, notice, open_picture, picture, press,
+  saying_why, says_again, status,
 }
 
 with scenarios
@@ -16,6 +18,162 @@ with scenarios
 fn messages(tablet: BrowserTab) -> List<Text> {
   (tablet.texts(css(notice)) + [status(tablet)]).filter(it => it is not ("" | "No connection."))
 }
+
+// ## Answers and skips
+
+test "the last button pressed is the answer, whatever the network does" with test_tabs {
+  play(() => {
+    home = Household()
+    tablet = first_question(home)
+    tablet.set_network(each(:late_request(5s), :lost_request(1), :lost_reply(1), :repeat(5s)))
+    tablet.click("Again")
+    tablet.set_network(:ok)
+    tablet.click("No more")
+    wait(45s)
+    expect home.diary()[1].reply == :answered(:no_more) and tablet.is_visible("You said: No more")
+  })
+}
+
+test "a press is saved once the network is back, whatever became of earlier ones" with test_tabs {
+  set_time_limit(120s)
+  (first, second) = each((Opinion.no_more, Opinion.again), (Opinion.again, Opinion.no_more))
+  play(() => {
+    home = Household()
+    tablet = first_question(home)
+    tablet.set_network(each(:offline, :lost_request(1_000), :lost_reply(1_000)))
+    tablet.click(first.label)
+    wait(1m)
+    tablet.set_network(:ok)
+    for opinion in each([second, first, second], [first, second, first]) {
+      tablet.click(opinion.label)
+      wait(1m)
+      expect home.diary()[1].reply == :answered(opinion)
+      expect status(tablet) == "You said: {opinion.label}"
+    }
+  })
+}
+
+test "the child isn't told that they were heard when they weren't" with test_tabs {
+  play(() => {
+    tablet = first_question(Household())
+    tablet.set_network(:offline)
+    tablet.click("No more")
+    expect not tablet.is_visible("You said: No more")
+    wait(1m)
+    expect tablet.is_visible("That didn't save. Press “No more”.")
+    expect tablet.count(css("[aria-pressed=true]")) == 0
+  })
+}
+
+test "the child isn't told that they weren't heard when they were" with test_tabs {
+  play(() => {
+    home = Household()
+    tablet = first_question(home)
+    tablet.set_network(:offline)
+    tablet.click("Again")
+    wait(25s)
+    tablet.click("No more")
+    wait(10s)  // The page gives up on the first press, but not yet on the second.
+    tablet.set_network(:ok)
+    wait(1m)
+    expect home.diary()[1].reply == :answered(:no_more) and tablet.is_visible("You said: No more")
+  })
+}
+
+test "a skip that failed is saved by the next press, however the network failed" with test_tabs {
+  set_time_limit(120s)
+  play(() => {
+    home = Household()
+    tablet = first_question(home)
+    tablet.set_network(each(:offline, :lost_request(1_000), :lost_reply(1_000)))
+    tablet.click("Skip")
+    wait(1m)
+    expect status(tablet) == "That didn't save. Press “Skip”."
+    tablet.set_network(:ok)
+    tablet.click("Skip")
+    expect home.diary()[1].reply == :skipped and tablet.texts(css("h1")) == ["Pizza"]
+  })
+}
+
+test "of two presses that fail, the child is told of just the last, be it an answer or a skip"
+    with test_tabs {
+  set_time_limit(120s)
+  (first, gap, last) = each(
+    ("Again", 5s, "No more"),
+    ("Skip", 5s, "No more"),
+    ("Skip", 40s, "Not sure"),
+    ("Again", 40s, "Skip"),
+  )
+
+  play(() => {
+    tablet = first_question(Household())
+    tablet.set_network(:offline)
+    tablet.click(first)
+    wait(gap)
+    tablet.click(last)
+    wait(1m)
+    expect status(tablet) == "That didn't save. Press “{last}”." and not says_again(tablet)
+    tablet.set_network(:ok)
+    wait(1m)
+    expect tablet.count(css(notice)) == 0
+  })
+}
+
+// ## Reasons
+
+test "the last reason pressed is the one that counts, and the child is told of just that"
+    with test_tabs {
+  set_time_limit(120s)
+  play(() => {
+    home = Household()
+    pool = home.activity("Swimming")
+    tablet = saying_why(home, pool, "No more")
+    tablet.set_network(each(:offline, :lost_request(1_000), :lost_reply(1_000)))
+    tablet.click("Scary")
+    wait(each(5s, 1m))
+    tablet.click("Fun")
+    wait(1m)
+    expect status(tablet) == "That didn't save. Press “Fun”." and not says_again(tablet)
+
+    tablet.set_network(:ok)
+    for words in ["Fun", "Scary", "Fun"] {
+      tablet.click(words)
+      wait(1m)
+      expect status(tablet) == "You said: {words}" and home.diary()[0].reason?.words == words
+    }
+
+    expect tablet.count(css(notice)) == 0
+  })
+}
+
+test "a reason that was left behind is reported" with test_tabs {
+  play(() => {
+    home = Household()
+    tablet = saying_why(home, home.activity("Swimming"), "No more")
+    tablet.set_network(:offline)
+    for step in ["It hurt", "Back"] { tablet.click(step) }
+    wait(1m)
+    expect tablet.texts(css(notice)).has("An earlier press didn't save.") and not says_again(tablet)
+  })
+}
+
+test "Say why waits for the last answer that was pressed, so that no reason goes to another"
+    with test_tabs {
+  play(() => {
+    tablet = first_question(Household())
+    tablet.click("Again")
+    tablet.set_network(:offline)
+    tablet.click("No more")
+    expect tablet.is_disabled("Say why")
+    wait(1m)
+    expect not tablet.is_visible("Say why")
+    tablet.set_network(:ok)
+    for step in ["No more", "Say why"] { tablet.click(step) }
+    expect tablet.texts(css(".opinion")) == ["No more"]
+  })
+}
+
+// ## Messages about an older press
 
 test "yesterday's That saved isn't left beside a No more that didn't" with test_tabs {
   set_time_limit(120s)
@@ -112,6 +270,32 @@ test "a refused answer is told with its reason, until the next press" with test_
 }
 
 // ## Any presses, in any outage
+
+type Seconds = Int where 0 <= it <= 45
+
+test "after any outage, the child is told what became of their last press, and of no other" (
+  first: Opinion,
+  last: Opinion,
+  gap: Seconds,
+  rest: Seconds,
+) with test_tabs {
+  set_time_limit(120s)
+  play(() => {
+    home = Household()
+    tablet = first_question(home)
+    tablet.set_network(:offline)
+    tablet.click(first.label)
+    wait(1s * gap)
+    tablet.click(last.label)
+    wait(1s * rest)
+    tablet.set_network(:ok)
+    wait(1m)
+
+    said = status(tablet).lower_ascii()
+    expect said.starts_with("you said") == (home.diary()[1].reply == :answered(last))
+    expect Opinion.all.filter(it => said.contains(it.label.lower_ascii())) == [last]
+  })
+}
 
 // `is_sure` says whether it was sure to be saved at once, since nothing was wrong with the network.
 data Pressed { label: Text, activity: Text, is_sure: Bool }

@@ -1,4 +1,5 @@
-// What the child sees when the network fails.
+// When the network fails, nothing on the child's screens says "again", and no notice covers
+// anything. last_press.tests checks that what they're told is true.
 import random
 import test_tabs { BoundingBox, BrowserTab, css }
 import server/scenarios { wait }
@@ -24,6 +25,23 @@ fn expect_in_full_view(tablet: BrowserTab, selector: Str, width: Int, height: In
 
 const question_parts = "h1, .picture, .day, .home, .answer, footer > *"
 
+test "on a phone, an outage's notice covers no button, and doesn't say again" with test_tabs {
+  set_time_limit(120s)
+  (width, height) = each((390, 700), (700, 390))
+  play(() => {
+    tablet = first_question(Household())
+    tablet.resize(width, height)
+    tablet.set_network(:offline)
+    tablet.click("No more")
+    wait(1m)
+    box = tablet.bounding_box(css("div:not(:has(div))", showing: "No connection."))
+    expect box.y + box.height <= tablet.bounding_box(css(".answers")).y
+    home_button = tablet.bounding_box("Home")
+    expect home_button.x + home_button.width <= box.x
+    expect not tablet.screen().contains("again")
+  })
+}
+
 test "on a phone, a failed skip names its button, and hides nothing" with test_tabs {
   set_time_limit(120s)
   (width, height) = each((390, 700), (700, 390))
@@ -42,21 +60,6 @@ test "on a phone, a failed skip names its button, and hides nothing" with test_t
     phone.click("Skip")
     expect home.diary().map(entry => entry.reply) == [:waiting, :skipped]
     expect phone.texts(css("h1")) == ["Pizza"]
-  })
-}
-
-test "a skip that failed is saved by the next press, however the network failed" with test_tabs {
-  set_time_limit(120s)
-  play(() => {
-    home = Household()
-    tablet = first_question(home)
-    tablet.set_network(each(:offline, :lost_request(1_000), :lost_reply(1_000)))
-    tablet.click("Skip")
-    wait(1m)
-    expect status(tablet) == "That didn't save. Press “Skip”."
-    tablet.set_network(:ok)
-    tablet.click("Skip")
-    expect home.diary()[1].reply == :skipped and tablet.texts(css("h1")) == ["Pizza"]
   })
 }
 
@@ -92,30 +95,6 @@ test "whatever the child presses, as the network comes and goes, no message says
       wait([1s, 1s, 5s, 45s][rng.below(4)])
       expect not says_again(tablet)
     }
-  })
-}
-
-test "of two presses that fail, the child is told of just the last, be it an answer or a skip"
-    with test_tabs {
-  set_time_limit(120s)
-  (first, gap, last) = each(
-    ("Again", 5s, "No more"),
-    ("Skip", 5s, "No more"),
-    ("Skip", 40s, "Not sure"),
-    ("Again", 40s, "Skip"),
-  )
-
-  play(() => {
-    tablet = first_question(Household())
-    tablet.set_network(:offline)
-    tablet.click(first)
-    wait(gap)
-    tablet.click(last)
-    wait(1m)
-    expect status(tablet) == "That didn't save. Press “{last}”." and not says_again(tablet)
-    tablet.set_network(:ok)
-    wait(1m)
-    expect tablet.count(css(notice)) == 0
   })
 }
 
@@ -194,57 +173,5 @@ test "on a phone, a reason that fails names its button, hides nothing, and is th
     phone.set_network(:ok)
     phone.click("Too loud")
     expect status(phone) == "You said: Too loud" and history(home, pool) == ["No more, Too loud"]
-  })
-}
-
-test "the last reason pressed is the one that counts, and the child is told of just that"
-    with test_tabs {
-  set_time_limit(120s)
-  play(() => {
-    home = Household()
-    pool = home.activity("Swimming")
-    tablet = saying_why(home, pool, "No more")
-    tablet.set_network(each(:offline, :lost_request(1_000), :lost_reply(1_000)))
-    tablet.click("Scary")
-    wait(each(5s, 1m))
-    tablet.click("Fun")
-    wait(1m)
-    expect status(tablet) == "That didn't save. Press “Fun”." and not says_again(tablet)
-
-    tablet.set_network(:ok)
-    for words in ["Fun", "Scary", "Fun"] {
-      tablet.click(words)
-      wait(1m)
-      expect status(tablet) == "You said: {words}" and home.diary()[0].reason?.words == words
-    }
-
-    expect tablet.count(css(notice)) == 0
-  })
-}
-
-test "a reason that was left behind is reported" with test_tabs {
-  play(() => {
-    home = Household()
-    tablet = saying_why(home, home.activity("Swimming"), "No more")
-    tablet.set_network(:offline)
-    for step in ["It hurt", "Back"] { tablet.click(step) }
-    wait(1m)
-    expect tablet.texts(css(notice)).has("An earlier press didn't save.") and not says_again(tablet)
-  })
-}
-
-test "Say why waits for the last answer that was pressed, so that no reason goes to another"
-    with test_tabs {
-  play(() => {
-    tablet = first_question(Household())
-    tablet.click("Again")
-    tablet.set_network(:offline)
-    tablet.click("No more")
-    expect tablet.is_disabled("Say why")
-    wait(1m)
-    expect not tablet.is_visible("Say why")
-    tablet.set_network(:ok)
-    for step in ["No more", "Say why"] { tablet.click(step) }
-    expect tablet.texts(css(".opinion")) == ["No more"]
   })
 }

@@ -21,6 +21,27 @@ fn hand_over(home: Household) -> BrowserTab {
   tablet
 }
 
+test "signing the child's device out takes more than a tap" with test_tabs {
+  play(() => {
+    tablet = Household().child().open_tab("/")
+    tablet.click("For grown-ups")
+    sign_out(tablet, typed: "aaaa")
+    expect tablet.is_visible("This is Mia's device")
+    sign_out(tablet, typed: "Sign out")
+    expect tablet.is_visible("Create an account")
+  })
+}
+
+test "another family's code doesn't offer to sign out a child's device" with test_tabs {
+  play(() => {
+    mia = Household().child()
+    wait(1h)
+    tablet = mia.open_tab("/join#{Household("Bob", "Leo").code(:child)}")
+    tablet.click("Finish, and hand it to Leo")
+    expect tablet.screen().contains("already has another child's account")
+  })
+}
+
 test "Back from a tablet that was set up from Your families gives the child's first screen"
     with test_tabs {
   set_time_limit(120s)
