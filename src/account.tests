@@ -1,9 +1,12 @@
 // Scenes get their users from `joined`, `signed_in` and `join_by_form`.
-import test_tabs { BrowserTab, open_tab }
+import test_tabs { BrowserTab, css, open_tab }
 import server/scenarios {
-  Checkpoint, Reply, TestClient, anonymous, as_user, becomes_true, checkpoint, last_as_reply,
+  Checkpoint, Reply, TestClient, anonymous, as_user, becomes_true, checkpoint, last_as_reply, wait,
 }
+import ./household { Household }
 import ./main { play }
+import ./people
+import ./screens { is_at_first_screen }
 
 // `Server.FILE.NAME(…)` makes the call that the page would. A client's `send` sends it and returns
 // the result, or fails as it would on the page. `post_call` returns the whole reply.
@@ -68,5 +71,50 @@ test "nobody joins without the code that was mailed to their address" with scena
     _ = post_join("ann", none)
     expect post_join("bo", mailed_code("ann", since)).contains("That code is wrong")
     expect anonymous().send(Server.account.sign_in("bo@example.com", "a-password")) fails _
+  })
+}
+
+test "each kind of account is told who it is, and a visitor is asked to sign in"
+    with scenarios, test_tabs {
+  set_time_limit(120s)
+  play(() => {
+    home = Household()
+    di = home.adult("Di", :sitter).open_tab("/account")
+    expect di.is_visible("You're signed in as Di.")
+    di.visit("/device")
+    expect di.is_visible("This device isn't set up for a child")
+
+    tablet = home.child().open_tab("/")
+    expect is_at_first_screen(tablet)
+    device = home.parent.send(Server.people.list(home.id)).device else panic("it was set up")
+    home.parent.send(Server.people.remove(home.id, device.id))
+    tablet.visit("/")
+    expect tablet.texts(css("h1, h2"))
+      == ["This device isn't set up for a child", "Did a parent give you a code?"]
+    expect tablet.is_visible("Invitation code") and tablet.is_visible("Sign in as an adult")
+
+    for address in ["/", "/account", "/device"] {
+      expect open_tab(address, browser: "visitor").is_visible("Create an account")
+    }
+  })
+}
+
+test "a new password hides the record on another device, until it's entered there"
+    with scenarios, test_tabs {
+  set_time_limit(120s)
+  play(() => {
+    home = Household()
+    home.parent.send(home.recording(home.activity("Park"), 0, :went_well))
+    laptop = open_tab("/family/{home.id}/diary", browser: "laptop")
+    sign_in_by_form(laptop, "Ann", "a-password")
+    expect laptop.texts(css("h3")) == ["Park"]
+
+    home.parent.send(Server.account.change_password("a-password", "another-password"))
+    wait(1m)
+    expect laptop.is_visible("Your session has ended.")
+    expect not laptop.screen().contains("Mia") and not laptop.screen().contains("Park")
+    sign_in_by_form(laptop, "Ann", "another-password")
+    expect laptop.address() == "/family/{home.id}/diary" and laptop.is_visible("Park")
+    expect not laptop.is_visible("Your session has ended.")
   })
 }

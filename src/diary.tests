@@ -183,6 +183,23 @@ test "a sitter records an outing, and a parent adds and then corrects her impres
   })
 }
 
+test "an adult who adds an impression after the answer is told so, and can't change it"
+    with test_tabs {
+  play(() => {
+    home = Household()
+    park = home.activity("Park")
+    home.parent.send(home.recording(park, 0, :went_well))
+    _ = home.child().send(answering(park, 0, :no_more))
+    di = home.adult("Di", :sitter).open_tab("/family/{home.id}/diary")
+    di.click("Add your impression of Park, Today")
+    expect di.texts(css("dialog form h2 + p"))[0].starts_with("This already has an answer.")
+    for step in ["Went badly", "Save"] { di.click(step) }
+    expect di.texts(css(".adult :is(.thought, .badge)"))
+      == ["Ann: Went well", "Too rosy", "Di: Went badly", "Agreed afterward"]
+    expect di.count(css(".adults-side button")) == 0
+  })
+}
+
 test "an adult who wasn't there records no impression, and can remove the occasion" with test_tabs {
   play(() => {
     home = Household()

@@ -1,5 +1,5 @@
 import test_tabs { css, open_tab }
-import server/scenarios { start }
+import server/scenarios { becomes_true, start }
 import ./account { join_by_form, joined }
 import ./activities { Details }
 import ./household { Household }
@@ -21,6 +21,24 @@ test "a new parent starts a record, and comes straight to it from then on" with 
     expect tab.texts(css("h1")) == ["In Mia's own opinion"]
     tab.visit("/")
     expect tab.texts(css("h1")) == ["In Mia's own opinion"]
+  })
+}
+
+test "a new record lists its first steps for the parents, until both are done" with test_tabs {
+  play(() => {
+    home = Household()
+    (ann, steps) = (home.parent.open_tab("/family/{home.id}"), css(".card li :is(a, .badge)"))
+    (adding, setting_up) = ("Add a few outings and meals", "Set up Mia's tablet or phone")
+    expect ann.is_visible("Before Mia can answer")
+    expect ann.texts(steps) == [adding, "To do", setting_up, "To do"]
+    di = home.adult("Di", :sitter).open_tab("/family/{home.id}")
+    expect di.is_visible("In Mia's own opinion") and not di.is_visible("Before Mia can answer")
+
+    _ = home.activity("Park")
+    expect becomes_true(15s, () => ann.texts(steps) == [adding, "Done", setting_up, "To do"])
+    _ = home.child()
+    expect becomes_true(15s, () => not ann.is_visible("Before Mia can answer"))
+    expect ann.count(steps) == 0
   })
 }
 

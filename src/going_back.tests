@@ -75,6 +75,31 @@ test "Back to a question whose activity has gone gives the first screen" with te
   })
 }
 
+test "a reload still asks a skipped question, but not one that has been answered" with test_tabs {
+  set_time_limit(120s)
+  play(() => {
+    home = Household()
+    mia = home.child()
+    (park, zoo, pasta) = (home.activity("Park"), home.activity("Zoo"), home.activity("Pasta"))
+    for ago, activity in [pasta, copy zoo, park] {
+      home.parent.send(home.recording(activity, ago, :went_well))
+    }
+
+    mia.send(Server.questions.skip(zoo.id, days_ago(1)))
+    tablet = mia.open_tab("/me")
+    tablet.click(css(".skipped a"))
+    tablet.reload()
+    expect tablet.texts(css(".day, h1")) == ["Yesterday", "Zoo"]
+    for step in ["Again", "Next"] { press(tablet, step) }
+    expect tablet.texts(css(".day, h1")) == ["Saturday", "Park"]
+
+    press(tablet, "Not sure")
+    tablet.reload()
+    expect is_at_first_screen(tablet)
+    expect tablet.texts(css(".start :is(small, b)")) == ["1 question", "Pasta"]
+  })
+}
+
 // The simulated browser always loads a page afresh.
 test "a page that Chromium has kept asks its question only if that's still open" with test_tabs {
   set_time_limit(120s)

@@ -8,8 +8,8 @@ import ./activities { Details }
 import ./household { Household, history }
 import ./main { play }
 import ./screens {
-  first_question, is_ready, leave_browser_error_page, notice, open_picture, picture, press,
-  saying_why, says_again, status,
+  first_question, is_at_first_screen, is_ready, leave_browser_error_page, notice, open_picture,
+  picture, press, saying_why, says_again, status,
 }
 
 with scenarios
@@ -116,6 +116,57 @@ test "of two presses that fail, the child is told of just the last, be it an ans
     tablet.set_network(:ok)
     wait(1m)
     expect tablet.count(css(notice)) == 0
+  })
+}
+
+test "a message that's dismissed stays gone, and the next lost press is told afresh"
+    with test_tabs {
+  set_time_limit(120s)
+  play(() => {
+    home = Household()
+    park = home.activity("Park")
+    tablet = home.child().open_tab("/me")
+    for _ in 0..2 {
+      open_picture(tablet, "Park")
+      tablet.set_network(:offline)
+      for step in ["Again", "Home"] { tablet.click(step) }
+      wait(1m)
+      tablet.set_network(:ok)
+      wait(1m)
+      expect is_at_first_screen(tablet) and messages(tablet) == ["An earlier press didn't save."]
+      tablet.click("Dismiss")
+      wait(1m)
+      expect messages(tablet).is_empty()
+    }
+
+    expect history(home, park).is_empty()
+  })
+}
+
+test "an answer whose reply is lost isn't told as saved until the connection is back"
+    with test_tabs {
+  set_time_limit(120s)
+  play(() => {
+    home = Household()
+    park = home.activity("Park")
+    home.parent.send(home.recording(park, 0, :went_well))
+    tablet = home.child().open_tab("/me")
+    open_picture(tablet, "Park")
+    tablet.set_network(:lost_reply(1))
+    tablet.click("No more")
+    tablet.set_network(:offline)
+    for (time, message) in [(10s, "Still saving."), (30s, "A press may not have saved.")] {
+      wait(time)
+      expect messages(tablet).last() == message and status(tablet) == ""
+      expect not tablet.is_visible("Say why") and not tablet.is_visible("Done")
+    }
+
+    wait(20s)
+    tablet.set_network(:ok)
+    wait(1m)
+    expect messages(tablet) == ["That saved.", "You said: No more"]
+    expect tablet.is_visible("Say why") and tablet.is_visible("Done")
+    expect history(home, park) == ["No more"]
   })
 }
 

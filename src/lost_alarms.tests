@@ -72,6 +72,27 @@ test "both are saved if the child goes back between them, or moves on before the
   })
 }
 
+test "a new answer doesn't send a lost It hurt, but its reason does, to the answer before"
+    with test_tabs {
+  set_time_limit(120s)
+  play(() => {
+    home = Household()
+    pool = home.activity("Swimming")
+    tablet = saying_why(home, pool, "No more")
+    tablet.set_network(:offline)
+    tablet.click("It hurt")
+    wait(1m)
+    tablet.set_network(:ok)
+    for step in ["Back", "Not sure"] { press(tablet, step) }
+    expect history(home, pool) == ["Not sure", "No more"]
+    expect warned_of(home, home.parent).is_empty()
+
+    for step in ["Say why", "Too busy"] { press(tablet, step) }
+    expect history(home, pool) == ["Not sure, Too busy", "No more, It hurt"]
+    expect warned_of(home, home.parent) == ["It hurt"]
+  })
+}
+
 // ## Any reasons, in any outage
 
 fn is_alarm(words: Str) -> Bool { words is "It hurt" | "Scary" }
