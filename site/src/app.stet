@@ -14,6 +14,7 @@ import ./families_screen
 import ./family_layout
 import ./favorites_screen
 import ./join_screen
+import ./last_press
 import ./misreadings_screen
 import ./people_screen
 import ./question_screen
@@ -49,7 +50,7 @@ view ErrorPage(error: CallError) at else in Layout {
         <button class="button" on.click={router.replace("/me")}>"Go to the start"</button>
       } else {
         <h1>
-          {if is_for_child { child_layout.fit_for_the_child(error.message) } else { error.message }}
+          {if is_for_child { last_press.fit_for_the_child(error.message) } else { error.message }}
         </h1>
         <a class="button" href="/">"Go to the start"</a>
       }

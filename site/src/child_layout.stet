@@ -5,11 +5,11 @@ import ./last_press { News }
 import ./layout { Layout }
 
 pub view ChildLayout(children: view()) in Layout {
-  live ended = notices.all.filter(it => last_press.replaces(it) and not needs_reload(it))
+  live ended = notices.all.filter(it => last_press.handling_of(it) == :end)
 
   task live { await Server.follow_changes() }
 
-  // A notice that isn't drawn here would be shown in Stet's own way, so it has to be dismissed.
+  // Leaving a notice undrawn wouldn't hide it, so it has to be dismissed.
   task end_old_notices {
     restart on @ended
 
@@ -41,34 +41,24 @@ view PressNotice(news: News) {
   </div>
 }
 
-fn needs_reload(notice: Notice) -> Bool { notice.choices.any(it => it.choice == :reload) }
-
 view ChildNotice(notice: Notice) {
-  <span>{words_for(notice)}</span>
-  if needs_reload(notice) {
-    <notices.Button notice={notice} choice={:reload} class="plain" aria-label="Reload">
-      <Icon name={icons.refresh_cw}/>
-    </notices.Button>
-  } else {
-    <notices.Button notice={notice} choice={:dismiss} class="plain" aria-label="Dismiss">
-      <Icon name={icons.x}/>
-    </notices.Button>
+  match last_press.handling_of(notice) {
+    :offer_reload(words) => {
+      <span>{words}</span>
+      <notices.Button notice={notice} choice={:reload} class="plain" aria-label="Reload">
+        <Icon name={icons.refresh_cw}/>
+      </notices.Button>
+    }
+    :show(words) => <DismissibleNotice notice={notice} words={words}/>
+
+    // Stet would show it in its own way if it had no text, even in the moment before it's ended.
+    :end => <DismissibleNotice notice={notice} words="…"/>
   }
 }
 
-// Stet's own words often say "try again", and Again is one of the child's answers.
-fn words_for(notice: Notice) -> Text {
-  if needs_reload(notice) { return "This page needs to reload." }
-  if last_press.replaces(notice) { return "…" }  // It's about to go.
-  match notice.kind {
-    :waiting => "Still saving."
-    :out_of_date | :saved_but_out_of_date => "No connection."
-    :unreachable => "An earlier press didn't save."
-    :uncertain | :unsaved_work => "A press may not have saved."
-    else => fit_for_the_child(notice.text)
-  }
-}
-
-pub fn fit_for_the_child(message: Str) -> Text {
-  if message.lower_ascii().contains("again") { "That didn't work." } else { message }
+view DismissibleNotice(notice: Notice, words: Str) {
+  <span>{words}</span>
+  <notices.Button notice={notice} choice={:dismiss} class="plain" aria-label="Dismiss">
+    <Icon name={icons.x}/>
+  </notices.Button>
 }

@@ -44,8 +44,8 @@ pub fn address_of(question: Question) -> Href {
 view Asking(question: Question, next: Question?, offered: List<ReasonCard?>) {
   var is_ready = false
   var saved: SavedAnswer? = none
-  var press: Int? = none               // the last of an answer or Skip
   var explaining: SavedAnswer? = none  // the answer that they're saying why about
+  live presses = last_press.presses()
   live queue = reason_queue(question.activity.id)
   live pressed = Server.questions.answer.pending_for(question)?.opinion
   live chosen = if @pressed is none { @saved?.opinion } else { @pressed }
@@ -66,19 +66,12 @@ view Asking(question: Question, next: Question?, offered: List<ReasonCard?>) {
   action choose(activity: Text, opinion: Opinion) {
     restart if running for activity
 
-    number = last_press.begin(opinion.label)
-    @press = number
-    id = await Server.questions.answer(
-      question,
-      opinion,
-      today: calendar.local_today(),
-    ) catch error {
-      return last_press.note_failed(number, error)
-    }
+    outcome = await @presses.send(opinion.label, () => {
+      id = await Server.questions.answer(question, opinion, today: calendar.local_today())
+      @saved = SavedAnswer { id, opinion }
+    })
 
-    last_press.note_saved(number)
-    @saved = SavedAnswer { id, opinion }
-    voice.say(opinion.label)
+    if outcome != :failed { voice.say(opinion.label) }
   }
 
   fn explain(answer: SavedAnswer?) {
@@ -93,16 +86,11 @@ view Asking(question: Question, next: Question?, offered: List<ReasonCard?>) {
   action pass_over() {
     skip if running
 
-    number = last_press.begin("Skip")
-    @press = number
-    if question.day is some(day) {
-      await Server.questions.skip(question.activity.id, day) catch error {
-        return last_press.note_failed(number, error)
-      }
-    }
+    outcome = await @presses.send("Skip", () => {
+      if question.day is some(day) { await Server.questions.skip(question.activity.id, day) }
+    })
 
-    last_press.note_saved(number)
-    if last_press.is_last(number) { go_on() }
+    if outcome == :saved { go_on() }
   }
 
   <title>{question.activity.name}</title>
@@ -143,13 +131,13 @@ view Asking(question: Question, next: Question?, offered: List<ReasonCard?>) {
   <footer>
     if @chosen is none {
       <button class="skip" disabled={not @is_ready} on.click={pass_over()}>"Skip"</button>
-    } else if @saved is not none and not last_press.has_failed(@press) {
+    } else if @saved is not none and not @presses.has_failed {
       // While a press is on its way, a reason would go to the answer before it.
       <button class="why" disabled={not @is_ready or choose.running} on.click={explain(@saved)}>
         <Icon name={icons.message_circle_more}/>"Say why"
       </button>
     }
-    <PressStatus number={@press}>
+    <PressStatus of={@presses}>
       if @saved is some(answer) { "You said: {answer.opinion.label}" }
     </PressStatus>
     if @saved is not none { <NextButton is_last={next is none} on.click={go_on()}/> }

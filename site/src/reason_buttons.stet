@@ -59,7 +59,7 @@ pub view SayingWhy(
     <button class="back" disabled={not is_ready} on.click={on.back()}>
       <Icon name={icons.arrow_left}/>"Back"
     </button>
-    <PressStatus number={queue.press}>
+    <PressStatus of={queue.presses}>
       if queue.saved is some(last) { "You said: {last.card.words}" }
     </PressStatus>
     children()

@@ -10,27 +10,29 @@ fn PressedReason.is_alarm(self) -> Bool { @card.reason is :standard(it) and it.i
 
 pub helper reason_queue(activity: Text) {
   var queue: List<PressedReason> = []
-  pub var press: Int? = none
+  pub live presses = last_press.presses()
   pub var on_its_way: PressedReason? = none
   pub var saved: PressedReason? = none
 
   pub action give(pressed: PressedReason) {
     restart if running
 
-    number = last_press.begin(pressed.card.words)
-    @press = number
     @on_its_way = pressed
     if @queue.last() != pressed { @queue.push(pressed) }
+    outcome = await @presses.send(pressed.card.words, () => save_all())
+    if outcome != :failed { voice.say(pressed.card.words) }
+  }
 
-    // The first may have been sent before, and saved with no reply. But then nothing has followed
-    // it, and the server adds nothing for the same reason twice running.
+  // The first may have been sent before, and saved with no reply. But then nothing has followed it,
+  // and the server adds nothing for the same reason twice running.
+  fn save_all() {
     while not @queue.is_empty() {
       first = copy @queue[0]
       if not first.is_alarm() { _ = @queue.remove(0) }
       await Server.reasons.give(first.answer, activity, first.card.reason) catch error {
         @queue.retain(it => it.is_alarm())
         @on_its_way = none
-        return last_press.note_failed(number, error)
+        fail error
       }
 
       if first.is_alarm() { _ = @queue.remove(0) }
@@ -38,7 +40,5 @@ pub helper reason_queue(activity: Text) {
     }
 
     @on_its_way = none
-    last_press.note_saved(number)
-    voice.say(pressed.card.words)
   }
 }
