@@ -7,14 +7,16 @@ import time { Date }
 import ../../share/opinions { Opinion }
 import ../../src/questions { Question }
 import ../../src/reasons { ReasonCard }
+import ./answer_sender { SavedAnswer, answer_sender }
 import ./calendar
 import ./child_layout { ChildLayout }
+import ./double_tap { double_tap_guard }
 import ./due_questions { is_due }
 import ./last_press { PressStatus }
 import ./open_question { OpenQuestion }
 import ./opinion_views { OpinionIcon }
 import ./picture { Picture }
-import ./reason_buttons { SavedAnswer, SayingWhy }
+import ./reason_buttons { SayingWhy }
 import ./reason_queue { reason_queue }
 import ./voice
 
@@ -41,56 +43,17 @@ pub fn address_of(question: Question) -> Href {
   if question.day is some(day) { "/me/about/{id}/{day}" } else { "/me/about/{id}" }
 }
 
+// Switches between the three buttons and Say why. What has been pressed is kept here, so that it
+// outlasts a switch.
 view Asking(question: Question, next: Question?, offered: List<ReasonCard?>) {
-  var is_ready = false
-  var saved: SavedAnswer? = none
-  var explaining: SavedAnswer? = none  // the answer that they're saying why about
-  live presses = last_press.presses()
+  live answers = answer_sender(question, on.skipped: go_on())
   live queue = reason_queue(question.activity.id)
-  live pressed = Server.questions.answer.pending_for(question)?.opinion
-  live chosen = if @pressed is none { @saved?.opinion } else { @pressed }
-
-  // The second half of a double tap on the last screen mustn't become an answer on this one.
-  task get_ready {
-    restart on @explaining
-
-    await sleep(700ms)
-    @is_ready = true
-  }
+  var explaining: SavedAnswer? = none  // the answer that they're saying why about
 
   task read_aloud { voice.say(question.activity.name) }
 
-  // An earlier press is still sent, but only the last decides what the child is told. With
-  // `overlap`, Stet would take a button that's pressed a second time for a retry, and might not
-  // send it.
-  action choose(activity: Text, opinion: Opinion) {
-    restart if running for activity
-
-    outcome = await @presses.send(opinion.label, () => {
-      id = await Server.questions.answer(question, opinion, today: calendar.local_today())
-      @saved = SavedAnswer { id, opinion }
-    })
-
-    if outcome != :failed { voice.say(opinion.label) }
-  }
-
-  fn explain(answer: SavedAnswer?) {
-    @is_ready = false
-    @explaining = answer
-  }
-
   fn go_on() {
     router.replace(if next is some(following) { address_of(following) } else { "/me" })
-  }
-
-  action pass_over() {
-    skip if running
-
-    outcome = await @presses.send("Skip", () => {
-      if question.day is some(day) { await Server.questions.skip(question.activity.id, day) }
-    })
-
-    if outcome == :saved { go_on() }
   }
 
   <title>{question.activity.name}</title>
@@ -101,13 +64,21 @@ view Asking(question: Question, next: Question?, offered: List<ReasonCard?>) {
       answer={answer}
       offered={offered}
       queue={@queue}
-      is_ready={@is_ready}
-      on.back={explain(none)}
+      on.back={@explaining = none}
     >
       <NextButton is_last={next is none} on.click={go_on()}/>
     </SayingWhy>
-    return
+  } else {
+    <ThreeButtons question={question} answers={@answers} on.say_why={@explaining = @answers.saved}>
+      <NextButton is_last={next is none} on.click={go_on()}/>
+    </ThreeButtons>
   }
+}
+
+// Its children are the button that goes on.
+view ThreeButtons(question: Question, answers: answer_sender, children: view(), on.say_why) {
+  live guard = double_tap_guard()
+
   <div class="subject">
     <Picture activity={question.activity}/>
     <div>
@@ -119,9 +90,9 @@ view Asking(question: Question, next: Question?, offered: List<ReasonCard?>) {
     for opinion in Opinion.all {
       <button
         class="plain answer {opinion.name}"
-        aria-pressed={@chosen == opinion}
-        disabled={not @is_ready}
-        on.click={choose(question.activity.id, opinion)}
+        aria-pressed={answers.chosen == opinion}
+        disabled={not @guard.is_ready}
+        on.click={answers.choose(opinion)}
       >
         <OpinionIcon opinion={opinion}/>
         {opinion.label}
@@ -129,18 +100,24 @@ view Asking(question: Question, next: Question?, offered: List<ReasonCard?>) {
     }
   </div>
   <footer>
-    if @chosen is none {
-      <button class="skip" disabled={not @is_ready} on.click={pass_over()}>"Skip"</button>
-    } else if @saved is not none and not @presses.has_failed {
+    if answers.chosen is none {
+      <button class="skip" disabled={not @guard.is_ready} on.click={answers.pass_over()}>
+        "Skip"
+      </button>
+    } else if answers.saved is not none and not answers.presses.has_failed {
       // While a press is on its way, a reason would go to the answer before it.
-      <button class="why" disabled={not @is_ready or choose.running} on.click={explain(@saved)}>
+      <button
+        class="why"
+        disabled={not @guard.is_ready or answers.is_sending}
+        on.click={on.say_why()}
+      >
         <Icon name={icons.message_circle_more}/>"Say why"
       </button>
     }
-    <PressStatus of={@presses}>
-      if @saved is some(answer) { "You said: {answer.opinion.label}" }
+    <PressStatus of={answers.presses}>
+      if answers.saved is some(answer) { "You said: {answer.opinion.label}" }
     </PressStatus>
-    if @saved is not none { <NextButton is_last={next is none} on.click={go_on()}/> }
+    if answers.saved is not none { children() }
   </footer>
 }
 
