@@ -6,7 +6,7 @@ import ../../src/favorites { Standing }
 import ../../src/questions { Question }
 import ./calendar
 import ./child_layout { ChildLayout }
-import ./due_questions { is_due }
+import ./due_questions { due_today }
 import ./opinion_views { OpinionIcon }
 import ./picture { Picture }
 import ./question_screen { address_of }
@@ -14,18 +14,17 @@ import ./voice { VoiceButton }
 
 view ChildHome() at "/me" in ChildLayout {
   live home = await Server.child.home()
-  live left = await Server.questions.unanswered()
+  live sent = await Server.questions.unanswered()
   live hour = await Server.questions.hour()
-  live waiting = @left.waiting.filter(it => is_due(it, calendar.today, @hour))
-  live skipped = @left.skipped.filter(it => is_due(it, calendar.today, @hour))
+  live due = due_today(@sent, @hour)
 
   <title>{@home.name}</title>
   <header><h1>"Hello, {@home.name}"</h1><VoiceButton class="voice"/></header>
-  if @waiting.first() is some(first) {
+  if @due.waiting.first() is some(first) {
     <a class="start" href={address_of(first)}>
       <Picture activity={first.activity}/>
       <span>
-        <small>{@waiting.size.with_noun("question", "questions")}</small>
+        <small>{@due.waiting.size.with_noun("question", "questions")}</small>
         <b>{first.activity.name}</b>
       </span>
       <span class="go">"Start" <Icon name={icons.arrow_right}/></span>
@@ -36,20 +35,20 @@ view ChildHome() at "/me" in ChildLayout {
   <OpinionShelf
     opinion={:again}
     title="My favorites"
-    items={questions_about(@home.lists.favorites, @waiting)}
+    items={questions_about(@home.lists.favorites, @due.waiting)}
   />
   <OpinionShelf
     opinion={:not_sure}
     title="I'm not sure"
-    items={questions_about(@home.lists.not_sure, @waiting)}
+    items={questions_about(@home.lists.not_sure, @due.waiting)}
   />
   <OpinionShelf
     opinion={:no_more}
     title="I said no more"
-    items={questions_about(@home.lists.no_more, @waiting)}
+    items={questions_about(@home.lists.no_more, @due.waiting)}
   />
-  <Shelf items={questions_about(@home.lists.unanswered, @waiting)}>"Other things"</Shelf>
-  <Shelf items={@skipped} class="skipped">"Questions I skipped"</Shelf>
+  <Shelf items={questions_about(@home.lists.unanswered, @due.waiting)}>"Other things"</Shelf>
+  <Shelf items={@due.skipped} class="skipped">"Questions I skipped"</Shelf>
   <a class="grown-ups" href="/device">"For grown-ups"</a>
 }
 

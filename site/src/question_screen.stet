@@ -11,7 +11,6 @@ import ./answer_sender { SavedAnswer, answer_sender }
 import ./calendar
 import ./child_layout { ChildLayout }
 import ./double_tap { double_tap_guard }
-import ./due_questions { is_due }
 import ./last_press { PressStatus }
 import ./open_question { OpenQuestion }
 import ./opinion_views { OpinionIcon }
@@ -22,13 +21,9 @@ import ./voice
 
 view OccasionScreen(activity: Text, day: Date) at "/me/about/{activity}/{day}" in OpenQuestion {
   live question = await Server.questions.one(activity, day)
-  live left = await Server.questions.unanswered()
-  live hour = await Server.questions.hour()
   live offered = await Server.reasons.offered()
-  live waiting = @left.waiting.filter(it => is_due(it, calendar.today, @hour))
-  live next = @waiting.first_where(other => other.activity.id != activity or other.day != day)
 
-  <Asking question={@question} next={@next} offered={@offered} key="{activity} {day}"/>
+  <Asking question={@question} next={open_question.next} offered={@offered} key="{activity} {day}"/>
 }
 
 view UnaskedScreen(activity: Text) at "/me/about/{activity}" in ChildLayout {
