@@ -80,6 +80,23 @@ pub spec fn is_child_of(db: State, user: User, family: Str) -> Bool {
 // The page is sent these answers, so that it offers only what the server would allow.
 pub fn Viewer.may(self, action: Action) -> Bool { refusal(@role, action) is none }
 
+// ## Who is at a browser
+
+// A `spare_device` has a child's account that's in no family, because it has been shut out or its
+// set-up wasn't finished. So it's neither the child nor an adult.
+pub type Presence = visitor | adult | child | spare_device
+
+// `name` is the adult's or the child's, and the others have none.
+pub data Me { kind: Presence, name: Text = "" }
+
+pub fn who_is(db: State, user: User) -> Me {
+  if memberships(db, user).first_where(it => it.role == :child) is some(membership) {
+    return Me { kind: :child, name: membership.child_name }
+  }
+
+  Me { kind: if db.is_adult(user.id) { :adult } else { :spare_device }, name: db.name_of(user.id) }
+}
+
 // ## Families and people
 
 pub data Membership { key family: Text, child_name: Text, role: Role }

@@ -156,7 +156,7 @@ fn set_up_family(name: Str) -> Customer {
   Customer {
     people: [copy home.parent, copy sitter, copy kid],
     refused: [
-      (signed_out, "/_calls/account/my_name"),
+      (signed_out, "/_calls/account/signed_in_as"),
       (sitter, not_for_sitters),
       (kid, not_for_the_child),
     ],

@@ -1,23 +1,18 @@
 // Joining, signing in, and a user's own account.
 import server/backend { Password, Session, User }
-import ./access
+import ./access { Me }
 import ./account_mail
 import ./state { database, State }
 
 pub type UserName = state.UserName
 
-export query my_name(user: User, db: State) -> Text { db.name_of(user.id) }
-
-export query is_adult(user: User, db: State) -> Bool { db.is_adult(user.id) }
-
-// What the layouts need to know about whoever is there. Only an adult has a name.
-pub data Me { name: Text = "", is_child: Bool = false }
-
 export query me(user: User?, db: State) -> Me by anyone {
-  account = user else return Me {}
-  is_child = access.memberships(db, account).any(it => it.role == :child)
-  Me { name: db.name_of(account.id), is_child }
+  access.who_is(db, user else return Me { kind: :visitor })
 }
+
+// The same, for a screen that needs an account. It refuses a visitor, who then gets the sign-in
+// form.
+export query signed_in_as(user: User, db: State) -> Me { access.who_is(db, user) }
 
 // The page calls this twice: the first call mails a code, and the second brings it. Without that, a
 // stranger could take someone's address. The function that's passed last runs in the transaction

@@ -151,7 +151,7 @@ pub fn impressions_are_hidden_from_the_child(
   claim result
 
   if db.people.get((family, user.id))?.role != :child { return proof_only(true) }
-  me = outcome(() => account.me(user, db))
+  me = (outcome(() => account.me(user, db)), outcome(() => account.signed_in_as(user, db)))
   home = outcome(() => child.home(user, db))
   unanswered = outcome(() => questions.unanswered(user, db, now))
   hour = outcome(() => questions.hour(user, db, now))
@@ -166,7 +166,7 @@ pub fn impressions_are_hidden_from_the_child(
 
   db.impressions = copy other.impressions
   afterward = (
-    outcome(() => account.me(user, db)),
+    (outcome(() => account.me(user, db)), outcome(() => account.signed_in_as(user, db))),
     outcome(() => child.home(user, db)),
     outcome(() => questions.unanswered(user, db, now)),
     outcome(() => questions.hour(user, db, now)),

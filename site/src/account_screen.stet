@@ -3,12 +3,12 @@ import ../../src/account
 import ./layout { Field, PlainLayout }
 
 view AccountScreen() at "/account" in PlainLayout {
-  live name = await Server.account.my_name()
+  live me = await Server.account.signed_in_as()
   var is_changed = false
 
   <title>"Your account"</title>
   <header>
-    <hgroup><h1>"Your account"</h1><p>"You're signed in as {@name}."</p></hgroup>
+    <hgroup><h1>"Your account"</h1><p>"You're signed in as {@me.name}."</p></hgroup>
     <a class="button" href="/">"Back"</a>
   </header>
   <form

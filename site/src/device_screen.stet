@@ -1,17 +1,17 @@
 // For a grown-up who is holding the child's device, or one that has been shut out.
 import calls
-import ../../src/families
+import ../../src/account
 import ./join_screen { CodeForm }
 import ./layout { DeviceLayout, Field }
 
 view DeviceScreen() at "/device" in DeviceLayout {
-  live mine = await Server.families.mine()
+  live me = await Server.account.signed_in_as()
 
   <title>"This device"</title>
-  if @mine.first_where(it => it.role == :child) is some(membership) {
-    <h1>"This is {membership.child_name}'s device"</h1>
+  if @me.kind == :child {
+    <h1>"This is {@me.name}'s device"</h1>
     <a class="button primary" href="/me">"Back to my pictures"</a>
-    <SignOutForm child={membership.child_name}/>
+    <SignOutForm child={@me.name}/>
   } else {
     <h1>"This device isn't set up for a child"</h1>
     <CodeForm/>

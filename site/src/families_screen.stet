@@ -8,13 +8,13 @@ import ./layout { Field, Layout, PlainLayout }
 
 view Start() at "/" in Layout {
   live mine = await Server.families.mine()
-  live is_adult = await Server.account.is_adult()
+  live me = await Server.account.signed_in_as()
 
   task go_on {
-    match @mine {
-      [] if not @is_adult => router.replace("/device")
-      [only] if only.role == :child => router.replace("/me")
-      [only] => router.replace("/family/{only.family}")
+    match @me.kind {
+      :child => router.replace("/me")
+      :spare_device => router.replace("/device")
+      _ if @mine is [only] => router.replace("/family/{only.family}")
       else => router.replace("/families")
     }
   }

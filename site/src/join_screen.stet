@@ -8,31 +8,80 @@ import ./sign_in { SignInForm }
 
 view JoinScreen() at "/join" in DeviceLayout {
   live me = await Server.account.me()
+  live link = invitation_link(hides_code: @me.kind == :child)
+
+  <title>"Join a family"</title>
+  if @me.kind == :child {
+    <ForTheChild code={@link.code}/>
+  } else {
+    <ForAnyoneElse code={@link.code}/>
+  }
+}
+
+// An unused code lets a tap sign the child out, so on their device it mustn't stay where Back would
+// find it. There it's taken out of the address, and held for as long as this visit lasts.
+helper invitation_link(hides_code: Bool) {
   var held = ""
-  live code = if router.fragment().is_empty() and router.arrival == :replaced {
+
+  // The view stays as Back or Forward moves between two visits to /join. So `held` only counts
+  // straight after the `replace` below, or either of those would bring the code back.
+  pub live code = if router.fragment().is_empty() and router.arrival == :replaced {
     @held
   } else {
     router.fragment()
   }
 
-  // An unused code lets a tap sign the child out, so it mustn't stay where Back would find it.
   task take_code_from_address {
     restart on router.fragment()
 
-    if @me.is_child and not router.fragment().is_empty() {
+    if hides_code and not router.fragment().is_empty() {
       @held = router.fragment()
       router.replace("/join")
     }
   }
+}
 
-  <title>"Join a family"</title>
-  if @me.is_child and @code.is_empty() {
+// The child gets their first screen, unless this is an unused code for a child's device.
+view ForTheChild(code: Text) {
+  if code.is_empty() { <ToChildHome/> } else { <DeviceCodeLookup code={code}/> }
+}
+
+view DeviceCodeLookup(code: Text) {
+  live found = Server.invitations.preview(code)
+
+  if @found.failure is not none {
     <ToChildHome/>
-  } else if @code.is_empty() {
+  } else if @found is some(preview) {
+    if preview.role == :child {
+      <DeviceSetUp code={code} preview={preview}/>
+    } else {
+      <ToChildHome/>
+    }
+  }
+}
+
+view ForAnyoneElse(code: Text) {
+  if code.is_empty() {
     <h1>"Join a family"</h1>
     <CodeForm/>
   } else {
-    <CodeLookup code={@code} is_child={@me.is_child}/>
+    <CodeLookup code={code}/>
+  }
+}
+
+view CodeLookup(code: Text) {
+  live found = Server.invitations.preview(code)
+
+  if @found.failure is some(refusal) {
+    <h1>"Join a family"</h1>
+    <p class="alert warning" role="alert">{refusal.message}</p>
+    <CodeForm/>
+  } else if @found is some(preview) {
+    if preview.role == :child {
+      <DeviceSetUp code={code} preview={preview}/>
+    } else {
+      <AdultInvitation code={code} preview={preview}/>
+    }
   }
 }
 
@@ -52,24 +101,6 @@ pub view CodeForm() {
     />
     <button>"Continue"</button>
   </form>
-}
-
-view CodeLookup(code: Text, is_child: Bool) {
-  live found = Server.invitations.preview(code)
-
-  if is_child and (@found.failure is not none or (@found is some(it) and it.role != :child)) {
-    <ToChildHome/>
-  } else if @found.failure is some(refusal) {
-    <h1>"Join a family"</h1>
-    <p class="alert warning" role="alert">{refusal.message}</p>
-    <CodeForm/>
-  } else if @found is some(preview) {
-    if preview.role == :child {
-      <DeviceSetUp code={code} preview={preview}/>
-    } else {
-      <AdultInvitation code={code} preview={preview}/>
-    }
-  }
 }
 
 view AdultInvitation(code: Text, preview: Preview) {

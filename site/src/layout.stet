@@ -35,7 +35,7 @@ pub view Layout(children: view()) {
 pub view AdultLayout(children: view()) in Layout {
   live me = await Server.account.me()
 
-  if @me.is_child { <ToChildHome/> } else { children() }
+  if @me.kind == :child { <ToChildHome/> } else { children() }
 }
 
 // Draws nothing, and puts the child's first screen in this one's place.
