@@ -1,5 +1,6 @@
 // Who may do what. Every query and mutation about a family begins by asking for a Viewer, and gets
-// its rows through that.
+// its rows through that, by the methods in record.stet and record_answers.stet. Those are parts of
+// this module, so that no other can open a private row.
 import calls
 import settings { Given }
 import time { Date }
@@ -16,6 +17,8 @@ import ./state {
   Activity, Answer, GivenReason, Invitation, Member, Occasion, OccasionKey, OwnReason, Photo,
   SavedImpression, State, Warning,
 }
+
+part record, record_answers
 
 pub type Action = see_photos | answer | see_record | record | leave | manage
 
@@ -165,22 +168,13 @@ pub fn check_may_become(db: State, user: User, role: Role) {
 
 // ## The record
 
-pub fn Viewer.activities(self, db: State) -> List<((Text, Text), Activity)> {
-  db.activities.all().under(@family).to_list()
+pub fn Viewer.may_remove_occasion(self, occasion: Occasion) -> Bool {
+  @may(:manage) or occasion.recorded_by == @id
 }
 
-pub fn Viewer.activity(self, db: State, id: Str) -> Activity {
-  db.activities.get((@family, id)) else fail calls.not_found("That activity has been removed.")
-}
-
-// Oldest first, including those that are put away.
-pub fn Viewer.own_reasons(self, db: State) -> List<((Text, Text), OwnReason)> {
-  db.own_reasons.all().under(@family).to_list()
-}
-
-pub fn Viewer.own_reason(self, db: State, id: Str) -> OwnReason {
-  db.own_reasons.get((@family, id))
-    else fail calls.not_found("That isn't one of this family's own reasons.")
+// Removing an occasion takes all of its impressions, and only a parent may remove someone else's.
+pub fn Viewer.may_remove_impressions(self, db: State, activity: Str, day: Date) -> Bool {
+  @may(:manage) or @impressions(db, activity, day).all(((adult, _)) => adult == @id)
 }
 
 pub fn photo(db: State, user: User, id: Str) -> Photo {
@@ -193,210 +187,4 @@ pub fn photo(db: State, user: User, id: Str) -> Photo {
     db.activities.find(it => it.photo, id) else fail calls.not_found(not_a_member)
   viewer(db, user, family, :see_photos).activity(db, activity).photo
     else panic("it was found by its photo")
-}
-
-// Oldest first.
-pub fn Viewer.occasions(self, db: State) -> List<(OccasionKey, Occasion)> {
-  all = db.occasions.all().under(@family).to_list()
-  all.sorted_by(((key, occasion)) => (key.2, occasion.recorded_at))
-}
-
-pub fn Viewer.occasion(self, db: State, activity: Str, day: Date) -> Occasion {
-  db.occasions.get((@family, activity, day))
-    else fail calls.not_found("That's no longer in the diary.")
-}
-
-// The latest day that an activity has in the diary.
-pub fn Viewer.last_done(self, db: State, activity: Str) -> Date? {
-  claim every day: Date {
-    if db.occasions.row((@family, activity, day)) is not none {
-      result is some(last) and day <= last
-    }
-  }
-
-  claim if result is some(last) { db.occasions.row((@family, activity, last)) is not none }
-
-  db.occasions.all().under((@family, activity)).reversed().limit(1).keys().first()?.2
-}
-
-pub fn Viewer.may_remove_occasion(self, occasion: Occasion) -> Bool {
-  @may(:manage) or occasion.recorded_by == @id
-}
-
-// Removing an occasion takes all of its impressions, and only a parent may remove someone else's.
-pub fn Viewer.may_remove_impressions(self, db: State, activity: Str, day: Date) -> Bool {
-  @may(:manage) or @impressions(db, activity, day).all(((adult, _)) => adult == @id)
-}
-
-// Gives each with its adult's id. The child gets none, so that they aren't led.
-pub fn Viewer.impressions(
-  self,
-  db: State,
-  activity: Str,
-  day: Date,
-) -> List<(Text, SavedImpression)> {
-  claim if @role == :child { result.is_empty() }
-
-  if not @may(:see_record) { return [] }
-  db.impressions.all()
-    .under((@family, activity, day))
-    .to_list()
-    .map(((key, row)) => (key.3, @open(row)))
-}
-
-// In the order that they were given.
-pub fn Viewer.answers(self, db: State, activity: Str) -> List<Answer> {
-  claim every one: Answer {
-    result.has(one) == any id: Text { saved_answers.answer(db, @family, activity, id) == one }
-  }
-
-  claim every opinion: Opinion {
-    (result.last()?.opinion == opinion) == saved_answers.is_latest(db, @family, activity, opinion)
-  }
-
-  claim every day: Date {
-    every opinion: Opinion {
-      (result.last_where(it => it.day == day)?.opinion == opinion)
-        == saved_answers.is_last_word(db, @family, activity, day, opinion)
-    }
-  }
-
-  var given = List<Answer>()
-  spec var latest_on = SpecMap<Date, Text>()
-  spec var latest: Text = ""
-  for row in db.answers.all().under((@family, activity)) {
-    // The list has just the answers that have been passed, and ends with their greatest id.
-    invariant every one in given {
-      any id: Text { saved_answers.answer(db, @family, activity, id) == one }
-    }
-
-    invariant given.is_empty()
-      or saved_answers.answer(db, @family, activity, latest) == given.last()
-    invariant every id: Text {
-      if saved_answers.answer(db, @family, activity, id) is some(one) {
-        if _rest.rows_left().has((@family, activity, id)) {
-          given.is_empty() or latest <= id
-        } else {
-          given.has(one) and id <= latest
-        }
-      }
-    }
-
-    // The same goes for each occasion's answers, whose greatest id so far is in `latest_on`.
-    invariant every day: Date {
-      given.last_where(it => it.day == day) == match latest_on.get(day) {
-        some(id) => saved_answers.answer(db, @family, activity, id)
-        none => none
-      }
-    }
-
-    invariant every day: Date {
-      if latest_on.get(day) is some(id) {
-        saved_answers.answer(db, @family, activity, id)?.day == day
-          and id <= latest
-          and not given.is_empty()
-      }
-    }
-
-    invariant every id: Text {
-      if saved_answers.answer(db, @family, activity, id)?.day is some(day)
-          and not _rest.rows_left().has((@family, activity, id)) {
-        latest_on.get(day) is some(last) and id <= last
-      }
-    }
-
-    given.push(@open(row.value()))
-    prove row.key().0 == @family and row.key().1 == activity
-    prove given.size == 1 or latest <= row.key().2
-    spec latest = row.key().2
-    if given.last()?.day is some(day) {
-      spec latest_on = latest_on.with_entry(day, latest)
-    }
-
-    prove saved_answers.answer(db, @family, activity, latest) == given.last()
-  }
-
-  given
-}
-
-// The child's last word on one occasion.
-pub fn Viewer.opinion_on(self, db: State, activity: Str, day: Date) -> Opinion? {
-  claim every opinion: Opinion {
-    (result == opinion) == saved_answers.is_last_word(db, @family, activity, day, opinion)
-  }
-
-  rows = db.answers.all_with_key(it => it.occasion, (@family, activity, day)).to_list()
-
-  // The same steps as in `answers`, for a walk through the index.
-  prove every (key, _) in rows { key.0 == @family and key.1 == activity }
-  prove every i in 0..rows.size {
-    saved_answers.answer(db, @family, activity, rows[i].0.2)?.day == day
-  }
-
-  prove every i in 0..rows.size { rows[i].0.2 <= rows[rows.size - 1].0.2 }
-  prove every id: Text {
-    if saved_answers.answer(db, @family, activity, id)?.day == day {
-      any i in 0..rows.size { rows[i].0.2 == id }
-    }
-  }
-
-  (_, last) = try rows.last()
-  @open(last).opinion
-}
-
-// The last that was pressed for one answer.
-pub fn Viewer.reason_for(self, db: State, activity: Str, answer: Str) -> Reason? {
-  claim every reason: Reason {
-    (result == reason) == saved_answers.is_reason(db, @family, activity, answer, reason)
-  }
-
-  newest = db.reasons.all().under((@family, activity, answer)).reversed().limit(1).to_list()
-  prove every number: Int {
-    if db.reasons.row((@family, activity, answer, number)) is not none {
-      newest.size > 0 and number <= newest[0].0.3
-    }
-  }
-
-  (key, row) = try newest.first()
-  reason = copy @open(row).reason
-  prove saved_answers.pressed(db, @family, activity, answer, key.3) == reason
-  reason
-}
-
-// In the order that they were pressed.
-pub fn Viewer.reasons(self, db: State, activity: Str, answer: Str) -> List<GivenReason> {
-  db.reasons.all().under((@family, activity, answer)).values().map(row => @open(row))
-}
-
-// Like `answers`, with the ids that their reasons go by.
-pub fn Viewer.answers_with_ids(self, db: State, activity: Str) -> List<(Text, Answer)> {
-  db.answers.all().under((@family, activity)).to_list().map(((key, row)) => (key.2, @open(row)))
-}
-
-pub fn Viewer.answer_id_on(self, db: State, activity: Str, day: Date) -> Text? {
-  db.answers.all_with_key(it => it.occasion, (@family, activity, day)).keys().last()?.2
-}
-
-pub fn Viewer.latest_answer_id(self, db: State, activity: Str) -> Text? {
-  claim every other: Text {
-    if db.answers.row((@family, activity, other)) is not none { result is some(id) and other <= id }
-  }
-
-  claim if result is some(id) { db.answers.row((@family, activity, id)) is not none }
-
-  db.answers.all().under((@family, activity)).reversed().limit(1).keys().first()?.2
-}
-
-// Their own, newest first, with their ids. Only parents have any.
-pub fn Viewer.warnings(self, db: State) -> List<(Text, Warning)> {
-  if not @may(:manage) { return [] }
-  db.warnings.all()
-    .under((@family, @id))
-    .reversed()
-    .to_list()
-    .map(((key, row)) => (key.2, @open(row)))
-}
-
-fn Viewer.open<T: Copy + Owned>(self, row: Private<T>) -> T {
-  row.read(@reader) else panic("a row is owned by the family in its key")
 }
