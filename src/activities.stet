@@ -1,10 +1,9 @@
 // The things that a family does, which its parents keep a list of.
 import calls { Edit, Seen }
-import text_search
-import unicode
 import server/backend { Tx, User }
 import ../share/pictures { Kind, Symbol }
 import ./access { Viewer }
+import ./names { as_read }
 import ./state { Activity, ActivityName, State }
 
 // What a parent fills in.
@@ -17,7 +16,7 @@ pub fn Card.new(id: Str, saved: Activity) -> Card {
   Card { id, name: saved.name, kind: saved.kind, symbol: saved.symbol, photo: saved.photo?.id }
 }
 
-// In the order of their names.
+// In the order of their names, ignoring capitals but not accents.
 pub fn cards(db: State, viewer: Viewer) -> List<Card> {
   claim every card in result { db.activities.has((viewer.family, card.id)) }
   claim every id: Text {
@@ -25,7 +24,7 @@ pub fn cards(db: State, viewer: Viewer) -> List<Card> {
   }
 
   all = viewer.activities(db).map(((key, saved)) => Card(key.1, saved))
-  all.sorted_by(card => unicode.lower(card.name))
+  all.sorted_by(card => names.lowercase(card.name))
 }
 
 export query list(user: User, db: State, family: Text) -> List<Card> {
@@ -88,16 +87,3 @@ fn check_name_is_free(db: State, viewer: Viewer, id: Str, name: Str) {
     fail calls.invalid("There's already an activity with that name.", field: "name")
   }
 }
-
-// A name without what a reader wouldn't notice: capitals, extra spaces and invisible characters.
-pub fn as_read(name: Str) -> Text {
-  var visible = ""
-  for char in name.chars {
-    if not unicode.is_default_ignorable(char) { visible.push_char(char) }
-  }
-
-  unicode.name_key(unicode.words(visible).join(" "))
-}
-
-// For alphabetical order, in which an accent doesn't send a word to the end.
-pub fn spelling(name: Str) -> Text { text_search.fold(as_read(name)) }

@@ -31,6 +31,15 @@ test "a parent adds, edits and removes activities" with test_tabs {
   })
 }
 
+test "the list is in the order of the names, in which only capitals are ignored" {
+  play(() => {
+    home = Household()
+    for name in ["Éclairs", "Fries", " Zoo", "bath"] { _ = home.activity(name) }
+    expect home.parent.send(Server.activities.list(home.id)).map(it => Text(it.name))
+      == [" Zoo", "bath", "Fries", "Éclairs"]
+  })
+}
+
 test "two activities can't share a name" with test_tabs {
   play(() => {
     home = Household()

@@ -4,8 +4,9 @@ import time { Date }
 import server/backend { User }
 import ../share/opinions { Opinion }
 import ./access { Viewer }
-import ./activities { Card, spelling }
+import ./activities { Card }
 import ./favorites
+import ./names { spelling }
 import ./reasons { ReasonCard }
 import ./saved_answers
 import ./state { State }

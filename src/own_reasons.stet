@@ -4,7 +4,7 @@ import server/backend { Tx, User }
 import ../share/pictures { Symbol }
 import ../share/reason_kinds { Place, places, Standard }
 import ./access { Viewer }
-import ./activities { as_read }
+import ./names { as_read }
 import ./reasons { ReasonCard }
 import ./state { OwnReason, ReasonWords, State }
 

@@ -7,6 +7,7 @@ import ../share/days
 import ../share/opinions { Opinion }
 import ./access { Viewer }
 import ./activities { Card }
+import ./names { as_read }
 import ./saved_answers
 import ./state { Answer, State }
 
@@ -77,7 +78,7 @@ spec fn has_skip(db: State, family: Str, question: Question) -> Bool {
 pub fn is_skipped(db: State, viewer: Viewer, activity: Str, day: Date) -> Bool {
   db.skips.has((viewer.family, activity, day))
     or (db.activities.get((viewer.family, activity)) is some(saved)
-      and db.skips_by_name.has((viewer.family, activities.as_read(saved.name), day)))
+      and db.skips_by_name.has((viewer.family, as_read(saved.name), day)))
 }
 
 pub fn is_asked(db: State, viewer: Viewer, activity: Str, day: Date, now: Moment) -> Bool {
@@ -91,7 +92,7 @@ fn settles(given: Answer, day: Date) -> Bool {
     some(about) => day <= about
     none if given.opinion != :no_more => false
     none if given.removed_day is some(removed) and day <= removed => true
-    none => day < (given.given_on else days.local_date(none, given.at))
+    none => day < given.day_given()
   }
 }
 
@@ -236,6 +237,6 @@ export mutation skip(user: User, edit db: State, edit tx: Tx, activity: Text, da
   name = db.activities.get((child.family, activity))?.name else return
   if db.occasions.has(key) or days.is_recent(day, tx.now) {
     db.skips.put(key, tx.now)
-    db.skips_by_name.put((child.family, activities.as_read(name), day), tx.now)
+    db.skips_by_name.put((child.family, as_read(name), day), tx.now)
   }
 }

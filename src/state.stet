@@ -7,6 +7,7 @@ import server/members
 import server/private_rows { Private }
 import server/saved_state
 import server/store
+import ../share/days
 import ../share/impressions { Impression }
 import ../share/opinions { Opinion }
 import ../share/pictures { Kind, Symbol }
@@ -89,6 +90,9 @@ pub data Answer {
   given_on: Date? = none,     // the date where the child was, which the oldest rows don't have
   removed_day: Date? = none,  // the day that they were asked about, if its occasion had gone
 }
+
+// A row that has no date counts as given on the latest date that it was anywhere.
+pub fn Answer.day_given(self) -> Date { @given_on else days.local_date(none, @at) }
 
 pub data AnswerIndexes { occasion: store.Index<OccasionKey> }
 

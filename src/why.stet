@@ -1,11 +1,11 @@
 // Which of the child's reasons keep coming up, and about what.
 import time { Date }
 import server/backend { User }
-import ../share/days
 import ../share/opinions { Opinion, Tally }
 import ../share/reason_kinds { Reason }
 import ./access { Viewer }
-import ./activities { Card, spelling }
+import ./activities { Card }
+import ./names { spelling }
 import ./reasons { ReasonCard }
 import ./state { State }
 
@@ -21,7 +21,7 @@ fn counted(db: State, viewer: Viewer, activity: Str) -> Map<Reason, List<Opinion
   for (id, answer) in viewer.answers_with_ids(db, activity) {
     turn: Turn = match answer.day {
       some(day) => :occasion(day)
-      none => :unasked_on(answer.given_on else days.local_date(none, answer.at))
+      none => :unasked_on(answer.day_given())
     }
 
     last[turn] = (id, answer.opinion)
