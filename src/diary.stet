@@ -37,10 +37,10 @@ pub data Entry {
 fn reply(db: State, viewer: Viewer, activity: Str, day: Date, now: Moment) -> Reply {
   // A skip is never shown as an answer, and never hides one.
   claim every opinion: Opinion {
-    (result == :answered(opinion)) == (viewer.opinion_on(db, activity, day) == opinion)
+    (result == :answered(opinion)) == (viewer.last_word_on(db, activity, day)?.1.opinion == opinion)
   }
 
-  if viewer.opinion_on(db, activity, day) is some(opinion) { return :answered(opinion) }
+  if viewer.last_word_on(db, activity, day) is some((_, said)) { return :answered(said.opinion) }
   if questions.is_skipped(db, viewer, activity, day) { return :skipped }
   if questions.is_asked(db, viewer, activity, day, now) { :waiting } else { :unanswered }
 }
@@ -50,8 +50,8 @@ fn entry(db: State, viewer: Viewer, activity: Str, day: Date, now: Moment) -> En
   claim if succeeds {
     every shown in result.adults {
       any (adult, saved) in viewer.impressions(db, activity, day) {
-        adult == shown.adult and match (shown.reading, viewer.opinion_on(db, activity, day)) {
-          (some(reading), some(opinion)) => readings.is_fair(reading, saved, opinion)
+        adult == shown.adult and match (shown.reading, viewer.last_word_on(db, activity, day)) {
+          (some(reading), some((_, said))) => readings.is_fair(reading, saved, said.opinion)
           (none, none) => true
           else => false
         }
@@ -59,20 +59,22 @@ fn entry(db: State, viewer: Viewer, activity: Str, day: Date, now: Moment) -> En
     }
   }
 
-  answer = viewer.opinion_on(db, activity, day)
+  answer = viewer.last_word_on(db, activity, day)
   adults = viewer.impressions(db, activity, day).map(((adult, saved)) => AdultView {
     name: db.name_of(adult),
     is_mine: adult == viewer.id,
     adult,
     impression: saved.impression,
-    reading: answer.map(it => readings.compare(saved.impression.verdict, it, saved.is_late)),
+    reading: answer.map(
+      ((_, said)) => readings.compare(saved.impression.verdict, said.opinion, saved.is_late)
+    ),
   })
 
   Entry {
     activity: Card(activity, viewer.activity(db, activity)),
     day,
     reply: reply(db, viewer, activity, day, now),
-    reason: reasons.of_occasion(db, viewer, activity, day),
+    reason: reasons.of_answer(db, viewer, activity, answer?.0),
     adults,
     may_remove: viewer.may_remove_occasion(viewer.occasion(db, activity, day))
       and viewer.may_remove_impressions(db, activity, day)

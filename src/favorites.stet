@@ -22,32 +22,18 @@ pub data Standing {
 
 pub fn standing(db: State, viewer: Viewer, activity: Card) -> Standing {
   claim result.activity == activity
-  claim result.latest == viewer.answers(db, activity.id).last()?.opinion
+  claim result.latest == viewer.latest_answer(db, activity.id)?.1.opinion
   claim (result.latest == :again) == saved_answers.is_latest(db, viewer.family, activity.id, :again)
   claim (result.tally.again >= 2) == saved_answers.got_again_twice(db, viewer.family, activity.id)
 
-  answers = viewer.answers(db, activity.id)
-  var by_day = Map<Date, Opinion>()
-  for i, answer in answers {
-    invariant every day: Date {
-      by_day.get(day) == answers[..i].last_where(it => it.day == day)?.opinion
-    }
-
-    if answer.day is some(day) { by_day[day] = answer.opinion }
-  }
-
-  prove every day: Date {
-    (by_day.get(day) == :again)
-      == saved_answers.is_last_word(db, viewer.family, activity.id, day, :again)
-  }
-
+  by_day = viewer.last_words(db, activity.id)
   proof two_agains(by_day)
-  latest = answers.last()
+  latest = viewer.latest_answer(db, activity.id)
   Standing {
     activity,
-    latest: latest?.opinion,
-    latest_at: latest?.at,
-    reason: reasons.of_latest_answer(db, viewer, activity.id),
+    latest: latest?.1.opinion,
+    latest_at: latest?.1.at,
+    reason: reasons.of_answer(db, viewer, activity.id, latest?.0),
     tally: Tally(by_day.values()),
   }
 }
@@ -97,11 +83,11 @@ pub spec fn are_the_favorites(shown: [Standing], db: State, family: Str) -> Bool
 pub fn lists_for(db: State, viewer: Viewer) -> Lists {
   claim are_the_favorites(result.favorites, db, viewer.family)
   claim every favorite in result.favorites {
-    viewer.answers(db, favorite.activity.id).last()?.opinion == :again
+    viewer.latest_answer(db, favorite.activity.id)?.1.opinion == :again
   }
 
   claim every card in activities.cards(db, viewer) {
-    if viewer.answers(db, card.id).last()?.opinion == :again {
+    if viewer.latest_answer(db, card.id)?.1.opinion == :again {
       any favorite in result.favorites { favorite.activity == card }
     }
   }
@@ -151,7 +137,7 @@ pub data History { standing: Standing, answers: List<Said> }
 export query history(user: User, db: State, family: Text, activity: Text) -> History {
   viewer = access.viewer(db, user, family, :see_record)
   card = Card(activity, viewer.activity(db, activity))
-  answers = viewer.answers_with_ids(db, activity).map(((id, answer)) => {
+  answers = viewer.answers(db, activity).map(((id, answer)) => {
     given = viewer.reasons(db, activity, id).map(it => reasons.card(db, viewer, it.reason))
     Said { opinion: answer.opinion, day: answer.day, at: answer.at, reasons: given.reversed() }
   })

@@ -31,7 +31,7 @@ fn answered_occasions(db: State, viewer: Viewer) -> List<Answered> {
 
   viewer.occasions(db).filter_map(((key, _)) => {
     (_, activity, day) = key
-    opinion = try viewer.opinion_on(db, activity, day)
+    opinion = try viewer.last_word_on(db, activity, day)?.1.opinion
     guesses = viewer.impressions(db, activity, day).map(((adult, saved)) => Guess {
       adult,
       impression: saved.impression,

@@ -82,7 +82,7 @@ pub fn is_skipped(db: State, viewer: Viewer, activity: Str, day: Date) -> Bool {
 }
 
 pub fn is_asked(db: State, viewer: Viewer, activity: Str, day: Date, now: Moment) -> Bool {
-  days.is_recent(day, now) and not viewer.answers(db, activity).any(given => settles(given, day))
+  days.is_recent(day, now) and not viewer.has_answer(db, activity, given => settles(given, day))
 }
 
 // Once the child has answered about a day, or said "no more" unasked, they aren't asked about
@@ -192,8 +192,8 @@ export mutation answer(
     removed_day: if was_removed { question.day } else { none },
   }
 
-  if child.answers(db, activity).last() is some(previous) and is_repeat(given, previous) {
-    return child.latest_answer_id(db, activity) else panic("there's a previous answer")
+  if child.latest_answer(db, activity) is some((latest, previous)) and is_repeat(given, previous) {
+    return latest
   }
 
   // The store promises this even if the clock goes back, but not in a claim that a proof could use.

@@ -24,17 +24,13 @@ pub fn card(db: State, viewer: Viewer, reason: Reason) -> ReasonCard {
 }
 
 // An answer's reason is the last that was pressed for it.
-pub fn of_answer(db: State, viewer: Viewer, activity: Str, answer: Str) -> ReasonCard? {
-  card(db, viewer, try viewer.reason_for(db, activity, answer))
-}
-
-pub fn of_latest_answer(db: State, viewer: Viewer, activity: Str) -> ReasonCard? {
-  of_answer(db, viewer, activity, try viewer.latest_answer_id(db, activity))
+pub fn of_answer(db: State, viewer: Viewer, activity: Str, answer: Str?) -> ReasonCard? {
+  card(db, viewer, try viewer.reason_for(db, activity, try answer))
 }
 
 // The reason for the child's last word on one occasion.
 pub fn of_occasion(db: State, viewer: Viewer, activity: Str, day: Date) -> ReasonCard? {
-  of_answer(db, viewer, activity, try viewer.answer_id_on(db, activity, day))
+  of_answer(db, viewer, activity, viewer.last_word_on(db, activity, day)?.0)
 }
 
 // What's in each of the buttons' places. An empty one stays empty, so that no other moves.

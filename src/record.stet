@@ -55,8 +55,7 @@ pub fn Viewer.impressions(
   if not @may(:see_record) { return [] }
   db.impressions.all()
     .under((@family, activity, day))
-    .to_list()
-    .map(((key, row)) => (key.3, @open(row)))
+    .map(row => (row.key().3, @open(row.value())))
 }
 
 // Their own, newest first, with their ids. Only parents have any.

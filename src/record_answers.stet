@@ -1,96 +1,46 @@
 // How a Viewer reads the child's answers and reasons, with the proofs that those are the ones that
-// saved_answers.stet describes.
+// saved_answers.stet describes. An answer always comes with its id, which its reasons go by.
 part of access
 
-// In the order that they were given.
-pub fn Viewer.answers(self, db: State, activity: Str) -> List<Answer> {
-  claim every one: Answer {
-    result.has(one) == any id: Text { saved_answers.answer(db, @family, activity, id) == one }
-  }
-
-  claim every opinion: Opinion {
-    (result.last()?.opinion == opinion) == saved_answers.is_latest(db, @family, activity, opinion)
-  }
-
-  claim every day: Date {
-    every opinion: Opinion {
-      (result.last_where(it => it.day == day)?.opinion == opinion)
-        == saved_answers.is_last_word(db, @family, activity, day, opinion)
+// In the order that they were given. Reading an id takes longer than reading its answer, so
+// `has_answer` and `last_words`, which run for every activity and need none, don't use this.
+pub fn Viewer.answers(self, db: State, activity: Str) -> List<(Text, Answer)> {
+  claim every id: Text {
+    every one: Answer {
+      result.has((id, one)) == (saved_answers.answer(db, @family, activity, id) == one)
     }
   }
 
-  var given = List<Answer>()
-  spec var latest_on = SpecMap<Date, Text>()
-  spec var latest: Text = ""
-  for row in db.answers.all().under((@family, activity)) {
-    // The list has just the answers that have been passed, and ends with their greatest id.
-    invariant every one in given {
-      any id: Text { saved_answers.answer(db, @family, activity, id) == one }
-    }
-
-    invariant given.is_empty()
-      or saved_answers.answer(db, @family, activity, latest) == given.last()
-    invariant every id: Text {
-      if saved_answers.answer(db, @family, activity, id) is some(one) {
-        if _rest.rows_left().has((@family, activity, id)) {
-          given.is_empty() or latest <= id
-        } else {
-          given.has(one) and id <= latest
-        }
-      }
-    }
-
-    // The same goes for each occasion's answers, whose greatest id so far is in `latest_on`.
-    invariant every day: Date {
-      given.last_where(it => it.day == day) == match latest_on.get(day) {
-        some(id) => saved_answers.answer(db, @family, activity, id)
-        none => none
-      }
-    }
-
-    invariant every day: Date {
-      if latest_on.get(day) is some(id) {
-        saved_answers.answer(db, @family, activity, id)?.day == day
-          and id <= latest
-          and not given.is_empty()
-      }
-    }
-
-    invariant every id: Text {
-      if saved_answers.answer(db, @family, activity, id)?.day is some(day)
-          and not _rest.rows_left().has((@family, activity, id)) {
-        latest_on.get(day) is some(last) and id <= last
-      }
-    }
-
-    given.push(@open(row.value()))
-    prove row.key().0 == @family and row.key().1 == activity
-    prove given.size == 1 or latest <= row.key().2
-    spec latest = row.key().2
-    if given.last()?.day is some(day) {
-      spec latest_on = latest_on.with_entry(day, latest)
-    }
-
-    prove saved_answers.answer(db, @family, activity, latest) == given.last()
-  }
-
-  given
-}
-
-// Like `answers`, with the ids that their reasons go by.
-pub fn Viewer.answers_with_ids(self, db: State, activity: Str) -> List<(Text, Answer)> {
   db.answers.all().under((@family, activity)).to_list().map(((key, row)) => (key.2, @open(row)))
 }
 
-// The child's last word on one occasion.
-pub fn Viewer.opinion_on(self, db: State, activity: Str, day: Date) -> Opinion? {
+pub fn Viewer.latest_answer(self, db: State, activity: Str) -> (Text, Answer)? {
+  claim every other: Text {
+    if db.answers.row((@family, activity, other)) is not none {
+      result is some((id, _)) and other <= id
+    }
+  }
+
+  claim if result is some((id, one)) { saved_answers.answer(db, @family, activity, id) == one }
   claim every opinion: Opinion {
-    (result == opinion) == saved_answers.is_last_word(db, @family, activity, day, opinion)
+    (result?.1.opinion == opinion) == saved_answers.is_latest(db, @family, activity, opinion)
+  }
+
+  newest = db.answers.all().under((@family, activity)).reversed().limit(1).to_list()
+  (key, row) = try newest.first()
+  (key.2, @open(row))
+}
+
+// The last answer about one occasion.
+pub fn Viewer.last_word_on(self, db: State, activity: Str, day: Date) -> (Text, Answer)? {
+  claim every opinion: Opinion {
+    (result?.1.opinion == opinion)
+      == saved_answers.is_last_word(db, @family, activity, day, opinion)
   }
 
   rows = db.answers.all_with_key(it => it.occasion, (@family, activity, day)).to_list()
 
-  // The same steps as in `answers`, for a walk through the index.
+  // The rows are just that occasion's answers, and the last has the greatest id.
   prove every (key, _) in rows { key.0 == @family and key.1 == activity }
   prove every i in 0..rows.size {
     saved_answers.answer(db, @family, activity, rows[i].0.2)?.day == day
@@ -103,22 +53,78 @@ pub fn Viewer.opinion_on(self, db: State, activity: Str, day: Date) -> Opinion? 
     }
   }
 
-  (_, last) = try rows.last()
-  @open(last).opinion
+  (key, last) = try rows.last()
+  (key.2, @open(last))
 }
 
-pub fn Viewer.answer_id_on(self, db: State, activity: Str, day: Date) -> Text? {
-  db.answers.all_with_key(it => it.occasion, (@family, activity, day)).keys().last()?.2
-}
-
-pub fn Viewer.latest_answer_id(self, db: State, activity: Str) -> Text? {
-  claim every other: Text {
-    if db.answers.row((@family, activity, other)) is not none { result is some(id) and other <= id }
+// The opinion in the last answer about each occasion.
+pub fn Viewer.last_words(self, db: State, activity: Str) -> Map<Date, Opinion> {
+  claim every day: Date {
+    every opinion: Opinion {
+      (result.get(day) == opinion)
+        == saved_answers.is_last_word(db, @family, activity, day, opinion)
+    }
   }
 
-  claim if result is some(id) { db.answers.row((@family, activity, id)) is not none }
+  var by_day = Map<Date, Opinion>()
+  spec var latest_on = SpecMap<Date, Text>()
+  for row in db.answers.all().under((@family, activity)) {
+    // `latest_on` has the id of the answer that each day's opinion came from.
+    invariant every day: Date {
+      match latest_on.get(day) {
+        some(id) => saved_answers.answer(db, @family, activity, id)?.day == day
+          and saved_answers.answer(db, @family, activity, id)?.opinion == by_day.get(day)
+        none => by_day.get(day) is none
+      }
+    }
 
-  db.answers.all().under((@family, activity)).reversed().limit(1).keys().first()?.2
+    // That's the greatest of the day's ids that have been passed, and the rest come after it.
+    invariant every id: Text {
+      if saved_answers.answer(db, @family, activity, id)?.day is some(day) {
+        if _rest.rows_left().has((@family, activity, id)) {
+          if latest_on.get(day) is some(last) { last <= id }
+        } else {
+          latest_on.get(day) is some(last) and id <= last
+        }
+      }
+    }
+
+    answer = @open(row.value())
+    prove row.key().0 == @family and row.key().1 == activity
+    prove saved_answers.answer(db, @family, activity, row.key().2) == answer
+    if answer.day is some(day) {
+      by_day[day] = answer.opinion
+      spec latest_on = latest_on.with_entry(day, row.key().2)
+    }
+  }
+
+  by_day
+}
+
+pub fn Viewer.has_answer(
+  self,
+  db: State,
+  activity: Str,
+  is_wanted: pure fn(Answer) -> Bool,
+) -> Bool {
+  claim result == any id: Text {
+    saved_answers.answer(db, @family, activity, id) is some(one) and is_wanted(one)
+  }
+
+  for row in db.answers.all().under((@family, activity)) {
+    invariant every id: Text {
+      if saved_answers.answer(db, @family, activity, id) is some(one) {
+        _rest.rows_left().has((@family, activity, id)) or not is_wanted(one)
+      }
+    }
+
+    answer = @open(row.value())
+    prove row.key().0 == @family and row.key().1 == activity
+    prove saved_answers.answer(db, @family, activity, row.key().2) == answer
+    if is_wanted(answer) { return true }
+  }
+
+  false
 }
 
 // The last that was pressed for one answer.

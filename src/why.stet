@@ -18,7 +18,7 @@ type Turn = occasion(Date) | unasked_on(Date)
 // What the child said in each of an activity's answers that count, by reason.
 fn counted(db: State, viewer: Viewer, activity: Str) -> Map<Reason, List<Opinion>> {
   var last = Map<Turn, (Text, Opinion)>()
-  for (id, answer) in viewer.answers_with_ids(db, activity) {
+  for (id, answer) in viewer.answers(db, activity) {
     turn: Turn = match answer.day {
       some(day) => :occasion(day)
       none => :unasked_on(answer.day_given())
