@@ -18,7 +18,10 @@ pub fn Card.new(id: Str, saved: Activity) -> Card {
 
 // In the order of their names, ignoring capitals but not accents.
 pub fn cards(db: State, viewer: Viewer) -> List<Card> {
-  claim every card in result { db.activities.has((viewer.family, card.id)) }
+  claim every card in result {
+    db.activities.row((viewer.family, card.id)) is some(saved) and card == Card(card.id, saved)
+  }
+
   claim every id: Text {
     if db.activities.has((viewer.family, id)) { result.any(card => card.id == id) }
   }

@@ -22,8 +22,10 @@ pub data Standing {
 
 pub fn standing(db: State, viewer: Viewer, activity: Card) -> Standing {
   claim result.activity == activity
-  claim result.latest == viewer.latest_answer(db, activity.id)?.1.opinion
-  claim (result.latest == :again) == saved_answers.is_latest(db, viewer.family, activity.id, :again)
+  claim every opinion: Opinion {
+    (result.latest == opinion) == saved_answers.is_latest(db, viewer.family, activity.id, opinion)
+  }
+
   claim (result.tally.again >= 2) == saved_answers.got_again_twice(db, viewer.family, activity.id)
 
   by_day = viewer.last_words(db, activity.id)
@@ -82,14 +84,11 @@ pub spec fn are_the_favorites(shown: [Standing], db: State, family: Str) -> Bool
 // The adults and the child are both sent this.
 pub fn lists_for(db: State, viewer: Viewer) -> Lists {
   claim are_the_favorites(result.favorites, db, viewer.family)
-  claim every favorite in result.favorites {
-    viewer.latest_answer(db, favorite.activity.id)?.1.opinion == :again
-  }
 
-  claim every card in activities.cards(db, viewer) {
-    if viewer.latest_answer(db, card.id)?.1.opinion == :again {
-      any favorite in result.favorites { favorite.activity == card }
-    }
+  // That goes by ids alone. Each favorite also has its own activity's name and picture.
+  claim every favorite in result.favorites {
+    db.activities.row((viewer.family, favorite.activity.id)) is some(saved)
+      and favorite.activity == Card(favorite.activity.id, saved)
   }
 
   sort_into_lists(activities.cards(db, viewer).map(card => standing(db, viewer, card)))

@@ -53,9 +53,7 @@ pub fn Viewer.impressions(
   claim if @role == :child { result.is_empty() }
 
   if not @may(:see_record) { return [] }
-  db.impressions.all()
-    .under((@family, activity, day))
-    .map(row => (row.key().3, @open(row.value())))
+  db.impressions.all().under((@family, activity, day)).map(row => (row.key().3, @open(row.value())))
 }
 
 // Their own, newest first, with their ids. Only parents have any.
