@@ -1,5 +1,6 @@
-// Proofs that a reply doesn't depend on some of the saved data. Each runs some queries, swaps that
-// data for any other, and runs them again. Nothing calls this code, and `stet prove` proves it.
+// Proofs that a reply doesn't depend on some of the saved data. Each runs one list of queries on
+// the record, and on a copy in which that data is swapped for any other. Nothing calls this code,
+// and `stet prove` proves it.
 //
 // Only the queries that are listed here are covered, so add each new one where it belongs.
 import time { Date }
@@ -28,10 +29,15 @@ fn outcome<T, E>(query: fn() -> T fails E) -> Outcome<T, E> {
   :replied(query() catch refusal { return :refused(refusal) })
 }
 
+fn same_replies<T>(db: State, swapped: State, queries: fn(State) -> T) -> ProofOnly<Bool> {
+  (before, afterward) = (queries(db), queries(swapped))
+  proof_only(identical(before, afterward))
+}
+
 // Skipping is never treated as an opinion: no list, tally or misreading would be different if the
 // child had skipped other questions, or none.
 pub fn skips_change_no_figure(
-  edit db: State,
+  db: State,
   other: State,
   user: User,
   family: Text,
@@ -39,35 +45,26 @@ pub fn skips_change_no_figure(
 ) -> ProofOnly<Bool> fails nothing {
   claim result
 
-  home = outcome(() => child.home(user, db))
-  lists = outcome(() => favorites.lists(user, db, family))
-  history = outcome(() => favorites.history(user, db, family, activity))
-  by_activity = outcome(() => misreadings.by_activity(user, db, family))
-  breakdown = outcome(() => misreadings.breakdown(user, db, family))
-  counts = outcome(() => why.counts(user, db, family))
-  candidates = outcome(() => old_favorites.candidates(user, db, family))
-
-  db.skips = copy other.skips
-  db.skips_by_name = copy other.skips_by_name
-  afterward = (
-    outcome(() => child.home(user, db)),
-    outcome(() => favorites.lists(user, db, family)),
-    outcome(() => favorites.history(user, db, family, activity)),
-    outcome(() => misreadings.by_activity(user, db, family)),
-    outcome(() => misreadings.breakdown(user, db, family)),
-    outcome(() => why.counts(user, db, family)),
-    outcome(() => old_favorites.candidates(user, db, family)),
-  )
-
-  proof_only(
-    identical((home, lists, history, by_activity, breakdown, counts, candidates), afterward)
+  swapped = State { ..copy db, skips: copy other.skips, skips_by_name: copy other.skips_by_name }
+  same_replies(
+    db,
+    swapped,
+    state => (
+      outcome(() => child.home(user, state)),
+      outcome(() => favorites.lists(user, state, family)),
+      outcome(() => favorites.history(user, state, family, activity)),
+      outcome(() => misreadings.by_activity(user, state, family)),
+      outcome(() => misreadings.breakdown(user, state, family)),
+      outcome(() => why.counts(user, state, family)),
+      outcome(() => old_favorites.candidates(user, state, family)),
+    ),
   )
 }
 
 // However many adults thought it went well, the favorites, the old favorites and their order are
 // the same.
 pub fn impressions_change_no_favorite(
-  edit db: State,
+  db: State,
   other: State,
   user: User,
   family: Text,
@@ -75,24 +72,22 @@ pub fn impressions_change_no_favorite(
 ) -> ProofOnly<Bool> fails nothing {
   claim result
 
-  lists = outcome(() => favorites.lists(user, db, family))
-  history = outcome(() => favorites.history(user, db, family, activity))
-  candidates = outcome(() => old_favorites.candidates(user, db, family))
-
-  db.impressions = copy other.impressions
-  afterward = (
-    outcome(() => favorites.lists(user, db, family)),
-    outcome(() => favorites.history(user, db, family, activity)),
-    outcome(() => old_favorites.candidates(user, db, family)),
+  swapped = State { ..copy db, impressions: copy other.impressions }
+  same_replies(
+    db,
+    swapped,
+    state => (
+      outcome(() => favorites.lists(user, state, family)),
+      outcome(() => favorites.history(user, state, family, activity)),
+      outcome(() => old_favorites.candidates(user, state, family)),
+    ),
   )
-
-  proof_only(identical((lists, history, candidates), afterward))
 }
 
 // No question, and no misreading, would be different if the child had given other reasons, or none.
 // `misread_lately` is the list of misreadings before the reasons are put beside its answers.
 pub fn reasons_change_no_question_or_misreading(
-  edit db: State,
+  db: State,
   other: State,
   user: User,
   now: Now,
@@ -100,44 +95,29 @@ pub fn reasons_change_no_question_or_misreading(
 ) -> ProofOnly<Bool> fails nothing {
   claim result
 
-  unanswered = outcome(() => questions.unanswered(user, db, now))
-  misread =
-    outcome(() => misreadings.misread_lately(db, access.viewer(db, user, family, :see_record)))
-  breakdown = outcome(() => misreadings.breakdown(user, db, family))
+  swapped = State {
+    ..copy db,
+    reasons: copy other.reasons,
+    own_reasons: copy other.own_reasons,
+    warnings: copy other.warnings,
+  }
 
-  db.reasons = copy other.reasons
-  db.own_reasons = copy other.own_reasons
-  db.warnings = copy other.warnings
-  afterward = (
-    outcome(() => questions.unanswered(user, db, now)),
-    outcome(() => misreadings.misread_lately(db, access.viewer(db, user, family, :see_record))),
-    outcome(() => misreadings.breakdown(user, db, family)),
+  same_replies(
+    db,
+    swapped,
+    state => (
+      outcome(() => questions.unanswered(user, state, now)),
+      outcome(
+        () => misreadings.misread_lately(state, access.viewer(state, user, family, :see_record))
+      ),
+      outcome(() => misreadings.breakdown(user, state, family)),
+    ),
   )
-
-  proof_only(identical((unanswered, misread, breakdown), afterward))
-}
-
-// The child is refused Why and the warnings.
-pub fn why_and_warnings_are_hidden_from_the_child(db: State, user: User, family: Text) -> Bool
-    fails nothing {
-  claim result
-
-  db.people.get((family, user.id))?.role != :child
-    or (outcome(() => why.counts(user, db, family)) is :refused(_)
-      and outcome(() => warnings.mine(user, db, family)) is :refused(_))
-}
-
-pub fn old_favorites_are_hidden_from_the_child(db: State, user: User, family: Text) -> Bool
-    fails nothing {
-  claim result
-
-  db.people.get((family, user.id))?.role != :child
-    or outcome(() => old_favorites.candidates(user, db, family)) is :refused(_)
 }
 
 // The child is never shown what the adults thought, even if they call the adults' queries.
 pub fn impressions_are_hidden_from_the_child(
-  edit db: State,
+  db: State,
   other: State,
   user: User,
   now: Now,
@@ -151,47 +131,30 @@ pub fn impressions_are_hidden_from_the_child(
   claim result
 
   if db.people.get((family, user.id))?.role != :child { return proof_only(true) }
-  me = (outcome(() => account.me(user, db)), outcome(() => account.signed_in_as(user, db)))
-  home = outcome(() => child.home(user, db))
-  unanswered = outcome(() => questions.unanswered(user, db, now))
-  hour = outcome(() => questions.hour(user, db, now))
-  question = outcome(() => questions.one(user, db, activity, day))
-  entries = outcome(() => diary.newest(user, db, now, family, only_activity, count))
-  by_activity = outcome(() => misreadings.by_activity(user, db, family))
-  breakdown = outcome(() => misreadings.breakdown(user, db, family))
-  about_reasons = (
-    outcome(() => reasons.offered(user, db)),
-    outcome(() => reasons.current(user, db, answer, activity)),
-  )
-
-  db.impressions = copy other.impressions
-  afterward = (
-    (outcome(() => account.me(user, db)), outcome(() => account.signed_in_as(user, db))),
-    outcome(() => child.home(user, db)),
-    outcome(() => questions.unanswered(user, db, now)),
-    outcome(() => questions.hour(user, db, now)),
-    outcome(() => questions.one(user, db, activity, day)),
-    outcome(() => diary.newest(user, db, now, family, only_activity, count)),
-    outcome(() => misreadings.by_activity(user, db, family)),
-    outcome(() => misreadings.breakdown(user, db, family)),
-    (
-      outcome(() => reasons.offered(user, db)),
-      outcome(() => reasons.current(user, db, answer, activity)),
+  swapped = State { ..copy db, impressions: copy other.impressions }
+  same_replies(
+    db,
+    swapped,
+    state => (
+      outcome(() => account.me(user, state)),
+      outcome(() => account.signed_in_as(user, state)),
+      outcome(() => child.home(user, state)),
+      outcome(() => questions.unanswered(user, state, now)),
+      outcome(() => questions.hour(user, state, now)),
+      outcome(() => questions.one(user, state, activity, day)),
+      outcome(() => reasons.offered(user, state)),
+      outcome(() => reasons.current(user, state, answer, activity)),
+      outcome(() => diary.newest(user, state, now, family, only_activity, count)),
+      outcome(() => misreadings.by_activity(user, state, family)),
+      outcome(() => misreadings.breakdown(user, state, family)),
     ),
-  )
-
-  proof_only(
-    identical(
-      (me, home, unanswered, hour, question, entries, by_activity, breakdown, about_reasons),
-      afterward,
-    )
   )
 }
 
 // Someone who asks about a family that they aren't in gets the same reply whatever is saved, so
 // they can't even tell whether it exists.
 pub fn a_family_is_hidden_from_strangers(
-  edit db: State,
+  db: State,
   other: State,
   user: User,
   now: Now,
@@ -206,36 +169,32 @@ pub fn a_family_is_hidden_from_strangers(
     return proof_only(true)
   }
 
-  before = (
-    outcome(() => families.about(user, db, family)),
-    outcome(() => people.list(user, db, now, family)),
-    outcome(() => activities.list(user, db, family)),
-    outcome(() => favorites.lists(user, db, family)),
-    outcome(() => favorites.history(user, db, family, activity)),
-    outcome(() => diary.newest(user, db, now, family, only_activity, count)),
-    outcome(() => misreadings.by_activity(user, db, family)),
-    outcome(() => misreadings.breakdown(user, db, family)),
-    outcome(() => why.counts(user, db, family)),
-    outcome(() => warnings.mine(user, db, family)),
-    outcome(() => own_reasons.list(user, db, family)),
-    outcome(() => old_favorites.candidates(user, db, family)),
+  same_replies(
+    db,
+    other,
+    state => (
+      outcome(() => families.about(user, state, family)),
+      outcome(() => people.list(user, state, now, family)),
+      outcome(() => activities.list(user, state, family)),
+      outcome(() => favorites.lists(user, state, family)),
+      outcome(() => favorites.history(user, state, family, activity)),
+      outcome(() => diary.newest(user, state, now, family, only_activity, count)),
+      outcome(() => misreadings.by_activity(user, state, family)),
+      outcome(() => misreadings.breakdown(user, state, family)),
+      outcome(() => why.counts(user, state, family)),
+      outcome(() => warnings.mine(user, state, family)),
+      outcome(() => own_reasons.list(user, state, family)),
+      outcome(() => old_favorites.candidates(user, state, family)),
+    ),
   )
+}
 
-  db = copy other
-  afterward = (
-    outcome(() => families.about(user, db, family)),
-    outcome(() => people.list(user, db, now, family)),
-    outcome(() => activities.list(user, db, family)),
-    outcome(() => favorites.lists(user, db, family)),
-    outcome(() => favorites.history(user, db, family, activity)),
-    outcome(() => diary.newest(user, db, now, family, only_activity, count)),
-    outcome(() => misreadings.by_activity(user, db, family)),
-    outcome(() => misreadings.breakdown(user, db, family)),
-    outcome(() => why.counts(user, db, family)),
-    outcome(() => warnings.mine(user, db, family)),
-    outcome(() => own_reasons.list(user, db, family)),
-    outcome(() => old_favorites.candidates(user, db, family)),
-  )
+// The child gets nothing at all from Why, the warnings or the old favorites.
+pub fn some_queries_refuse_the_child(db: State, user: User, family: Text) -> Bool fails nothing {
+  claim result
 
-  proof_only(identical(before, afterward))
+  if db.people.get((family, user.id))?.role != :child { return true }
+  outcome(() => why.counts(user, db, family)) is :refused(_)
+    and outcome(() => warnings.mine(user, db, family)) is :refused(_)
+    and outcome(() => old_favorites.candidates(user, db, family)) is :refused(_)
 }
