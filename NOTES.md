@@ -17,7 +17,7 @@ None.
 9. Only parents add or change activities, invite people or remove them.
 10. Nobody gets into a family without a parent's invitation, or sees anything of a family that they aren't in, including its photos and its old favorites.
 11. A family always has a parent.
-12. The child isn't asked about a day that an answer has closed, so after a "no more" no adult can have them asked again by recording an earlier day. An answer about an occasion closes just that day and those before it, and a "no more" does so even if the occasion was removed as they answered. An answer that nobody asked for closes nothing, unless it's a "no more", which closes just the days before its own.
+12. The child isn't asked about a day that an answer has closed, so after a "no more" no adult can have them asked again by recording an earlier day. An answer about an occasion closes just that day and those before it. One that nobody asked for closes nothing, unless it's a "no more", which closes just the days before its own. If an occasion is removed as the child answers, that counts as an answer that nobody asked for, but a "no more" closes the occasion's day too.
 13. When a parent leaves or is removed, a device that was set up with their code is shut out in the same step, and its answers stay. The confirmation warns of that, and changes nothing if the device was set up after it opened. README.md's limits have the one exception, from an early release.
 14. Only a parent can remove another adult's impression.
 15. No adult can turn a skipped question back into a waiting one. A skip is saved even if its occasion has just been removed, and shows nowhere until that day is recorded afresh. It holds if the activity is renamed, or is removed and added under the name that the child skipped. README.md's limits have the one exception, which takes both.
@@ -70,7 +70,7 @@ None.
 
 - A question about a day that's later than the child's date waits until that day, and the diary says "No answer yet".
 - However the child comes to a question about a day, it's asked only if it's still among their waiting or skipped questions, and its day has come. Otherwise they get their first screen, as they do if Back or Forward can't reach the server to find out. A question that's already on their screen can still be answered, as often as they like.
-- An activity's picture opens its oldest waiting question, if it has one. Otherwise the child answers without being asked, which counts for the favorites, but isn't compared with any impression. So does an answer whose occasion was removed as they gave it.
+- An activity's picture opens its oldest waiting question, if it has one. Otherwise the child answers without being asked, which counts for the favorites, but isn't compared with any impression.
 - The latest answer is the one that was pressed last, whichever day it's about. Pressing the same button again within an hour, on the same day, is one answer.
 - The three buttons and the reasons ignore presses for 0.7 seconds whenever they appear, so that a double tap can't answer.
 - The child is told what became of their last press, be it an answer, a reason or a skip, and no other. If it didn't save, they're told which button to press, or if they've left those buttons, that an earlier press didn't save. A newer press ends every message about an older one, even a "You said".
@@ -99,7 +99,7 @@ None.
 - An It hurt or a Scary that didn't save is kept while the child stays on that question, even if they go back or change their answer. The next reason that they press there first saves each such press, once and in order, for the answer that it was pressed for. So that reason isn't saved, nor told as saved, unless they are.
 - A new answer has no reason, but a repeated press that counts as one answer keeps its own. Giving none never counts as Something else.
 - Why lists each reason that counts, and under it each activity, with how many were Again, Not sure and No more. In both, the most frequent come first, and ties are in alphabetical order, ignoring capitals and accents.
-- In Why, an occasion counts once, by its last answer. An activity's unasked answers count once for each day on which they were given, by that day's last.
+- In Why, an occasion counts once, by its last answer. An activity's unasked answers count once for each day on which they were given, by that day's last. If that answer has no reason, nothing is counted.
 
 ### The family's own reasons
 

@@ -6,6 +6,7 @@ import ./household { Household }
 import ./main { play }
 import ./invitations
 import ./child
+import ./screens { press, set_up_by_form }
 
 with scenarios
 
@@ -21,6 +22,31 @@ test "a new parent starts a record, and comes straight to it from then on" with 
     expect tab.texts(css("h1")) == ["In Mia's own opinion"]
     tab.visit("/")
     expect tab.texts(css("h1")) == ["In Mia's own opinion"]
+  })
+}
+
+test "README.md's example goes from a new account to a No more that was misread" with test_tabs {
+  set_time_limit(120s)
+  play(() => {
+    ann = open_tab("/")
+    join_by_form(ann, "Ann")
+    ann.type("Your child's first name", "Mia")
+    for step in [
+      "Start their record", "Activities", "Add Playground", "People", "Set up a device",
+    ] {
+      press(ann, step)
+    }
+
+    tablet = open_tab("/", browser: "tablet")
+    set_up_by_form(tablet, ann.texts(css("code"))[0])
+    for step in ["Diary", "Record an occasion", "Went well", "Save"] { press(ann, step) }
+    for step in [css(".start"), "No more"] { press(tablet, step) }
+
+    expect becomes_true(15s, () => ann.is_visible("Too rosy"))
+    ann.click("Favorites")
+    expect ann.texts(css(".group.no_more b")) == ["Playground"]
+    ann.click("Misreadings")
+    expect ann.is_visible("Mia liked this less than we thought, the one time we could compare.")
   })
 }
 
